@@ -1,0 +1,57 @@
+// The first screen, which lists the packing days that this person has a part in.
+import locale
+import ../../src/account
+import ../../src/days { ListedDay }
+import ./layout { Shell }
+
+view DaysScreen() at "/" in Shell {
+  live listed = await Server.days.list()
+  live is_coordinator = await Server.account.is_staff()
+  live coming = @listed.filter(it => not it.is_over)
+  live past = @listed.filter(it => it.is_over).reversed()
+
+  <title>"Packing days"</title>
+  <header>
+    <h1>"Packing days"</h1>
+  </header>
+  if @coming.is_empty() {
+    <p class="empty">
+      if @is_coordinator {
+        "No day is coming up. Plan one by listing the steps that go into a kit."
+      } else {
+        "You have no table yet. Once a coordinator makes you a captain, your day will appear here."
+      }
+    </p>
+  } else {
+    <ul class="days" aria-label="Coming up">
+      for it in @coming { <DayCard listed={it}/> }
+    </ul>
+  }
+  if not @past.is_empty() {
+    <h2>"Past days"</h2>
+    <ul class="days past" aria-label="Past days">
+      for it in @past { <DayCard listed={it}/> }
+    </ul>
+  }
+}
+
+view DayCard(listed: ListedDay) {
+  live details = listed.details
+
+  <li class="card">
+    <p class="date">
+      <small>{locale.month_name(@details.date.month, short: true)}</small>
+      <b>"{@details.date.day}"</b>
+      <small>"{@details.date.year}"</small>
+    </p>
+    <div class="about">
+      <h3>{@details.title}</h3>
+      <p class="muted">
+        "{@details.kits.with_noun("kit", "kits")} · {listed.step_count.with_noun("step", "steps")} · {listed.table_count.with_noun("table", "tables")}"
+      </p>
+      if not listed.my_tables.is_empty() {
+        <p>"You captain {locale.list(listed.my_tables)}"</p>
+      }
+    </div>
+  </li>
+}

@@ -1,0 +1,35 @@
+// The list of packing days.
+import server/backend { Now, User }
+import ./access
+import ./day { Day, Details, is_over }
+import ./line
+import ./state { State }
+
+pub data ListedDay {
+  key id: Text,
+  details: Details,
+  is_over: Bool,
+  table_count: Int,
+  step_count: Int,
+  my_tables: List<Text>,
+}
+
+// Gives the days that the user may see, earliest first.
+export query list(user: User, db: State, now: Now) -> List<ListedDay> {
+  var listed = List<ListedDay>()
+  for id, saved in access.days(db, user) { listed.push(summary(user, id, saved, now)) }
+  listed.sorted_by(it => (it.details.date, it.details.starts))
+}
+
+fn summary(user: User, id: Str, saved: Day, now: Moment) -> ListedDay {
+  ListedDay {
+    id,
+    details: saved.details,
+    is_over: is_over(saved.details.date, now),
+    table_count: saved.tables.size,
+    step_count: line.all_steps(saved.tables).size,
+    my_tables: saved.tables
+      .filter(table => table.is_captained_by(user.id))
+      .map(it => Text(it.name)),
+  }
+}
