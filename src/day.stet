@@ -2,6 +2,7 @@
 import time
 import ../share/values { Kits, Name, Place }
 import ./line { Table }
+import ./offer { Offer }
 
 pub data Details {
   title: Name,
@@ -12,8 +13,12 @@ pub data Details {
   ends: time.TimeOfDay,
 }
 
-// Tables and steps take their ids from `next_id`, so that no id is ever used twice.
-pub data Day { details: Details, tables: List<Table> = [], next_id: Int = 1 }
+pub data Day {
+  details: Details,
+  tables: List<Table> = [],
+  offers: List<Offer> = [],  // Only those that are waiting for an answer.
+  next_id: Int = 1,          // Tables, steps and offers share this, and no id is used twice.
+}
 
 pub fn Day.has_captain(self, user_id: Str) -> Bool {
   @tables.any(table => table.is_captained_by(user_id))

@@ -14,4 +14,21 @@ pub data Table {
 
 pub fn Table.is_captained_by(self, user_id: Str) -> Bool { @captain_id == user_id }
 
+// The seconds that this table spends on one kit.
+pub fn Table.work(self) -> Int { @steps.sum(step => Int(step.seconds)) }
+
 pub fn all_steps(tables: [Table]) -> List<Step> { tables.flat_map(table => table.steps) }
+
+// Where a table stands in the row, counting from 0.
+pub fn position_of(tables: [Table], table_id: Int) -> Size? {
+  tables.find_where(table => table.id == table_id)
+}
+
+// The step that the table at `from` could pass to the one at `to`. That's its first for the table
+// before it, and its last for the table after it.
+pub fn step_to_pass(tables: [Table], from: Int, to: Int) -> Step? {
+  if not (0 <= from < tables.size and 0 <= to < tables.size) { return none }
+  if to == from - 1 { return tables[from].steps.first() }
+  if to == from + 1 { return tables[from].steps.last() }
+  none
+}

@@ -17,8 +17,12 @@ import ./people
 import ./routes
 import ./state { database }
 
-// A saved day can only be opened by the function that checks who is asking.
-claim never uses private_rows.read_as except [access.open_day]
+// A saved day can only be opened by the function that checks who is asking, and by the rules.
+claim never uses private_rows.read_as except [
+  access.open_day,
+  state.State.rules,
+  state.State.invariants,
+]
 
 fn main() {
   system.private_file_modes()  // so that this machine's other users can't read what it saves

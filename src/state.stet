@@ -4,7 +4,8 @@ import server/members
 import server/private_rows { Private }
 import server/saved_state
 import server/store
-import ./day { Day }
+import ./day { Day, is_over }
+import ./day_rules
 import ./roles { Role }
 
 // A form shows the message that follows each `where`.
@@ -39,15 +40,74 @@ pub State is saved_state.Stored {
   staff_role = Role.coordinator.rank()  // The lowest rank for an export that takes `Staff`.
 
   // This runs after every change, whichever mutation, job or sign-up made it. If a rule is broken,
-  // nothing is saved. To add a rule, copy one of these, and test it in state.tests.
+  // nothing is saved.
   fn rules(before: State, after: State, edit tx: saved_state.Tx) {
-    // A new table won't compile until it's listed here. Give it a rule, or write `name: _`.
-    State { names, days: _ } = after
+    State { names, days } = after
+    (user_id, now) = (copy tx.user_id, tx.now)
+    is_coordinator = tx.role >= Role.coordinator.rank()
 
-    only_own_name = names.all_changes(before.names, (member_id, _, _) => member_id == tx.user_id)
-    tx.guard_rule(
-      "only staff can set someone else's name",
-      only_own_name or tx.role >= Role.coordinator.rank(),
-    )
+    only_own_name = names.all_changes(before.names, (member_id, _, _) => member_id == user_id)
+    tx.guard_rule("only a coordinator can set someone else's name", only_own_name or is_coordinator)
+
+    in_order = all_edits(before, after, day_rules.keeps_order)
+    tx.guard_rule("the steps never change order", in_order)
+
+    by_offer = all_edits(before, after, (was, is_now) => {
+      day_rules.moves_only_by_offer(was, is_now, user_id)
+    })
+
+    tx.guard_rule("a step moves only when the receiving captain accepts a current offer", by_offer)
+
+    own_steps = all_edits(before, after, (was, is_now) => {
+      day_rules.offers_only_own_steps(was, is_now, user_id)
+    })
+
+    tx.guard_rule("only a table's captain can offer its steps", own_steps)
+
+    own_table = all_edits(before, after, (was, is_now) => {
+      day_rules.counts_only_own_table(was, is_now, user_id)
+    })
+
+    tx.guard_rule("only its captain or a coordinator counts a table", own_table or is_coordinator)
+
+    same_plan = days.all_changes(before.days, (_, old_row, new_row) => {
+      (some(was), some(is_now)) = (old_row, new_row) else return false
+      opened(was).has_captain(user_id) and day_rules.keeps_plan(opened(was), opened(is_now))
+    })
+
+    tx.guard_rule("only a coordinator changes the plan", same_plan or is_coordinator)
+
+    in_time = all_edits(before, after, (was, _) => not is_over(was.details.date, now))
+    tx.guard_rule("a day that's over can't be changed", in_time)
   }
+
+  // These are also tested on the rows that a new release starts with.
+  fn invariants(before: State, after: State, edit checks: saved_state.Checks) {
+    steps_once = all_saved(before, after, day_rules.has_each_step_once)
+    checks.guard_rule("every step belongs to exactly one table", steps_once)
+
+    all_current = all_saved(before, after, day_rules.has_only_current_offers)
+    checks.guard_rule("every open offer is current", all_current)
+  }
+}
+
+// Tests each day that a change has edited, as it was and as it is now.
+fn all_edits(before: State, after: State, is_fair: fn(Day, Day) -> Bool) -> Bool {
+  after.days.all_changes(before.days, (_, old_row, new_row) => {
+    (some(was), some(is_now)) = (old_row, new_row) else return true
+    is_fair(opened(was), opened(is_now))
+  })
+}
+
+// Tests each day that a change has added or edited.
+fn all_saved(before: State, after: State, is_sound: fn(Day) -> Bool) -> Bool {
+  after.days.all_changes(before.days, (_, _, new_row) => {
+    is_sound(opened(new_row else return true))
+  })
+}
+
+fn opened(stored: Private<Day>) -> read Day {
+  from stored
+
+  stored.read(private_rows.read_as(stored.owner)) else panic("a row's owner can read it")
 }

@@ -1,17 +1,108 @@
-// These tests break each rule in `State.rules` on purpose. The mutations never do, so nothing else
-// would notice if a rule were weakened or removed. The same works for a rule that you add.
+// These tests break each rule on purpose. The mutations never do, so nothing else would notice if a
+// rule were weakened or removed.
+import ./day { sample_day, step }
+import ./offer { Offer }
 
-// Returns whether the rules let `user_id` make this edit.
-fn is_allowed(user_id: Str, role: Int = 0, make_edit: fn(edit State)) -> Bool {
-  before = State {}
-  var after = copy before, tx = saved_state.fake_tx(user_id, Moment.epoch(), role)
-  make_edit(edit after)
+// Returns the name of a rule that this change breaks. Di is a coordinator.
+fn broken_rule(user_id: Str, was: Day?, is_now: Day?, now: Moment = Moment.epoch()) -> Text? {
+  var before = State {}, after = State {}
+  if was is some(saved) { before.days.put("1", Private("1", saved)) }
+  if is_now is some(saved) { after.days.put("1", Private("1", saved)) }
+  role: Role = if user_id == "di" { :coordinator } else { :volunteer }
+  var tx = saved_state.fake_tx(user_id, now, role.rank())
   saved_state.run_rules(before, after, edit tx)
-  tx.broken_rule is none  // It's an Error, whose text() is the rule's message, or else its name.
+  tx.broken_rule.map(rule => "{rule.text()}")
 }
 
-test "only staff can set someone else's name" {
-  expect is_allowed("ann", current => current.names.put("ann", "Ann"))
-  expect not is_allowed("bo", current => current.names.put("ann", "Ann"))
-  expect is_allowed("bo", Role.coordinator.rank(), current => current.names.put("ann", "Ann"))
+fn broken_by(user_id: Str, was: Day = sample_day(), make_edit: fn(edit Day)) -> Text? {
+  var is_now = copy was
+  make_edit(edit is_now)
+  broken_rule(user_id, was, is_now)
+}
+
+fn add_offer(edit saved: Day, giver_id: Int, receiver_id: Int) {
+  terms = offer.terms_between(saved.tables, giver_id, receiver_id) else panic("no such offer")
+  saved.offers.push(Offer { id: 19, terms, made_at: Moment.epoch() })
+}
+
+// Bo has offered step 14 to Cy.
+fn day_with_offer() -> Day {
+  var saved = sample_day()
+  add_offer(edit saved, 2, 3)
+  saved
+}
+
+fn move_to_cy(edit saved: Day) {
+  moved = saved.tables[1].steps.remove(1)
+  saved.tables[2].steps.insert(0, moved)
+  saved.offers.clear()
+}
+
+test "only a coordinator can set someone else's name" {
+  (user_id, role, is_allowed) = each(("ann", 0, true), ("bo", 0, false), ("di", 1, true))
+  var after = State {}, tx = saved_state.fake_tx(user_id, Moment.epoch(), role)
+  after.names.put("ann", "Ann")
+  saved_state.run_rules(State {}, after, edit tx)
+  expect (tx.broken_rule is none) == is_allowed
+}
+
+test "every step belongs to exactly one table" {
+  rule = "every step belongs to exactly one table"
+  var twice = sample_day()
+  twice.tables[2].steps.push(step(each(14, 15), 45))
+  expect broken_rule("di", none, twice) == rule
+}
+
+test "the steps never change order, though a coordinator can add and remove them" {
+  expect broken_by("di", it => it.tables[0].steps.swap(0, 1)) == "the steps never change order"
+  expect broken_by("di", it => it.tables.swap(0, 1)) == "the steps never change order"
+  expect broken_by("di", it => it.tables[0].steps.insert(1, step(20, 5))) is none
+  expect broken_by("di", it => { _ = it.tables[0].steps.remove(0) }) is none
+}
+
+test "a step moves only when the receiving captain accepts a current offer" {
+  rule = "a step moves only when the receiving captain accepts a current offer"
+  expect broken_by("cy", day_with_offer(), move_to_cy) is none
+  expect broken_by(each("ann", "bo", "di"), day_with_offer(), move_to_cy) == rule
+  expect broken_by("cy", move_to_cy) == rule
+
+  var stale = day_with_offer()
+  stale.tables[1].volunteers = 9
+  expect broken_by("cy", stale, move_to_cy) == rule
+}
+
+test "only a table's captain can offer its steps" {
+  expect broken_by("bo", it => add_offer(edit it, 2, 3)) is none
+  expect broken_by(each("cy", "di"), it => add_offer(edit it, 2, 3))
+    == "only a table's captain can offer its steps"
+}
+
+test "an offer can't stay open once it has lapsed" {
+  expect broken_by("bo", day_with_offer(), it => { it.tables[1].volunteers = 9 })
+    == "every open offer is current"
+}
+
+test "only its captain or a coordinator counts a table" {
+  expect broken_by(each("ann", "di"), it => { it.tables[0].volunteers = 9 }) is none
+  expect broken_by("bo", it => { it.tables[0].volunteers = 9 })
+    == "only its captain or a coordinator counts a table"
+}
+
+test "only a coordinator changes the plan" {
+  (user_id, rule) = each(("di", none), ("ann", some("only a coordinator changes the plan")))
+  expect broken_rule(user_id, none, sample_day()) == rule
+  expect broken_rule(user_id, sample_day(), none) == rule
+  expect broken_by(user_id, it => { it.details.kits = 5 }) == rule
+  expect broken_by(user_id, it => { it.tables[0].steps[0].seconds = 1 }) == rule
+  expect broken_by(user_id, it => { it.tables[0].name = "Ann's" }) == rule
+  expect broken_by(user_id, it => { it.tables[1].captain_id = "ann" }) == rule
+}
+
+test "a day that's over can be deleted, but not changed" {
+  var changed = sample_day()
+  changed.tables[0].volunteers = 9
+  later = changed.details.date.start_of_day() + 48h
+  expect broken_rule("di", sample_day(), changed, now: later)
+    == "a day that's over can't be changed"
+  expect broken_rule("di", sample_day(), none, now: later) is none
 }

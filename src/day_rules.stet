@@ -1,0 +1,67 @@
+// The tests behind the rules in state.stet. Most compare a day before a change with the same day
+// after it.
+import ./day { Day }
+import ./line { Table, all_steps }
+
+pub fn has_each_step_once(saved: Day) -> Bool {
+  steps = step_ids(saved)
+  Set.of(steps).size == steps.size
+    and Set.of(saved.tables.map(table => table.id)).size == saved.tables.size
+}
+
+// Steps may come and go, but those that stay are in the order that they had.
+pub fn keeps_order(before: Day, after: Day) -> Bool {
+  (old_ids, new_ids) = (step_ids(before), step_ids(after))
+  old_ids.filter(id => new_ids.has(id)) == new_ids.filter(id => old_ids.has(id))
+}
+
+fn step_ids(saved: Day) -> List<Int> { all_steps(saved.tables).map(step => step.id) }
+
+// Each step is new, or is where it was, or has just been accepted by the user.
+pub fn moves_only_by_offer(before: Day, after: Day, user_id: Str) -> Bool {
+  after.tables.all(table => {
+    table.steps.all(step => {
+      step.id >= before.next_id
+        or was_at(before, table.id, step.id)
+        or could_accept(before, table.id, step.id, user_id)
+    })
+  })
+}
+
+fn was_at(before: Day, table_id: Int, step_id: Int) -> Bool {
+  before.tables.any(table => table.id == table_id and table.steps.any(step => step.id == step_id))
+}
+
+fn could_accept(before: Day, table_id: Int, step_id: Int, user_id: Str) -> Bool {
+  before.offers.any(offer => {
+    offer.terms.step.id == step_id
+      and offer.terms.receiver_id == table_id
+      and offer.terms.receiver_captain_id == user_id
+      and offer.is_current(before.tables)
+  })
+}
+
+pub fn offers_only_own_steps(before: Day, after: Day, user_id: Str) -> Bool {
+  after.offers.all(offer => before.offers.has(offer) or offer.terms.giver_captain_id == user_id)
+}
+
+pub fn has_only_current_offers(saved: Day) -> Bool {
+  saved.offers.all(offer => offer.is_current(saved.tables))
+}
+
+pub fn counts_only_own_table(before: Day, after: Day, user_id: Str) -> Bool {
+  after.tables.all(table => {
+    before.tables.any(was => {
+      was.id == table.id and (was.volunteers == table.volunteers or was.is_captained_by(user_id))
+    })
+  })
+}
+
+// Whether all that's the coordinators' to decide is as it was.
+pub fn keeps_plan(before: Day, after: Day) -> Bool {
+  before.details == after.details
+    and all_steps(before.tables) == all_steps(after.tables)
+    and before.tables.map(post_of) == after.tables.map(post_of)
+}
+
+fn post_of(table: Table) -> (Int, Text, Text?) { (table.id, table.name, table.captain_id) }

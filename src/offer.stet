@@ -1,0 +1,35 @@
+// A captain's offer of a step to the next table, and what keeps it current.
+import ./line { Step, Table }
+
+// All that the offering captain went by. The receiving table's work and headcount aren't here,
+// since its captain sees those when they answer.
+pub data Terms {
+  step: Step,
+  giver_id: Int,
+  giver_captain_id: Text,
+  giver_work: Int,
+  giver_volunteers: Int,
+  receiver_id: Int,
+  receiver_captain_id: Text,
+}
+
+pub data Offer { id: Int, terms: Terms, made_at: Moment }
+
+// The terms of an offer that's made now, or none if these two tables can't have one.
+pub fn terms_between(tables: [Table], giver_id: Int, receiver_id: Int) -> Terms? {
+  from = try line.position_of(tables, giver_id)
+  to = try line.position_of(tables, receiver_id)
+  Terms {
+    step: try line.step_to_pass(tables, from, to),
+    giver_id,
+    giver_captain_id: try tables[from].captain_id,
+    giver_work: tables[from].work(),
+    giver_volunteers: tables[from].volunteers,
+    receiver_id,
+    receiver_captain_id: try tables[to].captain_id,
+  }
+}
+
+pub fn Offer.is_current(self, tables: [Table]) -> Bool {
+  terms_between(tables, @terms.giver_id, @terms.receiver_id) == @terms
+}
