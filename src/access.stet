@@ -1,5 +1,6 @@
 // Who may see and do what. Queries and mutations get their rows from these functions, and don't
 // test the user themselves.
+import calls
 import server/backend { User }
 import server/private_rows { Private }
 import ./day { Day }
@@ -7,6 +8,10 @@ import ./roles { Role }
 import ./state { State }
 
 pub fn is_coordinator(user: User) -> Bool { user.role >= Role.coordinator.rank() }
+
+pub fn check_coordinator(user: User) {
+  if not is_coordinator(user) { fail calls.forbidden("Only a coordinator can do that.") }
+}
 
 // Returns none unless the user is a coordinator, or captains one of the day's tables.
 pub fn open_day(user: User, stored: Private<Day>) -> Day? {

@@ -20,6 +20,11 @@ pub data Day {
   next_id: Int = 1,          // Tables, steps and offers share this, and no id is used twice.
 }
 
+pub fn Day.new_id(edit self) -> Int {
+  @next_id += 1
+  @next_id - 1
+}
+
 pub fn Day.has_captain(self, user_id: Str) -> Bool {
   @tables.any(table => table.is_captained_by(user_id))
 }

@@ -1,4 +1,5 @@
 // The first screen, which lists the packing days that this person has a part in.
+import icons { Icon }
 import locale
 import ../../src/account
 import ../../src/days { ListedDay }
@@ -13,6 +14,9 @@ view DaysScreen() at "/" in Shell {
   <title>"Packing days"</title>
   <header>
     <h1>"Packing days"</h1>
+    if @is_coordinator {
+      <a class="button primary" href="/days/new"><Icon name={icons.plus}/>"Plan a day"</a>
+    }
   </header>
   if @coming.is_empty() {
     <p class="empty">

@@ -1,0 +1,65 @@
+// A line as a coordinator types it, or pastes it from a spreadsheet. Each step is a name and then
+// its seconds, and a blank line ends a table.
+import ./values { Name, Seconds, max_steps, max_tables }
+
+pub data PlannedStep { name: Name, seconds: Seconds }
+pub data Mistake { message: Text }
+
+// Returns each table's steps.
+pub fn read(text: Str) -> List<List<PlannedStep>> {
+  var tables = List<List<PlannedStep>>(), starts_table = true
+  for index, row in text.lines() {
+    if row.is_blank() {
+      starts_table = true
+      continue
+    }
+
+    step = read_step(row) catch Mistake(mistake) {
+      fail Mistake { message: "Line {index + 1}: {mistake.message}" }
+    }
+
+    if starts_table { tables.push([step]) } else { tables[tables.size - 1].push(step) }
+    starts_table = false
+  }
+
+  check_size(tables)
+  tables
+}
+
+fn check_size(tables: [List<PlannedStep>]) {
+  if tables.is_empty() { fail Mistake { message: "List at least one step." } }
+  if tables.sum(steps => steps.size) > max_steps {
+    fail Mistake { message: "A line can have up to {max_steps} steps." }
+  }
+
+  if tables.size > max_tables {
+    fail Mistake {
+      message: "A line can have up to {max_tables} tables, and each blank line starts one.",
+    }
+  }
+}
+
+fn read_step(row: Str) -> PlannedStep {
+  (words, number) = cut_number(row.trim())
+    else fail Mistake { message: "end it with whole seconds, as in “Fold the box, 20”." }
+  PlannedStep {
+    name: Name.of(Text(words))
+      else fail Mistake { message: "name the step in up to 80 characters." },
+    seconds: Seconds.of(number) else fail Mistake { message: "a step takes 1 to 3,600 seconds." },
+  }
+}
+
+// Splits off the number at the end. It has to stand alone, so that 1:30 isn't taken for 30.
+fn cut_number(row: Str) -> (Str, Int)? {
+  bare = (row.strip_suffix("seconds") else row.strip_suffix("s") else row).trim()
+  start = (try bare.bytes.find_last_where(byte => not byte.is_digit())) + 1
+  words = bare.first_bytes(start)
+  is_after_comma = words.strip_suffix(",") is some(name) and name.bytes.last()?.is_digit() != true
+  if not (bare[start - 1].is_space() or is_after_comma) { return none }
+  number = try bare.bytes[start..].parse_digits(10)
+  ((words.trim().strip_suffix(",") else words).trim(), number)
+}
+
+pub fn write(tables: [List<PlannedStep>]) -> Text {
+  tables.map(steps => steps.map(step => "{step.name}, {step.seconds}").join("\n")).join("\n\n")
+}

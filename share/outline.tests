@@ -1,0 +1,43 @@
+fn planned(name: Str, seconds: Int) -> PlannedStep { PlannedStep { name, seconds } }
+
+fn mistake_in(text: Str) -> Text {
+  _ = read(text) catch mistake { return mistake.message }
+  ""
+}
+
+test "a step may be typed in several ways, or pasted from a spreadsheet" {
+  row = each(
+    "Add 2 socks, 20",
+    "Add 2 socks,20",
+    "Add 2 socks\t20\r\n",
+    " Add 2 socks 20 s",
+    "Add 2 socks, 20 seconds",
+  )
+  expect read(row) == [[planned("Add 2 socks", 20)]]
+}
+
+test "any run of blank lines ends a table" {
+  expect read("\nFold, 5\nTape, 6\n\n \nCafé, 7\n\n")
+    == [[planned("Fold", 5), planned("Tape", 6)], [planned("Café", 7)]]
+}
+
+test "a time that isn't plain seconds is refused, and not misread" {
+  row = each("Tape", "Tape 1:30", "Tape, 1.5", "Tape, 1,200", "Tape, -5", "Tape 2 min", "20", "é5")
+  expect mistake_in("Fold, 5\n\n{row}")
+    == "Line 3: end it with whole seconds, as in “Fold the box, 20”."
+}
+
+test "the limits are explained" {
+  expect mistake_in(" \n") == "List at least one step."
+  expect mistake_in(each("Tape, 0", "Tape, 3601")) == "Line 1: a step takes 1 to 3,600 seconds."
+  expect mistake_in(", 5") == "Line 1: name the step in up to 80 characters."
+  expect mistake_in("Tape, 3600\n".repeat(100)) == ""
+  expect mistake_in("Tape, 1\n".repeat(101)) == "A line can have up to 100 steps."
+  expect mistake_in("Tape, 1\n\n".repeat(30)) == ""
+  expect mistake_in("Tape, 1\n\n".repeat(31)).starts_with("A line can have up to 30 tables")
+}
+
+test "a step that's written out reads back, but for spaces around its name" (step: PlannedStep) {
+  expect read(write([[step], [step]])).flat_map(it => it).map(it => (Text(it.name), it.seconds))
+    == List.filled(2, (Text(step.name.trim()), step.seconds))
+}

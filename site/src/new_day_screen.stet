@@ -1,0 +1,99 @@
+// Where a coordinator plans a day, and sees its tables take shape as they type.
+import editing { Draft }
+import router
+import ../../share/outline { PlannedStep }
+import ../../src/planning { NewDay }
+import ./details_fields { DetailsFields }
+import ./layout { Shell }
+import ./wording
+
+const example = """
+  Fold and tape the box, 20
+  Add the liner bag, 8
+
+  Add soap and shampoo, 12
+  Bag toothbrush and paste, 18
+  Roll a washcloth, 16
+
+  Add wool socks, 6
+  Add comb and lip balm, 9
+  Count out bandages, 15
+
+  Add snack bars, 8
+  Write a note, 40
+
+  Check the kit, 14
+  Seal and label, 18
+  """
+
+view NewDayScreen() at "/days/new" in Shell {
+  var draft = Draft<NewDay>.blank()
+
+  <title>"Plan a packing day"</title>
+  <h1>"Plan a packing day"</h1>
+  <form
+    edits={edit @draft}
+    key={1}
+    on.submit={
+      _ = await Server.planning.create(form)
+      router.push("/")
+    }
+  >
+    <DetailsFields details={edit @draft.details}/>
+    <div class="columns">
+      <div class="stack">
+        <div>
+          <label>
+            "Steps, in order"
+            <textarea value={edit @draft.steps} placeholder="Fold the box, 20" required></textarea>
+          </label>
+        </div>
+        <p class="muted">
+          "One step to a line, with its seconds at the end. Leave a blank line between tables."
+        </p>
+        if @draft.steps.text().is_blank() {
+          <div class="row">
+            <button type="button" on.click={@draft.steps.set(example)}>
+              "Start from a sample care kit"
+            </button>
+          </div>
+        }
+      </div>
+      <Preview text={@draft.steps.text()}/>
+    </div>
+    <footer>
+      <button class="primary">"Create the day"</button>
+      <button type="button" on.click={router.push("/")}>"Cancel"</button>
+    </footer>
+  </form>
+}
+
+type Reading = tables(List<List<PlannedStep>>) | mistake(Text)
+
+fn reading_of(text: Str) -> Reading {
+  :tables(outline.read(text) catch mistake { return :mistake(mistake.message) })
+}
+
+view Preview(text: Str) {
+  <div class="preview stack">
+    <h2>"Your line"</h2>
+    match reading_of(text) {
+      :mistake(message) => <p class="empty">{message}</p>
+      :tables(tables) => {
+        <ol class="list">
+          for at, steps in tables key at {
+            <li>
+              <div>
+                "Table {at + 1}"<small>{steps.map(step => Text(step.name)).join(" · ")}</small>
+              </div>
+              <b>{wording.length(steps.sum(step => Int(step.seconds)))}</b>
+            </li>
+          }
+        </ol>
+        <p class="muted">
+          "Once the day is created, a step only moves when one captain offers it and the next accepts."
+        </p>
+      }
+    }
+  </div>
+}

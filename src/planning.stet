@@ -1,0 +1,46 @@
+// Planning a new day.
+import calls
+import server/backend { Tx, User }
+import server/private_rows { Private }
+import ../share/outline { Mistake, PlannedStep }
+import ./access
+import ./day { Day, Details, is_over }
+import ./line { Step, Table }
+import ./state { State }
+
+// `steps` is in the form that share/outline.stet reads.
+pub data NewDay { details: Details, steps: Text }
+
+// Returns the day's id.
+export mutation create(user: User, edit db: State, edit tx: Tx, new_day: NewDay) -> Text {
+  access.check_coordinator(user)
+  check_details(new_day.details, tx.now)
+  tables = outline.read(new_day.steps) catch Mistake(mistake) {
+    fail calls.invalid(mistake.message, field: "steps")
+  }
+
+  id = tx.new_id()
+  db.days.insert(id, Private(id, laid_out(new_day.details, tables)))
+  id
+}
+
+fn check_details(details: Details, now: Moment) {
+  if is_over(details.date, now) { fail calls.invalid("That date has already passed.") }
+  if details.ends <= details.starts {
+    fail calls.invalid("The time to finish by has to be after the start.")
+  }
+}
+
+fn laid_out(details: Details, tables: [List<PlannedStep>]) -> Day {
+  var planned = Day { details }
+  for at, steps in tables {
+    var table = Table { id: planned.new_id(), name: "Table {at + 1}" }
+    for step in steps {
+      table.steps.push(Step { id: planned.new_id(), name: step.name, seconds: step.seconds })
+    }
+
+    planned.tables.push(table)
+  }
+
+  planned
+}

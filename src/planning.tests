@@ -1,0 +1,102 @@
+import test_tabs { BrowserTab, css }
+import time
+import server/scenarios { anonymous, kill, start, wait }
+import ./account { joined, signed_in }
+import ./day { clock, sample_details }
+import ./main { play }
+import ./days
+
+with scenarios
+
+// The first table has 30 seconds of work, the second 60 and the third 24.
+pub fn sample_plan() -> NewDay {
+  NewDay {
+    details: sample_details(),
+    steps: "Fold, 20\nLine, 10\n\nSoap, 15\nNote, 45\n\nSeal, 24",
+  }
+}
+
+fn fill_in_details(tab: BrowserTab) {
+  tab.type("Name of the day", "Spring kits")
+  tab.type("Date", "2027-03-06")
+  tab.type("Kits to pack", "1200")
+  tab.type("Start at", "09:00")
+  tab.type("Finish by", "12:00")
+}
+
+test "a coordinator previews the tables, and plans a day" with test_tabs {
+  play(() => {
+    tab = signed_in("admin").open_tab("/")
+    tab.click("Plan a day")
+    fill_in_details(tab)
+    tab.type("Steps, in order", "Fold, 20\nNote, 45\n\nSeal, 24")
+    expect tab.texts(css(".preview small")) == ["Fold · Note", "Seal"]
+    expect tab.texts(css(".preview b")) == ["1 min 5 s", "24 s"]
+    tab.click("Create the day")
+    tab.visit("/")
+    expect tab.is_visible("1,200 kits · 3 steps · 2 tables")
+  })
+}
+
+test "a mistake in the steps is explained, and what was typed stays" with test_tabs {
+  play(() => {
+    tab = signed_in("admin").open_tab("/days/new")
+    fill_in_details(tab)
+    tab.type("Steps, in order", "Fold, 20\nNote")
+    tab.click("Create the day")
+    expect tab.screen().contains("Line 2: end it with whole seconds")
+    expect tab.address() == "/days/new" and tab.value("Steps, in order") == "Fold, 20\nNote"
+  })
+}
+
+test "a day can't be in the past, or finish before it starts" {
+  play(() => {
+    var past = sample_plan(), backward = sample_plan()
+    past.details.date = time.Date { year: 2027, month: 2, day: 27 }
+    backward.details.ends = clock(9, 0)
+    admin = signed_in("admin")
+    expect admin.send(Server.planning.create(past)) fails e
+      and e.message == "That date has already passed."
+    expect admin.send(Server.planning.create(backward)) fails e
+      and e.message == "The time to finish by has to be after the start."
+  })
+}
+
+test "only a coordinator can plan a day, and a volunteer doesn't see it" with test_tabs {
+  play(() => {
+    (ann, planning) = (joined("ann"), Server.planning.create(sample_plan()))
+    _ = signed_in("admin").send(planning)
+    expect ann.send(planning) fails e and e.message == "Only a coordinator can do that."
+    expect anonymous().send(planning) fails e and e.kind is :signed_out
+    expect ann.send(Server.days.list()).is_empty()
+    expect not ann.open_tab("/").is_visible("Plan a day")
+  })
+}
+
+test "a day is planned once, even if it's sent again after a restart" {
+  play(() => {
+    admin = signed_in("admin")
+    same_call = admin.with_header("idempotency-key", "k1")
+    id = same_call.send(Server.planning.create(sample_plan()))
+    kill()
+    start([])
+    expect same_call.send(Server.planning.create(sample_plan())) == id
+    expect admin.send(Server.days.list()).size == 1
+  })
+}
+
+test "coming days are listed soonest first, and past ones latest first" with test_tabs {
+  play(() => {
+    admin = signed_in("admin")
+    for date in [9, 1, 6, 2] {
+      var plan = sample_plan()
+      plan.details.date = time.Date { year: 2027, month: 3, day: date }
+      _ = admin.send(Server.planning.create(plan))
+    }
+
+    wait(72h)
+    tab = admin.open_tab("/")
+    expect tab.texts(css(".days:not(.past) .date b")) == ["6", "9"]
+    expect tab.texts(css(".past .date b")) == ["2", "1"]
+  })
+}
