@@ -3,7 +3,7 @@
 import calls
 import server/backend { User }
 import server/private_rows { Private }
-import ./day { Day }
+import ./day { Day, is_over }
 import ./roles { Role }
 import ./state { State }
 
@@ -29,4 +29,23 @@ pub fn days(db: State, user: User) -> Map<Text, Day> {
   }
 
   found
+}
+
+pub fn day(db: State, user: User, id: Str) -> Day {
+  if db.days.get(id) is some(stored) and open_day(user, stored) is some(saved) { return saved }
+  fail calls.not_found("This day has been deleted, or you don't captain one of its tables.")
+}
+
+pub fn day_to_change(db: State, user: User, id: Str, now: Moment) -> Day {
+  saved = day(db, user, id)
+  if is_over(saved.details.date, now) {
+    fail calls.forbidden("This day is over, so its plan can't be changed.")
+  }
+
+  saved
+}
+
+pub fn day_to_plan(db: State, user: User, id: Str, now: Moment) -> Day {
+  check_coordinator(user)
+  day_to_change(db, user, id, now)
 }

@@ -1,9 +1,13 @@
+import calls { Edit }
 import server/access_test { Customer }
-import server/scenarios { anonymous }
+import server/scenarios { TestClient, anonymous }
 import server/two_worlds
 import ./account { joined, signed_in }
 import ./main { play }
-import ./people { invited }
+import ./people { id_of, invited }
+import ./planning { sample_plan }
+import ./tables { TableSettings }
+import ./board
 
 // This fails if a user can see or change what's another's, or use what's only for staff. It finds
 // each export by itself, so keep it when you replace the example. If the app is meant to share
@@ -45,11 +49,24 @@ fn set_up_users(name: Str) -> Customer {
   expect signed_out.post("/_calls/sign_out", "").status() == 204
   ((clerk, _), (leaver, leaver_id)) =
     (invited("clerk-{name}", :coordinator), invited("left-{name}", :coordinator))
+  plan_day_for(admin, name)
   Customer {
     people: [user],
     staff: [copy admin, copy clerk],  // They may see every user's data.
-    staff_only: ["/_calls/people/*", "/_calls/planning/*"],
+    staff_only: ["/_calls/people/*", "/_calls/planning/*", "/_calls/tables/*"],
     refused: [(signed_out, "/_calls/account/my_name"), (clerk, only_for_admins)],
     leavers: [(leaver, admin.new_call(Server.people.set_disabled(leaver_id, true)))],
+  }
+}
+
+// Plans a day that has the user's name in it, and makes them the captain of every table.
+fn plan_day_for(admin: TestClient, name: Str) {
+  var plan = sample_plan()
+  plan.details.title = "Kits for {name}"
+  day_id = admin.send(Server.planning.create(plan))
+  for table in admin.send(Server.board.show(day_id)).tables {
+    was = TableSettings { name: table.name, captain_id: none }
+    change = Edit.of(was, TableSettings { ..was, captain_id: id_of(admin, name) })
+    _ = admin.send(Server.tables.update(day_id, table.id, change))
   }
 }

@@ -1,4 +1,5 @@
 // One packing day, as it's saved.
+import calls
 import time
 import ../share/values { Kits, Name, Place }
 import ./line { Table }
@@ -23,6 +24,11 @@ pub data Day {
 pub fn Day.new_id(edit self) -> Int {
   @next_id += 1
   @next_id - 1
+}
+
+// Returns the table's position.
+pub fn Day.find_table(self, table_id: Int) -> Size {
+  line.position_of(@tables, table_id) else fail calls.not_found("That table has been removed.")
 }
 
 pub fn Day.has_captain(self, user_id: Str) -> Bool {

@@ -1,7 +1,6 @@
 // Planning a new day.
 import calls
 import server/backend { Tx, User }
-import server/private_rows { Private }
 import ../share/outline { Mistake, PlannedStep }
 import ./access
 import ./day { Day, Details, is_over }
@@ -20,7 +19,7 @@ export mutation create(user: User, edit db: State, edit tx: Tx, new_day: NewDay)
   }
 
   id = tx.new_id()
-  db.days.insert(id, Private(id, laid_out(new_day.details, tables)))
+  db.save_day(id, laid_out(new_day.details, tables))
   id
 }
 

@@ -21,6 +21,8 @@ pub type State {
 
 pub State is store.Tables
 
+pub fn State.save_day(edit self, id: Str, take saved: Day) { @days.put(id, Private(id, saved)) }
+
 pub const database = saved_state.Database<State>.new()
 
 // Users sign in with an email address that they've shown is theirs. Their session is in a cookie.

@@ -49,7 +49,7 @@ view DayCard(listed: ListedDay) {
       <small>"{@details.date.year}"</small>
     </p>
     <div class="about">
-      <h3>{@details.title}</h3>
+      <h3><a href="/days/{listed.id}">{@details.title}</a></h3>
       <p class="muted">
         "{@details.kits.with_noun("kit", "kits")} · {listed.step_count.with_noun("step", "steps")} · {listed.table_count.with_noun("table", "tables")}"
       </p>

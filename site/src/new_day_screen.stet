@@ -35,8 +35,8 @@ view NewDayScreen() at "/days/new" in Shell {
     edits={edit @draft}
     key={1}
     on.submit={
-      _ = await Server.planning.create(form)
-      router.push("/")
+      id = await Server.planning.create(form)
+      router.push("/days/{id}")
     }
   >
     <DetailsFields details={edit @draft.details}/>

@@ -1,0 +1,40 @@
+// One day's line, which its coordinators and captains all work on at once.
+import icons { Icon }
+import locale
+import ../../src/board { Board }
+import ./layout { Shell }
+import ./table_card { TableCard }
+
+view BoardScreen(id: Text) at "/days/{id}" in Shell {
+  live shown = await Server.board.show(id)
+
+  <title>{@shown.details.title}</title>
+  <Heading shown={@shown}/>
+  if @shown.is_over {
+    <p class="alert">"This day is over, so its plan can't be changed."</p>
+  }
+  <ol class="line" aria-label="The tables, in order">
+    for table in @shown.tables { <TableCard shown={@shown} table={table}/> }
+  </ol>
+}
+
+view Heading(shown: Board) {
+  live details = shown.details
+
+  <header>
+    <hgroup>
+      <h1>{@details.title}</h1>
+      <p class="facts">
+        <span><Icon name={icons.calendar}/>{locale.date(@details.date, :full)}</span>
+        <span>
+          <Icon name={icons.clock}/>
+          "{locale.time(@details.starts)} to {locale.time(@details.ends)}"
+        </span>
+        <span><Icon name={icons.package}/>{@details.kits.with_noun("kit", "kits")}</span>
+        if not @details.place.is_blank() {
+          <span><Icon name={icons.map_pin}/>{@details.place}</span>
+        }
+      </p>
+    </hgroup>
+  </header>
+}

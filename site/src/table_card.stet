@@ -1,0 +1,58 @@
+// One table of the line.
+import icons { Icon }
+import ../../src/board { Board, ShownTable }
+import ./table_tools { TableEditor }
+import ./wording
+
+pub view TableCard(shown: Board, table: ShownTable) {
+  var is_editing = false
+
+  <li class="table" class.mine={table.is_mine} id="table-{table.id}">
+    <div class="heading">
+      <h3>{table.name}</h3>
+      if shown.may_plan {
+        <button
+          class="ghost icon small"
+          aria-label="Edit {table.name}"
+          on.click={@is_editing = true}
+        >
+          <Icon name={icons.pencil}/>
+        </button>
+      }
+      <p class="captain">
+        if table.captain is some(captain) {
+          <Icon name={icons.flag}/>
+          {captain.name}
+          if table.is_mine { " (you)" }
+        } else if shown.may_plan {
+          <button
+            class="link"
+            aria-label="Choose a captain for {table.name}"
+            on.click={@is_editing = true}
+          >
+            "Choose a captain"
+          </button>
+        } else {
+          "No captain yet"
+        }
+      </p>
+    </div>
+    <div class="work"><Steps table={table}/></div>
+    if @is_editing {
+      <TableEditor day_id={shown.id} table={table} on.close={@is_editing = false}/>
+    }
+  </li>
+}
+
+view Steps(table: ShownTable) {
+  if table.steps.is_empty() {
+    <p class="muted">"No steps. Kits pass straight on."</p>
+  } else {
+    <ol class="steps">
+      for step in table.steps {
+        <li><span>{step.name}</span> <b>"{step.seconds} s"</b></li>
+      }
+    </ol>
+    <p class="total">"{wording.length(table.work)} a kit"</p>
+  }
+}

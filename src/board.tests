@@ -1,0 +1,69 @@
+import calls { Edit }
+import test_tabs { BrowserTab, css }
+import server/scenarios { TestClient, anonymous, wait }
+import ./account { joined, signed_in }
+import ./main { play }
+import ./people { invited }
+import ./planning { sample_plan }
+import ./tables { TableSettings }
+
+with scenarios
+
+// The people of `sample_plan`'s day. Ann, Bo and Cy captain its three tables, in that order.
+pub data Crew { day_id: Text, admin: TestClient, ann: TestClient, bo: TestClient, cy: TestClient }
+
+pub fn new_crew() -> Crew {
+  admin = signed_in("admin")
+  day_id = admin.send(Server.planning.create(sample_plan()))
+  ((ann, ann_id), (bo, bo_id), (cy, cy_id)) = (invited("ann"), invited("bo"), invited("cy"))
+  crew = Crew { day_id, admin, ann, bo, cy }
+  for at, id in [ann_id, bo_id, cy_id] { crew.set_captain(at, id) }
+  crew
+}
+
+pub fn Crew.board(self) -> Board { @admin.send(Server.board.show(@day_id)) }
+pub fn Crew.table(self, at: Int) -> ShownTable { copy @board().tables[at] }
+pub fn Crew.tab(self, person: TestClient) -> BrowserTab { person.open_tab("/days/{@day_id}") }
+
+pub fn Crew.set_captain(self, at: Int, captain_id: Text?) {
+  table = @table(at)
+  was = TableSettings { name: table.name, captain_id: table.captain?.id }
+  change = Edit.of(was, TableSettings { ..was, captain_id })
+  _ = @admin.send(Server.tables.update(@day_id, table.id, change))
+}
+
+test "a captain finds their day, and sees each table's steps in order" with test_tabs {
+  play(() => {
+    tab = new_crew().bo.open_tab("/")
+    expect tab.is_visible("You captain Table 2")
+    tab.click("Spring kits")
+    expect tab.texts(css(".facts span"))
+      == ["Saturday, March 6, 2027", "9:00 AM to 12:00 PM", "601 kits", "Eastside gym"]
+    expect tab.texts(css(".captain")) == ["ann", "bo (you)", "cy"]
+    expect tab.texts(css(".steps span")) == ["Fold", "Line", "Soap", "Note", "Seal"]
+    expect tab.texts(css(".steps b")) == ["20 s", "10 s", "15 s", "45 s", "24 s"]
+    expect tab.texts(css(".total")) == ["30 s a kit", "1 min a kit", "24 s a kit"]
+  })
+}
+
+test "a stranger can't tell a day from one that doesn't exist" {
+  play(() => {
+    (crew, stranger) = (new_crew(), joined("mal"))
+    expect stranger.send(Server.board.show(each(crew.day_id, "nothing"))) fails e
+      and e.kind is :not_found
+      and e.message == "This day has been deleted, or you don't captain one of its tables."
+    expect anonymous().send(Server.board.show(crew.day_id)) fails e and e.kind is :signed_out
+  })
+}
+
+test "a day that's over can be read, but not changed" with test_tabs {
+  play(() => {
+    crew = new_crew()
+    wait(168h)
+    tab = crew.tab(crew.admin)
+    expect tab.is_visible("This day is over, so its plan can't be changed.")
+    expect tab.count(css(".line button")) == 0
+    expect crew.set_captain(0, none) fails e
+      and e.message == "This day is over, so its plan can't be changed."
+  })
+}
