@@ -3,7 +3,11 @@
 /* A calm teal on warm grays, like tape on cardboard. Orange is kept for the slowest table. */
 @palette { color: #0f6b72; gray: warm }
 
-:root { --radius: 0.625rem }
+:root {
+  --radius: 0.625rem;
+  --slow: light-dark(#e2701f, #f08c42);
+  --slow-text: light-dark(#a4480a, #f7a96e);
+}
 
 .form-width { max-width: 32rem }
 

@@ -4,6 +4,7 @@ import calls
 import server/backend { User }
 import server/private_rows { Private }
 import ./day { Day, is_over }
+import ./line { Table }
 import ./roles { Role }
 import ./state { State }
 
@@ -48,4 +49,14 @@ pub fn day_to_change(db: State, user: User, id: Str, now: Moment) -> Day {
 pub fn day_to_plan(db: State, user: User, id: Str, now: Moment) -> Day {
   check_coordinator(user)
   day_to_change(db, user, id, now)
+}
+
+pub fn may_count(user: User, table: Table) -> Bool {
+  is_coordinator(user) or table.is_captained_by(user.id)
+}
+
+pub fn check_may_count(user: User, table: Table) {
+  if not may_count(user, table) {
+    fail calls.forbidden("Only the captain of {table.name}, or a coordinator, can count it.")
+  }
 }

@@ -1,8 +1,11 @@
 // All that a day's screen shows.
 import server/backend { Now, User }
+import ../share/pace { Pace }
+import ../share/values { Headcount }
 import ./access
 import ./account
 import ./day { Details, is_over }
+import ./forecast { Forecast }
 import ./line { Step, Table }
 import ./state { State }
 
@@ -15,6 +18,9 @@ pub data ShownTable {
   is_mine: Bool,
   steps: List<Step>,
   work: Int,
+  volunteers: Headcount,
+  load: Pace?,
+  may_count: Bool,
 }
 
 pub data Board {
@@ -23,6 +29,7 @@ pub data Board {
   is_over: Bool,
   may_plan: Bool,
   tables: List<ShownTable>,
+  forecast: Forecast?,
 }
 
 export query show(user: User, db: State, now: Now, id: Text) -> Board {
@@ -33,11 +40,12 @@ export query show(user: User, db: State, now: Now, id: Text) -> Board {
     details: saved.details,
     is_over: has_ended,
     may_plan: access.is_coordinator(user) and not has_ended,
-    tables: saved.tables.map(table => shown_table(db, user, table)),
+    tables: saved.tables.map(table => shown_table(db, user, table, has_ended)),
+    forecast: forecast.of(saved),
   }
 }
 
-fn shown_table(db: State, user: User, table: Table) -> ShownTable {
+fn shown_table(db: State, user: User, table: Table, has_ended: Bool) -> ShownTable {
   ShownTable {
     id: table.id,
     name: table.name,
@@ -45,5 +53,8 @@ fn shown_table(db: State, user: User, table: Table) -> ShownTable {
     is_mine: table.is_captained_by(user.id),
     steps: table.steps,
     work: table.work(),
+    volunteers: table.volunteers,
+    load: forecast.load_of(table),
+    may_count: access.may_count(user, table) and not has_ended,
   }
 }

@@ -2,6 +2,7 @@
 import icons { Icon }
 import locale
 import ../../src/board { Board }
+import ./forecast_figures { ForecastFigures }
 import ./layout { Shell }
 import ./table_card { TableCard }
 
@@ -13,6 +14,7 @@ view BoardScreen(id: Text) at "/days/{id}" in Shell {
   if @shown.is_over {
     <p class="alert">"This day is over, so its plan can't be changed."</p>
   }
+  <ForecastFigures shown={@shown}/>
   <ol class="line" aria-label="The tables, in order">
     for table in @shown.tables { <TableCard shown={@shown} table={table}/> }
   </ol>

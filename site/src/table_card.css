@@ -1,6 +1,9 @@
+/* The tables share their rows, so that their bars, headcounts and steps line up. */
 .table {
-  display: flex;
-  flex-direction: column;
+  display: grid;
+  grid-row: span 4;
+  grid-template-rows: subgrid;
+  grid-template-columns: minmax(0, 1fr);
   gap: 0.75rem;
   padding: 0.875rem;
   border: 1px solid var(--border);
@@ -20,6 +23,8 @@
   color: var(--muted-foreground);
   font-size: 0.875rem;
 }
+
+.headcount { display: flex; gap: 0.375rem; align-items: center; align-self: start; min-height: 2rem; font-size: 0.875rem }
 
 .work { display: grid; gap: 0.5rem; align-content: start }
 .steps { display: grid; gap: 0.25rem; padding: 0; list-style: none }

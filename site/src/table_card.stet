@@ -1,6 +1,8 @@
 // One table of the line.
 import icons { Icon }
 import ../../src/board { Board, ShownTable }
+import ./headcount { HeadcountForm }
+import ./load_bar { LoadBar }
 import ./table_tools { TableEditor }
 import ./wording
 
@@ -8,6 +10,7 @@ pub view TableCard(shown: Board, table: ShownTable) {
   var is_editing = false
 
   <li class="table" class.mine={table.is_mine} id="table-{table.id}">
+    <LoadBar shown={shown} table={table}/>
     <div class="heading">
       <h3>{table.name}</h3>
       if shown.may_plan {
@@ -37,6 +40,11 @@ pub view TableCard(shown: Board, table: ShownTable) {
         }
       </p>
     </div>
+    if table.may_count {
+      <HeadcountForm day_id={shown.id} table={table}/>
+    } else {
+      <p class="headcount"><Icon name={icons.users}/>{wording.volunteers(table.volunteers)}</p>
+    }
     <div class="work"><Steps table={table}/></div>
     if @is_editing {
       <TableEditor day_id={shown.id} table={table} on.close={@is_editing = false}/>

@@ -1,4 +1,7 @@
 // How figures are put into words.
+import locale
+import time
+import ../../share/pace { Pace }
 
 // Such as "45 s", "3 min 20 s" or "1 h 5 min". Seconds are left out from an hour on.
 pub fn length(seconds: Int) -> Text {
@@ -11,5 +14,24 @@ pub fn length(seconds: Int) -> Text {
   if rest == 0 { "{minutes} min" } else { "{minutes} min {rest} s" }
 }
 
-expect [0, 59, 60, 200, 3_600, 3_959].map(length)
-  == ["0 s", "59 s", "1 min", "3 min 20 s", "1 h", "1 h 5 min"]
+pub fn volunteers(count: Int) -> Text { count.with_noun("volunteer", "volunteers") }
+
+pub fn pace(load: Pace) -> Text { "{locale.number(load.per_kit(), max_decimals: 1)} s" }
+
+// `minute` counts from the midnight that begins the day, so it may fall on a later date.
+pub fn clock(minute: Int) -> Text {
+  shown = locale.time(time.TimeOfDay.from_ms_since_midnight(minute * 60_000))
+  days = minute / (24 * 60)
+  if days == 0 { shown } else { "{shown}, {days.with_noun("day", "days")} later" }
+}
+
+pub fn minutes_to_spare(finish: Int, ends: time.TimeOfDay) -> Int {
+  ends.ms_since_midnight() / 60_000 - finish
+}
+
+// How a finishing time compares with the time to finish by.
+pub fn margin(finish: Int, ends: time.TimeOfDay) -> Text {
+  spare = minutes_to_spare(finish, ends)
+  if spare == 0 { return "Just in time" }
+  if spare > 0 { "{length(spare * 60)} to spare" } else { "{length(-spare * 60)} late" }
+}

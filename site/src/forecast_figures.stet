@@ -1,0 +1,54 @@
+// The figures at the top of a day's screen.
+import locale
+import ../../src/board { Board }
+import ../../src/forecast { Forecast }
+import ./wording
+
+pub view ForecastFigures(shown: Board) {
+  if shown.forecast is some(predicted) {
+    <Figures shown={shown} predicted={predicted}/>
+  } else {
+    waiting = shown.tables.filter(table => table.load is none).map(table => table.name)
+    <p class="alert warning">
+      "There's no forecast until every table with steps has a volunteer. Waiting for {locale.list(waiting)}."
+    </p>
+  }
+}
+
+view Figures(shown: Board, predicted: Forecast) {
+  live slowest = shown.tables.filter(table => predicted.slowest_ids.has(table.id))
+  live volunteers = shown.tables.sum(table => Int(table.volunteers))
+  live per_kit = predicted.pace.per_kit()
+  live busy = F64(shown.tables.sum(table => table.work)) / (@per_kit * F64(@volunteers))
+  live is_late = wording.minutes_to_spare(predicted.finish, shown.details.ends) < 0
+
+  <dl class="stats">
+    <div>
+      <dt>"Predicted finish"</dt>
+      <dd>{wording.clock(predicted.finish)}</dd>
+      <dd class={if @is_late { "danger" } else { "success" }}>
+        {wording.margin(predicted.finish, shown.details.ends)}
+      </dd>
+    </div>
+    <div>
+      <dt>"Line's pace"</dt>
+      <dd>"{wording.pace(predicted.pace)} a kit"</dd>
+      <dd>"{locale.number(3_600.0 / @per_kit, max_decimals: 0)} an hour"</dd>
+    </div>
+    <div>
+      <dt>"Slowest table"</dt>
+      if @slowest is [only] {
+        <dd>{only.name}</dd>
+        <dd>"{wording.length(only.work)} of work for {wording.volunteers(only.volunteers)}"</dd>
+      } else {
+        <dd>"{@slowest.size} are tied"</dd>
+        <dd>{locale.list(@slowest.map(table => table.name))}</dd>
+      }
+    </div>
+    <div>
+      <dt>"Volunteers"</dt>
+      <dd>"{@volunteers}"</dd>
+      <dd>"Busy {locale.percent(@busy)} of the time"</dd>
+    </div>
+  </dl>
+}

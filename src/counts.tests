@@ -1,0 +1,87 @@
+import test_tabs { css }
+import server/scenarios { TestClient }
+import ./account { joined }
+import ./board { Crew, new_crew }
+import ./main { play }
+
+with scenarios
+
+pub fn set_headcount_as(person: TestClient, crew: Crew, at: Int, volunteers: Headcount) {
+  table = crew.table(at)
+  change = Edit.of(table.volunteers, volunteers)
+  _ = person.send(Server.counts.set_headcount(crew.day_id, table.id, change))
+}
+
+// With these headcounts, the tables' loads are 15, 20 and 6 seconds.
+pub fn counted_crew(headcounts: [Int] = [2, 3, 4]) -> Crew {
+  crew = new_crew()
+  for at, volunteers in headcounts { set_headcount_as(crew.admin, crew, at, volunteers) }
+  crew
+}
+
+test "the forecast appears for everyone once the last captain has counted" with test_tabs {
+  play(() => {
+    crew = counted_crew([2, 0, 0])
+    (watcher, tab) = (crew.tab(crew.ann), crew.tab(crew.bo))
+    expect watcher.screen().contains("Waiting for Table 2 and Table 3.")
+    set_headcount_as(crew.cy, crew, 2, 4)
+    tab.type("Volunteers at Table 2", "3")
+    tab.click("One more at Table 2")
+    tab.click("One more at Table 2")
+    tab.click("One fewer at Table 2")
+    tab.click("Save headcount of Table 2")
+    expect scenarios.becomes_true(15s, () => watcher.is_visible("11:32 AM"))
+    expect watcher.is_visible("28 min to spare") and watcher.is_visible("Table 1 and Table 2")
+  })
+}
+
+test "the figures and the bars match a forecast that's worked out by hand" with test_tabs {
+  play(() => {
+    crew = counted_crew()
+    tab = crew.tab(crew.ann)
+    expect tab.texts(css(".stats dd")) == [
+      "12:22 PM", "22 min late", "20 s a kit", "180 an hour", "Table 2",
+      "1 min of work for 3 volunteers", "9", "Busy 63% of the time",
+    ]
+    expect tab.texts(css(".load b")) == ["15 s", "20 s", "6 s"]
+    expect tab.texts(css(".slowest b")) == ["20 s"]
+    expect tab.texts(css(".headcount")) == ["3 volunteers", "4 volunteers"]
+    for at, percent in [75, 100, 30] {
+      style = tab.attribute(css(".table:nth-child({at + 1}) .bar"), "style") else ""
+      expect style.contains("{percent}%")
+    }
+  })
+}
+
+test "a captain can only count their own table" with test_tabs {
+  play(() => {
+    crew = counted_crew()
+    expect not crew.tab(crew.ann).is_visible("Volunteers at Table 2")
+    expect set_headcount_as(crew.ann, crew, 1, 9) fails e
+      and e.message == "Only the captain of Table 2, or a coordinator, can count it."
+    expect set_headcount_as(joined("mal"), crew, 1, 9) fails e and e.kind is :not_found
+  })
+}
+
+test "a headcount that can't be right is explained" with test_tabs {
+  play(() => {
+    crew = counted_crew()
+    tab = crew.tab(crew.ann)
+    tab.type("Volunteers at Table 1", each("-1", "501"))
+    tab.click("Save headcount of Table 1")
+    expect tab.is_visible("Enter a headcount from 0 to 500.") and crew.table(0).volunteers == 2
+  })
+}
+
+test "a headcount that arrives late doesn't undo a newer one" with test_tabs {
+  play(() => {
+    crew = counted_crew()
+    tab = crew.tab(crew.ann)
+    tab.type("Volunteers at Table 1", "5")
+    tab.set_network(:late_request(5s))
+    tab.click("Save headcount of Table 1")
+    set_headcount_as(crew.admin, crew, 0, 7)
+    scenarios.wait(30s)
+    expect crew.table(0).volunteers == 7 and tab.is_visible("Keep mine")
+  })
+}
