@@ -5,6 +5,7 @@ import server/backend { User }
 import server/private_rows { Private }
 import ./day { Day, is_over }
 import ./line { Table }
+import ./offer { Offer }
 import ./roles { Role }
 import ./state { State }
 
@@ -59,4 +60,42 @@ pub fn check_may_count(user: User, table: Table) {
   if not may_count(user, table) {
     fail calls.forbidden("Only the captain of {table.name}, or a coordinator, can count it.")
   }
+}
+
+// ## Offers
+// These are between two captains, and a coordinator has no say in them.
+
+pub fn may_offer(user: User, table: Table) -> Bool { table.is_captained_by(user.id) }
+pub fn may_answer(user: User, open: Offer) -> Bool { open.terms.receiver_captain_id == user.id }
+pub fn may_take_back(user: User, open: Offer) -> Bool { open.terms.giver_captain_id == user.id }
+
+pub fn check_may_offer(user: User, table: Table) {
+  if not may_offer(user, table) {
+    fail calls.forbidden("Only the captain of {table.name} can offer its steps.")
+  }
+}
+
+pub fn offer_to_answer(user: User, saved: Day, offer_id: Int) -> Offer {
+  open = current_offer(saved, offer_id)
+  if not may_answer(user, open) {
+    fail calls.forbidden("Only the receiving table's captain can answer an offer.")
+  }
+
+  open
+}
+
+pub fn offer_to_take_back(user: User, saved: Day, offer_id: Int) -> Offer {
+  open = current_offer(saved, offer_id)
+  if not may_take_back(user, open) {
+    fail calls.forbidden("Only the captain who made an offer can take it back.")
+  }
+
+  open
+}
+
+fn current_offer(saved: Day, offer_id: Int) -> Offer {
+  saved.offers.first_where(open => open.id == offer_id and open.is_current(saved.tables))
+    else fail calls.invalid(
+      "That offer is no longer current. It was answered or taken back, or its tables have changed."
+    )
 }

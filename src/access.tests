@@ -1,4 +1,4 @@
-import calls { Edit }
+import calls { Edit, Seen }
 import server/access_test { Customer }
 import server/scenarios { TestClient, anonymous }
 import server/two_worlds
@@ -8,6 +8,7 @@ import ./people { id_of, invited }
 import ./planning { sample_plan }
 import ./tables { TableSettings }
 import ./board
+import ./offers
 
 // This fails if a user can see or change what's another's, or use what's only for staff. It finds
 // each export by itself, so keep it when you replace the example. If the app is meant to share
@@ -33,6 +34,19 @@ test "only staff can tell what a member's email address is" with scenarios {
       () => admin.post_call(Server.people.invite("Ann", "ann@example.com", :volunteer)),
       () => admin.post_call(Server.people.invite("Ann", "amy@example.com", :volunteer)),
     )
+
+    _ = bo.post_call(Server.planning.create(sample_plan()))
+  })
+}
+
+test "a volunteer can't tell that a day exists until they captain one of its tables"
+    with scenarios {
+  set_time_limit(5m)
+  two_worlds.run(play, worlds => {
+    (admin, bo) = (signed_in("admin"), joined("bo"))
+    planning = Server.planning.create(sample_plan())
+    _ = worlds.secretly(owner: admin, outsiders: [bo, anonymous()], () => admin.post_call(planning))
+    _ = bo.post_call(planning)
   })
 }
 
@@ -49,7 +63,7 @@ fn set_up_users(name: Str) -> Customer {
   expect signed_out.post("/_calls/sign_out", "").status() == 204
   ((clerk, _), (leaver, leaver_id)) =
     (invited("clerk-{name}", :coordinator), invited("left-{name}", :coordinator))
-  plan_day_for(admin, name)
+  make_offer(user, plan_day_for(admin, name))
   Customer {
     people: [user],
     staff: [copy admin, copy clerk],  // They may see every user's data.
@@ -60,7 +74,7 @@ fn set_up_users(name: Str) -> Customer {
 }
 
 // Plans a day that has the user's name in it, and makes them the captain of every table.
-fn plan_day_for(admin: TestClient, name: Str) {
+fn plan_day_for(admin: TestClient, name: Str) -> Text {
   var plan = sample_plan()
   plan.details.title = "Kits for {name}"
   day_id = admin.send(Server.planning.create(plan))
@@ -69,4 +83,11 @@ fn plan_day_for(admin: TestClient, name: Str) {
     change = Edit.of(was, TableSettings { ..was, captain_id: id_of(admin, name) })
     _ = admin.send(Server.tables.update(day_id, table.id, change))
   }
+
+  day_id
+}
+
+fn make_offer(captain: TestClient, day_id: Str) {
+  possible = captain.send(Server.board.show(day_id)).possible_offers
+  captain.send(Server.offers.make(day_id, Seen.of(possible[0].handover)))
 }

@@ -7,6 +7,7 @@ import ./account
 import ./day { Details, is_over }
 import ./forecast { Forecast }
 import ./line { Step, Table }
+import ./shown_offers { PossibleOffer, ShownOffer }
 import ./state { State }
 
 pub data Captain { id: Text, name: Text }
@@ -30,12 +31,14 @@ pub data Board {
   may_plan: Bool,
   tables: List<ShownTable>,
   forecast: Forecast?,
+  offers: List<ShownOffer> = [],
+  possible_offers: List<PossibleOffer> = [],
 }
 
 export query show(user: User, db: State, now: Now, id: Text) -> Board {
   saved = access.day(db, user, id)
   has_ended = is_over(saved.details.date, now)
-  Board {
+  var shown = Board {
     id,
     details: saved.details,
     is_over: has_ended,
@@ -43,6 +46,11 @@ export query show(user: User, db: State, now: Now, id: Text) -> Board {
     tables: saved.tables.map(table => shown_table(db, user, table, has_ended)),
     forecast: forecast.of(saved),
   }
+
+  if has_ended { return shown }
+  shown.offers = saved.offers.map(open => shown_offers.describe(db, user, saved, open))
+  shown.possible_offers = shown_offers.possible(user, saved)
+  shown
 }
 
 fn shown_table(db: State, user: User, table: Table, has_ended: Bool) -> ShownTable {

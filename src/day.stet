@@ -31,6 +31,8 @@ pub fn Day.find_table(self, table_id: Int) -> Size {
   line.position_of(@tables, table_id) else fail calls.not_found("That table has been removed.")
 }
 
+pub fn Day.close_offer(edit self, offer_id: Int) { @offers.retain(open => open.id != offer_id) }
+
 pub fn Day.has_captain(self, user_id: Str) -> Bool {
   @tables.any(table => table.is_captained_by(user_id))
 }

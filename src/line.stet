@@ -32,3 +32,16 @@ pub fn step_to_pass(tables: [Table], from: Int, to: Int) -> Step? {
   if to == from + 1 { return tables[from].steps.last() }
   none
 }
+
+// Moves the step that `step_to_pass` names. It's the only code that moves one.
+pub fn hand_over(edit tables: List<Table>, from: Int, to: Int) {
+  require step_to_pass(tables, from, to) is not none
+
+  if to < from {
+    step = tables[from].steps.remove(0)
+    tables[to].steps.push(step)
+  } else {
+    step = tables[from].steps.remove(tables[from].steps.size - 1)
+    tables[to].steps.insert(0, step)
+  }
+}

@@ -33,3 +33,10 @@ pub fn terms_between(tables: [Table], giver_id: Int, receiver_id: Int) -> Terms?
 pub fn Offer.is_current(self, tables: [Table]) -> Bool {
   terms_between(tables, @terms.giver_id, @terms.receiver_id) == @terms
 }
+
+// Where the giving and the receiving tables stand. The offer has to be current.
+pub fn Offer.positions(self, tables: [Table]) -> (Size, Size) {
+  from = line.position_of(tables, @terms.giver_id) else panic("a current offer has a giver")
+  to = line.position_of(tables, @terms.receiver_id) else panic("a current offer has a receiver")
+  (from, to)
+}

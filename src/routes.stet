@@ -6,6 +6,7 @@ import ./account_mail
 import ./board
 import ./counts
 import ./days
+import ./offers
 import ./people
 import ./planning
 import ./reset
@@ -25,6 +26,7 @@ pub fn add(edit router: backend.Router) {
   board.add_routes(edit router)
   counts.add_routes(edit router)
   days.add_routes(edit router)
+  offers.add_routes(edit router)
   people.add_routes(edit router)
   planning.add_routes(edit router)
   reset.add_routes(edit router)

@@ -21,7 +21,11 @@ pub type State {
 
 pub State is store.Tables
 
-pub fn State.save_day(edit self, id: Str, take saved: Day) { @days.put(id, Private(id, saved)) }
+// Offers lapse here, and for good, so that one can't come back to life if a change is undone.
+pub fn State.save_day(edit self, id: Str, take saved: Day) {
+  current = saved.offers.filter(open => open.is_current(saved.tables))
+  @days.put(id, Private(id, Day { ..saved, offers: current }))
+}
 
 pub const database = saved_state.Database<State>.new()
 

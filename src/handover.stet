@@ -1,0 +1,32 @@
+// A step that could pass between two tables, and what that would do to the line.
+import ../share/pace { Pace }
+import ./day { Day }
+import ./forecast { Forecast }
+import ./line { Step, Table }
+
+pub data Handover { step: Step, giver_id: Int, giver: Text, receiver_id: Int, receiver: Text }
+
+// How things would stand afterward. Each is none if a table would have steps and nobody to do them.
+pub data Outcome { giver_load: Pace?, receiver_load: Pace?, forecast: Forecast? }
+
+pub fn between(tables: [Table], from: Int, to: Int) -> Handover? {
+  step = try line.step_to_pass(tables, from, to)
+  (giver, receiver) = (tables[from], tables[to])
+  Handover {
+    step,
+    giver_id: giver.id,
+    giver: giver.name,
+    receiver_id: receiver.id,
+    receiver: receiver.name,
+  }
+}
+
+pub fn outcome(saved: Day, from: Int, to: Int) -> Outcome {
+  var tried = copy saved
+  line.hand_over(edit tried.tables, from, to)
+  Outcome {
+    giver_load: forecast.load_of(tried.tables[from]),
+    receiver_load: forecast.load_of(tried.tables[to]),
+    forecast: forecast.of(tried),
+  }
+}

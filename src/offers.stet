@@ -1,0 +1,78 @@
+// Making an offer, and answering one.
+import calls { Seen }
+import server/backend { Tx, User }
+import ./access
+import ./day { Day }
+import ./handover { Handover }
+import ./line
+import ./offer { Offer }
+import ./state { State }
+
+// An offer as its receiver saw it. Their answer rests on their own table's work and headcount too,
+// so it's refused if those have changed since.
+pub data Question { offer_id: Int, handover: Handover, work: Int, volunteers: Int }
+
+pub fn question_for(saved: Day, open: Offer) -> Question {
+  (from, to) = open.positions(saved.tables)
+  Question {
+    offer_id: open.id,
+    handover: handover.between(saved.tables, from, to) else panic("an open offer is current"),
+    work: saved.tables[to].work(),
+    volunteers: saved.tables[to].volunteers,
+  }
+}
+
+export mutation make(user: User, edit db: State, edit tx: Tx, day_id: Text, seen: Seen<Handover>) {
+  var saved = access.day_to_change(db, user, day_id, tx.now)
+  (from, to) = (saved.find_table(seen.value.giver_id), saved.find_table(seen.value.receiver_id))
+  access.check_may_offer(user, saved.tables[from])
+  possible = handover.between(saved.tables, from, to) else fail calls.invalid(
+    "A table can only offer its first or last step, to the table next to it."
+  )
+  seen.check_unchanged(
+    possible,
+    message: "The line has changed, so nothing was offered. Take another look.",
+  )
+  terms = offer.terms_between(saved.tables, possible.giver_id, possible.receiver_id)
+    else fail calls.invalid("{possible.receiver} has no captain yet to accept it.")
+  if saved.offers.any(open => open.terms == terms) {
+    fail calls.invalid("You've already offered that step to {possible.receiver}.")
+  }
+
+  id = saved.new_id()
+  saved.offers.push(Offer { id, terms, made_at: tx.now })
+  db.save_day(day_id, saved)
+}
+
+export mutation accept(
+  user: User,
+  edit db: State,
+  edit tx: Tx,
+  day_id: Text,
+  seen: Seen<Question>,
+) {
+  var saved = access.day_to_change(db, user, day_id, tx.now)
+  open = access.offer_to_answer(user, saved, seen.value.offer_id)
+  seen.check_unchanged(
+    question_for(saved, open),
+    message: "Your table has changed since you saw this offer. Take another look.",
+  )
+  (from, to) = open.positions(saved.tables)
+  line.hand_over(edit saved.tables, from, to)
+  saved.close_offer(open.id)
+  db.save_day(day_id, saved)
+}
+
+export mutation decline(user: User, edit db: State, edit tx: Tx, day_id: Text, offer_id: Int) {
+  var saved = access.day_to_change(db, user, day_id, tx.now)
+  open = access.offer_to_answer(user, saved, offer_id)
+  saved.close_offer(open.id)
+  db.save_day(day_id, saved)
+}
+
+export mutation take_back(user: User, edit db: State, edit tx: Tx, day_id: Text, offer_id: Int) {
+  var saved = access.day_to_change(db, user, day_id, tx.now)
+  open = access.offer_to_take_back(user, saved, offer_id)
+  saved.close_offer(open.id)
+  db.save_day(day_id, saved)
+}

@@ -1,0 +1,50 @@
+// The offers on a day's screen: those that are open, and those that a captain could make.
+import server/backend { User }
+import ./access
+import ./account
+import ./day { Day }
+import ./handover { Handover, Outcome }
+import ./offer { Offer }
+import ./offers { Question }
+import ./state { State }
+
+pub data ShownOffer {
+  question: Question,
+  outcome: Outcome,
+  giver_captain: Text,
+  receiver_captain: Text,
+  made_at: Moment,
+  may_answer: Bool,
+  may_take_back: Bool,
+}
+
+pub data PossibleOffer { handover: Handover, outcome: Outcome }
+
+pub fn describe(db: State, user: User, saved: Day, open: Offer) -> ShownOffer {
+  (from, to) = open.positions(saved.tables)
+  ShownOffer {
+    question: offers.question_for(saved, open),
+    outcome: handover.outcome(saved, from, to),
+    giver_captain: account.name_of(db, open.terms.giver_captain_id),
+    receiver_captain: account.name_of(db, open.terms.receiver_captain_id),
+    made_at: open.made_at,
+    may_answer: access.may_answer(user, open),
+    may_take_back: access.may_take_back(user, open),
+  }
+}
+
+// The offers that the user could make now.
+pub fn possible(user: User, saved: Day) -> List<PossibleOffer> {
+  var found = List<PossibleOffer>()
+  for from, table in saved.tables {
+    if not access.may_offer(user, table) { continue }
+    for to in [from - 1, from + 1] {
+      passing = handover.between(saved.tables, from, to) else continue
+      terms = offer.terms_between(saved.tables, table.id, passing.receiver_id) else continue
+      if saved.offers.any(open => open.terms == terms) { continue }
+      found.push(PossibleOffer { handover: passing, outcome: handover.outcome(saved, from, to) })
+    }
+  }
+
+  found
+}
