@@ -40,7 +40,7 @@ test "a captain finds their day, and sees each table's steps in order" with test
     expect tab.texts(css(".facts span"))
       == ["Saturday, March 6, 2027", "9:00 AM to 12:00 PM", "601 kits", "Eastside gym"]
     expect tab.texts(css(".captain")) == ["ann", "bo (you)", "cy"]
-    expect tab.texts(css(".steps span")) == ["Fold", "Line", "Soap", "Note", "Seal"]
+    expect tab.texts(css(".steps .name")) == ["Fold", "Line", "Soap", "Note", "Seal"]
     expect tab.texts(css(".steps b")) == ["20 s", "10 s", "15 s", "45 s", "24 s"]
     expect tab.texts(css(".total")) == ["30 s a kit", "1 min a kit", "24 s a kit"]
   })

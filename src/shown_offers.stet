@@ -18,7 +18,7 @@ pub data ShownOffer {
   may_take_back: Bool,
 }
 
-pub data PossibleOffer { handover: Handover, outcome: Outcome }
+pub data PossibleOffer { handover: Handover, outcome: Outcome, goes_back: Bool }
 
 pub fn describe(db: State, user: User, saved: Day, open: Offer) -> ShownOffer {
   (from, to) = open.positions(saved.tables)
@@ -42,7 +42,11 @@ pub fn possible(user: User, saved: Day) -> List<PossibleOffer> {
       passing = handover.between(saved.tables, from, to) else continue
       terms = offer.terms_between(saved.tables, table.id, passing.receiver_id) else continue
       if saved.offers.any(open => open.terms == terms) { continue }
-      found.push(PossibleOffer { handover: passing, outcome: handover.outcome(saved, from, to) })
+      found.push(PossibleOffer {
+        handover: passing,
+        outcome: handover.outcome(saved, from, to),
+        goes_back: to < from,
+      })
     }
   }
 

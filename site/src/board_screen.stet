@@ -4,6 +4,7 @@ import locale
 import ../../src/board { Board }
 import ./forecast_figures { ForecastFigures }
 import ./layout { Shell }
+import ./offer_views { OpenOffers }
 import ./table_card { TableCard }
 
 view BoardScreen(id: Text) at "/days/{id}" in Shell {
@@ -15,6 +16,7 @@ view BoardScreen(id: Text) at "/days/{id}" in Shell {
     <p class="alert">"This day is over, so its plan can't be changed."</p>
   }
   <ForecastFigures shown={@shown}/>
+  <OpenOffers shown={@shown}/>
   <ol class="line" aria-label="The tables, in order">
     for table in @shown.tables { <TableCard shown={@shown} table={table}/> }
   </ol>

@@ -25,17 +25,3 @@
 }
 
 .headcount { display: flex; gap: 0.375rem; align-items: center; align-self: start; min-height: 2rem; font-size: 0.875rem }
-
-.work { display: grid; gap: 0.5rem; align-content: start }
-.steps { display: grid; gap: 0.25rem; padding: 0; list-style: none }
-.steps li {
-  display: flex;
-  gap: 0.5rem;
-  justify-content: space-between;
-  padding: 0.375rem 0.5rem;
-  border-radius: calc(var(--radius) / 2);
-  background: var(--muted);
-  font-size: 0.875rem;
-}
-.steps b { font-variant-numeric: tabular-nums; font-weight: 600; white-space: nowrap }
-.total { padding-inline: 0.5rem; color: var(--muted-foreground); font-size: 0.8125rem; text-align: end }

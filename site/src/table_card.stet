@@ -3,6 +3,7 @@ import icons { Icon }
 import ../../src/board { Board, ShownTable }
 import ./headcount { HeadcountForm }
 import ./load_bar { LoadBar }
+import ./step_list { StepList }
 import ./table_tools { TableEditor }
 import ./wording
 
@@ -45,22 +46,9 @@ pub view TableCard(shown: Board, table: ShownTable) {
     } else {
       <p class="headcount"><Icon name={icons.users}/>{wording.volunteers(table.volunteers)}</p>
     }
-    <div class="work"><Steps table={table}/></div>
+    <StepList shown={shown} table={table}/>
     if @is_editing {
       <TableEditor day_id={shown.id} table={table} on.close={@is_editing = false}/>
     }
   </li>
-}
-
-view Steps(table: ShownTable) {
-  if table.steps.is_empty() {
-    <p class="muted">"No steps. Kits pass straight on."</p>
-  } else {
-    <ol class="steps">
-      for step in table.steps {
-        <li><span>{step.name}</span> <b>"{step.seconds} s"</b></li>
-      }
-    </ol>
-    <p class="total">"{wording.length(table.work)} a kit"</p>
-  }
 }

@@ -35,3 +35,8 @@ pub fn margin(finish: Int, ends: time.TimeOfDay) -> Text {
   if spare == 0 { return "Just in time" }
   if spare > 0 { "{length(spare * 60)} to spare" } else { "{length(-spare * 60)} late" }
 }
+
+pub fn saving(minutes: Int) -> Text {
+  if minutes == 0 { return "Same finishing time" }
+  if minutes > 0 { "{length(minutes * 60)} sooner" } else { "{length(-minutes * 60)} later" }
+}

@@ -1,0 +1,20 @@
+.offers { display: grid; gap: 0.5rem; padding: 0; list-style: none }
+.offers > li {
+  display: flex;
+  flex-wrap: wrap;
+  gap: 0.5rem 0.875rem;
+  align-items: center;
+  padding: 0.75rem 1rem;
+  border: 1px dashed var(--input);
+  border-radius: var(--radius);
+}
+.offers > .yours { border: 1px solid var(--primary); background: color-mix(in oklab, var(--primary) 9%, var(--card)) }
+
+.about { flex: 1 1 15rem; display: grid; gap: 0.125rem; overflow-wrap: anywhere }
+h2 { font-size: 1rem }
+.loads { display: flex; flex-wrap: wrap; gap: 0 1rem; font-size: 0.875rem }
+.loads .effect { font-weight: 600 }
+
+.pass { justify-content: start; width: 100%; height: auto; padding: 0.375rem 0.5rem; font-size: 0.8125rem; text-align: start; white-space: normal }
+.words { display: grid; line-height: 1.3 }
+.words .effect { font-size: 0.75rem; font-weight: 400 }

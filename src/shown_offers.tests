@@ -1,0 +1,74 @@
+import test_tabs { css }
+import server/scenarios { becomes_true, wait }
+import ./counts { counted_crew, set_headcount_as }
+import ./main { play }
+import ./offers { layout, no_longer_current, offer_as }
+
+with scenarios, test_tabs
+
+// Passing Note on makes the loads 15, 5 and 17.25 seconds, so the 600 kits after the first take
+// 10,350 seconds. Passing Soap back makes them 22.5, 15 and 6, and the kits take 13,500.
+test "a captain sees what an offer would do, makes it, and their neighbor accepts" {
+  play(() => {
+    crew = counted_crew()
+    (bo, cy) = (crew.tab(crew.bo), crew.tab(crew.cy))
+    expect bo.texts(css(".pass .effect")) == ["25 min later", "27 min sooner"]
+    bo.click("Offer Note to Table 3")
+    expect bo.is_visible("Offered to Table 3") and not bo.is_visible("Offer Note to Table 3")
+    expect not bo.is_visible("Accept Note for Table 3")
+
+    expect becomes_true(15s, () => cy.is_visible("bo offers “Note” (45 s) to Table 3"))
+    expect cy.texts(css(".loads span"))
+      == ["Table 2: 20 s → 5 s", "Table 3: 6 s → 17.3 s", "27 min sooner"]
+    cy.click("Accept Note for Table 3")
+    expect cy.texts(css(".mine .name")) == ["Note", "Seal"]
+    expect becomes_true(15s, () => bo.is_visible("11:55 AM"))
+    expect bo.count(css(".offers li")) == 0
+  })
+}
+
+test "an offer can be declined or taken back, and others only watch" {
+  play(() => {
+    crew = counted_crew()
+    offer_as(crew.bo, crew, 1, 2)
+    expect crew.tab(each(crew.ann, crew.admin)).count(css(".offers button")) == 0
+    (person, button) = each((crew.cy, "Decline"), (crew.bo, "Take back"))
+    crew.tab(person).click("{button} Note for Table 3")
+    expect crew.board().offers.is_empty() and layout(crew) == "Fold Line | Soap Note | Seal"
+  })
+}
+
+test "a captain is warned of an offer to a table that has nobody at it" {
+  play(() => {
+    crew = counted_crew()
+    offer_as(crew.cy, crew, 2, 1)
+    crew.tab(crew.bo).click("Accept Seal for Table 2")
+    set_headcount_as(crew.cy, crew, 2, 0)
+    expect crew.tab(crew.bo).texts(css(".pass .danger")) == ["Would stop the line"]
+  })
+}
+
+test "an acceptance that's overtaken by the offer's end is refused, in plain words" {
+  play(() => {
+    crew = counted_crew()
+    offer_as(crew.bo, crew, 1, 2)
+    (bo, cy) = (crew.tab(crew.bo), crew.tab(crew.cy))
+    cy.set_network(:late_request(2s))
+    cy.click("Accept Note for Table 3")
+    bo.click("Take back Note for Table 3")
+    expect becomes_true(10s, () => cy.is_visible(no_longer_current))
+    expect layout(crew) == "Fold Line | Soap Note | Seal"
+  })
+}
+
+test "one press moves one step, whatever the network does" {
+  play(() => {
+    crew = counted_crew()
+    offer_as(crew.bo, crew, 1, 2)
+    cy = crew.tab(crew.cy)
+    cy.set_network(each(:lost_request(1), :lost_reply(1), :repeat(5s)))
+    cy.click("Accept Note for Table 3")
+    wait(45s)
+    expect layout(crew) == "Fold Line | Soap | Note Seal" and not cy.is_visible(no_longer_current)
+  })
+}
