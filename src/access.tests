@@ -63,7 +63,7 @@ fn set_up_users(name: Str) -> Customer {
   expect signed_out.post("/_calls/sign_out", "").status() == 204
   ((clerk, _), (leaver, leaver_id)) =
     (invited("clerk-{name}", :coordinator), invited("left-{name}", :coordinator))
-  make_offer(user, plan_day_for(admin, name))
+  make_offers(user, plan_day_for(admin, name))
   Customer {
     people: [user],
     staff: [copy admin, copy clerk],  // They may see every user's data.
@@ -87,7 +87,15 @@ fn plan_day_for(admin: TestClient, name: Str) -> Text {
   day_id
 }
 
-fn make_offer(captain: TestClient, day_id: Str) {
+// Sends each kind of call about an offer, and leaves one open.
+fn make_offers(captain: TestClient, day_id: Str) {
+  captain.send(Server.offers.decline(day_id, make_offer(captain, day_id)))
+  captain.send(Server.offers.take_back(day_id, make_offer(captain, day_id)))
+  _ = make_offer(captain, day_id)
+}
+
+fn make_offer(captain: TestClient, day_id: Str) -> Int {
   possible = captain.send(Server.board.show(day_id)).possible_offers
   captain.send(Server.offers.make(day_id, Seen.of(possible[0].handover)))
+  captain.send(Server.board.show(day_id)).offers[0].question.offer_id
 }

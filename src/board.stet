@@ -4,6 +4,7 @@ import ../share/pace { Pace }
 import ../share/values { Headcount }
 import ./access
 import ./account
+import ./advice { Advice }
 import ./day { Details, is_over }
 import ./forecast { Forecast }
 import ./line { Step, Table }
@@ -31,6 +32,7 @@ pub data Board {
   may_plan: Bool,
   tables: List<ShownTable>,
   forecast: Forecast?,
+  advice: Advice? = none,
   offers: List<ShownOffer> = [],
   possible_offers: List<PossibleOffer> = [],
 }
@@ -48,6 +50,7 @@ export query show(user: User, db: State, now: Now, id: Text) -> Board {
   }
 
   if has_ended { return shown }
+  shown.advice = shown.forecast.map(predicted => advice.for_day(saved, predicted))
   shown.offers = saved.offers.map(open => shown_offers.describe(db, user, saved, open))
   shown.possible_offers = shown_offers.possible(user, saved)
   shown

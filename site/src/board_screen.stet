@@ -2,8 +2,10 @@
 import icons { Icon }
 import locale
 import ../../src/board { Board }
+import ./advice_cards { AdviceCards }
 import ./forecast_figures { ForecastFigures }
 import ./layout { Shell }
+import ./moves_table { MovesTable }
 import ./offer_views { OpenOffers }
 import ./table_card { TableCard }
 
@@ -20,6 +22,13 @@ view BoardScreen(id: Text) at "/days/{id}" in Shell {
   <ol class="line" aria-label="The tables, in order">
     for table in @shown.tables { <TableCard shown={@shown} table={table}/> }
   </ol>
+  if (@shown.forecast, @shown.advice) is (some(now), some(given)) {
+    <AdviceCards shown={@shown} now={now} given={given}/>
+    <details>
+      <summary>"Compare every move"</summary>
+      <MovesTable now={now} ideas={given.ideas}/>
+    </details>
+  }
 }
 
 view Heading(shown: Board) {

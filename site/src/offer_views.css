@@ -14,7 +14,3 @@
 h2 { font-size: 1rem }
 .loads { display: flex; flex-wrap: wrap; gap: 0 1rem; font-size: 0.875rem }
 .loads .effect { font-weight: 600 }
-
-.pass { justify-content: start; width: 100%; height: auto; padding: 0.375rem 0.5rem; font-size: 0.8125rem; text-align: start; white-space: normal }
-.words { display: grid; line-height: 1.3 }
-.words .effect { font-size: 0.75rem; font-weight: 400 }

@@ -6,9 +6,9 @@ import widgets/toasts
 import ../../share/pace { Pace }
 import ../../src/board { Board }
 import ../../src/forecast { Forecast }
-import ../../src/handover { Outcome }
+import ../../src/handover { Handover, Outcome }
 import ../../src/offers
-import ../../src/shown_offers { PossibleOffer, ShownOffer }
+import ../../src/shown_offers { ShownOffer }
 import ./wording
 
 pub view OpenOffers(shown: Board) {
@@ -87,7 +87,7 @@ fn load_change(shown: Board, table_id: Int, after: Pace?) -> Text {
 fn load_text(load: Pace?) -> Text { load.map(wording.pace) else "nobody there" }
 
 // What a handover would do to the finishing time.
-view Effect(now: Forecast?, outcome: Outcome) {
+pub view Effect(now: Forecast?, outcome: Outcome) {
   match (now, outcome.forecast) {
     (some(before), some(after)) => {
       saved = before.finish - after.finish
@@ -101,19 +101,8 @@ view Effect(now: Forecast?, outcome: Outcome) {
   }
 }
 
-pub view OfferButton(shown: Board, possible: PossibleOffer, children: view()) {
-  live passing = possible.handover
-  live decision = calls.deciding_on(@passing)
+pub view OfferButton(day_id: Text, passing: Handover, children: view(), ...button) {
+  live decision = calls.deciding_on(passing)
 
-  <button
-    class="pass"
-    aria-label="Offer {@passing.step.name} to {@passing.receiver}"
-    on.click={await Server.offers.make(shown.id, @decision.seen)}
-  >
-    children()
-    <span class="words">
-      "Offer to {@passing.receiver}"
-      <Effect now={shown.forecast} outcome={possible.outcome}/>
-    </span>
-  </button>
+  <button on.click={await Server.offers.make(day_id, @decision.seen)} ...>children()</button>
 }

@@ -2,7 +2,8 @@
 import icons { Icon }
 import ../../src/board { Board, ShownTable }
 import ../../src/line { Step }
-import ./offer_views { OfferButton }
+import ../../src/shown_offers { PossibleOffer }
+import ./offer_views { Effect, OfferButton }
 import ./wording
 
 pub view StepList(shown: Board, table: ShownTable) {
@@ -29,11 +30,26 @@ view StepRow(shown: Board, step: Step) {
       <small>"Offered to {passing.receiver}"</small>
     }
     for it in @possible key it.handover.receiver_id {
-      <OfferButton shown={shown} possible={it}>
-        <span class="arrow">
-          <Icon name={if it.goes_back { icons.arrow_left } else { icons.arrow_right }}/>
-        </span>
-      </OfferButton>
+      <PassButton shown={shown} possible={it}/>
     }
   </li>
+}
+
+view PassButton(shown: Board, possible: PossibleOffer) {
+  live passing = possible.handover
+
+  <OfferButton
+    day_id={shown.id}
+    passing={@passing}
+    class="pass"
+    aria-label="Offer {@passing.step.name} to {@passing.receiver}"
+  >
+    <span class="arrow">
+      <Icon name={if possible.goes_back { icons.arrow_left } else { icons.arrow_right }}/>
+    </span>
+    <span class="words">
+      "Offer to {@passing.receiver}"
+      <Effect now={shown.forecast} outcome={possible.outcome}/>
+    </span>
+  </OfferButton>
 }

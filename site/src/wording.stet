@@ -2,6 +2,7 @@
 import locale
 import time
 import ../../share/pace { Pace }
+import ../../src/handover { Handover }
 
 // Such as "45 s", "3 min 20 s" or "1 h 5 min". Seconds are left out from an hour on.
 pub fn length(seconds: Int) -> Text {
@@ -39,4 +40,8 @@ pub fn margin(finish: Int, ends: time.TimeOfDay) -> Text {
 pub fn saving(minutes: Int) -> Text {
   if minutes == 0 { return "Same finishing time" }
   if minutes > 0 { "{length(minutes * 60)} sooner" } else { "{length(-minutes * 60)} later" }
+}
+
+pub fn handover(passing: Handover) -> Text {
+  "Pass “{passing.step.name}” from {passing.giver} to {passing.receiver}"
 }

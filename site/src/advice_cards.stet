@@ -1,0 +1,84 @@
+// What would speed up the line.
+import icons { Icon }
+import ../../src/advice { Advice, Idea }
+import ../../src/board { Board }
+import ../../src/forecast { Forecast }
+import ../../src/handover { Handover }
+import ./offer_views { OfferButton }
+import ./wording
+
+pub view AdviceCards(shown: Board, now: Forecast, given: Advice) {
+  <section>
+    <h2>"What would help"</h2>
+    <div class="cards">
+      for rank, idea in given.suggestions key rank {
+        <Suggestion shown={shown} now={now} idea={idea} is_best={rank == 0}/>
+      }
+      if not given.suggestions.any(idea => idea.move is :pass(_)) {
+        <article class="card quiet">
+          <p class="kind"><Icon name={icons.arrow_right_left}/>"Best handover"</p>
+          <h3>"No single handover helps"</h3>
+          <p class="muted">
+            "Each would miss the slowest table, or slow its neighbor just as much."
+          </p>
+        </article>
+      }
+    </div>
+  </section>
+}
+
+view Suggestion(shown: Board, now: Forecast, idea: Idea, is_best: Bool) {
+  live is_faster = now.pace.is_slower_than(idea.forecast.pace)
+
+  <article class="card suggestion" class.best={is_best}>
+    <p class="kind">
+      match idea.move {
+        :pass(_) => { <Icon name={icons.arrow_right_left}/>"Best handover" }
+        :add_volunteer(_) => { <Icon name={icons.user_plus}/>"Extra volunteer" }
+      }
+      if is_best {
+        <span class="badge primary">
+          if @is_faster { "Helps most" } else { "Start here" }
+        </span>
+      }
+    </p>
+    <h3>{describe(idea)}</h3>
+    <p class="gain">
+      if @is_faster {
+        <Gain now={now} after={idea.forecast}/>
+      } else {
+        "The slowest tables are tied, so the line only speeds up once each of them has had help."
+      }
+    </p>
+    if idea.move is :pass(passing) { <NextStep shown={shown} passing={passing}/> }
+  </article>
+}
+
+view Gain(now: Forecast, after: Forecast) {
+  <b class="success">{wording.saving(now.finish - after.finish)}</b>
+  " · {wording.pace(after.pace)} a kit, done at {wording.clock(after.finish)}"
+}
+
+pub fn describe(idea: Idea) -> Text {
+  match idea.move {
+    :pass(passing) => wording.handover(passing)
+    :add_volunteer(table) => "Add a volunteer to {table}"
+  }
+}
+
+// Says who can set a handover going, or gives them the button.
+view NextStep(shown: Board, passing: Handover) {
+  live ends = shown.tables.filter(it => it.id == passing.giver_id or it.id == passing.receiver_id)
+
+  if shown.possible_offers.first_where(it => it.handover == passing) is some(possible) {
+    <OfferButton day_id={shown.id} passing={possible.handover} class="primary small">
+      "Make this offer"
+    </OfferButton>
+  } else if shown.offers.first_where(it => it.question.handover == passing) is some(open) {
+    <small class="muted">"It's been offered, and is waiting for {open.receiver_captain}."</small>
+  } else if @ends.first_where(it => it.captain is none) is some(table) {
+    <small class="muted">"{table.name} needs a captain first."</small>
+  } else {
+    <small class="muted">"The captain of {passing.giver} can offer it."</small>
+  }
+}

@@ -1,0 +1,107 @@
+import test_tabs { css }
+import server/scenarios
+import ./counts { counted_crew }
+import ./day { sample_details, step }
+import ./line { Table }
+import ./main { play }
+
+pub type Few = Int where 1 <= it <= 4
+pub type Short = Int where 1 <= it <= 12
+pub data SmallTable { volunteers: Few, seconds: List<Short> } where seconds.size <= 3
+pub type SmallLine = List<SmallTable> where 1 <= it.size <= 4
+
+pub fn day_of(tables: [SmallTable]) -> Day {
+  var made = Day { details: sample_details() }
+  for at, small in tables {
+    var table = Table { id: made.new_id(), name: "Table {at + 1}", volunteers: small.volunteers }
+    for seconds in small.seconds { table.steps.push(step(made.new_id(), seconds)) }
+    made.tables.push(table)
+  }
+
+  made
+}
+
+// Paces here are in sixtieths of a second, which is exact for up to five volunteers.
+fn plain_best(saved: Day) -> Int {
+  works = saved.tables.map(table => table.work())
+  var best = Int.max_value()
+  for at, table in saved.tables {
+    best = min(best, slowest_with(saved, works, at))
+    for to, passed in [table.steps.first(), none, table.steps.last()] {
+      (some(moved), true) = (passed, 0 <= at + to - 1 < works.size) else continue
+      var changed = copy works
+      changed[at] -= moved.seconds
+      changed[at + to - 1] += moved.seconds
+      best = min(best, slowest_with(saved, changed, -1))
+    }
+  }
+
+  best
+}
+
+fn slowest_with(saved: Day, works: [Int], extra_at: Int) -> Int {
+  var slowest = 0
+  for at, table in saved.tables {
+    slowest =
+      max(slowest, works[at] * 60 / (table.volunteers + (if at == extra_at { 1 } else { 0 })))
+  }
+
+  slowest
+}
+
+test "the first suggestion is as fast as the best move that a plain search finds" (
+  tables: SmallLine,
+) {
+  saved = day_of(tables)
+  now = forecast.of(saved) else never
+  suggested = for_day(saved, now).suggestions.first()?.forecast.pace else now.pace
+  expect suggested.seconds * 60 / suggested.volunteers == plain_best(saved)
+}
+
+// A fourth volunteer at Table 2 makes the pace 15 seconds, and passing Note on makes it 17.25.
+test "an extra volunteer can beat the best handover" with scenarios, test_tabs {
+  play(() => {
+    crew = counted_crew()
+    tab = crew.tab(crew.ann)
+    expect tab.texts(css(".suggestion h3"))
+      == ["Add a volunteer to Table 2", "Pass “Note” from Table 2 to Table 3"]
+    expect tab.texts(css(".gain")) == [
+      "50 min sooner · 15 s a kit, done at 11:32 AM",
+      "27 min sooner · 17.3 s a kit, done at 11:55 AM",
+    ]
+    expect tab.texts(css(".best .badge")) == ["Helps most"]
+    expect tab.is_visible("The captain of Table 2 can offer it.")
+    tab.click("Compare every move")
+    expect tab.texts(css("tbody td:last-child")) == [
+      "50 min sooner",
+      "27 min sooner",
+      "Same finishing time",
+      "Same finishing time",
+      "25 min later",
+      "34 min later",
+      "1 h 20 min later",
+    ]
+  })
+}
+
+// The loads are 10, 60 and 4. Passing Note on makes them 10, 15 and 11.5.
+test "a captain can offer the best handover from its card" with scenarios, test_tabs {
+  play(() => {
+    crew = counted_crew([3, 1, 6])
+    tab = crew.tab(crew.bo)
+    expect tab.texts(css(".best h3")) == ["Pass “Note” from Table 2 to Table 3"]
+    tab.click("Make this offer")
+    expect tab.is_visible("It's been offered, and is waiting for cy.")
+  })
+}
+
+// The loads are 30, 30 and 24.
+test "when tables are tied, the advice promises no saving" with scenarios, test_tabs {
+  play(() => {
+    crew = counted_crew([1, 2, 1])
+    tab = crew.tab(crew.ann)
+    expect tab.texts(css(".best h3")) == ["Add a volunteer to Table 1"]
+    expect tab.is_visible("Start here") and tab.is_visible("No single handover helps")
+    expect tab.texts(css(".gain"))[0].starts_with("The slowest tables are tied")
+  })
+}
