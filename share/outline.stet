@@ -1,5 +1,6 @@
 // A line as a coordinator types it, or pastes it from a spreadsheet. Each step is a name and then
 // its seconds, and a blank line ends a table.
+import ./split
 import ./values { Name, Seconds, max_steps, max_tables }
 
 pub data PlannedStep { name: Name, seconds: Seconds }
@@ -62,4 +63,11 @@ fn cut_number(row: Str) -> (Str, Int)? {
 
 pub fn write(tables: [List<PlannedStep>]) -> Text {
   tables.map(steps => steps.map(step => "{step.name}, {step.seconds}").join("\n")).join("\n\n")
+}
+
+// Keeps the steps and their order, and ends the tables where their work is most even.
+pub fn split_evenly(tables: [List<PlannedStep>], table_count: Int) -> List<List<PlannedStep>> {
+  steps = tables.flat_map(it => it)
+  ends = [0] + split.even(steps.map(step => Int(step.seconds)), table_count)
+  List.filled_by(table_count, at => steps[ends[at]..ends[at + 1]].map(step => step))
 }

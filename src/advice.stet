@@ -5,6 +5,7 @@ import ./day { Day }
 import ./forecast { Forecast }
 import ./handover { Handover }
 import ./line
+import ./route { Route }
 
 pub type Move = pass(Handover) | add_volunteer(table: Text)
 
@@ -16,6 +17,7 @@ pub data Advice {
   suggestions: List<Idea>,
   // Every move that leaves the line running, whether or not it helps.
   ideas: List<Idea>,
+  route: Route,
 }
 
 pub fn for_day(saved: Day, now: Forecast) -> Advice {
@@ -23,6 +25,7 @@ pub fn for_day(saved: Day, now: Forecast) -> Advice {
   Advice {
     suggestions: in_order(best_of(passes, now), best_of(additions, now)),
     ideas: passes + additions,
+    route: route.to_balance(saved),
   }
 }
 

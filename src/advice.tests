@@ -70,7 +70,7 @@ test "an extra volunteer can beat the best handover" with scenarios, test_tabs {
       "27 min sooner · 17.3 s a kit, done at 11:55 AM",
     ]
     expect tab.texts(css(".best .badge")) == ["Helps most"]
-    expect tab.is_visible("The captain of Table 2 can offer it.")
+    expect tab.is_visible("The captain of Table 2 can offer “Note”.")
     tab.click("Compare every move")
     expect tab.texts(css("tbody td:last-child")) == [
       "50 min sooner",
@@ -91,7 +91,7 @@ test "a captain can offer the best handover from its card" with scenarios, test_
     tab = crew.tab(crew.bo)
     expect tab.texts(css(".best h3")) == ["Pass “Note” from Table 2 to Table 3"]
     tab.click("Make this offer")
-    expect tab.is_visible("It's been offered, and is waiting for cy.")
+    expect tab.is_visible("“Note” is on offer, and waiting for cy.")
   })
 }
 

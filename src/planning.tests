@@ -38,6 +38,21 @@ test "a coordinator previews the tables, and plans a day" with test_tabs {
   })
 }
 
+test "the steps can be split evenly over more tables or fewer" with test_tabs {
+  play(() => {
+    tab = signed_in("admin").open_tab("/days/new")
+    tab.click("Start from a sample care kit")
+    expect tab.texts(css(".preview b")) == ["28 s", "46 s", "30 s", "48 s", "32 s"]
+    tab.type("Steps, in order", "A, 30\nB, 10\nC, 20")
+    tab.click("One table more")
+    expect tab.value("Steps, in order") == "A, 30\n\nB, 10\nC, 20"
+    tab.click("One table more")
+    expect tab.is_disabled("One table more")
+    tab.click("One table fewer")
+    expect tab.texts(css(".preview b")) == ["30 s", "30 s"]
+  })
+}
+
 test "a mistake in the steps is explained, and what was typed stays" with test_tabs {
   play(() => {
     tab = signed_in("admin").open_tab("/days/new")

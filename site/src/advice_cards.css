@@ -6,3 +6,5 @@
 .kind { display: flex; gap: 0.375rem; align-items: center; width: 100%; min-height: 1.5rem; color: var(--muted-foreground); font-size: 0.8125rem }
 .kind .badge { margin-inline-start: auto }
 .card > p:not(.kind) { font-size: 0.875rem }
+
+.route ol { display: grid; gap: 0.125rem; padding-inline-start: 1.25rem; font-size: 0.875rem; list-style: decimal }

@@ -4,6 +4,7 @@ import ../../src/advice { Advice, Idea }
 import ../../src/board { Board }
 import ../../src/forecast { Forecast }
 import ../../src/handover { Handover }
+import ../../src/route { Route }
 import ./offer_views { OfferButton }
 import ./wording
 
@@ -23,8 +24,29 @@ pub view AdviceCards(shown: Board, now: Forecast, given: Advice) {
           </p>
         </article>
       }
+      <RouteCard shown={shown} now={now} way={given.route}/>
     </div>
   </section>
+}
+
+view RouteCard(shown: Board, now: Forecast, way: Route) {
+  <article class="card route">
+    <p class="kind"><Icon name={icons.scale}/>"Best balance"</p>
+    if way.first_handovers.first() is some(first) {
+      <h3>"{way.length.with_noun("handover", "handovers")} from the fastest line"</h3>
+      <p><Gain now={now} after={way.forecast}/></p>
+      <ol>
+        for at, passing in way.first_handovers key at { <li>{wording.handover(passing)}</li> }
+      </ol>
+      if way.length > way.first_handovers.size {
+        <small class="muted">"And then {way.length - way.first_handovers.size} more."</small>
+      }
+      <NextStep shown={shown} passing={first} label="Make the first offer"/>
+    } else {
+      <h3 class="success">"The line is balanced"</h3>
+      <p class="muted">"With these headcounts, no other split of the steps would be faster."</p>
+    }
+  </article>
 }
 
 view Suggestion(shown: Board, now: Forecast, idea: Idea, is_best: Bool) {
@@ -67,18 +89,20 @@ pub fn describe(idea: Idea) -> Text {
 }
 
 // Says who can set a handover going, or gives them the button.
-view NextStep(shown: Board, passing: Handover) {
+view NextStep(shown: Board, passing: Handover, label: Str = "Make this offer") {
   live ends = shown.tables.filter(it => it.id == passing.giver_id or it.id == passing.receiver_id)
 
   if shown.possible_offers.first_where(it => it.handover == passing) is some(possible) {
     <OfferButton day_id={shown.id} passing={possible.handover} class="primary small">
-      "Make this offer"
+      {label}
     </OfferButton>
   } else if shown.offers.first_where(it => it.question.handover == passing) is some(open) {
-    <small class="muted">"It's been offered, and is waiting for {open.receiver_captain}."</small>
+    <small class="muted">
+      "“{passing.step.name}” is on offer, and waiting for {open.receiver_captain}."
+    </small>
   } else if @ends.first_where(it => it.captain is none) is some(table) {
     <small class="muted">"{table.name} needs a captain first."</small>
   } else {
-    <small class="muted">"The captain of {passing.giver} can offer it."</small>
+    <small class="muted">"The captain of {passing.giver} can offer “{passing.step.name}”."</small>
   }
 }

@@ -2,6 +2,7 @@
 import editing { Draft }
 import router
 import ../../share/outline { PlannedStep }
+import ../../share/values { max_tables }
 import ../../src/planning { NewDay }
 import ./details_fields { DetailsFields }
 import ./layout { Shell }
@@ -59,7 +60,7 @@ view NewDayScreen() at "/days/new" in Shell {
           </div>
         }
       </div>
-      <Preview text={@draft.steps.text()}/>
+      <Preview text={@draft.steps.text()} on.rewrite={@draft.steps.set(value)}/>
     </div>
     <footer>
       <button class="primary">"Create the day"</button>
@@ -74,12 +75,13 @@ fn reading_of(text: Str) -> Reading {
   :tables(outline.read(text) catch mistake { return :mistake(mistake.message) })
 }
 
-view Preview(text: Str) {
+view Preview(text: Str, on.rewrite: Text) {
   <div class="preview stack">
     <h2>"Your line"</h2>
     match reading_of(text) {
       :mistake(message) => <p class="empty">{message}</p>
       :tables(tables) => {
+        <EvenSplit tables={tables} on.rewrite={on.rewrite(value)}/>
         <ol class="list">
           for at, steps in tables key at {
             <li>
@@ -95,5 +97,35 @@ view Preview(text: Str) {
         </p>
       }
     }
+  </div>
+}
+
+view EvenSplit(tables: List<List<PlannedStep>>, on.rewrite: Text) {
+  live most = min(tables.sum(steps => steps.size), max_tables)
+
+  fn split_over(count: Int) {
+    on.rewrite(outline.write(outline.split_evenly(tables, count)))
+  }
+
+  <div class="row">
+    <button type="button" class="small" on.click={split_over(tables.size)}>
+      "Even out the work"
+    </button>
+    <button
+      type="button"
+      class="small"
+      disabled={tables.size <= 1}
+      on.click={split_over(tables.size - 1)}
+    >
+      "One table fewer"
+    </button>
+    <button
+      type="button"
+      class="small"
+      disabled={tables.size >= @most}
+      on.click={split_over(tables.size + 1)}
+    >
+      "One table more"
+    </button>
   </div>
 }
