@@ -36,4 +36,8 @@
 fieldset[name=code] { display: contents }
 
 .fields { display: grid; grid-template-columns: repeat(auto-fit, minmax(min(16rem, 100%), 1fr)); gap: 1rem }
-.fields.short { grid-template-columns: repeat(auto-fit, minmax(9rem, 1fr)) }
+.fields.short { grid-template-columns: repeat(auto-fit, minmax(min(max(9rem, 22%), 45%), 1fr)) }
+
+/* For a box that spaces its parts by a gap, in place of the margins that prose has. */
+.snug :is(p, h2, h3, ol, ul) { max-width: none; margin: 0 }
+.flow > .alert { max-width: none }

@@ -69,6 +69,7 @@ test "an extra volunteer can beat the best handover" with scenarios, test_tabs {
       "50 min sooner · 15 s a kit, done at 11:32 AM",
       "27 min sooner · 17.3 s a kit, done at 11:55 AM",
     ]
+    expect tab.has_text(css(".best-move"), "Add a volunteer to Table 2 to finish 50 min sooner.")
     expect tab.texts(css(".best .badge")) == ["Helps most"]
     expect tab.is_visible("The captain of Table 2 can offer “Note”.")
     tab.click("Compare every move")

@@ -8,10 +8,30 @@ import ../../src/route { Route }
 import ./offer_views { OfferButton }
 import ./wording
 
+// The advice in one line, for the top of the screen.
+pub view BestMove(shown: Board) {
+  (some(now), some(given)) = (shown.forecast, shown.advice) else return
+  best = given.suggestions.first() else return
+
+  <p class="best-move">
+    <Icon name={icons.lightbulb}/>
+    <span>
+      if given.route.length == 0 { "The line is balanced. " }
+      <b>"{describe(best)}"</b>
+      if best.forecast.finish < now.finish {
+        " to finish {wording.saving(now.finish - best.forecast.finish)}. "
+      } else {
+        " as a start. "
+      }
+      <a href="#advice">"See what would help"</a>
+    </span>
+  </p>
+}
+
 pub view AdviceCards(shown: Board, now: Forecast, given: Advice) {
-  <section>
+  <section id="advice">
     <h2>"What would help"</h2>
-    <div class="cards">
+    <div class="cards snug">
       for rank, idea in given.suggestions key rank {
         <Suggestion shown={shown} now={now} idea={idea} is_best={rank == 0}/>
       }

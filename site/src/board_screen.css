@@ -1,6 +1,6 @@
 h1 { overflow-wrap: anywhere }
 
-.facts { display: flex; flex-wrap: wrap; gap: 0.25rem 1.25rem }
+.facts { display: flex; flex-wrap: wrap; gap: 0.25rem 1.25rem; max-width: none }
 .facts span { display: inline-flex; gap: 0.375rem; align-items: center; overflow-wrap: anywhere }
 
 .line {

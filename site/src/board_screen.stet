@@ -2,7 +2,7 @@
 import icons { Icon }
 import locale
 import ../../src/board { Board }
-import ./advice_cards { AdviceCards }
+import ./advice_cards { AdviceCards, BestMove }
 import ./forecast_figures { ForecastFigures }
 import ./layout { Shell }
 import ./moves_table { MovesTable }
@@ -18,8 +18,9 @@ view BoardScreen(id: Text) at "/days/{id}" in Shell {
     <p class="alert">"This day is over, so its plan can't be changed."</p>
   }
   <ForecastFigures shown={@shown}/>
+  <BestMove shown={@shown}/>
   <OpenOffers shown={@shown}/>
-  <ol class="line" aria-label="The tables, in order">
+  <ol class="line snug" aria-label="The tables, in order">
     for table in @shown.tables { <TableCard shown={@shown} table={table}/> }
   </ol>
   if (@shown.forecast, @shown.advice) is (some(now), some(given)) {
@@ -49,5 +50,8 @@ view Heading(shown: Board) {
         }
       </p>
     </hgroup>
+    if shown.tables.first_where(table => table.is_mine) is some(mine) {
+      <a class="button narrow-only" href="#table-{mine.id}">"Go to your table"</a>
+    }
   </header>
 }

@@ -27,13 +27,13 @@ view DaysScreen() at "/" in Shell {
       }
     </p>
   } else {
-    <ul class="days" aria-label="Coming up">
+    <ul class="days snug" aria-label="Coming up">
       for it in @coming { <DayCard listed={it}/> }
     </ul>
   }
   if not @past.is_empty() {
     <h2>"Past days"</h2>
-    <ul class="days past" aria-label="Past days">
+    <ul class="days past snug" aria-label="Past days">
       for it in @past { <DayCard listed={it}/> }
     </ul>
   }

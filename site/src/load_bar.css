@@ -1,4 +1,4 @@
-.load { --bar: var(--primary); position: relative; display: grid; grid-template-rows: 1fr auto; gap: 0.375rem; height: 9rem }
+.load { --bar: var(--primary); position: relative; display: grid; grid-template-rows: 1fr auto; gap: 0.375rem; height: 8.5rem }
 .slowest { --bar: var(--slow) }
 
 .track { display: flex; flex-direction: column-reverse; min-height: 0; border-bottom: 2px solid var(--border) }

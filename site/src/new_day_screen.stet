@@ -42,7 +42,7 @@ view NewDayScreen() at "/days/new" in Shell {
   >
     <DetailsFields details={edit @draft.details}/>
     <div class="columns">
-      <div class="stack">
+      <div class="stack snug">
         <div>
           <label>
             "Steps, in order"
@@ -76,7 +76,7 @@ fn reading_of(text: Str) -> Reading {
 }
 
 view Preview(text: Str, on.rewrite: Text) {
-  <div class="preview stack">
+  <div class="preview stack snug">
     <h2>"Your line"</h2>
     match reading_of(text) {
       :mistake(message) => <p class="empty">{message}</p>

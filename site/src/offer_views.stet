@@ -15,7 +15,7 @@ pub view OpenOffers(shown: Board) {
   live mine_first = shown.offers.sorted_by(open => not open.may_answer)
 
   if not shown.offers.is_empty() {
-    <ul class="offers" aria-label="Open offers">
+    <ul class="offers snug" aria-label="Open offers">
       for open in @mine_first key open.question.offer_id { <OfferCard shown={shown} open={open}/> }
     </ul>
   }

@@ -16,7 +16,7 @@
 b { font-variant-numeric: tabular-nums; font-weight: 600; white-space: nowrap }
 .total { padding-inline: 0.5rem; color: var(--muted-foreground); font-size: 0.8125rem; text-align: end }
 
-.pass { justify-content: start; width: 100%; height: auto; padding: 0.375rem 0.5rem; font-size: 0.8125rem; text-align: start; white-space: normal }
+.pass { border: 1px solid var(--input); background: var(--card); justify-content: start; width: 100%; height: auto; padding: 0.375rem 0.5rem; font-size: 0.8125rem; text-align: start; white-space: normal }
 .words { display: grid; line-height: 1.3 }
 .words :global(.effect) { font-size: 0.75rem; font-weight: 400 }
 .arrow { display: flex }

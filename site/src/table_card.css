@@ -14,7 +14,8 @@
 }
 .mine { border-color: var(--primary); box-shadow: 0 0 0 1px var(--primary) }
 
-.heading { display: grid; grid-template-columns: 1fr auto; align-items: center }
+.heading { display: grid; grid-template-columns: 1fr auto; align-items: center; align-content: start }
+h3 { font-size: 1.0625rem }
 .captain {
   display: flex;
   grid-column: 1 / -1;

@@ -11,7 +11,6 @@ pub view TableCard(shown: Board, table: ShownTable) {
   var is_editing = false
 
   <li class="table" class.mine={table.is_mine} id="table-{table.id}">
-    <LoadBar shown={shown} table={table}/>
     <div class="heading">
       <h3>{table.name}</h3>
       if shown.may_plan {
@@ -41,6 +40,7 @@ pub view TableCard(shown: Board, table: ShownTable) {
         }
       </p>
     </div>
+    <LoadBar shown={shown} table={table}/>
     if table.may_count {
       <HeadcountForm day_id={shown.id} table={table}/>
     } else {
