@@ -41,3 +41,5 @@ fieldset[name=code] { display: contents }
 /* For a box that spaces its parts by a gap, in place of the margins that prose has. */
 .snug :is(p, h2, h3, ol, ul) { max-width: none; margin: 0 }
 .flow > .alert { max-width: none }
+.apart { margin-inline-end: auto }
+.apart:empty { display: none }

@@ -9,6 +9,7 @@ import ./planning { sample_plan }
 import ./tables { TableSettings }
 import ./board
 import ./offers
+import ./steps
 
 // This fails if a user can see or change what's another's, or use what's only for staff. It finds
 // each export by itself, so keep it when you replace the example. If the app is meant to share
@@ -67,7 +68,7 @@ fn set_up_users(name: Str) -> Customer {
   Customer {
     people: [user],
     staff: [copy admin, copy clerk],  // They may see every user's data.
-    staff_only: ["/_calls/people/*", "/_calls/planning/*", "/_calls/tables/*"],
+    staff_only: ["/_calls/people/*", "/_calls/planning/*", "/_calls/steps/*", "/_calls/tables/*"],
     refused: [(signed_out, "/_calls/account/my_name"), (clerk, only_for_admins)],
     leavers: [(leaver, admin.new_call(Server.people.set_disabled(leaver_id, true)))],
   }
@@ -82,6 +83,7 @@ fn plan_day_for(admin: TestClient, name: Str) -> Text {
     was = TableSettings { name: table.name, captain_id: none }
     change = Edit.of(was, TableSettings { ..was, captain_id: id_of(admin, name) })
     _ = admin.send(Server.tables.update(day_id, table.id, change))
+    admin.send(Server.steps.add(day_id, table.id, "Check", 5, table.steps[0].id))
   }
 
   day_id

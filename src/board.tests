@@ -42,7 +42,7 @@ test "a captain finds their day, and sees each table's steps in order" with test
     expect tab.texts(css(".captain")) == ["ann", "bo (you)", "cy"]
     expect tab.texts(css(".steps .name")) == ["Fold", "Line", "Soap", "Note", "Seal"]
     expect tab.texts(css(".steps b")) == ["20 s", "10 s", "15 s", "45 s", "24 s"]
-    expect tab.texts(css(".total")) == ["30 s a kit", "1 min a kit", "24 s a kit"]
+    expect tab.texts(css(".total")) == ["30 s in all", "1 min in all", "24 s in all"]
   })
 }
 

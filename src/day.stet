@@ -31,6 +31,15 @@ pub fn Day.find_table(self, table_id: Int) -> Size {
   line.position_of(@tables, table_id) else fail calls.not_found("That table has been removed.")
 }
 
+// Returns the position of the step's table, and then the step's place there.
+pub fn Day.find_step(self, step_id: Int) -> (Size, Size) {
+  for at, table in @tables {
+    if table.steps.find_where(step => step.id == step_id) is some(place) { return (at, place) }
+  }
+
+  fail calls.not_found("That step has been removed.")
+}
+
 pub fn Day.close_offer(edit self, offer_id: Int) { @offers.retain(open => open.id != offer_id) }
 
 pub fn Day.has_captain(self, user_id: Str) -> Bool {

@@ -63,8 +63,10 @@ pub view Shell(children: view()) in Layout {
 // the div.
 pub view Field(label: Str, ...input) {<div><label>{label} <input .../></label></div>}
 
-pub view DialogButtons(label: Str = "Save", on.cancel) {
+// Any children go at the far end from Save, as a button that deletes should.
+pub view DialogButtons(label: Str = "Save", on.cancel, children: view()) {
   <footer>
+    <div class="apart">children()</div>
     <button class="primary">{label}</button>
     <button type="button" on.click={on.cancel()}>"Cancel"</button>
   </footer>

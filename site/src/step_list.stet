@@ -4,9 +4,12 @@ import ../../src/board { Board, ShownTable }
 import ../../src/line { Step }
 import ../../src/shown_offers { PossibleOffer }
 import ./offer_views { Effect, OfferButton }
+import ./step_tools { NewStep, StepEditor }
 import ./wording
 
 pub view StepList(shown: Board, table: ShownTable) {
+  var is_adding = false
+
   <div class="work">
     if table.steps.is_empty() {
       <p class="muted">"No steps. Kits pass straight on."</p>
@@ -14,7 +17,21 @@ pub view StepList(shown: Board, table: ShownTable) {
       <ol class="steps">
         for step in table.steps { <StepRow shown={shown} step={step}/> }
       </ol>
-      <p class="total">"{wording.length(table.work)} a kit"</p>
+    }
+    <div class="foot">
+      if shown.may_plan {
+        <button
+          class="ghost small"
+          aria-label="Add a step to {table.name}"
+          on.click={@is_adding = true}
+        >
+          <Icon name={icons.plus}/>"Step"
+        </button>
+      }
+      <p class="total">"{wording.length(table.work)} in all"</p>
+    </div>
+    if @is_adding {
+      <NewStep day_id={shown.id} table={table} on.close={@is_adding = false}/>
     }
   </div>
 }
@@ -23,9 +40,24 @@ view StepRow(shown: Board, step: Step) {
   live offered =
     shown.offers.map(open => open.question.handover).filter(it => it.step.id == step.id)
   live possible = shown.possible_offers.filter(it => it.handover.step.id == step.id)
+  var is_editing = false
 
   <li class.offered={not @offered.is_empty()}>
-    <div class="step"><span class="name">{step.name}</span> <b>"{step.seconds} s"</b></div>
+    if shown.may_plan {
+      <button
+        class="plain step"
+        aria-label="Edit {step.name}"
+        title="Edit this step"
+        on.click={@is_editing = true}
+      >
+        <StepWords step={step}/>
+      </button>
+    } else {
+      <div class="step"><StepWords step={step}/></div>
+    }
+    if @is_editing {
+      <StepEditor day_id={shown.id} step={step} on.close={@is_editing = false}/>
+    }
     for passing in @offered key passing.receiver_id {
       <small>"Offered to {passing.receiver}"</small>
     }
@@ -33,6 +65,11 @@ view StepRow(shown: Board, step: Step) {
       <PassButton shown={shown} possible={it}/>
     }
   </li>
+}
+
+view StepWords(step: Step) {
+  <span class="name">{step.name}</span>
+  <b>"{step.seconds} s"</b>
 }
 
 view PassButton(shown: Board, possible: PossibleOffer) {

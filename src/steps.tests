@@ -1,0 +1,97 @@
+import test_tabs { css }
+import server/scenarios
+import ./board { Crew }
+import ./counts { counted_crew }
+import ./main { play }
+import ./offers { accept_as, layout, newest_question, no_longer_current, offer_as }
+import ./planning { sample_plan }
+import ./account
+
+with scenarios
+
+fn retiming(crew: Crew, step: Step, seconds: Seconds) -> calls.ExportCall<StepSettings> {
+  was = StepSettings { name: step.name, seconds: step.seconds }
+  Server.steps.update(crew.day_id, step.id, Edit.of(was, StepSettings { ..was, seconds }))
+}
+
+test "a coordinator adds, retimes and removes steps, and the forecast follows" with test_tabs {
+  play(() => {
+    crew = counted_crew()
+    tab = crew.tab(crew.admin)
+    tab.click("Add a step to Table 2")
+    tab.type("Step", "Socks")
+    tab.type("Seconds for one kit", "6")
+    tab.type("Where it goes", "Before “Note”")
+    tab.click("Add step")
+    expect layout(crew) == "Fold Line | Soap Socks Note | Seal" and tab.is_visible("22 s a kit")
+
+    tab.click("Edit Note")
+    tab.type("Seconds for one kit", "30")
+    tab.click("Save")
+    expect tab.is_visible("17 s a kit")
+
+    tab.click("Edit Soap")
+    tab.click("Remove step")
+    tab.click("Remove")
+    expect tab.texts(css(".steps .name")) == ["Fold", "Line", "Socks", "Note", "Seal"]
+  })
+}
+
+test "a captain can't change the list of steps" with test_tabs {
+  play(() => {
+    crew = counted_crew()
+    (table, fold) = (crew.table(0), crew.table(0).steps[0])
+    tab = crew.tab(crew.ann)
+    expect not tab.is_visible("Edit Fold") and not tab.is_visible("Add a step to Table 1")
+    expect crew.ann.send(Server.steps.add(crew.day_id, table.id, "Rest", 5, none)) fails e
+      and e.kind is :forbidden
+    expect crew.ann.send(retiming(crew, fold, 1)) fails e and e.kind is :forbidden
+    expect crew.ann.send(Server.steps.remove(crew.day_id, Seen.of(fold))) fails e
+      and e.kind is :forbidden
+  })
+}
+
+test "an offer lapses if its step is retimed, removed or no longer last" {
+  play(() => {
+    crew = counted_crew()
+    offer_as(crew.bo, crew, 1, 2)
+    (question, table) = (newest_question(crew), crew.table(1))
+    match each(0..3) {
+      0 => _ = crew.admin.send(retiming(crew, table.steps[1], 90))
+      1 => crew.admin.send(Server.steps.remove(crew.day_id, Seen.of(table.steps[1])))
+      else => crew.admin.send(Server.steps.add(crew.day_id, table.id, "Sticker", 5, none))
+    }
+
+    expect accept_as(crew.cy, crew, question) fails e and e.message == no_longer_current
+  })
+}
+
+test "a step isn't added before one that has just left the table" {
+  play(() => {
+    crew = counted_crew()
+    table = crew.table(1)
+    offer_as(crew.bo, crew, 1, 2)
+    accept_as(crew.cy, crew, newest_question(crew))
+    adding = Server.steps.add(crew.day_id, table.id, "Socks", 5, table.steps[1].id)
+    expect crew.admin.send(adding) fails e and e.message.ends_with("is no longer at this table.")
+  })
+}
+
+test "a line keeps from one step to a hundred" {
+  play(() => {
+    admin = account.signed_in("admin")
+    one = admin.send(Server.planning.create(planning.NewDay { ..sample_plan(), steps: "Fold, 5" }))
+    only = admin.send(Server.board.show(one)).tables[0].steps[0]
+    expect admin.send(Server.steps.remove(one, Seen.of(only))) fails e
+      and e.message == "A line needs at least one step."
+
+    full = admin.send(Server.planning.create(planning.NewDay {
+      ..sample_plan(),
+      steps: "Fold, 5\n".repeat(100),
+    }))
+
+    table_id = admin.send(Server.board.show(full)).tables[0].id
+    expect admin.send(Server.steps.add(full, table_id, "More", 5, none)) fails e
+      and e.message == "A line can have up to 100 steps."
+  })
+}
