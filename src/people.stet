@@ -4,12 +4,15 @@
 //
 // Nothing here sets a password or an address, since whoever can do that can sign in as anyone, and
 // read what's private to them. People choose their own passwords, by a link that's mailed to them.
-import server/backend { After, Staff, Tx }
+import calls
+import server/backend { After, Staff, Tx, User }
 import server/members
 import server/password_reset
+import ./access
 import ./account
 import ./account { UserName }
 import ./account_mail
+import ./day { is_over }
 import ./roles
 import ./roles { Role }
 import ./state { database, State }
@@ -70,6 +73,14 @@ Invitation is backend.Change {
 
 // Removes someone who hasn't accepted, which ends their link and frees their address.
 export mutation withdraw(staff: Staff, edit db: State, edit tx: Tx, id: Text) {
+  for _, saved in access.days(db, User.of_staff(staff)) {
+    if saved.has_captain(id) and not is_over(saved.details.date, tx.now) {
+      fail calls.invalid(
+        "They captain a table on “{saved.details.title}”. Choose another captain first."
+      )
+    }
+  }
+
   members.withdraw_invitation(edit tx, id, members.as_staff(staff), database)
   db.names.remove(id)
 }

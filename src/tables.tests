@@ -1,12 +1,19 @@
 import test_tabs { css }
 import server/scenarios
 import ./account { joined }
-import ./board { new_crew }
+import ./board { Crew, new_crew }
 import ./main { play }
+import ./offers { accept_as, layout, newest_question, no_longer_current, offer_as }
 import ./people { invited }
 import ./days
 
 with scenarios
+
+fn removing(crew: Crew, at: Int) -> calls.ExportCall<()> {
+  table = crew.table(at)
+  seen = Removal { table_id: table.id, captain_id: table.captain?.id, volunteers: table.volunteers }
+  Server.tables.remove(crew.day_id, Seen.of(seen))
+}
 
 test "a coordinator names a table, and chooses its captain" with test_tabs {
   play(() => {
@@ -40,7 +47,7 @@ test "a captain needs an account that works" {
   })
 }
 
-test "a captain can't edit a table, even their own" {
+test "a captain can't edit, add or remove a table, even their own" {
   play(() => {
     crew = new_crew()
     table = crew.table(0)
@@ -48,5 +55,78 @@ test "a captain can't edit a table, even their own" {
     change = Edit.of(was, TableSettings { ..was, name: "Mine" })
     expect crew.ann.send(Server.tables.update(crew.day_id, table.id, change)) fails e
       and e.message == "Only a coordinator can do that."
+    expect crew.ann.send(Server.tables.add(crew.day_id, :after, table.id)) fails e
+      and e.kind is :forbidden
+    expect crew.ann.send(removing(crew, 0)) fails e and e.kind is :forbidden
+  })
+}
+
+test "a coordinator adds empty tables, and removes one" with test_tabs {
+  play(() => {
+    crew = new_crew()
+    tab = crew.tab(crew.admin)
+    tab.click("Change Table 1")
+    tab.click("Add a table before")
+    tab.click("Change Table 2")
+    tab.click("Add a table after")
+    tab.click("Change Table 4")
+    tab.click("Remove table")
+    tab.click("Remove")
+    tab.click("Change Table 3")
+    tab.click("Add a table after")
+    expect tab.texts(css(".table h3")) == ["Table 1", "Table 2", "Table 5", "Table 3", "Table 6"]
+    expect layout(crew) == "Fold Line | Soap Note |  | Seal | "
+  })
+}
+
+test "a table isn't removed if it has been given a step meanwhile" {
+  play(() => {
+    crew = new_crew()
+    offer_as(crew.cy, crew, 2, 1)
+    accept_as(crew.bo, crew, newest_question(crew))
+    late_call = removing(crew, 2)
+    offer_as(crew.bo, crew, 1, 2)
+    accept_as(crew.cy, crew, newest_question(crew))
+    expect crew.admin.send(late_call) fails e
+      and e.message == "Table 3 still has steps. Its captain has to pass them on first."
+  })
+}
+
+test "an offer lapses if a table is put between its two" {
+  play(() => {
+    crew = new_crew()
+    offer_as(crew.bo, crew, 1, 2)
+    question = newest_question(crew)
+    crew.admin.send(Server.tables.add(crew.day_id, :after, crew.table(1).id))
+    expect accept_as(crew.cy, crew, question) fails e and e.message == no_longer_current
+  })
+}
+
+test "a line has at most 30 tables, and no two with the same name" {
+  play(() => {
+    crew = new_crew()
+    table = crew.table(0)
+    adding = Server.tables.add(crew.day_id, :after, table.id)
+    for _ in 3..30 { crew.admin.send(adding) }
+    expect crew.admin.send(adding) fails e and e.message == "A line can have up to 30 tables."
+
+    was = TableSettings { name: table.name, captain_id: table.captain?.id }
+    change = Edit.of(was, TableSettings { ..was, name: "table 2" })
+    expect crew.admin.send(Server.tables.update(crew.day_id, table.id, change)) fails e
+      and e.message == "Another table has that name."
+  })
+}
+
+test "an invitation isn't withdrawn from someone who captains a coming day" {
+  play(() => {
+    crew = new_crew()
+    crew.admin.send(Server.people.invite("Di", "di@example.com", :volunteer))
+    id = people.id_of(crew.admin, "di")
+    crew.set_captain(0, id)
+    expect crew.admin.send(Server.people.withdraw(id)) fails e
+      and e.message == "They captain a table on “Spring kits”. Choose another captain first."
+    scenarios.wait(168h)
+    crew.admin.send(Server.people.withdraw(id))
+    expect crew.table(0).captain?.name == "Someone who has left"
   })
 }

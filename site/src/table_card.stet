@@ -4,7 +4,7 @@ import ../../src/board { Board, ShownTable }
 import ./headcount { HeadcountForm }
 import ./load_bar { LoadBar }
 import ./step_list { StepList }
-import ./table_tools { TableEditor }
+import ./table_tools { TableEditor, TableMenu }
 import ./wording
 
 pub view TableCard(shown: Board, table: ShownTable) {
@@ -14,13 +14,7 @@ pub view TableCard(shown: Board, table: ShownTable) {
     <div class="heading">
       <h3>{table.name}</h3>
       if shown.may_plan {
-        <button
-          class="ghost icon small"
-          aria-label="Edit {table.name}"
-          on.click={@is_editing = true}
-        >
-          <Icon name={icons.pencil}/>
-        </button>
+        <TableMenu day_id={shown.id} table={table} on.change={@is_editing = true}/>
       }
       <p class="captain">
         if table.captain is some(captain) {

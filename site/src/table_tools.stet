@@ -1,12 +1,43 @@
 // What a coordinator uses to change a table.
+import calls
 import editing { Draft }
+import icons { Icon }
 import text_search
 import widgets/combobox { Option }
 import widgets/dialog
+import widgets/menus { Menu, MenuItem }
 import ../../src/board { ShownTable }
 import ../../src/people { Person }
-import ../../src/tables { TableSettings }
+import ../../src/tables { Removal, TableSettings }
 import ./layout { DialogButtons, Field }
+
+pub view TableMenu(day_id: Text, table: ShownTable, on.change) {
+  live decision = calls.deciding_on(Removal {
+    table_id: table.id,
+    captain_id: table.captain?.id,
+    volunteers: table.volunteers,
+  })
+
+  action remove() {
+    skip if running
+
+    if await dialog.confirm("Remove {table.name}?", accept: "Remove", is_destructive: true) {
+      await Server.tables.remove(day_id, @decision.seen)
+    }
+  }
+
+  <Menu class="ghost icon small" aria-label="Change {table.name}">
+    view label() { <Icon name={icons.ellipsis}/> }
+    <MenuItem on.click={on.change()}>"Name and captain"</MenuItem>
+    <MenuItem on.click={Server.tables.add(day_id, :before, table.id)}>
+      "Add a table before"
+    </MenuItem>
+    <MenuItem on.click={Server.tables.add(day_id, :after, table.id)}>"Add a table after"</MenuItem>
+    <MenuItem disabled={not table.steps.is_empty()} on.click={remove()}>
+      if table.steps.is_empty() { "Remove table" } else { "Remove, once it has no steps" }
+    </MenuItem>
+  </Menu>
+}
 
 pub view TableEditor(day_id: Text, table: ShownTable, on.close) {
   var draft = Draft.of(TableSettings { name: table.name, captain_id: table.captain?.id })
