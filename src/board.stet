@@ -29,6 +29,7 @@ pub data Board {
   id: Text,
   details: Details,
   is_over: Bool,
+  is_coordinator: Bool,
   may_plan: Bool,
   tables: List<ShownTable>,
   forecast: Forecast?,
@@ -44,6 +45,7 @@ export query show(user: User, db: State, now: Now, id: Text) -> Board {
     id,
     details: saved.details,
     is_over: has_ended,
+    is_coordinator: access.is_coordinator(user),
     may_plan: access.is_coordinator(user) and not has_ended,
     tables: saved.tables.map(table => shown_table(db, user, table, has_ended)),
     forecast: forecast.of(saved),

@@ -1,5 +1,5 @@
-// Planning a new day.
-import calls
+// Planning a day, changing its details and deleting it.
+import calls { Edit, Seen }
 import server/backend { Tx, User }
 import ../share/outline { Mistake, PlannedStep }
 import ./access
@@ -21,6 +21,37 @@ export mutation create(user: User, edit db: State, edit tx: Tx, new_day: NewDay)
   id = tx.new_id()
   db.save_day(id, laid_out(new_day.details, tables))
   id
+}
+
+// Gives an earlier day's details and steps, if a new one is to be like it.
+export query starting_point(user: User, db: State, like: Text?) -> NewDay? {
+  access.check_coordinator(user)
+  earlier = access.day(db, user, try like)
+  tables = earlier.tables
+    .filter(table => not table.steps.is_empty())
+    .map(table => table.steps.map(step => PlannedStep { name: step.name, seconds: step.seconds }))
+  NewDay { details: earlier.details, steps: outline.write(tables) }
+}
+
+export mutation update(
+  user: User,
+  edit db: State,
+  edit tx: Tx,
+  day_id: Text,
+  change: Edit<Details>,
+) -> Details {
+  var saved = access.day_to_plan(db, user, day_id, tx.now)
+  details = change.over(saved.details)
+  check_details(details, tx.now)
+  saved.details = details
+  db.save_day(day_id, saved)
+  details
+}
+
+export mutation delete(user: User, edit db: State, day_id: Text, seen: Seen<Details>) {
+  access.check_coordinator(user)
+  seen.check_unchanged(access.day(db, user, day_id).details)
+  db.days.remove(day_id)
 }
 
 fn check_details(details: Details, now: Moment) {

@@ -2,6 +2,7 @@ import test_tabs { BrowserTab, css }
 import time
 import server/scenarios { anonymous, kill, start, wait }
 import ./account { joined, signed_in }
+import ./board { new_crew }
 import ./day { clock, sample_details }
 import ./main { play }
 import ./days
@@ -85,6 +86,7 @@ test "only a coordinator can plan a day, and a volunteer doesn't see it" with te
     expect anonymous().send(planning) fails e and e.kind is :signed_out
     expect ann.send(Server.days.list()).is_empty()
     expect not ann.open_tab("/").is_visible("Plan a day")
+    expect ann.open_tab("/days/new").is_visible("Only a coordinator can do that.")
   })
 }
 
@@ -113,5 +115,53 @@ test "coming days are listed soonest first, and past ones latest first" with tes
     tab = admin.open_tab("/")
     expect tab.texts(css(".days:not(.past) .date b")) == ["6", "9"]
     expect tab.texts(css(".past .date b")) == ["2", "1"]
+  })
+}
+
+test "a coordinator edits a day's details, and then deletes it" with test_tabs {
+  play(() => {
+    crew = new_crew()
+    (tab, captain) = (crew.tab(crew.admin), crew.tab(crew.ann))
+    tab.click("Manage day")
+    tab.click("Edit details")
+    tab.type("Kits to pack", "250")
+    tab.type("Finish by", "08:00")
+    tab.click("Save")
+    expect tab.is_visible("The time to finish by has to be after the start.")
+    tab.type("Finish by", "13:00")
+    tab.click("Save")
+    expect tab.is_visible("250 kits")
+
+    tab.click("Manage day")
+    tab.click("Delete day")
+    tab.click("Delete")
+    expect tab.address() == "/" and crew.admin.send(Server.days.list()).is_empty()
+    expect scenarios.becomes_true(15s, () => captain.screen().contains("This day has been deleted"))
+  })
+}
+
+test "a captain can't edit or delete their day" with test_tabs {
+  play(() => {
+    (crew, details) = (new_crew(), sample_details())
+    expect not crew.tab(crew.ann).is_visible("Manage day")
+    change = Edit.of(details, Details { ..details, kits: 1 })
+    expect crew.ann.send(Server.planning.update(crew.day_id, change)) fails e
+      and e.kind is :forbidden
+    expect crew.ann.send(Server.planning.delete(crew.day_id, Seen.of(details))) fails e
+      and e.kind is :forbidden
+  })
+}
+
+test "a past day's line can be the start of a new one" with test_tabs {
+  play(() => {
+    crew = new_crew()
+    wait(168h)
+    tab = crew.tab(crew.admin)
+    tab.click("Manage day")
+    tab.click("Plan another like it")
+    expect tab.value("Steps, in order") == sample_plan().steps and tab.value("Date") == ""
+    tab.type("Date", "2027-04-03")
+    tab.click("Create the day")
+    expect tab.is_visible("Saturday, April 3, 2027") and tab.is_visible("601 kits")
   })
 }

@@ -3,6 +3,7 @@ import icons { Icon }
 import locale
 import ../../src/board { Board }
 import ./advice_cards { AdviceCards, BestMove }
+import ./day_tools { DayMenu }
 import ./forecast_figures { ForecastFigures }
 import ./layout { Shell }
 import ./moves_table { MovesTable }
@@ -53,5 +54,6 @@ view Heading(shown: Board) {
     if shown.tables.first_where(table => table.is_mine) is some(mine) {
       <a class="button narrow-only" href="#table-{mine.id}">"Go to your table"</a>
     }
+    if shown.is_coordinator { <DayMenu shown={shown}/> }
   </header>
 }

@@ -27,14 +27,16 @@ const example = """
   Seal and label, 18
   """
 
-view NewDayScreen() at "/days/new" in Shell {
-  var draft = Draft<NewDay>.blank()
+view NewDayScreen(like: Text? = none) at "/days/new" in Shell {
+  live earlier = await Server.planning.starting_point(like)
+  var draft =
+    Draft<NewDay>.blank().preset((edit new) => if @earlier is some(it) { copy_from(it, edit new) })
 
   <title>"Plan a packing day"</title>
   <h1>"Plan a packing day"</h1>
   <form
     edits={edit @draft}
-    key={1}
+    key={like else ""}
     on.submit={
       id = await Server.planning.create(form)
       router.push("/days/{id}")
@@ -67,6 +69,16 @@ view NewDayScreen() at "/days/new" in Shell {
       <button type="button" on.click={router.push("/")}>"Cancel"</button>
     </footer>
   </form>
+}
+
+// Fills in all but the date.
+fn copy_from(earlier: NewDay, edit new: Draft<NewDay>) {
+  new.details.title.set(earlier.details.title)
+  new.details.place.set(earlier.details.place)
+  new.details.kits.set(earlier.details.kits)
+  new.details.starts.set(earlier.details.starts)
+  new.details.ends.set(earlier.details.ends)
+  new.steps.set(earlier.steps)
 }
 
 type Reading = tables(List<List<PlannedStep>>) | mistake(Text)
