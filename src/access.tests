@@ -1,8 +1,10 @@
 import calls { Edit, Seen }
+import time
 import server/access_test { Customer }
 import server/scenarios { TestClient, anonymous }
 import server/two_worlds
 import ./account { joined, signed_in }
+import ./day { Tally, clock }
 import ./main { play }
 import ./people { id_of, invited }
 import ./planning { sample_plan }
@@ -10,6 +12,7 @@ import ./tables { TableSettings }
 import ./board
 import ./offers
 import ./steps
+import ./counts
 
 // This fails if a user can see or change what's another's, or use what's only for staff. It finds
 // each export by itself, so keep it when you replace the example. If the app is meant to share
@@ -64,7 +67,9 @@ fn set_up_users(name: Str) -> Customer {
   expect signed_out.post("/_calls/sign_out", "").status() == 204
   ((clerk, _), (leaver, leaver_id)) =
     (invited("clerk-{name}", :coordinator), invited("left-{name}", :coordinator))
-  make_offers(user, plan_day_for(admin, name))
+  day_id = plan_day_for(admin, name)
+  make_offers(user, day_id)
+  user.send(Server.counts.record_tally(day_id, Seen.of(none), Tally { packed: 5, at: clock(9, 0) }))
   Customer {
     people: [user],
     staff: [copy admin, copy clerk],  // They may see every user's data.
@@ -74,10 +79,11 @@ fn set_up_users(name: Str) -> Customer {
   }
 }
 
-// Plans a day that has the user's name in it, and makes them the captain of every table.
+// Plans a day for today that has the user's name in it, and makes them the captain of every table.
 fn plan_day_for(admin: TestClient, name: Str) -> Text {
   var plan = sample_plan()
   plan.details.title = "Kits for {name}"
+  plan.details.date = time.Date { year: 2027, month: 3, day: 1 }
   day_id = admin.send(Server.planning.create(plan))
   for table in admin.send(Server.board.show(day_id)).tables {
     was = TableSettings { name: table.name, captain_id: none }

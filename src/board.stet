@@ -5,7 +5,7 @@ import ../share/values { Headcount }
 import ./access
 import ./account
 import ./advice { Advice }
-import ./day { Details, is_over }
+import ./day { Details, Tally, has_begun, is_over }
 import ./forecast { Forecast }
 import ./line { Step, Table }
 import ./shown_offers { PossibleOffer, ShownOffer }
@@ -32,6 +32,9 @@ pub data Board {
   is_coordinator: Bool,
   may_plan: Bool,
   tables: List<ShownTable>,
+  tally: Tally?,
+  may_tally: Bool,
+  kits_left: Int,
   forecast: Forecast?,
   advice: Advice? = none,
   offers: List<ShownOffer> = [],
@@ -48,11 +51,17 @@ export query show(user: User, db: State, now: Now, id: Text) -> Board {
     is_coordinator: access.is_coordinator(user),
     may_plan: access.is_coordinator(user) and not has_ended,
     tables: saved.tables.map(table => shown_table(db, user, table, has_ended)),
+    tally: saved.tally,
+    may_tally: has_begun(saved.details.date, now) and not has_ended,
+    kits_left: saved.kits_left(),
     forecast: forecast.of(saved),
   }
 
   if has_ended { return shown }
-  shown.advice = shown.forecast.map(predicted => advice.for_day(saved, predicted))
+  if shown.forecast is some(predicted) and shown.kits_left > 0 {
+    shown.advice = advice.for_day(saved, predicted)
+  }
+
   shown.offers = saved.offers.map(open => shown_offers.describe(db, user, saved, open))
   shown.possible_offers = shown_offers.possible(user, saved)
   shown

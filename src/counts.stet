@@ -1,8 +1,9 @@
-// What captains count.
-import calls { Edit }
+// What captains count: the volunteers at their table, and the kits that are packed.
+import calls { Edit, Seen }
 import server/backend { Tx, User }
 import ../share/values { Headcount }
 import ./access
+import ./day { Tally, has_begun }
 import ./state { State }
 
 export mutation set_headcount(
@@ -20,4 +21,44 @@ export mutation set_headcount(
   saved.tables[at].volunteers = volunteers
   db.save_day(day_id, saved)
   volunteers
+}
+
+// `seen` is the count that this one replaces, so that a late one can't undo a newer one.
+export mutation record_tally(
+  user: User,
+  edit db: State,
+  edit tx: Tx,
+  day_id: Text,
+  seen: Seen<Tally?>,
+  tally: Tally,
+) {
+  var saved = access.day_to_change(db, user, day_id, tx.now)
+  seen.check_unchanged(saved.tally, message: "Someone else has just counted the kits.")
+  if not has_begun(saved.details.date, tx.now) {
+    fail calls.invalid("Kits can only be counted on the day.")
+  }
+
+  if tally.packed > saved.details.kits {
+    fail calls.invalid("The plan is only for {saved.details.kits.with_commas()}.", field: "packed")
+  }
+
+  if tally.at < saved.details.starts {
+    fail calls.invalid("That's before the day starts.", field: "at")
+  }
+
+  saved.tally = tally
+  db.save_day(day_id, saved)
+}
+
+export mutation clear_tally(
+  user: User,
+  edit db: State,
+  edit tx: Tx,
+  day_id: Text,
+  seen: Seen<Tally?>,
+) {
+  var saved = access.day_to_change(db, user, day_id, tx.now)
+  seen.check_unchanged(saved.tally, message: "Someone else has just counted the kits.")
+  saved.tally = none
+  db.save_day(day_id, saved)
 }

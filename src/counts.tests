@@ -2,7 +2,9 @@ import test_tabs { css }
 import server/scenarios { TestClient }
 import ./account { joined }
 import ./board { Crew, new_crew }
+import ./day { Details, clock, sample_details }
 import ./main { play }
+import ./planning
 
 with scenarios
 
@@ -46,6 +48,10 @@ test "the figures and the bars match a forecast that's worked out by hand" with 
     expect tab.texts(css(".load b")) == ["15 s", "20 s", "6 s"]
     expect tab.texts(css(".slowest b")) == ["20 s"]
     expect tab.texts(css(".headcount")) == ["3 volunteers", "4 volunteers"]
+    tab.click("How the finish is worked out")
+    expect tab.screen().contains(
+      "From 9:00 AM, the first kit takes 1 min 54 s to pass every table, and the other 600 follow, one every 20 s. That comes to 12:22 PM"
+    )
     for at, percent in [75, 100, 30] {
       style = tab.attribute(css(".table:nth-child({at + 1}) .bar"), "style") else ""
       expect style.contains("{percent}%")
@@ -83,5 +89,78 @@ test "a headcount that arrives late doesn't undo a newer one" with test_tabs {
     set_headcount_as(crew.admin, crew, 0, 7)
     scenarios.wait(30s)
     expect crew.table(0).volunteers == 7 and tab.is_visible("Keep mine")
+  })
+}
+
+// ## Counting kits
+
+// It's 10:30 on the packing day when this returns.
+fn crew_on_the_day() -> Crew {
+  crew = counted_crew()
+  scenarios.wait(121h + 30m)
+  crew
+}
+
+fn tallying(crew: Crew, packed: Int, hour: Int, seen: Tally? = none) -> calls.ExportCall<()> {
+  Server.counts.record_tally(crew.day_id, Seen.of(seen), Tally { packed, at: clock(hour, 0) })
+}
+
+// The 420 kits that are left take 2 hours and 20 minutes.
+test "on the day, the forecast goes on from the latest count" with test_tabs {
+  play(() => {
+    crew = crew_on_the_day()
+    tab = crew.tab(crew.cy)
+    tab.click("Count kits")
+    expect tab.value("Counted at") == "10:30"
+    tab.type("Kits packed so far", "181")
+    tab.click("Save")
+    expect tab.is_visible("181 of 601 packed by 10:30 AM")
+    expect tab.texts(css(".stats dd"))[..2] == ["12:50 PM", "50 min late"]
+    tab.click("Count kits")
+    tab.click("Clear the count")
+    expect tab.is_visible("12:22 PM")
+  })
+}
+
+test "once every kit is packed, the day shows as finished" with test_tabs {
+  play(() => {
+    crew = crew_on_the_day()
+    crew.cy.send(tallying(crew, 601, 11))
+    tab = crew.tab(crew.ann)
+    expect tab.is_visible("Finished") and tab.is_visible("11:00 AM")
+    expect not tab.is_visible("What would help")
+  })
+}
+
+test "kits can't be counted before the day" with test_tabs {
+  play(() => {
+    crew = counted_crew()
+    expect not crew.tab(crew.cy).is_visible("Count kits")
+    expect crew.cy.send(tallying(crew, 5, 10)) fails e
+      and e.message == "Kits can only be counted on the day."
+  })
+}
+
+test "a count that can't be right, or is out of date, is refused" {
+  play(() => {
+    crew = crew_on_the_day()
+    expect crew.cy.send(tallying(crew, 602, 10)) fails e
+      and e.message == "The plan is only for 601."
+    expect crew.cy.send(tallying(crew, 5, 8)) fails e
+      and e.message == "That's before the day starts."
+    expect joined("mal").send(tallying(crew, 5, 10)) fails e and e.kind is :not_found
+    crew.cy.send(tallying(crew, 200, 10))
+    expect crew.ann.send(tallying(crew, 100, 9)) fails e
+      and e.message == "Someone else has just counted the kits."
+  })
+}
+
+test "a day that's moved to another date loses its count" {
+  play(() => {
+    (crew, was) = (crew_on_the_day(), sample_details())
+    crew.cy.send(tallying(crew, 200, 10))
+    moved = Details { ..was, date: was.date.plus_days(7) else never }
+    _ = crew.admin.send(Server.planning.update(crew.day_id, Edit.of(was, moved)))
+    expect crew.board().tally is none
   })
 }

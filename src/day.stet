@@ -14,11 +14,15 @@ pub data Details {
   ends: time.TimeOfDay,
 }
 
+// How many kits had come off the end of the line, by the clock in the hall.
+pub data Tally { packed: Kits, at: time.TimeOfDay }
+
 pub data Day {
   details: Details,
   tables: List<Table> = [],
   offers: List<Offer> = [],  // Only those that are waiting for an answer.
-  next_id: Int = 1,          // Tables, steps and offers share this, and no id is used twice.
+  tally: Tally? = none,
+  next_id: Int = 1,  // Tables, steps and offers share this, and no id is used twice.
 }
 
 pub fn Day.new_id(edit self) -> Int {
@@ -46,5 +50,9 @@ pub fn Day.has_captain(self, user_id: Str) -> Bool {
   @tables.any(table => table.is_captained_by(user_id))
 }
 
-// The server doesn't know the hall's time zone, so it waits until the date has ended everywhere.
+pub fn Day.kits_left(self) -> Int { max(0, @details.kits - (@tally?.packed else 0)) }
+
+// The server doesn't know the hall's time zone. So a date begins when it has begun anywhere, and is
+// over when it has ended everywhere.
+pub fn has_begun(date: time.Date, now: Moment) -> Bool { now >= date.start_of_day() - 14h }
 pub fn is_over(date: time.Date, now: Moment) -> Bool { now >= date.start_of_day() + 36h }

@@ -36,8 +36,10 @@ fn staffed(id: Int, captain: Str, volunteers: Int, steps: List<Step>) -> Table {
   Table { id, name: "Table {id}", captain_id: Text(captain), volunteers, steps }
 }
 
-test "a day is over once its date has ended in the last time zone" {
+test "a day lasts from midnight in the first time zone to midnight in the last" {
   date = sample_details().date
+  expect not has_begun(date, time.parse("2027-03-05T23:59:59+14:00") else never)
+  expect has_begun(date, time.parse("2027-03-06T00:00:00+14:00") else never)
   expect not is_over(date, time.parse("2027-03-06T23:59:59-12:00") else never)
   expect is_over(date, time.parse("2027-03-07T00:00:00-12:00") else never)
 }

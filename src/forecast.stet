@@ -41,8 +41,13 @@ pub fn of(saved: Day) -> Forecast? {
   }
 }
 
-// The first kit has to pass through every step, and the rest follow it at the line's pace.
+// The first kit has to pass through every step, and the rest follow it at the line's pace. Once
+// some have been counted the line is full, so only the pace matters.
 fn finish_second(saved: Day, line_pace: Pace) -> Int {
+  if saved.tally is some(tally) {
+    return second_of(tally.at) + line_pace.time_for(saved.kits_left())
+  }
+
   first_kit = saved.tables.sum(table => table.work())
   second_of(saved.details.starts) + first_kit + line_pace.time_for(saved.details.kits - 1)
 }

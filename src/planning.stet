@@ -43,6 +43,7 @@ export mutation update(
   var saved = access.day_to_plan(db, user, day_id, tx.now)
   details = change.over(saved.details)
   check_details(details, tx.now)
+  if details.date != saved.details.date { saved.tally = none }
   saved.details = details
   db.save_day(day_id, saved)
   details

@@ -4,11 +4,12 @@ import locale
 import ../../src/board { Board }
 import ./advice_cards { AdviceCards, BestMove }
 import ./day_tools { DayMenu }
-import ./forecast_figures { ForecastFigures }
+import ./forecast_figures { ForecastFigures, Working }
 import ./layout { Shell }
 import ./moves_table { MovesTable }
 import ./offer_views { OpenOffers }
 import ./table_card { TableCard }
+import ./tally_views { TallyBar }
 
 view BoardScreen(id: Text) at "/days/{id}" in Shell {
   live shown = await Server.board.show(id)
@@ -19,6 +20,7 @@ view BoardScreen(id: Text) at "/days/{id}" in Shell {
     <p class="alert">"This day is over, so its plan can't be changed."</p>
   }
   <ForecastFigures shown={@shown}/>
+  <TallyBar shown={@shown}/>
   <BestMove shown={@shown}/>
   <OpenOffers shown={@shown}/>
   <ol class="line snug" aria-label="The tables, in order">
@@ -29,6 +31,10 @@ view BoardScreen(id: Text) at "/days/{id}" in Shell {
     <details>
       <summary>"Compare every move"</summary>
       <MovesTable now={now} ideas={given.ideas}/>
+    </details>
+    <details>
+      <summary>"How the finish is worked out"</summary>
+      <Working shown={@shown} predicted={now}/>
     </details>
   }
 }

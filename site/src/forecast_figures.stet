@@ -24,7 +24,9 @@ view Figures(shown: Board, predicted: Forecast) {
 
   <dl class="stats">
     <div>
-      <dt>"Predicted finish"</dt>
+      <dt>
+        if shown.kits_left == 0 { "Finished" } else { "Predicted finish" }
+      </dt>
       <dd>{wording.clock(predicted.finish)}</dd>
       <dd class={if @is_late { "danger" } else { "success" }}>
         {wording.margin(predicted.finish, shown.details.ends)}
@@ -51,4 +53,20 @@ view Figures(shown: Board, predicted: Forecast) {
       <dd>"Busy {locale.percent(@busy)} of the time"</dd>
     </div>
   </dl>
+}
+
+// The sum behind the finishing time, for someone who wants to check it.
+pub view Working(shown: Board, predicted: Forecast) {
+  live each_kit = "one every {wording.pace(predicted.pace)}"
+
+  <p>
+    "The line goes at the pace of the table with the most seconds of work per volunteer. "
+    if shown.tally is some(tally) {
+      "At {locale.time(tally.at)} there were {shown.kits_left.with_commas()} left to pack, {@each_kit}. "
+    } else {
+      first_kit = wording.length(shown.tables.sum(table => table.work))
+      "From {locale.time(shown.details.starts)}, the first kit takes {first_kit} to pass every table, and the other {(shown.kits_left - 1).with_commas()} follow, {@each_kit}. "
+    }
+    "That comes to {wording.clock(predicted.finish)}, with no breaks."
+  </p>
 }
