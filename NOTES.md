@@ -31,6 +31,7 @@ The brief is silent on these. Each says what the app does today.
 - Only a table's captain or a coordinator can change its headcount.
 - Only a coordinator can plan or delete a day, or change its details, its list of steps, its tables or their captains.
 - A day that's over can't be changed, though it can be deleted.
+- A day's history is never rewritten.
 
 ### The forecast
 

@@ -4,6 +4,7 @@ import calls
 import server/backend { User }
 import server/private_rows { Private }
 import ./day { Day, is_over }
+import ./history { Event }
 import ./line { Table }
 import ./offer { Offer }
 import ./roles { Role }
@@ -36,6 +37,21 @@ pub fn days(db: State, user: User) -> Map<Text, Day> {
 pub fn day(db: State, user: User, id: Str) -> Day {
   if db.days.get(id) is some(stored) and open_day(user, stored) is some(saved) { return saved }
   fail calls.not_found("This day has been deleted, or you don't captain one of its tables.")
+}
+
+// A day's latest events by their ids, newest first.
+pub fn events(db: State, user: User, day_id: Str, most: Size) -> Map<Text, Event> {
+  claim before private_rows.read_as(owner) { day(id: owner) returned _ }
+
+  _ = day(db, user, day_id)
+  reader = private_rows.read_as(day_id)
+  var found = Map<Text, Event>()
+  for row in db.history.all().under(day_id).reversed().limit(most) {
+    stored = row.value()
+    if stored.read(reader) is some(event) { found[row.key().1] = event }
+  }
+
+  found
 }
 
 pub fn day_to_change(db: State, user: User, id: Str, now: Moment) -> Day {

@@ -25,6 +25,10 @@ pub data ShownTable {
   may_count: Bool,
 }
 
+pub data ShownEvent { key id: Text, at: Moment, text: Text, is_news: Bool }
+
+const most_events = 100
+
 pub data Board {
   id: Text,
   details: Details,
@@ -36,6 +40,7 @@ pub data Board {
   may_tally: Bool,
   kits_left: Int,
   forecast: Forecast?,
+  events: List<ShownEvent>,
   advice: Advice? = none,
   offers: List<ShownOffer> = [],
   possible_offers: List<PossibleOffer> = [],
@@ -55,6 +60,12 @@ export query show(user: User, db: State, now: Now, id: Text) -> Board {
     may_tally: has_begun(saved.details.date, now) and not has_ended,
     kits_left: saved.kits_left(),
     forecast: forecast.of(saved),
+    events: access.events(db, user, id, most_events).map((event_id, event) => ShownEvent {
+      id: event_id,
+      at: event.at,
+      text: event.text,
+      is_news: event.news_for == user.id,
+    }),
   }
 
   if has_ended { return shown }

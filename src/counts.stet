@@ -4,6 +4,7 @@ import server/backend { Tx, User }
 import ../share/values { Headcount }
 import ./access
 import ./day { Tally, has_begun }
+import ./history
 import ./state { State }
 
 export mutation set_headcount(
@@ -18,8 +19,10 @@ export mutation set_headcount(
   at = saved.find_table(table_id)
   access.check_may_count(user, saved.tables[at])
   volunteers = change.over(saved.tables[at].volunteers)
+  if volunteers == saved.tables[at].volunteers { return volunteers }
   saved.tables[at].volunteers = volunteers
-  db.save_day(day_id, saved)
+  deed = "counted {volunteers.with_noun("volunteer", "volunteers")} at {saved.tables[at].name}"
+  history.save(edit db, edit tx, day_id, saved, deed)
   volunteers
 }
 
@@ -47,7 +50,13 @@ export mutation record_tally(
   }
 
   saved.tally = tally
-  db.save_day(day_id, saved)
+  history.save(
+    edit db,
+    edit tx,
+    day_id,
+    saved,
+    "counted {tally.packed.with_noun("kit", "kits")} packed",
+  )
 }
 
 export mutation clear_tally(
@@ -60,5 +69,5 @@ export mutation clear_tally(
   var saved = access.day_to_change(db, user, day_id, tx.now)
   seen.check_unchanged(saved.tally, message: "Someone else has just counted the kits.")
   saved.tally = none
-  db.save_day(day_id, saved)
+  history.save(edit db, edit tx, day_id, saved, "cleared the count of packed kits")
 }

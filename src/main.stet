@@ -17,9 +17,11 @@ import ./people
 import ./routes
 import ./state { database }
 
-// A saved day can only be opened by the function that checks who is asking, and by the rules.
+// A day and its history can only be opened by the functions that check who is asking, and by the
+// rules.
 claim never uses private_rows.read_as except [
   access.open_day,
+  access.events,
   state.State.rules,
   state.State.invariants,
 ]

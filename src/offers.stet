@@ -4,6 +4,7 @@ import server/backend { Tx, User }
 import ./access
 import ./day { Day }
 import ./handover { Handover }
+import ./history
 import ./line
 import ./offer { Offer }
 import ./state { State }
@@ -41,7 +42,13 @@ export mutation make(user: User, edit db: State, edit tx: Tx, day_id: Text, seen
 
   id = saved.new_id()
   saved.offers.push(Offer { id, terms, made_at: tx.now })
-  db.save_day(day_id, saved)
+  history.save(
+    edit db,
+    edit tx,
+    day_id,
+    saved,
+    "offered “{possible.step.name}” to {possible.receiver}",
+  )
 }
 
 export mutation accept(
@@ -60,19 +67,23 @@ export mutation accept(
   (from, to) = open.positions(saved.tables)
   line.hand_over(edit saved.tables, from, to)
   saved.close_offer(open.id)
-  db.save_day(day_id, saved)
+  deed =
+    "accepted “{open.terms.step.name}” from {saved.tables[from].name} for {saved.tables[to].name}"
+  history.save(edit db, edit tx, day_id, saved, deed, news_for: open.terms.giver_captain_id)
 }
 
 export mutation decline(user: User, edit db: State, edit tx: Tx, day_id: Text, offer_id: Int) {
   var saved = access.day_to_change(db, user, day_id, tx.now)
   open = access.offer_to_answer(user, saved, offer_id)
   saved.close_offer(open.id)
-  db.save_day(day_id, saved)
+  deed = "declined “{open.terms.step.name}”"
+  history.save(edit db, edit tx, day_id, saved, deed, news_for: open.terms.giver_captain_id)
 }
 
 export mutation take_back(user: User, edit db: State, edit tx: Tx, day_id: Text, offer_id: Int) {
   var saved = access.day_to_change(db, user, day_id, tx.now)
   open = access.offer_to_take_back(user, saved, offer_id)
   saved.close_offer(open.id)
-  db.save_day(day_id, saved)
+  deed = "took back the offer of “{open.terms.step.name}”"
+  history.save(edit db, edit tx, day_id, saved, deed, news_for: open.terms.receiver_captain_id)
 }

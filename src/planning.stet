@@ -4,6 +4,7 @@ import server/backend { Tx, User }
 import ../share/outline { Mistake, PlannedStep }
 import ./access
 import ./day { Day, Details, is_over }
+import ./history
 import ./line { Step, Table }
 import ./state { State }
 
@@ -19,7 +20,7 @@ export mutation create(user: User, edit db: State, edit tx: Tx, new_day: NewDay)
   }
 
   id = tx.new_id()
-  db.save_day(id, laid_out(new_day.details, tables))
+  history.save(edit db, edit tx, id, laid_out(new_day.details, tables), "planned the day")
   id
 }
 
@@ -42,17 +43,18 @@ export mutation update(
 ) -> Details {
   var saved = access.day_to_plan(db, user, day_id, tx.now)
   details = change.over(saved.details)
+  if details == saved.details { return details }
   check_details(details, tx.now)
   if details.date != saved.details.date { saved.tally = none }
   saved.details = details
-  db.save_day(day_id, saved)
+  history.save(edit db, edit tx, day_id, saved, "changed the day's details")
   details
 }
 
 export mutation delete(user: User, edit db: State, day_id: Text, seen: Seen<Details>) {
   access.check_coordinator(user)
   seen.check_unchanged(access.day(db, user, day_id).details)
-  db.days.remove(day_id)
+  history.delete_day(edit db, day_id)
 }
 
 fn check_details(details: Details, now: Moment) {

@@ -6,6 +6,7 @@ import server/saved_state
 import server/store
 import ./day { Day, is_over }
 import ./day_rules
+import ./history { Event }
 import ./roles { Role }
 
 // A form shows the message that follows each `where`.
@@ -17,15 +18,11 @@ pub type State {
   pub names: store.Table<Text, UserName> = store.Table(),
   // By id, which is also each row's owner.
   pub days: store.Table<Text, Private<Day>> = store.Table(),
+  // By the day's id, which owns each row, and then in the order that they happened.
+  pub history: store.Table<(Text, Text), Private<Event>> = store.Table(),
 }
 
 pub State is store.Tables
-
-// Offers lapse here, and for good, so that one can't come back to life if a change is undone.
-pub fn State.save_day(edit self, id: Str, take saved: Day) {
-  current = saved.offers.filter(open => open.is_current(saved.tables))
-  @days.put(id, Private(id, Day { ..saved, offers: current }))
-}
 
 pub const database = saved_state.Database<State>.new()
 
@@ -48,7 +45,7 @@ pub State is saved_state.Stored {
   // This runs after every change, whichever mutation, job or sign-up made it. If a rule is broken,
   // nothing is saved.
   fn rules(before: State, after: State, edit tx: saved_state.Tx) {
-    State { names, days } = after
+    State { names, days, history } = after
     (user_id, now) = (copy tx.user_id, tx.now)
     is_coordinator = tx.role >= Role.coordinator.rank()
 
@@ -85,6 +82,9 @@ pub State is saved_state.Stored {
 
     in_time = all_edits(before, after, (was, _) => not is_over(was.details.date, now))
     tx.guard_rule("a day that's over can't be changed", in_time)
+
+    only_added = history.all_old_rows(before.history, event => not days.has(event.owner))
+    tx.guard_rule("a day's history is never rewritten", only_added)
   }
 
   // These are also tested on the rows that a new release starts with.

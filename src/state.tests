@@ -106,3 +106,19 @@ test "a day that's over can be deleted, but not changed" {
     == "a day that's over can't be changed"
   expect broken_rule("di", sample_day(), none, now: later) is none
 }
+
+test "a day's history is never rewritten, and goes only with the day" {
+  var before = State {}
+  before.days.put("1", Private("1", sample_day()))
+  before.history.put(("1", "a"), Private("1", Event {
+    at: Moment.epoch(),
+    text: "Hi",
+    news_for: none,
+  }))
+
+  var after = copy before, tx = saved_state.fake_tx("di", Moment.epoch(), Role.coordinator.rank())
+  is_deleting = each(false, true)
+  if is_deleting { history.delete_day(edit after, "1") } else { after.history.remove(("1", "a")) }
+  saved_state.run_rules(before, after, edit tx)
+  expect after.history.size() == 0 and (tx.broken_rule is none) == is_deleting
+}

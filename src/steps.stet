@@ -3,6 +3,7 @@ import calls { Edit, Seen }
 import server/backend { Tx, User }
 import ../share/values { Name, Seconds, max_steps }
 import ./access
+import ./history
 import ./line { Step }
 import ./state { State }
 
@@ -34,7 +35,13 @@ export mutation add(
 
   id = saved.new_id()
   saved.tables[at].steps.insert(place, Step { id, name, seconds })
-  db.save_day(day_id, saved)
+  history.save(
+    edit db,
+    edit tx,
+    day_id,
+    saved,
+    "added “{name}” ({seconds} s) to {saved.tables[at].name}",
+  )
 }
 
 export mutation update(
@@ -49,13 +56,15 @@ export mutation update(
   (at, place) = saved.find_step(step_id)
   was = copy saved.tables[at].steps[place]
   settings = change.over(StepSettings { name: was.name, seconds: was.seconds })
+  if settings.name == was.name and settings.seconds == was.seconds { return settings }
+  deed = "changed “{was.name}” ({was.seconds} s) to “{settings.name}” ({settings.seconds} s)"
   saved.tables[at].steps[place] = Step {
     id: was.id,
     name: settings.name,
     seconds: settings.seconds,
   }
 
-  db.save_day(day_id, saved)
+  history.save(edit db, edit tx, day_id, saved, deed)
   settings
 }
 
@@ -68,5 +77,11 @@ export mutation remove(user: User, edit db: State, edit tx: Tx, day_id: Text, se
   }
 
   _ = saved.tables[at].steps.remove(place)
-  db.save_day(day_id, saved)
+  history.save(
+    edit db,
+    edit tx,
+    day_id,
+    saved,
+    "removed “{seen.value.name}” from {saved.tables[at].name}",
+  )
 }

@@ -4,6 +4,8 @@ import unicode
 import server/backend { Tx, User }
 import ../share/values { Name, max_tables }
 import ./access
+import ./account
+import ./history
 import ./line { Table }
 import ./state { State }
 
@@ -21,13 +23,28 @@ export mutation update(
   at = saved.find_table(table_id)
   others = saved.tables.filter(it => it.id != table_id)
   edit table = saved.tables[at]
-  settings = change.over(TableSettings { name: table.name, captain_id: table.captain_id })
+  was = TableSettings { name: table.name, captain_id: table.captain_id }
+  settings = change.over(was)
+  if settings == was { return settings }
   if settings.captain_id is some(id) and not table.is_captained_by(id) { check_can_captain(tx, id) }
   if has_name(others, settings.name) { fail calls.invalid("Another table has that name.") }
   table.name = settings.name
   table.captain_id = settings.captain_id
-  db.save_day(day_id, saved)
+  history.save(edit db, edit tx, day_id, saved, describe_change(db, was, settings))
   settings
+}
+
+fn describe_change(db: State, was: TableSettings, now: TableSettings) -> Text {
+  var deeds = List<Text>()
+  if now.name != was.name { deeds.push("renamed {was.name} to {now.name}") }
+  if now.captain_id != was.captain_id {
+    deeds.push(match now.captain_id {
+      some(id) => "made {account.name_of(db, id)} the captain of {now.name}"
+      none => "left {now.name} without a captain"
+    })
+  }
+
+  deeds.join(" and ")
 }
 
 fn check_can_captain(tx: Tx, id: Str) {
@@ -55,7 +72,7 @@ export mutation add(
   at = saved.find_table(neighbor_id) + (if side is :after { 1 } else { 0 })
   added = Table { id: saved.new_id(), name: unused_name(saved.tables) }
   saved.tables.insert(at, added)
-  db.save_day(day_id, saved)
+  history.save(edit db, edit tx, day_id, saved, "added {added.name}")
 }
 
 fn unused_name(tables: [Table]) -> Name {
@@ -86,5 +103,5 @@ export mutation remove(user: User, edit db: State, edit tx: Tx, day_id: Text, se
   })
 
   _ = saved.tables.remove(at)
-  db.save_day(day_id, saved)
+  history.save(edit db, edit tx, day_id, saved, "removed {table.name}")
 }

@@ -5,6 +5,7 @@ import ../../src/board { Board }
 import ./advice_cards { AdviceCards, BestMove }
 import ./day_tools { DayMenu }
 import ./forecast_figures { ForecastFigures, Working }
+import ./history_list { HistoryList }
 import ./layout { Shell }
 import ./moves_table { MovesTable }
 import ./offer_views { OpenOffers }
@@ -37,6 +38,7 @@ view BoardScreen(id: Text) at "/days/{id}" in Shell {
       <Working shown={@shown} predicted={now}/>
     </details>
   }
+  <HistoryList events={@shown.events}/>
 }
 
 view Heading(shown: Board) {

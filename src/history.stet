@@ -1,0 +1,39 @@
+// Saving a change to a day, along with the lines that it adds to the day's history.
+import server/backend { Tx }
+import server/private_rows { Private }
+import ./account
+import ./day { Day }
+import ./state { State }
+
+// `news_for` is a captain whose screen should point this out.
+pub data Event { at: Moment, text: Text, news_for: Text? }
+
+// `deed` says what the user did, and follows their name. Offers lapse here, and for good, so that
+// one can't come back to life if a change is undone.
+pub fn save(
+  edit db: State,
+  edit tx: Tx,
+  day_id: Str,
+  saved: Day,
+  deed: Str,
+  news_for: Text? = none,
+) {
+  current = saved.offers.filter(open => open.is_current(saved.tables))
+  db.days.put(day_id, Private(day_id, Day { ..saved, offers: current }))
+  record(edit db, edit tx, day_id, "{account.name_of(db, tx.user_id)} {deed}.", news_for)
+  for open in saved.offers {
+    if current.has(open) { continue }
+    text = "The offer of “{open.terms.step.name}” lapsed, since its tables changed."
+    record(edit db, edit tx, day_id, text, open.terms.giver_captain_id)
+  }
+}
+
+fn record(edit db: State, edit tx: Tx, day_id: Str, text: Str, news_for: Text?) {
+  event = Event { at: tx.now, text, news_for }
+  db.history.insert((day_id, tx.new_id()), Private(day_id, event))
+}
+
+pub fn delete_day(edit db: State, day_id: Str) {
+  db.days.remove(day_id)
+  for key in db.history.all().under(day_id).keys() { db.history.remove(key) }
+}
