@@ -2,6 +2,7 @@
 import server/backend { Now, User }
 import ./access
 import ./day { Day, Details, is_over }
+import ./forecast
 import ./line
 import ./state { State }
 
@@ -12,6 +13,9 @@ pub data ListedDay {
   table_count: Int,
   step_count: Int,
   my_tables: List<Text>,
+  finish: Int?,
+  is_finished: Bool,
+  offers_to_answer: Int,
 }
 
 // Gives the days that the user may see, earliest first.
@@ -26,6 +30,9 @@ fn summary(user: User, id: Str, saved: Day, now: Moment) -> ListedDay {
     id,
     details: saved.details,
     is_over: is_over(saved.details.date, now),
+    finish: forecast.of(saved)?.finish,
+    is_finished: saved.kits_left() == 0,
+    offers_to_answer: saved.offers.count(open => access.may_answer(user, open)),
     table_count: saved.tables.size,
     step_count: line.all_steps(saved.tables).size,
     my_tables: saved.tables

@@ -4,6 +4,7 @@ import locale
 import ../../src/account
 import ../../src/days { ListedDay }
 import ./layout { Shell }
+import ./wording
 
 view DaysScreen() at "/" in Shell {
   live listed = await Server.days.list()
@@ -57,5 +58,26 @@ view DayCard(listed: ListedDay) {
         <p>"You captain {locale.list(listed.my_tables)}"</p>
       }
     </div>
+    if not listed.is_over { <Outlook listed={listed}/> }
   </li>
+}
+
+view Outlook(listed: ListedDay) {
+  <div class="outlook row">
+    if listed.offers_to_answer > 0 {
+      <span class="badge primary">
+        "{listed.offers_to_answer.with_noun("offer", "offers")} to answer"
+      </span>
+    }
+    if listed.is_finished {
+      <span class="badge success">"All packed"</span>
+    } else if listed.finish is some(finish) {
+      is_late = wording.minutes_to_spare(finish, listed.details.ends) < 0
+      <span class="badge" class.danger={is_late} class.success={not is_late}>
+        "Done at {wording.clock(finish)} · {wording.margin(finish, listed.details.ends)}"
+      </span>
+    } else {
+      <span class="badge warning">"Waiting for headcounts"</span>
+    }
+  </div>
 }
