@@ -21,7 +21,7 @@ test "the list has each day's forecast, and the offers that wait for this person
     crew = counted_crew()
     offer_as(crew.bo, crew, 1, 2)
     expect crew.cy.open_tab("/").texts(css(".outlook .badge"))
-      == ["1 offer to answer", "Done at 12:22 PM · 22 min late"]
+      == ["1 offer to answer", "Predicted 12:22 PM · 22 min late"]
     set_headcount_as(crew.ann, crew, 0, 0)
     expect crew.bo.open_tab("/").texts(css(".outlook .badge")) == ["Waiting for headcounts"]
   })

@@ -65,6 +65,20 @@ test "a mistake in the steps is explained, and what was typed stays" with test_t
   })
 }
 
+test "the page refuses yesterday, which the server can't rule out" with test_tabs {
+  play(() => {
+    tab = signed_in("admin").open_tab("/days/new")
+    fill_in_details(tab)
+    tab.click("Start from a sample care kit")
+    tab.type("Date", "2027-02-28")
+    tab.click("Create the day")
+    expect tab.address() == "/days/new"
+    tab.type("Date", "2027-03-01")
+    tab.click("Create the day")
+    expect tab.is_visible("Monday, March 1, 2027")
+  })
+}
+
 test "a day can't be in the past, or finish before it starts" {
   play(() => {
     var past = sample_plan(), backward = sample_plan()

@@ -53,7 +53,7 @@ view RouteCard(shown: Board, now: Forecast, way: Route) {
   <article class="card route">
     <p class="kind"><Icon name={icons.scale}/>"Best balance"</p>
     if way.first_handovers.first() is some(first) {
-      <h3>"{way.length.with_noun("handover", "handovers")} from the fastest line"</h3>
+      <h3>"The fastest line is {way.length.with_noun("handover", "handovers")} away"</h3>
       <p><Gain now={now} after={way.forecast}/></p>
       <ol>
         for at, passing in way.first_handovers key at { <li>{wording.handover(passing)}</li> }
@@ -92,7 +92,10 @@ view Suggestion(shown: Board, now: Forecast, idea: Idea, is_best: Bool) {
         "The slowest tables are tied, so the line only speeds up once each of them has had help."
       }
     </p>
-    if idea.move is :pass(passing) { <NextStep shown={shown} passing={passing}/> }
+    match idea.move {
+      :pass(passing) => <NextStep shown={shown} passing={passing}/>
+      :add_volunteer(_) => <small class="muted">"Send the next person who arrives there."</small>
+    }
   </article>
 }
 

@@ -27,6 +27,9 @@ view BoardScreen(id: Text) at "/days/{id}" in Shell {
   <ol class="line snug" aria-label="The tables, in order">
     for table in @shown.tables { <TableCard shown={@shown} table={table}/> }
   </ol>
+  if @shown.may_plan {
+    <small class="muted">"Press a step to correct or remove it. Only captains can move one."</small>
+  }
   if (@shown.forecast, @shown.advice) is (some(now), some(given)) {
     <AdviceCards shown={@shown} now={now} given={given}/>
     <details>

@@ -54,7 +54,7 @@ view DetailsEditor(shown: Board, on.close) {
       }
     >
       <h2>"Edit details"</h2>
-      <DetailsFields details={edit @draft}/>
+      <DetailsFields details={edit @draft} saved_date={shown.details.date}/>
       <DialogButtons on.cancel={on.close()}/>
     </form>
   </dialog.Dialog>

@@ -74,7 +74,7 @@ view Outlook(listed: ListedDay) {
     } else if listed.finish is some(finish) {
       is_late = wording.minutes_to_spare(finish, listed.details.ends) < 0
       <span class="badge" class.danger={is_late} class.success={not is_late}>
-        "Done at {wording.clock(finish)} · {wording.margin(finish, listed.details.ends)}"
+        "Predicted {wording.clock(finish)} · {wording.margin(finish, listed.details.ends)}"
       </span>
     } else {
       <span class="badge warning">"Waiting for headcounts"</span>

@@ -48,6 +48,7 @@ pub view TableEditor(day_id: Text, table: ShownTable, on.close) {
     <form
       edits={edit @draft}
       key={table.id}
+      data-never-store=""
       on.submit={
         await Server.tables.update(day_id, table.id, form)
         on.close()
@@ -62,6 +63,7 @@ pub view TableEditor(day_id: Text, table: ShownTable, on.close) {
             value={edit @draft.captain_id}
             options={@everyone.map(all => choices(all, @search))}
             saved={table.captain.map(it => Option { value: it.id, label: it.name })}
+            style.width="100%"
             placeholder="Type a name"
             no_options="Nobody has that name."
             on.search={@search = value}
