@@ -46,6 +46,17 @@ test "a captain finds their day, and sees each table's steps in order" with test
   })
 }
 
+test "each table's sign numbers its steps, and says where the kit goes next" with test_tabs {
+  play(() => {
+    crew = new_crew()
+    tab = crew.tab(crew.ann)
+    tab.click("Table signs")
+    expect tab.texts(css(".sign:nth-child(2) li *")) == ["3", "Soap", "15 s", "4", "Note", "45 s"]
+    expect tab.texts(css(".then"))
+      == ["Pass the kit to Table 2.", "Pass the kit to Table 3.", "The kit is done."]
+  })
+}
+
 test "a stranger can't tell a day from one that doesn't exist" {
   play(() => {
     (crew, stranger) = (new_crew(), joined("mal"))

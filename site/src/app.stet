@@ -9,6 +9,7 @@ import ./days_screen
 import ./new_day_screen
 import ./people_screen
 import ./reset_screens
+import ./signs_screen
 import ./sign_in { Welcome }
 
 // The page's settings, which an ordinary app leaves as they are.

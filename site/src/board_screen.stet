@@ -65,6 +65,9 @@ view Heading(shown: Board) {
     if shown.tables.first_where(table => table.is_mine) is some(mine) {
       <a class="button narrow-only" href="#table-{mine.id}">"Go to your table"</a>
     }
+    <a class="button ghost wide-only" href="/days/{shown.id}/signs">
+      <Icon name={icons.printer}/>"Table signs"
+    </a>
     if shown.is_coordinator { <DayMenu shown={shown}/> }
   </header>
 }
