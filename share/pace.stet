@@ -5,7 +5,7 @@ pub data Pace { seconds: Int, volunteers: Int } where seconds >= 0 and volunteer
 pub const no_work = Pace { seconds: 0, volunteers: 1 }
 
 pub fn Pace.is_slower_than(self, other: Pace) -> Bool {
-  @seconds * other.volunteers > other.seconds * @volunteers
+  i128(@seconds) * other.volunteers > i128(other.seconds) * @volunteers
 }
 
 // The seconds that this many kits take, rounded up.

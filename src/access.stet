@@ -41,7 +41,9 @@ pub fn day(db: State, user: User, id: Str) -> Day {
 
 // A day's latest events by their ids, newest first.
 pub fn events(db: State, user: User, day_id: Str, most: Size) -> Map<Text, Event> {
-  claim before private_rows.read_as(owner) { day(id: owner) returned _ }
+  claim if succeeds {
+    db.days.row(day_id) is some(stored) and open_day(user, stored) is not none
+  }
 
   _ = day(db, user, day_id)
   reader = private_rows.read_as(day_id)

@@ -21,15 +21,45 @@ pub data Advice {
 }
 
 pub fn for_day(saved: Day, now: Forecast) -> Advice {
-  (passes, additions) = (handover_ideas(saved), volunteer_ideas(saved))
-  Advice {
-    suggestions: in_order(best_of(passes, now), best_of(additions, now)),
-    ideas: passes + additions,
-    route: route.to_balance(saved),
+  // Every handover and extra volunteer is tried, and none would make the line faster than the first
+  // suggestion does.
+  spec promised = result.suggestions.first()?.forecast.pace else now.pace
+  claim every at in 0..saved.tables.size {
+    lists(result.ideas, handover_idea(saved, at, at - 1))
+      and lists(result.ideas, handover_idea(saved, at, at + 1))
+      and lists(result.ideas, volunteer_idea(saved, at))
   }
+
+  claim every idea in result.ideas { not promised.is_slower_than(idea.forecast.pace) }
+  claim every idea in result.suggestions { result.ideas.has(idea) }
+
+  // Following a suggestion never slows the line.
+  claim every idea in result.suggestions { not idea.forecast.pace.is_slower_than(now.pace) }
+
+  (passes, additions) = (handover_ideas(saved), volunteer_ideas(saved))
+
+  // The handovers are listed first so that one wins a tie, since it needs nobody new.
+  ideas = passes + additions
+  var suggestions = List<Idea>()
+  if best_of(ideas, now) is some(best) {
+    suggestions.push(best)
+    other_kind = if best.move is :pass(_) { additions } else { passes }
+    if best_of(other_kind, now) is some(second) { suggestions.push(second) }
+  }
+
+  Advice { suggestions, ideas, route: route.to_balance(saved) }
+}
+
+spec fn lists(ideas: [Idea], idea: Idea?) -> Bool {
+  if idea is some(it) { ideas.has(it) } else { true }
 }
 
 fn handover_ideas(saved: Day) -> List<Idea> {
+  claim every at in 0..saved.tables.size {
+    lists(result, handover_idea(saved, at, at - 1))
+      and lists(result, handover_idea(saved, at, at + 1))
+  }
+
   var ideas = List<Idea>()
   for from in 0..saved.tables.size {
     if handover_idea(saved, from, from - 1) is some(idea) { ideas.push(idea) }
@@ -45,6 +75,8 @@ fn handover_idea(saved: Day, from: Int, to: Int) -> Idea? {
 }
 
 fn volunteer_ideas(saved: Day) -> List<Idea> {
+  claim every at in 0..saved.tables.size { lists(result, volunteer_idea(saved, at)) }
+
   var ideas = List<Idea>()
   for at in 0..saved.tables.size {
     if volunteer_idea(saved, at) is some(idea) { ideas.push(idea) }
@@ -61,21 +93,17 @@ fn volunteer_idea(saved: Day, at: Int) -> Idea? {
 
 // Returns none if no idea is better than leaving the line alone.
 fn best_of(ideas: [Idea], now: Forecast) -> Idea? {
+  spec best_pace = result?.forecast.pace else now.pace
+  claim lists(ideas, result)
+  claim not best_pace.is_slower_than(now.pace)
+  claim every idea in ideas { not best_pace.is_slower_than(idea.forecast.pace) }
+
   var best: Idea? = none
   for idea in ideas {
     if is_better(idea.forecast, best?.forecast else now) { best = idea }
   }
 
   best
-}
-
-// A handover wins a tie, since it needs nobody new.
-fn in_order(pass: Idea?, addition: Idea?) -> List<Idea> {
-  match (pass, addition) {
-    (some(a), some(b)) => if is_better(b.forecast, a.forecast) { [b, a] } else { [a, b] }
-    (some(only), none) | (none, some(only)) => [only]
-    (none, none) => []
-  }
 }
 
 // When tables are tied for slowest, no one move may change the pace. Leaving fewer of them tied is

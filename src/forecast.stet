@@ -19,6 +19,21 @@ pub fn load_of(table: Table) -> Pace? {
 
 // The load of the slowest table, or none if the line can't run.
 pub fn pace_of(tables: [Table]) -> Pace? {
+  claim (result is none) == (any table in tables { table.steps.size > 0 and table.volunteers == 0 })
+
+  // No table has more seconds of work per volunteer than the pace, and one has just that.
+  claim if result is some(found) {
+    every table in tables {
+      table.work() * found.volunteers <= found.seconds * table.volunteers
+    }
+  }
+
+  claim if result is some(found) and found.seconds > 0 {
+    any table in tables {
+      table.work() == found.seconds and table.volunteers == found.volunteers
+    }
+  }
+
   var slowest = no_work
   for table in tables {
     load = try load_of(table)

@@ -37,6 +37,26 @@ pub fn step_to_pass(tables: [Table], from: Int, to: Int) -> Step? {
 pub fn hand_over(edit tables: List<Table>, from: Int, to: Int) {
   require step_to_pass(tables, from, to) is not none
 
+  // No step is lost, doubled or put out of order.
+  claim all_steps(tables) == all_steps(old tables)
+
+  // Only that step moves, and nothing else about any table changes.
+  spec passed = step_to_pass(old tables, from, to)
+  claim tables.size == (old tables).size
+  claim passed is some(moved)
+    and if to < from {
+      (old tables)[from].steps == [moved] + tables[from].steps
+        and tables[to].steps == (old tables)[to].steps + [moved]
+    } else {
+      (old tables)[from].steps == tables[from].steps + [moved]
+        and tables[to].steps == [moved] + (old tables)[to].steps
+    }
+
+  claim every at in 0..tables.size {
+    tables[at] == Table { ..(old tables)[at], steps: tables[at].steps }
+      and (at == from or at == to or tables[at] == (old tables)[at])
+  }
+
   if to < from {
     step = tables[from].steps.remove(0)
     tables[to].steps.push(step)

@@ -31,6 +31,22 @@ pub fn terms_between(tables: [Table], giver_id: Int, receiver_id: Int) -> Terms?
 }
 
 pub fn Offer.is_current(self, tables: [Table]) -> Bool {
+  // A current offer is of an end step, as it is now, between neighbors who have the same captains.
+  claim if result {
+    any from in 0..tables.size {
+      any to in 0..tables.size {
+        tables[from].id == @terms.giver_id
+          and tables[to].id == @terms.receiver_id
+          and tables[from].captain_id == @terms.giver_captain_id
+          and tables[to].captain_id == @terms.receiver_captain_id
+          and tables[from].volunteers == @terms.giver_volunteers
+          and tables[from].work() == @terms.giver_work
+          and ((to == from - 1 and tables[from].steps.first() == @terms.step)
+            or (to == from + 1 and tables[from].steps.last() == @terms.step))
+      }
+    }
+  }
+
   terms_between(tables, @terms.giver_id, @terms.receiver_id) == @terms
 }
 
