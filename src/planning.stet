@@ -20,6 +20,7 @@ export mutation create(user: User, edit db: State, edit tx: Tx, new_day: NewDay)
   }
 
   id = tx.new_id()
+  if db.days.has(id) { panic("a new id isn't in use") }
   history.save(edit db, edit tx, id, laid_out(new_day.details, tables), "planned the day")
   id
 }

@@ -43,14 +43,18 @@ pub State is saved_state.Stored {
   staff_role = Role.coordinator.rank()  // The lowest rank for an export that takes `Staff`.
 
   // This runs after every change, whichever mutation, job or sign-up made it. If a rule is broken,
-  // nothing is saved.
+  // nothing is saved. Each `proved require` also shows that no mutation can break its rule.
   fn rules(before: State, after: State, edit tx: saved_state.Tx) {
     State { names, days, history } = after
     (user_id, now) = (copy tx.user_id, tx.now)
     is_coordinator = tx.role >= Role.coordinator.rank()
 
     only_own_name = names.all_changes(before.names, (member_id, _, _) => member_id == user_id)
-    tx.guard_rule("only a coordinator can set someone else's name", only_own_name or is_coordinator)
+    kept_own_name = tx.keeps_rule(
+      "only a coordinator can set someone else's name",
+      only_own_name or is_coordinator,
+    )
+    proved require kept_own_name
 
     in_order = all_edits(before, after, day_rules.keeps_order)
     tx.guard_rule("the steps never change order", in_order)
@@ -59,32 +63,46 @@ pub State is saved_state.Stored {
       day_rules.moves_only_by_offer(was, is_now, user_id)
     })
 
-    tx.guard_rule("a step moves only when the receiving captain accepts a current offer", by_offer)
+    kept_by_offer = tx.keeps_rule(
+      "a step moves only when the receiving captain accepts a current offer",
+      by_offer,
+    )
+    proved require kept_by_offer
 
     own_steps = all_edits(before, after, (was, is_now) => {
       day_rules.offers_only_own_steps(was, is_now, user_id)
     })
 
-    tx.guard_rule("only a table's captain can offer its steps", own_steps)
+    kept_own_steps = tx.keeps_rule("only a table's captain can offer its steps", own_steps)
+    proved require kept_own_steps
 
     own_table = all_edits(before, after, (was, is_now) => {
       day_rules.counts_only_own_table(was, is_now, user_id)
     })
 
-    tx.guard_rule("only its captain or a coordinator counts a table", own_table or is_coordinator)
+    kept_own_table =
+      tx.keeps_rule("only its captain or a coordinator counts a table", own_table or is_coordinator)
+    proved require kept_own_table
 
     same_plan = days.all_changes(before.days, (_, old_row, new_row) => {
       (some(was), some(is_now)) = (old_row, new_row) else return false
       opened(was).has_captain(user_id) and day_rules.keeps_plan(opened(was), opened(is_now))
     })
 
-    tx.guard_rule("only a coordinator changes the plan", same_plan or is_coordinator)
+    kept_same_plan =
+      tx.keeps_rule("only a coordinator changes the plan", same_plan or is_coordinator)
+    proved require kept_same_plan
 
     in_time = all_edits(before, after, (was, _) => not is_over(was.details.date, now))
-    tx.guard_rule("a day that's over can't be changed", in_time)
+    kept_in_time = tx.keeps_rule("a day that's over can't be changed", in_time)
+    proved require kept_in_time
 
-    only_added = history.all_old_rows(before.history, event => not days.has(event.owner))
-    tx.guard_rule("a day's history is never rewritten", only_added)
+    only_added = history.all_changes(
+      before.history,
+      (key, old_event, _) => old_event is none or not days.has(key.0),
+    )
+    kept_only_added = tx.keeps_rule("a day's history is never rewritten", only_added)
+    proved require kept_only_added
   }
 
   // These are also tested on the rows that a new release starts with.
@@ -93,7 +111,8 @@ pub State is saved_state.Stored {
     checks.guard_rule("every step belongs to exactly one table", steps_once)
 
     all_current = all_saved(before, after, day_rules.has_only_current_offers)
-    checks.guard_rule("every open offer is current", all_current)
+    kept_all_current = checks.keeps_rule("every open offer is current", all_current)
+    proved require kept_all_current
   }
 }
 
