@@ -2,15 +2,26 @@
 // after it.
 import ./day { Day }
 import ./line { Table, all_steps }
+import ./step_order { are_in_same_order, are_once_each, ids_in }
 
+// A step's id appears once in the whole line, and `new_id` won't give it out again.
 pub fn has_each_step_once(saved: Day) -> Bool {
-  steps = step_ids(saved)
-  Set.of(steps).size == steps.size
-    and Set.of(saved.tables.map(table => table.id)).size == saved.tables.size
+  claim result == are_once_each(ids_in(saved.tables), saved.next_id)
+
+  ids = step_ids(saved)
+  ids.all(id => id < saved.next_id and ids.count(other => other == id) == 1)
+}
+
+// A proof starts from any day at all, so this lets off one that already had a step twice. The
+// invariants see to it that no such day is ever saved.
+pub fn stays_in_order(before: Day, after: Day) -> Bool {
+  not has_each_step_once(before) or (has_each_step_once(after) and keeps_order(before, after))
 }
 
 // Steps may come and go, but those that stay are in the order that they had.
-pub fn keeps_order(before: Day, after: Day) -> Bool {
+fn keeps_order(before: Day, after: Day) -> Bool {
+  claim result == are_in_same_order(ids_in(before.tables), ids_in(after.tables))
+
   (old_ids, new_ids) = (step_ids(before), step_ids(after))
   old_ids.filter(id => new_ids.has(id)) == new_ids.filter(id => old_ids.has(id))
 }

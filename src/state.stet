@@ -56,8 +56,9 @@ pub State is saved_state.Stored {
     )
     proved require kept_own_name
 
-    in_order = all_edits(before, after, day_rules.keeps_order)
-    tx.guard_rule("the steps never change order", in_order)
+    in_order = all_edits(before, after, day_rules.stays_in_order)
+    kept_in_order = tx.keeps_rule("the steps never change order, and none is doubled", in_order)
+    proved require kept_in_order
 
     by_offer = all_edits(before, after, (was, is_now) => {
       day_rules.moves_only_by_offer(was, is_now, user_id)

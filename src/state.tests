@@ -54,9 +54,14 @@ test "every step belongs to exactly one table" {
 }
 
 test "the steps never change order, though a coordinator can add and remove them" {
-  expect broken_by("di", it => it.tables[0].steps.swap(0, 1)) == "the steps never change order"
-  expect broken_by("di", it => it.tables.swap(0, 1)) == "the steps never change order"
-  expect broken_by("di", it => it.tables[0].steps.insert(1, step(20, 5))) is none
+  rule = "the steps never change order, and none is doubled"
+  expect broken_by("di", it => it.tables[0].steps.swap(0, 1)) == rule
+  expect broken_by("di", it => it.tables.swap(0, 1)) == rule
+  expect broken_by("di", it => {
+    added = step(it.new_id(), 5)
+    it.tables[0].steps.insert(1, added)
+  }) is none
+
   expect broken_by("di", it => { _ = it.tables[0].steps.remove(0) }) is none
 }
 

@@ -6,6 +6,7 @@ import ./access
 import ./history
 import ./line { Step }
 import ./state { State }
+import ./step_edits
 
 pub data StepSettings { name: Name, seconds: Seconds }
 
@@ -33,15 +34,9 @@ export mutation add(
     saved.tables[at].steps.size
   }
 
-  id = saved.new_id()
-  saved.tables[at].steps.insert(place, Step { id, name, seconds })
-  history.save(
-    edit db,
-    edit tx,
-    day_id,
-    saved,
-    "added “{name}” ({seconds} s) to {saved.tables[at].name}",
-  )
+  step_edits.add(edit saved, at, place, name, seconds)
+  deed = "added “{name}” ({seconds} s) to {saved.tables[at].name}"
+  history.save(edit db, edit tx, day_id, saved, deed)
 }
 
 export mutation update(
@@ -58,12 +53,7 @@ export mutation update(
   settings = change.over(StepSettings { name: was.name, seconds: was.seconds })
   if settings.name == was.name and settings.seconds == was.seconds { return settings }
   deed = "changed “{was.name}” ({was.seconds} s) to “{settings.name}” ({settings.seconds} s)"
-  saved.tables[at].steps[place] = Step {
-    id: was.id,
-    name: settings.name,
-    seconds: settings.seconds,
-  }
-
+  step_edits.correct(edit saved, at, place, settings.name, settings.seconds)
   history.save(edit db, edit tx, day_id, saved, deed)
   settings
 }
@@ -76,12 +66,7 @@ export mutation remove(user: User, edit db: State, edit tx: Tx, day_id: Text, se
     fail calls.invalid("A line needs at least one step.")
   }
 
-  _ = saved.tables[at].steps.remove(place)
-  history.save(
-    edit db,
-    edit tx,
-    day_id,
-    saved,
-    "removed “{seen.value.name}” from {saved.tables[at].name}",
-  )
+  step_edits.remove(edit saved, at, place)
+  deed = "removed “{seen.value.name}” from {saved.tables[at].name}"
+  history.save(edit db, edit tx, day_id, saved, deed)
 }

@@ -8,6 +8,7 @@ import ./account
 import ./history
 import ./line { Table }
 import ./state { State }
+import ./step_order
 
 pub data TableSettings { name: Name, captain_id: Text? }
 
@@ -21,6 +22,7 @@ export mutation update(
 ) -> TableSettings {
   var saved = access.day_to_plan(db, user, day_id, tx.now)
   at = saved.find_table(table_id)
+  spec before = saved.tables
   others = saved.tables.filter(it => it.id != table_id)
   edit table = saved.tables[at]
   was = TableSettings { name: table.name, captain_id: table.captain_id }
@@ -30,6 +32,7 @@ export mutation update(
   if has_name(others, settings.name) { fail calls.invalid("Another table has that name.") }
   table.name = settings.name
   table.captain_id = settings.captain_id
+  proof step_order.one_table_edited(before, saved.tables, at)
   history.save(edit db, edit tx, day_id, saved, describe_change(db, was, settings))
   settings
 }
@@ -71,7 +74,9 @@ export mutation add(
 
   at = saved.find_table(neighbor_id) + (if side is :after { 1 } else { 0 })
   added = Table { id: saved.new_id(), name: unused_name(saved.tables) }
+  spec before = saved.tables
   saved.tables.insert(at, added)
+  proof step_order.one_more_table(before, saved.tables, at)
   history.save(edit db, edit tx, day_id, saved, "added {added.name}")
 }
 
@@ -102,6 +107,7 @@ export mutation remove(user: User, edit db: State, edit tx: Tx, day_id: Text, se
     volunteers: table.volunteers,
   })
 
+  proof step_order.one_more_table(saved.tables.without(at), saved.tables, at)
   _ = saved.tables.remove(at)
   history.save(edit db, edit tx, day_id, saved, "removed {table.name}")
 }

@@ -1,0 +1,33 @@
+// The three ways to edit a day's list of steps. Each keeps the other steps once each, and in order.
+import ../share/values { Name, Seconds }
+import ./day { Day }
+import ./day_rules { stays_in_order }
+import ./line { Step }
+import ./step_order { one_more_step, one_table_edited }
+
+pub fn add(edit saved: Day, at: Size, place: Size, name: Name, seconds: Seconds) {
+  claim stays_in_order(old saved, saved)
+
+  spec was = saved
+  added = Step { id: saved.new_id(), name, seconds }
+  saved.tables[at].steps.insert(place, added)
+  proof one_more_step(was.tables, saved.tables, at, place, was.next_id)
+}
+
+pub fn remove(edit saved: Day, at: Size, place: Size) {
+  claim stays_in_order(old saved, saved)
+
+  spec was = saved
+  _ = saved.tables[at].steps.remove(place)
+  proof one_more_step(saved.tables, was.tables, at, place, was.next_id)
+}
+
+pub fn correct(edit saved: Day, at: Size, place: Size, name: Name, seconds: Seconds) {
+  claim stays_in_order(old saved, saved)
+
+  spec was = saved
+  edit step = saved.tables[at].steps[place]
+  step.name = name
+  step.seconds = seconds
+  proof one_table_edited(was.tables, saved.tables, at)
+}
