@@ -76,3 +76,8 @@ pub fn keeps_plan(before: Day, after: Day) -> Bool {
 }
 
 fn post_of(table: Table) -> (Int, Text, Text?) { (table.id, table.name, table.captain_id) }
+
+// Offers and the rules name a table by its id.
+pub fn has_each_table_once(saved: Day) -> Bool {
+  Set.of(saved.tables.map(table => table.id)).size == saved.tables.size
+}

@@ -111,6 +111,9 @@ pub State is saved_state.Stored {
     steps_once = all_saved(before, after, day_rules.has_each_step_once)
     checks.guard_rule("every step belongs to exactly one table", steps_once)
 
+    tables_once = all_saved(before, after, day_rules.has_each_table_once)
+    checks.guard_rule("no two tables share an id", tables_once)
+
     all_current = all_saved(before, after, day_rules.has_only_current_offers)
     kept_all_current = checks.keeps_rule("every open offer is current", all_current)
     proved require kept_all_current

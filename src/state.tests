@@ -53,6 +53,12 @@ test "every step belongs to exactly one table" {
   expect broken_rule("di", none, twice) == rule
 }
 
+test "no two tables share an id" {
+  var twins = sample_day()
+  twins.tables[2].id = 1
+  expect broken_rule("di", none, twins) == "no two tables share an id"
+}
+
 test "the steps never change order, though a coordinator can add and remove them" {
   rule = "the steps never change order, and none is doubled"
   expect broken_by("di", it => it.tables[0].steps.swap(0, 1)) == rule
