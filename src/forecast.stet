@@ -44,21 +44,47 @@ pub fn pace_of(tables: [Table]) -> Pace? {
 }
 
 pub fn of(saved: Day) -> Forecast? {
+  claim result?.pace == pace_of(saved.tables)
+
+  // It never promises a finish before some table could have done its share of the work.
+  spec since = second_of(saved.tally?.at else saved.details.starts)
+  claim if result is some(predicted) {
+    every table in saved.tables {
+      saved.kits_left() * table.work() <= (predicted.finish * 60 - since) * table.volunteers
+    }
+  }
+
   line_pace = try pace_of(saved.tables)
   slowest = saved.tables.filter(table => {
     load_of(table) is some(load) and not line_pace.is_slower_than(load)
   })
 
-  Forecast {
-    pace: line_pace,
-    slowest_ids: slowest.map(table => table.id),
-    finish: finish_second(saved, line_pace).ceil_div(60),
+  finish = finish_second(saved, line_pace).ceil_div(60)
+  prove every table in saved.tables {
+    saved.kits_left() * table.work() <= (finish * 60 - since) * table.volunteers
+  } by {
+    keeps_up(line_pace, table.work(), table.volunteers, saved.kits_left(), finish * 60 - since)
   }
+
+  Forecast { pace: line_pace, slowest_ids: slowest.map(table => table.id), finish }
+}
+
+// A table that's no slower than the line can do its work in the time that the line takes.
+proof fn keeps_up(line_pace: Pace, work: Int, volunteers: Int, kits: Int, seconds: Int) {
+  require kits >= 0 and volunteers >= 0
+  require work * line_pace.volunteers <= line_pace.seconds * volunteers
+  require kits * line_pace.seconds <= seconds * line_pace.volunteers
+  claim kits * work <= seconds * volunteers
 }
 
 // The first kit has to pass through every step, and the rest follow it at the line's pace. Once
 // some have been counted the line is full, so only the pace matters.
 fn finish_second(saved: Day, line_pace: Pace) -> Int {
+  spec since = second_of(saved.tally?.at else saved.details.starts)
+  claim if line_pace.seconds <= saved.tables.sum(table => table.work()) {
+    saved.kits_left() * line_pace.seconds <= (result - since) * line_pace.volunteers
+  }
+
   if saved.tally is some(tally) {
     return second_of(tally.at) + line_pace.time_for(saved.kits_left())
   }
