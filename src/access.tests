@@ -4,15 +4,17 @@ import server/access_test { Customer }
 import server/scenarios { TestClient, anonymous }
 import server/two_worlds
 import ./account { joined, signed_in }
-import ./day { Tally, clock }
+import ./day { Tally, clock, step }
+import ./handover { Handover }
 import ./main { play }
 import ./people { id_of, invited }
 import ./planning { sample_plan }
 import ./tables { TableSettings }
 import ./board
-import ./offers
+import ./offers { Question }
 import ./steps
 import ./counts
+import ./days
 
 // This fails if a user can see or change what's another's, or use what's only for staff. It finds
 // each export by itself, so keep it when you replace the example. If the app is meant to share
@@ -39,7 +41,7 @@ test "only staff can tell what a member's email address is" with scenarios {
       () => admin.post_call(Server.people.invite("Ann", "amy@example.com", :volunteer)),
     )
 
-    _ = bo.post_call(Server.planning.create(sample_plan()))
+    try_writes(bo, "none")
   })
 }
 
@@ -47,11 +49,28 @@ test "a volunteer can't tell that a day exists until they captain one of its tab
     with scenarios {
   set_time_limit(5m)
   two_worlds.run(play, worlds => {
-    (admin, bo) = (signed_in("admin"), joined("bo"))
+    (admin, bo) = (signed_in("admin"), invited("bo").0)
     planning = Server.planning.create(sample_plan())
     _ = worlds.secretly(owner: admin, outsiders: [bo, anonymous()], () => admin.post_call(planning))
-    _ = bo.post_call(planning)
+    try_writes(bo, admin.send(Server.days.list()).first()?.id else "none")
   })
+}
+
+// These are the writes that two_worlds can't make up by itself.
+fn try_writes(outsider: TestClient, day_id: Str) {
+  (plan, table) = (sample_plan(), TableSettings { name: "Table 1", captain_id: none })
+  tally = Tally { packed: 5, at: clock(9, 0) }
+  _ = outsider.post_call(Server.planning.create(plan))
+  _ = outsider.post_call(Server.planning.update(day_id, Edit.of(plan.details, plan.details)))
+  _ = outsider.post_call(Server.planning.delete(day_id, Seen.of(plan.details)))
+  _ = outsider.post_call(Server.tables.update(day_id, 1, Edit.of(table, table)))
+  _ = outsider.post_call(Server.counts.record_tally(day_id, Seen.of(none), tally))
+  _ = outsider.post_call(Server.counts.clear_tally(day_id, Seen.of(none)))
+  passing = Handover { step: step(2, 5), giver_id: 1, giver: "A", receiver_id: 3, receiver: "B" }
+  question = Question { offer_id: 4, handover: passing, work: 5, volunteers: 1 }
+  _ = outsider.post_call(Server.offers.accept(day_id, Seen.of(question)))
+  _ = outsider.post_call(Server.offers.decline(day_id, 4))
+  _ = outsider.post_call(Server.offers.take_back(day_id, 4))
 }
 
 // List what a lower role may use after `except`, so that a route that's added later is refused too.
