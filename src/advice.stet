@@ -100,7 +100,7 @@ fn best_of(ideas: [Idea], now: Forecast) -> Idea? {
 
   var best: Idea? = none
   for idea in ideas {
-    if is_better(idea.forecast, best?.forecast else now) { best = idea }
+    if is_better(idea.forecast, best?.forecast else now, now) { best = idea }
   }
 
   best
@@ -108,7 +108,8 @@ fn best_of(ideas: [Idea], now: Forecast) -> Idea? {
 
 // When tables are tied for slowest, no one move may change the pace. Leaving fewer of them tied is
 // then the way forward.
-fn is_better(a: Forecast, b: Forecast) -> Bool {
-  b.pace.is_slower_than(a.pace)
-    or (not a.pace.is_slower_than(b.pace) and a.slowest_ids.size < b.slowest_ids.size)
+fn is_better(a: Forecast, b: Forecast, now: Forecast) -> Bool {
+  if b.pace.is_slower_than(a.pace) { return true }
+  if a.pace.is_slower_than(b.pace) or now.pace.is_slower_than(a.pace) { return false }
+  a.slowest_ids.size < b.slowest_ids.size
 }

@@ -58,6 +58,16 @@ test "the first suggestion is as fast as the best move that a plain search finds
   expect suggested.seconds * 60 / suggested.volunteers == plain_best(saved)
 }
 
+test "a handover is put ahead of an extra volunteer who would do just as well" {
+  saved = day_of([
+    SmallTable { volunteers: 1, seconds: [9, 9] },
+    SmallTable { volunteers: 1, seconds: [] },
+  ])
+  given = for_day(saved, forecast.of(saved) else never)
+  expect given.suggestions.map(idea => (idea.move is :pass(_), idea.forecast.pace.per_kit()))
+    == [(true, 9.0), (false, 9.0)]
+}
+
 // A fourth volunteer at Table 2 makes the pace 15 seconds, and passing Note on makes it 17.25.
 test "an extra volunteer can beat the best handover" with scenarios, test_tabs {
   play(() => {
@@ -73,6 +83,8 @@ test "an extra volunteer can beat the best handover" with scenarios, test_tabs {
     expect tab.texts(css(".best .badge")) == ["Helps most"]
     expect tab.is_visible("The captain of Table 2 can offer “Note”.")
     tab.click("Compare every move")
+    expect tab.texts(css("tbody tr:nth-child(2) > *"))
+      == ["Pass “Note” from Table 2 to Table 3", "17.3 s", "11:55 AM", "27 min sooner"]
     expect tab.texts(css("tbody td:last-child")) == [
       "50 min sooner",
       "27 min sooner",
