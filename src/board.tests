@@ -73,7 +73,7 @@ test "a day that's over can be read, but not changed" with test_tabs {
     wait(168h)
     tab = crew.tab(crew.admin)
     expect tab.is_visible("This day is over, so its plan can't be changed.")
-    expect tab.count(css(".line button")) == 0
+    expect tab.count(css(".line button")) == 0 and not tab.screen().contains("Waiting for")
     expect crew.set_captain(0, none) fails e
       and e.message == "This day is over, so its plan can't be changed."
   })

@@ -45,6 +45,8 @@ test "the figures and the bars match a forecast that's worked out by hand" with 
       "12:22 PM", "22 min late", "20 s a kit", "180 an hour", "Table 2",
       "1 min of work for 3 volunteers", "9", "Busy 63% of the time",
     ]
+    expect tab.texts(css(".stats .danger")) == ["22 min late"]
+    expect (tab.attribute(css("[title=Note]"), "style") else "").contains("45")
     expect tab.texts(css(".load b")) == ["15 s", "20 s", "6 s"]
     expect tab.texts(css(".slowest b")) == ["20 s"]
     expect tab.texts(css(".headcount")) == ["3 volunteers", "4 volunteers"]
@@ -152,6 +154,8 @@ test "a count that can't be right, or is out of date, is refused" {
     crew.cy.send(tallying(crew, 200, 10))
     expect crew.ann.send(tallying(crew, 100, 9)) fails e
       and e.message == "Someone else has just counted the kits."
+    expect crew.ann.send(Server.counts.clear_tally(crew.day_id, Seen.of(none))) fails e
+      and e.code == "changed_elsewhere"
   })
 }
 

@@ -154,6 +154,21 @@ test "a coordinator edits a day's details, and then deletes it" with test_tabs {
   })
 }
 
+test "a day isn't edited or deleted from a screen that's out of date" {
+  play(() => {
+    (crew, was) = (new_crew(), sample_details())
+    editing = Server.planning.update(crew.day_id, Edit.of(was, Details { ..was, kits: 50 }))
+    _ = crew.admin.send(Server.planning.update(crew.day_id, Edit.of(was, Details {
+      ..was,
+      kits: 70,
+    })))
+
+    expect crew.admin.send(editing) fails e and e.code == "changed_elsewhere"
+    expect crew.admin.send(Server.planning.delete(crew.day_id, Seen.of(was))) fails e
+      and e.code == "changed_elsewhere"
+  })
+}
+
 test "a captain can't edit or delete their day" with test_tabs {
   play(() => {
     (crew, details) = (new_crew(), sample_details())

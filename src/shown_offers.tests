@@ -3,6 +3,7 @@ import server/scenarios { becomes_true, wait }
 import ./counts { counted_crew, set_headcount_as }
 import ./main { play }
 import ./offers { layout, no_longer_current, offer_as }
+import ./board
 
 with scenarios, test_tabs
 
@@ -13,6 +14,8 @@ test "a captain sees what an offer would do, makes it, and their neighbor accept
     crew = counted_crew()
     (bo, cy) = (crew.tab(crew.bo), crew.tab(crew.cy))
     expect bo.texts(css(".pass .effect")) == ["25 min later", "27 min sooner"]
+    expect crew.bo.send(Server.board.show(crew.day_id)).possible_offers.map(it => it.goes_back)
+      == [true, false]
     bo.click("Offer Note to Table 3")
     expect bo.is_visible("Offered to Table 3") and not bo.is_visible("Offer Note to Table 3")
     expect not bo.is_visible("Accept Note for Table 3")
@@ -70,5 +73,18 @@ test "one press moves one step, whatever the network does" {
     cy.click("Accept Note for Table 3")
     wait(45s)
     expect layout(crew) == "Fold Line | Soap | Note Seal" and not cy.is_visible(no_longer_current)
+  })
+}
+
+test "an offer that's still open when the day ends is neither shown nor accepted" {
+  play(() => {
+    crew = counted_crew()
+    offer_as(crew.bo, crew, 1, 2)
+    question = offers.newest_question(crew)
+    wait(168h)
+    tab = crew.tab(crew.cy)
+    expect tab.count(css(".offers, .pass, #advice")) == 0
+    expect offers.accept_as(crew.cy, crew, question) fails e
+      and e.message.starts_with("This day is over")
   })
 }

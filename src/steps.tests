@@ -77,6 +77,17 @@ test "a step isn't added before one that has just left the table" {
   })
 }
 
+test "a step isn't retimed or removed from a screen that's out of date" {
+  play(() => {
+    crew = counted_crew()
+    fold = crew.table(0).steps[0]
+    _ = crew.admin.send(retiming(crew, fold, 25))
+    expect crew.admin.send(retiming(crew, fold, 30)) fails e and e.code == "changed_elsewhere"
+    expect crew.admin.send(Server.steps.remove(crew.day_id, Seen.of(fold))) fails e
+      and e.code == "changed_elsewhere"
+  })
+}
+
 test "a line keeps from one step to a hundred" {
   play(() => {
     admin = account.signed_in("admin")

@@ -7,7 +7,7 @@ import ./wording
 pub view ForecastFigures(shown: Board) {
   if shown.forecast is some(predicted) {
     <Figures shown={shown} predicted={predicted}/>
-  } else {
+  } else if not shown.is_over {
     waiting = shown.tables.filter(table => table.load is none).map(table => table.name)
     <p class="alert warning">
       "There's no forecast until every table with steps has a volunteer. Waiting for {locale.list(waiting)}."
