@@ -43,3 +43,7 @@ fieldset[name=code] { display: contents }
 .flow > .alert { max-width: none }
 .apart { margin-inline-end: auto }
 .apart:empty { display: none }
+
+@media print {
+  .shell > header { display: none }
+}

@@ -42,13 +42,8 @@ export mutation make(user: User, edit db: State, edit tx: Tx, day_id: Text, seen
 
   id = saved.new_id()
   saved.offers.push(Offer { id, terms, made_at: tx.now })
-  history.save(
-    edit db,
-    edit tx,
-    day_id,
-    saved,
-    "offered “{possible.step.name}” to {possible.receiver}",
-  )
+  deed = "offered “{possible.step.name}” to {possible.receiver}"
+  history.save(edit db, edit tx, day_id, saved, deed)
 }
 
 export mutation accept(
