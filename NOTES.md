@@ -38,3 +38,16 @@ The brief is silent on these. Each says what the app does today.
 - The line's pace comes from the table with the most seconds of work per volunteer.
 - Nothing is predicted while a table has steps and nobody to do them.
 - No single handover or extra volunteer would speed up the line more than the one that's recommended.
+
+## Other rules that a user would notice
+
+- The first kit takes as long as all the steps together, and the rest follow at the line's pace. The finish is rounded up to the minute, and allows for no breaks.
+- Once kits have been counted, the forecast goes on from that count. It assumes that the line has been as it is now since then, or since the start if there's no count.
+- Kits can be counted from the moment the date begins anywhere, up to the number planned and not before the start. Moving a day to another date clears its count.
+- Of a handover and an extra volunteer that reach the same pace, the handover is recommended. If tables are tied for slowest and no move changes the pace, the advice is a move that leaves fewer of them tied.
+- A line is called balanced when no other split of its steps is faster with the same headcounts. The way there has the fewest handovers, and may leave a table with no steps.
+- A step can only be offered to a table that has a captain. It may be offered to one that has no volunteers, with a warning if that would stop a line that's running.
+- A day finishes by a time on the same date as it starts. It has 1 to 100 steps of 1 to 3,600 whole seconds, up to 30 tables with different names, up to 500 volunteers at a table, and up to 1,000,000 kits.
+- A table can only be removed once it has no steps.
+- An invitation can't be withdrawn from someone who captains a table on a coming day.
+- A day's screen has its latest 100 events.
