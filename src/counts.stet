@@ -5,8 +5,8 @@ import ../share/values { Headcount }
 import ./access
 import ./day { Tally, has_begun }
 import ./history
+import ./line
 import ./state { State }
-import ./step_order
 
 export mutation set_headcount(
   user: User,
@@ -21,9 +21,7 @@ export mutation set_headcount(
   access.check_may_count(user, saved.tables[at])
   volunteers = change.over(saved.tables[at].volunteers)
   if volunteers == saved.tables[at].volunteers { return volunteers }
-  spec before = saved.tables
-  saved.tables[at].volunteers = volunteers
-  proof step_order.one_table_edited(before, saved.tables, at)
+  line.set_volunteers(edit saved.tables, at, volunteers)
   deed = "counted {volunteers.with_noun("volunteer", "volunteers")} at {saved.tables[at].name}"
   history.save(edit db, edit tx, day_id, saved, deed)
   volunteers

@@ -1,6 +1,7 @@
 // A packing line is a row of tables, and each table holds its own steps. So the line's steps are
 // the tables' lists, read from the first table to the last.
 import ../share/values { Headcount, Name, Seconds }
+import ./step_order
 
 pub data Step { key id: Int, name: Name, seconds: Seconds }
 
@@ -18,6 +19,15 @@ pub fn Table.is_captained_by(self, user_id: Str) -> Bool { @captain_id == user_i
 pub fn Table.work(self) -> Int { @steps.sum(step => Int(step.seconds)) }
 
 pub fn all_steps(tables: [Table]) -> List<Step> { tables.flat_map(table => table.steps) }
+
+pub fn set_volunteers(edit tables: List<Table>, at: Size, volunteers: Headcount) {
+  claim tables == (old tables).with_item_at(at, Table { ..(old tables)[at], volunteers })
+  claim all_steps(tables) == all_steps(old tables)
+
+  spec before = tables
+  tables[at].volunteers = volunteers
+  proof step_order.one_table_edited(before, tables, at)
+}
 
 // Where a table stands in the row, counting from 0.
 pub fn position_of(tables: [Table], table_id: Int) -> Size? {

@@ -43,6 +43,7 @@ pub proof fn one_table_edited(a: [Table], b: [Table], at: Int) {
   require every i in 0..b.size { i == at or a[i].steps == b[i].steps }
   require a[at].steps.map(it => it.id) == b[at].steps.map(it => it.id)
   claim ids_in(a) == ids_in(b)
+  claim if a[at].steps == b[at].steps { steps_in(a) == steps_in(b) }
 
   proof steps_around(a, b, at)
 }
