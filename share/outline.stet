@@ -9,7 +9,9 @@ pub data Mistake { message: Text }
 // Returns each table's steps.
 pub fn read(text: Str) -> List<List<PlannedStep>> {
   var tables = List<List<PlannedStep>>(), starts_table = true
-  for index, row in text.lines() {
+
+  // `lines` would drop a byte order mark, and so change the name of a first step that has one.
+  for index, row in text.split('\n').list() {
     if row.is_blank() {
       starts_table = true
       continue

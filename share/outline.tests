@@ -37,6 +37,10 @@ test "the limits are explained" {
   expect mistake_in("Tape, 1\n\n".repeat(31)).starts_with("A line can have up to 30 tables")
 }
 
+test "a first step keeps a byte order mark that was pasted into its name" {
+  expect read("\u{feff}a, 1") == [[planned("\u{feff}a", 1)]]
+}
+
 test "a step that's written out reads back, but for spaces around its name" (step: PlannedStep) {
   expect read(write([[step], [step]])).flat_map(it => it).map(it => (Text(it.name), it.seconds))
     == List.filled(2, (Text(step.name.trim()), step.seconds))
