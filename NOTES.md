@@ -8,6 +8,7 @@ The brief is silent on these. Each says what the app does today.
 - **When is an offer "still current"?** While it stands on the terms on which it was made. It lapses for good when the step is edited or is no longer at that end of its table, when the offering table's work or headcount changes, when either table's captain changes, or when the two stop being neighbors. The receiving table's own work and headcount may change, since its captain sees those when they answer.
 - **May a table give away its only step?** Yes. Kits then pass straight over it, and it can be offered steps again, or be removed.
 - **May one person captain several tables, or a coordinator captain one?** Yes. They still offer and accept each step.
+- **What if the plan is cut below the count of kits, or the start is moved past it?** The edit is refused until someone corrects or clears the count, so that a count is never lost unnoticed. A day that an earlier release left that way keeps its count, and the forecast from it, until someone mends the count or the details.
 - **Which time zone is a day in?** None: its times are what the clock in the hall shows. So a day is only over once its date has ended everywhere, which is at noon UTC on the next date.
 
 ## Rules that always hold
@@ -33,6 +34,11 @@ The brief is silent on these. Each says what the app does today.
 - A day that's over can't be changed, though it can be deleted.
 - A day's history is never rewritten.
 
+### The count of kits
+
+- A count is never above the number planned, or from before the start. An edit of the day's details that would make it so is refused.
+- Kits can be counted from the moment the date begins anywhere. Moving a day to another date clears its count.
+
 ### The forecast
 
 - The line's pace comes from the table with the most seconds of work per volunteer.
@@ -43,7 +49,6 @@ The brief is silent on these. Each says what the app does today.
 
 - The first kit takes as long as all the steps together, and the rest follow at the line's pace. The finish is rounded up to the minute, and allows for no breaks.
 - Once kits have been counted, the forecast goes on from that count. It assumes that the line has been as it is now since then, or since the start if there's no count.
-- Kits can be counted from the moment the date begins anywhere, up to the number planned and not before the start. Moving a day to another date clears its count.
 - Of a handover and an extra volunteer that reach the same pace, the handover is recommended. If tables are tied for slowest and no move changes the pace, the advice is a move that leaves fewer of them tied.
 - A line is called balanced when no other split of its steps is faster with the same headcounts. The way there has the fewest handovers, and may leave a table with no steps.
 - A step can only be offered to a table that has a captain. It may be offered to one that has no volunteers, with a warning if that would stop a line that's running.

@@ -1,3 +1,4 @@
+import tasks
 import test_tabs { css }
 import server/scenarios { TestClient }
 import ./account { joined }
@@ -107,6 +108,10 @@ fn tallying(crew: Crew, packed: Int, hour: Int, seen: Tally? = none) -> calls.Ex
   Server.counts.record_tally(crew.day_id, Seen.of(seen), Tally { packed, at: clock(hour, 0) })
 }
 
+fn editing(crew: Crew, details: Details) -> calls.ExportCall<Details> {
+  Server.planning.update(crew.day_id, Edit.of(sample_details(), details))
+}
+
 // The 420 kits that are left take 2 hours and 20 minutes.
 test "on the day, the forecast goes on from the latest count" with test_tabs {
   play(() => {
@@ -159,12 +164,70 @@ test "a count that can't be right, or is out of date, is refused" {
   })
 }
 
-test "a day that's moved to another date loses its count" {
+test "a day that's moved to another date loses its count, which then limits nothing" {
   play(() => {
     (crew, was) = (crew_on_the_day(), sample_details())
     crew.cy.send(tallying(crew, 200, 10))
-    moved = Details { ..was, date: was.date.plus_days(7) else never }
-    _ = crew.admin.send(Server.planning.update(crew.day_id, Edit.of(was, moved)))
+    moved = Details { ..was, date: was.date.plus_days(7) else never, kits: each(601, 50) }
+    _ = crew.admin.send(editing(crew, moved))
     expect crew.board().tally is none
+  })
+}
+
+test "the details can't be edited so that the count is before the start or above the plan" {
+  play(() => {
+    (crew, was) = (crew_on_the_day(), sample_details())
+    tally = Tally { packed: 100, at: clock(9, 30) }
+    crew.cy.send(Server.counts.record_tally(crew.day_id, Seen.of(none), tally))
+    for starts in [clock(11, 0), clock(9, 31)] {
+      expect crew.admin.send(editing(crew, Details { ..was, starts })) fails e
+        and e.message == "Kits were counted before that time. Correct or clear the count first."
+    }
+
+    for kits in [50, 99] {
+      expect crew.admin.send(editing(crew, Details { ..was, kits })) fails e
+        and e.message == "The count is already at 100. Correct or clear the count first."
+    }
+
+    expect crew.board().details == was
+    tightest = Details { ..was, kits: 100, starts: clock(9, 30) }
+    expect crew.admin.send(editing(crew, tightest)) == tightest and crew.board().tally == tally
+  })
+}
+
+test "a coordinator is told why the plan can't be cut, and clears the count first" with test_tabs {
+  play(() => {
+    crew = crew_on_the_day()
+    crew.cy.send(tallying(crew, 100, 10))
+    tab = crew.tab(crew.admin)
+    tab.click("Manage day")
+    tab.click("Edit details")
+    tab.type("Kits to pack", "50")
+    tab.click("Save")
+    expect tab.is_visible("The count is already at 100. Correct or clear the count first.")
+    crew.admin.send(Server.counts.clear_tally(crew.day_id, Seen.of(crew.board().tally)))
+    tab.click("Save")
+    expect tab.is_visible("50 kits")
+  })
+}
+
+test "a count and a smaller plan that arrive together aren't both saved" {
+  play(() => {
+    crew = crew_on_the_day()
+    cutting = editing(crew, Details { ..sample_details(), kits: 50 })
+    simulate(only: [], () => {
+      replies = tasks.map_index(2, i => {
+        if i == 0 {
+          crew.cy.post_call(tallying(crew, 100, 10))
+        } else {
+          crew.admin.post_call(cutting)
+        }
+      })
+
+      shown = crew.board()
+      expect replies.count(reply => reply.status() == 200) == 1
+      expect (shown.tally?.packed else 0, shown.details.kits)
+        == if replies[0].status() == 200 { (100, 601) } else { (0, 50) }
+    })
   })
 }

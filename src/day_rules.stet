@@ -1,6 +1,6 @@
 // The tests behind the rules in state.stet. Most compare a day before a change with the same day
 // after it.
-import ./day { Day }
+import ./day { Day, has_begun }
 import ./line { Table, all_steps }
 import ./step_order { are_in_same_order, are_once_each, ids_in }
 
@@ -66,6 +66,21 @@ pub fn counts_only_own_table(before: Day, after: Day, user_id: Str) -> Bool {
       was.id == table.id and (was.volunteers == table.volunteers or was.is_captained_by(user_id))
     })
   })
+}
+
+// An earlier release could save a count that's outside its limits. Such a day can still be worked
+// on, as long as its count and its details are left alone.
+pub fn keeps_count_in_limits(before: Day, after: Day) -> Bool {
+  tally = after.tally else return true
+  if before.tally == tally and before.details == after.details { return true }
+  tally.packed <= after.details.kits and tally.at >= after.details.starts
+}
+
+// A count is made once its date has begun, and doesn't follow the day to another date.
+pub fn counts_only_on_the_day(before: Day, after: Day, now: Moment) -> Bool {
+  if after.tally is none { return true }
+  before.details.date == after.details.date
+    and (before.tally == after.tally or has_begun(after.details.date, now))
 }
 
 // Whether all that's the coordinators' to decide is as it was.

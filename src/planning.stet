@@ -3,7 +3,7 @@ import calls { Edit, Seen }
 import server/backend { Tx, User }
 import ../share/outline { Mistake, PlannedStep }
 import ./access
-import ./day { Day, Details, is_over }
+import ./day { Day, Details, Tally, is_over }
 import ./history
 import ./line { Step, Table }
 import ./state { State }
@@ -47,6 +47,7 @@ export mutation update(
   if details == saved.details { return details }
   check_details(details, tx.now)
   if details.date != saved.details.date { saved.tally = none }
+  if saved.tally is some(tally) { check_fits_count(details, tally) }
   saved.details = details
   history.save(edit db, edit tx, day_id, saved, "changed the day's details")
   details
@@ -62,6 +63,18 @@ fn check_details(details: Details, now: Moment) {
   if is_over(details.date, now) { fail calls.invalid("That date has already passed.") }
   if details.ends <= details.starts {
     fail calls.invalid("The time to finish by has to be after the start.")
+  }
+}
+
+// A count is someone's record of what happened, so an edit is refused and doesn't drop it.
+fn check_fits_count(details: Details, tally: Tally) {
+  advice = "Correct or clear the count first."
+  if details.kits < tally.packed {
+    fail calls.invalid("The count is already at {tally.packed.with_commas()}. {advice}")
+  }
+
+  if details.starts > tally.at {
+    fail calls.invalid("Kits were counted before that time. {advice}")
   }
 }
 

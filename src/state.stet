@@ -85,6 +85,19 @@ pub State is saved_state.Stored {
       tx.keeps_rule("only its captain or a coordinator counts a table", own_table or is_coordinator)
     proved require kept_own_table
 
+    in_limits = all_edits(before, after, day_rules.keeps_count_in_limits)
+    kept_in_limits = tx.keeps_rule("a count isn't above the plan or before the start", in_limits)
+    proved require kept_in_limits
+
+    on_the_day = days.all_changes(before.days, (_, old_row, new_row) => {
+      is_now = opened(new_row else return true)
+      was = old_row else return is_now.tally is none
+      day_rules.counts_only_on_the_day(opened(was), is_now, now)
+    })
+
+    kept_on_the_day = tx.keeps_rule("kits are only counted on the day", on_the_day)
+    proved require kept_on_the_day
+
     same_plan = days.all_changes(before.days, (_, old_row, new_row) => {
       (some(was), some(is_now)) = (old_row, new_row) else return false
       opened(was).has_captain(user_id) and day_rules.keeps_plan(opened(was), opened(is_now))

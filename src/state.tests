@@ -1,6 +1,7 @@
 // These tests break each rule on purpose. The mutations never do, so nothing else would notice if a
 // rule were weakened or removed.
-import ./day { sample_day, step }
+import time
+import ./day { Tally, clock, sample_day, step }
 import ./offer { Offer }
 
 // Returns the name of a rule that this change breaks. Di is a coordinator.
@@ -97,6 +98,40 @@ test "only its captain or a coordinator counts a table" {
   expect broken_by(each("ann", "di"), it => { it.tables[0].volunteers = 9 }) is none
   expect broken_by("bo", it => { it.tables[0].volunteers = 9 })
     == "only its captain or a coordinator counts a table"
+}
+
+// On this day, which starts at 9:00 and is for 601 kits, 100 had been packed by 9:30.
+fn day_with_count(packed: Int = 100, at: time.TimeOfDay = clock(9, 30)) -> Day {
+  Day { ..sample_day(), tally: Tally { packed, at } }
+}
+
+test "a count isn't above the plan or before the start, whichever of them changes" {
+  rule = "a count isn't above the plan or before the start"
+  now = sample_day().details.date.start_of_day()
+  expect broken_rule("ann", sample_day(), day_with_count(601, clock(9, 0)), now: now) is none
+  expect broken_rule("ann", sample_day(), day_with_count(packed: 602), now: now) == rule
+  expect broken_rule("ann", sample_day(), day_with_count(at: clock(8, 59)), now: now) == rule
+  expect broken_by("di", day_with_count(), it => { it.details.kits = 100 }) is none
+  expect broken_by("di", day_with_count(), it => { it.details.kits = 99 }) == rule
+  expect broken_by("di", day_with_count(), it => { it.details.starts = clock(9, 30) }) is none
+  expect broken_by("di", day_with_count(), it => { it.details.starts = clock(9, 31) }) == rule
+}
+
+test "a day whose count an earlier release left above the plan can still be worked on" {
+  too_many = day_with_count(packed: 700)
+  expect broken_by("ann", too_many, it => { it.tables[0].volunteers = 9 }) is none
+  expect broken_by("ann", too_many, it => { it.tally = none }) is none
+  expect broken_by("di", too_many, it => { it.details.kits = 700 }) is none
+  expect broken_by("di", too_many, it => { it.details.kits = 699 }) is not none
+}
+
+test "kits are only counted on the day" {
+  rule = "kits are only counted on the day"
+  begins = sample_day().details.date.start_of_day() - 14h
+  expect broken_rule("ann", sample_day(), day_with_count(), now: begins) is none
+  expect broken_rule("ann", sample_day(), day_with_count(), now: begins - 1s) == rule
+  expect broken_rule("di", none, day_with_count(), now: begins) == rule
+  expect broken_by("di", day_with_count(), it => { it.details.date.day = 13 }) == rule
 }
 
 test "only a coordinator changes the plan" {
