@@ -1,7 +1,7 @@
 // The tests behind the rules in state.stet. Most compare a day before a change with the same day
 // after it.
 import ./day { Day, has_begun }
-import ./line { Table, all_steps }
+import ./line { Step, Table, all_steps }
 import ./step_order { are_in_same_order, are_once_each, ids_in }
 
 // A step's id appears once in the whole line, and `new_id` won't give it out again.
@@ -28,13 +28,14 @@ fn keeps_order(before: Day, after: Day) -> Bool {
 
 fn step_ids(saved: Day) -> List<Int> { all_steps(saved.tables).map(step => step.id) }
 
-// Each step is new, or is where it was, or has just been accepted by the user.
-pub fn moves_only_by_offer(before: Day, after: Day, user_id: Str) -> Bool {
+// Each step is new, or is where it was, or has just been accepted by the user. `accepted_id` is the
+// offer that this change accepts, if any.
+pub fn moves_only_by_offer(before: Day, after: Day, user_id: Str, accepted_id: Int?) -> Bool {
   after.tables.all(table => {
     table.steps.all(step => {
       step.id >= before.next_id
         or was_at(before, table.id, step.id)
-        or could_accept(before, table.id, step.id, user_id)
+        or (accepted_id is some(id) and was_offered(before, id, table.id, step, user_id))
     })
   })
 }
@@ -43,9 +44,10 @@ fn was_at(before: Day, table_id: Int, step_id: Int) -> Bool {
   before.tables.any(table => table.id == table_id and table.steps.any(step => step.id == step_id))
 }
 
-fn could_accept(before: Day, table_id: Int, step_id: Int, user_id: Str) -> Bool {
+fn was_offered(before: Day, offer_id: Int, table_id: Int, step: Step, user_id: Str) -> Bool {
   before.offers.any(offer => {
-    offer.terms.step.id == step_id
+    offer.id == offer_id
+      and offer.terms.step == step
       and offer.terms.receiver_id == table_id
       and offer.terms.receiver_captain_id == user_id
       and offer.is_current(before.tables)

@@ -35,5 +35,6 @@ fn record(edit db: State, edit tx: Tx, day_id: Str, text: Str, news_for: Text?) 
 
 pub fn delete_day(edit db: State, day_id: Str) {
   db.days.remove(day_id)
+  db.forget_accepted(day_id)
   for key in db.history.all().under(day_id).keys() { db.history.remove(key) }
 }

@@ -13,6 +13,7 @@ import server/http
 import server/private_rows
 import server/saved_state
 import ./access
+import ./offers
 import ./people
 import ./routes
 import ./state { database }
@@ -25,6 +26,10 @@ claim never uses private_rows.read_as except [
   state.State.rules,
   state.State.invariants,
 ]
+
+// The rules only let a step move in a change that notes an acceptance. So declining an offer can't
+// move one, and nor can any other mutation.
+claim never uses state.State.note_accepted except [offers.accept]
 
 fn main() {
   system.private_file_modes()  // so that this machine's other users can't read what it saves

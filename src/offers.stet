@@ -60,6 +60,7 @@ export mutation accept(
     message: "Your table has changed since you saw this offer. Take another look.",
   )
   (from, to) = open.positions(saved.tables)
+  db.note_accepted(day_id, open.id)
   line.hand_over(edit saved.tables, from, to)
   saved.close_offer(open.id)
   deed =

@@ -20,9 +20,20 @@ pub type State {
   pub days: store.Table<Text, Private<Day>> = store.Table(),
   // By the day's id, which owns each row, and then in the order that they happened.
   pub history: store.Table<(Text, Text), Private<Event>> = store.Table(),
+  // By the day's id, the id of the offer that was last accepted. It's how the rules tell accepting
+  // an offer from declining it. They only look at what one change did here, so it isn't saved.
+  last_accepted: store.Table<Text, Int, store.Unsaved> = store.Table(),
 }
 
 pub State is store.Tables
+
+// Lets this change move the offer's step. main.stet claims that only `offers.accept` calls it.
+pub fn State.note_accepted(edit self, day_id: Str, offer_id: Int) {
+  if @last_accepted.get(day_id) == offer_id { panic("an offer is only accepted once") }
+  @last_accepted.put(day_id, offer_id)
+}
+
+pub fn State.forget_accepted(edit self, day_id: Str) { @last_accepted.remove(day_id) }
 
 pub const database = saved_state.Database<State>.new()
 
@@ -45,7 +56,7 @@ pub State is saved_state.Stored {
   // This runs after every change, whichever mutation, job or sign-up made it. If a rule is broken,
   // nothing is saved. Each `proved require` also shows that no mutation can break its rule.
   fn rules(before: State, after: State, edit tx: saved_state.Tx) {
-    State { names, days, history } = after
+    State { names, days, history, last_accepted } = after
     (user_id, now) = (copy tx.user_id, tx.now)
     is_coordinator = tx.role >= Role.coordinator.rank()
 
@@ -60,8 +71,11 @@ pub State is saved_state.Stored {
     kept_in_order = tx.keeps_rule("the steps never change order, and none is doubled", in_order)
     proved require kept_in_order
 
-    by_offer = all_edits(before, after, (was, is_now) => {
-      day_rules.moves_only_by_offer(was, is_now, user_id)
+    by_offer = days.all_changes(before.days, (day_id, old_row, new_row) => {
+      (some(was), some(is_now)) = (old_row, new_row) else return true
+      latest = last_accepted.get(day_id)
+      accepted_id = if latest == before.last_accepted.get(day_id) { none } else { latest }
+      day_rules.moves_only_by_offer(opened(was), opened(is_now), user_id, accepted_id)
     })
 
     kept_by_offer = tx.keeps_rule(

@@ -5,8 +5,15 @@ import ./day { Tally, clock, sample_day, step }
 import ./offer { Offer }
 
 // Returns the name of a rule that this change breaks. Di is a coordinator.
-fn broken_rule(user_id: Str, was: Day?, is_now: Day?, now: Moment = Moment.epoch()) -> Text? {
+fn broken_rule(
+  user_id: Str,
+  was: Day?,
+  is_now: Day?,
+  now: Moment = Moment.epoch(),
+  accepting: Int? = none,
+) -> Text? {
   var before = State {}, after = State {}
+  if accepting is some(offer_id) { after.note_accepted("1", offer_id) }
   if was is some(saved) { before.days.put("1", Private("1", saved)) }
   if is_now is some(saved) { after.days.put("1", Private("1", saved)) }
   role: Role = if user_id == "di" { :coordinator } else { :volunteer }
@@ -33,10 +40,11 @@ fn day_with_offer() -> Day {
   saved
 }
 
-fn move_to_cy(edit saved: Day) {
+fn moved_to_cy() -> Day {
+  var saved = sample_day()
   moved = saved.tables[1].steps.remove(1)
   saved.tables[2].steps.insert(0, moved)
-  saved.offers.clear()
+  saved
 }
 
 test "only a coordinator can set someone else's name" {
@@ -74,13 +82,29 @@ test "the steps never change order, though a coordinator can add and remove them
 
 test "a step moves only when the receiving captain accepts a current offer" {
   rule = "a step moves only when the receiving captain accepts a current offer"
-  expect broken_by("cy", day_with_offer(), move_to_cy) is none
-  expect broken_by(each("ann", "bo", "di"), day_with_offer(), move_to_cy) == rule
-  expect broken_by("cy", move_to_cy) == rule
+  expect broken_rule("cy", day_with_offer(), moved_to_cy(), accepting: 19) is none
+  expect broken_rule(each("ann", "bo", "di"), day_with_offer(), moved_to_cy(), accepting: 19)
+    == rule
+  expect broken_rule("cy", sample_day(), moved_to_cy(), accepting: 19) == rule
 
   var stale = day_with_offer()
   stale.tables[1].volunteers = 9
-  expect broken_by("cy", stale, move_to_cy) == rule
+  expect broken_rule("cy", stale, moved_to_cy(), accepting: 19) == rule
+}
+
+test "a step doesn't move when its offer is declined, or when another is accepted" {
+  expect broken_rule("cy", day_with_offer(), moved_to_cy(), accepting: each(none, some(18)))
+    == "a step moves only when the receiving captain accepts a current offer"
+}
+
+test "an acceptance in an earlier change doesn't let a step move" {
+  var before = State {}, tx = saved_state.fake_tx("cy", Moment.epoch(), 0)
+  before.days.put("1", Private("1", day_with_offer()))
+  before.note_accepted("1", 19)
+  var after = copy before
+  after.days.put("1", Private("1", moved_to_cy()))
+  saved_state.run_rules(before, after, edit tx)
+  expect tx.broken_rule is not none
 }
 
 test "only a table's captain can offer its steps" {
