@@ -2,7 +2,7 @@
 // after it.
 import ./day { Day, has_begun }
 import ./line { Step, Table, all_steps }
-import ./step_order { are_in_same_order, are_once_each, ids_in }
+import ./step_order { are_in_same_order, are_once_each, ids_in, replace_none, steps_in }
 
 // A step's id appears once in the whole line, and `new_id` won't give it out again.
 pub fn has_each_step_once(saved: Day) -> Bool {
@@ -51,6 +51,17 @@ fn was_offered(before: Day, offer_id: Int, table_id: Int, step: Step, user_id: S
       and offer.terms.receiver_id == table_id
       and offer.terms.receiver_captain_id == user_id
       and offer.is_current(before.tables)
+  })
+}
+
+// The rules above follow a step by its id. So one could be moved by giving it a new id, or by trading
+// its name and seconds with another's, and either would lose one step and gain a different one.
+pub fn replaces_no_step(before: Day, after: Day) -> Bool {
+  claim result == replace_none(steps_in(before.tables), steps_in(after.tables))
+
+  (old_steps, new_steps) = (all_steps(before.tables), all_steps(after.tables))
+  old_steps.all(lost => {
+    new_steps.has(lost) or new_steps.all(gained => old_steps.has(gained) or gained.id == lost.id)
   })
 }
 

@@ -84,6 +84,10 @@ pub State is saved_state.Stored {
     )
     proved require kept_by_offer
 
+    none_replaced = all_edits(before, after, day_rules.replaces_no_step)
+    kept_none_replaced = tx.keeps_rule("no change replaces one step with another", none_replaced)
+    proved require kept_none_replaced
+
     own_steps = all_edits(before, after, (was, is_now) => {
       day_rules.offers_only_own_steps(was, is_now, user_id)
     })

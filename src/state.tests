@@ -2,6 +2,7 @@
 // rule were weakened or removed.
 import time
 import ./day { Tally, clock, sample_day, step }
+import ./line { Step }
 import ./offer { Offer }
 
 // Returns the name of a rule that this change breaks. Di is a coordinator.
@@ -105,6 +106,25 @@ test "an acceptance in an earlier change doesn't let a step move" {
   after.days.put("1", Private("1", moved_to_cy()))
   saved_state.run_rules(before, after, edit tx)
   expect tx.broken_rule is not none
+}
+
+test "a coordinator can correct a step, but can't move one by passing it off as another" {
+  rule = "no change replaces one step with another"
+  expect broken_by("di", it => {
+    it.tables[1].steps[1] = Step { id: 14, name: "Card", seconds: 5 }
+  }) is none
+
+  // This gives step 14 a new id at the next table.
+  expect broken_by("di", it => {
+    moved = Step { ..it.tables[1].steps.remove(1), id: it.new_id() }
+    it.tables[2].steps.insert(0, moved)
+  }) == rule
+
+  // This leaves every id where it was, and trades the names and seconds of steps 14 and 15.
+  expect broken_by("di", it => {
+    it.tables[1].steps[1] = Step { ..step(15, 24), id: 14 }
+    it.tables[2].steps[0] = Step { ..step(14, 45), id: 15 }
+  }) == rule
 }
 
 test "only a table's captain can offer its steps" {

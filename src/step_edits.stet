@@ -1,12 +1,12 @@
-// The three ways to edit a day's list of steps. Each keeps the other steps once each, and in order.
+// The three ways to edit a day's list of steps. Each keeps the other steps as they were, in order.
 import ../share/values { Name, Seconds }
 import ./day { Day }
-import ./day_rules { stays_in_order }
+import ./day_rules { replaces_no_step, stays_in_order }
 import ./line { Step }
-import ./step_order { one_more_step, one_table_edited }
+import ./step_order { one_more_step, one_step_corrected, one_table_edited }
 
 pub fn add(edit saved: Day, at: Size, place: Size, name: Name, seconds: Seconds) {
-  claim stays_in_order(old saved, saved)
+  claim stays_in_order(old saved, saved) and replaces_no_step(old saved, saved)
 
   spec was = saved
   added = Step { id: saved.new_id(), name, seconds }
@@ -15,7 +15,7 @@ pub fn add(edit saved: Day, at: Size, place: Size, name: Name, seconds: Seconds)
 }
 
 pub fn remove(edit saved: Day, at: Size, place: Size) {
-  claim stays_in_order(old saved, saved)
+  claim stays_in_order(old saved, saved) and replaces_no_step(old saved, saved)
 
   spec was = saved
   _ = saved.tables[at].steps.remove(place)
@@ -23,11 +23,12 @@ pub fn remove(edit saved: Day, at: Size, place: Size) {
 }
 
 pub fn correct(edit saved: Day, at: Size, place: Size, name: Name, seconds: Seconds) {
-  claim stays_in_order(old saved, saved)
+  claim stays_in_order(old saved, saved) and replaces_no_step(old saved, saved)
 
   spec was = saved
   edit step = saved.tables[at].steps[place]
   step.name = name
   step.seconds = seconds
   proof one_table_edited(was.tables, saved.tables, at)
+  proof one_step_corrected(was.tables, saved.tables, at, place)
 }

@@ -4,7 +4,7 @@ import ./line { Step, Table }
 
 pub spec fn ids_in(tables: [Table]) -> [Int] { steps_in(tables).map(step => step.id) }
 
-spec fn steps_in(tables: [Table]) -> [Step] { tables.flat_map(table => table.steps) }
+pub spec fn steps_in(tables: [Table]) -> [Step] { tables.flat_map(table => table.steps) }
 
 pub spec fn are_once_each(ids: [Int], next_id: Int) -> Bool {
   every id in ids { id < next_id and ids.count(it => it == id) == 1 }
@@ -12,6 +12,13 @@ pub spec fn are_once_each(ids: [Int], next_id: Int) -> Bool {
 
 pub spec fn are_in_same_order(a: [Int], b: [Int]) -> Bool {
   a.filter(id => b.has(id)) == b.filter(id => a.has(id))
+}
+
+// If one step is lost and another is gained, they're the same step before and after a correction.
+pub spec fn replace_none(a: [Step], b: [Step]) -> Bool {
+  every lost in a {
+    every gained in b { b.has(lost) or a.has(gained) or lost.id == gained.id }
+  }
 }
 
 // Whether going from one list to the other, either way, keeps the rules.
@@ -27,6 +34,7 @@ pub proof fn one_more_step(fewer: [Table], more: [Table], at: Int, place: Int, n
   require every i in 0..more.size { i == at or fewer[i].steps == more[i].steps }
   require fewer[at].steps == more[at].steps.without(place)
   claim differ_safely(ids_in(fewer), ids_in(more), more[at].steps[place].id, next_id)
+  claim every step in steps_in(fewer) { steps_in(more).has(step) }
 
   proof steps_around(fewer, more, at)
 
@@ -48,9 +56,19 @@ pub proof fn one_table_edited(a: [Table], b: [Table], at: Int) {
   proof steps_around(a, b, at)
 }
 
+pub proof fn one_step_corrected(a: [Table], b: [Table], at: Int, place: Int) {
+  require a.size == b.size and 0 <= at < b.size and 0 <= place < b[at].steps.size
+  require every i in 0..b.size { i == at or a[i].steps == b[i].steps }
+  require a[at].steps.size == b[at].steps.size and a[at].steps[place].id == b[at].steps[place].id
+  require every i in 0..b[at].steps.size { i == place or a[at].steps[i] == b[at].steps[i] }
+  claim replace_none(steps_in(a), steps_in(b))
+
+  proof steps_around(a, b, at)
+}
+
 pub proof fn one_more_table(fewer: [Table], more: [Table], at: Int) {
   require 0 <= at < more.size and more[at].steps.size == 0 and fewer == more.without(at)
-  claim ids_in(fewer) == ids_in(more)
+  claim steps_in(fewer) == steps_in(more)
 
   proof steps_around(more, more, at)
   prove steps_in(fewer) == steps_in(more[..at]) + steps_in(more[at + 1..])
