@@ -4,6 +4,7 @@ import calls
 import server/backend { User }
 import server/private_rows { Private }
 import ./day { Day, is_over }
+import ./day_rules { is_party_to }
 import ./history { Event }
 import ./line { Table }
 import ./offer { Offer }
@@ -35,6 +36,8 @@ pub fn days(db: State, user: User) -> Map<Text, Day> {
 }
 
 pub fn day(db: State, user: User, id: Str) -> Day {
+  claim if succeeds { db.day_with(id) is some(saved) and identical(result, saved) }
+
   if db.days.get(id) is some(stored) and open_day(user, stored) is some(saved) { return saved }
   fail calls.not_found("This day has been deleted, or you don't captain one of its tables.")
 }
@@ -94,6 +97,10 @@ pub fn check_may_offer(user: User, table: Table) {
 }
 
 pub fn offer_to_answer(user: User, saved: Day, offer_id: Int) -> Offer {
+  claim if succeeds {
+    result.id == offer_id and is_party_to(saved, offer_id, user.id)
+  }
+
   open = current_offer(saved, offer_id)
   if not may_answer(user, open) {
     fail calls.forbidden("Only the receiving table's captain can answer an offer.")
@@ -103,6 +110,10 @@ pub fn offer_to_answer(user: User, saved: Day, offer_id: Int) -> Offer {
 }
 
 pub fn offer_to_take_back(user: User, saved: Day, offer_id: Int) -> Offer {
+  claim if succeeds {
+    result.id == offer_id and is_party_to(saved, offer_id, user.id)
+  }
+
   open = current_offer(saved, offer_id)
   if not may_take_back(user, open) {
     fail calls.forbidden("Only the captain who made an offer can take it back.")

@@ -44,7 +44,19 @@ pub fn Day.find_step(self, step_id: Int) -> (Size, Size) {
   fail calls.not_found("That step has been removed.")
 }
 
-pub fn Day.close_offer(edit self, offer_id: Int) { @offers.retain(open => open.id != offer_id) }
+pub fn Day.close_offer(edit self, offer_id: Int) {
+  claim every open in old @offers { @offers.has(open) == (open.id != offer_id) }
+
+  @offers.retain(open => open.id != offer_id)
+}
+
+pub fn Day.without_lapsed_offers(self) -> Day {
+  claim identical(result, Day { ..self, offers: result.offers })
+  claim every open in @offers { result.offers.has(open) == open.is_current(@tables) }
+  claim every open in result.offers { @offers.has(open) }
+
+  Day { ..self, offers: @offers.filter(open => open.is_current(@tables)) }
+}
 
 pub fn Day.has_captain(self, user_id: Str) -> Bool {
   @tables.any(table => table.is_captained_by(user_id))

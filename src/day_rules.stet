@@ -54,8 +54,9 @@ fn was_offered(before: Day, offer_id: Int, table_id: Int, step: Step, user_id: S
   })
 }
 
-// The rules above follow a step by its id. So one could be moved by giving it a new id, or by trading
-// its name and seconds with another's, and either would lose one step and gain a different one.
+// The rules above follow a step by its id. So one could be moved by giving it a new id, or by
+// trading its name and seconds with another's, and either would lose one step and gain a different
+// one.
 pub fn replaces_no_step(before: Day, after: Day) -> Bool {
   claim result == replace_none(steps_in(before.tables), steps_in(after.tables))
 
@@ -67,6 +68,29 @@ pub fn replaces_no_step(before: Day, after: Day) -> Bool {
 
 pub fn offers_only_own_steps(before: Day, after: Day, user_id: Str) -> Bool {
   after.offers.all(offer => before.offers.has(offer) or offer.terms.giver_captain_id == user_id)
+}
+
+// An answer names its offer by id, so an offer that has ended stays ended if no id is given twice.
+pub fn revives_no_offer(before: Day, after: Day) -> Bool {
+  after.next_id >= before.next_id and after.offers.all(offer => {
+    before.offers.has(offer) or before.next_id <= offer.id < after.next_id
+  })
+}
+
+// Each offer is still open, or was the user's to answer or take back, or has lapsed.
+pub fn ends_only_own_offers(before: Day, after: Day, user_id: Str) -> Bool {
+  before.offers.all(offer => {
+    after.offers.has(offer)
+      or is_party_to(before, offer.id, user_id)
+      or not offer.is_current(after.tables)
+  })
+}
+
+pub fn is_party_to(saved: Day, offer_id: Int, user_id: Str) -> Bool {
+  saved.offers.any(offer => {
+    offer.id == offer_id
+      and (offer.terms.giver_captain_id == user_id or offer.terms.receiver_captain_id == user_id)
+  })
 }
 
 pub fn has_only_current_offers(saved: Day) -> Bool {

@@ -18,11 +18,13 @@ pub fn save(
   deed: Str,
   news_for: Text? = none,
 ) {
-  current = saved.offers.filter(open => open.is_current(saved.tables))
-  db.days.put(day_id, Private(day_id, Day { ..saved, offers: current }))
+  claim db.day_with(day_id) is some(stored) and identical(stored, saved.without_lapsed_offers())
+
+  kept = saved.without_lapsed_offers()
+  db.days.put(day_id, Private(day_id, kept))
   record(edit db, edit tx, day_id, "{account.name_of(db, tx.user_id)} {deed}.", news_for)
   for open in saved.offers {
-    if current.has(open) { continue }
+    if kept.offers.has(open) { continue }
     text = "The offer of “{open.terms.step.name}” lapsed, since its tables changed."
     record(edit db, edit tx, day_id, text, open.terms.giver_captain_id)
   }

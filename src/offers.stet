@@ -3,6 +3,7 @@ import calls { Seen }
 import server/backend { Tx, User }
 import ./access
 import ./day { Day }
+import ./day_rules
 import ./handover { Handover }
 import ./history
 import ./line
@@ -53,7 +54,7 @@ export mutation accept(
   day_id: Text,
   seen: Seen<Question>,
 ) {
-  var saved = access.day_to_change(db, user, day_id, tx.now)
+  saved = access.day_to_change(db, user, day_id, tx.now)
   open = access.offer_to_answer(user, saved, seen.value.offer_id)
   seen.check_unchanged(
     question_for(saved, open),
@@ -61,11 +62,27 @@ export mutation accept(
   )
   (from, to) = open.positions(saved.tables)
   db.note_accepted(day_id, open.id)
-  line.hand_over(edit saved.tables, from, to)
-  saved.close_offer(open.id)
   deed =
     "accepted “{open.terms.step.name}” from {saved.tables[from].name} for {saved.tables[to].name}"
-  history.save(edit db, edit tx, day_id, saved, deed, news_for: open.terms.giver_captain_id)
+  changed = after_accepting(saved, open)
+  history.save(edit db, edit tx, day_id, changed, deed, news_for: open.terms.giver_captain_id)
+}
+
+fn after_accepting(saved: Day, open: Offer) -> Day {
+  proved require saved.offers.has(open) and open.is_current(saved.tables)
+
+  // The rules that are hardest to prove of `accept`, stated where there's less else to consider.
+  spec kept = result.without_lapsed_offers()
+  spec captain_id = open.terms.receiver_captain_id
+  claim day_rules.keeps_plan(saved, kept)
+  claim day_rules.moves_only_by_offer(saved, kept, captain_id, open.id)
+  claim day_rules.ends_only_own_offers(saved, kept, captain_id)
+
+  (from, to) = open.positions(saved.tables)
+  var changed = copy saved
+  line.hand_over(edit changed.tables, from, to)
+  changed.close_offer(open.id)
+  changed
 }
 
 export mutation decline(user: User, edit db: State, edit tx: Tx, day_id: Text, offer_id: Int) {

@@ -35,6 +35,12 @@ pub fn State.note_accepted(edit self, day_id: Str, offer_id: Int) {
 
 pub fn State.forget_accepted(edit self, day_id: Str) { @last_accepted.remove(day_id) }
 
+// How a claim reads a saved day. Code has to ask access.stet.
+pub spec fn State.day_with(self, id: Str) -> Day? {
+  stored = try @days.row(id)
+  opened(stored)
+}
+
 pub const database = saved_state.Database<State>.new()
 
 // Users sign in with an email address that they've shown is theirs. Their session is in a cookie.
@@ -94,6 +100,17 @@ pub State is saved_state.Stored {
 
     kept_own_steps = tx.keeps_rule("only a table's captain can offer its steps", own_steps)
     proved require kept_own_steps
+
+    own_offers = all_edits(before, after, (was, is_now) => {
+      day_rules.ends_only_own_offers(was, is_now, user_id)
+    })
+
+    kept_own_offers = tx.keeps_rule("only its two captains can end a current offer", own_offers)
+    proved require kept_own_offers
+
+    none_revived = all_edits(before, after, day_rules.revives_no_offer)
+    kept_none_revived = tx.keeps_rule("an offer that has ended never comes back", none_revived)
+    proved require kept_none_revived
 
     own_table = all_edits(before, after, (was, is_now) => {
       day_rules.counts_only_own_table(was, is_now, user_id)

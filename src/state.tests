@@ -31,10 +31,11 @@ fn broken_by(user_id: Str, was: Day = sample_day(), make_edit: fn(edit Day)) -> 
 
 fn add_offer(edit saved: Day, giver_id: Int, receiver_id: Int) {
   terms = offer.terms_between(saved.tables, giver_id, receiver_id) else panic("no such offer")
-  saved.offers.push(Offer { id: 19, terms, made_at: Moment.epoch() })
+  id = saved.new_id()
+  saved.offers.push(Offer { id, terms, made_at: Moment.epoch() })
 }
 
-// Bo has offered step 14 to Cy.
+// Bo has offered step 14 to Cy. The offer's id is 20.
 fn day_with_offer() -> Day {
   var saved = sample_day()
   add_offer(edit saved, 2, 3)
@@ -42,7 +43,7 @@ fn day_with_offer() -> Day {
 }
 
 fn moved_to_cy() -> Day {
-  var saved = sample_day()
+  var saved = Day { ..day_with_offer(), offers: [] }
   moved = saved.tables[1].steps.remove(1)
   saved.tables[2].steps.insert(0, moved)
   saved
@@ -83,14 +84,14 @@ test "the steps never change order, though a coordinator can add and remove them
 
 test "a step moves only when the receiving captain accepts a current offer" {
   rule = "a step moves only when the receiving captain accepts a current offer"
-  expect broken_rule("cy", day_with_offer(), moved_to_cy(), accepting: 19) is none
-  expect broken_rule(each("ann", "bo", "di"), day_with_offer(), moved_to_cy(), accepting: 19)
+  expect broken_rule("cy", day_with_offer(), moved_to_cy(), accepting: 20) is none
+  expect broken_rule(each("ann", "bo", "di"), day_with_offer(), moved_to_cy(), accepting: 20)
     == rule
-  expect broken_rule("cy", sample_day(), moved_to_cy(), accepting: 19) == rule
+  expect broken_rule("cy", sample_day(), moved_to_cy(), accepting: 20) == rule
 
   var stale = day_with_offer()
   stale.tables[1].volunteers = 9
-  expect broken_rule("cy", stale, moved_to_cy(), accepting: 19) == rule
+  expect broken_rule("cy", stale, moved_to_cy(), accepting: 20) == rule
 }
 
 test "a step doesn't move when its offer is declined, or when another is accepted" {
@@ -101,7 +102,7 @@ test "a step doesn't move when its offer is declined, or when another is accepte
 test "an acceptance in an earlier change doesn't let a step move" {
   var before = State {}, tx = saved_state.fake_tx("cy", Moment.epoch(), 0)
   before.days.put("1", Private("1", day_with_offer()))
-  before.note_accepted("1", 19)
+  before.note_accepted("1", 20)
   var after = copy before
   after.days.put("1", Private("1", moved_to_cy()))
   saved_state.run_rules(before, after, edit tx)
@@ -131,6 +132,24 @@ test "only a table's captain can offer its steps" {
   expect broken_by("bo", it => add_offer(edit it, 2, 3)) is none
   expect broken_by(each("cy", "di"), it => add_offer(edit it, 2, 3))
     == "only a table's captain can offer its steps"
+}
+
+test "only its two captains can end a current offer" {
+  expect broken_by(each("bo", "cy"), day_with_offer(), it => it.offers.clear()) is none
+  expect broken_by(each("ann", "di"), day_with_offer(), it => it.offers.clear())
+    == "only its two captains can end a current offer"
+  expect broken_by("di", day_with_offer(), it => {
+    it.tables[1].volunteers = 9
+    it.offers.clear()
+  }) is none
+}
+
+test "an offer that has ended never comes back, though it can be made afresh" {
+  (rule, ended) =
+    ("an offer that has ended never comes back", Day { ..day_with_offer(), offers: [] })
+  expect broken_rule("bo", ended, day_with_offer()) == rule
+  expect broken_by("di", ended, it => { it.next_id -= 1 }) == rule
+  expect broken_by("bo", ended, it => add_offer(edit it, 2, 3)) is none
 }
 
 test "an offer can't stay open once it has lapsed" {
