@@ -2,7 +2,7 @@
 import calls { Seen }
 import server/backend { Tx, User }
 import ./access
-import ./day { Day }
+import ./day { Day, is_over }
 import ./day_rules
 import ./handover { Handover }
 import ./history
@@ -54,6 +54,27 @@ export mutation accept(
   day_id: Text,
   seen: Seen<Question>,
 ) {
+  // The step that moves is the one that the captain was asked about, and its offer is then closed.
+  claim if succeeds {
+    offer_in(old db, day_id, seen.value.offer_id) is some(asked)
+      and asked.terms.receiver_captain_id == user.id
+      and asked.terms.step == seen.value.handover.step
+      and db.day_with(day_id) is some(after)
+      and (any table in after.tables {
+        table.id == asked.terms.receiver_id and table.steps.has(asked.terms.step)
+      })
+      and not after.offers.has(asked)
+  }
+
+  // The receiving captain isn't refused, as long as their screen is up to date.
+  claim if (old db).day_with(day_id) is some(was)
+      and not is_over(was.details.date, (old tx).now)
+      and offer_in(old db, day_id, seen.value.offer_id) is some(asked)
+      and asked.terms.receiver_captain_id == user.id
+      and seen.value == question_for(was, asked) {
+    succeeds
+  }
+
   saved = access.day_to_change(db, user, day_id, tx.now)
   open = access.offer_to_answer(user, saved, seen.value.offer_id)
   seen.check_unchanged(
@@ -86,6 +107,11 @@ fn after_accepting(saved: Day, open: Offer) -> Day {
 }
 
 export mutation decline(user: User, edit db: State, edit tx: Tx, day_id: Text, offer_id: Int) {
+  claim if succeeds {
+    offer_in(old db, day_id, offer_id)?.terms.receiver_captain_id == user.id
+      and only_closes(old db, db, day_id, offer_id)
+  }
+
   var saved = access.day_to_change(db, user, day_id, tx.now)
   open = access.offer_to_answer(user, saved, offer_id)
   saved.close_offer(open.id)
@@ -94,9 +120,26 @@ export mutation decline(user: User, edit db: State, edit tx: Tx, day_id: Text, o
 }
 
 export mutation take_back(user: User, edit db: State, edit tx: Tx, day_id: Text, offer_id: Int) {
+  claim if succeeds {
+    offer_in(old db, day_id, offer_id)?.terms.giver_captain_id == user.id
+      and only_closes(old db, db, day_id, offer_id)
+  }
+
   var saved = access.day_to_change(db, user, day_id, tx.now)
   open = access.offer_to_take_back(user, saved, offer_id)
   saved.close_offer(open.id)
   deed = "took back the offer of “{open.terms.step.name}”"
   history.save(edit db, edit tx, day_id, saved, deed, news_for: open.terms.receiver_captain_id)
+}
+
+// The current offer that has this id.
+spec fn offer_in(db: State, day_id: Str, offer_id: Int) -> Offer? {
+  saved = try db.day_with(day_id)
+  saved.offers.first_where(open => open.id == offer_id and open.is_current(saved.tables))
+}
+
+// Whether the offer is gone, and every table is just as it was.
+spec fn only_closes(before: State, after: State, day_id: Str, offer_id: Int) -> Bool {
+  (some(was), some(is_now)) = (before.day_with(day_id), after.day_with(day_id)) else return false
+  is_now.tables == was.tables and every open in is_now.offers { open.id != offer_id }
 }
