@@ -2,6 +2,9 @@
 import time
 import ../share/pace { Pace, no_work }
 import ./day { Day }
+import ./forecast_spec {
+  can_run, ids_working_at, is_finish, is_forecast, is_pace, stations_of, works_at,
+}
 import ./line { Table }
 
 pub data Forecast {
@@ -44,6 +47,7 @@ pub fn pace_of(tables: [Table]) -> Pace? {
 }
 
 pub fn of(saved: Day) -> Forecast? {
+  claim is_forecast(result, saved, stations_of(saved.tables))
   claim result?.pace == pace_of(saved.tables)
 
   // It never promises a finish before some table could have done its share of the work.
@@ -55,10 +59,6 @@ pub fn of(saved: Day) -> Forecast? {
   }
 
   line_pace = try pace_of(saved.tables)
-  slowest = saved.tables.filter(table => {
-    load_of(table) is some(load) and not line_pace.is_slower_than(load)
-  })
-
   finish = finish_second(saved, line_pace).ceil_div(60)
   prove every table in saved.tables {
     saved.kits_left() * table.work() <= (finish * 60 - since) * table.volunteers
@@ -66,7 +66,24 @@ pub fn of(saved: Day) -> Forecast? {
     keeps_up(line_pace, table.work(), table.volunteers, saved.kits_left(), finish * 60 - since)
   }
 
-  Forecast { pace: line_pace, slowest_ids: slowest.map(table => table.id), finish }
+  Forecast { pace: line_pace, slowest_ids: ids_at(line_pace, saved.tables), finish }
+}
+
+// The tables that set the line's pace.
+fn ids_at(line_pace: Pace, tables: [Table]) -> List<Int> {
+  proved require can_run(stations_of(tables)) and is_pace(line_pace, stations_of(tables))
+  claim result == ids_working_at(line_pace, stations_of(tables))
+
+  var ids = List<Int>()
+  for at, table in tables {
+    invariant ids == ids_working_at(line_pace, stations_of(tables)[..at])
+
+    is_slowest = load_of(table) is some(load) and not line_pace.is_slower_than(load)
+    prove is_slowest == works_at(stations_of(tables)[at], line_pace)
+    if is_slowest { ids.push(table.id) }
+  }
+
+  ids
 }
 
 // A table that's no slower than the line can do its work in the time that the line takes.
@@ -80,6 +97,13 @@ proof fn keeps_up(line_pace: Pace, work: Int, volunteers: Int, kits: Int, second
 // The first kit has to pass through every step, and the rest follow it at the line's pace. Once
 // some have been counted the line is full, so only the pace matters.
 fn finish_second(saved: Day, line_pace: Pace) -> Int {
+  claim is_finish(
+    result.ceil_div(60),
+    saved,
+    stations_of(saved.tables).sum(it => it.work),
+    line_pace,
+  )
+
   spec since = second_of(saved.tally?.at else saved.details.starts)
   claim if line_pace.seconds <= saved.tables.sum(table => table.work()) {
     saved.kits_left() * line_pace.seconds <= (result - since) * line_pace.volunteers

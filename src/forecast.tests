@@ -1,4 +1,4 @@
-import ./day { sample_day }
+import ./day { Tally, clock, sample_day }
 
 // The loads are 15, 20 and 6 seconds. The first kit takes 114, and 600 more take 12,000.
 test "the sample day finishes at 12:21:54, which is rounded up" {
@@ -33,6 +33,14 @@ test "a single kit takes as long as its steps" {
   var saved = sample_day()
   saved.details.kits = 1
   expect of(saved)?.finish == 9 * 60 + 2
+}
+
+// From 10:30, 420 kits at 20 seconds each take exactly 2 hours and 20 minutes.
+test "a finish that falls on a minute isn't rounded up, and one just after it is" {
+  var saved = sample_day()
+  (packed, minute) = each((181, 50), (180, 51))
+  saved.tally = Tally { packed, at: clock(10, 30) }
+  expect of(saved)?.finish == 12 * 60 + minute
 }
 
 // Kits enter at the line's pace, and each is taken by the volunteer at a table who is free first.
