@@ -1,8 +1,13 @@
 // Which handover or extra volunteer would speed up the line the most. There are few enough to try
 // each one.
 import ../share/values { Headcount }
+import ./advice_spec {
+  are_all_slower, is_faster, are_real, can_add_volunteer, can_pass, has_every_handover,
+  has_every_volunteer, is_advice, is_handover_idea, is_volunteer_idea, with_volunteer,
+}
 import ./day { Day }
 import ./forecast { Forecast }
+import ./forecast_spec { stations_of }
 import ./handover { Handover }
 import ./line
 import ./route { Route }
@@ -21,20 +26,7 @@ pub data Advice {
 }
 
 pub fn for_day(saved: Day, now: Forecast) -> Advice {
-  // Every handover and extra volunteer is tried, and none would make the line faster than the first
-  // suggestion does.
-  spec promised = result.suggestions.first()?.forecast.pace else now.pace
-  claim every at in 0..saved.tables.size {
-    lists(result.ideas, handover_idea(saved, at, at - 1))
-      and lists(result.ideas, handover_idea(saved, at, at + 1))
-      and lists(result.ideas, volunteer_idea(saved, at))
-  }
-
-  claim every idea in result.ideas { not promised.is_slower_than(idea.forecast.pace) }
-  claim every idea in result.suggestions { result.ideas.has(idea) }
-
-  // Following a suggestion never slows the line.
-  claim every idea in result.suggestions { not idea.forecast.pace.is_slower_than(now.pace) }
+  claim is_advice(result, saved, now.pace)
 
   (passes, additions) = (handover_ideas(saved), volunteer_ideas(saved))
 
@@ -50,15 +42,9 @@ pub fn for_day(saved: Day, now: Forecast) -> Advice {
   Advice { suggestions, ideas, route: route.to_balance(saved) }
 }
 
-spec fn lists(ideas: [Idea], idea: Idea?) -> Bool {
-  if idea is some(it) { ideas.has(it) } else { true }
-}
-
 fn handover_ideas(saved: Day) -> List<Idea> {
-  claim every at in 0..saved.tables.size {
-    lists(result, handover_idea(saved, at, at - 1))
-      and lists(result, handover_idea(saved, at, at + 1))
-  }
+  claim are_real(result, saved) and has_every_handover(result, saved)
+  claim every idea in result { idea.move is :pass(_) }
 
   var ideas = List<Idea>()
   for from in 0..saved.tables.size {
@@ -70,12 +56,16 @@ fn handover_ideas(saved: Day) -> List<Idea> {
 }
 
 fn handover_idea(saved: Day, from: Int, to: Int) -> Idea? {
+  claim (result is not none) == can_pass(saved.tables, from, to)
+  claim if result is some(idea) { is_handover_idea(idea, saved, from, to) }
+
   passing = try handover.between(saved.tables, from, to)
   Idea { move: :pass(passing), forecast: try handover.outcome(saved, from, to).forecast }
 }
 
 fn volunteer_ideas(saved: Day) -> List<Idea> {
-  claim every at in 0..saved.tables.size { lists(result, volunteer_idea(saved, at)) }
+  claim are_real(result, saved) and has_every_volunteer(result, saved)
+  claim every idea in result { idea.move is :add_volunteer(_) }
 
   var ideas = List<Idea>()
   for at in 0..saved.tables.size {
@@ -86,17 +76,26 @@ fn volunteer_ideas(saved: Day) -> List<Idea> {
 }
 
 fn volunteer_idea(saved: Day, at: Int) -> Idea? {
+  claim (result is not none) == can_add_volunteer(saved.tables, at)
+  claim if result is some(idea) { is_volunteer_idea(idea, saved, at) }
+
   var tried = copy saved
   tried.tables[at].volunteers = try Headcount.of(saved.tables[at].volunteers + 1)
+  prove identical(stations_of(tried.tables), with_volunteer(saved.tables, at))
   Idea { move: :add_volunteer(saved.tables[at].name), forecast: try forecast.of(tried) }
 }
 
 // Returns none if no idea is better than leaving the line alone.
 fn best_of(ideas: [Idea], now: Forecast) -> Idea? {
   spec best_pace = result?.forecast.pace else now.pace
-  claim lists(ideas, result)
+  claim if result is some(best) { ideas.has(best) }
   claim not best_pace.is_slower_than(now.pace)
   claim every idea in ideas { not best_pace.is_slower_than(idea.forecast.pace) }
+
+  // Of several that speed up the line by as much, it's the first.
+  claim if result is some(best) and is_faster(best_pace, now.pace) {
+    any at in 0..ideas.size { ideas[at] == best and are_all_slower(ideas[..at], best_pace) }
+  }
 
   var best: Idea? = none
   for idea in ideas {

@@ -68,6 +68,13 @@ test "a handover is put ahead of an extra volunteer who would do just as well" {
     == [(true, 9.0), (false, 9.0)]
 }
 
+test "a table that's full isn't sent another volunteer" {
+  var saved = day_of([SmallTable { volunteers: 1, seconds: [9] }])
+  (volunteers, count) = each((499, 1), (500, 0))
+  saved.tables[0].volunteers = volunteers
+  expect for_day(saved, forecast.of(saved) else never).suggestions.size == count
+}
+
 // A fourth volunteer at Table 2 makes the pace 15 seconds, and passing Note on makes it 17.25.
 test "an extra volunteer can beat the best handover" with scenarios, test_tabs {
   play(() => {

@@ -35,8 +35,9 @@ pub spec fn can_run(stations: [Station]) -> Bool {
 // No station has more seconds of work per volunteer than the pace, and one has just that.
 pub spec fn is_pace(found: Pace, stations: [Station]) -> Bool {
   (every it in stations { it.work * found.volunteers <= found.seconds * it.volunteers })
-    and (found.seconds == 0
-      or any it in stations { it.work == found.seconds and it.volunteers == found.volunteers })
+    and (found.seconds == 0 or any it in stations {
+      it.work == found.seconds and it.volunteers == found.volunteers
+    })
 }
 
 pub spec fn ids_working_at(found: Pace, stations: [Station]) -> [Int] {

@@ -1,7 +1,9 @@
 // A step that could pass between two tables, and what that would do to the line.
 import ../share/pace { Pace }
+import ./advice_spec { after_passing, end_step, is_handover }
 import ./day { Day }
 import ./forecast { Forecast }
+import ./forecast_spec { is_forecast, stations_of }
 import ./line { Step, Table }
 
 pub data Handover { step: Step, giver_id: Int, giver: Text, receiver_id: Int, receiver: Text }
@@ -10,6 +12,12 @@ pub data Handover { step: Step, giver_id: Int, giver: Text, receiver_id: Int, re
 pub data Outcome { giver_load: Pace?, receiver_load: Pace?, forecast: Forecast? }
 
 pub fn between(tables: [Table], from: Int, to: Int) -> Handover? {
+  claim if result is some(passing) {
+    is_handover(passing, tables, from, to)
+  } else {
+    end_step(tables, from, to) is none
+  }
+
   step = try line.step_to_pass(tables, from, to)
   (giver, receiver) = (tables[from], tables[to])
   Handover {
@@ -22,8 +30,13 @@ pub fn between(tables: [Table], from: Int, to: Int) -> Handover? {
 }
 
 pub fn outcome(saved: Day, from: Int, to: Int) -> Outcome {
+  claim end_step(saved.tables, from, to) is some(step)
+    and is_forecast(result.forecast, saved, after_passing(saved.tables, step, from, to))
+
   var tried = copy saved
   line.hand_over(edit tried.tables, from, to)
+  prove end_step(saved.tables, from, to) is some(step)
+    and identical(stations_of(tried.tables), after_passing(saved.tables, step, from, to))
   Outcome {
     giver_load: forecast.load_of(tried.tables[from]),
     receiver_load: forecast.load_of(tried.tables[to]),
