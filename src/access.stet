@@ -27,6 +27,8 @@ pub fn open_day(user: User, stored: Private<Day>) -> Day? {
 
 // The days that the user may see, by id.
 pub fn days(db: State, user: User) -> Map<Text, Day> {
+  claim every id, found in result { db.day_with(id) is some(saved) and identical(found, saved) }
+
   var found = Map<Text, Day>()
   for row in db.days.all() {
     if open_day(user, row.value()) is some(saved) { found[row.key()] = saved }

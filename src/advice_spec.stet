@@ -3,6 +3,7 @@
 import ../share/pace { Pace }
 import ./advice { Advice, Idea }
 import ./day { Day }
+import ./forecast { Forecast }
 import ./forecast_spec { Station, can_run, is_forecast, stations_of }
 import ./handover { Handover }
 import ./line { Step, Table }
@@ -75,6 +76,16 @@ pub spec fn is_handover_idea(idea: Idea, saved: Day, from: Int, to: Int) -> Bool
   idea.move is :pass(passing)
     and is_handover(passing, saved.tables, from, to)
     and is_forecast(idea.forecast, saved, after_passing(saved.tables, passing.step, from, to))
+}
+
+// Whether this handover can be made, and would lead to this forecast.
+pub spec fn leads_to(passing: Handover, predicted: Forecast?, saved: Day) -> Bool {
+  any from in 0..saved.tables.size {
+    any to in 0..saved.tables.size {
+      is_handover(passing, saved.tables, from, to)
+        and is_forecast(predicted, saved, after_passing(saved.tables, passing.step, from, to))
+    }
+  }
 }
 
 pub spec fn is_handover(passing: Handover, tables: [Table], from: Int, to: Int) -> Bool {

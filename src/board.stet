@@ -5,8 +5,10 @@ import ../share/values { Headcount }
 import ./access
 import ./account
 import ./advice { Advice }
-import ./day { Details, Tally, has_begun, is_over }
+import ./advice_spec { is_advice, leads_to }
+import ./day { Day, Details, Tally, has_begun, is_over }
 import ./forecast { Forecast }
+import ./forecast_spec { is_forecast, is_load, station_of, stations_of }
 import ./line { Step, Table }
 import ./shown_offers { PossibleOffer, ShownOffer }
 import ./state { State }
@@ -47,6 +49,14 @@ pub data Board {
 }
 
 export query show(user: User, db: State, now: Now, id: Text) -> Board {
+  claim if succeeds {
+    db.day_with(id) is some(saved)
+      and shows_line(result, saved)
+      and is_forecast(result.forecast, saved, stations_of(saved.tables))
+      and shows_advice(result, saved, now)
+      and shows_outcomes(result, saved)
+  }
+
   saved = access.day(db, user, id)
   has_ended = is_over(saved.details.date, now)
   var shown = Board {
@@ -79,6 +89,8 @@ export query show(user: User, db: State, now: Now, id: Text) -> Board {
 }
 
 fn shown_table(db: State, user: User, table: Table, has_ended: Bool) -> ShownTable {
+  claim shows_table(result, table)
+
   ShownTable {
     id: table.id,
     name: table.name,
@@ -90,4 +102,36 @@ fn shown_table(db: State, user: User, table: Table, has_ended: Bool) -> ShownTab
     load: forecast.load_of(table),
     may_count: access.may_count(user, table) and not has_ended,
   }
+}
+
+spec fn shows_line(shown: Board, saved: Day) -> Bool {
+  shown.details == saved.details
+    and shown.tally == saved.tally
+    and shown.tables.size == saved.tables.size
+    and every at in 0..saved.tables.size { shows_table(shown.tables[at], saved.tables[at]) }
+}
+
+spec fn shows_table(shown: ShownTable, table: Table) -> Bool {
+  station = station_of(table)
+  (shown.id, shown.name, shown.steps) == (table.id, table.name, table.steps)
+    and shown.work == station.work
+    and shown.volunteers == station.volunteers
+    and is_load(shown.load, station)
+}
+
+// There's advice whenever the line can run and has kits left to pack, until the day is over.
+spec fn shows_advice(shown: Board, saved: Day, now: Moment) -> Bool {
+  is_packing =
+    not is_over(saved.details.date, now) and (saved.tally?.packed else 0) < saved.details.kits
+  if shown.forecast is some(predicted) and is_packing {
+    shown.advice is some(given) and is_advice(given, saved, predicted.pace)
+  } else {
+    shown.advice is none
+  }
+}
+
+// What a captain is told that an offer would do to the line is true.
+spec fn shows_outcomes(shown: Board, saved: Day) -> Bool {
+  (every it in shown.offers { leads_to(it.question.handover, it.outcome.forecast, saved) })
+    and every it in shown.possible_offers { leads_to(it.handover, it.outcome.forecast, saved) }
 }

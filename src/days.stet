@@ -2,7 +2,8 @@
 import server/backend { Now, User }
 import ./access
 import ./day { Day, Details, is_over }
-import ./forecast
+import ./forecast { Forecast }
+import ./forecast_spec { is_forecast, stations_of }
 import ./line
 import ./state { State }
 
@@ -20,12 +21,18 @@ pub data ListedDay {
 
 // Gives the days that the user may see, earliest first.
 export query list(user: User, db: State, now: Now) -> List<ListedDay> {
+  claim succeeds and every shown in result {
+    db.day_with(shown.id) is some(saved) and shows_finish(shown, saved)
+  }
+
   var listed = List<ListedDay>()
   for id, saved in access.days(db, user) { listed.push(summary(user, id, saved, now)) }
   listed.sorted_by(it => (it.details.date, it.details.starts))
 }
 
 fn summary(user: User, id: Str, saved: Day, now: Moment) -> ListedDay {
+  claim result.id == id and shows_finish(result, saved)
+
   ListedDay {
     id,
     details: saved.details,
@@ -38,5 +45,11 @@ fn summary(user: User, id: Str, saved: Day, now: Moment) -> ListedDay {
     my_tables: saved.tables
       .filter(table => table.is_captained_by(user.id))
       .map(it => Text(it.name)),
+  }
+}
+
+spec fn shows_finish(shown: ListedDay, saved: Day) -> Bool {
+  shown.details == saved.details and any predicted: Forecast? {
+    is_forecast(predicted, saved, stations_of(saved.tables)) and shown.finish == predicted?.finish
   }
 }

@@ -32,6 +32,15 @@ pub spec fn can_run(stations: [Station]) -> Bool {
   every station in stations { station.work == 0 or station.volunteers > 0 }
 }
 
+// A station's load is the pace of a line that has only that station.
+pub spec fn is_load(load: Pace?, station: Station) -> Bool {
+  if load is some(found) {
+    can_run([station]) and is_pace(found, [station])
+  } else {
+    not can_run([station])
+  }
+}
+
 // No station has more seconds of work per volunteer than the pace, and one has just that.
 pub spec fn is_pace(found: Pace, stations: [Station]) -> Bool {
   (every it in stations { it.work * found.volunteers <= found.seconds * it.volunteers })

@@ -2,6 +2,7 @@
 import server/backend { User }
 import ./access
 import ./account
+import ./advice_spec { leads_to }
 import ./day { Day }
 import ./handover { Handover, Outcome }
 import ./offer { Offer }
@@ -21,6 +22,8 @@ pub data ShownOffer {
 pub data PossibleOffer { handover: Handover, outcome: Outcome, goes_back: Bool }
 
 pub fn describe(db: State, user: User, saved: Day, open: Offer) -> ShownOffer {
+  claim leads_to(result.question.handover, result.outcome.forecast, saved)
+
   (from, to) = open.positions(saved.tables)
   ShownOffer {
     question: offers.question_for(saved, open),
@@ -35,6 +38,8 @@ pub fn describe(db: State, user: User, saved: Day, open: Offer) -> ShownOffer {
 
 // The offers that the user could make now.
 pub fn possible(user: User, saved: Day) -> List<PossibleOffer> {
+  claim every it in result { leads_to(it.handover, it.outcome.forecast, saved) }
+
   var found = List<PossibleOffer>()
   for from, table in saved.tables {
     if not access.may_offer(user, table) { continue }
