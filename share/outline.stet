@@ -8,10 +8,18 @@ pub data Mistake { message: Text }
 
 // Returns each table's steps.
 pub fn read(text: Str) -> List<List<PlannedStep>> {
+  // Each line that isn't blank gives one step, in order.
+  claim if succeeds {
+    are_steps_of(result.flat_map(steps => steps), text.split('\n').list())
+  }
+
   var tables = List<List<PlannedStep>>(), starts_table = true
 
   // `lines` would drop a byte order mark, and so change the name of a first step that has one.
-  for index, row in text.split('\n').list() {
+  rows = text.split('\n').list()
+  for index, row in rows {
+    invariant are_steps_of(tables.flat_map(steps => steps), rows[..index])
+
     if row.is_blank() {
       starts_table = true
       continue
@@ -27,6 +35,13 @@ pub fn read(text: Str) -> List<List<PlannedStep>> {
 
   check_size(tables)
   tables
+}
+
+spec fn are_steps_of(steps: [PlannedStep], rows: [Str]) -> Bool {
+  opaque
+
+  written = rows.filter(row => not row.is_blank())
+  steps.size == written.size and every at in 0..steps.size { read_step(written[at]) == steps[at] }
 }
 
 fn check_size(tables: [List<PlannedStep>]) {

@@ -45,3 +45,11 @@ test "a step that's written out reads back, but for spaces around its name" (ste
   expect read(write([[step], [step]])).flat_map(it => it).map(it => (Text(it.name), it.seconds))
     == List.filled(2, (Text(step.name.trim()), step.seconds))
 }
+
+type Lengths = List<Seconds> where 1 <= it.size <= 4
+type SmallOutline = List<Lengths> where 1 <= it.size <= 6
+
+test "each step is read into the table that it's listed under" (lengths: SmallOutline) {
+  tables = lengths.map(table => table.map(seconds => planned("Tape {seconds % 2}", seconds)))
+  expect read(write(tables)) == tables
+}

@@ -7,12 +7,20 @@ import ./day { Day, Details, Tally, is_over }
 import ./history
 import ./line { Step, Table }
 import ./state { State }
+import ./step_order { are_once_each, ids_in }
 
 // `steps` is in the form that share/outline.stet reads.
 pub data NewDay { details: Details, steps: Text }
 
 // Returns the day's id.
 export mutation create(user: User, edit db: State, edit tx: Tx, new_day: NewDay) -> Text {
+  claim if succeeds {
+    db.day_with(result) is some(saved)
+      and saved.details == new_day.details
+      and has_just(saved.tables, outline.read(new_day.steps))
+      and are_once_each(ids_in(saved.tables), saved.next_id)
+  }
+
   access.check_coordinator(user)
   check_details(new_day.details, tx.now)
   tables = outline.read(new_day.steps) catch Mistake(mistake) {
@@ -79,15 +87,43 @@ fn check_fits_count(details: Details, tally: Tally) {
 }
 
 fn laid_out(details: Details, tables: [List<PlannedStep>]) -> Day {
+  claim identical(result, Day { details, tables: result.tables, next_id: result.next_id })
+  claim has_just(result.tables, tables)
+  claim are_once_each(ids_in(result.tables), result.next_id)
+
   var planned = Day { details }
   for at, steps in tables {
+    invariant has_just(planned.tables, tables[..at])
+    invariant are_once_each(ids_in(planned.tables), planned.next_id)
+
+    spec was = planned
     var table = Table { id: planned.new_id(), name: "Table {at + 1}" }
-    for step in steps {
+    for place, step in steps {
+      invariant are_as_listed(table.steps, steps[..place])
+      invariant are_once_each(ids_in(was.tables) + table.steps.map(it => it.id), planned.next_id)
+
+      proof step_order.one_more_at_end(
+        ids_in(was.tables) + table.steps.map(it => it.id),
+        planned.next_id,
+      )
       table.steps.push(Step { id: planned.new_id(), name: step.name, seconds: step.seconds })
     }
 
+    prove ids_in(was.tables + [table]) == ids_in(was.tables) + table.steps.map(it => it.id)
     planned.tables.push(table)
   }
 
   planned
+}
+
+// Whether each table has the steps that were listed for it and no others, in that order.
+spec fn has_just(tables: [Table], listed: [List<PlannedStep>]) -> Bool {
+  tables.size == listed.size
+    and every at in 0..listed.size { are_as_listed(tables[at].steps, listed[at]) }
+}
+
+spec fn are_as_listed(steps: [Step], listed: [PlannedStep]) -> Bool {
+  steps.size == listed.size and every i in 0..listed.size {
+    steps[i].name == listed[i].name and steps[i].seconds == listed[i].seconds
+  }
 }

@@ -104,6 +104,16 @@ test "only a coordinator can plan a day, and a volunteer doesn't see it" with te
   })
 }
 
+test "a step that's listed more than once is that many steps" {
+  play(() => {
+    admin = signed_in("admin")
+    plan = NewDay { ..sample_plan(), steps: "Tape, 5\nTape, 5\nFill, 9\n\nTape, 5" }
+    tables = admin.send(Server.board.show(admin.send(Server.planning.create(plan)))).tables
+    expect tables.map(table => table.steps.map(step => "{step.name} {step.seconds}").join(", "))
+      == ["Tape 5, Tape 5, Fill 9", "Tape 5"]
+  })
+}
+
 test "a day is planned once, even if it's sent again after a restart" {
   play(() => {
     admin = signed_in("admin")

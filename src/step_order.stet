@@ -74,6 +74,11 @@ pub proof fn one_more_table(fewer: [Table], more: [Table], at: Int) {
   prove steps_in(fewer) == steps_in(more[..at]) + steps_in(more[at + 1..])
 }
 
+pub proof fn one_more_at_end(ids: [Int], next_id: Int) {
+  require are_once_each(ids, next_id)
+  claim are_once_each(ids + [next_id], next_id + 1)
+}
+
 // Two lines that differ at one table have the same steps before it and after it.
 proof fn steps_around(a: [Table], b: [Table], at: Int) {
   require a.size == b.size and 0 <= at < b.size
