@@ -17,6 +17,12 @@ pub fn check_coordinator(user: User) {
   if not is_coordinator(user) { fail calls.forbidden("Only a coordinator can do that.") }
 }
 
+// The rule that the code below has to follow. It calls none of that code.
+pub spec fn may_see(db: State, user: User, day_id: Str) -> Bool {
+  saved = db.day_with(day_id) else return false
+  user.role >= Role.coordinator.rank() or any table in saved.tables { table.captain_id == user.id }
+}
+
 // Returns none unless the user is a coordinator, or captains one of the day's tables.
 pub fn open_day(user: User, stored: Private<Day>) -> Day? {
   claim if result is some(shown) { is_coordinator(user) or shown.has_captain(user.id) }
@@ -27,10 +33,15 @@ pub fn open_day(user: User, stored: Private<Day>) -> Day? {
 
 // The days that the user may see, by id.
 pub fn days(db: State, user: User) -> Map<Text, Day> {
+  claim every id: Text { result.has(id) == may_see(db, user, id) }
   claim every id, found in result { db.day_with(id) is some(saved) and identical(found, saved) }
 
   var found = Map<Text, Day>()
   for row in db.days.all() {
+    invariant every id: Text {
+      found.has(id) == (may_see(db, user, id) and not _rest.rows_left().has(id))
+    }
+
     if open_day(user, row.value()) is some(saved) { found[row.key()] = saved }
   }
 
@@ -38,6 +49,7 @@ pub fn days(db: State, user: User) -> Map<Text, Day> {
 }
 
 pub fn day(db: State, user: User, id: Str) -> Day {
+  claim succeeds == may_see(db, user, id)
   claim if succeeds { db.day_with(id) is some(saved) and identical(result, saved) }
 
   if db.days.get(id) is some(stored) and open_day(user, stored) is some(saved) { return saved }

@@ -49,6 +49,7 @@ pub data Board {
 }
 
 export query show(user: User, db: State, now: Now, id: Text) -> Board {
+  claim succeeds == access.may_see(db, user, id)
   claim if succeeds {
     db.day_with(id) is some(saved)
       and shows_line(result, saved)

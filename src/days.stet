@@ -21,6 +21,10 @@ pub data ListedDay {
 
 // Gives the days that the user may see, earliest first.
 export query list(user: User, db: State, now: Now) -> List<ListedDay> {
+  claim succeeds and every id: Text {
+    result.any(shown => shown.id == id) == access.may_see(db, user, id)
+  }
+
   claim succeeds and every shown in result {
     db.day_with(shown.id) is some(saved) and shows_finish(shown, saved)
   }
