@@ -31,23 +31,36 @@ pub fn terms_between(tables: [Table], giver_id: Int, receiver_id: Int) -> Terms?
 }
 
 pub fn Offer.is_current(self, tables: [Table]) -> Bool {
-  // A current offer is of an end step, as it is now, between neighbors who have the same captains.
-  claim if result {
-    any from in 0..tables.size {
-      any to in 0..tables.size {
-        tables[from].id == @terms.giver_id
-          and tables[to].id == @terms.receiver_id
-          and tables[from].captain_id == @terms.giver_captain_id
-          and tables[to].captain_id == @terms.receiver_captain_id
-          and tables[from].volunteers == @terms.giver_volunteers
-          and tables[from].work() == @terms.giver_work
-          and ((to == from - 1 and tables[from].steps.first() == @terms.step)
-            or (to == from + 1 and tables[from].steps.last() == @terms.step))
-      }
-    }
-  }
+  claim if result { still_stand(@terms, tables) }
+
+  // It doesn't lapse for any other reason, such as a change to the receiving table's work.
+  claim if have_own_ids(tables) and still_stand(@terms, tables) { result }
 
   terms_between(tables, @terms.giver_id, @terms.receiver_id) == @terms
+}
+
+// The step is at that end of its table, as it was, between neighbors who have the same captains.
+// The offering table's work and headcount are the same too.
+spec fn still_stand(terms: Terms, tables: [Table]) -> Bool {
+  any from in 0..tables.size {
+    any to in 0..tables.size {
+      tables[from].id == terms.giver_id
+        and tables[to].id == terms.receiver_id
+        and tables[from].captain_id == terms.giver_captain_id
+        and tables[to].captain_id == terms.receiver_captain_id
+        and tables[from].volunteers == terms.giver_volunteers
+        and tables[from].steps.sum(step => Int(step.seconds)) == terms.giver_work
+        and ((to == from - 1 and tables[from].steps.first() == terms.step)
+          or (to == from + 1 and tables[from].steps.last() == terms.step))
+    }
+  }
+}
+
+// That's checked on every save.
+spec fn have_own_ids(tables: [Table]) -> Bool {
+  every i in 0..tables.size {
+    every j in 0..i { tables[i].id != tables[j].id }
+  }
 }
 
 // Where the giving and the receiving tables stand. The offer has to be current.
