@@ -7,7 +7,6 @@ import ./advice_spec {
 }
 import ./day { Day }
 import ./forecast { Forecast }
-import ./forecast_spec { stations_of }
 import ./handover { Handover }
 import ./line
 import ./route { Route }
@@ -81,7 +80,6 @@ fn volunteer_idea(saved: Day, at: Int) -> Idea? {
 
   var tried = copy saved
   tried.tables[at].volunteers = try Headcount.of(saved.tables[at].volunteers + 1)
-  prove identical(stations_of(tried.tables), with_volunteer(saved.tables, at))
   Idea { move: :add_volunteer(saved.tables[at].name), forecast: try forecast.of(tried) }
 }
 

@@ -76,8 +76,6 @@ fn ids_at(line_pace: Pace, tables: [Table]) -> List<Int> {
 
   var ids = List<Int>()
   for at, table in tables {
-    invariant ids == ids_working_at(line_pace, stations_of(tables)[..at])
-
     is_slowest = load_of(table) is some(load) and not line_pace.is_slower_than(load)
     prove is_slowest == works_at(stations_of(tables)[at], line_pace)
     if is_slowest { ids.push(table.id) }

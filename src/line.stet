@@ -1,7 +1,6 @@
 // A packing line is a row of tables, and each table holds its own steps. So the line's steps are
 // the tables' lists, read from the first table to the last.
 import ../share/values { Headcount, Name, Seconds }
-import ./step_order
 
 pub data Step { key id: Int, name: Name, seconds: Seconds }
 
@@ -24,9 +23,7 @@ pub fn set_volunteers(edit tables: List<Table>, at: Size, volunteers: Headcount)
   claim tables == (old tables).with_item_at(at, Table { ..(old tables)[at], volunteers })
   claim all_steps(tables) == all_steps(old tables)
 
-  spec before = tables
   tables[at].volunteers = volunteers
-  proof step_order.one_table_edited(before, tables, at)
 }
 
 // Where a table stands in the row, counting from 0.

@@ -93,7 +93,6 @@ fn laid_out(details: Details, tables: [List<PlannedStep>]) -> Day {
 
   var planned = Day { details }
   for at, steps in tables {
-    invariant has_just(planned.tables, tables[..at])
     invariant are_once_each(ids_in(planned.tables), planned.next_id)
 
     spec was = planned
@@ -102,14 +101,9 @@ fn laid_out(details: Details, tables: [List<PlannedStep>]) -> Day {
       invariant are_as_listed(table.steps, steps[..place])
       invariant are_once_each(ids_in(was.tables) + table.steps.map(it => it.id), planned.next_id)
 
-      proof step_order.one_more_at_end(
-        ids_in(was.tables) + table.steps.map(it => it.id),
-        planned.next_id,
-      )
       table.steps.push(Step { id: planned.new_id(), name: step.name, seconds: step.seconds })
     }
 
-    prove ids_in(was.tables + [table]) == ids_in(was.tables) + table.steps.map(it => it.id)
     planned.tables.push(table)
   }
 

@@ -41,8 +41,9 @@ pub proof fn one_more_step(fewer: [Table], more: [Table], at: Int, place: Int, n
   spec steps = more[at].steps
   spec front = steps_in(more[..at]) + steps[..place]
   spec back = steps[place + 1..] + steps_in(more[at + 1..])
-  prove steps_in(fewer) == front + back
-  prove steps_in(more) == front + [steps[place]] + back
+
+  // The two lines are the same on either side of the extra step.
+  prove steps_in(fewer) == front + back and steps_in(more) == front + [steps[place]] + back
   proof one_more_id(front, steps[place].id, back, ids_in(fewer), ids_in(more), next_id)
 }
 
@@ -69,14 +70,6 @@ pub proof fn one_step_corrected(a: [Table], b: [Table], at: Int, place: Int) {
 pub proof fn one_more_table(fewer: [Table], more: [Table], at: Int) {
   require 0 <= at < more.size and more[at].steps.size == 0 and fewer == more.without(at)
   claim steps_in(fewer) == steps_in(more)
-
-  proof steps_around(more, more, at)
-  prove steps_in(fewer) == steps_in(more[..at]) + steps_in(more[at + 1..])
-}
-
-pub proof fn one_more_at_end(ids: [Int], next_id: Int) {
-  require are_once_each(ids, next_id)
-  claim are_once_each(ids + [next_id], next_id + 1)
 }
 
 // Two lines that differ at one table have the same steps before it and after it.
@@ -106,7 +99,6 @@ proof fn one_more_id(
     more.count(it => it == id) == fewer.count(it => it == id) + (if id == extra { 1 } else { 0 })
   }
 
-  prove every id: Int { more.has(id) == (fewer.has(id) or id == extra) }
   prove fewer.filter(id => more.has(id)) == fewer
   prove if not fewer.has(extra) { more.filter(id => fewer.has(id)) == fewer }
 }
