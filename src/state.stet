@@ -94,8 +94,10 @@ pub State is saved_state.Stored {
     kept_none_replaced = tx.keeps_rule("no change replaces one step with another", none_replaced)
     proved require kept_none_replaced
 
-    own_steps = all_edits(before, after, (was, is_now) => {
-      day_rules.offers_only_own_steps(was, is_now, user_id)
+    own_steps = days.all_changes(before.days, (_, old_row, new_row) => {
+      is_now = opened(new_row else return true)
+      was = old_row else return is_now.offers.is_empty()
+      day_rules.offers_only_own_steps(opened(was), is_now, user_id)
     })
 
     kept_own_steps = tx.keeps_rule("only a table's captain can offer its steps", own_steps)

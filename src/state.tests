@@ -134,6 +134,10 @@ test "only a table's captain can offer its steps" {
     == "only a table's captain can offer its steps"
 }
 
+test "a new day can't come with an offer in a captain's name" {
+  expect broken_rule("di", none, day_with_offer()) == "only a table's captain can offer its steps"
+}
+
 test "only its two captains can end a current offer" {
   expect broken_by(each("bo", "cy"), day_with_offer(), it => it.offers.clear()) is none
   expect broken_by(each("ann", "di"), day_with_offer(), it => it.offers.clear())
