@@ -27,7 +27,8 @@ The brief is silent on these. Each says what the app does today.
 
 - Every step belongs to exactly one table.
 - The steps never change order.
-- A step moves only when the receiving captain accepts an offer that's still current.
+- A step moves only when the receiving captain accepts an offer that's still current. No one change replaces a step with another, which would be a move in disguise.
+- Only the receiving captain can decline an offer, and only its maker can take it back. An offer that has ended never comes back.
 - Only a table's captain can offer its steps, only its first or last, and only to the table next to that end.
 - Only a table's captain or a coordinator can change its headcount.
 - Only a coordinator can plan or delete a day, or change its details, its list of steps, its tables or their captains.

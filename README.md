@@ -11,20 +11,35 @@ Anyone can join as a volunteer, with a code that's mailed to them, and `stet run
 ## What's proved, and what's tested
 
 These are proved of every mutation, and are also checked on every save (src/state.stet):
-- No change puts the steps out of order or gives one to two tables. That a new day has each step once is only checked as it's saved.
-- A step changes tables only when the receiving captain holds a current offer of it. That the offer is of an end step, between neighbors whose captains are the same as when it was made, is proved too.
-- An offer is only ever made in the name of the person who makes it, and none stays open after it has lapsed.
+- No change to a day puts its steps out of order or gives one to two tables.
+- A step changes tables only in a change that accepts a current offer of it, and that's made by the receiving captain. Only the `accept` mutation can make such a change.
+- No change moves a step by passing it off as another, with a new id or by trading names. A coordinator can still remove a step, and add one like it in a second change.
+- An offer is only ever made in the name of the person who makes it, and only its two captains can end it while it's current, short of deleting the day. None stays open after it has lapsed, or comes back after it has ended.
 - A captain can't change another table's headcount, or the day's details, steps, tables or captains, unless they're also a coordinator.
-- A day that's over isn't edited, and its history only goes when the day is deleted. Working out when a day is over is only tested.
+- No change leaves the count of kits above the plan or before the start, unless an earlier release left it so and the change touches neither the count nor the details. A count isn't made before its date has begun, and doesn't follow the day to another date.
+- A day that's over isn't edited, and its history only goes when the day is deleted.
 
-These are proved of the functions that work them out:
-- A handover moves just the one step at that end of the table.
-- The line's pace is that of the table with the most seconds of work per volunteer, and there's none just when a table has steps and nobody to do them.
-- The predicted finish leaves every table time for its work. That it's no later than it should be is only tested, against a simulation of the volunteers.
-- The first suggestion is at least as fast as every handover and extra volunteer that was tried, and no suggestion slows the line. That each move is tried correctly is only tested, against a plain search.
-- A saved day or its history can only be read through src/access.stet, by a coordinator or one of its captains. That the queries pass it the real user, and give nothing else away, is only tested.
+These are proved of the queries and mutations that the page calls, and of the saved day that they read or write:
+- A new day has a step for each line of the list that isn't blank, once each and in that order, and no others. Reading a line's name and seconds, and where a table ends, are only tested.
+- An offer is current just while the terms in NOTES.md stand, given that no two tables share an id.
+- Accepting an offer moves the step that the captain was asked about, and isn't refused if their screen is up to date and the day isn't over. Only the receiving captain can decline an offer, and only its maker can take it back. Neither changes a table.
+- A day's screen is sent that day's tables, steps, headcounts and loads, and the forecast that src/forecast_spec.stet describes. The pace is that of the table with the most seconds of work per volunteer, and the tables named as slowest are just those that work at it. The finish is exactly the minute that NOTES.md describes, with clock times taken to the whole second. There's no forecast just when a table has steps and nobody to do them. The list of days has the same finish.
+- The screen is sent advice whenever there's a forecast and kits are left, until the day is over (src/advice_spec.stet). It lists just the handovers and extra volunteers that would leave the line running, up to 500 volunteers at a table, each with the forecast that it would lead to. None is faster than the first suggestion, no suggestion slows the line, and a handover comes first if it speeds up the line as much as a volunteer would. The forecast that's shown with an offer is right too.
+- A day's screen, and its place in the list, are given to just the coordinators and that day's captains. Anyone else is refused just as they would be if there were no such day, by each export that's listed in src/privacy.stet, which today is all that take a day's id. That says nothing of timing. Apart from the rules, only src/access.stet can open a saved day or its history.
 
-The rest is only tested: the fastest split (against trying every split), reading the list of steps, who may decline or take back an offer, that fair requests succeed, and all that the page shows. The scenes include stale screens, races, lost replies, crashes and strangers.
+The proofs take the word of Stet's libraries for storing rows and for who is signed in, and say nothing of a call that panics. They stop at what the server sends, so all that the page makes of it is only tested.
+
+That no two tables share an id is only checked, on every save and when a new release starts.
+
+The rest is only tested:
+- when a date begins and when it's over, which the claims above take from the code;
+- the fastest split (against trying every split), and the way to it;
+- the second suggestion, which move is chosen when tables are tied for slowest, and the two tables' loads that are shown with an offer;
+- the limits on the number of steps and tables, on tables' names, and that a day finishes after it starts;
+- accounts, roles and who may see an email address, and what the history says;
+- that other fair requests succeed, and save what was asked for.
+
+The scenes include stale screens, races, lost replies, crashes and strangers.
 
     stet prove --thorough
     stet test --thorough --scripts    # needs Chromium, and Python for the largest line
@@ -33,7 +48,7 @@ The rest is only tested: the fastest split (against trying every split), reading
 ## Finding your way
 
 - src/line.stet, day.stet and offer.stet are the data, state.stet has the rules, and access.stet says who may do what.
-- src/forecast.stet, advice.stet and route.stet do the sums, with the search for the fastest split in share/split.stet.
+- src/forecast.stet, advice.stet and route.stet do the sums, with the search for the fastest split in share/split.stet. forecast_spec.stet and advice_spec.stet say what's proved of them.
 - src/board.stet is the query behind a day's screen, which starts in site/src/board_screen.stet.
 
 The page uses Stet's dialogs, menus, toasts, combobox and data table. It leaves out extra/sortable, since steps never change order and a drag can't wait for the other captain's answer. The people screen keeps the starter's list.
