@@ -4,6 +4,7 @@ import ./counts { counted_crew, set_headcount_as }
 import ./main { play }
 import ./offers { layout, no_longer_current, offer_as }
 import ./board
+import ./people
 
 with scenarios, test_tabs
 
@@ -86,5 +87,23 @@ test "an offer that's still open when the day ends is neither shown nor accepted
     expect tab.count(css(".offers, .pass, #advice")) == 0
     expect offers.accept_as(crew.cy, crew, question) fails e
       and e.message.starts_with("This day is over")
+  })
+}
+
+test "a press that arrives after the captain's table has changed offers nothing" {
+  play(() => {
+    crew = counted_crew()
+    bo = crew.tab(crew.bo)
+    bo.set_network(:late_request(5s))
+    bo.click("Offer Note to Table 3")
+    if each(true, false) {
+      set_headcount_as(crew.admin, crew, 1, 30)
+    } else {
+      crew.set_captain(2, people.invited("di").1)
+    }
+
+    wait(6s)
+    expect crew.board().offers.is_empty()
+    expect bo.screen().contains("The line has changed, so nothing was offered.")
   })
 }
