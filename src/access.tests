@@ -123,6 +123,6 @@ fn make_offers(captain: TestClient, day_id: Str) {
 
 fn make_offer(captain: TestClient, day_id: Str) -> Int {
   possible = captain.send(Server.board.show(day_id)).possible_offers
-  captain.send(Server.offers.make(day_id, Seen.of(possible[0].handover)))
+  captain.send(Server.offers.make(day_id, Seen.of(possible[0].terms)))
   captain.send(Server.board.show(day_id)).offers[0].question.offer_id
 }

@@ -7,7 +7,7 @@ import ./day_rules
 import ./handover { Handover }
 import ./history
 import ./line
-import ./offer { Offer }
+import ./offer { Offer, Terms }
 import ./state { State }
 
 // An offer as its receiver saw it. Their answer rests on their own table's work and headcount too,
@@ -24,15 +24,23 @@ pub fn question_for(saved: Day, open: Offer) -> Question {
   }
 }
 
-export mutation make(user: User, edit db: State, edit tx: Tx, day_id: Text, seen: Seen<Handover>) {
+export mutation make(user: User, edit db: State, edit tx: Tx, day_id: Text, seen: Seen<Terms>) {
+  // The one offer that's added is on the terms that its captain saw.
+  claim if succeeds {
+    (old db).day_with(day_id) is some(before)
+      and db.day_with(day_id) is some(after)
+      and after.offers.has(Offer { id: before.next_id, terms: seen.value, made_at: tx.now })
+      and every open in after.offers { before.offers.has(open) or open.id == before.next_id }
+  }
+
   var saved = access.day_to_change(db, user, day_id, tx.now)
   (from, to) = (saved.find_table(seen.value.giver_id), saved.find_table(seen.value.receiver_id))
   access.check_may_offer(user, saved.tables[from])
   possible = handover.between(saved.tables, from, to) else fail calls.invalid(
     "A table can only offer its first or last step, to the table next to it."
   )
-  seen.check_unchanged(
-    possible,
+  Seen.of(seen.value.step).check_unchanged(
+    possible.step,
     message: "The line has changed, so nothing was offered. Take another look.",
   )
   terms = offer.terms_between(saved.tables, possible.giver_id, possible.receiver_id)

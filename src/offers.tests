@@ -9,18 +9,20 @@ import ./people { id_of, invited }
 with scenarios
 
 pub fn offer_as(person: TestClient, crew: Crew, from: Int, to: Int) {
-  person.send(Server.offers.make(crew.day_id, Seen.of(handover_on(crew, from, to))))
+  person.send(Server.offers.make(crew.day_id, Seen.of(terms_on(crew, from, to))))
 }
 
-fn handover_on(crew: Crew, from: Int, to: Int) -> Handover {
+fn terms_on(crew: Crew, from: Int, to: Int) -> Terms {
   (giver, receiver) = (crew.table(from), crew.table(to))
   step = (if to < from { giver.steps.first() } else { giver.steps.last() }) else never
-  Handover {
+  Terms {
     step,
     giver_id: giver.id,
-    giver: giver.name,
+    giver_captain_id: giver.captain?.id else "",
+    giver_work: giver.work,
+    giver_volunteers: giver.volunteers,
     receiver_id: receiver.id,
-    receiver: receiver.name,
+    receiver_captain_id: receiver.captain?.id else "",
   }
 }
 
@@ -82,7 +84,7 @@ test "only an end step can be offered, once, to a neighbor that has a captain" {
   play(() => {
     crew = counted_crew()
     expect offer_as(crew.ann, crew, 0, each(0, 2)) fails e and e.message.contains("next to it")
-    wrong_end = Handover { ..handover_on(crew, 1, 2), step: crew.table(1).steps[0] }
+    wrong_end = Terms { ..terms_on(crew, 1, 2), step: crew.table(1).steps[0] }
     expect crew.bo.send(Server.offers.make(crew.day_id, Seen.of(wrong_end))) fails e
       and e.message.starts_with("The line has changed")
     offer_as(crew.bo, crew, 1, 2)

@@ -8,8 +8,8 @@ import ./access { may_see }
 import ./board
 import ./counts
 import ./day { Details, Tally }
-import ./handover { Handover }
 import ./line { Step }
+import ./offer { Terms }
 import ./offers { Question }
 import ./planning
 import ./state { State }
@@ -25,7 +25,7 @@ pub type Request =
   | set_headcount(table_id: Int, change: Edit<Headcount>)
   | record_tally(seen: Seen<Tally?>, tally: Tally)
   | clear_tally(Seen<Tally?>)
-  | make_offer(Seen<Handover>)
+  | make_offer(Seen<Terms>)
   | accept(Seen<Question>)
   | decline(offer_id: Int)
   | take_back(offer_id: Int)

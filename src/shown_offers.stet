@@ -5,7 +5,7 @@ import ./account
 import ./advice_spec { leads_to }
 import ./day { Day }
 import ./handover { Handover, Outcome }
-import ./offer { Offer }
+import ./offer { Offer, Terms }
 import ./offers { Question }
 import ./state { State }
 
@@ -19,7 +19,7 @@ pub data ShownOffer {
   may_take_back: Bool,
 }
 
-pub data PossibleOffer { handover: Handover, outcome: Outcome, goes_back: Bool }
+pub data PossibleOffer { handover: Handover, terms: Terms, outcome: Outcome, goes_back: Bool }
 
 pub fn describe(db: State, user: User, saved: Day, open: Offer) -> ShownOffer {
   claim leads_to(result.question.handover, result.outcome.forecast, saved)
@@ -49,6 +49,7 @@ pub fn possible(user: User, saved: Day) -> List<PossibleOffer> {
       if saved.offers.any(open => open.terms == terms) { continue }
       found.push(PossibleOffer {
         handover: passing,
+        terms,
         outcome: handover.outcome(saved, from, to),
         goes_back: to < from,
       })

@@ -116,9 +116,7 @@ view NextStep(shown: Board, passing: Handover, label: Str = "Make this offer") {
   live ends = shown.tables.filter(it => it.id == passing.giver_id or it.id == passing.receiver_id)
 
   if shown.possible_offers.first_where(it => it.handover == passing) is some(possible) {
-    <OfferButton day_id={shown.id} passing={possible.handover} class="primary small">
-      {label}
-    </OfferButton>
+    <OfferButton day_id={shown.id} possible={possible} class="primary small">{label}</OfferButton>
   } else if shown.offers.first_where(it => it.question.handover == passing) is some(open) {
     <small class="muted">
       "“{passing.step.name}” is on offer, and waiting for {open.receiver_captain}."

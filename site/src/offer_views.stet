@@ -6,9 +6,9 @@ import widgets/toasts
 import ../../share/pace { Pace }
 import ../../src/board { Board }
 import ../../src/forecast { Forecast }
-import ../../src/handover { Handover, Outcome }
+import ../../src/handover { Outcome }
 import ../../src/offers
-import ../../src/shown_offers { ShownOffer }
+import ../../src/shown_offers { PossibleOffer, ShownOffer }
 import ./wording
 
 pub view OpenOffers(shown: Board) {
@@ -101,8 +101,8 @@ pub view Effect(now: Forecast?, outcome: Outcome) {
   }
 }
 
-pub view OfferButton(day_id: Text, passing: Handover, children: view(), ...button) {
-  live decision = calls.deciding_on(passing)
+pub view OfferButton(day_id: Text, possible: PossibleOffer, children: view(), ...button) {
+  live decision = calls.deciding_on(possible.terms)
 
   <button on.click={await Server.offers.make(day_id, @decision.seen)} ...>children()</button>
 }

@@ -77,7 +77,7 @@ view PassButton(shown: Board, possible: PossibleOffer) {
 
   <OfferButton
     day_id={shown.id}
-    passing={@passing}
+    possible={possible}
     class="pass"
     aria-label="Offer {@passing.step.name} to {@passing.receiver}"
   >
