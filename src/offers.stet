@@ -39,12 +39,12 @@ export mutation make(user: User, edit db: State, edit tx: Tx, day_id: Text, seen
   possible = handover.between(saved.tables, from, to) else fail calls.invalid(
     "A table can only offer its first or last step, to the table next to it."
   )
-  Seen.of(seen.value.step).check_unchanged(
-    possible.step,
-    message: "The line has changed, so nothing was offered. Take another look.",
-  )
   terms = offer.terms_between(saved.tables, possible.giver_id, possible.receiver_id)
     else fail calls.invalid("{possible.receiver} has no captain yet to accept it.")
+  seen.check_unchanged(
+    terms,
+    message: "The line has changed, so nothing was offered. Take another look.",
+  )
   if saved.offers.any(open => open.terms == terms) {
     fail calls.invalid("You've already offered that step to {possible.receiver}.")
   }
