@@ -3,7 +3,7 @@ import server/scenarios
 import ./advice { SmallLine, SmallTable, day_of }
 import ./counts { counted_crew }
 import ./main { play }
-import ./offers { accept_as, newest_question }
+import ./offers { accept_as, newest_question, offer_as }
 
 fn alone(seconds: List<Int>) -> SmallTable {
   SmallTable { volunteers: 1, seconds: seconds.map(it => advice.Short(it)) }
@@ -61,5 +61,21 @@ test "captains follow the route until the line is balanced" with scenarios, test
     }
 
     expect crew.tab(crew.ann).texts(css(".route h3")) == ["The line is balanced"]
+  })
+}
+
+// Table 2 has no steps and nobody at it, so the way to the fastest line passes through a stop.
+test "a captain is warned if the route's first offer would stop the line"
+    with scenarios, test_tabs {
+  play(() => {
+    crew = counted_crew([1, 0, 6])
+    for _ in 0..2 {
+      offer_as(crew.bo, crew, 1, 2)
+      accept_as(crew.cy, crew, newest_question(crew))
+    }
+
+    tab = crew.tab(crew.ann)
+    expect tab.texts(css(".route li"))[0] == "Pass “Line” from Table 1 to Table 2"
+    expect tab.texts(css(".route button .danger")) == ["Would stop the line"]
   })
 }
