@@ -107,3 +107,26 @@ test "a press that arrives after the captain's table has changed offers nothing"
     expect bo.screen().contains("The line has changed, so nothing was offered.")
   })
 }
+
+test "every button that makes an offer warns just if that would stop the line" {
+  play(() => {
+    crew = counted_crew([each(1, 9), 0, each(1, 9)])
+    for _ in 0..2 {
+      offer_as(crew.bo, crew, 1, 2)
+      offers.accept_as(crew.cy, crew, offers.newest_question(crew))
+    }
+
+    set_headcount_as(crew.bo, crew, 1, each(0, 5))
+    for captain in [crew.ann, crew.cy] {
+      tab = crew.tab(captain)
+      labels = tab.texts(css("main button")).filter(it => it.lower_ascii().contains("offer"))
+      expect not labels.is_empty()
+      for label in labels {
+        tab.click(css("button", text: label))
+        open = copy crew.board().offers[0]
+        expect label.contains("Would stop the line") == (open.outcome.forecast is none)
+        tab.click(css(".offers button"))
+      }
+    }
+  })
+}
