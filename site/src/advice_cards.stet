@@ -5,7 +5,7 @@ import ../../src/board { Board }
 import ../../src/forecast { Forecast }
 import ../../src/handover { Handover }
 import ../../src/route { Route }
-import ./offer_views { OfferButton }
+import ./offer_views { Effect, OfferButton }
 import ./wording
 
 // The advice in one line, for the top of the screen.
@@ -116,7 +116,16 @@ view NextStep(shown: Board, passing: Handover, label: Str = "Make this offer") {
   live ends = shown.tables.filter(it => it.id == passing.giver_id or it.id == passing.receiver_id)
 
   if shown.possible_offers.first_where(it => it.handover == passing) is some(possible) {
-    <OfferButton day_id={shown.id} possible={possible} class="primary small">{label}</OfferButton>
+    // The way to the fastest line may pass over a table that has nobody at it.
+    would_stop = possible.outcome.forecast is none
+    <OfferButton
+      day_id={shown.id}
+      possible={possible}
+      class={if would_stop { "small" } else { "primary small" }}
+    >
+      {label}
+      if would_stop { <Effect now={shown.forecast} outcome={possible.outcome}/> }
+    </OfferButton>
   } else if shown.offers.first_where(it => it.question.handover == passing) is some(open) {
     <small class="muted">
       "“{passing.step.name}” is on offer, and waiting for {open.receiver_captain}."
