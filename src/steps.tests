@@ -106,3 +106,24 @@ test "a line keeps from one step to a hundred" {
       and e.message == "A line can have up to 100 steps."
   })
 }
+
+test "a step that's to go last isn't put ahead of one that has just been handed on" with test_tabs {
+  play(() => {
+    crew = counted_crew()
+    tab = crew.tab(crew.admin)
+    tab.click("Add a step to Table 2")
+    tab.type("Step", "Sign")
+    tab.type("Seconds for one kit", "6")
+    is_pressed_first = each(true, false)
+    if is_pressed_first {
+      tab.set_network(:late_request(5s))
+      tab.click("Add step")
+    }
+
+    offer_as(crew.bo, crew, 1, 2)
+    accept_as(crew.cy, crew, newest_question(crew))
+    scenarios.wait(20s)
+    if not is_pressed_first { tab.click("Add step") }
+    expect layout(crew) == "Fold Line | Soap | Note Seal" and tab.value("Step") == "Sign"
+  })
+}
