@@ -108,7 +108,7 @@ fn plan_day_for(admin: TestClient, name: Str) -> Text {
     was = TableSettings { name: table.name, captain_id: none }
     change = Edit.of(was, TableSettings { ..was, captain_id: id_of(admin, name) })
     _ = admin.send(Server.tables.update(day_id, table.id, change))
-    admin.send(Server.steps.add(day_id, table.id, "Check", 5, table.steps[0].id))
+    admin.send(Server.steps.add(day_id, Seen.of(table.end), "Check", 5, table.steps[0].id))
   }
 
   day_id

@@ -9,7 +9,7 @@ import ./advice_spec { is_advice, leads_to }
 import ./day { Day, Details, Tally, has_begun, is_over }
 import ./forecast { Forecast }
 import ./forecast_spec { is_forecast, is_load, station_of, stations_of }
-import ./line { Step, Table }
+import ./line { Step, Table, TableEnd }
 import ./shown_offers { PossibleOffer, ShownOffer }
 import ./state { State }
 
@@ -21,6 +21,7 @@ pub data ShownTable {
   captain: Captain?,
   is_mine: Bool,
   steps: List<Step>,
+  end: TableEnd,
   work: Int,
   volunteers: Headcount,
   load: Pace?,
@@ -66,7 +67,7 @@ export query show(user: User, db: State, now: Now, id: Text) -> Board {
     is_over: has_ended,
     is_coordinator: access.is_coordinator(user),
     may_plan: access.is_coordinator(user) and not has_ended,
-    tables: saved.tables.map(table => shown_table(db, user, table, has_ended)),
+    tables: List.filled_by(saved.tables.size, at => shown_table(db, user, saved, at, has_ended)),
     tally: saved.tally,
     may_tally: has_begun(saved.details.date, now) and not has_ended,
     kits_left: saved.kits_left(),
@@ -89,15 +90,17 @@ export query show(user: User, db: State, now: Now, id: Text) -> Board {
   shown
 }
 
-fn shown_table(db: State, user: User, table: Table, has_ended: Bool) -> ShownTable {
-  claim shows_table(result, table)
+fn shown_table(db: State, user: User, saved: Day, at: Size, has_ended: Bool) -> ShownTable {
+  claim shows_table(result, saved.tables[at])
 
+  table = saved.tables[at]
   ShownTable {
     id: table.id,
     name: table.name,
     captain: table.captain_id.map(id => Captain { id, name: account.name_of(db, id) }),
     is_mine: table.is_captained_by(user.id),
     steps: table.steps,
+    end: line.end_of(saved.tables, at),
     work: table.work(),
     volunteers: table.volunteers,
     load: forecast.load_of(table),

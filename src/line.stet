@@ -31,6 +31,14 @@ pub fn position_of(tables: [Table], table_id: Int) -> Size? {
   tables.find_where(table => table.id == table_id)
 }
 
+// Where a table ends in the line. That's after its last step, or if it has none, after the last of
+// the tables before it.
+pub data TableEnd { table_id: Int, after_step_id: Int? }
+
+pub fn end_of(tables: [Table], at: Size) -> TableEnd {
+  TableEnd { table_id: tables[at].id, after_step_id: all_steps(tables[..at + 1]).last()?.id }
+}
+
 // The step that the table at `from` could pass to the one at `to`. That's its first for the table
 // before it, and its last for the table after it.
 pub fn step_to_pass(tables: [Table], from: Int, to: Int) -> Step? {

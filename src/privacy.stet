@@ -8,7 +8,7 @@ import ./access { may_see }
 import ./board
 import ./counts
 import ./day { Details, Tally }
-import ./line { Step }
+import ./line { Step, TableEnd }
 import ./offer { Terms }
 import ./offers { Question }
 import ./planning
@@ -29,7 +29,7 @@ pub type Request =
   | accept(Seen<Question>)
   | decline(offer_id: Int)
   | take_back(offer_id: Int)
-  | add_step(table_id: Int, name: Name, seconds: Seconds, next_step_id: Int?)
+  | add_step(seen: Seen<TableEnd>, name: Name, seconds: Seconds, next_step_id: Int?)
   | update_step(step_id: Int, change: Edit<StepSettings>)
   | remove_step(Seen<Step>)
   | add_table(side: Side, neighbor_id: Int)
@@ -88,8 +88,8 @@ fn send(edit db: State, edit tx: Tx, user: User, now: Now, id: Text, request: Re
     :accept(seen) => offers.accept(user, edit db, edit tx, id, seen)
     :decline(offer_id) => offers.decline(user, edit db, edit tx, id, offer_id)
     :take_back(offer_id) => offers.take_back(user, edit db, edit tx, id, offer_id)
-    :add_step(table_id, name, seconds, next_id) =>
-      steps.add(user, edit db, edit tx, id, table_id, name, seconds, next_id)
+    :add_step(seen, name, seconds, next_id) =>
+      steps.add(user, edit db, edit tx, id, seen, name, seconds, next_id)
     :update_step(step_id, change) => _ = steps.update(user, edit db, edit tx, id, step_id, change)
     :remove_step(seen) => steps.remove(user, edit db, edit tx, id, seen)
     :add_table(side, neighbor_id) => tables.add(user, edit db, edit tx, id, side, neighbor_id)

@@ -4,9 +4,10 @@ import server/backend { Tx, User }
 import ../share/values { Name, Seconds, max_steps }
 import ./access
 import ./history
-import ./line { Step }
+import ./line { Step, Table, TableEnd }
 import ./state { State }
 import ./step_edits
+import ./step_order { steps_in }
 
 pub data StepSettings { name: Name, seconds: Seconds }
 
@@ -16,17 +17,29 @@ export mutation add(
   edit db: State,
   edit tx: Tx,
   day_id: Text,
-  table_id: Int,
+  seen: Seen<TableEnd>,
   name: Name,
   seconds: Seconds,
   next_step_id: Int?,
 ) {
+  claim if succeeds {
+    (old db).day_with(day_id) is some(before)
+      and db.day_with(day_id) is some(after)
+      and any at in 0..before.tables.size {
+        any place in 0..=before.tables[at].steps.size {
+          is_as_chosen(before.tables, at, place, seen.value, next_step_id)
+            and after.tables[at].steps[place] == Step { id: before.next_id, name, seconds }
+            and after.tables[at].steps.without(place) == before.tables[at].steps
+        }
+      }
+  }
+
   var saved = access.day_to_plan(db, user, day_id, tx.now)
   if line.all_steps(saved.tables).size >= max_steps {
     fail calls.invalid("A line can have up to {max_steps} steps.")
   }
 
-  at = saved.find_table(table_id)
+  at = saved.find_table(seen.value.table_id)
   place = if next_step_id is some(id) {
     saved.tables[at].steps.find_where(step => step.id == id)
       else fail calls.invalid("The step that this was to go before is no longer at this table.")
@@ -37,6 +50,15 @@ export mutation add(
   step_edits.add(edit saved, at, place, name, seconds)
   deed = "added “{name}” ({seconds} s) to {saved.tables[at].name}"
   history.save(edit db, edit tx, day_id, saved, deed)
+}
+
+// Whether this place at this table is next to the step that the coordinator meant it to be.
+spec fn is_as_chosen(tables: [Table], at: Int, place: Int, seen: TableEnd, next_id: Int?) -> Bool {
+  steps = tables[at].steps
+  tables[at].id == seen.table_id and match next_id {
+    some(id) => steps.get(place)?.id == id
+    none => place == steps.size and steps_in(tables[..at + 1]).last()?.id == seen.after_step_id
+  }
 }
 
 export mutation update(

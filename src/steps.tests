@@ -43,7 +43,7 @@ test "a captain can't change the list of steps" with test_tabs {
     (table, fold) = (crew.table(0), crew.table(0).steps[0])
     tab = crew.tab(crew.ann)
     expect not tab.is_visible("Edit Fold") and not tab.is_visible("Add a step to Table 1")
-    expect crew.ann.send(Server.steps.add(crew.day_id, table.id, "Rest", 5, none)) fails e
+    expect crew.ann.send(Server.steps.add(crew.day_id, Seen.of(table.end), "Rest", 5, none)) fails e
       and e.kind is :forbidden
     expect crew.ann.send(retiming(crew, fold, 1)) fails e and e.kind is :forbidden
     expect crew.ann.send(Server.steps.remove(crew.day_id, Seen.of(fold))) fails e
@@ -59,7 +59,7 @@ test "an offer lapses if its step is retimed, removed or no longer last" {
     match each(0..3) {
       0 => _ = crew.admin.send(retiming(crew, table.steps[1], 90))
       1 => crew.admin.send(Server.steps.remove(crew.day_id, Seen.of(table.steps[1])))
-      else => crew.admin.send(Server.steps.add(crew.day_id, table.id, "Sticker", 5, none))
+      else => crew.admin.send(Server.steps.add(crew.day_id, Seen.of(table.end), "Sticker", 5, none))
     }
 
     expect accept_as(crew.cy, crew, question) fails e and e.message == no_longer_current
@@ -72,7 +72,7 @@ test "a step isn't added before one that has just left the table" {
     table = crew.table(1)
     offer_as(crew.bo, crew, 1, 2)
     accept_as(crew.cy, crew, newest_question(crew))
-    adding = Server.steps.add(crew.day_id, table.id, "Socks", 5, table.steps[1].id)
+    adding = Server.steps.add(crew.day_id, Seen.of(table.end), "Socks", 5, table.steps[1].id)
     expect crew.admin.send(adding) fails e and e.message.ends_with("is no longer at this table.")
   })
 }
@@ -101,8 +101,8 @@ test "a line keeps from one step to a hundred" {
       steps: "Fold, 5\n".repeat(100),
     }))
 
-    table_id = admin.send(Server.board.show(full)).tables[0].id
-    expect admin.send(Server.steps.add(full, table_id, "More", 5, none)) fails e
+    end = admin.send(Server.board.show(full)).tables[0].end
+    expect admin.send(Server.steps.add(full, Seen.of(end), "More", 5, none)) fails e
       and e.message == "A line can have up to 100 steps."
   })
 }

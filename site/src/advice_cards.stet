@@ -124,7 +124,9 @@ view NextStep(shown: Board, passing: Handover, label: Str = "Make this offer") {
       class={if would_stop { "small" } else { "primary small" }}
     >
       {label}
-      if would_stop { <Effect now={shown.forecast} outcome={possible.outcome}/> }
+      if would_stop {
+        <Effect now={shown.forecast} outcome={possible.outcome}/>
+      }
     </OfferButton>
   } else if shown.offers.first_where(it => it.question.handover == passing) is some(open) {
     <small class="muted">

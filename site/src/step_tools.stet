@@ -8,10 +8,12 @@ import ../../src/steps { StepSettings }
 import ./layout { DialogButtons, Field }
 
 pub view NewStep(day_id: Text, table: ShownTable, on.close) {
+  live decision = calls.deciding_on(table.end)
+
   <dialog.Dialog aria-label="New step" on.close={on.close()}>
     <form
       on.submit={
-        await Server.steps.add(day_id, table.id, form)
+        await Server.steps.add(day_id, @decision.seen, form)
         on.close()
       }
     >
