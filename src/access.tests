@@ -64,6 +64,7 @@ fn try_writes(outsider: TestClient, day_id: Str) {
   _ = outsider.post_call(Server.planning.update(day_id, Edit.of(plan.details, plan.details)))
   _ = outsider.post_call(Server.planning.delete(day_id, Seen.of(plan.details)))
   _ = outsider.post_call(Server.tables.update(day_id, 1, Edit.of(table, table)))
+  _ = outsider.post_call(Server.counts.set_headcount(day_id, 1, Edit.of(0, 2)))
   _ = outsider.post_call(Server.counts.record_tally(day_id, Seen.of(none), tally))
   _ = outsider.post_call(Server.counts.clear_tally(day_id, Seen.of(none)))
   passing = Handover { step: step(2, 5), giver_id: 1, giver: "A", receiver_id: 3, receiver: "B" }

@@ -34,6 +34,13 @@ pub fn accept_as(person: TestClient, crew: Crew, question: Question) {
   person.send(Server.offers.accept(crew.day_id, Seen.of(question)))
 }
 
+// Has a table's captain offer its last step to the next table, whose captain accepts.
+pub fn hand_on(crew: Crew, from: Int) {
+  captains = [crew.ann, crew.bo, crew.cy]
+  offer_as(captains[from], crew, from, from + 1)
+  accept_as(captains[from + 1], crew, newest_question(crew))
+}
+
 // Such as "Fold Line | Soap Note | Seal", which is how a new crew's line begins.
 pub fn layout(crew: Crew) -> Text {
   crew.board().tables.map(table => table.steps.map(step => Text(step.name)).join(" ")).join(" | ")

@@ -3,7 +3,7 @@ import server/scenarios
 import ./advice { SmallLine, SmallTable, day_of }
 import ./counts { counted_crew }
 import ./main { play }
-import ./offers { accept_as, newest_question, offer_as }
+import ./offers { accept_as, hand_on, newest_question }
 
 fn alone(seconds: List<Int>) -> SmallTable {
   SmallTable { volunteers: 1, seconds: seconds.map(it => advice.Short(it)) }
@@ -69,11 +69,7 @@ test "a captain is warned if the route's first offer would stop the line"
     with scenarios, test_tabs {
   play(() => {
     crew = counted_crew([1, 0, 6])
-    for _ in 0..2 {
-      offer_as(crew.bo, crew, 1, 2)
-      accept_as(crew.cy, crew, newest_question(crew))
-    }
-
+    for _ in 0..2 { hand_on(crew, 1) }
     tab = crew.tab(crew.ann)
     expect tab.texts(css(".route li"))[0] == "Pass “Line” from Table 1 to Table 2"
     expect tab.texts(css(".route button .danger")) == ["Would stop the line"]

@@ -2,7 +2,7 @@ import test_tabs { css }
 import server/scenarios { becomes_true, wait }
 import ./counts { counted_crew, set_headcount_as }
 import ./main { play }
-import ./offers { layout, no_longer_current, offer_as }
+import ./offers { hand_on, layout, no_longer_current, offer_as }
 import ./board
 import ./people
 
@@ -111,11 +111,7 @@ test "a press that arrives after the captain's table has changed offers nothing"
 test "every button that makes an offer warns just if that would stop the line" {
   play(() => {
     crew = counted_crew([each(1, 9), 0, each(1, 9)])
-    for _ in 0..2 {
-      offer_as(crew.bo, crew, 1, 2)
-      offers.accept_as(crew.cy, crew, offers.newest_question(crew))
-    }
-
+    for _ in 0..2 { hand_on(crew, 1) }
     set_headcount_as(crew.bo, crew, 1, each(0, 5))
     for captain in [crew.ann, crew.cy] {
       tab = crew.tab(captain)

@@ -28,8 +28,7 @@ export mutation add(
       and any at in 0..before.tables.size {
         any place in 0..=before.tables[at].steps.size {
           is_as_chosen(before.tables, at, place, seen.value, next_step_id)
-            and after.tables[at].steps[place] == Step { id: before.next_id, name, seconds }
-            and after.tables[at].steps.without(place) == before.tables[at].steps
+            and step_edits.is_added(before, after, at, place, name, seconds)
         }
       }
   }
@@ -44,9 +43,14 @@ export mutation add(
     saved.tables[at].steps.find_where(step => step.id == id)
       else fail calls.invalid("The step that this was to go before is no longer at this table.")
   } else {
+    seen.check_unchanged(
+      line.end_of(saved.tables, at),
+      message: "The steps here have changed. Take another look at where this one goes.",
+    )
     saved.tables[at].steps.size
   }
 
+  prove is_as_chosen(saved.tables, at, place, seen.value, next_step_id)
   step_edits.add(edit saved, at, place, name, seconds)
   deed = "added “{name}” ({seconds} s) to {saved.tables[at].name}"
   history.save(edit db, edit tx, day_id, saved, deed)

@@ -3,7 +3,7 @@ import server/scenarios
 import ./board { Crew }
 import ./counts { counted_crew }
 import ./main { play }
-import ./offers { accept_as, layout, newest_question, no_longer_current, offer_as }
+import ./offers { accept_as, hand_on, layout, newest_question, no_longer_current, offer_as }
 import ./planning { sample_plan }
 import ./account
 
@@ -125,5 +125,17 @@ test "a step that's to go last isn't put ahead of one that has just been handed 
     scenarios.wait(20s)
     if not is_pressed_first { tab.click("Add step") }
     expect layout(crew) == "Fold Line | Soap | Note Seal" and tab.value("Step") == "Sign"
+    tab.click("Add step")
+    expect layout(crew) == "Fold Line | Soap Sign | Note Seal"
+  })
+}
+
+test "a step isn't added to an empty table that another has passed over meanwhile" {
+  play(() => {
+    crew = counted_crew()
+    for _ in 0..2 { hand_on(crew, 1) }
+    adding = Server.steps.add(crew.day_id, Seen.of(crew.table(1).end), "Socks", 5, none)
+    for from in [0, 1] { hand_on(crew, from) }
+    expect crew.admin.send(adding) fails e and e.message.starts_with("The steps here have changed")
   })
 }
