@@ -1,7 +1,7 @@
 import tasks
 import test_tabs { css }
 import server/scenarios { TestClient }
-import ./account { joined }
+import ./account { joined, sign_in_by_form }
 import ./board { Crew, new_crew }
 import ./day { Details, clock, sample_details }
 import ./main { play }
@@ -145,6 +145,41 @@ test "kits can't be counted before the day" with test_tabs {
     expect not crew.tab(crew.cy).is_visible("Count kits")
     expect crew.cy.send(tallying(crew, 5, 10)) fails e
       and e.message == "Kits can only be counted on the day."
+  })
+}
+
+// At 10:00 UTC on the day before, the date has only just begun in the first time zone.
+test "kits can't be counted at a time that hasn't come anywhere" {
+  play(() => {
+    crew = counted_crew()
+    scenarios.wait(97h)
+    expect crew.cy.send(tallying(crew, 601, 11)) fails e
+      and e.message == "That time hasn't come yet."
+    scenarios.wait(11h)
+    crew.cy.send(tallying(crew, 601, 11))
+  })
+}
+
+test "a captain is asked about a time that hasn't come on their own clock" with test_tabs {
+  play(() => {
+    crew = crew_on_the_day()
+    tab = test_tabs.open_blank_tab()
+
+    // It's then 11:30 PM on the day before, or 10:30 AM on the day.
+    (zone, at) = each(("Pacific/Pago_Pago", "10:30"), ("UTC", "22:30"))
+    tab.set_time_zone(zone)
+    tab.visit("/days/{crew.day_id}")
+    sign_in_by_form(tab, "cy", "a-password")
+    tab.click("Count kits")
+    tab.type("Kits packed so far", "181")
+    tab.type("Counted at", at)
+    tab.click("Save")
+    expect crew.board().tally is none
+    tab.click("Correct it")
+    expect crew.board().tally is none and tab.value("Kits packed so far") == "181"
+    tab.click("Save")
+    tab.click("Save anyway")
+    expect crew.board().tally?.packed == 181
   })
 }
 
