@@ -68,3 +68,8 @@ pub fn Day.kits_left(self) -> Int { max(0, @details.kits - (@tally?.packed else 
 // over when it has ended everywhere.
 pub fn has_begun(date: time.Date, now: Moment) -> Bool { now >= date.start_of_day() - 14h }
 pub fn is_over(date: time.Date, now: Moment) -> Bool { now >= date.start_of_day() + 36h }
+
+// Whether a clock anywhere has shown this time on this date.
+pub fn has_come(date: time.Date, clock: time.TimeOfDay, now: Moment) -> Bool {
+  has_begun(date, now - Duration.from_ms(clock.ms_since_midnight()))
+}

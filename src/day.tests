@@ -43,3 +43,9 @@ test "a day lasts from midnight in the first time zone to midnight in the last" 
   expect not is_over(date, time.parse("2027-03-06T23:59:59-12:00") else never)
   expect is_over(date, time.parse("2027-03-07T00:00:00-12:00") else never)
 }
+
+test "a time of day comes when it does in the first time zone" {
+  (date, at) = (sample_details().date, clock(9, 30))
+  expect not has_come(date, at, time.parse("2027-03-06T09:29:59+14:00") else never)
+  expect has_come(date, at, time.parse("2027-03-06T09:30:00+14:00") else never)
+}

@@ -1,6 +1,6 @@
 // The tests behind the rules in state.stet. Most compare a day before a change with the same day
 // after it.
-import ./day { Day, has_begun }
+import ./day { Day, has_come }
 import ./line { Step, Table, all_steps }
 import ./step_order { are_in_same_order, are_once_each, ids_in, replace_none, steps_in }
 
@@ -113,11 +113,11 @@ pub fn keeps_count_in_limits(before: Day, after: Day) -> Bool {
   tally.packed <= after.details.kits and tally.at >= after.details.starts
 }
 
-// A count is made once its date has begun, and doesn't follow the day to another date.
-pub fn counts_only_on_the_day(before: Day, after: Day, now: Moment) -> Bool {
-  if after.tally is none { return true }
+// A count is made once its time has come, and doesn't follow the day to another date.
+pub fn counts_only_the_past(before: Day, after: Day, now: Moment) -> Bool {
+  tally = after.tally else return true
   before.details.date == after.details.date
-    and (before.tally == after.tally or has_begun(after.details.date, now))
+    and (before.tally == tally or has_come(after.details.date, tally.at, now))
 }
 
 // Whether all that's the coordinators' to decide is as it was.

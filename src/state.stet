@@ -126,14 +126,14 @@ pub State is saved_state.Stored {
     kept_in_limits = tx.keeps_rule("a count isn't above the plan or before the start", in_limits)
     proved require kept_in_limits
 
-    on_the_day = days.all_changes(before.days, (_, old_row, new_row) => {
+    has_come = days.all_changes(before.days, (_, old_row, new_row) => {
       is_now = opened(new_row else return true)
       was = old_row else return is_now.tally is none
-      day_rules.counts_only_on_the_day(opened(was), is_now, now)
+      day_rules.counts_only_the_past(opened(was), is_now, now)
     })
 
-    kept_on_the_day = tx.keeps_rule("kits are only counted on the day", on_the_day)
-    proved require kept_on_the_day
+    kept_has_come = tx.keeps_rule("kits are only counted at a time that has come", has_come)
+    proved require kept_has_come
 
     same_plan = days.all_changes(before.days, (_, old_row, new_row) => {
       (some(was), some(is_now)) = (old_row, new_row) else return false

@@ -192,12 +192,12 @@ test "a day whose count an earlier release left above the plan can still be work
   expect broken_by("di", too_many, it => { it.details.kits = 699 }) is not none
 }
 
-test "kits are only counted on the day" {
-  rule = "kits are only counted on the day"
-  begins = sample_day().details.date.start_of_day() - 14h
-  expect broken_rule("ann", sample_day(), day_with_count(), now: begins) is none
-  expect broken_rule("ann", sample_day(), day_with_count(), now: begins - 1s) == rule
-  expect broken_rule("di", none, day_with_count(), now: begins) == rule
+test "kits are only counted at a time that has come" {
+  rule = "kits are only counted at a time that has come"
+  comes = time.parse("2027-03-06T09:30:00+14:00") else never
+  expect broken_rule("ann", sample_day(), day_with_count(), now: comes) is none
+  expect broken_rule("ann", sample_day(), day_with_count(), now: comes - 1s) == rule
+  expect broken_rule("di", none, day_with_count(), now: comes) == rule
   expect broken_by("di", day_with_count(), it => { it.details.date.day = 13 }) == rule
 }
 
