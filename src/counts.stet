@@ -3,7 +3,7 @@ import calls { Edit, Seen }
 import server/backend { Tx, User }
 import ../share/values { Headcount }
 import ./access
-import ./day { Tally, has_begun }
+import ./day { Tally, has_begun, has_come }
 import ./history
 import ./line
 import ./state { State }
@@ -48,6 +48,10 @@ export mutation record_tally(
 
   if tally.at < saved.details.starts {
     fail calls.invalid("That's before the day starts.", field: "at")
+  }
+
+  if not has_come(saved.details.date, tally.at, tx.now) {
+    fail calls.invalid("That time hasn't come yet.", field: "at")
   }
 
   saved.tally = tally

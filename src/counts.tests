@@ -183,6 +183,18 @@ test "a captain is asked about a time that hasn't come on their own clock" with 
   })
 }
 
+test "a count that's refused is explained at its field" with test_tabs {
+  play(() => {
+    crew = crew_on_the_day()
+    tab = crew.tab(crew.cy)
+    tab.click("Count kits")
+    tab.type("Kits packed so far", "602")
+    tab.click("Save")
+    expect tab.is_visible("The plan is only for 601.")
+    expect tab.attribute("Kits packed so far", "aria-invalid") == "true"
+  })
+}
+
 test "a count that can't be right, or is out of date, is refused" {
   play(() => {
     crew = crew_on_the_day()

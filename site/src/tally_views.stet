@@ -5,6 +5,7 @@ import time
 import widgets/dialog
 import ../../src/board { Board }
 import ../../src/counts
+import ../../src/day { Tally }
 import ./layout { DialogButtons, Field }
 
 pub view TallyBar(shown: Board) {
@@ -39,13 +40,27 @@ view TallyForm(shown: Board, on.close) {
   var opened_at = minute_on_the_clock()
   live decision = calls.deciding_on(shown.tally)
 
+  // The server allows any time that has come somewhere. This device is probably in the hall, but
+  // may not be, so it only asks.
+  fn save(tally: Tally) {
+    date = shown.details.date
+    if date.start_of_day() + Duration.from_ms(tally.at.ms_since_midnight()) > local_now() {
+      is_sure = await dialog.confirm(
+        "It isn't {locale.time(tally.at)} on {locale.date(date, :full)} yet.",
+        detail: "That's by this device's clock. Everyone's forecast goes on from this count.",
+        accept: "Save anyway",
+        decline: "Correct it",
+      )
+      if not is_sure { return }
+    }
+
+    await Server.counts.record_tally(shown.id, @decision.seen, tally)
+    await on.close()
+  }
+
   <dialog.Dialog aria-label="Count kits" on.close={on.close()}>
-    <form
-      on.submit={
-        await Server.counts.record_tally(shown.id, @decision.seen, form)
-        on.close()
-      }
-    >
+    // allow(unchecked-edit): It only suggests the time, and `save` passes the count that was seen.
+    <form on.submit={await save(form)}>
       <h2>"Count the finished kits"</h2>
       <Field
         label="Kits packed so far"
@@ -74,7 +89,12 @@ view TallyForm(shown: Board, on.close) {
 }
 
 fn minute_on_the_clock() -> Text {
-  now = Clock.now()
-  local = time.time_of_day(now + (locale.utc_offset(now) else 0s))
+  local = time.time_of_day(local_now())
   "{local.hour.zero_pad(2)}:{local.minute.zero_pad(2)}"
+}
+
+// What this device's clock shows, as if it were in UTC.
+fn local_now() -> Moment {
+  now = Clock.now()
+  now + (locale.utc_offset(now) else 0s)
 }
