@@ -211,13 +211,16 @@ test "a count that can't be right, or is out of date, is refused" {
   })
 }
 
-test "a day that's moved to another date loses its count, which then limits nothing" {
+test "a day isn't moved to another date until its count has been cleared" {
   play(() => {
     (crew, was) = (crew_on_the_day(), sample_details())
     crew.cy.send(tallying(crew, 200, 10))
     moved = Details { ..was, date: was.date.plus_days(7) else never, kits: each(601, 50) }
-    _ = crew.admin.send(editing(crew, moved))
-    expect crew.board().tally is none
+    expect crew.admin.send(editing(crew, moved)) fails e
+      and e.message == "Kits have been counted on this date. Clear the count first."
+    expect crew.board().tally?.packed == 200
+    crew.admin.send(Server.counts.clear_tally(crew.day_id, Seen.of(crew.board().tally)))
+    expect crew.admin.send(editing(crew, moved)) == moved and crew.board().tally is none
   })
 }
 
