@@ -120,6 +120,11 @@ pub fn counts_only_the_past(before: Day, after: Day, now: Moment) -> Bool {
     and (before.tally == tally or has_come(after.details.date, tally.at, now))
 }
 
+// A count is only made, corrected or cleared on purpose, and never along with something else.
+pub fn changes_count_alone(before: Day, after: Day) -> Bool {
+  before.tally == after.tally or (before.details == after.details and before.tables == after.tables)
+}
+
 // Whether all that's the coordinators' to decide is as it was.
 pub fn keeps_plan(before: Day, after: Day) -> Bool {
   before.details == after.details

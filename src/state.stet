@@ -135,6 +135,11 @@ pub State is saved_state.Stored {
     kept_has_come = tx.keeps_rule("kits are only counted at a time that has come", has_come)
     proved require kept_has_come
 
+    count_alone = all_edits(before, after, day_rules.changes_count_alone)
+    kept_count_alone =
+      tx.keeps_rule("no edit of the day or its line touches the count", count_alone)
+    proved require kept_count_alone
+
     same_plan = days.all_changes(before.days, (_, old_row, new_row) => {
       (some(was), some(is_now)) = (old_row, new_row) else return false
       opened(was).has_captain(user_id) and day_rules.keeps_plan(opened(was), opened(is_now))

@@ -201,6 +201,14 @@ test "kits are only counted at a time that has come" {
   expect broken_by("di", day_with_count(), it => { it.details.date.day = 13 }) == rule
 }
 
+test "no edit of the day or its line touches the count" {
+  var cleared = Day { ..day_with_count(), tally: none }
+  expect broken_rule("di", day_with_count(), cleared) is none
+  if each(true, false) { cleared.details.date.day = 13 } else { cleared.tables[0].volunteers = 9 }
+  expect broken_rule("di", day_with_count(), cleared)
+    == "no edit of the day or its line touches the count"
+}
+
 test "only a coordinator changes the plan" {
   (user_id, rule) = each(("di", none), ("ann", some("only a coordinator changes the plan")))
   expect broken_rule(user_id, none, sample_day()) == rule
