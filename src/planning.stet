@@ -1,5 +1,6 @@
 // Planning a day, changing its details and deleting it.
 import calls { Edit, Seen }
+import time
 import server/backend { Tx, User }
 import ../share/outline { Mistake, PlannedStep }
 import ./access
@@ -54,8 +55,7 @@ export mutation update(
   details = change.over(saved.details)
   if details == saved.details { return details }
   check_details(details, tx.now)
-  if details.date != saved.details.date { saved.tally = none }
-  if saved.tally is some(tally) { check_fits_count(details, tally) }
+  if saved.tally is some(tally) { check_fits_count(details, tally, saved.details.date) }
   saved.details = details
   history.save(edit db, edit tx, day_id, saved, "changed the day's details")
   details
@@ -75,7 +75,11 @@ fn check_details(details: Details, now: Moment) {
 }
 
 // A count is someone's record of what happened, so an edit is refused and doesn't drop it.
-fn check_fits_count(details: Details, tally: Tally) {
+fn check_fits_count(details: Details, tally: Tally, counted_on: time.Date) {
+  if details.date != counted_on {
+    fail calls.invalid("Kits have been counted on this date. Clear the count first.")
+  }
+
   advice = "Correct or clear the count first."
   if details.kits < tally.packed {
     fail calls.invalid("The count is already at {tally.packed.with_commas()}. {advice}")
