@@ -27,6 +27,11 @@ test "a time that isn't plain seconds is refused, and not misread" {
     == "Line 3: end it with whole seconds, as in “Fold the box, 20”."
 }
 
+test "minutes and seconds aren't read as just the seconds" {
+  expect mistake_in("Write a note, 1 min 30 s")
+    == "Line 1: end it with whole seconds, as in “Fold the box, 20”."
+}
+
 test "the limits are explained" {
   expect mistake_in(" \n") == "List at least one step."
   expect mistake_in(each("Tape, 0", "Tape, 3601")) == "Line 1: a step takes 1 to 3,600 seconds."
