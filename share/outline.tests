@@ -32,6 +32,42 @@ test "minutes and seconds aren't read as just the seconds" {
     == "Line 1: end it with whole seconds, as in “Fold the box, 20”."
 }
 
+// Ways in which someone might write this many seconds.
+fn ways_to_write(total: Int) -> List<Text> {
+  (minutes, rest) = (total / 60, total % 60)
+  [
+    "{minutes} min {rest} s",
+    "{minutes} Min. {rest}",
+    "{minutes}m {rest}s",
+    "{minutes} minutes and {rest} seconds",
+    "{minutes} minutes, {rest} seconds",
+    "{minutes}:{rest.zero_pad(2)}",
+    "{minutes}: {rest.zero_pad(2)}",
+    "{total / 3_600} h {total % 3_600} s",
+    "{total - 1} + 1",
+    "1 to {total}",
+    "1 - {total}",
+    "{total} x 1",
+    total.with_commas(),
+    total.with_commas().replace(",", " "),
+  ]
+}
+
+test "however a time is written, the step is read whole or refused" (total: Seconds) {
+  for name in ["Tape", "Add 2 socks", "Box 2", "Cure for 5 min"] {
+    for gap in [", ", "\t"] {
+      expect read("{name}{gap}{total}") == [[planned(name, total)]]
+    }
+
+    for gap in [", ", "\t", " "] {
+      for written in ways_to_write(total) {
+        tables = read("{name}{gap}{written}") catch _ { continue }
+        expect tables == [[planned(name, total)]]
+      }
+    }
+  }
+}
+
 test "the limits are explained" {
   expect mistake_in(" \n") == "List at least one step."
   expect mistake_in(each("Tape, 0", "Tape, 3601")) == "Line 1: a step takes 1 to 3,600 seconds."
