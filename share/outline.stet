@@ -72,10 +72,31 @@ fn cut_number(row: Str) -> (Str, Int)? {
   bare = (row.strip_suffix("seconds") else row.strip_suffix("s") else row).trim()
   start = (try bare.bytes.find_last_where(byte => not byte.is_digit())) + 1
   words = bare.first_bytes(start)
-  is_after_comma = words.strip_suffix(",") is some(name) and name.bytes.last()?.is_digit() != true
+  is_after_comma = words.strip_suffix(",") is some(text) and text.bytes.last()?.is_digit() != true
   if not (bare[start - 1].is_space() or is_after_comma) { return none }
   number = try bare.bytes[start..].parse_digits(10)
-  ((words.trim().strip_suffix(",") else words).trim(), number)
+  name = (words.trim().strip_suffix(",") else words).trim()
+  if ends_in_a_time(name) and not is_set_apart(name, row.bytes[name.size..]) { return none }
+  (name, number)
+}
+
+// A comma or a tab marks the end of a name, but not in "1 minute, 30 seconds", or between two
+// columns of numbers.
+fn is_set_apart(name: Str, rest: [u8]) -> Bool {
+  if rest.ends_with("s") and name.bytes.last()?.is_digit() != true { return false }
+  rest.has(',') or (rest.has('\t') and name.cut_last('\t').1?.parse_digits(10) is none)
+}
+
+const time_words: List<Text> = [
+  "h", "hr", "hrs", "hour", "hours", "m", "min", "mins", "minute", "minutes", "and", "to", "x",
+  ":", "+", "-", "–",
+]
+
+// Whether a number that came next could be the rest of a time, as in "1 min 30" or "1 200".
+fn ends_in_a_time(name: Str) -> Bool {
+  last_digit = name.bytes.find_last_where(byte => byte.is_digit()) else return false
+  rest = name.bytes[last_digit + 1..].lower_ascii().replace(".", " ")
+  rest.words().list().all(word => time_words.any(it => it.bytes == word))
 }
 
 pub fn write(tables: [List<PlannedStep>]) -> Text {

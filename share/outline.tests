@@ -28,7 +28,7 @@ test "a time that isn't plain seconds is refused, and not misread" {
 }
 
 test "minutes and seconds aren't read as just the seconds" {
-  expect mistake_in("Write a note, 1 min 30 s")
+  expect mistake_in(each("Write a note, 1 min 30 s", "Write a note\t1\t30"))
     == "Line 1: end it with whole seconds, as in “Fold the box, 20”."
 }
 
