@@ -139,3 +139,17 @@ test "a step isn't added to an empty table that another has passed over meanwhil
     expect crew.admin.send(adding) fails e and e.message.starts_with("The steps here have changed")
   })
 }
+
+test "a step's editor stays open while the captains hand that step on" with test_tabs {
+  play(() => {
+    crew = counted_crew()
+    tab = crew.tab(crew.admin)
+    tab.click("Edit Note")
+    tab.type("Seconds for one kit", "30")
+    hand_on(crew, 1)
+    scenarios.wait(20s)
+    expect tab.is_visible("Edit “Note”")
+    tab.click("Save")
+    expect crew.table(2).steps.map(step => "{step.name} {step.seconds}") == ["Note 30", "Seal 24"]
+  })
+}
