@@ -1,8 +1,10 @@
 import calls { Edit }
 import test_tabs { BrowserTab, css }
-import server/scenarios { TestClient, anonymous, wait }
+import server/scenarios { TestClient, anonymous, becomes_true, wait }
 import ./account { joined, signed_in }
+import ./counts { counted_crew, set_headcount_as }
 import ./main { play }
+import ./offers { hand_on }
 import ./people { invited }
 import ./planning { sample_plan }
 import ./tables { TableSettings }
@@ -76,5 +78,29 @@ test "a day that's over can be read, but not changed" with test_tabs {
     expect tab.count(css(".line button")) == 0 and not tab.screen().contains("Waiting for")
     expect crew.set_captain(0, none) fails e
       and e.message == "This day is over, so its plan can't be changed."
+  })
+}
+
+test "what's typed in any form stays while others rearrange the line" with test_tabs {
+  set_time_limit(120s)
+  play(() => {
+    crew = counted_crew()
+    wait(121h)
+    tab = crew.tab(crew.admin)
+    (presses, field): (List<Text>, Text) = each(
+      (["Edit Note"], "Seconds for one kit"),
+      (["Add a step to Table 2"], "Seconds for one kit"),
+      (["Change Table 2", "Name and captain"], "Table name"),
+      (["Manage day", "Edit details"], "Kits to pack"),
+      (["Count kits"], "Kits packed so far"),
+      ([], "Volunteers at Table 2"),
+    )
+    for press in presses { tab.click(press) }
+    tab.type(field, "77")
+    for _ in 0..2 { hand_on(crew, 1) }
+    crew.admin.send(Server.tables.add(crew.day_id, :before, crew.table(0).id))
+    set_headcount_as(crew.ann, crew, 1, 0)
+    expect becomes_true(15s, () => tab.screen().contains("Waiting for Table 1."))
+    expect tab.is_visible(field) and tab.value(field) == "77"
   })
 }
