@@ -9,11 +9,16 @@ import ./history_list { HistoryList }
 import ./layout { Shell }
 import ./moves_table { MovesTable }
 import ./offer_views { OpenOffers }
+import ./step_tools { StepEditor }
 import ./table_card { TableCard }
 import ./tally_views { TallyBar }
 
 view BoardScreen(id: Text) at "/days/{id}" in Shell {
   live shown = await Server.board.show(id)
+
+  // A step's editor is drawn here, so that it stays open if the step moves to another table.
+  var edited_id: Int? = none
+  live edited = @shown.tables.flat_map(table => table.steps).first_where(it => it.id == @edited_id)
 
   <title>{@shown.details.title}</title>
   <Heading shown={@shown}/>
@@ -25,8 +30,13 @@ view BoardScreen(id: Text) at "/days/{id}" in Shell {
   <BestMove shown={@shown}/>
   <OpenOffers shown={@shown}/>
   <ol class="line snug" aria-label="The tables, in order">
-    for table in @shown.tables { <TableCard shown={@shown} table={table}/> }
+    for table in @shown.tables {
+      <TableCard shown={@shown} table={table} on.edit_step={@edited_id = value}/>
+    }
   </ol>
+  if @edited is some(step) {
+    <StepEditor key={step.id} day_id={id} step={step} on.close={@edited_id = none}/>
+  }
   if @shown.may_plan {
     <small class="muted">"Press a step to correct or remove it. Only captains can move one."</small>
   }

@@ -4,10 +4,10 @@ import ../../src/board { Board, ShownTable }
 import ../../src/line { Step }
 import ../../src/shown_offers { PossibleOffer }
 import ./offer_views { Effect, OfferButton }
-import ./step_tools { NewStep, StepEditor }
+import ./step_tools { NewStep }
 import ./wording
 
-pub view StepList(shown: Board, table: ShownTable) {
+pub view StepList(shown: Board, table: ShownTable, on.edit_step: Int) {
   var is_adding = false
 
   <div class="work">
@@ -15,7 +15,9 @@ pub view StepList(shown: Board, table: ShownTable) {
       <p class="muted">"No steps. Kits pass straight on."</p>
     } else {
       <ol class="steps">
-        for step in table.steps { <StepRow shown={shown} step={step}/> }
+        for step in table.steps {
+          <StepRow shown={shown} step={step} on.edit_step={on.edit_step(step.id)}/>
+        }
       </ol>
     }
     <div class="foot">
@@ -36,11 +38,10 @@ pub view StepList(shown: Board, table: ShownTable) {
   </div>
 }
 
-view StepRow(shown: Board, step: Step) {
+view StepRow(shown: Board, step: Step, on.edit_step) {
   live offered =
     shown.offers.map(open => open.question.handover).filter(it => it.step.id == step.id)
   live possible = shown.possible_offers.filter(it => it.handover.step.id == step.id)
-  var is_editing = false
 
   <li class.offered={not @offered.is_empty()}>
     if shown.may_plan {
@@ -48,15 +49,12 @@ view StepRow(shown: Board, step: Step) {
         class="plain step"
         aria-label="Edit {step.name}"
         title="Edit this step"
-        on.click={@is_editing = true}
+        on.click={on.edit_step()}
       >
         <StepWords step={step}/>
       </button>
     } else {
       <div class="step"><StepWords step={step}/></div>
-    }
-    if @is_editing {
-      <StepEditor day_id={shown.id} step={step} on.close={@is_editing = false}/>
     }
     for passing in @offered key passing.receiver_id {
       <small>"Offered to {passing.receiver}"</small>

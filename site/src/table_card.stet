@@ -7,7 +7,7 @@ import ./step_list { StepList }
 import ./table_tools { TableEditor, TableMenu }
 import ./wording
 
-pub view TableCard(shown: Board, table: ShownTable) {
+pub view TableCard(shown: Board, table: ShownTable, on.edit_step: Int) {
   var is_editing = false
 
   <li class="table" class.mine={table.is_mine} id="table-{table.id}">
@@ -40,7 +40,7 @@ pub view TableCard(shown: Board, table: ShownTable) {
     } else {
       <p class="headcount"><Icon name={icons.users}/>{wording.volunteers(table.volunteers)}</p>
     }
-    <StepList shown={shown} table={table}/>
+    <StepList shown={shown} table={table} on.edit_step={on.edit_step(value)}/>
     if @is_editing {
       <TableEditor day_id={shown.id} table={table} on.close={@is_editing = false}/>
     }
