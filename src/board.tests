@@ -59,6 +59,15 @@ test "each table's sign numbers its steps, and says where the kit goes next" wit
   })
 }
 
+test "a sign doesn't send kits to a table that has given its steps away" with test_tabs {
+  play(() => {
+    crew = new_crew()
+    for _ in 0..2 { hand_on(crew, 1) }
+    expect crew.ann.open_tab("/days/{crew.day_id}/signs").texts(css(".then"))[0]
+      == "Pass the kit to Table 3."
+  })
+}
+
 test "a stranger can't tell a day from one that doesn't exist" {
   play(() => {
     (crew, stranger) = (new_crew(), joined("mal"))
