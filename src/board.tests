@@ -68,6 +68,26 @@ test "a sign doesn't send kits to a table that has given its steps away" with te
   })
 }
 
+test "a kit that follows the signs stops at just the tables that have steps" with test_tabs {
+  play(() => {
+    admin = signed_in("admin")
+    day_id = admin.send(Server.planning.create(sample_plan()))
+    for table in admin.send(Server.board.show(day_id)).tables {
+      for _ in 0..each(0, 2) { admin.send(Server.tables.add(day_id, :after, table.id)) }
+    }
+
+    tab = admin.open_tab("/days/{day_id}/signs")
+    (names, sayings) = (tab.texts(css(".sign h2")), tab.texts(css(".then")))
+    var stops: List<Text> = ["Table 1"], at = 0
+    while sayings[at] != "The kit is done." {
+      at = names.find_where(name => sayings[at] == "Pass the kit to {name}.") else never
+      stops.push(names[at])
+    }
+
+    expect stops == ["Table 1", "Table 2", "Table 3"]
+  })
+}
+
 test "a stranger can't tell a day from one that doesn't exist" {
   play(() => {
     (crew, stranger) = (new_crew(), joined("mal"))
