@@ -40,7 +40,7 @@ view Sign(shown: Board, at: Int) {
       }
     </ol>
     <p class="then">
-      if shown.tables.get(at + 1) is some(next) {
+      if shown.tables[at + 1..].first_where(it => not it.steps.is_empty()) is some(next) {
         "Pass the kit to {next.name}."
       } else {
         "The kit is done."
