@@ -10,7 +10,8 @@ import ./day { Day, Details, Tally, has_begun, is_over }
 import ./forecast { Forecast }
 import ./forecast_spec { is_forecast, is_load, station_of, stations_of }
 import ./line { Step, Table, TableEnd }
-import ./shown_offers { PossibleOffer, ShownOffer }
+import ./offer { have_own_ids }
+import ./shown_offers { PossibleOffer, ShownOffer, has_own_terms }
 import ./state { State }
 
 pub data Captain { id: Text, name: Text }
@@ -57,6 +58,7 @@ export query show(user: User, db: State, now: Now, id: Text) -> Board {
       and is_forecast(result.forecast, saved, stations_of(saved.tables))
       and shows_advice(result, saved, now)
       and shows_outcomes(result, saved)
+      and shows_offers(result, saved, now)
   }
 
   saved = access.day(db, user, id)
@@ -138,4 +140,12 @@ spec fn shows_advice(shown: Board, saved: Day, now: Moment) -> Bool {
 spec fn shows_outcomes(shown: Board, saved: Day) -> Bool {
   (every it in shown.offers { leads_to(it.question.handover, it.outcome.forecast, saved) })
     and every it in shown.possible_offers { leads_to(it.handover, it.outcome.forecast, saved) }
+}
+
+// Every open offer is shown until the day is over, and a button's terms are for the handover that
+// it names.
+spec fn shows_offers(shown: Board, saved: Day, now: Moment) -> Bool {
+  (is_over(saved.details.date, now)
+      or shown.offers.map(it => it.question.offer_id) == saved.offers.map(it => it.id))
+    and (not have_own_ids(saved.tables) or every it in shown.possible_offers { has_own_terms(it) })
 }

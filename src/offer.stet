@@ -57,7 +57,7 @@ spec fn still_stand(terms: Terms, tables: [Table]) -> Bool {
 }
 
 // That's checked on every save.
-spec fn have_own_ids(tables: [Table]) -> Bool {
+pub spec fn have_own_ids(tables: [Table]) -> Bool {
   every i in 0..tables.size {
     every j in 0..i { tables[i].id != tables[j].id }
   }

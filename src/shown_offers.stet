@@ -5,7 +5,7 @@ import ./account
 import ./advice_spec { leads_to }
 import ./day { Day }
 import ./handover { Handover, Outcome }
-import ./offer { Offer, Terms }
+import ./offer { Offer, Terms, have_own_ids }
 import ./offers { Question }
 import ./state { State }
 
@@ -39,6 +39,9 @@ pub fn describe(db: State, user: User, saved: Day, open: Offer) -> ShownOffer {
 // The offers that the user could make now.
 pub fn possible(user: User, saved: Day) -> List<PossibleOffer> {
   claim every it in result { leads_to(it.handover, it.outcome.forecast, saved) }
+  claim if have_own_ids(saved.tables) {
+    every it in result { has_own_terms(it) }
+  }
 
   var found = List<PossibleOffer>()
   for from, table in saved.tables {
@@ -57,4 +60,11 @@ pub fn possible(user: User, saved: Day) -> List<PossibleOffer> {
   }
 
   found
+}
+
+// Whether pressing its button would offer the step that it names, to the table that it names.
+pub spec fn has_own_terms(shown: PossibleOffer) -> Bool {
+  (terms, passing) = (shown.terms, shown.handover)
+  terms.step == passing.step
+    and (terms.giver_id, terms.receiver_id) == (passing.giver_id, passing.receiver_id)
 }
