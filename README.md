@@ -13,14 +13,16 @@ Anyone can join as a volunteer, with a code that's mailed to them, and `stet run
 These are proved of every mutation, and are also checked on every save (src/state.stet):
 - No change to a day puts its steps out of order or gives one to two tables.
 - A step changes tables only in a change that accepts a current offer of it, and that's made by the receiving captain. Only the `accept` mutation can make such a change.
-- No change moves a step by passing it off as another, with a new id or by trading names. A coordinator can still remove a step, and add one like it in a second change.
+- No change moves a step by passing it off as another, with a new id or by trading names. In two changes, a coordinator can still remove a step and add one like it, or give two steps each other's names.
 - An offer is only ever made in the name of the person who makes it, and only its two captains can end it while it's current, short of deleting the day. None stays open after it has lapsed, or comes back after it has ended.
 - A captain can't change another table's headcount, or the day's details, steps, tables or captains, unless they're also a coordinator.
-- No change leaves the count of kits above the plan or before the start, unless an earlier release left it so and the change touches neither the count nor the details. A count isn't made before its date has begun, and doesn't follow the day to another date.
+- No change leaves the count of kits above the plan or before the start, unless an earlier release left it so and the change touches neither the count nor the details. A count isn't made for a time that hasn't come anywhere, and doesn't follow the day to another date. No change to a day's details or its line changes or clears it.
 - A day that's over isn't edited, and its history only goes when the day is deleted.
 
 These are proved of the queries and mutations that the page calls, and of the saved day that they read or write:
 - A new day has a step for each line of the list that isn't blank, once each and in that order, and no others. Reading a line's name and seconds, and where a table ends, are only tested.
+- An added step has the name and seconds that were given. It goes just before the step that was chosen, or else at the table's end, and then only if that's still where the page said that it was.
+- An offer is made on just the terms that the page sent. A day's screen is sent every open offer until the day is over, and each offer button's terms are for the step and the tables that it names, given that no two tables share an id.
 - An offer is current just while the terms in NOTES.md stand, given that no two tables share an id.
 - Accepting an offer moves the step that the captain was asked about, and isn't refused if their screen is up to date and the day isn't over. Only the receiving captain can decline an offer, and only its maker can take it back. Neither changes a table.
 - A day's screen is sent that day's tables, steps, headcounts and loads, and the forecast that src/forecast_spec.stet describes. The pace is that of the table with the most seconds of work per volunteer, and the tables named as slowest are just those that work at it. The finish is exactly the minute that NOTES.md describes, with clock times taken to the whole second. There's no forecast just when a table has steps and nobody to do them. The list of days has the same finish.
@@ -32,9 +34,10 @@ The proofs take the word of Stet's libraries for storing rows and for who is sig
 That no two tables share an id is only checked, on every save and when a new release starts.
 
 The rest is only tested:
-- when a date begins and when it's over, which the claims above take from the code;
+- when a date begins, when a time has come and when a day is over, which the claims above take from the code;
 - the fastest split (against trying every split), and the way to it;
 - the second suggestion, which move is chosen when tables are tied for slowest, and the two tables' loads that are shown with an offer;
+- which offers a captain is given a button for, and where a screen is told that a table ends;
 - the limits on the number of steps and tables, on tables' names, and that a day finishes after it starts;
 - accounts, roles and who may see an email address, and what the history says;
 - that other fair requests succeed, and save what was asked for.
