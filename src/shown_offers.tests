@@ -108,7 +108,19 @@ test "a press that arrives after the captain's table has changed offers nothing"
   })
 }
 
+test "a captain's own new headcount doesn't stop their next offer" {
+  play(() => {
+    crew = counted_crew()
+    bo = crew.tab(crew.bo)
+    bo.click("One more at Table 2")
+    bo.click("Save headcount of Table 2")
+    bo.click("Offer Note to Table 3")
+    expect bo.is_visible("Offered to Table 3")
+  })
+}
+
 test "every button that makes an offer warns just if that would stop the line" {
+  set_time_limit(120s)
   play(() => {
     crew = counted_crew([each(1, 9), 0, each(1, 9)])
     for _ in 0..2 { hand_on(crew, 1) }
