@@ -4,15 +4,9 @@
 
 The brief is silent on these. Each says what the app does today.
 
-- **May a coordinator move a step?** No. They choose the first split when they plan the day, and after that only an accepted offer moves a step. But they can add, correct or remove steps. So in two changes they can move or reorder one with no captain's say, by removing it and adding it elsewhere, or by giving two steps each other's names. They can also make themselves captain of both tables. The day's history shows each change. The alternative is to lock the list of steps once a day has captains, and then a mistake in it couldn't be mended.
-- **When is an offer "still current"?** While it stands on the terms on which it was made. It lapses for good when the step is edited or is no longer at that end of its table, when the offering table's work or headcount changes, when either table's captain changes, or when the two stop being neighbors. The receiving table's own work and headcount may change, since its captain sees those when they answer.
-- **May a table give away its only step?** Yes. Kits then pass straight over it, and it can be offered steps again, or be removed.
-- **May one person captain several tables, or a coordinator captain one?** Yes. They still offer and accept each step.
 - **Is a disabled captain still a captain?** Yes, until a coordinator chooses another. Their offer can still be accepted, one that's made to them waits unanswered, and the day's screen doesn't say that they're disabled. The alternative is to take their tables from them, which enabling them wouldn't undo.
-- **What if the plan is cut below the count of kits, the start is moved past it, or the date is changed?** The edit is refused until someone corrects or clears the count, so that a count is never lost unnoticed. A day that an earlier release left that way keeps its count, and the forecast from it, until someone mends the count or the details. It can show as finished before it starts, and no edit of its details is taken unless it mends that.
 - **Which time zone is a day in?** None: its times are what the clock in the hall shows. So a day is only over once its date has ended everywhere, which is at noon UTC on the next date. And a count can be for a time that has only come further east, which the page asks about but the server allows. The alternative is a zone for each day.
 - **Should a change in the middle of the day speed up the kits that are already packed?** It does, back to the last count, or to the start if there's none. So with no count, a volunteer who joins at noon can move a 12:22 finish to 11:32, and the advice promises as much. A fresh count mends it. The alternative is to go on from the time of each change, which needs the day's zone.
-- **How much may one captain save?** There's no limit. Each change adds a line to the day's history, which is held in memory until the day is deleted. Ten thousand changes took about 8 MB.
 
 ## Rules that always hold
 
@@ -31,6 +25,7 @@ The brief is silent on these. Each says what the app does today.
 - Every step belongs to exactly one table.
 - The steps never change order.
 - A step moves only when the receiving captain accepts an offer that's still current. No one change replaces a step with another, which would be a move in disguise.
+- An offer is current while it stands on the terms on which it was made. It lapses for good when the step is edited or is no longer at that end of its table, when the offering table's work or headcount changes, when either table's captain changes, or when the two stop being neighbors. The receiving table's own work and headcount may change, since its captain sees those when they answer.
 - Only the receiving captain can decline an offer, and only its maker can take it back. An offer that has ended never comes back.
 - An offer is made on the terms that its captain saw, or not at all.
 - A new step goes just before the one that its coordinator chose, or just after the one that they saw at the table's end.
@@ -63,6 +58,9 @@ The brief is silent on these. Each says what the app does today.
 - In a list of steps, a name that ends in a number or a time, such as "Box 2" or "Cure for 5 min", needs a comma and a space, or a tab, before its seconds. A time such as "1 min 30 s" is refused.
 - The way to the fastest line may pass a step over a table that has nobody at it. The line then has no forecast or advice until that step is passed on.
 - A table's sign sends the kit to the next table that has steps.
-- A table can only be removed once it has no steps.
+- A coordinator chooses the first split, and can't move a step after that. They can add, correct or remove steps, even once there are captains, so that the list can be mended. In two such changes they can move or reorder a step with no captain's say, and the day's history shows both.
+- One person may captain several tables, and a coordinator may be a captain. They still offer and accept each step.
+- A table may give away its only step. Kits then pass straight over it, and it can be offered steps again. A table can only be removed once it has no steps.
+- A day that an earlier release left with a count above the plan or before the start keeps that count, and the forecast from it, until someone mends the count or the details. It can show as finished before it starts, and no edit of its details is taken unless it mends that.
 - An invitation can't be withdrawn from someone who captains a table on a coming day.
-- A day's screen has its latest 100 events.
+- A day's history has no limit, and is held in memory until the day is deleted. Its screen has the latest 100 events.
