@@ -139,6 +139,20 @@ test "once every kit is packed, the day shows as finished" with test_tabs {
   })
 }
 
+test "a finished day stays finished when a table's volunteers go home" with test_tabs {
+  play(() => {
+    crew = crew_on_the_day()
+    crew.cy.send(tallying(crew, 601, 10))
+    set_headcount_as(crew.ann, crew, 0, 0)
+    tab = crew.tab(crew.ann)
+    expect tab.is_visible("Finished") and tab.is_visible("10:00 AM")
+    expect not tab.screen().contains("There's no forecast")
+    tab.click("Count kits")
+    tab.click("Clear the count")
+    expect tab.screen().contains("There's no forecast") and not tab.is_visible("Finished")
+  })
+}
+
 test "kits can't be counted before the day" with test_tabs {
   play(() => {
     crew = counted_crew()
