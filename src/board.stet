@@ -113,6 +113,7 @@ fn shown_table(db: State, user: User, saved: Day, at: Size, has_ended: Bool) -> 
 spec fn shows_line(shown: Board, saved: Day) -> Bool {
   shown.details == saved.details
     and shown.tally == saved.tally
+    and shown.kits_left == max(saved.details.kits - (saved.tally?.packed else 0), 0)
     and shown.tables.size == saved.tables.size
     and every at in 0..saved.tables.size { shows_table(shown.tables[at], saved.tables[at]) }
 }

@@ -5,6 +5,7 @@ import ./account { joined, sign_in_by_form }
 import ./board { Crew, new_crew }
 import ./day { Details, clock, sample_details }
 import ./main { play }
+import ./offers
 import ./planning
 
 with scenarios
@@ -150,6 +151,26 @@ test "a finished day stays finished when a table's volunteers go home" with test
     tab.click("Count kits")
     tab.click("Clear the count")
     expect tab.screen().contains("There's no forecast") and not tab.is_visible("Finished")
+  })
+}
+
+test "while every kit is counted, the day shows as finished whatever its line is" with test_tabs {
+  set_time_limit(120s)
+  play(() => {
+    crew = crew_on_the_day()
+    crew.cy.send(tallying(crew, 601, 10))
+    set_headcount_as(crew.bo, crew, 1, each(0, 9))
+    for from in each([1], [1, 1], [1, 1, 0]) { offers.hand_on(crew, from) }
+    expect crew.ann.open_tab("/").texts(css(".outlook .badge")) == ["All packed"]
+
+    // The day is over by the second look.
+    for _ in 0..2 {
+      tab = crew.tab(crew.ann)
+      expect tab.texts(css(".stats > :first-child > *")) == ["Finished", "10:00 AM", "2 h to spare"]
+      expect not tab.screen().contains("There's no forecast")
+      tab.close()
+      scenarios.wait(48h)
+    }
   })
 }
 

@@ -53,7 +53,10 @@ fn summary(user: User, id: Str, saved: Day, now: Moment) -> ListedDay {
 }
 
 spec fn shows_finish(shown: ListedDay, saved: Day) -> Bool {
-  shown.details == saved.details and any predicted: Forecast? {
-    is_forecast(predicted, saved, stations_of(saved.tables)) and shown.finish == predicted?.finish
-  }
+  is_all_counted = saved.tally is some(tally) and tally.packed >= saved.details.kits
+  shown.details == saved.details
+    and shown.is_finished == is_all_counted
+    and any predicted: Forecast? {
+      is_forecast(predicted, saved, stations_of(saved.tables)) and shown.finish == predicted?.finish
+    }
 }
