@@ -39,6 +39,7 @@ The brief is silent on these. Each says what the app does today.
 
 - A count is never above the number planned, or from before the start. An edit of the day's details that would make it so is refused.
 - A count is for a time that has come somewhere in the world.
+- While every kit is counted, the day shows as finished at that count's time, whatever happens to the line.
 - No edit of a day or its line changes or clears its count. A day that has a count can't be moved to another date.
 
 ### The forecast

@@ -5,8 +5,20 @@ import ../../src/forecast { Forecast }
 import ./wording
 
 pub view ForecastFigures(shown: Board) {
-  if shown.forecast is some(predicted) {
-    <Figures shown={shown} predicted={predicted}/>
+  if finish_of(shown) is some(finish) {
+    is_late = wording.minutes_to_spare(finish, shown.details.ends) < 0
+    <dl class="stats">
+      <div>
+        <dt>
+          if shown.kits_left == 0 { "Finished" } else { "Predicted finish" }
+        </dt>
+        <dd>{wording.clock(finish)}</dd>
+        <dd class={if is_late { "danger" } else { "success" }}>
+          {wording.margin(finish, shown.details.ends)}
+        </dd>
+      </div>
+      if shown.forecast is some(predicted) { <LineFigures shown={shown} predicted={predicted}/> }
+    </dl>
   } else if not shown.is_over {
     waiting = shown.tables.filter(table => table.load is none).map(table => table.name)
     <p class="alert warning">
@@ -15,44 +27,38 @@ pub view ForecastFigures(shown: Board) {
   }
 }
 
-view Figures(shown: Board, predicted: Forecast) {
+// Once every kit is counted the finish is a fact, and needs no forecast.
+fn finish_of(shown: Board) -> Int? {
+  if shown.kits_left > 0 { return shown.forecast?.finish }
+  shown.tally.map(tally => tally.at.ms_since_midnight().ceil_div(60_000))
+}
+
+view LineFigures(shown: Board, predicted: Forecast) {
   live slowest = shown.tables.filter(table => predicted.slowest_ids.has(table.id))
   live volunteers = shown.tables.sum(table => Int(table.volunteers))
   live per_kit = predicted.pace.per_kit()
   live busy = F64(shown.tables.sum(table => table.work)) / (@per_kit * F64(@volunteers))
-  live is_late = wording.minutes_to_spare(predicted.finish, shown.details.ends) < 0
 
-  <dl class="stats">
-    <div>
-      <dt>
-        if shown.kits_left == 0 { "Finished" } else { "Predicted finish" }
-      </dt>
-      <dd>{wording.clock(predicted.finish)}</dd>
-      <dd class={if @is_late { "danger" } else { "success" }}>
-        {wording.margin(predicted.finish, shown.details.ends)}
-      </dd>
-    </div>
-    <div>
-      <dt>"Line's pace"</dt>
-      <dd>"{wording.pace(predicted.pace)} a kit"</dd>
-      <dd>"{locale.number(3_600.0 / @per_kit, max_decimals: 0)} an hour"</dd>
-    </div>
-    <div>
-      <dt>"Slowest table"</dt>
-      if @slowest is [only] {
-        <dd>{only.name}</dd>
-        <dd>"{wording.length(only.work)} of work for {wording.volunteers(only.volunteers)}"</dd>
-      } else {
-        <dd>"{@slowest.size} are tied"</dd>
-        <dd>{locale.list(@slowest.map(table => table.name))}</dd>
-      }
-    </div>
-    <div>
-      <dt>"Volunteers"</dt>
-      <dd>"{@volunteers}"</dd>
-      <dd>"Busy {locale.percent(@busy)} of the time"</dd>
-    </div>
-  </dl>
+  <div>
+    <dt>"Line's pace"</dt>
+    <dd>"{wording.pace(predicted.pace)} a kit"</dd>
+    <dd>"{locale.number(3_600.0 / @per_kit, max_decimals: 0)} an hour"</dd>
+  </div>
+  <div>
+    <dt>"Slowest table"</dt>
+    if @slowest is [only] {
+      <dd>{only.name}</dd>
+      <dd>"{wording.length(only.work)} of work for {wording.volunteers(only.volunteers)}"</dd>
+    } else {
+      <dd>"{@slowest.size} are tied"</dd>
+      <dd>{locale.list(@slowest.map(table => table.name))}</dd>
+    }
+  </div>
+  <div>
+    <dt>"Volunteers"</dt>
+    <dd>"{@volunteers}"</dd>
+    <dd>"Busy {locale.percent(@busy)} of the time"</dd>
+  </div>
 }
 
 // The sum behind the finishing time, for someone who wants to check it.
