@@ -182,3 +182,25 @@ test "a step moves once, even if the server crashes or its disk fails" {
     expect layout(crew) == "Fold Line | Soap | Note Seal"
   })
 }
+
+// ## A captain who can't sign in
+
+pub fn set_disabled(crew: Crew, name: Str, is_disabled: Bool) {
+  crew.admin.send(Server.people.set_disabled(id_of(crew.admin, name), is_disabled))
+}
+
+test "an offer to a disabled captain is refused, until they're enabled or replaced" {
+  play(() => {
+    crew = counted_crew()
+    set_disabled(crew, "bo", true)
+    expect offer_as(crew.ann, crew, 0, 1) fails e
+      and e.message == "The captain of Table 2 can't sign in, so nothing was offered."
+    if each(true, false) {
+      set_disabled(crew, "bo", false)
+    } else {
+      crew.set_captain(1, invited("di").1)
+    }
+
+    offer_as(crew.ann, crew, 0, 1)
+  })
+}
