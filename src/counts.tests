@@ -155,13 +155,14 @@ test "a finished day stays finished when a table's volunteers go home" with test
 }
 
 test "while every kit is counted, the day shows as finished whatever its line is" with test_tabs {
-  set_time_limit(120s)
   play(() => {
     crew = crew_on_the_day()
     crew.cy.send(tallying(crew, 601, 10))
     set_headcount_as(crew.bo, crew, 1, each(0, 9))
     for from in each([1], [1, 1], [1, 1, 0]) { offers.hand_on(crew, from) }
-    expect crew.ann.open_tab("/").texts(css(".outlook .badge")) == ["All packed"]
+    list = crew.ann.open_tab("/")
+    expect list.texts(css(".outlook .badge")) == ["All packed"]
+    list.close()
 
     // The day is over by the second look.
     for _ in 0..2 {
