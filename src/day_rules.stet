@@ -1,5 +1,6 @@
 // The tests behind the rules in state.stet. Most compare a day before a change with the same day
 // after it.
+import server/members { Members }
 import ./day { Day, has_come }
 import ./line { Step, Table, all_steps }
 import ./step_order { are_in_same_order, are_once_each, ids_in, replace_none, steps_in }
@@ -68,6 +69,12 @@ pub fn replaces_no_step(before: Day, after: Day) -> Bool {
 
 pub fn offers_only_own_steps(before: Day, after: Day, user_id: Str) -> Bool {
   after.offers.all(offer => before.offers.has(offer) or offer.terms.giver_captain_id == user_id)
+}
+
+pub fn offers_to_nobody_disabled(before: Day, after: Day, accounts: Members) -> Bool {
+  after.offers.all(offer => {
+    before.offers.has(offer) or accounts.get(offer.terms.receiver_captain_id)?.disabled != true
+  })
 }
 
 // An answer names its offer by id, so an offer that has ended stays ended if no id is given twice.

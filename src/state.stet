@@ -103,6 +103,13 @@ pub State is saved_state.Stored {
     kept_own_steps = tx.keeps_rule("only a table's captain can offer its steps", own_steps)
     proved require kept_own_steps
 
+    can_answer = all_edits(before, after, (was, is_now) => {
+      day_rules.offers_to_nobody_disabled(was, is_now, tx.members)
+    })
+
+    kept_can_answer = tx.keeps_rule("no offer is made to a captain who is disabled", can_answer)
+    proved require kept_can_answer
+
     own_offers = all_edits(before, after, (was, is_now) => {
       day_rules.ends_only_own_offers(was, is_now, user_id)
     })

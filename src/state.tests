@@ -134,6 +134,23 @@ test "only a table's captain can offer its steps" {
     == "only a table's captain can offer its steps"
 }
 
+test "no offer is made to a captain who is disabled, though an open one stays" {
+  var tx = saved_state.fake_tx("bo", Moment.epoch()), was = sample_day()
+  id = members.add_account(edit tx, "cy", members.no_password(), database).to_member().id
+  members.disable(edit tx, id, members.allowed_by_app(), database)
+  was.tables[2].captain_id = id
+  var is_now = copy was
+  add_offer(edit is_now, 2, 3)
+  was_open = each(false, true)
+  var before = State {}, after = State {}
+  before.days.put("1", Private("1", if was_open { is_now } else { was }))
+  is_now.next_id += 1
+  after.days.put("1", Private("1", is_now))
+  saved_state.run_rules(before, after, edit tx)
+  expect tx.broken_rule.map(rule => "{rule.text()}")
+    == if was_open { none } else { some("no offer is made to a captain who is disabled") }
+}
+
 test "a new day can't come with an offer in a captain's name" {
   expect broken_rule("di", none, day_with_offer()) == "only a table's captain can offer its steps"
 }
