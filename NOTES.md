@@ -4,7 +4,6 @@
 
 The brief is silent on these. Each says what the app does today.
 
-- **Is a disabled captain still a captain?** Yes, until a coordinator chooses another. Their offer can still be accepted, one that's made to them waits unanswered, and the day's screen doesn't say that they're disabled. The alternative is to take their tables from them, which enabling them wouldn't undo.
 - **Which time zone is a day in?** None: its times are what the clock in the hall shows. So a day is only over once its date has ended everywhere, which is at noon UTC on the next date. And a count can be for a time that has only come further east, which the page asks about but the server allows. The alternative is a zone for each day.
 - **Should a change in the middle of the day speed up the kits that are already packed?** It does, back to the last count, or to the start if there's none. So with no count, a volunteer who joins at noon can move a 12:22 finish to 11:32, and the advice promises as much. A fresh count mends it. The alternative is to go on from the time of each change, which needs the day's zone.
 
@@ -30,6 +29,7 @@ The brief is silent on these. Each says what the app does today.
 - An offer is made on the terms that its captain saw, or not at all.
 - A new step goes just before the one that its coordinator chose, or just after the one that they saw at the table's end.
 - Only a table's captain can offer its steps, only its first or last, and only to the table next to that end.
+- No offer is made to a captain who is disabled. They stay their table's captain, and offers that were already open stay as they are.
 - Only a table's captain or a coordinator can change its headcount.
 - Only a coordinator can plan or delete a day, or change its details, its list of steps, its tables or their captains.
 - A day that's over can't be changed, though it can be deleted.

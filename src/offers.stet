@@ -41,6 +41,10 @@ export mutation make(user: User, edit db: State, edit tx: Tx, day_id: Text, seen
   )
   terms = offer.terms_between(saved.tables, possible.giver_id, possible.receiver_id)
     else fail calls.invalid("{possible.receiver} has no captain yet to accept it.")
+  if tx.members.get(terms.receiver_captain_id)?.disabled == true {
+    fail calls.invalid("The captain of {possible.receiver} can't sign in, so nothing was offered.")
+  }
+
   seen.check_unchanged(
     terms,
     message: "The line has changed, so nothing was offered. Take another look.",
