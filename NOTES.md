@@ -55,6 +55,7 @@ The brief is silent on these. Each says what the app does today.
 - Of a handover and an extra volunteer that reach the same pace, the handover is recommended. If tables are tied for slowest and no move changes the pace, the advice is a move that leaves fewer of them tied.
 - A line is called balanced when no other split of its steps is faster with the same headcounts. The way there has the fewest handovers, and may leave a table with no steps.
 - A step can only be offered to a table that has a captain. It may be offered to one that has no volunteers, with a warning if that would stop a line that's running.
+- A table whose captain is disabled is marked for everyone who sees the day, and its neighbors get no button to offer it a step.
 - A day finishes by a time on the same date as it starts. It has 1 to 100 steps of 1 to 3,600 whole seconds, up to 30 tables with different names, up to 500 volunteers at a table, and up to 1,000,000 kits.
 - In a list of steps, a name that ends in a number or a time, such as "Box 2" or "Cure for 5 min", needs a comma and a space, or a tab, before its seconds. A time such as "1 min 30 s" is refused.
 - The way to the fastest line may pass a step over a table that has nobody at it. The line then has no forecast or advice until that step is passed on.

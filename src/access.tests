@@ -89,6 +89,7 @@ fn set_up_users(name: Str) -> Customer {
     (invited("clerk-{name}", :coordinator), invited("left-{name}", :coordinator))
   day_id = plan_day_for(admin, name)
   make_offers(user, day_id)
+  add_disabled_captain(admin, day_id, "gone-{name}")
   user.send(Server.counts.record_tally(day_id, Seen.of(none), Tally { packed: 5, at: clock(9, 0) }))
   Customer {
     people: [user],
@@ -113,6 +114,17 @@ fn plan_day_for(admin: TestClient, name: Str) -> Text {
   }
 
   day_id
+}
+
+fn add_disabled_captain(admin: TestClient, day_id: Str, name: Str) {
+  (table, id) = (copy admin.send(Server.board.show(day_id)).tables[2], invited(name).1)
+  was = TableSettings { name: table.name, captain_id: table.captain?.id }
+  _ = admin.send(Server.tables.update(day_id, table.id, Edit.of(was, TableSettings {
+    ..was,
+    captain_id: id,
+  })))
+
+  admin.send(Server.people.set_disabled(id, true))
 }
 
 // Sends each kind of call about an offer, and leaves one open.

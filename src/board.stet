@@ -1,5 +1,6 @@
 // All that a day's screen shows.
-import server/backend { Now, User }
+import server/backend { Now, Request, User }
+import server/members { Members }
 import ../share/pace { Pace }
 import ../share/values { Headcount }
 import ./access
@@ -12,7 +13,7 @@ import ./forecast_spec { is_forecast, is_load, station_of, stations_of }
 import ./line { Step, Table, TableEnd }
 import ./offer { have_own_ids }
 import ./shown_offers { PossibleOffer, ShownOffer, has_own_terms }
-import ./state { State }
+import ./state { database, State }
 
 pub data Captain { id: Text, name: Text }
 
@@ -90,6 +91,20 @@ export query show(user: User, db: State, now: Now, id: Text) -> Board {
   shown.offers = saved.offers.map(open => shown_offers.describe(db, user, saved, open))
   shown.possible_offers = shown_offers.possible(user, saved)
   shown
+}
+
+// The ids of the day's captains who can't sign in. It isn't part of `show`, since a query that
+// takes `db` can't read accounts, and one that doesn't take it is slower to follow a change.
+export query disabled_captains(user: User, request: Request, id: Text) -> List<Text> {
+  accounts = database.members()
+  database.read(request, db => disabled_captains_in(db, accounts, user, id))
+}
+
+pub fn disabled_captains_in(db: State, accounts: Members, user: User, id: Str) -> List<Text> {
+  claim succeeds == access.may_see(db, user, id)
+
+  captain_ids = access.day(db, user, id).tables.filter_map(table => table.captain_id)
+  captain_ids.filter(it => accounts.get(it)?.disabled == true)
 }
 
 fn shown_table(db: State, user: User, saved: Day, at: Size, has_ended: Bool) -> ShownTable {

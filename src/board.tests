@@ -4,7 +4,7 @@ import server/scenarios { TestClient, anonymous, becomes_true, wait }
 import ./account { joined, signed_in }
 import ./counts { counted_crew, set_headcount_as }
 import ./main { play }
-import ./offers { hand_on }
+import ./offers { hand_on, set_disabled }
 import ./people { invited }
 import ./planning { sample_plan }
 import ./tables { TableSettings }
@@ -95,6 +95,27 @@ test "a stranger can't tell a day from one that doesn't exist" {
       and e.kind is :not_found
       and e.message == "This day has been deleted, or you don't captain one of its tables."
     expect anonymous().send(Server.board.show(crew.day_id)) fails e and e.kind is :signed_out
+  })
+}
+
+test "everyone on the day sees which captain can't sign in, until they're enabled" with test_tabs {
+  play(() => {
+    crew = counted_crew()
+    tabs = [crew.tab(crew.bo), crew.tab(crew.ann), crew.tab(crew.admin)]
+    for is_disabled in [true, false] {
+      set_disabled(crew, "cy", is_disabled)
+      wait(5s)
+      expect tabs[0].is_visible("Offer Soap to Table 1")
+      expect tabs[0].is_visible("Offer Note to Table 3") != is_disabled
+      for tab in tabs {
+        expect tab.texts(css(".captain")).map(it => it.contains("Can't sign in"))
+          == [false, false, is_disabled]
+        expect tab.is_visible("The captain of Table 3 can't sign in.") == is_disabled
+      }
+    }
+
+    expect joined("mal").send(Server.board.disabled_captains(crew.day_id)) fails e
+      and e.kind is :not_found
   })
 }
 

@@ -19,6 +19,7 @@ import ./tables { Removal, Side, TableSettings }
 // Every export that takes a day's id, with its other parameters. Add a case for each new one.
 pub type Request =
   | show
+  | disabled_captains
   | starting_point
   | update_day(Edit<Details>)
   | delete_day(Seen<Details>)
@@ -77,6 +78,7 @@ fn refusal_of(
 fn send(edit db: State, edit tx: Tx, user: User, now: Now, id: Text, request: Request) {
   match request {
     :show => _ = board.show(user, db, now, id)
+    :disabled_captains => _ = board.disabled_captains_in(db, tx.members, user, id)
     :starting_point => _ = planning.starting_point(user, db, id)
     :update_day(change) => _ = planning.update(user, edit db, edit tx, id, change)
     :delete_day(seen) => planning.delete(user, edit db, id, seen)

@@ -14,7 +14,9 @@ import ./table_card { TableCard }
 import ./tally_views { TallyBar }
 
 view BoardScreen(id: Text) at "/days/{id}" in Shell {
-  live shown = await Server.board.show(id)
+  live sent = await Server.board.show(id)
+  live disabled_ids = await Server.board.disabled_captains(id)
+  live shown = without_offers_to(@disabled_ids, @sent)
 
   // A step's editor is drawn here, so that it stays open if the step moves to another table.
   var edited_id: Int? = none
@@ -31,7 +33,12 @@ view BoardScreen(id: Text) at "/days/{id}" in Shell {
   <OpenOffers shown={@shown}/>
   <ol class="line snug" aria-label="The tables, in order">
     for table in @shown.tables {
-      <TableCard shown={@shown} table={table} on.edit_step={@edited_id = value}/>
+      <TableCard
+        shown={@shown}
+        table={table}
+        disabled_ids={@disabled_ids}
+        on.edit_step={@edited_id = value}
+      />
     }
   </ol>
   if @edited is some(step) {
@@ -41,7 +48,7 @@ view BoardScreen(id: Text) at "/days/{id}" in Shell {
     <small class="muted">"Press a step to correct or remove it. Only captains can move one."</small>
   }
   if (@shown.forecast, @shown.advice) is (some(now), some(given)) {
-    <AdviceCards shown={@shown} now={now} given={given}/>
+    <AdviceCards shown={@shown} disabled_ids={@disabled_ids} now={now} given={given}/>
     <details>
       <summary>"Compare every move"</summary>
       <MovesTable now={now} ideas={given.ideas}/>
@@ -52,6 +59,13 @@ view BoardScreen(id: Text) at "/days/{id}" in Shell {
     </details>
   }
   <HistoryList events={@shown.events}/>
+}
+
+// The server would refuse a new offer to these captains, so it gets no button.
+fn without_offers_to(disabled_ids: [Text], sent: Board) -> Board {
+  possible_offers =
+    sent.possible_offers.filter(it => not disabled_ids.has(it.terms.receiver_captain_id))
+  Board { ..sent, possible_offers }
 }
 
 view Heading(shown: Board) {

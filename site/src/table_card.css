@@ -18,6 +18,7 @@
 h3 { font-size: 1.0625rem }
 .captain {
   display: flex;
+  flex-wrap: wrap;
   grid-column: 1 / -1;
   gap: 0.375rem;
   align-items: center;

@@ -7,7 +7,7 @@ import ./step_list { StepList }
 import ./table_tools { TableEditor, TableMenu }
 import ./wording
 
-pub view TableCard(shown: Board, table: ShownTable, on.edit_step: Int) {
+pub view TableCard(shown: Board, table: ShownTable, disabled_ids: [Text], on.edit_step: Int) {
   var is_editing = false
 
   <li class="table" class.mine={table.is_mine} id="table-{table.id}">
@@ -21,6 +21,7 @@ pub view TableCard(shown: Board, table: ShownTable, on.edit_step: Int) {
           <Icon name={icons.flag}/>
           {captain.name}
           if table.is_mine { " (you)" }
+          if disabled_ids.has(captain.id) { <span class="badge warning">"Can't sign in"</span> }
         } else if shown.may_plan {
           <button
             class="link"
