@@ -15,8 +15,11 @@ with scenarios
 pub data Crew { day_id: Text, admin: TestClient, ann: TestClient, bo: TestClient, cy: TestClient }
 
 pub fn new_crew() -> Crew {
+  crew_for(signed_in("admin").send(Server.planning.create(sample_plan())))
+}
+
+pub fn crew_for(day_id: Str) -> Crew {
   admin = signed_in("admin")
-  day_id = admin.send(Server.planning.create(sample_plan()))
   ((ann, ann_id), (bo, bo_id), (cy, cy_id)) = (invited("ann"), invited("bo"), invited("cy"))
   crew = Crew { day_id, admin, ann, bo, cy }
   for at, id in [ann_id, bo_id, cy_id] { crew.set_captain(at, id) }
@@ -40,7 +43,7 @@ test "a captain finds their day, and sees each table's steps in order" with test
     expect tab.is_visible("You captain Table 2")
     tab.click("Spring kits")
     expect tab.texts(css(".facts span"))
-      == ["Saturday, March 6, 2027", "9:00 AM to 12:00 PM", "601 kits", "Eastside gym"]
+      == ["Saturday, March 6, 2027", "9:00 AM to 12:00 PM", "UTC", "601 kits", "Eastside gym"]
     expect tab.texts(css(".captain")) == ["ann", "bo (you)", "cy"]
     expect tab.texts(css(".steps .name")) == ["Fold", "Line", "Soap", "Note", "Seal"]
     expect tab.texts(css(".steps b")) == ["20 s", "10 s", "15 s", "45 s", "24 s"]

@@ -260,6 +260,21 @@ test "a day isn't moved to another date until its count has been cleared" {
   })
 }
 
+test "a day's zone isn't changed until its count has been cleared" {
+  play(() => {
+    crew = crew_on_the_day()
+    crew.cy.send(tallying(crew, 200, 10))
+    was = crew.board().details
+    moving =
+      Server.planning.update(crew.day_id, Edit.of(was, Details { ..was, zone: "Asia/Tokyo" }))
+    expect crew.admin.send(moving) fails e
+      and e.message
+        == "The time zone can't be changed while there's a count. Clear the count first."
+    crew.admin.send(Server.counts.clear_tally(crew.day_id, Seen.of(crew.board().tally)))
+    expect crew.admin.send(moving).zone == "Asia/Tokyo"
+  })
+}
+
 test "the details can't be edited so that the count is before the start or above the plan" {
   play(() => {
     (crew, was) = (crew_on_the_day(), sample_details())

@@ -12,6 +12,7 @@ pub data Details {
   kits: Kits,
   starts: time.TimeOfDay,
   ends: time.TimeOfDay,
+  zone: Text? = none,  // Such as "America/Chicago". Only a day from an earlier release has none.
 }
 
 // How many kits had come off the end of the line, by the clock in the hall.

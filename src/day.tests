@@ -23,6 +23,7 @@ pub fn sample_details() -> Details {
     kits: 601,
     starts: clock(9, 0),
     ends: clock(12, 0),
+    zone: "UTC",
   }
 }
 

@@ -120,10 +120,11 @@ pub fn keeps_count_in_limits(before: Day, after: Day) -> Bool {
   tally.packed <= after.details.kits and tally.at >= after.details.starts
 }
 
-// A count is made once its time has come, and doesn't follow the day to another date.
+// A count is made once its time has come, and doesn't follow the day to another date or zone.
 pub fn counts_only_the_past(before: Day, after: Day, now: Moment) -> Bool {
   tally = after.tally else return true
   before.details.date == after.details.date
+    and before.details.zone == after.details.zone
     and (before.tally == tally or has_come(after.details.date, tally.at, now))
 }
 

@@ -1,6 +1,6 @@
 // Planning a day, changing its details and deleting it.
 import calls { Edit, Seen }
-import time
+import tzdata
 import server/backend { Tx, User }
 import ../share/outline { Mistake, PlannedStep }
 import ./access
@@ -24,6 +24,7 @@ export mutation create(user: User, edit db: State, edit tx: Tx, new_day: NewDay)
 
   access.check_coordinator(user)
   check_details(new_day.details, tx.now)
+  check_zone(new_day.details.zone)
   tables = outline.read(new_day.steps) catch Mistake(mistake) {
     fail calls.invalid(mistake.message, field: "steps")
   }
@@ -44,6 +45,11 @@ export query starting_point(user: User, db: State, like: Text?) -> NewDay? {
   NewDay { details: earlier.details, steps: outline.write(tables) }
 }
 
+export query zones(user: User) -> List<Text> {
+  access.check_coordinator(user)
+  tzdata.names()
+}
+
 export mutation update(
   user: User,
   edit db: State,
@@ -55,7 +61,8 @@ export mutation update(
   details = change.over(saved.details)
   if details == saved.details { return details }
   check_details(details, tx.now)
-  if saved.tally is some(tally) { check_fits_count(details, tally, saved.details.date) }
+  if details.zone != saved.details.zone { check_zone(details.zone) }
+  if saved.tally is some(tally) { check_fits_count(details, tally, saved.details) }
   saved.details = details
   history.save(edit db, edit tx, day_id, saved, "changed the day's details")
   details
@@ -74,10 +81,21 @@ fn check_details(details: Details, now: Moment) {
   }
 }
 
+fn check_zone(zone: Text?) {
+  if zone is some(name) and tzdata.load(name) is not none { return }
+  fail calls.invalid("Choose a time zone from the list.")
+}
+
 // A count is someone's record of what happened, so an edit is refused and doesn't drop it.
-fn check_fits_count(details: Details, tally: Tally, counted_on: time.Date) {
-  if details.date != counted_on {
+fn check_fits_count(details: Details, tally: Tally, was: Details) {
+  if details.date != was.date {
     fail calls.invalid("Kits have been counted on this date. Clear the count first.")
+  }
+
+  if details.zone != was.zone {
+    fail calls.invalid(
+      "The time zone can't be changed while there's a count. Clear the count first."
+    )
   }
 
   advice = "Correct or clear the count first."

@@ -1,10 +1,10 @@
 import test_tabs { BrowserTab, css }
 import time
 import server/scenarios { anonymous, kill, start, wait }
-import ./account { joined, signed_in }
-import ./board { new_crew }
-import ./day { clock, sample_details }
-import ./main { play }
+import ./account { joined, sign_in_by_form, signed_in }
+import ./board { crew_for, new_crew }
+import ./day { clock, sample_day, sample_details }
+import ./main { old_day_id, play, play_with_old_day }
 import ./days
 
 with scenarios
@@ -202,5 +202,57 @@ test "a past day's line can be the start of a new one" with test_tabs {
     tab.type("Date", "2027-04-03")
     tab.click("Create the day")
     expect tab.is_visible("Saturday, April 3, 2027") and tab.is_visible("601 kits")
+  })
+}
+
+// ## Time zones
+
+test "a new day begins with the device's zone, and a coordinator can change it" with test_tabs {
+  play(() => {
+    tab = test_tabs.open_blank_tab()
+    tab.set_time_zone("America/Chicago")
+    tab.visit(each("/days/new", "/days/new?like={new_crew().day_id}"))
+    sign_in_by_form(tab, "admin", "a-password")
+    expect tab.value("Time zone") == "America/Chicago"
+    fill_in_details(tab)
+    tab.type("Steps, in order", "Fold, 20")
+    tab.click("Create the day")
+    expect tab.texts(css(".facts span"))[2] == "America/Chicago"
+    expect not tab.is_visible("Choose a time zone")
+    tab.click("Manage day")
+    tab.click("Edit details")
+    tab.type("Time zone", "new york")
+    tab.click("America/New York")
+    tab.click("Save")
+    expect tab.texts(css(".facts span"))[2] == "America/New York"
+  })
+}
+
+test "a day can't be given no zone, or one that doesn't exist" {
+  play(() => {
+    (crew, was) = (new_crew(), sample_details())
+    details = Details { ..was, zone: each(none, some(""), some("America/Gotham")) }
+    expect crew.admin.send(Server.planning.create(NewDay { ..sample_plan(), details })) fails e
+      and e.message == "Choose a time zone from the list."
+    expect crew.admin.send(Server.planning.update(crew.day_id, Edit.of(was, details))) fails e
+      and e.message == "Choose a time zone from the list."
+  })
+}
+
+test "a day from an earlier release asks a coordinator for its zone" with test_tabs {
+  play_with_old_day(sample_day(), () => {
+    crew = crew_for(old_day_id)
+    expect not crew.tab(crew.ann).screen().contains("time zone")
+    tab = crew.tab(crew.admin)
+    tab.click("Choose a time zone")
+    tab.type("Kits to pack", "250")
+    tab.click("Save")
+    expect tab.is_visible("250 kits")
+    tab.click("Choose a time zone")
+    tab.type("Time zone", "chicago")
+    tab.click("America/Chicago")
+    tab.click("Save")
+    expect crew.board().details.zone == "America/Chicago"
+    expect not tab.is_visible("Choose a time zone")
   })
 }

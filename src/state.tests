@@ -216,6 +216,7 @@ test "kits are only counted at a time that has come" {
   expect broken_rule("ann", sample_day(), day_with_count(), now: comes - 1s) == rule
   expect broken_rule("di", none, day_with_count(), now: comes) == rule
   expect broken_by("di", day_with_count(), it => { it.details.date.day = 13 }) == rule
+  expect broken_by("di", day_with_count(), it => { it.details.zone = "Asia/Tokyo" }) == rule
 }
 
 test "no edit of the day or its line touches the count" {

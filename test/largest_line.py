@@ -29,6 +29,7 @@ def plan_largest_day():
     """The first table has 71 steps and one volunteer. The other 29 have one step and 500 each."""
     step = "x" * 80 + ", 3600\n"
     details = dict(title="Largest", place="", date="9999-12-31", kits=1_000_000, starts="09:00", ends="17:00")
+    details["zone"] = "UTC"
     day_id = call("planning/create", new_day=dict(details=details, steps=step * 71 + ("\n" + step) * 29))
     for at, table in enumerate(call("board/show", id=day_id)["tables"]):
         change = dict(was=0, now=1 if at == 0 else 500)

@@ -3,7 +3,7 @@ import icons { Icon }
 import locale
 import ../../src/board { Board }
 import ./advice_cards { AdviceCards, BestMove }
-import ./day_tools { DayMenu }
+import ./day_tools { DayMenu, ZoneRequest }
 import ./forecast_figures { ForecastFigures, Working }
 import ./history_list { HistoryList }
 import ./layout { Shell }
@@ -12,6 +12,7 @@ import ./offer_views { OpenOffers }
 import ./step_tools { StepEditor }
 import ./table_card { TableCard }
 import ./tally_views { TallyBar }
+import ./wording
 
 view BoardScreen(id: Text) at "/days/{id}" in Shell {
   live sent = await Server.board.show(id)
@@ -27,6 +28,7 @@ view BoardScreen(id: Text) at "/days/{id}" in Shell {
   if @shown.is_over {
     <p class="alert">"This day is over, so its plan can't be changed."</p>
   }
+  <ZoneRequest shown={@shown}/>
   <ForecastFigures shown={@shown}/>
   <TallyBar shown={@shown}/>
   <BestMove shown={@shown}/>
@@ -80,6 +82,9 @@ view Heading(shown: Board) {
           <Icon name={icons.clock}/>
           "{locale.time(@details.starts)} to {locale.time(@details.ends)}"
         </span>
+        if @details.zone is some(zone) {
+          <span><Icon name={icons.globe}/>{wording.zone(zone)}</span>
+        }
         <span><Icon name={icons.package}/>{@details.kits.with_noun("kit", "kits")}</span>
         if not @details.place.is_blank() {
           <span><Icon name={icons.map_pin}/>{@details.place}</span>

@@ -41,6 +41,27 @@ pub view DayMenu(shown: Board) {
   }
 }
 
+// For a day that an earlier release saved.
+pub view ZoneRequest(shown: Board) {
+  var is_editing = false
+
+  if shown.may_plan and shown.details.zone is none {
+    <p class="alert warning">
+      <span>
+        "This day has no time zone, so a change to the line counts from the start or the count, and not from when it's made. "
+        if shown.tally is none {
+          <button class="link" on.click={@is_editing = true}>"Choose a time zone"</button>
+        } else {
+          "Clear the count of kits, and then choose a time zone."
+        }
+      </span>
+    </p>
+  }
+  if @is_editing {
+    <DetailsEditor shown={shown} on.close={@is_editing = false}/>
+  }
+}
+
 view DetailsEditor(shown: Board, on.close) {
   var draft = Draft.of(shown.details)
 
@@ -54,7 +75,7 @@ view DetailsEditor(shown: Board, on.close) {
       }
     >
       <h2>"Edit details"</h2>
-      <DetailsFields details={edit @draft} saved_date={shown.details.date}/>
+      <DetailsFields details={edit @draft} saved={shown.details}/>
       <DialogButtons on.cancel={on.close()}/>
     </form>
   </dialog.Dialog>

@@ -1,18 +1,40 @@
 // The fields for a day's details, which planning a day and editing one share.
 import editing { Draft }
 import locale
-import time
+import text_search
+import widgets/combobox { Option }
 import ../../src/day { Details }
+import ../../src/planning
 import ./layout { Field }
+import ./wording
 
-pub view DetailsFields(edit details: Draft<Details>, saved_date: time.Date? = none) {
+pub view DetailsFields(edit details: Draft<Details>, saved: Details? = none) {
   // The server allows any date that hasn't ended somewhere, and only the page knows this person's.
   var today = locale.local_date(Clock.now())
-  live earliest = [@today, saved_date].filter_map(it => it).min()
+  live earliest = [@today, saved?.date].filter_map(it => it).min()
+  var search = ""
+  live zones = Server.planning.zones()
 
   <div class="fields">
     <Field label="Name of the day" value={edit @details.title} required/>
     <Field label="Place" value={edit @details.place}/>
+    <div>
+      <label>
+        "Time zone"
+        <combobox.SelectField
+          value={edit @details.zone}
+          options={@zones.map(
+            all => all.map(option_for)
+              .filter(it => text_search.contains(it.label, wording.zone(@search)))
+          )}
+          saved={(@details.zone.value() else none).map(option_for)}
+          style.width="100%"
+          placeholder="Type a large city"
+          no_options="No zone has that name. Try a larger city."
+          on.search={@search = value}
+        />
+      </label>
+    </div>
   </div>
   <div class="fields short">
     <Field
@@ -27,3 +49,5 @@ pub view DetailsFields(edit details: Draft<Details>, saved_date: time.Date? = no
     <Field label="Finish by" type="time" value={edit @details.ends} required/>
   </div>
 }
+
+fn option_for(zone: Text) -> Option { Option { value: zone, label: wording.zone(zone) } }

@@ -1,5 +1,6 @@
 // Where a coordinator plans a day, and sees its tables take shape as they type.
 import editing { Draft }
+import locale
 import router
 import ../../share/outline { PlannedStep }
 import ../../share/values { max_tables }
@@ -29,8 +30,11 @@ const example = """
 
 view NewDayScreen(like: Text? = none) at "/days/new" in Shell {
   live earlier = await Server.planning.starting_point(like)
-  var draft =
-    Draft<NewDay>.blank().preset((edit new) => if @earlier is some(it) { copy_from(it, edit new) })
+  var device_zone = locale.zone_name()
+  var draft = Draft<NewDay>.blank().preset((edit new) => {
+    new.details.zone.set(@device_zone)
+    if @earlier is some(it) { copy_from(it, edit new) }
+  })
 
   <title>"Plan a packing day"</title>
   <h1>"Plan a packing day"</h1>
@@ -71,7 +75,7 @@ view NewDayScreen(like: Text? = none) at "/days/new" in Shell {
   </form>
 }
 
-// Fills in all but the date.
+// Fills in all but the date and the zone.
 fn copy_from(earlier: NewDay, edit new: Draft<NewDay>) {
   new.details.title.set(earlier.details.title)
   new.details.place.set(earlier.details.place)

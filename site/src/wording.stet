@@ -17,6 +17,9 @@ pub fn length(seconds: Int) -> Text {
 
 pub fn volunteers(count: Int) -> Text { count.with_noun("volunteer", "volunteers") }
 
+// Such as "America/New York".
+pub fn zone(name: Str) -> Text { name.replace("_", " ") }
+
 pub fn pace(load: Pace) -> Text { "{locale.number(load.per_kit(), max_decimals: 1)} s" }
 
 // `minute` counts from the midnight that begins the day, so it may fall on a later date.
