@@ -4,7 +4,6 @@
 
 The brief is silent on these. Each says what the app does today.
 
-- **Which time zone is a day in?** None: its times are what the clock in the hall shows. So a day is only over once its date has ended everywhere, which is at noon UTC on the next date. And a count can be for a time that has only come further east, which the page asks about but the server allows. The alternative is a zone for each day.
 - **Should a change in the middle of the day speed up the kits that are already packed?** It does, back to the last count, or to the start if there's none. So with no count, a volunteer who joins at noon can move a 12:22 finish to 11:32, and the advice promises as much. A fresh count mends it. The alternative is to go on from the time of each change, which needs the day's zone.
 
 ## Rules that always hold
@@ -38,7 +37,7 @@ The brief is silent on these. Each says what the app does today.
 ### The count of kits
 
 - A count is never above the number planned, or from before the start. An edit of the day's details that would make it so is refused.
-- A count is for a time that has come somewhere in the world.
+- A count is for a time that has come in the day's zone, or if it has none, somewhere in the world.
 - While every kit is counted, the day shows as finished at that count's time, whatever happens to the line.
 - No edit of a day or its line changes or clears its count. A day that has a count can't be moved to another date or time zone.
 
@@ -58,6 +57,7 @@ The brief is silent on these. Each says what the app does today.
 - A table whose captain is disabled is marked for everyone who sees the day, and its neighbors get no button to offer it a step.
 - A day's times are on the clock of its time zone. A new day begins with the zone of the coordinator's device, even if it's planned like another.
 - A day that an earlier release saved has no zone, and its screen asks a coordinator to choose one. Its other details can be edited meanwhile. If it has a count, that has to be cleared first.
+- Whatever its zone, a day is only over once its date has ended everywhere, which is at noon UTC on the next date.
 - A day finishes by a time on the same date as it starts. It has 1 to 100 steps of 1 to 3,600 whole seconds, up to 30 tables with different names, up to 500 volunteers at a table, and up to 1,000,000 kits.
 - In a list of steps, a name that ends in a number or a time, such as "Box 2" or "Cure for 5 min", needs a comma and a space, or a tab, before its seconds. A time such as "1 min 30 s" is refused.
 - The way to the fastest line may pass a step over a table that has nobody at it. The line then has no forecast or advice until that step is passed on.

@@ -7,7 +7,7 @@ import ./access
 import ./account
 import ./advice { Advice }
 import ./advice_spec { is_advice, leads_to }
-import ./day { Day, Details, Tally, has_begun, is_over }
+import ./day { Day, Details, Tally, is_over }
 import ./forecast { Forecast }
 import ./forecast_spec { is_forecast, is_load, station_of, stations_of }
 import ./line { Step, Table, TableEnd }
@@ -72,7 +72,7 @@ export query show(user: User, db: State, now: Now, id: Text) -> Board {
     may_plan: access.is_coordinator(user) and not has_ended,
     tables: List.filled_by(saved.tables.size, at => shown_table(db, user, saved, at, has_ended)),
     tally: saved.tally,
-    may_tally: has_begun(saved.details.date, now) and not has_ended,
+    may_tally: saved.details.has_date_come(now) and not has_ended,
     kits_left: saved.kits_left(),
     forecast: forecast.of(saved),
     events: access.events(db, user, id, most_events).map((event_id, event) => ShownEvent {

@@ -3,7 +3,7 @@ import calls { Edit, Seen }
 import server/backend { Tx, User }
 import ../share/values { Headcount }
 import ./access
-import ./day { Tally, has_begun, has_come }
+import ./day { Tally }
 import ./history
 import ./line
 import ./state { State }
@@ -38,7 +38,7 @@ export mutation record_tally(
 ) {
   var saved = access.day_to_change(db, user, day_id, tx.now)
   seen.check_unchanged(saved.tally, message: "Someone else has just counted the kits.")
-  if not has_begun(saved.details.date, tx.now) {
+  if not saved.details.has_date_come(tx.now) {
     fail calls.invalid("Kits can only be counted on the day.")
   }
 
@@ -50,7 +50,7 @@ export mutation record_tally(
     fail calls.invalid("That's before the day starts.", field: "at")
   }
 
-  if not has_come(saved.details.date, tally.at, tx.now) {
+  if not saved.details.has_come(tally.at, tx.now) {
     fail calls.invalid("That time hasn't come yet.", field: "at")
   }
 

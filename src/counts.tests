@@ -2,9 +2,9 @@ import tasks
 import test_tabs { css }
 import server/scenarios { TestClient }
 import ./account { joined, sign_in_by_form }
-import ./board { Crew, new_crew }
-import ./day { Details, clock, sample_details }
-import ./main { play }
+import ./board { Crew, crew_for, new_crew }
+import ./day { Details, clock, sample_day, sample_details }
+import ./main { old_day_id, play, play_with_old_day }
 import ./offers
 import ./planning
 
@@ -133,6 +133,7 @@ test "on the day, the forecast goes on from the latest count" with test_tabs {
 test "once every kit is packed, the day shows as finished" with test_tabs {
   play(() => {
     crew = crew_on_the_day()
+    scenarios.wait(30m)
     crew.cy.send(tallying(crew, 601, 11))
     tab = crew.tab(crew.ann)
     expect tab.is_visible("Finished") and tab.is_visible("11:00 AM")
@@ -185,9 +186,9 @@ test "kits can't be counted before the day" with test_tabs {
 }
 
 // At 10:00 UTC on the day before, the date has only just begun in the first time zone.
-test "kits can't be counted at a time that hasn't come anywhere" {
-  play(() => {
-    crew = counted_crew()
+test "with no zone, kits can't be counted at a time that hasn't come anywhere" {
+  play_with_old_day(sample_day(), () => {
+    crew = crew_for(old_day_id)
     scenarios.wait(97h)
     expect crew.cy.send(tallying(crew, 601, 11)) fails e
       and e.message == "That time hasn't come yet."
@@ -196,9 +197,29 @@ test "kits can't be counted at a time that hasn't come anywhere" {
   })
 }
 
-test "a captain is asked about a time that hasn't come on their own clock" with test_tabs {
+test "a count goes by the day's clock, wherever the device is" with test_tabs {
   play(() => {
     crew = crew_on_the_day()
+    tab = test_tabs.open_blank_tab()
+    tab.set_time_zone(each("Pacific/Pago_Pago", "Asia/Tokyo"))
+    tab.visit("/days/{crew.day_id}")
+    sign_in_by_form(tab, "cy", "a-password")
+    tab.click("Count kits")
+    expect tab.value("Counted at") == "10:30"
+    tab.type("Kits packed so far", "181")
+    tab.type("Counted at", "10:31")
+    tab.click("Save")
+    expect tab.is_visible("That time hasn't come yet.")
+    tab.type("Counted at", "10:30")
+    tab.click("Save")
+    expect tab.is_visible("181 of 601 packed by 10:30 AM")
+  })
+}
+
+test "with no zone, a captain is asked about a time that hasn't come for them" with test_tabs {
+  play_with_old_day(sample_day(), () => {
+    crew = crew_for(old_day_id)
+    scenarios.wait(121h + 30m)
     tab = test_tabs.open_blank_tab()
 
     // It's then 11:30 PM on the day before, or 10:30 AM on the day.

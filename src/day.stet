@@ -1,6 +1,8 @@
 // One packing day, as it's saved.
 import calls
 import time
+import tzdata
+import zone { LocalTime, Zone }
 import ../share/values { Kits, Name, Place }
 import ./line { Table }
 import ./offer { Offer }
@@ -65,12 +67,31 @@ pub fn Day.has_captain(self, user_id: Str) -> Bool {
 
 pub fn Day.kits_left(self) -> Int { max(0, @details.kits - (@tally?.packed else 0)) }
 
-// The server doesn't know the hall's time zone. So a date begins when it has begun anywhere, and is
-// over when it has ended everywhere.
+// Whatever a day's zone is, its date begins when it has begun anywhere, and is over when it has
+// ended everywhere.
 pub fn has_begun(date: time.Date, now: Moment) -> Bool { now >= date.start_of_day() - 14h }
 pub fn is_over(date: time.Date, now: Moment) -> Bool { now >= date.start_of_day() + 36h }
 
-// Whether a clock anywhere has shown this time on this date.
-pub fn has_come(date: time.Date, clock: time.TimeOfDay, now: Moment) -> Bool {
-  has_begun(date, now - Duration.from_ms(clock.ms_since_midnight()))
+// Whether the day's clock has shown this time. If it has no zone, a clock anywhere will do.
+pub fn Details.has_come(self, clock: time.TimeOfDay, now: Moment) -> Bool {
+  if @zone is not none { return now >= @moment_of(clock) }
+  has_begun(@date, now - Duration.from_ms(clock.ms_since_midnight()))
+}
+
+pub fn Details.has_date_come(self, now: Moment) -> Bool {
+  @has_come(time.TimeOfDay.from_ms_since_midnight(0), now)
+}
+
+// When the clocks change, a time that they repeat is taken the first time, and one that they skip
+// moves forward.
+pub fn Details.moment_of(self, clock: time.TimeOfDay) -> Moment {
+  match @clocks().to_moment(LocalTime { date: @date, time: clock }) {
+    :unique(at) | :ambiguous(at, _) | :skipped(_, at) => at
+  }
+}
+
+// A day with no zone is reckoned on a clock that never changes.
+fn Details.clocks(self) -> Zone {
+  name = @zone else return Zone.new_utc()
+  tzdata.load(name) else panic("a zone is checked before it's saved")
 }

@@ -1,7 +1,7 @@
 // The tests behind the rules in state.stet. Most compare a day before a change with the same day
 // after it.
 import server/members { Members }
-import ./day { Day, has_come }
+import ./day { Day }
 import ./line { Step, Table, all_steps }
 import ./step_order { are_in_same_order, are_once_each, ids_in, replace_none, steps_in }
 
@@ -125,7 +125,7 @@ pub fn counts_only_the_past(before: Day, after: Day, now: Moment) -> Bool {
   tally = after.tally else return true
   before.details.date == after.details.date
     and before.details.zone == after.details.zone
-    and (before.tally == tally or has_come(after.details.date, tally.at, now))
+    and (before.tally == tally or after.details.has_come(tally.at, now))
 }
 
 // A count is only made, corrected or cleared on purpose, and never along with something else.

@@ -191,7 +191,7 @@ fn day_with_count(packed: Int = 100, at: time.TimeOfDay = clock(9, 30)) -> Day {
 
 test "a count isn't above the plan or before the start, whichever of them changes" {
   rule = "a count isn't above the plan or before the start"
-  now = sample_day().details.date.start_of_day()
+  now = sample_day().details.date.at(clock(10, 0))
   expect broken_rule("ann", sample_day(), day_with_count(601, clock(9, 0)), now: now) is none
   expect broken_rule("ann", sample_day(), day_with_count(packed: 602), now: now) == rule
   expect broken_rule("ann", sample_day(), day_with_count(at: clock(8, 59)), now: now) == rule
@@ -211,7 +211,7 @@ test "a day whose count an earlier release left above the plan can still be work
 
 test "kits are only counted at a time that has come" {
   rule = "kits are only counted at a time that has come"
-  comes = time.parse("2027-03-06T09:30:00+14:00") else never
+  comes = time.parse("2027-03-06T09:30:00Z") else never
   expect broken_rule("ann", sample_day(), day_with_count(), now: comes) is none
   expect broken_rule("ann", sample_day(), day_with_count(), now: comes - 1s) == rule
   expect broken_rule("di", none, day_with_count(), now: comes) == rule

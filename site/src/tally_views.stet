@@ -37,14 +37,14 @@ pub view TallyBar(shown: Board) {
 }
 
 view TallyForm(shown: Board, on.close) {
-  var opened_at = minute_on_the_clock()
+  var opened_at = minute_on_the_clock(shown.details.zone)
   live decision = calls.deciding_on(shown.tally)
 
-  // The server allows any time that has come somewhere. This device is probably in the hall, but
-  // may not be, so it only asks.
+  // If the day has no zone, the server allows any time that has come somewhere. This device is
+  // probably in the hall, but may not be, so it only asks.
   fn save(tally: Tally) {
     date = shown.details.date
-    if date.start_of_day() + Duration.from_ms(tally.at.ms_since_midnight()) > local_now() {
+    if shown.details.zone is none and date.at(tally.at) > local_now(none) {
       is_sure = await dialog.confirm(
         "It isn't {locale.time(tally.at)} on {locale.date(date, :full)} yet.",
         detail: "That's by this device's clock. Everyone's forecast goes on from this count.",
@@ -88,13 +88,13 @@ view TallyForm(shown: Board, on.close) {
   </dialog.Dialog>
 }
 
-fn minute_on_the_clock() -> Text {
-  local = time.time_of_day(local_now())
+fn minute_on_the_clock(zone: Text?) -> Text {
+  local = time.time_of_day(local_now(zone))
   "{local.hour.zero_pad(2)}:{local.minute.zero_pad(2)}"
 }
 
-// What this device's clock shows, as if it were in UTC.
-fn local_now() -> Moment {
+// What the zone's clock shows, or else this device's, as if it were in UTC.
+fn local_now(zone: Text?) -> Moment {
   now = Clock.now()
-  now + (locale.utc_offset(now) else 0s)
+  now + (locale.utc_offset(now, zone: zone else "") else 0s)
 }
