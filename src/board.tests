@@ -22,7 +22,8 @@ pub fn crew_for(day_id: Str) -> Crew {
   admin = signed_in("admin")
   ((ann, ann_id), (bo, bo_id), (cy, cy_id)) = (invited("ann"), invited("bo"), invited("cy"))
   crew = Crew { day_id, admin, ann, bo, cy }
-  for at, id in [ann_id, bo_id, cy_id] { crew.set_captain(at, id) }
+  ids = [ann_id, bo_id, cy_id]
+  for at in 0..crew.board().tables.size { crew.set_captain(at, ids[at]) }
   crew
 }
 
