@@ -2,9 +2,10 @@
 
 ## Open questions
 
-The brief is silent on these. Each says what the app does today.
+Each says what the app does today.
 
-- **Should a change in the middle of the day speed up the kits that are already packed?** It does, back to the last count, or to the start if there's none. So with no count, a volunteer who joins at noon can move a 12:22 finish to 11:32, and the advice promises as much. A fresh count mends it. The alternative is to go on from the time of each change, which needs the day's zone.
+- **Is there a forecast if the line stops after its predicted finish, and the kits haven't all been counted?** No, since nothing is predicted while a table has steps and nobody to do them. The same finish comes back if the line runs again. The alternative is to go on showing it.
+- **Does a stop hold up a first kit that's on its way?** No. It's done as long after the line first runs as its steps then take, even if that falls in a stop. The kits after it do wait. The alternative would put the finish later by up to the length of one kit's steps.
 
 ## Rules that always hold
 
@@ -45,12 +46,18 @@ The brief is silent on these. Each says what the app does today.
 
 - The line's pace comes from the table with the most seconds of work per volunteer.
 - Nothing is predicted while a table has steps and nobody to do them.
+- Changing the line never changes how many kits are reckoned to have been packed before that minute, on a day that has a zone.
+- The finish that's promised for a move is the one that we get by making it in that minute.
 - No single handover or extra volunteer would speed up the line more than the one that's recommended.
 
 ## Other rules that a user would notice
 
-- The first kit takes as long as all the steps together, and the rest follow at the line's pace. The finish is rounded up to the minute, and allows for no breaks.
-- Once kits have been counted, the forecast goes on from that count. It assumes that the line has been as it is now since then, or since the start if there's no count.
+- A change to the line counts from the beginning of the minute in which it's made, or from the start if that's later. Moving the start leaves each change at its own time. A new date or zone starts afresh, so that the line as it then is counts from the start.
+- The forecast goes on from the count, or else from the first kit, through each stretch of time at the pace that the line had then. Nothing is packed while a table has steps and nobody to do them. The first kit is done as long after the line first runs as its steps then take together.
+- Parts of a kit carry over exactly. The finish is rounded up to the minute, and allows for no breaks that are still to come.
+- A day with no zone takes its line to have been as it is now since the count, or else since the start.
+- Advice, offers and the way to the fastest line show the finish that would follow if they were carried out now. An open screen keeps those up to the minute.
+- When the clocks change, a time that they repeat means the first, and one that they skip moves forward. The finish, and how much sooner a move makes it, allow for the change. The time to spare is the difference between two readings of the clock.
 - Of a handover and an extra volunteer that reach the same pace, the handover is recommended. If tables are tied for slowest and no move changes the pace, the advice is a move that leaves fewer of them tied.
 - A line is called balanced when no other split of its steps is faster with the same headcounts. The way there has the fewest handovers, and may leave a table with no steps.
 - A step can only be offered to a table that has a captain. It may be offered to one that has no volunteers, with a warning if that would stop a line that's running.

@@ -73,13 +73,14 @@ pub fn events(db: State, user: User, day_id: Str, most: Size) -> Map<Text, Event
   found
 }
 
+// Whatever is then done to the day's line counts from this minute.
 pub fn day_to_change(db: State, user: User, id: Str, now: Moment) -> Day {
   saved = day(db, user, id)
   if is_over(saved.details.date, now) {
     fail calls.forbidden("This day is over, so its plan can't be changed.")
   }
 
-  saved
+  saved.as_of(now)
 }
 
 pub fn day_to_plan(db: State, user: User, id: Str, now: Moment) -> Day {

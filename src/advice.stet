@@ -5,10 +5,10 @@ import ./advice_spec {
   are_all_slower, is_faster, are_real, can_add_volunteer, can_pass, has_every_handover,
   has_every_volunteer, is_advice, is_handover_idea, is_volunteer_idea, with_volunteer,
 }
-import ./day { Day }
 import ./forecast { Forecast }
 import ./handover { Handover }
 import ./line
+import ./progress { Progress }
 import ./route { Route }
 
 pub type Move = pass(Handover) | add_volunteer(table: Text)
@@ -24,10 +24,10 @@ pub data Advice {
   route: Route,
 }
 
-pub fn for_day(saved: Day, now: Forecast) -> Advice {
-  claim is_advice(result, saved, now.pace)
+pub fn for_day(so_far: Progress, now: Forecast) -> Advice {
+  claim is_advice(result, so_far.saved, now.pace)
 
-  (passes, additions) = (handover_ideas(saved), volunteer_ideas(saved))
+  (passes, additions) = (handover_ideas(so_far), volunteer_ideas(so_far))
 
   // The handovers are listed first so that one wins a tie, since it needs nobody new.
   ideas = passes + additions
@@ -38,49 +38,49 @@ pub fn for_day(saved: Day, now: Forecast) -> Advice {
     if best_of(other_kind, now) is some(second) { suggestions.push(second) }
   }
 
-  Advice { suggestions, ideas, route: route.to_balance(saved) }
+  Advice { suggestions, ideas, route: route.to_balance(so_far) }
 }
 
-fn handover_ideas(saved: Day) -> List<Idea> {
-  claim are_real(result, saved) and has_every_handover(result, saved)
+fn handover_ideas(so_far: Progress) -> List<Idea> {
+  claim are_real(result, so_far.saved) and has_every_handover(result, so_far.saved)
   claim every idea in result { idea.move is :pass(_) }
 
   var ideas = List<Idea>()
-  for from in 0..saved.tables.size {
-    if handover_idea(saved, from, from - 1) is some(idea) { ideas.push(idea) }
-    if handover_idea(saved, from, from + 1) is some(idea) { ideas.push(idea) }
+  for from in 0..so_far.saved.tables.size {
+    if handover_idea(so_far, from, from - 1) is some(idea) { ideas.push(idea) }
+    if handover_idea(so_far, from, from + 1) is some(idea) { ideas.push(idea) }
   }
 
   ideas
 }
 
-fn handover_idea(saved: Day, from: Int, to: Int) -> Idea? {
-  claim (result is not none) == can_pass(saved.tables, from, to)
-  claim if result is some(idea) { is_handover_idea(idea, saved, from, to) }
+fn handover_idea(so_far: Progress, from: Int, to: Int) -> Idea? {
+  claim (result is not none) == can_pass(so_far.saved.tables, from, to)
+  claim if result is some(idea) { is_handover_idea(idea, so_far.saved, from, to) }
 
-  passing = try handover.between(saved.tables, from, to)
-  Idea { move: :pass(passing), forecast: try handover.outcome(saved, from, to).forecast }
+  passing = try handover.between(so_far.saved.tables, from, to)
+  Idea { move: :pass(passing), forecast: try handover.outcome(so_far, from, to).forecast }
 }
 
-fn volunteer_ideas(saved: Day) -> List<Idea> {
-  claim are_real(result, saved) and has_every_volunteer(result, saved)
+fn volunteer_ideas(so_far: Progress) -> List<Idea> {
+  claim are_real(result, so_far.saved) and has_every_volunteer(result, so_far.saved)
   claim every idea in result { idea.move is :add_volunteer(_) }
 
   var ideas = List<Idea>()
-  for at in 0..saved.tables.size {
-    if volunteer_idea(saved, at) is some(idea) { ideas.push(idea) }
+  for at in 0..so_far.saved.tables.size {
+    if volunteer_idea(so_far, at) is some(idea) { ideas.push(idea) }
   }
 
   ideas
 }
 
-fn volunteer_idea(saved: Day, at: Int) -> Idea? {
-  claim (result is not none) == can_add_volunteer(saved.tables, at)
-  claim if result is some(idea) { is_volunteer_idea(idea, saved, at) }
+fn volunteer_idea(so_far: Progress, at: Int) -> Idea? {
+  claim (result is not none) == can_add_volunteer(so_far.saved.tables, at)
+  claim if result is some(idea) { is_volunteer_idea(idea, so_far.saved, at) }
 
-  var tried = copy saved
-  tried.tables[at].volunteers = try Headcount.of(saved.tables[at].volunteers + 1)
-  Idea { move: :add_volunteer(saved.tables[at].name), forecast: try forecast.of(tried) }
+  var tried = copy so_far.saved.tables
+  tried[at].volunteers = try Headcount.of(tried[at].volunteers + 1)
+  Idea { move: :add_volunteer(tried[at].name), forecast: try forecast.going_on(so_far, tried) }
 }
 
 // Returns none if no idea is better than leaving the line alone.

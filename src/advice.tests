@@ -1,7 +1,7 @@
 import test_tabs { css }
 import server/scenarios
 import ./counts { counted_crew }
-import ./day { sample_details, step }
+import ./day { Day, sample_details, step }
 import ./line { Table }
 import ./main { play }
 
@@ -54,7 +54,7 @@ test "the first suggestion is as fast as the best move that a plain search finds
 ) {
   saved = day_of(tables)
   now = forecast.of(saved) else never
-  suggested = for_day(saved, now).suggestions.first()?.forecast.pace else now.pace
+  suggested = for_day(progress.of(saved), now).suggestions.first()?.forecast.pace else now.pace
   expect suggested.seconds * 60 / suggested.volunteers == plain_best(saved)
 }
 
@@ -63,7 +63,7 @@ test "a handover is put ahead of an extra volunteer who would do just as well" {
     SmallTable { volunteers: 1, seconds: [9, 9] },
     SmallTable { volunteers: 1, seconds: [] },
   ])
-  given = for_day(saved, forecast.of(saved) else never)
+  given = for_day(progress.of(saved), forecast.of(saved) else never)
   expect given.suggestions.map(idea => (idea.move is :pass(_), idea.forecast.pace.per_kit()))
     == [(true, 9.0), (false, 9.0)]
 }
@@ -72,7 +72,7 @@ test "a table that's full isn't sent another volunteer" {
   var saved = day_of([SmallTable { volunteers: 1, seconds: [9] }])
   (volunteers, count) = each((499, 1), (500, 0))
   saved.tables[0].volunteers = volunteers
-  expect for_day(saved, forecast.of(saved) else never).suggestions.size == count
+  expect for_day(progress.of(saved), forecast.of(saved) else never).suggestions.size == count
 }
 
 // A fourth volunteer at Table 2 makes the pace 15 seconds, and passing Note on makes it 17.25.

@@ -12,6 +12,7 @@ import ./forecast { Forecast }
 import ./forecast_spec { is_forecast, is_load, station_of, stations_of }
 import ./line { Step, Table, TableEnd }
 import ./offer { have_own_ids }
+import ./progress
 import ./shown_offers { PossibleOffer, ShownOffer, has_own_terms }
 import ./state { database, State }
 
@@ -58,7 +59,7 @@ export query show(user: User, db: State, now: Now, id: Text) -> Board {
       and shows_line(result, saved)
       and is_forecast(result.forecast, saved, stations_of(saved.tables))
       and shows_advice(result, saved, now)
-      and shows_outcomes(result, saved)
+      and shows_outcomes(result, saved.as_of(now))
       and shows_offers(result, saved, now)
   }
 
@@ -84,12 +85,15 @@ export query show(user: User, db: State, now: Now, id: Text) -> Board {
   }
 
   if has_ended { return shown }
+
+  // Each move is tried on the day that `access.day_to_change` would give for making it now.
+  so_far = progress.of(saved.as_of(now))
   if shown.forecast is some(predicted) and shown.kits_left > 0 {
-    shown.advice = advice.for_day(saved, predicted)
+    shown.advice = advice.for_day(so_far, predicted)
   }
 
-  shown.offers = saved.offers.map(open => shown_offers.describe(db, user, saved, open))
-  shown.possible_offers = shown_offers.possible(user, saved)
+  shown.offers = saved.offers.map(open => shown_offers.describe(db, user, so_far, open))
+  shown.possible_offers = shown_offers.possible(user, so_far)
   shown
 }
 
@@ -146,7 +150,7 @@ spec fn shows_advice(shown: Board, saved: Day, now: Moment) -> Bool {
   is_packing =
     not is_over(saved.details.date, now) and (saved.tally?.packed else 0) < saved.details.kits
   if shown.forecast is some(predicted) and is_packing {
-    shown.advice is some(given) and is_advice(given, saved, predicted.pace)
+    shown.advice is some(given) and is_advice(given, saved.as_of(now), predicted.pace)
   } else {
     shown.advice is none
   }

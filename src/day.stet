@@ -3,7 +3,9 @@ import calls
 import time
 import tzdata
 import zone { LocalTime, Zone }
+import ../share/pace { Pace }
 import ../share/values { Kits, Name, Place }
+import ./forecast
 import ./line { Table }
 import ./offer { Offer }
 
@@ -20,12 +22,35 @@ pub data Details {
 // How many kits had come off the end of the line, by the clock in the hall.
 pub data Tally { packed: Kits, at: time.TimeOfDay }
 
+// How the line was from the end of the stretch before, until this minute since 1970. `pace` is none
+// if it couldn't run, and `work` is the seconds of all its steps.
+pub data Stretch { until: Int, pace: Pace?, work: Int }
+
 pub data Day {
   details: Details,
   tables: List<Table> = [],
   offers: List<Offer> = [],  // Only those that are waiting for an answer.
   tally: Tally? = none,
   next_id: Int = 1,  // Tables, steps and offers share this, and no id is used twice.
+  // Earliest first. The line has been as `tables` is since the last.
+  stretches: List<Stretch> = [],
+}
+
+// The same day, with its line on record until this minute, so that a change to it counts from
+// there. Nothing is kept from before the date has begun, since no start can be that early.
+pub fn Day.as_of(self, now: Moment) -> Day {
+  claim identical(result, Day { ..self, stretches: result.stretches })
+
+  until = now.seconds().floor_div(60)
+  is_on_record = @stretches.last() is some(last) and last.until >= until
+  if is_on_record or @details.zone is none or not has_begun(@details.date, now) { return self }
+  ended = Stretch {
+    until,
+    pace: forecast.pace_of(@tables),
+    work: @tables.sum(table => table.work()),
+  }
+
+  Day { ..self, stretches: @stretches + [ended] }
 }
 
 pub fn Day.new_id(edit self) -> Int {
@@ -88,6 +113,13 @@ pub fn Details.moment_of(self, clock: time.TimeOfDay) -> Moment {
   match @clocks().to_moment(LocalTime { date: @date, time: clock }) {
     :unique(at) | :ambiguous(at, _) | :skipped(_, at) => at
   }
+}
+
+// What the day's clock shows at this minute since 1970, in minutes from the midnight that begins
+// it.
+pub fn Details.on_the_clock(self, minute: Int) -> Int {
+  ahead = @clocks().offset_at(Moment.epoch() + 1m * minute).seconds
+  minute + (ahead - @date.start_of_day().seconds()).floor_div(60)
 }
 
 // A day with no zone is reckoned on a clock that never changes.

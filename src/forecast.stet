@@ -1,16 +1,18 @@
 // How fast a line goes, and when it finishes.
-import time
 import ../share/pace { Pace, no_work }
 import ./day { Day }
 import ./forecast_spec {
-  can_run, ids_working_at, is_finish, is_forecast, is_pace, stations_of, works_at,
+  can_run, ids_working_at, is_forecast, is_pace, second_at, stations_of, works_at,
 }
 import ./line { Table }
+import ./progress { Progress }
 
 pub data Forecast {
   pace: Pace,
   slowest_ids: List<Int>,  // There are several if tables are tied.
-  finish: Int,             // In minutes from the midnight that begins the day.
+  finish: Int,             // On the day's clock, in minutes from the midnight that begins it.
+  // Also in minutes. Compare two forecasts by this, since the clocks may change between them.
+  finish_since_1970: Int,
 }
 
 // Returns none if the table has steps and nobody to do them.
@@ -50,23 +52,32 @@ pub fn of(saved: Day) -> Forecast? {
   claim is_forecast(result, saved, stations_of(saved.tables))
   claim result?.pace == pace_of(saved.tables)
 
-  // It never promises a finish before some table could have done its share of the work.
-  spec since = second_of(saved.tally?.at else saved.details.starts)
-  claim if result is some(predicted) {
+  // If the line has been like this throughout, it never promises a finish before some table could
+  // have done its share of the work.
+  spec since = second_at(saved.tally?.at else saved.details.starts, saved)
+  claim if result is some(predicted) and saved.stretches.is_empty() {
     every table in saved.tables {
-      saved.kits_left() * table.work() <= (predicted.finish * 60 - since) * table.volunteers
+      saved.kits_left() * table.work()
+        <= (predicted.finish_since_1970 * 60 - since) * table.volunteers
     }
   }
 
-  line_pace = try pace_of(saved.tables)
-  finish = finish_second(saved, line_pace).ceil_div(60)
-  prove every table in saved.tables {
-    saved.kits_left() * table.work() <= (finish * 60 - since) * table.volunteers
-  } by {
-    keeps_up(line_pace, table.work(), table.volunteers, saved.kits_left(), finish * 60 - since)
-  }
+  going_on(progress.of(saved), saved.tables)
+}
 
-  Forecast { pace: line_pace, slowest_ids: ids_at(line_pace, saved.tables), finish }
+// The forecast if these tables carry on from where the day's stretches end.
+pub fn going_on(so_far: Progress, tables: [Table]) -> Forecast? {
+  claim is_forecast(result, so_far.saved, stations_of(tables))
+  claim result?.pace == pace_of(tables)
+
+  line_pace = try pace_of(tables)
+  minute = so_far.finish(line_pace, tables.sum(table => table.work()))
+  Forecast {
+    pace: line_pace,
+    slowest_ids: ids_at(line_pace, tables),
+    finish: so_far.saved.details.on_the_clock(minute),
+    finish_since_1970: minute,
+  }
 }
 
 // The tables that set the line's pace.
@@ -91,28 +102,3 @@ proof fn keeps_up(line_pace: Pace, work: Int, volunteers: Int, kits: Int, second
   require kits * line_pace.seconds <= seconds * line_pace.volunteers
   claim kits * work <= seconds * volunteers
 }
-
-// The first kit has to pass through every step, and the rest follow it at the line's pace. Once
-// some have been counted the line is full, so only the pace matters.
-fn finish_second(saved: Day, line_pace: Pace) -> Int {
-  claim is_finish(
-    result.ceil_div(60),
-    saved,
-    stations_of(saved.tables).sum(it => it.work),
-    line_pace,
-  )
-
-  spec since = second_of(saved.tally?.at else saved.details.starts)
-  claim if line_pace.seconds <= saved.tables.sum(table => table.work()) {
-    saved.kits_left() * line_pace.seconds <= (result - since) * line_pace.volunteers
-  }
-
-  if saved.tally is some(tally) {
-    return second_of(tally.at) + line_pace.time_for(saved.kits_left())
-  }
-
-  first_kit = saved.tables.sum(table => table.work())
-  second_of(saved.details.starts) + first_kit + line_pace.time_for(saved.details.kits - 1)
-}
-
-fn second_of(clock: time.TimeOfDay) -> Int { clock.ms_since_midnight() / 1_000 }

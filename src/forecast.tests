@@ -6,6 +6,7 @@ test "the sample day finishes at 12:21:54, which is rounded up" {
     pace: Pace { seconds: 60, volunteers: 3 },
     slowest_ids: [2],
     finish: 12 * 60 + 22,
+    finish_since_1970: sample_day().details.date.at(clock(12, 22)).seconds() / 60,
   }
 }
 

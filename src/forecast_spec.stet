@@ -1,8 +1,9 @@
 // What makes a forecast right, in the terms of NOTES.md. None of this file is built, and it calls
-// none of the code that it judges, so that one slip can't change both.
+// none of the code that it judges, so that one slip can't change both. It takes day.stet's word
+// for what the clock in a day's zone shows.
 import time
 import ../share/pace { Pace }
-import ./day { Day }
+import ./day { Day, Stretch }
 import ./forecast { Forecast }
 import ./line { Table }
 
@@ -25,7 +26,8 @@ pub spec fn is_forecast(predicted: Forecast?, saved: Day, stations: [Station]) -
   can_run(stations)
     and is_pace(found.pace, stations)
     and found.slowest_ids == ids_working_at(found.pace, stations)
-    and is_finish(found.finish, saved, stations.sum(it => it.work), found.pace)
+    and found.finish == saved.details.on_the_clock(found.finish_since_1970)
+    and is_finish(found.finish_since_1970, saved, stations.sum(it => it.work), found.pace)
 }
 
 pub spec fn can_run(stations: [Station]) -> Bool {
@@ -58,22 +60,88 @@ pub spec fn works_at(station: Station, found: Pace) -> Bool {
   station.work * found.volunteers == found.seconds * max(station.volunteers, 1)
 }
 
-// The first kit takes as long as all the steps together, and the rest follow at the line's pace.
-// Once kits have been counted, all that are left follow from that count.
+// ## The finish
+// Seconds and minutes are counted from 1970.
+
+// Whether this is the finish, if the line has this pace and work once its stretches have ended.
 pub spec fn is_finish(minute: Int, saved: Day, all_work: Int, found: Pace) -> Bool {
-  kits = Int(saved.details.kits)
-  match saved.tally {
-    some(tally) => is_rounded_up(minute, second_at(tally.at), max(kits - tally.packed, 0), found)
-    none => is_rounded_up(minute, second_at(saved.details.starts) + all_work, kits - 1, found)
+  from = first_counted(saved, saved.stretches)
+    else (end_of(second_at(saved.details.starts, saved), saved.stretches) + all_work)
+  is_last_minute(minute, from, kits_to_follow(saved), saved.stretches, found)
+}
+
+// The forecast goes on from the count, or else from the first kit. This is when that was, or none
+// if there's no count and the line didn't run in any of these stretches.
+pub spec fn first_counted(saved: Day, stretches: [Stretch]) -> Int? {
+  if saved.tally is some(tally) { return second_at(tally.at, saved) }
+  first_kit_done(second_at(saved.details.starts, saved), stretches)
+}
+
+pub spec fn kits_to_follow(saved: Day) -> Int {
+  max(saved.details.kits - (saved.tally?.packed else 1), 0)
+}
+
+// The first kit is done as long after the line first runs as its steps then take together.
+pub spec fn first_kit_done(starts: Int, stretches: [Stretch]) -> Int? {
+  last = try stretches.last()
+  earlier = stretches[..stretches.size - 1]
+  if first_kit_done(starts, earlier) is some(second) { return second }
+  began = end_of(starts, earlier)
+  if last.pace is not none and began < last.until * 60 { began + last.work } else { none }
+}
+
+// Whether this is the first whole minute by which that many kits have followed the one at `from`.
+pub spec fn is_last_minute(
+  minute: Int,
+  from: Int,
+  kits: Int,
+  stretches: [Stretch],
+  latest: Pace?,
+) -> Bool {
+  (second, before) = (minute * 60, minute * 60 - 60)
+  (from <= second and left_at(second, from, kits, stretches, latest).parts <= 0)
+    and (before < from or left_at(before, from, kits, stretches, latest).parts > 0)
+}
+
+pub spec data Fraction { parts: Int, per_kit: Int }
+
+// How many kits are left at `second`, of the `kits` that were left at `from`. The line goes through
+// each stretch at the pace that it had then, and after them at `latest`.
+pub spec fn left_at(
+  second: Int,
+  from: Int,
+  kits: Int,
+  stretches: [Stretch],
+  latest: Pace?,
+) -> Fraction {
+  began = end_of(from, stretches)
+  left = match stretches.last() {
+    some(last) =>
+      left_at(min(second, began), from, kits, stretches[..stretches.size - 1], last.pace)
+    none => Fraction { parts: kits, per_kit: 1 }
+  }
+
+  if latest is some(going) and began < second {
+    less_packed(left, second - began, going)
+  } else {
+    left
   }
 }
 
-// Whether this is the first whole minute by which that many kits have followed one at `second`.
-pub spec fn is_rounded_up(minute: Int, second: Int, kits: Int, found: Pace) -> Bool {
-  ((minute - 1) * 60 - second) * found.volunteers < kits * found.seconds
-    and kits * found.seconds <= (minute * 60 - second) * found.volunteers
+// Takes away `seconds * volunteers / work` kits.
+pub spec fn less_packed(left: Fraction, seconds: Int, going: Pace) -> Fraction {
+  Fraction {
+    parts: left.parts * going.seconds - left.per_kit * (seconds * going.volunteers),
+    per_kit: left.per_kit * going.seconds,
+  }
 }
 
-pub spec fn second_at(clock: time.TimeOfDay) -> Int {
-  clock.hour * 3_600 + clock.minute * 60 + clock.second
+// When these stretches have all ended, or `from` if that's later.
+pub spec fn end_of(from: Int, stretches: [Stretch]) -> Int {
+  last = stretches.last() else return from
+  max(end_of(from, stretches[..stretches.size - 1]), last.until * 60)
+}
+
+pub spec fn second_at(clock: time.TimeOfDay, saved: Day) -> Int {
+  saved.details.moment_of(clock).seconds()
 }

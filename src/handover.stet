@@ -1,10 +1,10 @@
 // A step that could pass between two tables, and what that would do to the line.
 import ../share/pace { Pace }
 import ./advice_spec { after_passing, end_step, is_handover }
-import ./day { Day }
 import ./forecast { Forecast }
 import ./forecast_spec { is_forecast, stations_of }
 import ./line { Step, Table }
+import ./progress { Progress }
 
 pub data Handover { step: Step, giver_id: Int, giver: Text, receiver_id: Int, receiver: Text }
 
@@ -29,17 +29,18 @@ pub fn between(tables: [Table], from: Int, to: Int) -> Handover? {
   }
 }
 
-pub fn outcome(saved: Day, from: Int, to: Int) -> Outcome {
+pub fn outcome(so_far: Progress, from: Int, to: Int) -> Outcome {
+  spec saved = so_far.saved
   claim end_step(saved.tables, from, to) is some(step)
     and is_forecast(result.forecast, saved, after_passing(saved.tables, step, from, to))
 
-  var tried = copy saved
-  line.hand_over(edit tried.tables, from, to)
+  var tried = copy so_far.saved.tables
+  line.hand_over(edit tried, from, to)
   prove end_step(saved.tables, from, to) is some(step)
-    and identical(stations_of(tried.tables), after_passing(saved.tables, step, from, to))
+    and identical(stations_of(tried), after_passing(saved.tables, step, from, to))
   Outcome {
-    giver_load: forecast.load_of(tried.tables[from]),
-    receiver_load: forecast.load_of(tried.tables[to]),
-    forecast: forecast.of(tried),
+    giver_load: forecast.load_of(tried[from]),
+    receiver_load: forecast.load_of(tried[to]),
+    forecast: forecast.going_on(so_far, tried),
   }
 }

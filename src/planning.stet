@@ -63,6 +63,10 @@ export mutation update(
   check_details(details, tx.now)
   if details.zone != saved.details.zone { check_zone(details.zone) }
   if saved.tally is some(tally) { check_fits_count(details, tally, saved.details) }
+  if (details.date, details.zone) != (saved.details.date, saved.details.zone) {
+    saved.stretches.clear()
+  }
+
   saved.details = details
   history.save(edit db, edit tx, day_id, saved, "changed the day's details")
   details

@@ -1,10 +1,10 @@
 // The way to the fastest line that these headcounts allow. It can take several handovers, none of
 // which helps by itself.
 import ../share/split
-import ./day { Day }
 import ./forecast { Forecast }
 import ./handover { Handover }
 import ./line { Table }
+import ./progress { Progress }
 
 // The line is balanced if `length` is 0. `first_handovers` can be made in that order.
 pub data Route { length: Int, first_handovers: List<Handover>, forecast: Forecast }
@@ -12,23 +12,24 @@ pub data Route { length: Int, first_handovers: List<Handover>, forecast: Forecas
 const most_listed = 5
 
 // The line has to be able to run.
-pub fn to_balance(saved: Day) -> Route {
+pub fn to_balance(so_far: Progress) -> Route {
+  saved = so_far.saved
   goal = split.fastest(
     line.all_steps(saved.tables).map(step => Int(step.seconds)),
     saved.tables.map(table => Int(table.volunteers)),
     ends_of(saved.tables),
   )
 
-  var tried = copy saved, handovers = List<Handover>()
-  while next_move(tried.tables, goal) is some((from, to)) {
-    handovers.push(handover.between(tried.tables, from, to) else panic("the giver has a step"))
-    line.hand_over(edit tried.tables, from, to)
+  var tried = copy saved.tables, handovers = List<Handover>()
+  while next_move(tried, goal) is some((from, to)) {
+    handovers.push(handover.between(tried, from, to) else panic("the giver has a step"))
+    line.hand_over(edit tried, from, to)
   }
 
   Route {
     length: handovers.size,
     first_handovers: handovers[..min(handovers.size, most_listed)],
-    forecast: forecast.of(tried) else panic("the fastest split can run"),
+    forecast: forecast.going_on(so_far, tried) else panic("the fastest split can run"),
   }
 }
 

@@ -2,6 +2,7 @@ import test_tabs { css }
 import server/scenarios
 import ./advice { SmallLine, SmallTable, day_of }
 import ./counts { counted_crew }
+import ./day
 import ./main { play }
 import ./offers { accept_as, hand_on, newest_question }
 
@@ -11,7 +12,7 @@ fn alone(seconds: List<Int>) -> SmallTable {
 
 test "a chain of handovers can help where no single one does" {
   saved = day_of([alone([5, 5, 5]), alone([5, 5]), alone([5])])
-  found = to_balance(saved)
+  found = to_balance(progress.of(saved))
   expect found.first_handovers.map(it => "{it.giver} to {it.receiver}")
     == ["Table 2 to Table 3", "Table 1 to Table 2"]
   expect found.forecast.pace.per_kit() == 10.0
@@ -19,9 +20,9 @@ test "a chain of handovers can help where no single one does" {
 
 test "whoever keeps making the first handover reaches the promised pace" (tables: SmallLine) {
   var saved = day_of(tables)
-  promised = to_balance(saved)
+  promised = to_balance(progress.of(saved))
   for left in reverse 1..=promised.length {
-    found = to_balance(saved)
+    found = to_balance(progress.of(saved))
     expect found.length == left
     first = found.first_handovers[0]
     (from, to) = (saved.find_table(first.giver_id), saved.find_table(first.receiver_id))
@@ -29,8 +30,8 @@ test "whoever keeps making the first handover reaches the promised pace" (tables
   }
 
   now = forecast.of(saved) else never
-  expect to_balance(saved).length == 0 and now.finish == promised.forecast.finish
-  for idea in advice.for_day(saved, now).ideas {
+  expect to_balance(progress.of(saved)).length == 0 and now.finish == promised.forecast.finish
+  for idea in advice.for_day(progress.of(saved), now).ideas {
     expect idea.move is :add_volunteer(_) or not now.pace.is_slower_than(idea.forecast.pace)
   }
 }
@@ -39,7 +40,7 @@ test "the longest route is listed only in part" {
   var saved = day_of(List.filled(30, alone([])))
   saved.tables[0].steps = List.filled_by(100, at => day.step(100 + at, 3_600))
   saved.tables[29].volunteers = 500
-  found = to_balance(saved)
+  found = to_balance(progress.of(saved))
   expect found.length == 2_900 and found.first_handovers.size == 5
 }
 

@@ -3,10 +3,10 @@ import server/backend { User }
 import ./access
 import ./account
 import ./advice_spec { leads_to }
-import ./day { Day }
 import ./handover { Handover, Outcome }
 import ./offer { Offer, Terms, have_own_ids }
 import ./offers { Question }
+import ./progress { Progress }
 import ./state { State }
 
 pub data ShownOffer {
@@ -21,13 +21,14 @@ pub data ShownOffer {
 
 pub data PossibleOffer { handover: Handover, terms: Terms, outcome: Outcome, goes_back: Bool }
 
-pub fn describe(db: State, user: User, saved: Day, open: Offer) -> ShownOffer {
-  claim leads_to(result.question.handover, result.outcome.forecast, saved)
+pub fn describe(db: State, user: User, so_far: Progress, open: Offer) -> ShownOffer {
+  claim leads_to(result.question.handover, result.outcome.forecast, so_far.saved)
 
+  saved = so_far.saved
   (from, to) = open.positions(saved.tables)
   ShownOffer {
     question: offers.question_for(saved, open),
-    outcome: handover.outcome(saved, from, to),
+    outcome: handover.outcome(so_far, from, to),
     giver_captain: account.name_of(db, open.terms.giver_captain_id),
     receiver_captain: account.name_of(db, open.terms.receiver_captain_id),
     made_at: open.made_at,
@@ -37,12 +38,13 @@ pub fn describe(db: State, user: User, saved: Day, open: Offer) -> ShownOffer {
 }
 
 // The offers that the user could make now.
-pub fn possible(user: User, saved: Day) -> List<PossibleOffer> {
-  claim every it in result { leads_to(it.handover, it.outcome.forecast, saved) }
-  claim if have_own_ids(saved.tables) {
+pub fn possible(user: User, so_far: Progress) -> List<PossibleOffer> {
+  claim every it in result { leads_to(it.handover, it.outcome.forecast, so_far.saved) }
+  claim if have_own_ids(so_far.saved.tables) {
     every it in result { has_own_terms(it) }
   }
 
+  saved = so_far.saved
   var found = List<PossibleOffer>()
   for from, table in saved.tables {
     if not access.may_offer(user, table) { continue }
@@ -53,7 +55,7 @@ pub fn possible(user: User, saved: Day) -> List<PossibleOffer> {
       found.push(PossibleOffer {
         handover: passing,
         terms,
-        outcome: handover.outcome(saved, from, to),
+        outcome: handover.outcome(so_far, from, to),
         goes_back: to < from,
       })
     }

@@ -12,17 +12,14 @@ import ./wording
 pub view BestMove(shown: Board) {
   (some(now), some(given)) = (shown.forecast, shown.advice) else return
   best = given.suggestions.first() else return
+  saved = wording.minutes_saved(now, best.forecast)
 
   <p class="best-move">
     <Icon name={icons.lightbulb}/>
     <span>
       if given.route.length == 0 { "The line is balanced. " }
       <b>"{describe(best)}"</b>
-      if best.forecast.finish < now.finish {
-        " to finish {wording.saving(now.finish - best.forecast.finish)}. "
-      } else {
-        " as a start. "
-      }
+      if saved > 0 { " to finish {wording.saving(saved)}. " } else { " as a start. " }
       <a href="#advice">"See what would help"</a>
     </span>
   </p>
@@ -111,7 +108,7 @@ view Suggestion(shown: Board, disabled_ids: [Text], now: Forecast, idea: Idea, i
 }
 
 view Gain(now: Forecast, after: Forecast) {
-  <b class="success">{wording.saving(now.finish - after.finish)}</b>
+  <b class="success">{wording.saving(wording.minutes_saved(now, after))}</b>
   " · {wording.pace(after.pace)} a kit, done at {wording.clock(after.finish)}"
 }
 

@@ -22,7 +22,7 @@ pub view MovesTable(now: Forecast, ideas: List<Idea>) {
 
   <data_table.Table table={@table} label="Every move">
     view cell(row, field) {
-      saved = now.finish - row.finish
+      saved = wording.minutes_saved(now, row.idea.forecast)
       match field {
         "move" => "{row.move}"
         "pace" => "{wording.pace(row.idea.forecast.pace)}"

@@ -90,7 +90,7 @@ fn load_text(load: Pace?) -> Text { load.map(wording.pace) else "nobody there" }
 pub view Effect(now: Forecast?, outcome: Outcome) {
   match (now, outcome.forecast) {
     (some(before), some(after)) => {
-      saved = before.finish - after.finish
+      saved = wording.minutes_saved(before, after)
       <span class="effect" class.success={saved > 0} class.danger={saved < 0}>
         {wording.saving(saved)}
       </span>

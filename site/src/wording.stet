@@ -2,6 +2,7 @@
 import locale
 import time
 import ../../share/pace { Pace }
+import ../../src/forecast { Forecast }
 import ../../src/handover { Handover }
 
 // Such as "45 s", "3 min 20 s" or "1 h 5 min". Seconds are left out from an hour on.
@@ -38,6 +39,10 @@ pub fn margin(finish: Int, ends: time.TimeOfDay) -> Text {
   spare = minutes_to_spare(finish, ends)
   if spare == 0 { return "Just in time" }
   if spare > 0 { "{length(spare * 60)} to spare" } else { "{length(-spare * 60)} late" }
+}
+
+pub fn minutes_saved(now: Forecast, after: Forecast) -> Int {
+  now.finish_since_1970 - after.finish_since_1970
 }
 
 pub fn saving(minutes: Int) -> Text {
