@@ -12,7 +12,7 @@ import ./forecast { Forecast }
 import ./forecast_spec { is_forecast, is_load, station_of, stations_of }
 import ./line { Step, Table, TableEnd }
 import ./offer { have_own_ids }
-import ./progress
+import ./progress { Reckoned }
 import ./shown_offers { PossibleOffer, ShownOffer, has_own_terms }
 import ./state { database, State }
 
@@ -47,6 +47,7 @@ pub data Board {
   kits_left: Int,
   forecast: Forecast?,
   events: List<ShownEvent>,
+  reckoned: Reckoned? = none,
   advice: Advice? = none,
   offers: List<ShownOffer> = [],
   possible_offers: List<PossibleOffer> = [],
@@ -88,6 +89,7 @@ export query show(user: User, db: State, now: Now, id: Text) -> Board {
 
   // Each move is tried on the day that `access.day_to_change` would give for making it now.
   so_far = progress.of(saved.as_of(now))
+  shown.reckoned = so_far.reckoned()
   if shown.forecast is some(predicted) and shown.kits_left > 0 {
     shown.advice = advice.for_day(so_far, predicted)
   }

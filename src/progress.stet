@@ -20,11 +20,10 @@ data Packing { second: Int, parts: Integer, per_kit: Integer }
 pub fn of(saved: Day) -> Progress {
   claim identical(result.saved, saved)
 
-  since = saved.details.moment_of(saved.tally?.at else saved.details.starts).seconds()
   var stage: Stage = if saved.tally is none {
-    :not_yet_run(since)
+    :not_yet_run(since(saved))
   } else {
-    with_left(saved.kits_left(), since)
+    with_left(saved.kits_left(), since(saved))
   }
 
   for stretch in saved.stretches { stage = stage.after(stretch, saved.details.kits) }
@@ -40,6 +39,28 @@ pub fn Progress.finish(self, line_pace: Pace, work: Int) -> Int {
     :done(minute) => minute
     :not_yet_run(_) => never
   }
+}
+
+// The whole kits that are taken to be done by a minute on the day's clock.
+pub data Reckoned { packed: Int, minute: Int }
+
+// As of when the stretches ended. It's none unless that was after the count, or else the start.
+pub fn Progress.reckoned(self) -> Reckoned? {
+  until = (try @saved.stretches.last()).until
+  if until * 60 <= since(@saved) { return none }
+
+  // A stage that's dated later is waiting for the first kit.
+  packed = match @stage {
+    :packing(left) if left.second <= until * 60 => @saved.details.kits - left.whole_kits()
+    :done(minute) if minute <= until => Int(@saved.details.kits)
+    else => 0
+  }
+
+  Reckoned { packed, minute: @saved.details.on_the_clock(until) }
+}
+
+fn since(saved: Day) -> Int {
+  saved.details.moment_of(saved.tally?.at else saved.details.starts).seconds()
 }
 
 fn Stage.after(take self, stretch: Stretch, kits: Int) -> Stage {
@@ -76,6 +97,10 @@ fn Packing.go_on(self, until: Int, line_pace: Pace?) -> Stage {
     parts: @parts.mul_int(going.seconds).sub(packed),
     per_kit: @per_kit.mul_int(going.seconds),
   })
+}
+
+fn Packing.whole_kits(self) -> Int {
+  @parts.div_rounded(@per_kit, :ceiling)?.to_int() else panic("no more are left than were planned")
 }
 
 fn Packing.finish(self, line_pace: Pace) -> Int {

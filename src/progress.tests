@@ -70,6 +70,25 @@ test "a volunteer who joins at 13:00 only speeds up the kits that are left" with
   })
 }
 
+test "the screen says how many kits are reckoned to be packed" with test_tabs {
+  play(() => {
+    crew = chicago_crew()
+    for (hour, minute, words) in [
+      (9, 0, "From 9:00 AM, the first kit takes 1 min 20 s"),
+      (9, 1, "0 kits by 9:01 AM. The first is on its way, and the other 900 follow"),
+      (13, 0, "717 kits by 1:00 PM. The other 184 follow, one every 20 s. That comes to 2:02 PM"),
+      (14, 30, "901 kits by 2:30 PM. That comes to 2:02 PM"),
+    ] {
+      wait_until(hour, minute)
+      tab = crew.tab(crew.ann)
+      tab.click("How the finish is worked out")
+      expect tab.screen().contains(words)
+      expect tab.has_text(css(".best-move"), "too late to finish sooner") == (hour == 14)
+      tab.close()
+    }
+  })
+}
+
 // ## Any day, against one that's acted out second by second
 
 type Few = Int where 0 <= it <= 4

@@ -19,7 +19,13 @@ pub view BestMove(shown: Board) {
     <span>
       if given.route.length == 0 { "The line is balanced. " }
       <b>"{describe(best)}"</b>
-      if saved > 0 { " to finish {wording.saving(saved)}. " } else { " as a start. " }
+      if saved > 0 {
+        " to finish {wording.saving(saved)}. "
+      } else if now.pace.is_slower_than(best.forecast.pace) {
+        " for a faster pace, though it's too late to finish sooner. "
+      } else {
+        " as a start. "
+      }
       <a href="#advice">"See what would help"</a>
     </span>
   </p>

@@ -67,7 +67,16 @@ pub view Working(shown: Board, predicted: Forecast) {
 
   <p>
     "The line goes at the pace of the table with the most seconds of work per volunteer. "
-    if shown.tally is some(tally) {
+    if shown.reckoned is some(so_far) {
+      from = shown.tally.map(it => "the count at {locale.time(it.at)}") else "the first kit"
+      left = shown.details.kits - so_far.packed
+      "Going on from {from}, at the pace that the line had at each time, that makes {so_far.packed.with_noun("kit", "kits")} by {wording.clock(so_far.minute)}. "
+      if so_far.packed == 0 {
+        "The first is on its way, and the other {(left - 1).with_commas()} follow, {@each_kit}. "
+      } else if left > 0 {
+        "The other {left.with_commas()} follow, {@each_kit}. "
+      }
+    } else if shown.tally is some(tally) {
       "At {locale.time(tally.at)} there were {shown.kits_left.with_commas()} left to pack, {@each_kit}. "
     } else {
       first_kit = wording.length(shown.tables.sum(table => table.work))
