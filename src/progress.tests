@@ -89,6 +89,21 @@ test "the screen says how many kits are reckoned to be packed" with test_tabs {
   })
 }
 
+test "an open screen keeps an offer's finish up to the minute" with test_tabs {
+  set_time_limit(120s)
+  play(() => {
+    crew = chicago_crew()
+    wait_until(12, 0)
+    offer_as(crew.ann, crew, 0, 1)
+    tab = crew.tab(crew.bo)
+    expect tab.texts(css(".loads span"))[2..] == ["1 h later", "Done at 3:02 PM"]
+    wait_until(13, 0, 5)
+    expect tab.texts(css(".loads span"))[2..] == ["30 min later", "Done at 2:32 PM"]
+    tab.click("Accept Fill for Table 2")
+    expect tab.texts(css(".stats dd"))[0] == "2:32 PM"
+  })
+}
+
 // ## Any day, against one that's acted out second by second
 
 type Few = Int where 0 <= it <= 4

@@ -23,7 +23,7 @@ test "a captain sees what an offer would do, makes it, and their neighbor accept
 
     expect becomes_true(15s, () => cy.is_visible("bo offers “Note” (45 s) to Table 3"))
     expect cy.texts(css(".loads span"))
-      == ["Table 2: 20 s → 5 s", "Table 3: 6 s → 17.3 s", "27 min sooner"]
+      == ["Table 2: 20 s → 5 s", "Table 3: 6 s → 17.3 s", "27 min sooner", "Done at 11:55 AM"]
     cy.click("Accept Note for Table 3")
     expect cy.texts(css(".mine .name")) == ["Note", "Seal"]
     expect becomes_true(15s, () => bo.is_visible("11:55 AM"))
