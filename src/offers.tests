@@ -1,4 +1,5 @@
 import tasks
+import test_tabs
 import server/scenarios { TestClient, kill, start }
 import ./account { joined }
 import ./board { Crew }
@@ -202,5 +203,26 @@ test "an offer to a disabled captain is refused, until they're enabled or replac
     }
 
     offer_as(crew.ann, crew, 0, 1)
+  })
+}
+
+test "a disabled captain's offer can be accepted, but an earlier screen can't offer them a step"
+    with test_tabs {
+  play(() => {
+    crew = counted_crew()
+    offer_as(crew.bo, crew, 1, 0)
+    tab = crew.tab(crew.ann)
+    tab.set_network(:late_request(2s))
+    tab.click("Offer Line to Table 2")
+    set_disabled(crew, "bo", true)
+    scenarios.wait(5s)
+    expect tab.screen().contains("The captain of Table 2 can't sign in, so nothing was offered.")
+    tab.set_network(:ok)
+    tab.click("Accept Soap for Table 1")
+    expect layout(crew) == "Fold Line Soap | Note | Seal"
+    set_disabled(crew, "bo", false)
+    scenarios.wait(5s)
+    tab.click("Offer Soap to Table 2")
+    expect crew.board().offers.size == 1
   })
 }

@@ -5,8 +5,10 @@ import server/scenarios { checkpoint, kill, start, wait }
 import ./account { signed_in }
 import ./board { Board, Crew, ShownTable, crew_for }
 import ./counts { set_headcount_as }
-import ./day { Details, Tally, clock }
-import ./main { play }
+import ./day { Details, Tally, clock, step }
+import ./forecast
+import ./line { Table }
+import ./main { old_day_id, play, play_with_old_day }
 import ./offers { accept_as, newest_question, offer_as }
 import ./planning { NewDay }
 import ./steps { StepSettings }
@@ -68,6 +70,151 @@ test "a volunteer who joins at 13:00 only speeds up the kits that are left" with
     start([])
     expect finish_of(crew) == "13:46"
   })
+}
+
+test "a change before the start counts from the start, and one after the finish does nothing" {
+  play(() => {
+    crew = chicago_crew()
+    (hour, finish) = each((8, "12:47"), (14, "14:02"))
+    wait_until(hour, 30)
+    set_headcount_as(crew.ann, crew, 0, 4)
+    expect finish_of(crew) == finish
+  })
+}
+
+test "each stretch goes at its own pace" {
+  play(() => {
+    crew = chicago_crew()
+    wait_until(11, 0)
+    set_headcount_as(crew.ann, crew, 0, 2)
+    wait_until(13, 0)
+    set_headcount_as(crew.ann, crew, 0, 4)
+    expect crew.board().reckoned?.packed == 597 and finish_of(crew) == "14:16"
+  })
+}
+
+test "nothing is packed while a table has nobody" {
+  play(() => {
+    crew = chicago_crew()
+    wait_until(12, 0)
+    set_headcount_as(crew.bo, crew, 1, 0)
+    expect finish_of(crew) is none
+    wait_until(12, 30)
+    set_headcount_as(crew.bo, crew, 1, 2)
+    expect finish_of(crew) == "14:32"
+  })
+}
+
+test "the first kit waits until the line first runs" {
+  play(() => {
+    crew = chicago_crew([3, 0])
+    wait_until(9, 20)
+    set_headcount_as(crew.bo, crew, 1, 2)
+    expect finish_of(crew) == "14:22"
+  })
+}
+
+fn count_kits(crew: Crew, packed: Int, at: time.TimeOfDay) {
+  seen = Seen.of(crew.board().tally)
+  crew.bo.send(Server.counts.record_tally(crew.day_id, seen, Tally { packed, at }))
+}
+
+fn clear_count(crew: Crew) {
+  crew.bo.send(Server.counts.clear_tally(crew.day_id, Seen.of(crew.board().tally)))
+}
+
+fn edit_details(crew: Crew, details: Details) {
+  _ = crew.admin.send(Server.planning.update(crew.day_id, Edit.of(crew.board().details, details)))
+}
+
+test "a change outlasts a count, but not a new zone or date" {
+  play(() => {
+    (crew, was) = (chicago_crew(), chicago_details())
+    wait_until(13, 0)
+    set_headcount_as(crew.ann, crew, 0, 4)
+    wait_until(13, 10)
+    expect count_kits(crew, 601, clock(13, 11)) fails e
+      and e.message == "That time hasn't come yet."
+    count_kits(crew, 601, clock(12, 30))
+    expect finish_of(crew) == "13:53"
+    moved = each(
+      Details { ..was, zone: "America/New_York" },
+      Details { ..was, date: was.date.with_day(2) },
+    )
+    expect edit_details(crew, moved) fails e and e.message.ends_with("Clear the count first.")
+    clear_count(crew)
+    expect finish_of(crew) == "13:46"
+    for details in [moved, was] {
+      edit_details(crew, details)
+      expect finish_of(crew) == "12:47"
+    }
+  })
+}
+
+// From 8:00, 87 kits are packed by 8:30. The other 814 take 3 hours, 23 minutes and 30 seconds.
+test "an earlier start doesn't take with it a change that was made before the old one" {
+  play(() => {
+    crew = chicago_crew()
+    wait_until(8, 30)
+    set_headcount_as(crew.ann, crew, 0, 4)
+    edit_details(crew, Details { ..chicago_details(), starts: clock(8, 0) })
+    expect finish_of(crew) == "11:54"
+  })
+}
+
+test "a day that was counted early stays finished when everyone leaves" with test_tabs {
+  play(() => {
+    crew = chicago_crew()
+    wait_until(14, 0)
+    count_kits(crew, 901, clock(13, 50))
+    for at, captain in [crew.ann, crew.bo] { set_headcount_as(captain, crew, at, 0) }
+    expect crew.tab(crew.ann).texts(css(".stats div > *"))
+      == ["Finished", "1:50 PM", "1 h 10 min to spare"]
+    expect crew.ann.open_tab("/").is_visible("All packed")
+    clear_count(crew)
+    expect finish_of(crew) is none
+  })
+}
+
+test "on a day from an earlier release, a change still counts from the start" {
+  tables = [
+    Table { id: 1, name: "Table 1", volunteers: 3, steps: [step(2, 20), step(3, 40)] },
+    Table { id: 4, name: "Table 2", volunteers: 2, steps: [step(5, 20)] },
+  ]
+  play_with_old_day(Day { details: chicago_details(), tables, next_id: 6 }, () => {
+    crew = crew_for(old_day_id)
+    wait_until(each(8, 13, 15), 0)
+    expect finish_of(crew) == "14:02"
+    set_headcount_as(crew.ann, crew, 0, 4)
+    expect finish_of(crew) == "12:47"
+  })
+}
+
+// One table has one step of this many seconds.
+fn one_table_day(details: Details, seconds: Int, volunteers: Int) -> Day {
+  Day { details, tables: [Table { id: 1, name: "Table 1", volunteers, steps: [step(2, seconds)] }] }
+}
+
+// A third of a kit and then two thirds make a whole one, just as the line stops for an hour.
+test "parts of a kit carry over exactly" {
+  var saved = one_table_day(Details { ..chicago_details(), kits: 2 }, 180, 1)
+  for (at, volunteers) in [(clock(9, 4), 2), (clock(9, 5), 0), (clock(10, 5), 1)] {
+    saved = saved.as_of(saved.details.moment_of(at))
+    saved.tables[0].volunteers = volunteers
+  }
+
+  expect forecast.of(saved)?.finish == 9 * 60 + 5
+}
+
+// From midnight, one volunteer takes 4 hours, and four take 1 hour and 45 seconds.
+test "the finish allows for a change of the clocks, and so does the time that a move saves" {
+  (changes_on, hour) = each(("2027-03-14", 5), ("2027-11-07", 3))
+  date = time.Date.parse(changes_on) else never
+  details = Details { ..chicago_details(), date, kits: 240, starts: clock(0, 0) }
+  slow = forecast.of(one_table_day(details, 60, 1)) else never
+  fast = forecast.of(one_table_day(details, 60, 4)) else never
+  expect slow.finish == hour * 60 and fast.finish == 61
+  expect slow.finish_since_1970 - fast.finish_since_1970 == 179
 }
 
 test "the screen says how many kits are reckoned to be packed" with test_tabs {
@@ -170,17 +317,11 @@ fn carry_out(crew: Crew, deed: Deed, minute: Int) {
       edit_details(crew, Details { ..shown.details, starts: clock(8, 40).plus(1m * by) })
     }
     :count(hundreds, ago) => {
-      tally = Tally { packed: 100 * hundreds + 1, at: clock(0, 0).plus(1m * (minute - ago)) }
-      if tally.at >= starts {
-        crew.bo.send(Server.counts.record_tally(id, Seen.of(shown.tally), tally))
-      }
+      at = clock(0, 0).plus(1m * (minute - ago))
+      if at >= starts { count_kits(crew, 100 * hundreds + 1, at) }
     }
-    :clear_count => crew.bo.send(Server.counts.clear_tally(id, Seen.of(shown.tally)))
+    :clear_count => clear_count(crew)
   }
-}
-
-fn edit_details(crew: Crew, details: Details) {
-  _ = crew.admin.send(Server.planning.update(crew.day_id, Edit.of(crew.board().details, details)))
 }
 
 // Any table's work here is a multiple of 10 up to 220, so it divides this and the parts are exact.

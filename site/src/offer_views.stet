@@ -33,7 +33,9 @@ view OfferCard(shown: Board, open: ShownOffer) {
         <span>{load_change(shown, @passing.giver_id, open.outcome.giver_load)}</span>
         <span>{load_change(shown, @passing.receiver_id, open.outcome.receiver_load)}</span>
         <Effect now={shown.forecast} outcome={open.outcome}/>
-        if open.outcome.forecast is some(after) { <span>"Done at {wording.clock(after.finish)}"</span> }
+        if open.outcome.forecast is some(after) {
+          <span>"Done at {wording.clock(after.finish)}"</span>
+        }
       </p>
       <small class="muted">
         "Offered " <RelativeTime at={open.made_at} is_past={true}/>
