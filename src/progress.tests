@@ -206,6 +206,25 @@ test "parts of a kit carry over exactly" {
   expect forecast.of(saved)?.finish == 9 * 60 + 5
 }
 
+// The fractions are at their longest here. The first kit takes an hour, and 24 h 30 min at each
+// headcount then pack 73 and a half more. The other 999,925 and a half take 30 minutes each.
+test "a day can change in every minute until it's over" {
+  details = Details {
+    ..chicago_details(),
+    zone: "Pacific/Kiritimati",
+    kits: 1_000_000,
+    starts: clock(0, 0),
+  }
+
+  var saved = one_table_day(details, 3_600, 2)
+  for minute in 1..=3_000 {
+    saved = saved.as_of(details.moment_of(details.starts) + 1m * minute)
+    saved.tables[0].volunteers = 2 - minute % 2
+  }
+
+  expect forecast.of(saved)?.finish == 3_000 + 999_925 * 30 + 15
+}
+
 // From midnight, one volunteer takes 4 hours, and four take 1 hour and 45 seconds.
 test "the finish allows for a change of the clocks, and so does the time that a move saves" {
   (changes_on, hour) = each(("2027-03-14", 5), ("2027-11-07", 3))
