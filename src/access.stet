@@ -58,6 +58,7 @@ pub fn day(db: State, user: User, id: Str) -> Day {
 
 // A day's latest events by their ids, newest first.
 pub fn events(db: State, user: User, day_id: Str, most: Size) -> Map<Text, Event> {
+  claim succeeds == may_see(db, user, day_id)
   claim if succeeds {
     db.days.row(day_id) is some(stored) and open_day(user, stored) is not none
   }

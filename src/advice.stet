@@ -3,7 +3,7 @@
 import ../share/values { Headcount }
 import ./advice_spec {
   are_all_slower, is_faster, are_real, can_add_volunteer, can_pass, has_every_handover,
-  has_every_volunteer, is_advice, is_handover_idea, is_volunteer_idea, with_volunteer,
+  has_every_volunteer, has_handover, is_advice, is_handover_idea, is_volunteer_idea, with_volunteer,
 }
 import ./forecast { Forecast }
 import ./handover { Handover }
@@ -47,6 +47,11 @@ fn handover_ideas(so_far: Progress) -> List<Idea> {
 
   var ideas = List<Idea>()
   for from in 0..so_far.saved.tables.size {
+    invariant every at in 0..from {
+      has_handover(ideas, so_far.saved, at, at - 1)
+        and has_handover(ideas, so_far.saved, at, at + 1)
+    }
+
     if handover_idea(so_far, from, from - 1) is some(idea) { ideas.push(idea) }
     if handover_idea(so_far, from, from + 1) is some(idea) { ideas.push(idea) }
   }

@@ -62,7 +62,7 @@ pub spec fn has_every_handover(ideas: [Idea], saved: Day) -> Bool {
   }
 }
 
-spec fn has_handover(ideas: [Idea], saved: Day, from: Int, to: Int) -> Bool {
+pub spec fn has_handover(ideas: [Idea], saved: Day, from: Int, to: Int) -> Bool {
   not can_pass(saved.tables, from, to)
     or any idea in ideas { is_handover_idea(idea, saved, from, to) }
 }

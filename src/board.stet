@@ -89,6 +89,7 @@ export query show(user: User, db: State, now: Now, id: Text) -> Board {
 
   // Each move is tried on the day that `access.day_to_change` would give for making it now.
   so_far = progress.of(saved.as_of(now))
+  prove identical(so_far.saved, saved.as_of(now)) and identical(so_far.saved.tables, saved.tables)
   shown.reckoned = so_far.reckoned()
   if shown.forecast is some(predicted) and shown.kits_left > 0 {
     shown.advice = advice.for_day(so_far, predicted)
@@ -96,6 +97,9 @@ export query show(user: User, db: State, now: Now, id: Text) -> Board {
 
   shown.offers = saved.offers.map(open => shown_offers.describe(db, user, so_far, open))
   shown.possible_offers = shown_offers.possible(user, so_far)
+  prove shows_advice(shown, saved, now)
+  prove shows_outcomes(shown, so_far.saved)
+  prove shows_offers(shown, saved, now)
   shown
 }
 

@@ -6,6 +6,7 @@ import ./forecast_spec {
 }
 import ./line { Table }
 import ./progress { Progress }
+import ./stretch_lemmas { takes_its_time }
 
 pub data Forecast {
   pace: Pace,
@@ -62,7 +63,23 @@ pub fn of(saved: Day) -> Forecast? {
     }
   }
 
-  going_on(progress.of(saved), saved.tables)
+  predicted = try going_on(progress.of(saved), saved.tables)
+  spec seconds = predicted.finish_since_1970 * 60 - since
+  if saved.stretches.is_empty() {
+    proof takes_its_time(
+      predicted.finish_since_1970,
+      saved,
+      stations_of(saved.tables).sum(it => it.work),
+      predicted.pace,
+    )
+    prove every table in saved.tables {
+      saved.kits_left() * table.work() <= seconds * table.volunteers
+    } by {
+      keeps_up(predicted.pace, table.work(), table.volunteers, saved.kits_left(), seconds)
+    }
+  }
+
+  predicted
 }
 
 // The forecast if these tables carry on from where the day's stretches end.
@@ -71,7 +88,9 @@ pub fn going_on(so_far: Progress, tables: [Table]) -> Forecast? {
   claim result?.pace == pace_of(tables)
 
   line_pace = try pace_of(tables)
-  minute = so_far.finish(line_pace, tables.sum(table => table.work()))
+  work = tables.sum(table => table.work())
+  prove work == stations_of(tables).sum(it => it.work)
+  minute = so_far.finish(line_pace, work)
   Forecast {
     pace: line_pace,
     slowest_ids: ids_at(line_pace, tables),

@@ -1,7 +1,8 @@
 // What makes a forecast right, in the terms of NOTES.md. None of this file is built, and it calls
-// none of the code that it judges, so that one slip can't change both. It takes day.stet's word
-// for what the clock in a day's zone shows.
+// none of the code that it judges, so that one slip can't change both.
 import time
+import tzdata
+import zone { LocalTime, Zone }
 import ../share/pace { Pace }
 import ./day { Day, Stretch }
 import ./forecast { Forecast }
@@ -26,7 +27,7 @@ pub spec fn is_forecast(predicted: Forecast?, saved: Day, stations: [Station]) -
   can_run(stations)
     and is_pace(found.pace, stations)
     and found.slowest_ids == ids_working_at(found.pace, stations)
-    and found.finish == saved.details.on_the_clock(found.finish_since_1970)
+    and found.finish == shown_at(found.finish_since_1970, saved)
     and is_finish(found.finish_since_1970, saved, stations.sum(it => it.work), found.pace)
 }
 
@@ -65,9 +66,16 @@ pub spec fn works_at(station: Station, found: Pace) -> Bool {
 
 // Whether this is the finish, if the line has this pace and work once its stretches have ended.
 pub spec fn is_finish(minute: Int, saved: Day, all_work: Int, found: Pace) -> Bool {
-  from = first_counted(saved, saved.stretches)
-    else (end_of(second_at(saved.details.starts, saved), saved.stretches) + all_work)
+  opaque
+
+  from = going_from(saved, saved.stretches, all_work)
   is_last_minute(minute, from, kits_to_follow(saved), saved.stretches, found)
+}
+
+// If the line hasn't run yet, it first runs when these stretches have ended.
+pub spec fn going_from(saved: Day, stretches: [Stretch], all_work: Int) -> Int {
+  first_counted(saved, stretches)
+    else (end_of(second_at(saved.details.starts, saved), stretches) + all_work)
 }
 
 // The forecast goes on from the count, or else from the first kit. This is when that was, or none
@@ -114,6 +122,9 @@ pub spec fn left_at(
   stretches: [Stretch],
   latest: Pace?,
 ) -> Fraction {
+  claim result.per_kit >= 0 and (kits > 0 or result.parts <= 0)
+  claim if second <= from { result == Fraction { parts: kits, per_kit: 1 } }
+
   began = end_of(from, stretches)
   left = match stretches.last() {
     some(last) =>
@@ -138,10 +149,36 @@ pub spec fn less_packed(left: Fraction, seconds: Int, going: Pace) -> Fraction {
 
 // When these stretches have all ended, or `from` if that's later.
 pub spec fn end_of(from: Int, stretches: [Stretch]) -> Int {
+  claim from <= result and every it in stretches { it.until * 60 <= result }
+  claim from == result or any it in stretches { it.until * 60 == result }
+
   last = stretches.last() else return from
   max(end_of(from, stretches[..stretches.size - 1]), last.until * 60)
 }
 
+// ## The day's clock
+
+// A time that the clock repeats is the first, and one that it skips moves forward.
 pub spec fn second_at(clock: time.TimeOfDay, saved: Day) -> Int {
-  saved.details.moment_of(clock).seconds()
+  opaque
+
+  match zone_of(saved).to_moment(LocalTime { date: saved.details.date, time: clock }) {
+    :unique(at) | :ambiguous(at, _) | :skipped(_, at) => at.seconds()
+  }
+}
+
+// What it shows at this minute, in minutes from the midnight that begins the day.
+pub spec fn shown_at(minute: Int, saved: Day) -> Int {
+  opaque
+
+  ahead = zone_of(saved).offset_at(Moment.epoch() + 1m * minute).seconds
+  (minute * 60 + ahead - saved.details.date.start_of_day().seconds()).floor_div(60)
+}
+
+spec fn zone_of(saved: Day) -> Zone {
+  if saved.details.zone is some(name) and tzdata.load(name) is some(found) {
+    found
+  } else {
+    Zone.new_utc()
+  }
 }

@@ -4,8 +4,10 @@ import big { Integer }
 import ../share/pace { Pace }
 import ./day { Day, Stretch }
 import ./forecast_spec {
-  Fraction, end_of, first_counted, is_finish, is_last_minute, kits_to_follow, left_at, second_at,
+  Fraction, end_of, first_counted, going_from, is_finish, is_last_minute, kits_to_follow, left_at,
+  less_packed, second_at,
 }
+import ./stretch_lemmas { finishes_after, runs_out, runs_out_after, same_until_end }
 
 // It's worked out once, and then serves for each line that might carry on from there.
 pub type Progress { pub readonly saved: Day, stage: Stage }
@@ -26,7 +28,12 @@ pub fn of(saved: Day) -> Progress {
     with_left(saved.kits_left(), since(saved))
   }
 
-  for stretch in saved.stretches { stage = stage.after(stretch, saved.details.kits) }
+  for at in 0..saved.stretches.size {
+    invariant is_stage(stage, saved, saved.stretches[..at])
+
+    stage = stage.after(saved, at)
+  }
+
   Progress { saved, stage }
 }
 
@@ -34,11 +41,18 @@ pub fn of(saved: Day) -> Progress {
 pub fn Progress.finish(self, line_pace: Pace, work: Int) -> Int {
   claim is_finish(result, @saved, work, line_pace)
 
-  match @stage.once_running(work, @saved.details.kits) {
+  spec from = going_from(@saved, @saved.stretches, work)
+  spec kits = kits_to_follow(@saved)
+  running = @stage.once_running(work, @saved.details.kits)
+  prove is_under_way(running, from, kits, @saved.stretches)
+  minute = match running {
     :packing(left) => left.finish(line_pace)
-    :done(minute) => minute
+    :done(finish) => finish
     :not_yet_run(_) => never
   }
+
+  proof finishes_at(minute, running, from, kits, @saved.stretches, line_pace)
+  minute
 }
 
 // The whole kits that are taken to be done by a minute on the day's clock.
@@ -63,22 +77,35 @@ fn since(saved: Day) -> Int {
   saved.details.moment_of(saved.tally?.at else saved.details.starts).seconds()
 }
 
-fn Stage.after(take self, stretch: Stretch, kits: Int) -> Stage {
+// Goes through the day's stretch at this position.
+fn Stage.after(take self, saved: Day, at: Size) -> Stage {
+  proved require at < saved.stretches.size and is_stage(self, saved, saved.stretches[..at])
+  claim is_stage(result, saved, saved.stretches[..at + 1])
+
+  stretch = saved.stretches[at]
   until = stretch.until * 60
   if self is :not_yet_run(second) and (stretch.pace is none or until <= second) {
     return :not_yet_run(max(second, until))
   }
 
-  running = @once_running(stretch.work, kits)
-  if running is :packing(left) and left.second < until {
-    left.go_on(until, stretch.pace)
-  } else {
-    running
+  spec from = going_from(saved, saved.stretches[..at], stretch.work)
+  running = @once_running(stretch.work, saved.details.kits)
+  prove is_under_way(running, from, kits_to_follow(saved), saved.stretches[..at])
+  spec before = running
+  next = match running {
+    :packing(left) if left.second < until => left.go_on(until, stretch.pace)
+    else => running
   }
+
+  proof stays_under_way(before, next, from, kits_to_follow(saved), saved.stretches[..at + 1])
+  prove first_counted(saved, saved.stretches[..at + 1]) == from
+  next
 }
 
 // The first kit has to pass through every step. The line is then full, so only its pace matters.
 fn Stage.once_running(take self, work: Int, kits: Int) -> Stage {
+  require work >= 0
+
   if self is :not_yet_run(second) { with_left(kits - 1, second + work) } else { self }
 }
 
@@ -88,6 +115,10 @@ fn with_left(kits: Int, second: Int) -> Stage {
 }
 
 fn Packing.go_on(self, until: Int, line_pace: Pace?) -> Stage {
+  claim if @has_some() and @second < until and until % 60 == 0 {
+    follows(result, self, until, line_pace)
+  }
+
   going = line_pace else return :packing(Packing { ..self, second: until })
   minute = @finish(going)
   if minute * 60 <= until { return :done(minute) }
@@ -104,25 +135,37 @@ fn Packing.whole_kits(self) -> Int {
 }
 
 fn Packing.finish(self, line_pace: Pace) -> Int {
+  claim if @has_some() { runs_out(result, @fraction(), @second, line_pace) }
+
   (work, hands) = (@parts.mul_int(line_pace.seconds), @per_kit.mul_int(line_pace.volunteers))
   seconds = work.div_rounded(hands, :ceiling)?.to_int() else panic("a day's work has limits")
+  prove if @has_some() {
+    runs_out((@second + max(seconds, 1)).ceil_div(60), @fraction(), @second, line_pace)
+  } by {
+    runs_out_after(seconds, @fraction(), @second, line_pace)
+  }
 
   // Something is left at `second`, so the finish is after it.
   (@second + max(seconds, 1)).ceil_div(60)
 }
 
+// ## Proof
+
 // Whether this is where the day stands once these stretches have ended.
 spec fn is_stage(stage: Stage, saved: Day, stretches: [Stretch]) -> Bool {
-  kits = kits_to_follow(saved)
-  from = first_counted(saved, stretches)
-    else return stage is :not_yet_run(second)
+  match first_counted(saved, stretches) {
+    some(from) => is_under_way(stage, from, kits_to_follow(saved), stretches)
+    none => stage is :not_yet_run(second)
       and second == end_of(second_at(saved.details.starts, saved), stretches)
+  }
+}
+
+spec fn is_under_way(stage: Stage, from: Int, kits: Int, stretches: [Stretch]) -> Bool {
   match stage {
     :not_yet_run(_) => false
     :packing(left) => left.second == end_of(from, stretches)
       and left.fraction() == left_at(left.second, from, kits, stretches, none)
-      and left.parts.value() > 0
-      and left.per_kit.value() > 0
+      and left.has_some()
     :done(minute) => if kits == 0 {
       minute == from.ceil_div(60)
     } else {
@@ -131,6 +174,60 @@ spec fn is_stage(stage: Stage, saved: Day, stretches: [Stretch]) -> Bool {
   }
 }
 
+spec fn Packing.has_some(self) -> Bool { @parts.value() > 0 and @per_kit.value() > 0 }
+
 spec fn Packing.fraction(self) -> Fraction {
   Fraction { parts: @parts.value(), per_kit: @per_kit.value() }
+}
+
+// Whether this is the stage at `until`, if the line goes on from `left` at this pace.
+spec fn follows(next: Stage, left: Packing, until: Int, line_pace: Pace?) -> Bool {
+  match (next, line_pace) {
+    (:done(minute), some(going)) =>
+      minute * 60 <= until and runs_out(minute, left.fraction(), left.second, going)
+    (:packing(rest), some(going)) => rest.second == until
+      and rest.has_some()
+      and rest.fraction() == less_packed(left.fraction(), until - left.second, going)
+    (:packing(rest), none) => rest.second == until and rest.fraction() == left.fraction()
+    else => false
+  }
+}
+
+proof fn finishes_at(
+  minute: Int,
+  stage: Stage,
+  from: Int,
+  kits: Int,
+  stretches: [Stretch],
+  going: Pace,
+) {
+  require is_under_way(stage, from, kits, stretches)
+  require if stage is :done(finish) { minute == finish }
+  require if stage is :packing(left) { runs_out(minute, left.fraction(), left.second, going) }
+  claim is_last_minute(minute, from, kits, stretches, going)
+
+  finishes_after(minute, from, kits, stretches, going)
+}
+
+proof fn stays_under_way(stage: Stage, next: Stage, from: Int, kits: Int, stretches: [Stretch]) {
+  require stretches.size > 0
+
+  spec earlier = stretches[..stretches.size - 1]
+  spec last = stretches[stretches.size - 1]
+
+  require is_under_way(stage, from, kits, earlier)
+  require match stage {
+    :packing(left) if left.second < last.until * 60 =>
+      follows(next, left, last.until * 60, last.pace)
+    else => identical(next, stage)
+  }
+
+  claim is_under_way(next, from, kits, stretches)
+
+  same_until_end(end_of(from, stretches), from, kits, stretches, none)
+  if next is :done(minute) {
+    if last.pace is some(going) { finishes_at(minute, stage, from, kits, earlier, going) }
+    same_until_end(minute * 60, from, kits, stretches, none)
+    same_until_end(minute * 60 - 60, from, kits, stretches, none)
+  }
 }

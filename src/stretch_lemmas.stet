@@ -1,0 +1,55 @@
+// Lemmas about the kits that are left as one stretch follows another. None of this file is built.
+import ../share/pace { Pace }
+import ./day { Day, Stretch }
+import ./forecast_spec {
+  Fraction, end_of, is_finish, is_last_minute, left_at, less_packed, second_at,
+}
+
+// Whether this is the first whole minute by which what was left at `second` is packed, at one pace.
+pub spec fn runs_out(minute: Int, left: Fraction, second: Int, going: Pace) -> Bool {
+  seconds = minute * 60 - second
+  (seconds > 0 and less_packed(left, seconds, going).parts <= 0)
+    and (seconds <= 60 or less_packed(left, seconds - 60, going).parts > 0)
+}
+
+pub proof fn runs_out_after(seconds: Int, left: Fraction, second: Int, going: Pace) {
+  spec work = left.parts * going.seconds
+  spec hands = left.per_kit * going.volunteers
+
+  require left.parts > 0 and left.per_kit > 0 and (seconds - 1) * hands < work <= seconds * hands
+
+  claim runs_out((second + max(seconds, 1)).ceil_div(60), left, second, going)
+}
+
+// The finish follows from just what's left when the stretches end.
+pub proof fn finishes_after(minute: Int, from: Int, kits: Int, stretches: [Stretch], going: Pace) {
+  spec second = end_of(from, stretches)
+  spec left = left_at(second, from, kits, stretches, none)
+  claim if left.parts > 0 and runs_out(minute, left, second, going) {
+    is_last_minute(minute, from, kits, stretches, going)
+  }
+}
+
+// Until a stretch ends, it makes no difference how the line goes after it.
+pub proof fn same_until_end(
+  second: Int,
+  from: Int,
+  kits: Int,
+  stretches: [Stretch],
+  latest: Pace?,
+) {
+  claim if stretches.last() is some(last) and second <= end_of(from, stretches) {
+    left_at(second, from, kits, stretches, latest)
+      == left_at(second, from, kits, stretches[..stretches.size - 1], last.pace)
+  }
+}
+
+// A line that has never changed takes at least its pace for each kit, even the first.
+pub proof fn takes_its_time(minute: Int, saved: Day, work: Int, going: Pace) {
+  require saved.stretches.is_empty()
+    and going.seconds <= work
+    and is_finish(minute, saved, work, going)
+
+  spec since = second_at(saved.tally?.at else saved.details.starts, saved)
+  claim saved.kits_left() * going.seconds <= (minute * 60 - since) * going.volunteers
+}
