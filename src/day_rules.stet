@@ -133,6 +133,16 @@ pub fn changes_count_alone(before: Day, after: Day) -> Bool {
   before.tally == after.tally or (before.details == after.details and before.tables == after.tables)
 }
 
+// Whatever the line becomes, what's on record of it until this minute is the same. Only a new date
+// or zone starts afresh.
+pub fn keeps_the_past(before: Day, after: Day, now: Moment) -> Bool {
+  if before.details.date != after.details.date or before.details.zone != after.details.zone {
+    return after.stretches.is_empty()
+  }
+
+  after.as_of(now).stretches == before.as_of(now).stretches
+}
+
 // Whether all that's the coordinators' to decide is as it was.
 pub fn keeps_plan(before: Day, after: Day) -> Bool {
   before.details == after.details

@@ -111,6 +111,18 @@ pub spec fn is_last_minute(
     and (before < from or left_at(before, from, kits, stretches, latest).parts > 0)
 }
 
+// The kits that are reckoned to be left at this second, or none before the count or the first kit.
+pub spec fn reckoned_left(second: Int, saved: Day, all_work: Int, latest: Pace?) -> Fraction? {
+  opaque
+
+  from = going_from(saved, saved.stretches, all_work)
+  if second < from or (latest is none and first_counted(saved, saved.stretches) is none) {
+    return none
+  }
+
+  left_at(second, from, kits_to_follow(saved), saved.stretches, latest)
+}
+
 pub spec data Fraction { parts: Int, per_kit: Int }
 
 // How many kits are left at `second`, of the `kits` that were left at `from`. The line goes through

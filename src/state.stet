@@ -160,6 +160,11 @@ pub State is saved_state.Stored {
     kept_in_time = tx.keeps_rule("a day that's over can't be changed", in_time)
     proved require kept_in_time
 
+    same_past =
+      all_edits(before, after, (was, is_now) => day_rules.keeps_the_past(was, is_now, now))
+    kept_same_past = tx.keeps_rule("a change counts from the minute in which it's made", same_past)
+    proved require kept_same_past
+
     only_added = history.all_changes(
       before.history,
       (key, old_event, _) => old_event is none or not days.has(key.0),

@@ -227,6 +227,19 @@ test "no edit of the day or its line touches the count" {
     == "no edit of the day or its line touches the count"
 }
 
+test "a change counts from the minute in which it's made, unless the day starts afresh" {
+  rule = "a change counts from the minute in which it's made"
+  now = sample_day().details.date.at(clock(10, 0)) + 40s
+  var changed = sample_day().as_of(now - 40s)
+  changed.tables[1].volunteers = 9
+  expect broken_rule("bo", sample_day(), changed, now: now) is none
+  expect broken_rule("bo", sample_day(), changed, now: each(now - 1m, now + 1m)) == rule
+  expect broken_rule("bo", sample_day(), Day { ..changed, stretches: [] }, now: now) == rule
+  changed.details.zone = "Asia/Tokyo"
+  expect broken_rule("di", sample_day(), changed, now: now) == rule
+  expect broken_rule("di", sample_day(), Day { ..changed, stretches: [] }, now: now) is none
+}
+
 test "only a coordinator changes the plan" {
   (user_id, rule) = each(("di", none), ("ann", some("only a coordinator changes the plan")))
   expect broken_rule(user_id, none, sample_day()) == rule

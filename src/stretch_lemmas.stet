@@ -1,8 +1,10 @@
 // Lemmas about the kits that are left as one stretch follows another. None of this file is built.
 import ../share/pace { Pace }
-import ./day { Day, Stretch }
+import ./day { Day, Stretch, has_begun }
+import ./forecast { pace_of }
 import ./forecast_spec {
-  Fraction, end_of, is_finish, is_last_minute, left_at, less_packed, second_at,
+  Fraction, end_of, going_from, is_finish, is_last_minute, kits_to_follow, left_at, less_packed,
+  reckoned_left, second_at,
 }
 
 // Whether this is the first whole minute by which what was left at `second` is packed, at one pace.
@@ -52,4 +54,29 @@ pub proof fn takes_its_time(minute: Int, saved: Day, work: Int, going: Pace) {
 
   spec since = second_at(saved.tally?.at else saved.details.starts, saved)
   claim saved.kits_left() * going.seconds <= (minute * 60 - since) * going.volunteers
+}
+
+// Whatever work and pace the line is given now, as many kits are left at each second until this
+// minute began.
+pub proof fn no_change_rewrites_the_past(
+  saved: Day,
+  now: Moment,
+  second: Int,
+  work: Int,
+  latest: Pace?,
+) {
+  require saved.details.zone is not none and has_begun(saved.details.date, now)
+  require second <= now.seconds().floor_div(60) * 60
+
+  spec old_work = saved.tables.sum(table => table.work())
+
+  require old_work > 0 and work > 0  // A line always has a step.
+
+  claim reckoned_left(second, saved.as_of(now), work, latest)
+    == reckoned_left(second, saved, old_work, pace_of(saved.tables))
+
+  spec stretches = saved.as_of(now).stretches
+  spec from = going_from(saved, stretches, work)
+  same_until_end(second, from, kits_to_follow(saved), stretches, latest)
+  same_until_end(second, from, kits_to_follow(saved), stretches, pace_of(saved.tables))
 }
