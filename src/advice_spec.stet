@@ -88,6 +88,26 @@ pub spec fn leads_to(passing: Handover, predicted: Forecast?, saved: Day) -> Boo
   }
 }
 
+// Whether the forecast for the day `after` this handover is the one that it was said to lead to.
+pub spec fn keeps_promise(passing: Handover, saved: Day, after: Day) -> Bool {
+  every predicted: Forecast? {
+    not is_forecast(predicted, after, stations_of(after.tables))
+      or leads_to(passing, predicted, saved)
+  }
+}
+
+pub proof fn only_tables_differ(passing: Handover, saved: Day, after: Day, from: Int, to: Int) {
+  require is_handover(passing, saved.tables, from, to)
+  require identical(stations_of(after.tables), after_passing(saved.tables, passing.step, from, to))
+  require identical(after, Day { ..saved, tables: after.tables, offers: after.offers })
+  claim keeps_promise(passing, saved, after)
+
+  spec stations = stations_of(after.tables)
+  prove every predicted: Forecast? {
+    is_forecast(predicted, after, stations) == is_forecast(predicted, saved, stations)
+  }
+}
+
 pub spec fn is_handover(passing: Handover, tables: [Table], from: Int, to: Int) -> Bool {
   end_step(tables, from, to) == passing.step
     and (passing.giver_id, passing.receiver_id) == (tables[from].id, tables[to].id)

@@ -3,7 +3,10 @@ import calls { Edit, Seen }
 import server/backend { Tx, User }
 import ../share/values { Headcount }
 import ./access
+import ./advice_spec { with_volunteer }
 import ./day { Tally }
+import ./forecast { Forecast }
+import ./forecast_spec { is_forecast, stations_of }
 import ./history
 import ./line
 import ./state { State }
@@ -16,6 +19,17 @@ export mutation set_headcount(
   table_id: Int,
   change: Edit<Headcount>,
 ) -> Headcount {
+  // With one more volunteer, the day's forecast is the one that the advice promises in this minute.
+  claim if succeeds
+      and (old db).day_with(day_id) is some(before)
+      and line.position_of(before.tables, table_id) is some(place)
+      and result == before.tables[place].volunteers + 1 {
+    db.day_with(day_id) is some(after) and every predicted: Forecast? {
+      is_forecast(predicted, after, stations_of(after.tables))
+        == is_forecast(predicted, before.as_of(tx.now), with_volunteer(before.tables, place))
+    }
+  }
+
   var saved = access.day_to_change(db, user, day_id, tx.now)
   at = saved.find_table(table_id)
   access.check_may_count(user, saved.tables[at])

@@ -2,6 +2,7 @@
 import calls { Seen }
 import server/backend { Tx, User }
 import ./access
+import ./advice_spec { keeps_promise, only_tables_differ }
 import ./day { Day, is_over }
 import ./day_rules
 import ./handover { Handover }
@@ -78,6 +79,13 @@ export mutation accept(
       and not after.offers.has(asked)
   }
 
+  // The day's forecast is then the one that its screen promises for this handover in this minute.
+  claim if succeeds {
+    (old db).day_with(day_id) is some(before)
+      and db.day_with(day_id) is some(after)
+      and keeps_promise(seen.value.handover, before.as_of(tx.now), after)
+  }
+
   // The receiving captain isn't refused, as long as their screen is up to date.
   claim if (old db).day_with(day_id) is some(was)
       and not is_over(was.details.date, (old tx).now)
@@ -110,11 +118,14 @@ fn after_accepting(saved: Day, open: Offer) -> Day {
   claim day_rules.keeps_plan(saved, kept)
   claim day_rules.moves_only_by_offer(saved, kept, captain_id, open.id)
   claim day_rules.ends_only_own_offers(saved, kept, captain_id)
+  claim keeps_promise(question_for(saved, open).handover, saved, kept)
 
   (from, to) = open.positions(saved.tables)
   var changed = copy saved
   line.hand_over(edit changed.tables, from, to)
   changed.close_offer(open.id)
+  spec passing = question_for(saved, open).handover
+  proof only_tables_differ(passing, saved, changed.without_lapsed_offers(), from, to)
   changed
 }
 

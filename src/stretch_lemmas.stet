@@ -80,3 +80,44 @@ pub proof fn no_change_rewrites_the_past(
   same_until_end(second, from, kits_to_follow(saved), stretches, latest)
   same_until_end(second, from, kits_to_follow(saved), stretches, pace_of(saved.tables))
 }
+
+// So two forecasts that are right for the same line have the same finish.
+pub proof fn has_one_finish(a: Int, b: Int, saved: Day, work: Int, going: Pace) {
+  require is_finish(a, saved, work, going) and is_finish(b, saved, work, going)
+  claim a == b
+
+  spec from = going_from(saved, saved.stretches, work)
+  stays_packed(
+    min(a, b) * 60,
+    max(a, b) * 60 - 60,
+    from,
+    kits_to_follow(saved),
+    saved.stretches,
+    going,
+  )
+}
+
+proof fn stays_packed(
+  second: Int,
+  later: Int,
+  from: Int,
+  kits: Int,
+  stretches: [Stretch],
+  latest: Pace?,
+) {
+  claim if second <= later and left_at(second, from, kits, stretches, latest).parts <= 0 {
+    left_at(later, from, kits, stretches, latest).parts <= 0
+  }
+
+  spec end = end_of(from, stretches)
+  if stretches.last() is some(last) {
+    stays_packed(
+      min(second, end),
+      min(later, end),
+      from,
+      kits,
+      stretches[..stretches.size - 1],
+      last.pace,
+    )
+  }
+}
