@@ -90,6 +90,8 @@ pub spec fn leads_to(passing: Handover, predicted: Forecast?, saved: Day) -> Boo
 
 // Whether the forecast for the day `after` this handover is the one that it was said to lead to.
 pub spec fn keeps_promise(passing: Handover, saved: Day, after: Day) -> Bool {
+  opaque
+
   every predicted: Forecast? {
     not is_forecast(predicted, after, stations_of(after.tables))
       or leads_to(passing, predicted, saved)

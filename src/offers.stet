@@ -115,7 +115,10 @@ fn after_accepting(saved: Day, open: Offer) -> Day {
   // The rules that are hardest to prove of `accept`, stated where there's less else to consider.
   spec kept = result.without_lapsed_offers()
   spec captain_id = open.terms.receiver_captain_id
+  claim identical(result, Day { ..saved, tables: result.tables, offers: result.offers })
+  claim every it in kept.offers { saved.offers.has(it) }
   claim day_rules.keeps_plan(saved, kept)
+  claim day_rules.counts_only_own_table(saved, kept, captain_id)
   claim day_rules.moves_only_by_offer(saved, kept, captain_id, open.id)
   claim day_rules.ends_only_own_offers(saved, kept, captain_id)
   claim keeps_promise(question_for(saved, open).handover, saved, kept)
