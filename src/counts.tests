@@ -161,15 +161,14 @@ test "while every kit is counted, the day shows as finished whatever its line is
     crew.cy.send(tallying(crew, 601, 10))
     set_headcount_as(crew.bo, crew, 1, each(0, 9))
     for from in each([1], [1, 1], [1, 1, 0]) { offers.hand_on(crew, from) }
-    list = crew.ann.open_tab("/")
-    expect list.texts(css(".outlook .badge")) == ["All packed"]
-    list.close()
 
     // The day is over by the second look.
     for _ in 0..2 {
       tab = crew.tab(crew.ann)
       expect tab.texts(css(".stats > :first-child > *")) == ["Finished", "10:00 AM", "2 h to spare"]
       expect not tab.screen().contains("There's no forecast")
+      tab.visit("/")
+      expect tab.texts(css(".outlook .badge")) == ["All packed"]
       tab.close()
       scenarios.wait(48h)
     }

@@ -58,13 +58,13 @@ view DayCard(listed: ListedDay) {
         <p>"You captain {locale.list(listed.my_tables)}"</p>
       }
     </div>
-    if not listed.is_over { <Outlook listed={listed}/> }
+    if listed.is_finished or not listed.is_over { <Outlook listed={listed}/> }
   </li>
 }
 
 view Outlook(listed: ListedDay) {
   <div class="outlook row">
-    if listed.offers_to_answer > 0 {
+    if listed.offers_to_answer > 0 and not listed.is_over {
       <span class="badge primary">
         "{listed.offers_to_answer.with_noun("offer", "offers")} to answer"
       </span>
