@@ -40,6 +40,9 @@ pub data Day {
 // there. Nothing is kept from before the date has begun, since no start can be that early.
 pub fn Day.as_of(self, now: Moment) -> Day {
   claim identical(result, Day { ..self, stretches: result.stretches })
+  claim every it in result.stretches {
+    @stretches.has(it) or (@details.zone is not none and 0 <= now.seconds() - it.until * 60 < 60)
+  }
 
   until = now.seconds().floor_div(60)
   is_on_record = @stretches.last() is some(last) and last.until >= until

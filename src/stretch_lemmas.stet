@@ -81,7 +81,7 @@ pub proof fn no_change_rewrites_the_past(
   same_until_end(second, from, kits_to_follow(saved), stretches, pace_of(saved.tables))
 }
 
-// So two forecasts that are right for the same line have the same finish.
+// Two forecasts that are right for the same line have the same finish.
 pub proof fn has_one_finish(a: Int, b: Int, saved: Day, work: Int, going: Pace) {
   require is_finish(a, saved, work, going) and is_finish(b, saved, work, going)
   claim a == b
