@@ -2,6 +2,8 @@
 
 A web app for planning a volunteer kit-packing day. A coordinator lists the steps and chooses a captain for each table. Captains enter their headcounts, and offer their first or last step to the next table. Everyone's screen shows the slowest table, the predicted finish, the handover or extra volunteer that would help most, and the way to the fastest line. On the day, a count of packed kits keeps the forecast true, and each table has a sign to print.
 
+Each day has a time zone, and a change to its line counts from the minute in which it's made. The app can't tell a late or corrected entry from a real change, so it treats them all alike. If a volunteer came at 10:00 and is only entered at 11:00, that hour is reckoned without them. A fresh count of the kits mends it.
+
     ADMIN_EMAIL=you@example.com ADMIN_PASSWORD=a-long-password stet run --watch
 
 Open http://127.0.0.1:8081, sign in with those, and press **Plan a day**, which offers a sample kit. To try an offer by yourself, make yourself the captain of two tables. The server also starts with no settings, but then nobody is a coordinator. It needs Node 22.15 or later.
@@ -14,9 +16,10 @@ These are proved of every mutation, and are also checked on every save (src/stat
 - No change to a day puts its steps out of order or gives one to two tables.
 - A step changes tables only in a change that accepts a current offer of it, and that's made by the receiving captain. Only the `accept` mutation can make such a change.
 - No change moves a step by passing it off as another, with a new id or by trading names. In two changes, a coordinator can still remove a step and add one like it, or give two steps each other's names.
-- An offer is only ever made in the name of the person who makes it, and only its two captains can end it while it's current, short of deleting the day. None stays open after it has lapsed, or comes back after it has ended.
+- An offer is only ever made in the name of the person who makes it, and only its two captains can end it while it's current, short of deleting the day. None is made to a captain who is disabled. None stays open after it has lapsed, or comes back after it has ended.
 - A captain can't change another table's headcount, or the day's details, steps, tables or captains, unless they're also a coordinator.
-- No change leaves the count of kits above the plan or before the start, unless an earlier release left it so and the change touches neither the count nor the details. A count isn't made for a time that hasn't come anywhere, and doesn't follow the day to another date. No change to a day's details or its line changes or clears it.
+- No change leaves the count of kits above the plan or before the start, unless an earlier release left it so and the change touches neither the count nor the details. A count isn't made for a time that hasn't come in the day's zone, or anywhere if it has none, and doesn't follow the day to another date or zone. No change to a day's details or its line changes or clears it.
+- No change alters the record of how the line was before that minute, except that a new date or zone clears it. So once a day with a zone has begun, changing its line leaves as many kits reckoned at every earlier second, given that the line has a step (src/stretch_lemmas.stet).
 - A day that's over isn't edited, and its history only goes when the day is deleted.
 
 These are proved of the queries and mutations that the page calls, and of the saved day that they read or write:
@@ -25,24 +28,25 @@ These are proved of the queries and mutations that the page calls, and of the sa
 - An offer is made on just the terms that the page sent. A day's screen is sent every open offer until the day is over, and each offer button's terms are for the step and the tables that it names, given that no two tables share an id.
 - An offer is current just while the terms in NOTES.md stand, given that no two tables share an id.
 - Accepting an offer moves the step that the captain was asked about, and isn't refused if their screen is up to date and the day isn't over. Only the receiving captain can decline an offer, and only its maker can take it back. Neither changes a table.
-- A day's screen is sent that day's tables, steps, headcounts and loads, and the forecast that src/forecast_spec.stet describes. The pace is that of the table with the most seconds of work per volunteer, and the tables named as slowest are just those that work at it. The finish is exactly the minute that NOTES.md describes, with clock times taken to the whole second. There's no forecast just when a table has steps and nobody to do them. The list of days has the same finish.
-- The screen is sent advice whenever there's a forecast and kits are left, until the day is over (src/advice_spec.stet). It lists just the handovers and extra volunteers that would leave the line running, up to 500 volunteers at a table, each with the forecast that it would lead to. None is faster than the first suggestion, no suggestion slows the line, and a handover comes first if it speeds up the line as much as a volunteer would. The forecast that's shown with an offer is right too.
-- A day's screen, and its place in the list, are given to just the coordinators and that day's captains. Anyone else is refused just as they would be if there were no such day, by each export that's listed in src/privacy.stet, which today is all that take a day's id. That says nothing of timing. Apart from the rules, only src/access.stet can open a saved day or its history.
+- A day's screen is sent that day's tables, steps, headcounts and loads, and the forecast that src/forecast_spec.stet describes. The pace is that of the table with the most seconds of work per volunteer, and the tables named as slowest are just those that work at it. The finish is exactly the minute that NOTES.md describes, with clock times taken to the whole second. There's no forecast just when a table has steps and nobody to do them. The list of days has the same finish. Both are told that the day is finished just while every kit is counted.
+- The screen is sent advice whenever there's a forecast and kits are left, until the day is over (src/advice_spec.stet). It lists just the handovers and extra volunteers that would leave the line running, up to 500 volunteers at a table, each with the forecast that it would lead to if it were made in that minute. None is faster than the first suggestion, no suggestion slows the line, and a handover comes first if it speeds up the line as much as a volunteer would. The forecast that's shown with an offer is right too. Accepting an offer, or entering one more volunteer, gives the finish that's promised for it in that minute.
+- A day's screen, and its place in the list, are given to just the coordinators and that day's captains. Anyone else is refused just as they would be if there were no such day, by each export that's listed in src/privacy.stet, which today is all that take a day's id. That says nothing of timing, and for the list of disabled captains it covers the function that the export calls. Apart from the rules, only src/access.stet can open a saved day or its history.
 
-The proofs take the word of Stet's libraries for storing rows and for who is signed in, and say nothing of a call that panics. They stop at what the server sends, so all that the page makes of it is only tested.
+The proofs take the word of Stet's libraries for storing rows, for time zones and for who is signed in, and say nothing of a call that panics. They stop at what the server sends, so all that the page makes of it is only tested.
 
 That no two tables share an id is only checked, on every save and when a new release starts.
 
 The rest is only tested:
 - when a date begins, when a time has come and when a day is over, which the claims above take from the code;
-- the fastest split (against trying every split), and the way to it;
+- the fastest split (against trying every split), the way to it, and the finish that it promises;
+- the number of kits that a screen says are reckoned to be packed, and which captains it marks as unable to sign in;
 - the second suggestion, which move is chosen when tables are tied for slowest, and the two tables' loads that are shown with an offer;
 - which offers a captain is given a button for, and where a screen is told that a table ends;
-- the limits on the number of steps and tables, on tables' names, and that a day finishes after it starts;
+- the limits on the number of steps and tables, on tables' names, that a day finishes after it starts, and that a new one has a zone;
 - accounts, roles and who may see an email address, and what the history says;
 - that other fair requests succeed, and save what was asked for.
 
-The scenes include stale screens, races, lost replies, crashes and strangers.
+The scenes include stale screens, races, lost replies, crashes and strangers. One makes changes of every kind at drawn times, and compares each finish with that of the day acted out second by second.
 
     stet prove --thorough
     stet test --thorough --scripts    # needs Chromium, and Python for the largest line
@@ -51,13 +55,15 @@ The scenes include stale screens, races, lost replies, crashes and strangers.
 ## Finding your way
 
 - src/line.stet, day.stet and offer.stet are the data, state.stet has the rules, and access.stet says who may do what.
-- src/forecast.stet, advice.stet and route.stet do the sums, with the search for the fastest split in share/split.stet. forecast_spec.stet and advice_spec.stet say what's proved of them.
+- src/progress.stet, forecast.stet, advice.stet and route.stet do the sums, with the search for the fastest split in share/split.stet. forecast_spec.stet and advice_spec.stet say what's proved of them.
 - src/board.stet is the query behind a day's screen, which starts in site/src/board_screen.stet.
 
 The page uses Stet's dialogs, menus, toasts, combobox and data table. It leaves out extra/sortable, since steps never change order and a drag can't wait for the other captain's answer. The people screen keeps the starter's list.
 
 ## Putting it online
 Stet's pages are experimental, and `stet doc KNOWN.pages` lists their known bugs.
+
+The time zones are built into the server, so it needs a newer build if a country changes its clocks. A release from before days had zones won't start on this one's data, so take a backup before you upgrade from one.
 
 For a hosting service, run `stet release --verify --target x86_64-linux-gnu` and then `stet deploy docker`, which adds a Dockerfile and out/backup. Ship everything in out/, and give it these settings. `stet doc DEPLOY BACKUPS` has the rest.
 - HOST=0.0.0.0 serves other machines, and PORT is 8080 by default. HOSTS lists the names that people call it by, separated by commas, such as notes.example.com or a router's nas.lan or nas.fritz.box. The server refuses any other, apart from an address or a local name such as localhost.
