@@ -4,8 +4,7 @@
 
 Each says what the app does today.
 
-- **Is there a forecast if the line stops after its predicted finish, and the kits haven't all been counted?** No, since nothing is predicted while a table has steps and nobody to do them. The same finish comes back if the line runs again. The alternative is to go on showing it.
-- **Does a stop hold up a first kit that's on its way?** No. It's done as long after the line first runs as its steps then take, even if that falls in a stop. The kits after it do wait. The alternative would put the finish later by up to the length of one kit's steps.
+- **When one offer of a table's volunteers is accepted, must the captain who holds another look again?** Yes. Their offer stays open, but a press that went by the sender's old headcount is refused, since the two offers together may stop the line with no warning. The alternative is to let that press through.
 
 ## Rules that always hold
 
@@ -15,8 +14,8 @@ Each says what the app does today.
 |-|-|-|
 | A visitor | The sign-in form | Create an account, which makes them a volunteer |
 | A volunteer | No day, and no sign that one exists | Wait to be made a captain |
-| A table's captain | The days on which they captain a table | Enter that table's headcount, offer its first or last step, take an offer back, and accept or decline one that's made to it. Record how many kits are packed |
-| A coordinator | Every day, and everyone's email address | Plan, edit and delete days, their steps and their tables. Choose captains, enter any headcount, record how many kits are packed, and invite or disable volunteers |
+| A table's captain | The days on which they captain a table | Enter that table's headcount, offer its first or last step or its volunteers, take an offer back, and accept or decline one that's made to it. Record how many kits are packed |
+| A coordinator | Every day, and everyone's email address | Plan, edit and delete days, their steps and their tables. Choose captains, enter any headcount, apply the best seating, record how many kits are packed, and invite or disable volunteers |
 | An admin | The same | The same, and give out roles |
 
 ### The line
@@ -24,16 +23,27 @@ Each says what the app does today.
 - Every step belongs to exactly one table.
 - The steps never change order.
 - A step moves only when the receiving captain accepts an offer that's still current. No one change replaces a step with another, which would be a move in disguise.
-- An offer is current while it stands on the terms on which it was made. It lapses for good when the step is edited or is no longer at that end of its table, when the offering table's work or headcount changes, when either table's captain changes, or when the two stop being neighbors. The receiving table's own work and headcount may change, since its captain sees those when they answer.
+- An offer of a step is current while it stands on the terms on which it was made. It lapses for good when the step is edited or is no longer at that end of its table, when the offering table's work or headcount changes, when either table's captain changes, or when the two stop being neighbors. The receiving table's own work and headcount may change, since its captain sees those when they answer.
 - Only the receiving captain can decline an offer, and only its maker can take it back. An offer that has ended never comes back.
 - An offer is made on the terms that its captain saw, or not at all.
 - A new step goes just before the one that its coordinator chose, or just after the one that they saw at the table's end.
 - Only a table's captain can offer its steps, only its first or last, and only to the table next to that end.
 - No offer is made to a captain who is disabled. They stay their table's captain, and offers that were already open stay as they are.
-- Only a table's captain or a coordinator can change its headcount.
+- Only a table's captain or a coordinator can change its headcount, except that another captain can accept the volunteers that its captain has offered them.
 - Only a coordinator can plan or delete a day, or change its details, its list of steps, its tables or their captains.
 - A day that's over can't be changed, though it can be deleted.
 - A day's history is never rewritten.
+
+### Moving volunteers
+
+- Moving volunteers never changes their total, and needs their captain's or a coordinator's say.
+- The headcounts shown as needed would finish in time if they were entered now, and one fewer at any table wouldn't.
+- No seating of the same people, with up to 500 at a table and no step moved, is faster than the one shown.
+- Only a coordinator can apply the seating. It changes all the headcounts together, or none if the tables, their work or their headcounts are no longer as shown.
+- Only a table's captain can offer its volunteers, one or more, to any other table that has a captain. The rules above on declining, taking back, terms that were seen and disabled captains hold for these offers too.
+- Only the receiving captain can accept volunteers. That changes both headcounts together, and is refused if their table would have over 500.
+- A table has at most one such offer open to each other table, and together they don't exceed its headcount.
+- Such an offer lapses for good when either captain changes, either table is removed, or the sending table's work or headcount changes, except through the acceptance of another offer of that table's volunteers.
 
 ### The count of kits
 
@@ -45,23 +55,30 @@ Each says what the app does today.
 ### The forecast
 
 - The line's pace comes from the table with the most seconds of work per volunteer.
-- Nothing is predicted while a table has steps and nobody to do them.
+- Nothing is predicted while a table has steps and nobody to do them, even if the line stopped after its predicted finish. The same finish comes back if it runs again.
 - Changing the line never changes how many kits are reckoned to have been packed before that minute, on a day that has a zone.
 - The finish that's promised for a move is the one that we get by making it in that minute.
-- No single handover or extra volunteer would speed up the line more than the one that's recommended.
+- No single handover or extra volunteer would speed up the line more than what's recommended first.
 
 ## Other rules that a user would notice
 
 - A change to the line counts from the beginning of the minute in which it's made, or from the start if that's later. Moving the start leaves each change at its own time. A new date or zone starts afresh, so that the line as it then is counts from the start.
-- The forecast goes on from the count, or else from the first kit, through each stretch of time at the pace that the line had then. Nothing is packed while a table has steps and nobody to do them. The first kit is done as long after the line first runs as its steps then take together.
+- The forecast goes on from the count, or else from the first kit, through each stretch of time at the pace that the line had then. Nothing is packed while a table has steps and nobody to do them. The first kit is done as long after the line first runs as its steps then take together, even if that falls in a stop. The kits after it do wait.
 - Parts of a kit carry over exactly. The finish is rounded up to the minute, and allows for no breaks that are still to come.
 - A day with no zone takes its line to have been as it is now since the count, or else since the start.
-- Advice, offers and the way to the fastest line show the finish that would follow if they were carried out now. An open screen keeps those up to the minute.
-- When the clocks change, a time that they repeat means the first, and one that they skip moves forward. The finish, and how much sooner a move makes it, allow for the change. The time to spare is the difference between two readings of the clock.
+- Advice, offers, the best seating and the way to the fastest line show the finish that would follow if they were carried out now. An open screen keeps those and the needs up to the minute.
+- Everyone who sees a day sees its needs and its best seating, even with no forecast, until every kit is counted or reckoned packed, or the day is over. No kit is reckoned packed on a day with no zone.
+- A table with no steps needs nobody, and anyone at it counts among those we have. If 500 at each table wouldn't finish in time, the screen says that we can't.
+- Seatings are compared by their pace. Of those that are equally fast, the one shown moves the fewest people. Each is taken in turn from the table that's then left with the least work per volunteer, or the earliest if they tie. The tables that give are matched with those that gain in the order of the line.
+- The advice at the top leads with the seating if it gets a stopped line running, or speeds up the line at least as much as any single handover or extra volunteer. The other advice follows it.
+- A seating is no longer as shown once a table has been added, removed or renamed, or has different work or a different headcount. A new captain makes no difference. When it's applied, each captain whose headcount changes is told, and the history has the moves.
+- Applying a seating and accepting volunteers count from their minute, and make offers lapse, like any other change of headcount.
+- Volunteers may be offered to a table that has no room for them yet. The offer then says so, in place of a finish.
+- When the clocks change, a time that they repeat means the first, and one that they skip moves forward. The finish, the needs, and how much sooner a move makes it, allow for the change. The time to spare is the difference between two readings of the clock.
 - Of a handover and an extra volunteer that reach the same pace, the handover is recommended. If tables are tied for slowest and no move changes the pace, the advice is a move that leaves fewer of them tied.
 - A line is called balanced when no other split of its steps is faster with the same headcounts. The way there has the fewest handovers, and may leave a table with no steps.
 - A step can only be offered to a table that has a captain. It may be offered to one that has no volunteers, with a warning if that would stop a line that's running.
-- A table whose captain is disabled is marked for everyone who sees the day, and its neighbors get no button to offer it a step.
+- A table whose captain is disabled is marked for everyone who sees the day, and nobody gets a button to offer it a step or volunteers.
 - A day's times are on the clock of its time zone. A new day begins with the zone of the coordinator's device, even if it's planned like another.
 - A day that an earlier release saved has no zone, and its screen asks a coordinator to choose one. Its other details can be edited meanwhile. If it has a count, that has to be cleared first.
 - Whatever its zone, a day is only over once its date has ended everywhere, which is at noon UTC on the next date.
