@@ -9,6 +9,8 @@ pub type Seconds = Int where 1 <= it <= 3_600, "Enter whole seconds, from 1 to 3
 pub type Headcount = Int where 0 <= it <= 500, "Enter a headcount from 0 to 500."
 pub type Kits = Int where 1 <= it <= 1_000_000, "Enter a number of kits from 1 to 1,000,000."
 
+pub const max_headcount: Headcount = 500
+
 // These keep the search for the best split quick.
 pub const max_steps = 100
 pub const max_tables = 30

@@ -38,6 +38,13 @@ fieldset[name=code] { display: contents }
 .fields { display: grid; grid-template-columns: repeat(auto-fit, minmax(min(16rem, 100%), 1fr)); gap: 1rem }
 .fields.short { grid-template-columns: repeat(auto-fit, minmax(min(max(9rem, 22%), 45%), 1fr)) }
 
+/* The cards of advice and of volunteers. Each begins by saying what kind it is. */
+.cards { display: grid; grid-template-columns: repeat(auto-fit, minmax(min(17rem, 100%), 1fr)); gap: 0.75rem }
+.cards > .card { display: flex; flex-direction: column; gap: 0.5rem; align-items: start; padding: 1rem; border-radius: var(--radius); overflow-wrap: anywhere }
+.cards > .card > p:not(.kind) { font-size: 0.875rem }
+.kind { display: flex; gap: 0.375rem; align-items: center; width: 100%; min-height: 1.5rem; color: var(--muted-foreground); font-size: 0.8125rem }
+.kind .badge { margin-inline-start: auto }
+
 /* For a box that spaces its parts by a gap, in place of the margins that prose has. */
 .snug :is(p, h2, h3, ol, ul) { max-width: none; margin: 0 }
 .flow > .alert { max-width: none }

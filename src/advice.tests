@@ -90,9 +90,9 @@ test "an extra volunteer can beat the best handover" with scenarios, test_tabs {
     expect tab.texts(css(".best .badge")) == ["Helps most"]
     expect tab.is_visible("The captain of Table 2 can offer “Note”.")
     tab.click("Compare every move")
-    expect tab.texts(css("tbody tr:nth-child(2) > *"))
+    expect tab.texts(css("details tbody tr:nth-child(2) > *"))
       == ["Pass “Note” from Table 2 to Table 3", "17.3 s", "11:55 AM", "27 min sooner"]
-    expect tab.texts(css("tbody td:last-child")) == [
+    expect tab.texts(css("details tbody td:last-child")) == [
       "50 min sooner",
       "27 min sooner",
       "Same finishing time",

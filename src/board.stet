@@ -11,6 +11,7 @@ import ./day { Day, Details, Tally, is_over }
 import ./forecast { Forecast }
 import ./forecast_spec { is_forecast, is_load, station_of, stations_of }
 import ./line { Step, Table, TableEnd }
+import ./needs { Needs }
 import ./offer { have_own_ids }
 import ./progress { Reckoned }
 import ./shown_offers { PossibleOffer, ShownOffer, has_own_terms }
@@ -49,6 +50,7 @@ pub data Board {
   events: List<ShownEvent>,
   reckoned: Reckoned? = none,
   advice: Advice? = none,
+  needs: Needs? = none,
   offers: List<ShownOffer> = [],
   possible_offers: List<PossibleOffer> = [],
 }
@@ -93,6 +95,10 @@ export query show(user: User, db: State, now: Now, id: Text) -> Board {
   shown.reckoned = so_far.reckoned()
   if shown.forecast is some(predicted) and shown.kits_left > 0 {
     shown.advice = advice.for_day(so_far, predicted)
+  }
+
+  if shown.kits_left > 0 and (shown.reckoned?.packed else 0) < saved.details.kits {
+    shown.needs = needs.of(so_far)
   }
 
   shown.offers = saved.offers.map(open => shown_offers.describe(db, user, so_far, open))

@@ -15,7 +15,7 @@ import ./steps { StepSettings }
 
 with scenarios
 
-fn chicago_details() -> Details {
+pub fn chicago_details() -> Details {
   Details {
     title: "Care kits",
     place: "",
@@ -40,12 +40,12 @@ fn second_now() -> Int {
   checkpoint().at / 1_000 - (chicago_details().date.start_of_day() + 6h).seconds()
 }
 
-fn wait_until(hour: Int, minute: Int, second: Int = 0) {
+pub fn wait_until(hour: Int, minute: Int, second: Int = 0) {
   wait(1s * (hour * 3_600 + minute * 60 + second - second_now()))
 }
 
 // Such as "14:02".
-fn finish_of(crew: Crew) -> Text? {
+pub fn finish_of(crew: Crew) -> Text? {
   crew.board().forecast.map(it => "{it.finish / 60}:{(it.finish % 60).zero_pad(2)}")
 }
 
@@ -114,7 +114,7 @@ test "the first kit waits until the line first runs" {
   })
 }
 
-fn count_kits(crew: Crew, packed: Int, at: time.TimeOfDay) {
+pub fn count_kits(crew: Crew, packed: Int, at: time.TimeOfDay) {
   seen = Seen.of(crew.board().tally)
   crew.bo.send(Server.counts.record_tally(crew.day_id, seen, Tally { packed, at }))
 }
@@ -191,7 +191,7 @@ test "on a day from an earlier release, a change still counts from the start" {
 }
 
 // One table has one step of this many seconds.
-fn one_table_day(details: Details, seconds: Int, volunteers: Int) -> Day {
+pub fn one_table_day(details: Details, seconds: Int, volunteers: Int) -> Day {
   Day { details, tables: [Table { id: 1, name: "Table 1", volunteers, steps: [step(2, seconds)] }] }
 }
 

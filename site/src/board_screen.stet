@@ -9,6 +9,7 @@ import ./history_list { HistoryList }
 import ./layout { Shell }
 import ./moves_table { MovesTable }
 import ./offer_views { OpenOffers }
+import ./staffing { Staffing }
 import ./step_tools { StepEditor }
 import ./table_card { TableCard }
 import ./tally_views { TallyBar }
@@ -49,6 +50,7 @@ view BoardScreen(id: Text) at "/days/{id}" in Shell {
   if @shown.may_plan {
     <small class="muted">"Press a step to correct or remove it. Only captains can move one."</small>
   }
+  <Staffing shown={@shown}/>
   if (@shown.forecast, @shown.advice) is (some(now), some(given)) {
     <AdviceCards shown={@shown} disabled_ids={@disabled_ids} now={now} given={given}/>
     <details>

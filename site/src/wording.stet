@@ -18,6 +18,11 @@ pub fn length(seconds: Int) -> Text {
 
 pub fn volunteers(count: Int) -> Text { count.with_noun("volunteer", "volunteers") }
 
+// How the volunteers that we have compare with those that we need.
+pub fn surplus(count: Int) -> Text {
+  if count == 0 { "just enough" } else if count > 0 { "{count} spare" } else { "{-count} short" }
+}
+
 // Such as "America/New York".
 pub fn zone(name: Str) -> Text { name.replace("_", " ") }
 

@@ -1,0 +1,85 @@
+// How many volunteers each table needs.
+import fields
+import icons { Icon }
+import locale
+import extra/data_table
+import ../../src/board { Board }
+import ../../src/needs { Needs }
+import ./wording
+
+pub view Staffing(shown: Board) {
+  needed = shown.needs else return
+
+  <section id="staffing">
+    <h2>"Where the volunteers are needed"</h2>
+    <div class="cards snug">
+      <NeedsCard shown={shown} needed={needed}/>
+    </div>
+    <Headcounts shown={shown}/>
+  </section>
+}
+
+view NeedsCard(shown: Board, needed: Needs) {
+  live deadline = locale.time(shown.details.ends)
+  live present = shown.tables.sum(table => Int(table.volunteers))
+
+  <article class="card needs">
+    <p class="kind"><Icon name={icons.users}/>"What we need"</p>
+    match needed {
+      :at_least(headcounts) => {
+        total = headcounts.sum(it => Int(it))
+        <h3>"{wording.volunteers(total)} to finish by {@deadline}"</h3>
+        <p>
+          "We have {@present}, which is "
+          <b class={if @present < total { "danger" } else { "success" }}>
+            {wording.surplus(@present - total)}
+          </b>
+          "."
+        </p>
+        <p class="muted">"That's with the steps as they are, and everyone where they're needed."</p>
+      }
+      :cannot_finish => {
+        <h3 class="danger">"We can't finish in time"</h3>
+        <p class="muted">"Even 500 volunteers at each table wouldn't be done by {@deadline}."</p>
+      }
+    }
+  </article>
+}
+
+data Row { id: Int, name: Text, present: Int, needed: Int? }
+
+Row is fields.Fields
+
+view Headcounts(shown: Board) {
+  live columns = [
+    data_table.column("name", "Table", sortable: false, cell_class: "wrap"),
+    data_table.column("present", "Has", sortable: false, numeric: true),
+    data_table.column("needed", "Needs", sortable: false, numeric: true),
+  ]
+  live table = data_table.table(rows_for(shown), row => "{row.id}", @columns, is_paged: false)
+
+  <data_table.Table table={@table} label="Headcounts" cards={false}>
+    view cell(row, field) {
+      match field {
+        "name" => "{row.name}"
+        "present" => "{row.present}"
+        else => if row.needed is some(needed) {
+          <span class.danger={row.present < needed}>"{needed}"</span>
+        } else {
+          "–"
+        }
+      }
+    }
+  </data_table.Table>
+}
+
+fn rows_for(shown: Board) -> List<Row> {
+  var rows = List<Row>()
+  for at, table in shown.tables {
+    var row = Row { id: table.id, name: table.name, present: table.volunteers, needed: none }
+    if shown.needs is some(:at_least(headcounts)) { row.needed = Int(headcounts[at]) }
+    rows.push(row)
+  }
+
+  rows
+}
