@@ -38,6 +38,11 @@ fieldset[name=code] { display: contents }
 .fields { display: grid; grid-template-columns: repeat(auto-fit, minmax(min(16rem, 100%), 1fr)); gap: 1rem }
 .fields.short { grid-template-columns: repeat(auto-fit, minmax(min(max(9rem, 22%), 45%), 1fr)) }
 
+/* A line of advice at the top of a day's screen. */
+.flow > .best-move { display: flex; gap: 0.5rem; max-width: none; padding: 0.75rem 1rem; border-radius: var(--radius); background: var(--muted); overflow-wrap: anywhere }
+.best-move > svg { flex: none; margin-top: 0.125rem; color: var(--primary-text) }
+.flow > .best-move + .best-move { margin-top: 0.5rem }
+
 /* The cards of advice and of volunteers. Each begins by saying what kind it is. */
 .cards { display: grid; grid-template-columns: repeat(auto-fit, minmax(min(17rem, 100%), 1fr)); gap: 0.75rem }
 .cards > .card { display: flex; flex-direction: column; gap: 0.5rem; align-items: start; padding: 1rem; border-radius: var(--radius); overflow-wrap: anywhere }

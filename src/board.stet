@@ -14,6 +14,7 @@ import ./line { Step, Table, TableEnd }
 import ./needs { Needs }
 import ./offer { have_own_ids }
 import ./progress { Reckoned }
+import ./seating { Seating }
 import ./shown_offers { PossibleOffer, ShownOffer, has_own_terms }
 import ./state { database, State }
 
@@ -51,6 +52,8 @@ pub data Board {
   reckoned: Reckoned? = none,
   advice: Advice? = none,
   needs: Needs? = none,
+  seating: Seating? = none,
+  leads_with_seating: Bool = false,
   offers: List<ShownOffer> = [],
   possible_offers: List<PossibleOffer> = [],
 }
@@ -99,6 +102,9 @@ export query show(user: User, db: State, now: Now, id: Text) -> Board {
 
   if shown.kits_left > 0 and (shown.reckoned?.packed else 0) < saved.details.kits {
     shown.needs = needs.of(so_far)
+    best = seating.best(so_far)
+    shown.leads_with_seating = best.comes_first(shown.advice)
+    shown.seating = best
   }
 
   shown.offers = saved.offers.map(open => shown_offers.describe(db, user, so_far, open))

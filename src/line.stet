@@ -26,6 +26,13 @@ pub fn set_volunteers(edit tables: List<Table>, at: Size, volunteers: Headcount)
   tables[at].volunteers = volunteers
 }
 
+// The same tables with these headcounts.
+pub fn reseated(tables: [Table], headcounts: [Headcount]) -> List<Table> {
+  var changed = tables.list()
+  for at, volunteers in headcounts { set_volunteers(edit changed, at, volunteers) }
+  changed
+}
+
 // Where a table stands in the row, counting from 0.
 pub fn position_of(tables: [Table], table_id: Int) -> Size? {
   tables.find_where(table => table.id == table_id)

@@ -1,6 +1,3 @@
-.best-move { display: flex; gap: 0.5rem; max-width: none; padding: 0.75rem 1rem; border-radius: var(--radius); background: var(--muted); overflow-wrap: anywhere }
-.best-move > :global(svg) { flex: none; margin-top: 0.125rem; color: var(--primary-text) }
-
 section { scroll-margin-top: 5rem }
 .best { border-color: var(--primary); background: color-mix(in oklab, var(--primary) 6%, var(--card)) }
 .quiet { background: none; box-shadow: none }

@@ -85,6 +85,8 @@ view RouteCard(shown: Board, disabled_ids: [Text], now: Forecast, way: Route) {
 
 view Suggestion(shown: Board, disabled_ids: [Text], now: Forecast, idea: Idea, is_best: Bool) {
   live is_faster = now.pace.is_slower_than(idea.forecast.pace)
+  live is_outdone =
+    shown.seating is some(:better(found)) and idea.forecast.pace.is_slower_than(found.forecast.pace)
 
   <article class="card suggestion" class.best={is_best}>
     <p class="kind">
@@ -94,7 +96,7 @@ view Suggestion(shown: Board, disabled_ids: [Text], now: Forecast, idea: Idea, i
       }
       if is_best {
         <span class="badge primary">
-          if @is_faster { "Helps most" } else { "Start here" }
+          if @is_outdone { "Next best" } else if @is_faster { "Helps most" } else { "Start here" }
         </span>
       }
     </p>
@@ -115,7 +117,7 @@ view Suggestion(shown: Board, disabled_ids: [Text], now: Forecast, idea: Idea, i
 
 view Gain(now: Forecast, after: Forecast) {
   <b class="success">{wording.saving(wording.minutes_saved(now, after))}</b>
-  " · {wording.pace(after.pace)} a kit, done at {wording.clock(after.finish)}"
+  " · {wording.prospect(after)}"
 }
 
 pub fn describe(idea: Idea) -> Text {

@@ -9,6 +9,7 @@ import ./history_list { HistoryList }
 import ./layout { Shell }
 import ./moves_table { MovesTable }
 import ./offer_views { OpenOffers }
+import ./seating_views { LeadingSeating }
 import ./staffing { Staffing }
 import ./step_tools { StepEditor }
 import ./table_card { TableCard }
@@ -32,6 +33,7 @@ view BoardScreen(id: Text) at "/days/{id}" in Shell {
   <ZoneRequest shown={@shown}/>
   <ForecastFigures shown={@shown}/>
   <TallyBar shown={@shown}/>
+  <LeadingSeating shown={@shown}/>
   <BestMove shown={@shown}/>
   <OpenOffers shown={@shown}/>
   <ol class="line snug" aria-label="The tables, in order">

@@ -1,19 +1,21 @@
-// How many volunteers each table needs.
+// How many volunteers each table has, how many it needs, and how many the best seating gives it.
 import fields
 import icons { Icon }
 import locale
 import extra/data_table
 import ../../src/board { Board }
 import ../../src/needs { Needs }
+import ./seating_views { SeatingCard }
 import ./wording
 
 pub view Staffing(shown: Board) {
-  needed = shown.needs else return
+  (some(needed), some(best)) = (shown.needs, shown.seating) else return
 
   <section id="staffing">
     <h2>"Where the volunteers are needed"</h2>
     <div class="cards snug">
       <NeedsCard shown={shown} needed={needed}/>
+      <SeatingCard shown={shown} best={best}/>
     </div>
     <Headcounts shown={shown}/>
   </section>
@@ -46,7 +48,7 @@ view NeedsCard(shown: Board, needed: Needs) {
   </article>
 }
 
-data Row { id: Int, name: Text, present: Int, needed: Int? }
+data Row { id: Int, name: Text, present: Int, needed: Int? = none, seated: Int? = none }
 
 Row is fields.Fields
 
@@ -55,6 +57,7 @@ view Headcounts(shown: Board) {
     data_table.column("name", "Table", sortable: false, cell_class: "wrap"),
     data_table.column("present", "Has", sortable: false, numeric: true),
     data_table.column("needed", "Needs", sortable: false, numeric: true),
+    data_table.column("seated", "Best seating", sortable: false, numeric: true),
   ]
   live table = data_table.table(rows_for(shown), row => "{row.id}", @columns, is_paged: false)
 
@@ -63,21 +66,28 @@ view Headcounts(shown: Board) {
       match field {
         "name" => "{row.name}"
         "present" => "{row.present}"
-        else => if row.needed is some(needed) {
-          <span class.danger={row.present < needed}>"{needed}"</span>
-        } else {
-          "–"
-        }
+        "needed" => <span class.danger={row.present < (row.needed else 0)}>
+          {figure(row.needed)}
+        </span>
+        else => "{figure(row.seated)}"
       }
     }
   </data_table.Table>
 }
 
+fn figure(count: Int?) -> Text { count.map(it => "{it}") else "–" }
+
 fn rows_for(shown: Board) -> List<Row> {
   var rows = List<Row>()
   for at, table in shown.tables {
-    var row = Row { id: table.id, name: table.name, present: table.volunteers, needed: none }
+    var row = Row { id: table.id, name: table.name, present: table.volunteers }
     if shown.needs is some(:at_least(headcounts)) { row.needed = Int(headcounts[at]) }
+    row.seated = match shown.seating {
+      some(:better(found)) => Int(found.headcounts[at])
+      some(:nobody_moves) => row.present
+      else => none
+    }
+
     rows.push(row)
   }
 

@@ -4,6 +4,7 @@ import time
 import ../../share/pace { Pace }
 import ../../src/forecast { Forecast }
 import ../../src/handover { Handover }
+import ../../src/seating { Transfer }
 
 // Such as "45 s", "3 min 20 s" or "1 h 5 min". Seconds are left out from an hour on.
 pub fn length(seconds: Int) -> Text {
@@ -54,6 +55,12 @@ pub fn saving(minutes: Int) -> Text {
   if minutes == 0 { return "Same finishing time" }
   if minutes > 0 { "{length(minutes * 60)} sooner" } else { "{length(-minutes * 60)} later" }
 }
+
+pub fn prospect(after: Forecast) -> Text {
+  "{pace(after.pace)} a kit, done at {clock(after.finish)}"
+}
+
+pub fn transfer(move: Transfer) -> Text { "{move.count} from {move.giver} to {move.receiver}" }
 
 pub fn handover(passing: Handover) -> Text {
   "Pass “{passing.step.name}” from {passing.giver} to {passing.receiver}"

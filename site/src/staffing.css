@@ -1,0 +1,1 @@
+section { scroll-margin-top: 5rem }
