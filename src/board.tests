@@ -29,6 +29,7 @@ pub fn crew_for(day_id: Str) -> Crew {
 
 pub fn Crew.board(self) -> Board { @admin.send(Server.board.show(@day_id)) }
 pub fn Crew.table(self, at: Int) -> ShownTable { copy @board().tables[at] }
+pub fn Crew.headcounts(self) -> List<Int> { @board().tables.map(table => Int(table.volunteers)) }
 pub fn Crew.tab(self, person: TestClient) -> BrowserTab { person.open_tab("/days/{@day_id}") }
 
 pub fn Crew.set_captain(self, at: Int, captain_id: Text?) {

@@ -30,7 +30,7 @@ pub fn save(
   }
 }
 
-fn record(edit db: State, edit tx: Tx, day_id: Str, text: Str, news_for: Text?) {
+pub fn record(edit db: State, edit tx: Tx, day_id: Str, text: Str, news_for: Text?) {
   event = Event { at: tx.now, text, news_for }
   db.history.insert((day_id, tx.new_id()), Private(day_id, event))
 }

@@ -12,6 +12,7 @@ import ./line { Step, TableEnd }
 import ./offer { Terms }
 import ./offers { Question }
 import ./planning
+import ./seating { Basis }
 import ./state { State }
 import ./steps { StepSettings }
 import ./tables { Removal, Side, TableSettings }
@@ -30,6 +31,7 @@ pub type Request =
   | accept(Seen<Question>)
   | decline(offer_id: Int)
   | take_back(offer_id: Int)
+  | apply_seating(Seen<List<Basis>>)
   | add_step(seen: Seen<TableEnd>, name: Name, seconds: Seconds, next_step_id: Int?)
   | update_step(step_id: Int, change: Edit<StepSettings>)
   | remove_step(Seen<Step>)
@@ -90,6 +92,7 @@ fn send(edit db: State, edit tx: Tx, user: User, now: Now, id: Text, request: Re
     :accept(seen) => offers.accept(user, edit db, edit tx, id, seen)
     :decline(offer_id) => offers.decline(user, edit db, edit tx, id, offer_id)
     :take_back(offer_id) => offers.take_back(user, edit db, edit tx, id, offer_id)
+    :apply_seating(seen) => seating.apply(user, edit db, edit tx, id, seen)
     :add_step(seen, name, seconds, next_id) =>
       steps.add(user, edit db, edit tx, id, seen, name, seconds, next_id)
     :update_step(step_id, change) => _ = steps.update(user, edit db, edit tx, id, step_id, change)

@@ -10,6 +10,7 @@ import ./offers
 import ./people
 import ./planning
 import ./reset
+import ./seating
 import ./state { database }
 import ./steps
 import ./tables
@@ -31,6 +32,7 @@ pub fn add(edit router: backend.Router) {
   people.add_routes(edit router)
   planning.add_routes(edit router)
   reset.add_routes(edit router)
+  seating.add_routes(edit router)
   steps.add_routes(edit router)
   tables.add_routes(edit router)
   backend.add_sign_out(edit router, database)

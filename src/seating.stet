@@ -1,15 +1,28 @@
 // The fastest line that a day's volunteers could make by changing tables.
+import calls { Seen }
+import server/backend { Tx, User }
 import ../share/values { Headcount }
+import ./access
 import ./advice { Advice }
 import ./forecast { Forecast }
+import ./history
 import ./line { Table }
 import ./progress { Progress }
 import ./seats
+import ./state { State }
 
 pub type Seating = too_few | nobody_moves | better(Reseating)
 
 // The headcounts are in the order of the tables, and the forecast is for taking them up now.
-pub data Reseating { headcounts: List<Headcount>, moves: List<Transfer>, forecast: Forecast }
+pub data Reseating {
+  basis: List<Basis>,
+  headcounts: List<Headcount>,
+  moves: List<Transfer>,
+  forecast: Forecast,
+}
+
+// All that a seating goes by at one table.
+pub data Basis { table_id: Int, name: Text, work: Int, volunteers: Int }
 
 // Some volunteers who go from one table to another.
 pub data Transfer { count: Int, giver_id: Int, giver: Text, receiver_id: Int, receiver: Text }
@@ -30,6 +43,7 @@ pub fn best(so_far: Progress) -> Seating {
   headcounts = fastest_headcounts(tables) else return :too_few
   if headcounts == headcounts_of(tables) { return :nobody_moves }
   :better(Reseating {
+    basis: basis_of(tables),
     moves: moves_to(headcounts, tables),
     forecast: forecast.going_on(so_far, line.reseated(tables, headcounts))
       else panic("the fastest seating can run"),
@@ -42,6 +56,52 @@ pub fn Seating.comes_first(self, others: Advice?) -> Bool {
   :better(found) = self else return false
   given = others else return true
   given.ideas.all(idea => not found.forecast.pace.is_slower_than(idea.forecast.pace))
+}
+
+// The same tables always have the same best seating, so the page only has to say which it saw.
+export mutation apply(
+  user: User,
+  edit db: State,
+  edit tx: Tx,
+  day_id: Text,
+  seen: Seen<List<Basis>>,
+) {
+  var saved = access.day_to_plan(db, user, day_id, tx.now)
+  seen.check_unchanged(
+    basis_of(saved.tables),
+    message: "The tables have changed, so nobody was moved. Take another look.",
+  )
+  headcounts = fastest_headcounts(saved.tables)
+    else fail calls.invalid("There are too few people to run the line.")
+  moves = moves_to(headcounts, saved.tables)
+  if moves.is_empty() { fail calls.invalid("Nobody needs to move.") }
+  saved.tables = line.reseated(saved.tables, headcounts)
+  listed = moves.map(it => "{it.count} from {it.giver} to {it.receiver}").join(", ")
+  history.save(edit db, edit tx, day_id, saved, "applied the best seating: {listed}")
+  for table in saved.tables {
+    if news_of(table, moves) is some(news) {
+      history.record(edit db, edit tx, day_id, news, table.captain_id)
+    }
+  }
+}
+
+// What a table's captain is told, or none if nobody has come or gone.
+fn news_of(table: Table, moves: [Transfer]) -> Text? {
+  went = moves.filter(it => it.giver_id == table.id).map(it => "{it.count} to {it.receiver}")
+  came = moves.filter(it => it.receiver_id == table.id).map(it => "{it.count} from {it.giver}")
+  if went.is_empty() and came.is_empty() { return none }
+  count = table.volunteers.with_noun("volunteer", "volunteers")
+  deed = if went.is_empty() { "getting" } else { "sending" }
+  "{table.name} now has {count}, after {deed} {(went + came).join(" and ")}."
+}
+
+fn basis_of(tables: [Table]) -> List<Basis> {
+  tables.map(it => Basis {
+    table_id: it.id,
+    name: it.name,
+    work: it.work(),
+    volunteers: it.volunteers,
+  })
 }
 
 fn fastest_headcounts(tables: [Table]) -> List<Headcount>? {

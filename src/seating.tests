@@ -1,10 +1,16 @@
+import calls { Edit }
+import tasks
 import test_tabs { BrowserTab, css }
-import server/scenarios { wait }
-import ./counts { counted_crew }
+import server/scenarios { becomes_true, kill, start, wait }
+import ./board { Crew }
+import ./counts { counted_crew, set_headcount_as }
 import ./day { clock }
 import ./main { play }
 import ./needs { enter_headcounts, late_crew, needs_on }
-import ./progress { count_kits, wait_until }
+import ./offers { offer_as }
+import ./progress { count_kits, finish_of, wait_until }
+import ./steps { StepSettings }
+import ./tables { TableSettings }
 
 with scenarios, test_tabs
 
@@ -87,5 +93,140 @@ test "the seating goes once every kit is counted or reckoned packed, or the day 
 
     expect crew.board().seating is none and crew.board().needs is none
     expect not crew.tab(crew.ann).screen().contains("to other tables")
+  })
+}
+
+// ## Applying it
+
+fn shown_seating(crew: Crew) -> Reseating {
+  some(:better(found)) = crew.board().seating else panic("nobody needs to move")
+  copy found
+}
+
+// The call that the button would send now.
+pub fn applying(crew: Crew) -> calls.ExportCall<()> {
+  Server.seating.apply(crew.day_id, Seen.of(shown_seating(crew).basis))
+}
+
+test "a coordinator applies the seating with one press, and each captain is told" {
+  play(() => {
+    crew = late_crew()
+    offer_as(crew.ann, crew, 0, 1)
+    wait_until(11, 0)
+    (tab, tabs) = (crew.tab(crew.admin), [crew.tab(crew.ann), crew.tab(crew.bo), crew.tab(crew.cy)])
+    expect tab.texts(css(".promise"))[0].ends_with("done at 3:42 PM")
+    expect not tabs[0].is_visible("Apply this seating")
+    expect crew.ann.send(applying(crew)) fails e and e.message == "Only a coordinator can do that."
+    tab.click("Apply this seating")
+    expect crew.headcounts() == [2, 4, 6] and finish_of(crew) == "15:42"
+    expect crew.board().reckoned?.packed == 294 and crew.board().offers.is_empty()
+    expect tab.is_visible("Nobody needs to move") and tab.value("Volunteers at Table 3") == "6"
+    expect tab.is_visible(
+      "Admin applied the best seating: 1 from Table 1 to Table 2, 3 from Table 1 to Table 3."
+    )
+    for at, news in [
+      "Table 1 now has 2 volunteers, after sending 1 to Table 2 and 3 to Table 3.",
+      "Table 2 now has 4 volunteers, after getting 1 from Table 1.",
+      "Table 3 now has 6 volunteers, after getting 3 from Table 1.",
+    ] {
+      expect becomes_true(5s, () => tabs[at].texts(css(".toast")).any(it => it.contains(news)))
+
+      // Ann also hears that her offer has lapsed.
+      expect tabs[at].count(css(".toast")) == if at == 0 { 2 } else { 1 }
+    }
+
+    kill()
+    start([])
+    expect finish_of(crew) == "15:42"
+  })
+}
+
+test "a captain whose headcount stays is told nothing, and keeps their offer" {
+  play(() => {
+    crew = late_crew([4, 4, 4])
+    offer_as(crew.bo, crew, 1, 2)
+    crew.admin.send(applying(crew))
+    shown = crew.bo.send(Server.board.show(crew.day_id))
+    expect crew.headcounts() == [2, 4, 6] and shown.offers.size == 1
+    expect not shown.events.any(it => it.is_news)
+  })
+}
+
+const tables_changed = "The tables have changed, so nobody was moved. Take another look."
+
+test "a press that's overtaken by a new headcount moves nobody" {
+  play(() => {
+    crew = late_crew()
+    wait_until(11, 0)
+    tab = crew.tab(crew.admin)
+    tab.set_network(:late_request(2s))
+    tab.click("Apply this seating")
+    set_headcount_as(crew.cy, crew, 2, 4)
+    expect becomes_true(10s, () => tab.is_visible(tables_changed))
+    expect crew.headcounts() == [6, 3, 4]
+    expect becomes_true(10s, () => seating_on(tab) == ["3", "4", "6"])
+    expect tab.texts(css(".promise"))[0].ends_with("done at 3:02 PM")
+  })
+}
+
+test "the seating is refused if the tables or their work have changed, but not for a new captain" {
+  play(() => {
+    crew = late_crew()
+    (stale, table) = (applying(crew), crew.table(2))
+    change = each("work", "name", "table", "captain")
+    match change {
+      "work" => {
+        was = StepSettings { name: "Note", seconds: 40 }
+        edited = Edit.of(was, StepSettings { ..was, seconds: 41 })
+        _ = crew.admin.send(Server.steps.update(crew.day_id, table.steps[0].id, edited))
+      }
+      "name" => {
+        was = TableSettings { name: table.name, captain_id: table.captain?.id }
+        edited = Edit.of(was, TableSettings { ..was, name: "Notes" })
+        _ = crew.admin.send(Server.tables.update(crew.day_id, table.id, edited))
+      }
+      "table" => crew.admin.send(Server.tables.add(crew.day_id, :after, table.id))
+      else => crew.set_captain(2, none)
+    }
+
+    if change == "captain" {
+      crew.admin.send(stale)
+      expect crew.headcounts() == [2, 4, 6]
+    } else {
+      expect crew.admin.send(stale) fails e and e.message == tables_changed
+      expect crew.headcounts()[..3] == [6, 3, 3]
+    }
+  })
+}
+
+test "a seating that moves nobody isn't applied" {
+  play(() => {
+    (headcounts, reason) = each(
+      ([2, 4, 6], "Nobody needs to move."),
+      ([1, 1, 0], "There are too few people to run the line."),
+    )
+    crew = late_crew(headcounts)
+    basis = crew.board().tables.map(it => {
+      Basis { table_id: it.id, name: it.name, work: it.work, volunteers: it.volunteers }
+    })
+
+    expect crew.admin.send(Server.seating.apply(crew.day_id, Seen.of(basis))) fails e
+      and e.message == reason
+  })
+}
+
+test "of a seating and a headcount that arrive together, just one is saved" {
+  play(() => {
+    crew = late_crew()
+    seating = applying(crew)
+    counting = Server.counts.set_headcount(crew.day_id, crew.table(2).id, Edit.of(3, 4))
+    simulate(only: [], () => {
+      replies = tasks.map_index(2, i => {
+        if i == 0 { crew.admin.post_call(seating) } else { crew.cy.post_call(counting) }
+      })
+
+      expect replies.count(reply => reply.status() == 200) == 1
+      expect crew.headcounts() == if replies[0].status() == 200 { [2, 4, 6] } else { [6, 3, 4] }
+    })
   })
 }

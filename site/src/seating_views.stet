@@ -1,4 +1,5 @@
 // The fastest line that the same volunteers could make by changing tables.
+import calls
 import icons { Icon }
 import ../../src/board { Board }
 import ../../src/seating { Reseating, Seating }
@@ -51,6 +52,8 @@ pub view SeatingCard(shown: Board, best: Seating) {
 }
 
 view Moves(shown: Board, found: Reseating) {
+  live decision = calls.deciding_on(found.basis)
+
   <h3>{headline(found)}</h3>
   <p class="promise">
     <b class="success">
@@ -67,6 +70,11 @@ view Moves(shown: Board, found: Reseating) {
       <li><span>{wording.transfer(move)}</span></li>
     }
   </ul>
+  if shown.may_plan {
+    <button class="primary small" on.click={await Server.seating.apply(shown.id, @decision.seen)}>
+      "Apply this seating"
+    </button>
+  }
 }
 
 fn headline(found: Reseating) -> Text {
