@@ -10,6 +10,7 @@ import ./line { Table }
 import ./offer { Offer }
 import ./roles { Role }
 import ./state { State }
+import ./volunteer_offer { VolunteerOffer }
 
 pub fn is_coordinator(user: User) -> Bool { user.role >= Role.coordinator.rank() }
 
@@ -102,13 +103,19 @@ pub fn check_may_count(user: User, table: Table) {
 // ## Offers
 // These are between two captains, and a coordinator has no say in them.
 
+const only_the_receiver = "Only the receiving table's captain can answer an offer."
+const only_the_maker = "Only the captain who made an offer can take it back."
+
+const not_current =
+  "That offer is no longer current. It was answered or taken back, or its tables have changed."
+
 pub fn may_offer(user: User, table: Table) -> Bool { table.is_captained_by(user.id) }
 pub fn may_answer(user: User, open: Offer) -> Bool { open.terms.receiver_captain_id == user.id }
 pub fn may_take_back(user: User, open: Offer) -> Bool { open.terms.giver_captain_id == user.id }
 
-pub fn check_may_offer(user: User, table: Table) {
+pub fn check_may_offer(user: User, table: Table, what: Str) {
   if not may_offer(user, table) {
-    fail calls.forbidden("Only the captain of {table.name} can offer its steps.")
+    fail calls.forbidden("Only the captain of {table.name} can offer its {what}.")
   }
 }
 
@@ -118,10 +125,7 @@ pub fn offer_to_answer(user: User, saved: Day, offer_id: Int) -> Offer {
   }
 
   open = current_offer(saved, offer_id)
-  if not may_answer(user, open) {
-    fail calls.forbidden("Only the receiving table's captain can answer an offer.")
-  }
-
+  if not may_answer(user, open) { fail calls.forbidden(only_the_receiver) }
   open
 }
 
@@ -131,16 +135,38 @@ pub fn offer_to_take_back(user: User, saved: Day, offer_id: Int) -> Offer {
   }
 
   open = current_offer(saved, offer_id)
-  if not may_take_back(user, open) {
-    fail calls.forbidden("Only the captain who made an offer can take it back.")
-  }
-
+  if not may_take_back(user, open) { fail calls.forbidden(only_the_maker) }
   open
 }
 
 fn current_offer(saved: Day, offer_id: Int) -> Offer {
   saved.offers.first_where(open => open.id == offer_id and open.is_current(saved.tables))
-    else fail calls.invalid(
-      "That offer is no longer current. It was answered or taken back, or its tables have changed."
-    )
+    else fail calls.invalid(not_current)
+}
+
+// ## Offers of volunteers
+
+pub fn may_answer_volunteers(user: User, open: VolunteerOffer) -> Bool {
+  open.terms.receiver_captain_id == user.id
+}
+
+pub fn may_take_back_volunteers(user: User, open: VolunteerOffer) -> Bool {
+  open.terms.giver_captain_id == user.id
+}
+
+pub fn volunteers_to_answer(user: User, saved: Day, offer_id: Int) -> VolunteerOffer {
+  open = current_volunteers(saved, offer_id)
+  if not may_answer_volunteers(user, open) { fail calls.forbidden(only_the_receiver) }
+  open
+}
+
+pub fn volunteers_to_take_back(user: User, saved: Day, offer_id: Int) -> VolunteerOffer {
+  open = current_volunteers(saved, offer_id)
+  if not may_take_back_volunteers(user, open) { fail calls.forbidden(only_the_maker) }
+  open
+}
+
+fn current_volunteers(saved: Day, offer_id: Int) -> VolunteerOffer {
+  saved.volunteer_offers.first_where(open => open.id == offer_id and open.is_current(saved.tables))
+    else fail calls.invalid(not_current)
 }

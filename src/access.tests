@@ -15,6 +15,7 @@ import ./offers { Question }
 import ./steps
 import ./counts
 import ./days
+import ./volunteer_offers { terms_of }
 
 // This fails if a user can see or change what's another's, or use what's only for staff. It finds
 // each export by itself, so keep it when you replace the example. If the app is meant to share
@@ -72,6 +73,8 @@ fn try_writes(outsider: TestClient, day_id: Str) {
   _ = outsider.post_call(Server.offers.accept(day_id, Seen.of(question)))
   _ = outsider.post_call(Server.offers.decline(day_id, 4))
   _ = outsider.post_call(Server.offers.take_back(day_id, 4))
+  _ = outsider.post_call(Server.volunteer_offers.decline(day_id, 4))
+  _ = outsider.post_call(Server.volunteer_offers.take_back(day_id, 4))
 }
 
 // List what a lower role may use after `except`, so that a route that's added later is refused too.
@@ -88,6 +91,7 @@ fn set_up_users(name: Str) -> Customer {
   ((clerk, _), (leaver, leaver_id)) =
     (invited("clerk-{name}", :coordinator), invited("left-{name}", :coordinator))
   day_id = plan_day_for(admin, name)
+  offer_volunteers(user, day_id)
   make_offers(user, day_id)
   add_disabled_captain(admin, day_id, "gone-{name}")
   user.send(Server.counts.record_tally(day_id, Seen.of(none), Tally { packed: 5, at: clock(9, 0) }))
@@ -141,4 +145,19 @@ fn make_offer(captain: TestClient, day_id: Str) -> Int {
   possible = captain.send(Server.board.show(day_id)).possible_offers
   captain.send(Server.offers.make(day_id, Seen.of(possible[0].terms)))
   captain.send(Server.board.show(day_id)).offers[0].question.offer_id
+}
+
+// The same, for volunteers.
+fn offer_volunteers(captain: TestClient, day_id: Str) {
+  table_id = captain.send(Server.board.show(day_id)).tables[0].id
+  _ = captain.send(Server.counts.set_headcount(day_id, table_id, Edit.of(0, 5)))
+  captain.send(Server.volunteer_offers.decline(day_id, offer_one(captain, day_id)))
+  captain.send(Server.volunteer_offers.take_back(day_id, offer_one(captain, day_id)))
+  _ = offer_one(captain, day_id)
+}
+
+fn offer_one(captain: TestClient, day_id: Str) -> Int {
+  tables = captain.send(Server.board.show(day_id)).tables
+  captain.send(Server.volunteer_offers.make(day_id, Seen.of(terms_of(tables[0], tables[1], 1))))
+  captain.send(Server.board.show(day_id)).volunteer_offers[0].offer_id
 }

@@ -16,6 +16,7 @@ import ./offer { have_own_ids }
 import ./progress { Reckoned }
 import ./seating { Seating }
 import ./shown_offers { PossibleOffer, ShownOffer, has_own_terms }
+import ./shown_volunteers { ShownVolunteers }
 import ./state { database, State }
 
 pub data Captain { id: Text, name: Text }
@@ -56,6 +57,7 @@ pub data Board {
   leads_with_seating: Bool = false,
   offers: List<ShownOffer> = [],
   possible_offers: List<PossibleOffer> = [],
+  volunteer_offers: List<ShownVolunteers> = [],
 }
 
 export query show(user: User, db: State, now: Now, id: Text) -> Board {
@@ -109,6 +111,8 @@ export query show(user: User, db: State, now: Now, id: Text) -> Board {
 
   shown.offers = saved.offers.map(open => shown_offers.describe(db, user, so_far, open))
   shown.possible_offers = shown_offers.possible(user, so_far)
+  shown.volunteer_offers =
+    saved.volunteer_offers.map(open => shown_volunteers.describe(db, user, so_far, open))
   prove shows_advice(shown, saved, now)
   prove shows_outcomes(shown, so_far.saved)
   prove shows_offers(shown, saved, now)

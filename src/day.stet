@@ -8,6 +8,7 @@ import ../share/values { Kits, Name, Place }
 import ./forecast
 import ./line { Table }
 import ./offer { Offer }
+import ./volunteer_offer { VolunteerOffer }
 
 pub data Details {
   title: Name,
@@ -34,6 +35,7 @@ pub data Day {
   next_id: Int = 1,  // Tables, steps and offers share this, and no id is used twice.
   // Earliest first. The line has been as `tables` is since the last.
   stretches: List<Stretch> = [],
+  volunteer_offers: List<VolunteerOffer> = [],  // These too are only the ones that are waiting.
 }
 
 // The same day, with its line on record until this minute, so that a change to it counts from
@@ -81,12 +83,20 @@ pub fn Day.close_offer(edit self, offer_id: Int) {
   @offers.retain(open => open.id != offer_id)
 }
 
+pub fn Day.close_volunteer_offer(edit self, offer_id: Int) {
+  @volunteer_offers.retain(open => open.id != offer_id)
+}
+
 pub fn Day.without_lapsed_offers(self) -> Day {
-  claim identical(result, Day { ..self, offers: result.offers })
+  claim identical(result, Day { ..self, offers: result.offers, volunteer_offers: result.volunteer_offers })
   claim every open in @offers { result.offers.has(open) == open.is_current(@tables) }
   claim every open in result.offers { @offers.has(open) }
 
-  Day { ..self, offers: @offers.filter(open => open.is_current(@tables)) }
+  Day {
+    ..self,
+    offers: @offers.filter(open => open.is_current(@tables)),
+    volunteer_offers: @volunteer_offers.filter(open => open.is_current(@tables)),
+  }
 }
 
 pub fn Day.has_captain(self, user_id: Str) -> Bool {

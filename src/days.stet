@@ -43,7 +43,8 @@ fn summary(user: User, id: Str, saved: Day, now: Moment) -> ListedDay {
     is_over: is_over(saved.details.date, now),
     finish: forecast.of(saved)?.finish,
     is_finished: saved.kits_left() == 0,
-    offers_to_answer: saved.offers.count(open => access.may_answer(user, open)),
+    offers_to_answer: saved.offers.count(open => access.may_answer(user, open))
+      + saved.volunteer_offers.count(open => access.may_answer_volunteers(user, open)),
     table_count: saved.tables.size,
     step_count: line.all_steps(saved.tables).size,
     my_tables: saved.tables

@@ -28,6 +28,12 @@ pub fn save(
     text = "The offer of “{open.terms.step.name}” lapsed, since its tables changed."
     record(edit db, edit tx, day_id, text, open.terms.giver_captain_id)
   }
+
+  for open in saved.volunteer_offers {
+    if open.is_current(saved.tables) { continue }
+    text = "The offer of {open.terms.people()} lapsed, since its tables changed."
+    record(edit db, edit tx, day_id, text, open.terms.giver_captain_id)
+  }
 }
 
 pub fn record(edit db: State, edit tx: Tx, day_id: Str, text: Str, news_for: Text?) {

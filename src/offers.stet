@@ -36,7 +36,7 @@ export mutation make(user: User, edit db: State, edit tx: Tx, day_id: Text, seen
 
   var saved = access.day_to_change(db, user, day_id, tx.now)
   (from, to) = (saved.find_table(seen.value.giver_id), saved.find_table(seen.value.receiver_id))
-  access.check_may_offer(user, saved.tables[from])
+  access.check_may_offer(user, saved.tables[from], "steps")
   possible = handover.between(saved.tables, from, to) else fail calls.invalid(
     "A table can only offer its first or last step, to the table next to it."
   )

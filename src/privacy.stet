@@ -16,6 +16,8 @@ import ./seating { Basis }
 import ./state { State }
 import ./steps { StepSettings }
 import ./tables { Removal, Side, TableSettings }
+import ./volunteer_offer { VolunteerTerms }
+import ./volunteer_offers
 
 // Every export that takes a day's id, with its other parameters. Add a case for each new one.
 pub type Request =
@@ -31,6 +33,9 @@ pub type Request =
   | accept(Seen<Question>)
   | decline(offer_id: Int)
   | take_back(offer_id: Int)
+  | offer_volunteers(Seen<VolunteerTerms>)
+  | decline_volunteers(offer_id: Int)
+  | take_back_volunteers(offer_id: Int)
   | apply_seating(Seen<List<Basis>>)
   | add_step(seen: Seen<TableEnd>, name: Name, seconds: Seconds, next_step_id: Int?)
   | update_step(step_id: Int, change: Edit<StepSettings>)
@@ -92,6 +97,10 @@ fn send(edit db: State, edit tx: Tx, user: User, now: Now, id: Text, request: Re
     :accept(seen) => offers.accept(user, edit db, edit tx, id, seen)
     :decline(offer_id) => offers.decline(user, edit db, edit tx, id, offer_id)
     :take_back(offer_id) => offers.take_back(user, edit db, edit tx, id, offer_id)
+    :offer_volunteers(seen) => volunteer_offers.make(user, edit db, edit tx, id, seen)
+    :decline_volunteers(offer_id) => volunteer_offers.decline(user, edit db, edit tx, id, offer_id)
+    :take_back_volunteers(offer_id) =>
+      volunteer_offers.take_back(user, edit db, edit tx, id, offer_id)
     :apply_seating(seen) => seating.apply(user, edit db, edit tx, id, seen)
     :add_step(seen, name, seconds, next_id) =>
       steps.add(user, edit db, edit tx, id, seen, name, seconds, next_id)

@@ -14,6 +14,7 @@ import ./seating
 import ./state { database }
 import ./steps
 import ./tables
+import ./volunteer_offers
 
 // To keep one user from filling the server, add `calls_per_tenant` (`stet doc OVERLOAD`).
 pub fn config() -> http.Config {
@@ -35,6 +36,7 @@ pub fn add(edit router: backend.Router) {
   seating.add_routes(edit router)
   steps.add_routes(edit router)
   tables.add_routes(edit router)
+  volunteer_offers.add_routes(edit router)
   backend.add_sign_out(edit router, database)
   router.background(() => account_mail.send_codes(database))
   router.background(() => account_mail.send_links(database))

@@ -1,0 +1,50 @@
+// A captain's offer of volunteers to another table, and what keeps it current.
+import ./line { Table }
+
+// As with a step, the receiving table's work and headcount aren't here.
+pub data VolunteerTerms {
+  count: Int,
+  giver_id: Int,
+  giver_captain_id: Text,
+  giver_work: Int,
+  giver_volunteers: Int,
+  receiver_id: Int,
+  receiver_captain_id: Text,
+}
+
+pub data VolunteerOffer { id: Int, terms: VolunteerTerms, made_at: Moment }
+
+// The terms of an offer that's made now, or none if these two tables can't have one of this many.
+pub fn terms_between(
+  tables: [Table],
+  giver_id: Int,
+  receiver_id: Int,
+  count: Int,
+) -> VolunteerTerms? {
+  from = try line.position_of(tables, giver_id)
+  to = try line.position_of(tables, receiver_id)
+  if from == to or not 1 <= count <= tables[from].volunteers { return none }
+  VolunteerTerms {
+    count,
+    giver_id,
+    giver_captain_id: try tables[from].captain_id,
+    giver_work: tables[from].work(),
+    giver_volunteers: tables[from].volunteers,
+    receiver_id,
+    receiver_captain_id: try tables[to].captain_id,
+  }
+}
+
+pub fn VolunteerOffer.is_current(self, tables: [Table]) -> Bool {
+  terms_between(tables, @terms.giver_id, @terms.receiver_id, @terms.count) == @terms
+}
+
+// Where the giving and the receiving tables stand. The offer has to be current.
+pub fn VolunteerOffer.positions(self, tables: [Table]) -> (Size, Size) {
+  from = line.position_of(tables, @terms.giver_id) else panic("a current offer has a giver")
+  to = line.position_of(tables, @terms.receiver_id) else panic("a current offer has a receiver")
+  (from, to)
+}
+
+// Such as "3 volunteers".
+pub fn VolunteerTerms.people(self) -> Text { @count.with_noun("volunteer", "volunteers") }

@@ -1,0 +1,185 @@
+import calls { Edit }
+import server/scenarios { TestClient, kill, start }
+import ./account { joined }
+import ./board { Crew, ShownTable }
+import ./counts { set_headcount_as }
+import ./main { play }
+import ./needs { late_crew }
+import ./offers { hand_on, no_longer_current, set_disabled }
+import ./people { id_of, invited }
+import ./seating { applying }
+import ./tables { Removal, TableSettings }
+import ./days
+
+with scenarios
+
+fn terms_on(crew: Crew, from: Int, to: Int, count: Int) -> VolunteerTerms {
+  terms_of(crew.table(from), crew.table(to), count)
+}
+
+pub fn terms_of(giver: ShownTable, receiver: ShownTable, count: Int) -> VolunteerTerms {
+  VolunteerTerms {
+    count,
+    giver_id: giver.id,
+    giver_captain_id: giver.captain?.id else "",
+    giver_work: giver.work,
+    giver_volunteers: giver.volunteers,
+    receiver_id: receiver.id,
+    receiver_captain_id: receiver.captain?.id else "",
+  }
+}
+
+// Returns the offer's id.
+pub fn send_as(person: TestClient, crew: Crew, from: Int, to: Int, count: Int) -> Int {
+  person.send(Server.volunteer_offers.make(crew.day_id, Seen.of(terms_on(crew, from, to, count))))
+  crew.board().volunteer_offers.last()?.offer_id else never
+}
+
+pub fn open_counts(crew: Crew) -> List<Int> {
+  crew.board().volunteer_offers.map(open => open.transfer.count)
+}
+
+test "a table has one offer open to each other table, and they don't exceed its headcount" {
+  play(() => {
+    crew = late_crew()
+    _ = send_as(crew.ann, crew, 0, 2, 3)
+    expect send_as(crew.ann, crew, 0, 1, 4) fails e
+      and e.message == "Table 1 has 3 volunteers left to offer."
+    expect send_as(crew.ann, crew, 0, 2, 1) fails e
+      and e.message == "You've already offered volunteers to Table 3."
+    _ = send_as(crew.ann, crew, 0, 1, 3)
+    _ = send_as(crew.bo, crew, 1, 2, 2)
+    kill()
+    start([])
+    expect open_counts(crew) == [3, 3, 2] and crew.headcounts() == [6, 3, 3]
+    expect [crew.ann, crew.bo, crew.cy].map(it => it.send(Server.days.list())[0].offers_to_answer)
+      == [0, 1, 2]
+  })
+}
+
+test "an offer is of one or more, to another table whose captain can sign in" {
+  play(() => {
+    crew = late_crew()
+    for (to, count) in [(0, 1), (1, 0), (1, -1), (1, Int.min_value())] {
+      expect send_as(crew.ann, crew, 0, to, count) fails e
+        and e.message == "Offer one or more volunteers, to another table."
+    }
+
+    expect send_as(crew.ann, crew, 0, 1, Int.max_value()) fails e and e.kind is :invalid
+    crew.set_captain(1, none)
+    expect send_as(crew.ann, crew, 0, 1, 1) fails e
+      and e.message == "Table 2 has no captain yet to accept them."
+    set_disabled(crew, "cy", true)
+    expect send_as(crew.ann, crew, 0, 2, 1) fails e
+      and e.message == "The captain of Table 3 can't sign in, so nothing was offered."
+  })
+}
+
+test "an offer is made on the terms that were seen, or not at all" {
+  play(() => {
+    crew = late_crew()
+    stale = Server.volunteer_offers.make(crew.day_id, Seen.of(terms_on(crew, 0, 2, 3)))
+    match each(0..3) {
+      0 => set_headcount_as(crew.admin, crew, 0, 3)
+      1 => hand_on(crew, 0)
+      else => crew.set_captain(2, invited("di").1)
+    }
+
+    expect crew.ann.send(stale) fails e and e.message.starts_with("The line has changed")
+  })
+}
+
+test "only the two captains have a say in an offer of volunteers" {
+  play(() => {
+    crew = late_crew()
+    expect send_as(each(crew.cy, crew.admin), crew, 0, 2, 3) fails e
+      and e.message == "Only the captain of Table 1 can offer its volunteers."
+    expect send_as(joined("mal"), crew, 0, 2, 3) fails e and e.kind is :not_found
+    id = send_as(crew.ann, crew, 0, 2, 3)
+    for person in [crew.ann, crew.bo, crew.admin] {
+      expect person.send(Server.volunteer_offers.decline(crew.day_id, id)) fails e
+        and e.message == "Only the receiving table's captain can answer an offer."
+    }
+
+    for person in [crew.bo, crew.cy, crew.admin] {
+      expect person.send(Server.volunteer_offers.take_back(crew.day_id, id)) fails e
+        and e.message == "Only the captain who made an offer can take it back."
+    }
+
+    expect open_counts(crew) == [3]
+  })
+}
+
+type Ending =
+  | declined
+  | taken_back
+  | recounted
+  | new_giver
+  | new_receiver
+  | step_given
+  | seating_applied
+
+fn end_offer(crew: Crew, offer_id: Int, ending: Ending) {
+  match ending {
+    :declined => crew.cy.send(Server.volunteer_offers.decline(crew.day_id, offer_id))
+    :taken_back => crew.ann.send(Server.volunteer_offers.take_back(crew.day_id, offer_id))
+    :recounted => for volunteers in [5, 6] { set_headcount_as(crew.ann, crew, 0, volunteers) }
+    :new_giver => for id in [invited("di").1, id_of(crew.admin, "ann")] { crew.set_captain(0, id) }
+    :new_receiver => for id in [invited("di").1, id_of(crew.admin, "cy")] {
+      crew.set_captain(2, id)
+    }
+    :step_given => hand_on(crew, 0)
+    :seating_applied => crew.admin.send(applying(crew))
+  }
+}
+
+test "an offer of volunteers that has ended stays ended, and a captain is told" {
+  play(() => {
+    crew = late_crew()
+    (id, ending) = (send_as(crew.ann, crew, 0, 2, 1), Ending.all[each(0..7)])
+    end_offer(crew, id, ending)
+    expect open_counts(crew).is_empty()
+    expect crew.cy.send(Server.volunteer_offers.decline(crew.day_id, id)) fails e
+      and e.message == no_longer_current
+    (told, news) = match ending {
+      :declined => (crew.ann, "cy declined 1 volunteer.")
+      :taken_back => (crew.cy, "ann took back the offer of 1 volunteer.")
+      else => (crew.ann, "The offer of 1 volunteer lapsed, since its tables changed.")
+    }
+
+    expect told.send(Server.board.show(crew.day_id)).events
+      .any(it => it.is_news and it.text == news)
+  })
+}
+
+test "an offer of volunteers lapses when either table is removed" {
+  play(() => {
+    crew = late_crew()
+    crew.admin.send(Server.tables.add(crew.day_id, :after, crew.table(2).id))
+    crew.set_captain(3, id_of(crew.admin, "cy"))
+    set_headcount_as(crew.cy, crew, 3, 2)
+    _ = send_as(crew.cy, crew, 3, 0, 2)
+    _ = send_as(crew.ann, crew, 0, 3, 4)
+    _ = send_as(crew.ann, crew, 0, 1, 1)
+    table = crew.table(3)
+    removal = Removal { table_id: table.id, captain_id: table.captain?.id, volunteers: 2 }
+    crew.admin.send(Server.tables.remove(crew.day_id, Seen.of(removal)))
+    expect open_counts(crew) == [1]
+  })
+}
+
+test "an offer of volunteers outlasts new names, new neighbors and the receiver's changes" {
+  play(() => {
+    crew = late_crew()
+    _ = send_as(crew.ann, crew, 0, 2, 3)
+    hand_on(crew, 1)
+    set_headcount_as(crew.cy, crew, 2, 9)
+    table = crew.table(0)
+    was = TableSettings { name: table.name, captain_id: table.captain?.id }
+    renaming = Edit.of(was, TableSettings { ..was, name: "Boxes" })
+    _ = crew.admin.send(Server.tables.update(crew.day_id, table.id, renaming))
+    crew.admin.send(Server.tables.add(crew.day_id, :before, table.id))
+    set_disabled(crew, "cy", true)
+    expect open_counts(crew) == [3]
+  })
+}
