@@ -12,10 +12,11 @@ import ./planning { sample_plan }
 import ./tables { TableSettings }
 import ./board
 import ./offers { Question }
+import ./seating { Transfer }
 import ./steps
 import ./counts
 import ./days
-import ./volunteer_offers { terms_of }
+import ./volunteer_offers { VolunteerQuestion, terms_of }
 
 // This fails if a user can see or change what's another's, or use what's only for staff. It finds
 // each export by itself, so keep it when you replace the example. If the app is meant to share
@@ -73,6 +74,9 @@ fn try_writes(outsider: TestClient, day_id: Str) {
   _ = outsider.post_call(Server.offers.accept(day_id, Seen.of(question)))
   _ = outsider.post_call(Server.offers.decline(day_id, 4))
   _ = outsider.post_call(Server.offers.take_back(day_id, 4))
+  transfer = Transfer { count: 1, giver_id: 1, giver: "A", receiver_id: 3, receiver: "B" }
+  asked = VolunteerQuestion { offer_id: 4, transfer, giver_volunteers: 2, work: 5, volunteers: 1 }
+  _ = outsider.post_call(Server.volunteer_offers.accept(day_id, Seen.of(asked)))
   _ = outsider.post_call(Server.volunteer_offers.decline(day_id, 4))
   _ = outsider.post_call(Server.volunteer_offers.take_back(day_id, 4))
 }
@@ -151,13 +155,14 @@ fn make_offer(captain: TestClient, day_id: Str) -> Int {
 fn offer_volunteers(captain: TestClient, day_id: Str) {
   table_id = captain.send(Server.board.show(day_id)).tables[0].id
   _ = captain.send(Server.counts.set_headcount(day_id, table_id, Edit.of(0, 5)))
-  captain.send(Server.volunteer_offers.decline(day_id, offer_one(captain, day_id)))
-  captain.send(Server.volunteer_offers.take_back(day_id, offer_one(captain, day_id)))
+  captain.send(Server.volunteer_offers.accept(day_id, Seen.of(offer_one(captain, day_id))))
+  captain.send(Server.volunteer_offers.decline(day_id, offer_one(captain, day_id).offer_id))
+  captain.send(Server.volunteer_offers.take_back(day_id, offer_one(captain, day_id).offer_id))
   _ = offer_one(captain, day_id)
 }
 
-fn offer_one(captain: TestClient, day_id: Str) -> Int {
+fn offer_one(captain: TestClient, day_id: Str) -> VolunteerQuestion {
   tables = captain.send(Server.board.show(day_id)).tables
   captain.send(Server.volunteer_offers.make(day_id, Seen.of(terms_of(tables[0], tables[1], 1))))
-  captain.send(Server.board.show(day_id)).volunteer_offers[0].offer_id
+  copy captain.send(Server.board.show(day_id)).volunteer_offers[0].question
 }

@@ -26,6 +26,14 @@ pub fn set_volunteers(edit tables: List<Table>, at: Size, volunteers: Headcount)
   tables[at].volunteers = volunteers
 }
 
+// Moves this many volunteers. It's none if the giver hasn't that many, or the receiver has no room.
+pub fn with_sent(tables: [Table], from: Size, to: Size, count: Int) -> List<Table>? {
+  var changed = tables.list()
+  set_volunteers(edit changed, from, try Headcount.of(changed[from].volunteers - count))
+  set_volunteers(edit changed, to, try Headcount.of(changed[to].volunteers + count))
+  changed
+}
+
 // The same tables with these headcounts.
 pub fn reseated(tables: [Table], headcounts: [Headcount]) -> List<Table> {
   var changed = tables.list()

@@ -17,7 +17,7 @@ import ./state { State }
 import ./steps { StepSettings }
 import ./tables { Removal, Side, TableSettings }
 import ./volunteer_offer { VolunteerTerms }
-import ./volunteer_offers
+import ./volunteer_offers { VolunteerQuestion }
 
 // Every export that takes a day's id, with its other parameters. Add a case for each new one.
 pub type Request =
@@ -34,6 +34,7 @@ pub type Request =
   | decline(offer_id: Int)
   | take_back(offer_id: Int)
   | offer_volunteers(Seen<VolunteerTerms>)
+  | accept_volunteers(Seen<VolunteerQuestion>)
   | decline_volunteers(offer_id: Int)
   | take_back_volunteers(offer_id: Int)
   | apply_seating(Seen<List<Basis>>)
@@ -98,6 +99,7 @@ fn send(edit db: State, edit tx: Tx, user: User, now: Now, id: Text, request: Re
     :decline(offer_id) => offers.decline(user, edit db, edit tx, id, offer_id)
     :take_back(offer_id) => offers.take_back(user, edit db, edit tx, id, offer_id)
     :offer_volunteers(seen) => volunteer_offers.make(user, edit db, edit tx, id, seen)
+    :accept_volunteers(seen) => volunteer_offers.accept(user, edit db, edit tx, id, seen)
     :decline_volunteers(offer_id) => volunteer_offers.decline(user, edit db, edit tx, id, offer_id)
     :take_back_volunteers(offer_id) =>
       volunteer_offers.take_back(user, edit db, edit tx, id, offer_id)

@@ -3,13 +3,12 @@ import server/backend { User }
 import ./access
 import ./account
 import ./progress { Progress }
-import ./seating { Transfer }
 import ./state { State }
 import ./volunteer_offer { VolunteerOffer }
+import ./volunteer_offers { VolunteerQuestion }
 
 pub data ShownVolunteers {
-  offer_id: Int,
-  transfer: Transfer,
+  question: VolunteerQuestion,
   giver_captain: Text,
   receiver_captain: Text,
   made_at: Moment,
@@ -18,10 +17,8 @@ pub data ShownVolunteers {
 }
 
 pub fn describe(db: State, user: User, so_far: Progress, open: VolunteerOffer) -> ShownVolunteers {
-  (from, to) = open.positions(so_far.saved.tables)
   ShownVolunteers {
-    offer_id: open.id,
-    transfer: seating.transfer(so_far.saved.tables, from, to, open.terms.count),
+    question: volunteer_offers.question_for(so_far.saved, open),
     giver_captain: account.name_of(db, open.terms.giver_captain_id),
     receiver_captain: account.name_of(db, open.terms.receiver_captain_id),
     made_at: open.made_at,

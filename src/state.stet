@@ -8,6 +8,7 @@ import ./day { Day, is_over }
 import ./day_rules
 import ./history { Event }
 import ./roles { Role }
+import ./volunteer_rules
 
 // A form shows the message that follows each `where`.
 pub type UserName = Text
@@ -23,6 +24,8 @@ pub type State {
   // By the day's id, the id of the offer that was last accepted. It's how the rules tell accepting
   // an offer from declining it. They only look at what one change did here, so it isn't saved.
   last_accepted: store.Table<Text, Int, store.Unsaved> = store.Table(),
+  // The same, for offers of volunteers.
+  last_sent: store.Table<Text, Int, store.Unsaved> = store.Table(),
 }
 
 pub State is store.Tables
@@ -33,7 +36,16 @@ pub fn State.note_accepted(edit self, day_id: Str, offer_id: Int) {
   @last_accepted.put(day_id, offer_id)
 }
 
-pub fn State.forget_accepted(edit self, day_id: Str) { @last_accepted.remove(day_id) }
+// Lets this change move the offer's volunteers. Only `volunteer_offers.accept` calls it.
+pub fn State.note_sent(edit self, day_id: Str, offer_id: Int) {
+  if @last_sent.get(day_id) == offer_id { panic("an offer is only accepted once") }
+  @last_sent.put(day_id, offer_id)
+}
+
+pub fn State.forget_accepted(edit self, day_id: Str) {
+  @last_accepted.remove(day_id)
+  @last_sent.remove(day_id)
+}
 
 // How a claim reads a saved day. Code has to ask access.stet.
 pub spec fn State.day_with(self, id: Str) -> Day? {
@@ -62,7 +74,7 @@ pub State is saved_state.Stored {
   // This runs after every change, whichever mutation, job or sign-up made it. If a rule is broken,
   // nothing is saved. Each `proved require` also shows that no mutation can break its rule.
   fn rules(before: State, after: State, edit tx: saved_state.Tx) {
-    State { names, days, history, last_accepted } = after
+    State { names, days, history, last_accepted, last_sent: _ } = after
     (user_id, now) = (copy tx.user_id, tx.now)
     is_coordinator = tx.role >= Role.coordinator.rank()
 
@@ -121,8 +133,19 @@ pub State is saved_state.Stored {
     kept_none_revived = tx.keeps_rule("an offer that has ended never comes back", none_revived)
     proved require kept_none_revived
 
-    own_table = all_edits(before, after, (was, is_now) => {
-      day_rules.counts_only_own_table(was, is_now, user_id)
+    as_offered = all_sendings(before, after, (was, is_now, sent_id) => {
+      volunteer_rules.sends_as_offered(was, is_now, user_id, sent_id else return true)
+    })
+
+    kept_as_offered = tx.keeps_rule(
+      "volunteers are sent only as a current offer says, when the receiving captain accepts it",
+      as_offered,
+    )
+    proved require kept_as_offered
+
+    // If volunteers were sent, the rule above has accounted for every headcount.
+    own_table = all_sendings(before, after, (was, is_now, sent_id) => {
+      sent_id is not none or day_rules.counts_only_own_table(was, is_now, user_id)
     })
 
     kept_own_table =
@@ -192,6 +215,16 @@ fn all_edits(before: State, after: State, is_fair: fn(Day, Day) -> Bool) -> Bool
   after.days.all_changes(before.days, (_, old_row, new_row) => {
     (some(was), some(is_now)) = (old_row, new_row) else return true
     is_fair(opened(was), opened(is_now))
+  })
+}
+
+// The same, with the id of the offer of volunteers that this change accepts on that day, if any.
+fn all_sendings(before: State, after: State, is_fair: fn(Day, Day, Int?) -> Bool) -> Bool {
+  after.days.all_changes(before.days, (day_id, old_row, new_row) => {
+    (some(was), some(is_now)) = (old_row, new_row) else return true
+    latest = after.last_sent.get(day_id)
+    sent_id = if latest == before.last_sent.get(day_id) { none } else { latest }
+    is_fair(opened(was), opened(is_now), sent_id)
   })
 }
 

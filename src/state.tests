@@ -4,6 +4,7 @@ import time
 import ./day { Tally, clock, sample_day, step }
 import ./line { Step }
 import ./offer { Offer }
+import ./volunteer_offer { VolunteerOffer }
 
 // Returns the name of a rule that this change breaks. Di is a coordinator.
 fn broken_rule(
@@ -12,9 +13,11 @@ fn broken_rule(
   is_now: Day?,
   now: Moment = Moment.epoch(),
   accepting: Int? = none,
+  sending: Int? = none,
 ) -> Text? {
   var before = State {}, after = State {}
   if accepting is some(offer_id) { after.note_accepted("1", offer_id) }
+  if sending is some(offer_id) { after.note_sent("1", offer_id) }
   if was is some(saved) { before.days.put("1", Private("1", saved)) }
   if is_now is some(saved) { after.days.put("1", Private("1", saved)) }
   role: Role = if user_id == "di" { :coordinator } else { :volunteer }
@@ -273,4 +276,46 @@ test "a day's history is never rewritten, and goes only with the day" {
   if is_deleting { history.delete_day(edit after, "1") } else { after.history.remove(("1", "a")) }
   saved_state.run_rules(before, after, edit tx)
   expect after.history.size() == 0 and (tx.broken_rule is none) == is_deleting
+}
+
+// ## Offers of volunteers
+
+fn add_volunteer_offer(edit saved: Day, giver_id: Int, receiver_id: Int, count: Int) {
+  terms = volunteer_offer.terms_between(saved.tables, giver_id, receiver_id, count)
+    else panic("no such offer")
+  id = saved.new_id()
+  saved.volunteer_offers.push(VolunteerOffer { id, terms, made_at: Moment.epoch() })
+}
+
+// Cy has offered 2 of his 4 volunteers to Ann. The offer's id is 20.
+fn day_with_volunteers() -> Day {
+  var saved = sample_day()
+  add_volunteer_offer(edit saved, 3, 1, 2)
+  saved
+}
+
+fn with_headcounts(headcounts: [Int]) -> Day {
+  var saved = Day { ..day_with_volunteers(), volunteer_offers: [] }
+  for at, volunteers in headcounts { saved.tables[at].volunteers = volunteers }
+  saved
+}
+
+test "volunteers are sent only as a current offer says, when the receiving captain accepts it" {
+  rule = "volunteers are sent only as a current offer says, when the receiving captain accepts it"
+  (was, sent) = (day_with_volunteers(), with_headcounts([4, 3, 2]))
+  expect broken_rule("ann", was, sent, sending: 20) is none
+  expect broken_rule(each("bo", "cy", "di"), was, sent, sending: 20) == rule
+  expect broken_rule("ann", was, sent, sending: 19) == rule
+  for wrong in [[4, 3, 4], [2, 3, 2], [5, 3, 1], [4, 1, 4], [4, 9, 2], [2, 3, 4]] {
+    expect broken_rule("ann", was, with_headcounts(wrong), sending: 20) == rule
+  }
+
+  var stale = day_with_volunteers()
+  stale.tables[2].volunteers = 5
+  expect broken_rule("ann", stale, with_headcounts([4, 3, 3]), sending: 20) == rule
+}
+
+test "volunteers don't move when their offer is declined" {
+  expect broken_rule("ann", day_with_volunteers(), with_headcounts([4, 3, 2]))
+    == "only its captain or a coordinator counts a table"
 }

@@ -39,6 +39,14 @@ pub fn VolunteerOffer.is_current(self, tables: [Table]) -> Bool {
   terms_between(tables, @terms.giver_id, @terms.receiver_id, @terms.count) == @terms
 }
 
+// The same offer once `sent` has been accepted, which is the one change of its table's headcount
+// that it outlasts.
+pub fn VolunteerOffer.after(self, sent: VolunteerTerms) -> VolunteerOffer {
+  if @terms.giver_id != sent.giver_id { return self }
+  giver_volunteers = @terms.giver_volunteers - sent.count
+  VolunteerOffer { ..self, terms: VolunteerTerms { ..@terms, giver_volunteers } }
+}
+
 // Where the giving and the receiving tables stand. The offer has to be current.
 pub fn VolunteerOffer.positions(self, tables: [Table]) -> (Size, Size) {
   from = line.position_of(tables, @terms.giver_id) else panic("a current offer has a giver")

@@ -4,8 +4,31 @@ import server/backend { Tx, User }
 import ./access
 import ./day { Day }
 import ./history
+import ./line
+import ./seating { Transfer }
 import ./state { State }
 import ./volunteer_offer { VolunteerOffer, VolunteerTerms }
+
+// An offer as its receiver saw it. It outlasts a change to their own table, and the acceptance of
+// another from the same giver, but either changes what it would do. So they have to look again.
+pub data VolunteerQuestion {
+  offer_id: Int,
+  transfer: Transfer,
+  giver_volunteers: Int,
+  work: Int,
+  volunteers: Int,
+}
+
+pub fn question_for(saved: Day, open: VolunteerOffer) -> VolunteerQuestion {
+  (from, to) = open.positions(saved.tables)
+  VolunteerQuestion {
+    offer_id: open.id,
+    transfer: seating.transfer(saved.tables, from, to, open.terms.count),
+    giver_volunteers: open.terms.giver_volunteers,
+    work: saved.tables[to].work(),
+    volunteers: saved.tables[to].volunteers,
+  }
+}
 
 export mutation make(
   user: User,
@@ -54,6 +77,38 @@ pub fn terms_to_offer(saved: Day, from: Size, to: Size, count: Int) -> Volunteer
 
   volunteer_offer.terms_between(saved.tables, giver.id, receiver.id, count)
     else fail calls.invalid("{receiver.name} has no captain yet to accept them.")
+}
+
+export mutation accept(
+  user: User,
+  edit db: State,
+  edit tx: Tx,
+  day_id: Text,
+  seen: Seen<VolunteerQuestion>,
+) {
+  saved = access.day_to_change(db, user, day_id, tx.now)
+  open = access.volunteers_to_answer(user, saved, seen.value.offer_id)
+  seen.check_unchanged(
+    question_for(saved, open),
+    message: "One of the tables has changed since you saw this offer. Take another look.",
+  )
+  move = seen.value.transfer
+  changed = after_accepting(saved, open)
+    else fail calls.invalid("{move.receiver} would have over 500 volunteers.")
+  db.note_sent(day_id, open.id)
+  deed = "accepted {open.terms.people()} from {move.giver} for {move.receiver}"
+  history.save(edit db, edit tx, day_id, changed, deed, news_for: open.terms.giver_captain_id)
+}
+
+// Returns none if the receiving table has no room.
+fn after_accepting(saved: Day, open: VolunteerOffer) -> Day? {
+  (from, to) = open.positions(saved.tables)
+  others = saved.volunteer_offers.filter(it => it.id != open.id)
+  Day {
+    ..saved,
+    tables: try line.with_sent(saved.tables, from, to, open.terms.count),
+    volunteer_offers: others.map(it => it.after(open.terms)),
+  }
 }
 
 export mutation decline(user: User, edit db: State, edit tx: Tx, day_id: Text, offer_id: Int) {

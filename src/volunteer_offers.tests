@@ -1,12 +1,14 @@
 import calls { Edit }
+import tasks
 import server/scenarios { TestClient, kill, start }
 import ./account { joined }
 import ./board { Crew, ShownTable }
 import ./counts { set_headcount_as }
 import ./main { play }
 import ./needs { late_crew }
-import ./offers { hand_on, no_longer_current, set_disabled }
+import ./offers { hand_on, no_longer_current, offer_as, set_disabled }
 import ./people { id_of, invited }
+import ./progress { finish_of, wait_until }
 import ./seating { applying }
 import ./tables { Removal, TableSettings }
 import ./days
@@ -32,11 +34,18 @@ pub fn terms_of(giver: ShownTable, receiver: ShownTable, count: Int) -> Voluntee
 // Returns the offer's id.
 pub fn send_as(person: TestClient, crew: Crew, from: Int, to: Int, count: Int) -> Int {
   person.send(Server.volunteer_offers.make(crew.day_id, Seen.of(terms_on(crew, from, to, count))))
-  crew.board().volunteer_offers.last()?.offer_id else never
+  crew.board().volunteer_offers.last()?.question.offer_id else never
+}
+
+// The call that the offer's Accept button would send now.
+pub fn accepting(crew: Crew, offer_id: Int) -> calls.ExportCall<()> {
+  shown = crew.board()
+  open = shown.volunteer_offers.first_where(it => it.question.offer_id == offer_id) else never
+  Server.volunteer_offers.accept(crew.day_id, Seen.of(open.question))
 }
 
 pub fn open_counts(crew: Crew) -> List<Int> {
-  crew.board().volunteer_offers.map(open => open.transfer.count)
+  crew.board().volunteer_offers.map(open => open.question.transfer.count)
 }
 
 test "a table has one offer open to each other table, and they don't exceed its headcount" {
@@ -97,6 +106,8 @@ test "only the two captains have a say in an offer of volunteers" {
     expect send_as(joined("mal"), crew, 0, 2, 3) fails e and e.kind is :not_found
     id = send_as(crew.ann, crew, 0, 2, 3)
     for person in [crew.ann, crew.bo, crew.admin] {
+      expect person.send(accepting(crew, id)) fails e
+        and e.message == "Only the receiving table's captain can answer an offer."
       expect person.send(Server.volunteer_offers.decline(crew.day_id, id)) fails e
         and e.message == "Only the receiving table's captain can answer an offer."
     }
@@ -137,10 +148,13 @@ test "an offer of volunteers that has ended stays ended, and a captain is told" 
   play(() => {
     crew = late_crew()
     (id, ending) = (send_as(crew.ann, crew, 0, 2, 1), Ending.all[each(0..7)])
+    late = accepting(crew, id)
     end_offer(crew, id, ending)
     expect open_counts(crew).is_empty()
-    expect crew.cy.send(Server.volunteer_offers.decline(crew.day_id, id)) fails e
-      and e.message == no_longer_current
+    for answer in [late, Server.volunteer_offers.decline(crew.day_id, id)] {
+      expect crew.cy.send(answer) fails e and e.message == no_longer_current
+    }
+
     (told, news) = match ending {
       :declined => (crew.ann, "cy declined 1 volunteer.")
       :taken_back => (crew.cy, "ann took back the offer of 1 volunteer.")
@@ -181,5 +195,109 @@ test "an offer of volunteers outlasts new names, new neighbors and the receiver'
     crew.admin.send(Server.tables.add(crew.day_id, :before, table.id))
     set_disabled(crew, "cy", true)
     expect open_counts(crew) == [3]
+  })
+}
+
+// ## Accepting
+
+test "accepting changes both headcounts from that minute, and the table's other offer stays" {
+  play(() => {
+    crew = late_crew()
+    (three, one) = (send_as(crew.ann, crew, 0, 2, 3), send_as(crew.ann, crew, 0, 1, 1))
+    wait_until(11, 0)
+    crew.cy.send(accepting(crew, three))
+    expect crew.headcounts() == [3, 3, 6] and finish_of(crew) == "16:08"
+    news = crew.ann.send(Server.board.show(crew.day_id)).events.filter(it => it.is_news)
+    expect news.map(it => it.text) == ["cy accepted 3 volunteers from Table 1 for Table 3."]
+    kill()
+    start([])
+    wait_until(11, 30)
+    crew.bo.send(accepting(crew, one))
+    expect crew.headcounts() == [2, 4, 6] and finish_of(crew) == "15:44"
+    expect open_counts(crew).is_empty()
+  })
+}
+
+test "accepting makes both tables' offers of steps lapse, and the receiver's of volunteers" {
+  play(() => {
+    crew = late_crew()
+    for from, captain in [crew.ann, crew.bo, crew.cy] {
+      offer_as(captain, crew, from, if from == 1 { 0 } else { 1 })
+    }
+
+    _ = send_as(crew.bo, crew, 1, 2, 2)
+    _ = send_as(crew.cy, crew, 2, 0, 1)
+    crew.cy.send(accepting(crew, send_as(crew.ann, crew, 0, 2, 3)))
+    expect crew.board().offers.map(it => it.question.handover.giver) == ["Table 2"]
+    expect open_counts(crew) == [2]
+  })
+}
+
+test "a table can be filled to 500 and no further, and the offer waits meanwhile" {
+  play(() => {
+    crew = late_crew()
+    id = send_as(crew.ann, crew, 0, 2, 6)
+    set_headcount_as(crew.cy, crew, 2, 495)
+    expect crew.cy.send(accepting(crew, id)) fails e
+      and e.message == "Table 3 would have over 500 volunteers."
+    expect crew.headcounts() == [6, 3, 495] and open_counts(crew) == [6]
+    set_headcount_as(crew.cy, crew, 2, 494)
+    crew.cy.send(accepting(crew, id))
+    expect crew.headcounts() == [0, 3, 500]
+  })
+}
+
+test "a captain has to look again if either table has changed since they saw the offer" {
+  play(() => {
+    crew = late_crew()
+    id = send_as(crew.ann, crew, 0, 2, 3)
+    stale = accepting(crew, id)
+    match each(0..3) {
+      0 => set_headcount_as(crew.admin, crew, 2, 9)
+      1 => hand_on(crew, 1)
+      else => crew.bo.send(accepting(crew, send_as(crew.ann, crew, 0, 1, 3)))
+    }
+
+    expect crew.cy.send(stale) fails e and e.message.starts_with("One of the tables has changed")
+    crew.cy.send(accepting(crew, id))
+  })
+}
+
+test "an offer that has outlasted an acceptance lapses if the headcount is put back" {
+  play(() => {
+    crew = late_crew()
+    _ = send_as(crew.ann, crew, 0, 1, 1)
+    crew.cy.send(accepting(crew, send_as(crew.ann, crew, 0, 2, 3)))
+    set_headcount_as(crew.ann, crew, 0, 6)
+    expect open_counts(crew).is_empty()
+  })
+}
+
+test "when three captains accept at once, nobody is lost or counted twice" {
+  play(() => {
+    crew = late_crew()
+    ids = [
+      send_as(crew.bo, crew, 1, 0, 2),
+      send_as(crew.ann, crew, 0, 1, 1),
+      send_as(crew.ann, crew, 0, 2, 3),
+    ]
+    (answers, captains) = (ids.map(id => accepting(crew, id)), [crew.ann, crew.bo, crew.cy])
+    simulate(only: [], () => {
+      replies = tasks.map_index(3, i => captains[i].post_call(answers[i]))
+      winners = [0, 1, 2].filter(i => replies[i].status() == 200)
+      expect winners.size == 1
+      expect crew.headcounts() == [[8, 1, 3], [5, 4, 3], [3, 3, 6]][winners[0]]
+    })
+  })
+}
+
+test "volunteers move once, even if the server crashes or its disk fails" {
+  play(() => {
+    crew = late_crew()
+    answer = accepting(crew, send_as(crew.ann, crew, 0, 2, 3))
+    same_call = crew.cy.with_header("idempotency-key", "k1")
+    _ = simulate(() => same_call.post_call(answer))
+    same_call.send(answer)
+    expect crew.headcounts() == [3, 3, 6]
   })
 }
