@@ -133,6 +133,28 @@ pub State is saved_state.Stored {
     kept_none_revived = tx.keeps_rule("an offer that has ended never comes back", none_revived)
     proved require kept_none_revived
 
+    own_volunteers = all_sendings(before, after, (was, is_now, sent_id) => {
+      volunteer_rules.offers_only_own_volunteers(was, is_now, user_id, sent_id, tx.members)
+    })
+
+    begins_without = days.all_changes(before.days, (_, old_row, new_row) => {
+      old_row is not none or opened(new_row else return true).volunteer_offers.is_empty()
+    })
+
+    kept_own_volunteers = tx.keeps_rule(
+      "only its captain offers a table's volunteers, afresh and to someone who can sign in",
+      own_volunteers and begins_without,
+    )
+    proved require kept_own_volunteers
+
+    own_endings = all_edits(before, after, (was, is_now) => {
+      volunteer_rules.ends_only_own_offers(was, is_now, user_id)
+    })
+
+    kept_own_endings =
+      tx.keeps_rule("only its two captains can end a current offer of volunteers", own_endings)
+    proved require kept_own_endings
+
     as_offered = all_sendings(before, after, (was, is_now, sent_id) => {
       volunteer_rules.sends_as_offered(was, is_now, user_id, sent_id else return true)
     })
@@ -207,6 +229,13 @@ pub State is saved_state.Stored {
     all_current = all_saved(before, after, day_rules.has_only_current_offers)
     kept_all_current = checks.keeps_rule("every open offer is current", all_current)
     proved require kept_all_current
+
+    none_lapsed = all_saved(before, after, volunteer_rules.has_only_current_offers)
+    kept_none_lapsed = checks.keeps_rule("every open offer of volunteers is current", none_lapsed)
+    proved require kept_none_lapsed
+
+    nobody_twice = all_saved(before, after, volunteer_rules.offers_nobody_twice)
+    checks.guard_rule("a table offers only those it has, and once to each table", nobody_twice)
   }
 }
 

@@ -143,15 +143,20 @@ test "no offer is made to a captain who is disabled, though an open one stays" {
   members.disable(edit tx, id, members.allowed_by_app(), database)
   was.tables[2].captain_id = id
   var is_now = copy was
-  add_offer(edit is_now, 2, 3)
-  was_open = each(false, true)
+  (is_step, was_open) = (each(true, false), each(false, true))
+  if is_step { add_offer(edit is_now, 2, 3) } else { add_volunteer_offer(edit is_now, 2, 3, 1) }
   var before = State {}, after = State {}
   before.days.put("1", Private("1", if was_open { is_now } else { was }))
   is_now.next_id += 1
   after.days.put("1", Private("1", is_now))
   saved_state.run_rules(before, after, edit tx)
-  expect tx.broken_rule.map(rule => "{rule.text()}")
-    == if was_open { none } else { some("no offer is made to a captain who is disabled") }
+  broken: Text = if is_step {
+    "no offer is made to a captain who is disabled"
+  } else {
+    own_volunteers
+  }
+
+  expect tx.broken_rule.map(rule => "{rule.text()}") == if was_open { none } else { some(broken) }
 }
 
 test "a new day can't come with an offer in a captain's name" {
@@ -318,4 +323,49 @@ test "volunteers are sent only as a current offer says, when the receiving capta
 test "volunteers don't move when their offer is declined" {
   expect broken_rule("ann", day_with_volunteers(), with_headcounts([4, 3, 2]))
     == "only its captain or a coordinator counts a table"
+}
+
+const own_volunteers =
+  "only its captain offers a table's volunteers, afresh and to someone who can sign in"
+
+test "only a table's captain can offer its volunteers, and an ended offer never comes back" {
+  expect broken_rule("cy", sample_day(), day_with_volunteers()) is none
+  expect broken_rule(each("ann", "di"), sample_day(), day_with_volunteers()) == own_volunteers
+  expect broken_rule("di", none, day_with_volunteers()) == own_volunteers
+  expect broken_rule("cy", with_headcounts([2, 3, 4]), day_with_volunteers()) == own_volunteers
+  expect broken_by("cy", day_with_volunteers(), it => { it.volunteer_offers[0].terms.count = 3 })
+    == own_volunteers
+}
+
+test "an offer of volunteers outlasts a new headcount only if another from its table is accepted" {
+  expect broken_by("cy", day_with_volunteers(), it => { it.tables[2].volunteers = 3 })
+    == "every open offer of volunteers is current"
+  expect broken_by("cy", day_with_volunteers(), it => {
+    it.tables[2].volunteers = 3
+    it.volunteer_offers[0].terms.giver_volunteers = 3
+  }) == own_volunteers
+
+  // Cy's table either sends Bo a volunteer, or is sent one by him.
+  (from, to, user_id, broken) = each((2, 1, "bo", none), (1, 2, "cy", some(own_volunteers)))
+  var was = day_with_volunteers()
+  add_volunteer_offer(edit was, from + 1, to + 1, 1)
+  var sent = Day { ..day_with_volunteers(), next_id: was.next_id }
+  sent.tables[from].volunteers -= 1
+  sent.tables[to].volunteers += 1
+  sent.volunteer_offers[0].terms.giver_volunteers = sent.tables[2].volunteers
+  expect broken_rule(user_id, was, sent, sending: 21) == broken
+}
+
+test "only its two captains can end a current offer of volunteers" {
+  expect broken_rule(each("ann", "cy"), day_with_volunteers(), with_headcounts([2, 3, 4])) is none
+  expect broken_rule(each("bo", "di"), day_with_volunteers(), with_headcounts([2, 3, 4]))
+    == "only its two captains can end a current offer of volunteers"
+  expect broken_rule("di", day_with_volunteers(), with_headcounts([2, 3, 5])) is none
+}
+
+test "a table offers only those it has, and once to each table" {
+  rule = "a table offers only those it has, and once to each table"
+  expect broken_by("cy", day_with_volunteers(), it => add_volunteer_offer(edit it, 3, 2, 2)) is none
+  expect broken_by("cy", day_with_volunteers(), it => add_volunteer_offer(edit it, 3, 2, 3)) == rule
+  expect broken_by("cy", day_with_volunteers(), it => add_volunteer_offer(edit it, 3, 1, 1)) == rule
 }
