@@ -8,75 +8,124 @@ import ../../src/board { Board }
 import ../../src/forecast { Forecast }
 import ../../src/handover { Outcome }
 import ../../src/offers
+import ../../src/seating { Transfer }
 import ../../src/shown_offers { PossibleOffer, ShownOffer }
+import ../../src/shown_volunteers { ShownVolunteers }
+import ../../src/volunteer_offers
 import ./wording
 
+// Those that are the user's to answer come first.
 pub view OpenOffers(shown: Board) {
-  live mine_first = shown.offers.sorted_by(open => not open.may_answer)
+  if shown.offers.is_empty() and shown.volunteer_offers.is_empty() { return }
 
-  if not shown.offers.is_empty() {
-    <ul class="offers snug" aria-label="Open offers">
-      for open in @mine_first key open.question.offer_id { <OfferCard shown={shown} open={open}/> }
-    </ul>
-  }
+  <ul class="offers snug" aria-label="Open offers">
+    for is_mine in [true, false] {
+      for open in shown.offers if open.may_answer == is_mine key open.question.offer_id {
+        <StepOffer shown={shown} open={open}/>
+      }
+      for open in shown.volunteer_offers if open.may_answer == is_mine key open.question.offer_id {
+        <VolunteersOffer shown={shown} open={open}/>
+      }
+    }
+  </ul>
 }
 
-view OfferCard(shown: Board, open: ShownOffer) {
+view StepOffer(shown: Board, open: ShownOffer) {
   live passing = open.question.handover
   live giver = if open.may_take_back { "You offer" } else { "{open.giver_captain} offers" }
+  live decision = calls.deciding_on(open.question)
 
   <li class.yours={open.may_answer}>
     <Icon name={icons.arrow_right_left}/>
     <div class="about">
       <h2>"{@giver} “{@passing.step.name}” ({@passing.step.seconds} s) to {@passing.receiver}"</h2>
-      <p class="loads">
-        <span>{load_change(shown, @passing.giver_id, open.outcome.giver_load)}</span>
-        <span>{load_change(shown, @passing.receiver_id, open.outcome.receiver_load)}</span>
-        <Effect now={shown.forecast} outcome={open.outcome}/>
-        if open.outcome.forecast is some(after) {
-          <span>"Done at {wording.clock(after.finish)}"</span>
-        }
-      </p>
-      <small class="muted">
-        "Offered " <RelativeTime at={open.made_at} is_past={true}/>
-        if not open.may_answer { ", and waiting for {open.receiver_captain}" }
-      </small>
+      <Prospects
+        shown={shown}
+        giver_id={@passing.giver_id}
+        receiver_id={@passing.receiver_id}
+        outcome={open.outcome}
+      />
+      <Age made_at={open.made_at} may_answer={open.may_answer} captain={open.receiver_captain}/>
     </div>
-    <Answers day_id={shown.id} open={open}/>
+    <Answers
+      label="{@passing.step.name} for {@passing.receiver}"
+      may_answer={open.may_answer}
+      may_take_back={open.may_take_back}
+      on.accept={
+        news = "“{@passing.step.name}” is now at {@passing.receiver}."
+        await Server.offers.accept(shown.id, @decision.seen)
+        toasts.show(news, kind: :success)
+      }
+      on.decline={await Server.offers.decline(shown.id, open.question.offer_id)}
+      on.take_back={await Server.offers.take_back(shown.id, open.question.offer_id)}
+    />
   </li>
 }
 
-view Answers(day_id: Text, open: ShownOffer) {
-  live passing = open.question.handover
-  live label = "{@passing.step.name} for {@passing.receiver}"
+view VolunteersOffer(shown: Board, open: ShownVolunteers) {
+  live move = open.question.transfer
+  live people = wording.volunteers(@move.count)
+  live giver = if open.may_take_back { "You offer" } else { "{open.giver_captain} offers" }
   live decision = calls.deciding_on(open.question)
 
+  <li class.yours={open.may_answer}>
+    <Icon name={icons.users}/>
+    <div class="about">
+      <h2>"{@giver} {@people} from {@move.giver} to {@move.receiver}"</h2>
+      <VolunteerProspects shown={shown} move={@move} outcome={open.outcome}/>
+      <Age made_at={open.made_at} may_answer={open.may_answer} captain={open.receiver_captain}/>
+    </div>
+    <Answers
+      label={wording.transfer(@move)}
+      may_answer={open.may_answer}
+      may_take_back={open.may_take_back}
+      on.accept={
+        news = "{@move.receiver} has gained {@people}."
+        await Server.volunteer_offers.accept(shown.id, @decision.seen)
+        toasts.show(news, kind: :success)
+      }
+      on.decline={await Server.volunteer_offers.decline(shown.id, open.question.offer_id)}
+      on.take_back={await Server.volunteer_offers.take_back(shown.id, open.question.offer_id)}
+    />
+  </li>
+}
+
+pub view VolunteerProspects(shown: Board, move: Transfer, outcome: Outcome?) {
+  if outcome is some(found) {
+    <Prospects shown={shown} giver_id={move.giver_id} receiver_id={move.receiver_id} outcome={found}/>
+  } else {
+    <p class="loads">
+      <span class="effect danger">"{move.receiver} would have over 500 volunteers"</span>
+    </p>
+  }
+}
+
+// What an offer would do to its two tables, and to the finish.
+view Prospects(shown: Board, giver_id: Int, receiver_id: Int, outcome: Outcome) {
+  <p class="loads">
+    <span>{load_change(shown, giver_id, outcome.giver_load)}</span>
+    <span>{load_change(shown, receiver_id, outcome.receiver_load)}</span>
+    <Effect now={shown.forecast} outcome={outcome}/>
+    if outcome.forecast is some(after) {
+      <span>"Done at {wording.clock(after.finish)}"</span>
+    }
+  </p>
+}
+
+view Age(made_at: Moment, may_answer: Bool, captain: Str) {
+  <small class="muted">
+    "Offered " <RelativeTime at={made_at} is_past={true}/>
+    if not may_answer { ", and waiting for {captain}" }
+  </small>
+}
+
+view Answers(label: Str, may_answer: Bool, may_take_back: Bool, on.accept, on.decline, on.take_back) {
   <div class="row">
-    if open.may_answer {
-      <button
-        class="primary"
-        aria-label="Accept {@label}"
-        on.click={
-          news = "“{@passing.step.name}” is now at {@passing.receiver}."
-          await Server.offers.accept(day_id, @decision.seen)
-          toasts.show(news, kind: :success)
-        }
-      >
-        "Accept"
-      </button>
-      <button
-        aria-label="Decline {@label}"
-        on.click={await Server.offers.decline(day_id, open.question.offer_id)}
-      >
-        "Decline"
-      </button>
-    } else if open.may_take_back {
-      <button
-        aria-label="Take back {@label}"
-        on.click={await Server.offers.take_back(day_id, open.question.offer_id)}
-      >
-        "Take back"
-      </button>
+    if may_answer {
+      <button class="primary" aria-label="Accept {label}" on.click={await on.accept()}>"Accept"</button>
+      <button aria-label="Decline {label}" on.click={await on.decline()}>"Decline"</button>
+    } else if may_take_back {
+      <button aria-label="Take back {label}" on.click={await on.take_back()}>"Take back"</button>
     }
   </div>
 }
@@ -89,7 +138,7 @@ fn load_change(shown: Board, table_id: Int, after: Pace?) -> Text {
 
 fn load_text(load: Pace?) -> Text { load.map(wording.pace) else "nobody there" }
 
-// What a handover would do to the finishing time.
+// What an offer would do to the finishing time.
 pub view Effect(now: Forecast?, outcome: Outcome) {
   match (now, outcome.forecast) {
     (some(before), some(after)) => {

@@ -1,0 +1,84 @@
+import test_tabs { css }
+import server/scenarios { becomes_true, wait }
+import ./counts { set_headcount_as }
+import ./main { play }
+import ./needs { late_crew }
+import ./offers { offer_as }
+import ./progress { wait_until }
+import ./volunteer_offers { accepting, open_counts, send_as }
+
+with scenarios, test_tabs
+
+test "a captain sees the finish that some volunteers would give, and accepts them" {
+  play(() => {
+    crew = late_crew()
+    _ = send_as(crew.ann, crew, 0, 1, 1)
+    offer_as(crew.ann, crew, 0, 1)
+    _ = send_as(crew.ann, crew, 0, 2, 3)
+    wait_until(11, 0)
+    cy = crew.cy.open_tab("/")
+    expect cy.is_visible("1 offer to answer")
+    cy.click("Care kits")
+    expect cy.texts(css(".offers h2")) == [
+      "ann offers 3 volunteers from Table 1 to Table 3",
+      "ann offers “Line” (8 s) to Table 2",
+      "ann offers 1 volunteer from Table 1 to Table 2",
+    ]
+    expect cy.texts(css(".yours .loads span"))
+      == ["Table 1: 4.7 s → 9.3 s", "Table 3: 24 s → 12 s", "2 h 55 min sooner", "Done at 4:08 PM"]
+    cy.click("Accept 3 from Table 1 to Table 3")
+    expect cy.texts(css(".stats dd"))[0] == "4:08 PM" and cy.value("Volunteers at Table 3") == "6"
+    expect cy.is_visible("Table 3 has gained 3 volunteers.") and open_counts(crew) == [1]
+  })
+}
+
+test "an offer of volunteers can be declined or taken back, and others only watch" {
+  play(() => {
+    crew = late_crew()
+    _ = send_as(crew.ann, crew, 0, 2, 3)
+    expect crew.tab(each(crew.bo, crew.admin)).count(css(".offers button")) == 0
+    (person, button) = each((crew.cy, "Decline"), (crew.ann, "Take back"))
+    crew.tab(person).click("{button} 3 from Table 1 to Table 3")
+    expect open_counts(crew).is_empty() and crew.headcounts() == [6, 3, 3]
+  })
+}
+
+test "both captains are warned of an offer that would stop the line, or has no room" {
+  play(() => {
+    crew = late_crew()
+    _ = send_as(crew.ann, crew, 0, 2, 6)
+    tabs = [crew.tab(crew.ann), crew.tab(crew.cy)]
+    for tab in tabs {
+      expect tab.texts(css(".offers .danger")) == ["Would stop the line"]
+    }
+
+    set_headcount_as(crew.cy, crew, 2, 495)
+    for tab in tabs {
+      expect becomes_true(5s, () => tab.is_visible("Table 3 would have over 500 volunteers"))
+    }
+  })
+}
+
+test "an offer that's safe by itself warns once another has taken the rest of the table" {
+  play(() => {
+    crew = late_crew()
+    ids = [send_as(crew.ann, crew, 0, 1, 3), send_as(crew.ann, crew, 0, 2, 3)]
+    cy = crew.tab(crew.cy)
+    expect not cy.is_visible("Would stop the line")
+    cy.set_network(:late_request(2s))
+    cy.click("Accept 3 from Table 1 to Table 3")
+    crew.bo.send(accepting(crew, ids[0]))
+    wait(10s)
+    expect crew.headcounts() == [3, 6, 3] and cy.is_visible("Would stop the line")
+  })
+}
+
+test "an offer of volunteers that's open when the day ends is neither shown nor accepted" {
+  play(() => {
+    crew = late_crew()
+    late = accepting(crew, send_as(crew.ann, crew, 0, 2, 3))
+    wait(48h)
+    expect crew.tab(crew.cy).count(css(".offers, .line button")) == 0
+    expect crew.cy.send(late) fails e and e.message.starts_with("This day is over")
+  })
+}
