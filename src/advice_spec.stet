@@ -101,7 +101,13 @@ pub spec fn keeps_promise(passing: Handover, saved: Day, after: Day) -> Bool {
 pub proof fn only_tables_differ(passing: Handover, saved: Day, after: Day, from: Int, to: Int) {
   require is_handover(passing, saved.tables, from, to)
   require identical(stations_of(after.tables), after_passing(saved.tables, passing.step, from, to))
-  require identical(after, Day { ..saved, tables: after.tables, offers: after.offers, volunteer_offers: after.volunteer_offers })
+  require identical(after, Day {
+    ..saved,
+    tables: after.tables,
+    offers: after.offers,
+    volunteer_offers: after.volunteer_offers,
+  })
+
   claim keeps_promise(passing, saved, after)
 
   spec stations = stations_of(after.tables)

@@ -16,7 +16,7 @@ import ./offer { have_own_ids }
 import ./progress { Reckoned }
 import ./seating { Seating }
 import ./shown_offers { PossibleOffer, ShownOffer, has_own_terms }
-import ./shown_volunteers { ShownVolunteers }
+import ./shown_volunteers { PossibleVolunteers, ShownVolunteers }
 import ./state { database, State }
 
 pub data Captain { id: Text, name: Text }
@@ -58,6 +58,7 @@ pub data Board {
   offers: List<ShownOffer> = [],
   possible_offers: List<PossibleOffer> = [],
   volunteer_offers: List<ShownVolunteers> = [],
+  possible_volunteers: List<PossibleVolunteers> = [],  // Just those that the seating calls for.
 }
 
 export query show(user: User, db: State, now: Now, id: Text) -> Board {
@@ -106,6 +107,10 @@ export query show(user: User, db: State, now: Now, id: Text) -> Board {
     shown.needs = needs.of(so_far)
     best = seating.best(so_far)
     shown.leads_with_seating = best.comes_first(shown.advice)
+    if best is :better(found) {
+      shown.possible_volunteers = shown_volunteers.possible(user, so_far, found.moves)
+    }
+
     shown.seating = best
   }
 

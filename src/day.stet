@@ -88,7 +88,12 @@ pub fn Day.close_volunteer_offer(edit self, offer_id: Int) {
 }
 
 pub fn Day.without_lapsed_offers(self) -> Day {
-  claim identical(result, Day { ..self, offers: result.offers, volunteer_offers: result.volunteer_offers })
+  claim identical(result, Day {
+    ..self,
+    offers: result.offers,
+    volunteer_offers: result.volunteer_offers,
+  })
+
   claim every open in @offers { result.offers.has(open) == open.is_current(@tables) }
   claim every open in result.offers { @offers.has(open) }
 

@@ -13,6 +13,7 @@ import ./offer { Terms }
 import ./offers { Question }
 import ./planning
 import ./seating { Basis }
+import ./shown_volunteers
 import ./state { State }
 import ./steps { StepSettings }
 import ./tables { Removal, Side, TableSettings }
@@ -33,6 +34,7 @@ pub type Request =
   | accept(Seen<Question>)
   | decline(offer_id: Int)
   | take_back(offer_id: Int)
+  | preview_volunteers(giver_id: Int, receiver_id: Int, count: Int)
   | offer_volunteers(Seen<VolunteerTerms>)
   | accept_volunteers(Seen<VolunteerQuestion>)
   | decline_volunteers(offer_id: Int)
@@ -98,6 +100,8 @@ fn send(edit db: State, edit tx: Tx, user: User, now: Now, id: Text, request: Re
     :accept(seen) => offers.accept(user, edit db, edit tx, id, seen)
     :decline(offer_id) => offers.decline(user, edit db, edit tx, id, offer_id)
     :take_back(offer_id) => offers.take_back(user, edit db, edit tx, id, offer_id)
+    :preview_volunteers(giver_id, receiver_id, count) =>
+      _ = shown_volunteers.preview(user, db, now, id, giver_id, receiver_id, count)
     :offer_volunteers(seen) => volunteer_offers.make(user, edit db, edit tx, id, seen)
     :accept_volunteers(seen) => volunteer_offers.accept(user, edit db, edit tx, id, seen)
     :decline_volunteers(offer_id) => volunteer_offers.decline(user, edit db, edit tx, id, offer_id)

@@ -11,6 +11,7 @@ import ./people
 import ./planning
 import ./reset
 import ./seating
+import ./shown_volunteers
 import ./state { database }
 import ./steps
 import ./tables
@@ -34,6 +35,7 @@ pub fn add(edit router: backend.Router) {
   planning.add_routes(edit router)
   reset.add_routes(edit router)
   seating.add_routes(edit router)
+  shown_volunteers.add_routes(edit router)
   steps.add_routes(edit router)
   tables.add_routes(edit router)
   volunteer_offers.add_routes(edit router)

@@ -131,8 +131,9 @@ test "every button that makes an offer warns just if that would stop the line" {
       expect not labels.is_empty()
       for label in labels {
         tab.click(css("button", text: label))
-        open = copy crew.board().offers[0]
-        expect label.contains("Would stop the line") == (open.outcome.forecast is none)
+        shown = crew.board()
+        outcome = shown.offers.first()?.outcome else (shown.volunteer_offers[0].outcome else never)
+        expect label.contains("Would stop the line") == (outcome.forecast is none)
         tab.click(css(".offers button"))
       }
     }

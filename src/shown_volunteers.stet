@@ -1,13 +1,15 @@
-// The offers of volunteers on a day's screen.
-import server/backend { User }
+// The offers of volunteers on a day's screen: those that are open, and those that a captain could
+// make.
+import server/backend { Now, User }
 import ./access
 import ./account
 import ./forecast
 import ./handover { Outcome }
 import ./line
 import ./progress { Progress }
+import ./seating { Transfer }
 import ./state { State }
-import ./volunteer_offer { VolunteerOffer }
+import ./volunteer_offer { VolunteerOffer, VolunteerTerms }
 import ./volunteer_offers { VolunteerQuestion }
 
 pub data ShownVolunteers {
@@ -20,6 +22,10 @@ pub data ShownVolunteers {
   may_take_back: Bool,
 }
 
+pub data PossibleVolunteers { transfer: Transfer, terms: VolunteerTerms, outcome: Outcome? }
+
+pub type Preview = possible(PossibleVolunteers) | refused(reason: Text)
+
 pub fn describe(db: State, user: User, so_far: Progress, open: VolunteerOffer) -> ShownVolunteers {
   (from, to) = open.positions(so_far.saved.tables)
   ShownVolunteers {
@@ -30,6 +36,47 @@ pub fn describe(db: State, user: User, so_far: Progress, open: VolunteerOffer) -
     made_at: open.made_at,
     may_answer: access.may_answer_volunteers(user, open),
     may_take_back: access.may_take_back_volunteers(user, open),
+  }
+}
+
+// What an offer would do, for a captain who is choosing its table and its number.
+export query preview(
+  user: User,
+  db: State,
+  now: Now,
+  day_id: Text,
+  giver_id: Int,
+  receiver_id: Int,
+  count: Int,
+) -> Preview {
+  so_far = progress.of(access.day(db, user, day_id).as_of(now))
+  :possible(proposed(user, so_far, giver_id, receiver_id, count) catch e {
+    return :refused(e.message)
+  })
+}
+
+// Those of the seating's moves that the user could offer now.
+pub fn possible(user: User, so_far: Progress, moves: [Transfer]) -> List<PossibleVolunteers> {
+  moves.filter_map(it => {
+    some(proposed(user, so_far, it.giver_id, it.receiver_id, it.count) catch _ { return none })
+  })
+}
+
+// It only fails to say why the user can't make this offer.
+fn proposed(
+  user: User,
+  so_far: Progress,
+  giver_id: Int,
+  receiver_id: Int,
+  count: Int,
+) -> PossibleVolunteers {
+  saved = so_far.saved
+  (from, to) = (saved.find_table(giver_id), saved.find_table(receiver_id))
+  access.check_may_offer(user, saved.tables[from], "volunteers")
+  PossibleVolunteers {
+    terms: volunteer_offers.terms_to_offer(saved, from, to, count),
+    transfer: seating.transfer(saved.tables, from, to, count),
+    outcome: outcome(so_far, from, to, count),
   }
 }
 

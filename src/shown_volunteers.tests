@@ -3,7 +3,7 @@ import server/scenarios { becomes_true, wait }
 import ./counts { set_headcount_as }
 import ./main { play }
 import ./needs { late_crew }
-import ./offers { offer_as }
+import ./offers { offer_as, set_disabled }
 import ./progress { wait_until }
 import ./volunteer_offers { accepting, open_counts, send_as }
 
@@ -80,5 +80,89 @@ test "an offer of volunteers that's open when the day ends is neither shown nor 
     wait(48h)
     expect crew.tab(crew.cy).count(css(".offers, .line button")) == 0
     expect crew.cy.send(late) fails e and e.message.starts_with("This day is over")
+  })
+}
+
+// ## Making one
+
+test "a captain offers the seating's moves from her table, and then nobody needs to move" {
+  play(() => {
+    crew = late_crew()
+    for person in [crew.bo, crew.admin] {
+      expect crew.tab(person).count(css(".seating li button")) == 0
+    }
+
+    ann = crew.tab(crew.ann)
+    expect ann.texts(css(".seating .effect")) == ["Same finishing time", "3 h 37 min sooner"]
+    for row in [1, 2] { ann.click(css(".seating li:nth-child({row}) button")) }
+    expect ann.texts(css(".seating li small")) == ["1 on offer", "3 on offer"]
+    for at, open in crew.board().volunteer_offers {
+      [crew.bo, crew.cy][at].send(accepting(crew, open.question.offer_id))
+    }
+
+    expect becomes_true(5s, () => ann.is_visible("Nobody needs to move"))
+  })
+}
+
+test "a move that can't be offered says why, in place of its button" {
+  play(() => {
+    crew = late_crew()
+    reason = each(
+      "Table 3 needs a captain first.",
+      "The captain of Table 3 can't sign in.",
+      "Your other offers leave too few.",
+    )
+    if reason.contains("first") { crew.set_captain(2, none) }
+    if reason.contains("sign in") { set_disabled(crew, "cy", true) }
+    if reason.contains("too few") { _ = send_as(crew.ann, crew, 0, 1, 4) }
+    expect crew.tab(crew.ann).texts(css(".seating li:last-child > *"))
+      == ["3 from Table 1 to Table 3", reason]
+  })
+}
+
+test "a captain chooses a number and a table, and sees what would follow before she offers" {
+  play(() => {
+    crew = late_crew()
+    expect not crew.tab(crew.admin).screen().contains("Send volunteers")
+    wait_until(11, 0)
+    ann = crew.tab(crew.ann)
+    ann.click("Send volunteers from Table 1")
+    ann.type("To which table", "Table 3")
+    ann.type("How many", "7")
+    expect ann.is_visible("Table 1 has 6 volunteers left to offer.")
+    expect ann.is_disabled("Make the offer")
+    ann.type("How many", "6")
+    expect ann.texts(css("dialog .effect")) == ["Would stop the line"]
+    ann.type("How many", "3")
+    expect ann.texts(css("dialog .loads span"))[2..] == ["2 h 55 min sooner", "Done at 4:08 PM"]
+    if each(true, false) { ann.click("Make the offer") } else { ann.press_in("How many", "enter") }
+    expect ann.is_visible("You offer 3 volunteers from Table 1 to Table 3")
+    expect not ann.is_visible("How many") and open_counts(crew) == [3]
+  })
+}
+
+test "the form can't offer volunteers to a captain who can't sign in" {
+  play(() => {
+    crew = late_crew()
+    set_disabled(crew, "bo", true)
+    ann = crew.tab(crew.ann)
+    ann.click("Send volunteers from Table 1")
+    expect ann.has_text(css("dialog [role=status]"), "The captain of Table 2 can't sign in.")
+    expect ann.is_disabled("Make the offer")
+  })
+}
+
+test "a form that's open while her headcount changes doesn't offer at the first press" {
+  play(() => {
+    crew = late_crew()
+    ann = crew.tab(crew.ann)
+    ann.click("Send volunteers from Table 1")
+    set_headcount_as(crew.admin, crew, 0, 1)
+    wait(5s)
+    ann.click("Make the offer")
+    expect open_counts(crew).is_empty() and ann.is_visible("Would stop the line")
+    wait(5s)
+    ann.click("Make the offer")
+    expect open_counts(crew) == [1]
   })
 }

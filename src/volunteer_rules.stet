@@ -37,9 +37,10 @@ pub fn offers_only_own_volunteers(
   accounts: Members,
 ) -> Bool {
   after.volunteer_offers.all(open => {
-    was_open(before, open, sent_id) or (before.next_id <= open.id < after.next_id
-      and open.terms.giver_captain_id == user_id
-      and accounts.get(open.terms.receiver_captain_id)?.disabled != true)
+    was_open(before, open, sent_id)
+      or (before.next_id <= open.id < after.next_id
+        and open.terms.giver_captain_id == user_id
+        and accounts.get(open.terms.receiver_captain_id)?.disabled != true)
   })
 }
 

@@ -52,7 +52,7 @@ view BoardScreen(id: Text) at "/days/{id}" in Shell {
   if @shown.may_plan {
     <small class="muted">"Press a step to correct or remove it. Only captains can move one."</small>
   }
-  <Staffing shown={@shown}/>
+  <Staffing shown={@shown} disabled_ids={@disabled_ids}/>
   if (@shown.forecast, @shown.advice) is (some(now), some(given)) {
     <AdviceCards shown={@shown} disabled_ids={@disabled_ids} now={now} given={given}/>
     <details>

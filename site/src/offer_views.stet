@@ -92,7 +92,12 @@ view VolunteersOffer(shown: Board, open: ShownVolunteers) {
 
 pub view VolunteerProspects(shown: Board, move: Transfer, outcome: Outcome?) {
   if outcome is some(found) {
-    <Prospects shown={shown} giver_id={move.giver_id} receiver_id={move.receiver_id} outcome={found}/>
+    <Prospects
+      shown={shown}
+      giver_id={move.giver_id}
+      receiver_id={move.receiver_id}
+      outcome={found}
+    />
   } else {
     <p class="loads">
       <span class="effect danger">"{move.receiver} would have over 500 volunteers"</span>
@@ -119,10 +124,19 @@ view Age(made_at: Moment, may_answer: Bool, captain: Str) {
   </small>
 }
 
-view Answers(label: Str, may_answer: Bool, may_take_back: Bool, on.accept, on.decline, on.take_back) {
+view Answers(
+  label: Str,
+  may_answer: Bool,
+  may_take_back: Bool,
+  on.accept,
+  on.decline,
+  on.take_back,
+) {
   <div class="row">
     if may_answer {
-      <button class="primary" aria-label="Accept {label}" on.click={await on.accept()}>"Accept"</button>
+      <button class="primary" aria-label="Accept {label}" on.click={await on.accept()}>
+        "Accept"
+      </button>
       <button aria-label="Decline {label}" on.click={await on.decline()}>"Decline"</button>
     } else if may_take_back {
       <button aria-label="Take back {label}" on.click={await on.take_back()}>"Take back"</button>

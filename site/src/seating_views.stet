@@ -3,6 +3,7 @@ import calls
 import icons { Icon }
 import ../../src/board { Board }
 import ../../src/seating { Reseating, Seating }
+import ./sending { MoveButton }
 import ./wording
 
 // The seating in one line, if the advice at the top leads with it.
@@ -29,14 +30,14 @@ pub view LeadingSeating(shown: Board) {
   </p>
 }
 
-pub view SeatingCard(shown: Board, best: Seating) {
+pub view SeatingCard(shown: Board, disabled_ids: [Text], best: Seating) {
   <article class="card seating" class.leads={shown.leads_with_seating}>
     <p class="kind">
       <Icon name={icons.armchair}/>"Best seating"
       if shown.leads_with_seating { <span class="badge primary">"Helps most"</span> }
     </p>
     match best {
-      :better(found) => <Moves shown={shown} found={found}/>
+      :better(found) => <Moves shown={shown} disabled_ids={disabled_ids} found={found}/>
       :nobody_moves => {
         <h3 class="success">"Nobody needs to move"</h3>
         <p class="muted">
@@ -51,7 +52,7 @@ pub view SeatingCard(shown: Board, best: Seating) {
   </article>
 }
 
-view Moves(shown: Board, found: Reseating) {
+view Moves(shown: Board, disabled_ids: [Text], found: Reseating) {
   live decision = calls.deciding_on(found.basis)
 
   <h3>{headline(found)}</h3>
@@ -67,7 +68,10 @@ view Moves(shown: Board, found: Reseating) {
   </p>
   <ul>
     for move in found.moves key "{move.giver_id} {move.receiver_id}" {
-      <li><span>{wording.transfer(move)}</span></li>
+      <li>
+        <span>{wording.transfer(move)}</span>
+        <MoveButton shown={shown} disabled_ids={disabled_ids} move={move}/>
+      </li>
     }
   </ul>
   if shown.may_plan {

@@ -26,4 +26,5 @@ h3 { font-size: 1.0625rem }
   font-size: 0.875rem;
 }
 
+.people { display: grid; grid-template-columns: minmax(0, 1fr); gap: 0.5rem; align-content: start }
 .headcount { display: flex; gap: 0.375rem; align-items: center; align-self: start; min-height: 2rem; font-size: 0.875rem }

@@ -3,6 +3,7 @@ import icons { Icon }
 import ../../src/board { Board, ShownTable }
 import ./headcount { HeadcountForm }
 import ./load_bar { LoadBar }
+import ./sending { SendVolunteers }
 import ./step_list { StepList }
 import ./table_tools { TableEditor, TableMenu }
 import ./wording
@@ -36,11 +37,14 @@ pub view TableCard(shown: Board, table: ShownTable, disabled_ids: [Text], on.edi
       </p>
     </div>
     <LoadBar shown={shown} table={table}/>
-    if table.may_count {
-      <HeadcountForm day_id={shown.id} table={table}/>
-    } else {
-      <p class="headcount"><Icon name={icons.users}/>{wording.volunteers(table.volunteers)}</p>
-    }
+    <div class="people">
+      if table.may_count {
+        <HeadcountForm day_id={shown.id} table={table}/>
+      } else {
+        <p class="headcount"><Icon name={icons.users}/>{wording.volunteers(table.volunteers)}</p>
+      }
+      <SendVolunteers shown={shown} table={table} disabled_ids={disabled_ids}/>
+    </div>
     <StepList shown={shown} table={table} on.edit_step={on.edit_step(value)}/>
     if @is_editing {
       <TableEditor day_id={shown.id} table={table} on.close={@is_editing = false}/>
