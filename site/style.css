@@ -41,7 +41,6 @@ fieldset[name=code] { display: contents }
 /* A line of advice at the top of a day's screen. */
 .flow > .best-move { display: flex; gap: 0.5rem; max-width: none; padding: 0.75rem 1rem; border-radius: var(--radius); background: var(--muted); overflow-wrap: anywhere }
 .best-move > svg { flex: none; margin-top: 0.125rem; color: var(--primary-text) }
-.flow > .best-move + .best-move { margin-top: 0.5rem }
 
 /* The cards of advice and of volunteers. Each begins by saying what kind it is. */
 .cards { display: grid; grid-template-columns: repeat(auto-fit, minmax(min(17rem, 100%), 1fr)); gap: 0.75rem }

@@ -26,7 +26,7 @@ test "the screen says who goes where, and the advice leads with it" {
       == ["1 from Table 1 to Table 2", "3 from Table 1 to Table 3"]
     expect tab.texts(css(".promise")) == ["4 h 10 min sooner · 14 s a kit, done at 2:53 PM"]
     expect tab.texts(css(".best-move")) == [
-      "Move 4 volunteers to other tables to finish 4 h 10 min sooner, at 2:53 PM. See who goes where",
+      "Move 4 volunteers between tables to finish 4 h 10 min sooner, at 2:53 PM. See who goes where",
       "Add a volunteer to Table 3 to finish 2 h 30 min sooner. See what would help",
     ]
     expect tab.texts(css(".cards .badge")) == ["Helps most", "Next best"]
@@ -42,7 +42,7 @@ test "the advice leads with a seating that gets a stopped line running" {
     expect tab.screen().contains("There's no forecast") and needs_on(tab) == ["3", "4", "6"]
     expect seating_on(tab) == ["2", "4", "6"]
     expect tab.texts(css(".best-move")) == [
-      "Move 6 volunteers to other tables to get the line going, and finish at 3:13 PM. See who goes where",
+      "Move 6 volunteers between tables to get the line going, and finish at 3:13 PM. See who goes where",
     ]
     wait(65s)
     expect tab.texts(css(".promise")) == ["Gets the line going · 14 s a kit, done at 3:14 PM"]
@@ -92,7 +92,7 @@ test "the seating goes once every kit is counted or reckoned packed, or the day 
     }
 
     expect crew.board().seating is none and crew.board().needs is none
-    expect not crew.tab(crew.ann).screen().contains("to other tables")
+    expect not crew.tab(crew.ann).screen().contains("between tables")
   })
 }
 

@@ -82,6 +82,5 @@ view Moves(shown: Board, disabled_ids: [Text], found: Reseating) {
 }
 
 fn headline(found: Reseating) -> Text {
-  count = found.moves.sum(move => move.count)
-  "Move {count.with_noun("volunteer to another table", "volunteers to other tables")}"
+  "Move {wording.volunteers(found.moves.sum(move => move.count))} between tables"
 }

@@ -55,13 +55,13 @@ Row is fields.Fields
 view Headcounts(shown: Board) {
   live columns = [
     data_table.column("name", "Table", sortable: false, cell_class: "wrap"),
-    data_table.column("present", "Has", sortable: false, numeric: true),
-    data_table.column("needed", "Needs", sortable: false, numeric: true),
-    data_table.column("seated", "Best seating", sortable: false, numeric: true),
+    data_table.column("present", "Has", sortable: false, width: 56, numeric: true),
+    data_table.column("needed", "Needs", sortable: false, width: 72, numeric: true),
+    data_table.column("seated", "Best seating", sortable: false, width: 108, numeric: true),
   ]
   live table = data_table.table(rows_for(shown), row => "{row.id}", @columns, is_paged: false)
 
-  <data_table.Table table={@table} label="Headcounts" cards={false}>
+  <data_table.Table table={@table} label="Headcounts" cards={false} style.max-width="36rem">
     view cell(row, field) {
       match field {
         "name" => "{row.name}"
