@@ -1,5 +1,6 @@
 #!/usr/bin/env python3
-"""Gives the built server the largest line that it allows, and checks its forecast and its speed."""
+"""Gives the built server the largest line that it allows, and checks its answers and its speed."""
+import itertools
 import json
 import os
 import subprocess
@@ -37,21 +38,59 @@ def plan_largest_day():
     return day_id
 
 
+def timed(deed, export, **arguments):
+    started = time.monotonic()
+    reply = call(export, **arguments)
+    elapsed = time.monotonic() - started
+    print(f"{deed} took {elapsed * 1000:.0f} ms.")
+    assert elapsed < 5
+    return reply
+
+
+def headcounts(day_id):
+    return [table["volunteers"] for table in call("board/show", id=day_id)["tables"]]
+
+
+def offer_everyone(day_id):
+    """The admin captains every table, and offers one volunteer from each to each of the others."""
+    me = call("people/list")[0]["id"]
+    tables = call("board/show", id=day_id)["tables"]
+    for table in tables:
+        was = dict(name=table["name"], captain_id=None)
+        call("tables/update", day_id=day_id, table_id=table["id"], change=dict(was=was, now=dict(was, captain_id=me)))
+        change = dict(was=table["volunteers"], now=250)
+        call("counts/set_headcount", day_id=day_id, table_id=table["id"], change=change)
+    for giver, receiver in itertools.permutations(tables, 2):
+        terms = dict(count=1, giver_id=giver["id"], giver_work=giver["work"], giver_volunteers=250)
+        terms.update(receiver_id=receiver["id"], giver_captain_id=me, receiver_captain_id=me)
+        call("volunteer_offers/make", day_id=day_id, seen=terms)
+
+
+def move_volunteers(day_id):
+    offer_everyone(day_id)
+    board = timed("Showing 870 offers", "board/show", id=day_id)
+    timed("Accepting one", "volunteer_offers/accept", day_id=day_id, seen=board["volunteer_offers"][0]["question"])
+    board = call("board/show", id=day_id)
+    assert len(board["volunteer_offers"]) == 870 - 1 - 29  # The receiver's own have lapsed.
+    assert headcounts(day_id) == [249, 251] + [250] * 28
+    timed("Applying the seating", "seating/apply", day_id=day_id, seen=board["seating"]["better"]["basis"])
+    seated = headcounts(day_id)
+    assert seated[0] == 500 and sum(seated) == 7500 and set(seated[1:]) == {241, 242}, seated
+
+
 settings = dict(os.environ, ADMIN_EMAIL="admin@example.com", ADMIN_PASSWORD="a-long-password")
 server = subprocess.Popen([os.environ["PROGRAM"]], env=settings)
 try:
     wait_until_up()
     call("account/sign_in", email="admin@example.com", password="a-long-password")
     day_id = plan_largest_day()
-    started = time.monotonic()
-    board = call("board/show", id=day_id)
-    elapsed = time.monotonic() - started
-    print(f"The largest line took {elapsed * 1000:.0f} ms to show.")
+    board = timed("Showing the largest line", "board/show", id=day_id)
 
     assert board["forecast"]["finish"] == 9 * 60 + 100 * 60 + 999_999 * 71 * 60, board["forecast"]
     # At best the first table has no steps, and none of the others has more than four.
     assert board["advice"]["route"]["forecast"]["pace"] == dict(seconds=4 * 3600, volunteers=500)
-    assert elapsed < 5
+    assert board["needs"] == "cannot_finish", board["needs"]
+    move_volunteers(day_id)
 finally:
     server.terminate()
     server.wait()
