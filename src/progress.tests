@@ -9,9 +9,12 @@ import ./day { Details, Tally, clock, step }
 import ./forecast
 import ./line { Table }
 import ./main { old_day_id, play, play_with_old_day }
+import ./needs { enter_headcounts }
 import ./offers { accept_as, newest_question, offer_as }
 import ./planning { NewDay }
+import ./seating { applying }
 import ./steps { StepSettings }
+import ./volunteer_offers { accepting, send_as }
 
 with scenarios
 
@@ -279,6 +282,9 @@ type Second = Int where 0 <= it <= 50
 type Deed =
   | headcount(is_first: Bool, volunteers: Few)
   | hand_over(is_first: Bool)
+  | send(is_first: Bool, count: Few)
+  | apply_seating
+  | enter_needs
   | add_step(is_first: Bool)
   | correct_step(Few)
   | remove_step
@@ -309,6 +315,7 @@ fn carry_out(crew: Crew, deed: Deed, minute: Int) {
   (shown, id) = (crew.board(), crew.day_id)
   (all_steps, starts) = (shown.tables.flat_map(it => it.steps), shown.details.starts)
   (first, captains) = (all_steps[0], [crew.ann, crew.bo])
+  people = shown.tables.sum(it => Int(it.volunteers))
   match deed {
     :headcount(is_first, volunteers) =>
       set_headcount_as(crew.admin, crew, if is_first { 0 } else { 1 }, volunteers)
@@ -319,6 +326,23 @@ fn carry_out(crew: Crew, deed: Deed, minute: Int) {
       promised = copy crew.board().offers[0].outcome.forecast
       accept_as(captains[to], crew, newest_question(crew))
       expect crew.board().forecast == promised
+    }
+    :send(is_first, count) => {
+      (from, to) = if is_first { (0, 1) } else { (1, 0) }
+      if not 1 <= count <= shown.tables[from].volunteers { return }
+      if shown.tables[to].volunteers + count > 500 { return }
+      offer_id = send_as(captains[from], crew, from, to, count)
+      promised = copy crew.board().volunteer_offers[0].outcome?.forecast
+      captains[to].send(accepting(crew, offer_id))
+      expect crew.board().forecast == promised and crew.headcounts().sum() == people
+    }
+    :apply_seating => if shown.seating is some(:better(found)) {
+      crew.admin.send(applying(crew))
+      expect crew.board().forecast == found.forecast and crew.headcounts().sum() == people
+    }
+    :enter_needs => if shown.needs is some(:at_least(headcounts)) {
+      enter_headcounts(crew, headcounts.map(it => Int(it)))
+      expect crew.board().forecast is some(found) and found.finish <= 15 * 60
     }
     :add_step(is_first) => {
       end = shown.tables[if is_first { 0 } else { 1 }].end
