@@ -4,6 +4,7 @@ import time
 import tzdata
 import zone { LocalTime, Zone }
 import ../share/pace { Pace }
+import ../share/values { Headcount }
 import ./day { Day, Stretch }
 import ./forecast { Forecast }
 import ./line { Table }
@@ -20,6 +21,11 @@ pub spec fn station_of(table: Table) -> Station {
 }
 
 pub spec fn stations_of(tables: [Table]) -> [Station] { tables.map(table => station_of(table)) }
+
+pub spec fn with_headcounts(tables: [Table], headcounts: [Headcount]) -> [Station] {
+  range_list(0, tables.size)
+    .map(at => Station { ..station_of(tables[at]), volunteers: headcounts[at] })
+}
 
 // Whether this is the forecast for the day's kits, if they're packed by these stations.
 pub spec fn is_forecast(predicted: Forecast?, saved: Day, stations: [Station]) -> Bool {

@@ -36,8 +36,23 @@ pub fn with_sent(tables: [Table], from: Size, to: Size, count: Int) -> List<Tabl
 
 // The same tables with these headcounts.
 pub fn reseated(tables: [Table], headcounts: [Headcount]) -> List<Table> {
+  proved require headcounts.size == tables.size
+  claim result.size == tables.size and all_steps(result) == all_steps(tables)
+  claim every at in 0..tables.size {
+    result[at] == Table { ..tables[at], volunteers: headcounts[at] }
+  }
+
   var changed = tables.list()
-  for at, volunteers in headcounts { set_volunteers(edit changed, at, volunteers) }
+  for at, volunteers in headcounts {
+    invariant changed.size == tables.size and all_steps(changed) == all_steps(tables)
+    invariant every i in 0..tables.size {
+      changed[i]
+        == if i < at { Table { ..tables[i], volunteers: headcounts[i] } } else { tables[i] }
+    }
+
+    set_volunteers(edit changed, at, volunteers)
+  }
+
   changed
 }
 

@@ -6,7 +6,7 @@ import ./account { signed_in }
 import ./advice { Few, SmallLine, day_of }
 import ./board { Crew, crew_for }
 import ./counts { set_headcount_as }
-import ./day { Day, Details, Tally, clock, sample_day }
+import ./day { Details, Tally, clock, sample_day }
 import ./forecast
 import ./main { old_day_id, play, play_with_old_day }
 import ./planning { NewDay }
@@ -141,20 +141,20 @@ test "the needed headcounts finish in time, and one fewer at any table doesn't" 
   saved = saved.as_of(saved.details.moment_of(clock(8, 50)) + 1m * minute)
   :at_least(headcounts) = of(progress.of(saved)) else {
     for edit table in saved.tables { table.volunteers = 500 }
-    expect not is_in_time(saved)
+    expect not ends_by_noon(saved)
     return
   }
 
   for at, needed in headcounts { saved.tables[at].volunteers = needed }
-  expect is_in_time(saved)
+  expect ends_by_noon(saved)
   for at, needed in headcounts {
     expect (needed == 0) == saved.tables[at].steps.is_empty()
     var fewer = copy saved
     fewer.tables[at].volunteers = Headcount.of(needed - 1) else continue
-    expect not is_in_time(fewer)
+    expect not ends_by_noon(fewer)
   }
 }
 
-fn is_in_time(saved: Day) -> Bool {
+fn ends_by_noon(saved: Day) -> Bool {
   forecast.of(saved) is some(found) and found.finish <= 12 * 60
 }

@@ -5,9 +5,11 @@ import ../share/values { Headcount }
 import ./access
 import ./advice { Advice }
 import ./forecast { Forecast }
+import ./forecast_spec { is_forecast, stations_of, with_headcounts }
 import ./history
 import ./line { Table }
 import ./progress { Progress }
+import ./seating_spec { are_too_few, is_fastest, is_seating, present_at, works_at }
 import ./seats
 import ./state { State }
 
@@ -39,14 +41,17 @@ pub fn transfer(tables: [Table], from: Size, to: Size, count: Int) -> Transfer {
 }
 
 pub fn best(so_far: Progress) -> Seating {
+  claim is_seating(result, so_far.saved)
+
   tables = so_far.saved.tables
   headcounts = fastest_headcounts(tables) else return :too_few
   if headcounts == headcounts_of(tables) { return :nobody_moves }
+  tried = line.reseated(tables, headcounts)
+  prove identical(stations_of(tried), with_headcounts(tables, headcounts))
   :better(Reseating {
     basis: basis_of(tables),
     moves: moves_to(headcounts, tables),
-    forecast: forecast.going_on(so_far, line.reseated(tables, headcounts))
-      else panic("the fastest seating can run"),
+    forecast: forecast.going_on(so_far, tried) else panic("the fastest seating can run"),
     headcounts,
   })
 }
@@ -105,7 +110,13 @@ fn basis_of(tables: [Table]) -> List<Basis> {
 }
 
 fn fastest_headcounts(tables: [Table]) -> List<Headcount>? {
-  seats.fastest(tables.map(table => Size(table.work())), headcounts_of(tables))
+  claim if result is some(found) {
+    is_fastest(found, works_at(tables), present_at(tables))
+  } else {
+    are_too_few(works_at(tables), present_at(tables))
+  }
+
+  seats.fastest(tables.map(table => table.work()), headcounts_of(tables))
 }
 
 fn headcounts_of(tables: [Table]) -> List<Headcount> { tables.map(table => table.volunteers) }

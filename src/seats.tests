@@ -64,7 +64,7 @@ fn cost(line: Line, counts: [Int]) -> (Int, Int) {
 test "the seating is the fastest, moves the fewest, and takes them in turn" (line: Line) {
   present = line.map(it => Headcount(it.1))
   best = every_seating(line.size, line.sum(it => Int(it.1))).min_by(it => cost(line, it)) else never
-  seated = fastest(line.map(it => Size(it.0)), present) else {
+  seated = fastest(line.map(it => Int(it.0)), present) else {
     expect cost(line, best).0 == stopped
     return
   }

@@ -97,6 +97,44 @@ pub proof fn has_one_finish(a: Int, b: Int, saved: Day, work: Int, going: Pace) 
   )
 }
 
+// Carrying on at a faster pace never makes the finish later.
+pub proof fn faster_is_no_later(a: Int, b: Int, saved: Day, work: Int, fast: Pace, slow: Pace) {
+  claim if is_finish(a, saved, work, fast)
+      and is_finish(b, saved, work, slow)
+      and fast.seconds * slow.volunteers <= slow.seconds * fast.volunteers {
+    a <= b
+  }
+
+  spec from = going_from(saved, saved.stretches, work)
+  packs_no_less(b * 60, from, kits_to_follow(saved), saved.stretches, fast, slow)
+  stays_packed(b * 60, a * 60 - 60, from, kits_to_follow(saved), saved.stretches, fast)
+}
+
+proof fn packs_no_less(
+  second: Int,
+  from: Int,
+  kits: Int,
+  stretches: [Stretch],
+  fast: Pace,
+  slow: Pace,
+) {
+  claim if fast.seconds * slow.volunteers <= slow.seconds * fast.volunteers
+      and left_at(second, from, kits, stretches, slow).parts <= 0 {
+    left_at(second, from, kits, stretches, fast).parts <= 0
+  }
+
+  spec left = left_at(second, from, kits, stretches, none)
+  clears_as_much(left.parts, left.per_kit * (second - end_of(from, stretches)), fast, slow)
+}
+
+proof fn clears_as_much(parts: Int, effort: Int, fast: Pace, slow: Pace) {
+  claim if effort >= 0
+      and fast.seconds * slow.volunteers <= slow.seconds * fast.volunteers
+      and parts * slow.seconds <= effort * slow.volunteers {
+    parts * fast.seconds <= effort * fast.volunteers
+  }
+}
+
 proof fn stays_packed(
   second: Int,
   later: Int,
