@@ -11,6 +11,7 @@ import ./offer { Offer }
 import ./roles { Role }
 import ./state { State }
 import ./volunteer_offer { VolunteerOffer }
+import ./volunteer_rules
 
 pub fn is_coordinator(user: User) -> Bool { user.role >= Role.coordinator.rank() }
 
@@ -155,12 +156,20 @@ pub fn may_take_back_volunteers(user: User, open: VolunteerOffer) -> Bool {
 }
 
 pub fn volunteers_to_answer(user: User, saved: Day, offer_id: Int) -> VolunteerOffer {
+  claim if succeeds {
+    result.id == offer_id and volunteer_rules.is_party_to(saved, offer_id, user.id)
+  }
+
   open = current_volunteers(saved, offer_id)
   if not may_answer_volunteers(user, open) { fail calls.forbidden(only_the_receiver) }
   open
 }
 
 pub fn volunteers_to_take_back(user: User, saved: Day, offer_id: Int) -> VolunteerOffer {
+  claim if succeeds {
+    result.id == offer_id and volunteer_rules.is_party_to(saved, offer_id, user.id)
+  }
+
   open = current_volunteers(saved, offer_id)
   if not may_take_back_volunteers(user, open) { fail calls.forbidden(only_the_maker) }
   open

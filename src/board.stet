@@ -6,15 +6,17 @@ import ../share/values { Headcount }
 import ./access
 import ./account
 import ./advice { Advice }
-import ./advice_spec { is_advice, leads_to }
+import ./advice_spec { is_advice, is_faster, leads_to }
 import ./day { Day, Details, Tally, is_over }
 import ./forecast { Forecast }
 import ./forecast_spec { is_forecast, is_load, station_of, stations_of }
 import ./line { Step, Table, TableEnd }
 import ./needs { Needs }
+import ./needs_spec { are_needs }
 import ./offer { have_own_ids }
 import ./progress { Reckoned }
 import ./seating { Seating }
+import ./seating_spec { is_outcome, is_seating }
 import ./shown_offers { PossibleOffer, ShownOffer, has_own_terms }
 import ./shown_volunteers { PossibleVolunteers, ShownVolunteers }
 import ./state { database, State }
@@ -70,6 +72,14 @@ export query show(user: User, db: State, now: Now, id: Text) -> Board {
       and shows_advice(result, saved, now)
       and shows_outcomes(result, saved.as_of(now))
       and shows_offers(result, saved, now)
+  }
+
+  claim if succeeds {
+    db.day_with(id) is some(saved) and shows_staffing(result, saved, now)
+  }
+
+  claim if succeeds {
+    db.day_with(id) is some(saved) and shows_volunteer_offers(result, saved, now)
   }
 
   saved = access.day(db, user, id)
@@ -181,6 +191,38 @@ spec fn shows_advice(shown: Board, saved: Day, now: Moment) -> Bool {
   } else {
     shown.advice is none
   }
+}
+
+// There are needs and a seating until every kit is counted or reckoned packed, or the day is over.
+spec fn shows_staffing(shown: Board, saved: Day, now: Moment) -> Bool {
+  packed = max(saved.tally?.packed else 0, shown.reckoned?.packed else 0)
+  if is_over(saved.details.date, now) or packed >= saved.details.kits {
+    return shown.needs is none and shown.seating is none and not shown.leads_with_seating
+  }
+
+  (some(needed), some(best)) = (shown.needs, shown.seating) else return false
+  are_needs(needed, saved.as_of(now))
+    and is_seating(best, saved.as_of(now))
+    and shown.leads_with_seating
+      == (best is :better(found) and is_unbeaten(found.forecast, shown.advice))
+}
+
+spec fn is_unbeaten(promised: Forecast, others: Advice?) -> Bool {
+  given = others else return true
+  every idea in given.ideas { not is_faster(idea.forecast.pace, promised.pace) }
+}
+
+// Every open offer of volunteers is shown until the day is over, and what's said of them is true.
+spec fn shows_volunteer_offers(shown: Board, saved: Day, now: Moment) -> Bool {
+  if is_over(saved.details.date, now) { return shown.volunteer_offers.is_empty() }
+  (every it in shown.possible_volunteers { shown_volunteers.is_true(it, saved.as_of(now)) })
+    and shown.volunteer_offers.size == saved.volunteer_offers.size
+    and every at, open in saved.volunteer_offers {
+      it = shown.volunteer_offers[at]
+      it.question.offer_id == open.id
+        and (not open.is_current(saved.tables)
+          or is_outcome(it.outcome, it.question.transfer, saved.as_of(now)))
+    }
 }
 
 // What a captain is told that an offer would do to the line is true.

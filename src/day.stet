@@ -84,6 +84,8 @@ pub fn Day.close_offer(edit self, offer_id: Int) {
 }
 
 pub fn Day.close_volunteer_offer(edit self, offer_id: Int) {
+  claim every open in old @volunteer_offers { @volunteer_offers.has(open) == (open.id != offer_id) }
+
   @volunteer_offers.retain(open => open.id != offer_id)
 }
 
@@ -96,6 +98,11 @@ pub fn Day.without_lapsed_offers(self) -> Day {
 
   claim every open in @offers { result.offers.has(open) == open.is_current(@tables) }
   claim every open in result.offers { @offers.has(open) }
+  claim every open in @volunteer_offers {
+    result.volunteer_offers.has(open) == open.is_current(@tables)
+  }
+
+  claim every open in result.volunteer_offers { @volunteer_offers.has(open) }
 
   Day {
     ..self,

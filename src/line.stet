@@ -28,6 +28,24 @@ pub fn set_volunteers(edit tables: List<Table>, at: Size, volunteers: Headcount)
 
 // Moves this many volunteers. It's none if the giver hasn't that many, or the receiver has no room.
 pub fn with_sent(tables: [Table], from: Size, to: Size, count: Int) -> List<Table>? {
+  require from != to and from < tables.size and to < tables.size
+  spec left = tables[from].volunteers - count
+  spec joined = tables[to].volunteers + count
+  claim (result is not none) == (0 <= left <= 500 and 0 <= joined <= 500)
+  claim if result is some(found) {
+    found.size == tables.size
+      and all_steps(found) == all_steps(tables)
+      and (found[from].volunteers == left and found[to].volunteers == joined)
+      and every at in 0..tables.size {
+        found[at] == Table { ..tables[at], volunteers: found[at].volunteers }
+          and (at == from or at == to or found[at] == tables[at])
+      }
+  }
+
+  claim if result is some(found) {
+    found.sum(it => Int(it.volunteers)) == tables.sum(it => Int(it.volunteers))
+  }
+
   var changed = tables.list()
   set_volunteers(edit changed, from, try Headcount.of(changed[from].volunteers - count))
   set_volunteers(edit changed, to, try Headcount.of(changed[to].volunteers + count))

@@ -5,11 +5,13 @@ import ../share/values { Headcount }
 import ./access
 import ./advice { Advice }
 import ./forecast { Forecast }
-import ./forecast_spec { is_forecast, stations_of, with_headcounts }
+import ./forecast_spec { stations_of, with_headcounts }
 import ./history
 import ./line { Table }
 import ./progress { Progress }
-import ./seating_spec { are_too_few, is_fastest, is_seating, present_at, works_at }
+import ./seating_spec {
+  are_too_few, carries_on, is_basis, is_fastest, is_seating, present_at, works_at,
+}
 import ./seats
 import ./state { State }
 
@@ -71,6 +73,19 @@ export mutation apply(
   day_id: Text,
   seen: Seen<List<Basis>>,
 ) {
+  claim if succeeds {
+    access.is_coordinator(user)
+      and (old db).day_with(day_id) is some(before)
+      and db.day_with(day_id) is some(after)
+      and is_basis(seen.value, before.tables)
+      and is_fastest(present_at(after.tables), works_at(before.tables), present_at(before.tables))
+      and carries_on(
+        before.as_of(tx.now),
+        after,
+        with_headcounts(before.tables, present_at(after.tables)),
+      )
+  }
+
   var saved = access.day_to_plan(db, user, day_id, tx.now)
   seen.check_unchanged(
     basis_of(saved.tables),

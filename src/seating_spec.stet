@@ -3,9 +3,11 @@
 import ../share/pace { Pace }
 import ../share/values { Headcount }
 import ./day { Day }
-import ./forecast_spec { is_forecast, station_of, with_headcounts }
+import ./forecast { Forecast }
+import ./forecast_spec { Station, is_forecast, station_of, stations_of, with_headcounts }
+import ./handover { Outcome }
 import ./line { Table }
-import ./seating { Seating }
+import ./seating { Basis, Seating, Transfer }
 
 pub spec fn is_seating(shown: Seating, saved: Day) -> Bool {
   opaque
@@ -15,7 +17,16 @@ pub spec fn is_seating(shown: Seating, saved: Day) -> Bool {
     :too_few => are_too_few(works, present)
     :nobody_moves => is_fastest(present, works, present)
     :better(found) => is_fastest(found.headcounts, works, present)
+      and is_basis(found.basis, saved.tables)
       and is_forecast(found.forecast, saved, with_headcounts(saved.tables, found.headcounts))
+  }
+}
+
+pub spec fn is_basis(seen: [Basis], tables: [Table]) -> Bool {
+  seen.size == tables.size and every at in 0..tables.size {
+    seen[at].table_id == tables[at].id
+      and seen[at].work == station_of(tables[at]).work
+      and seen[at].volunteers == tables[at].volunteers
   }
 }
 
@@ -52,4 +63,56 @@ pub spec fn all_beat(seated: [Headcount], works: [Int], rival: Pace) -> Bool {
   rival.seconds > 0 and every at in 0..works.size {
     works[at] == 0 or works[at] * rival.volunteers < rival.seconds * seated[at]
   }
+}
+
+// ## Sending volunteers
+
+pub spec fn people_at(tables: [Table]) -> Int { tables.sum(table => Int(table.volunteers)) }
+
+pub spec fn after_sending(tables: [Table], from: Int, to: Int, count: Int) -> [Station] {
+  stations = stations_of(tables)
+  stations
+    .with_item_at(from, Station { ..stations[from], volunteers: stations[from].volunteers - count })
+    .with_item_at(to, Station { ..stations[to], volunteers: stations[to].volunteers + count })
+}
+
+// Whether sending these volunteers would lead to this outcome, which is none if there's no room.
+pub spec fn is_outcome(shown: Outcome?, move: Transfer, saved: Day) -> Bool {
+  opaque
+
+  from = line.position_of(saved.tables, move.giver_id) else return false
+  to = line.position_of(saved.tables, move.receiver_id) else return false
+  found = shown else return saved.tables[to].volunteers + move.count > 500
+  is_forecast(found.forecast, saved, after_sending(saved.tables, from, to, move.count))
+}
+
+// Whether the forecast for the day `after` they're sent is the one that they were said to lead to.
+pub spec fn keeps_promise(move: Transfer, saved: Day, after: Day) -> Bool {
+  opaque
+
+  from = line.position_of(saved.tables, move.giver_id) else return false
+  to = line.position_of(saved.tables, move.receiver_id) else return false
+  carries_on(saved, after, after_sending(saved.tables, from, to, move.count))
+}
+
+// Whether `after` has the forecast that `saved` would have with these stations.
+pub spec fn carries_on(saved: Day, after: Day, stations: [Station]) -> Bool {
+  opaque
+
+  every predicted: Forecast? {
+    is_forecast(predicted, after, stations_of(after.tables))
+      == is_forecast(predicted, saved, stations)
+  }
+}
+
+pub proof fn only_headcounts_differ(saved: Day, after: Day, stations: [Station]) {
+  require identical(stations_of(after.tables), stations)
+  require identical(after, Day {
+    ..saved,
+    tables: after.tables,
+    offers: after.offers,
+    volunteer_offers: after.volunteer_offers,
+  })
+
+  claim carries_on(saved, after, stations)
 }

@@ -3,11 +3,14 @@
 import server/backend { Now, User }
 import ./access
 import ./account
+import ./day { Day }
 import ./forecast
+import ./forecast_spec { is_forecast, stations_of }
 import ./handover { Outcome }
 import ./line
 import ./progress { Progress }
 import ./seating { Transfer }
+import ./seating_spec { after_sending, is_outcome }
 import ./state { State }
 import ./volunteer_offer { VolunteerOffer, VolunteerTerms }
 import ./volunteer_offers { VolunteerQuestion }
@@ -27,6 +30,11 @@ pub data PossibleVolunteers { transfer: Transfer, terms: VolunteerTerms, outcome
 pub type Preview = possible(PossibleVolunteers) | refused(reason: Text)
 
 pub fn describe(db: State, user: User, so_far: Progress, open: VolunteerOffer) -> ShownVolunteers {
+  claim result.question.offer_id == open.id
+  claim if open.is_current(so_far.saved.tables) {
+    is_outcome(result.outcome, result.question.transfer, so_far.saved)
+  }
+
   (from, to) = open.positions(so_far.saved.tables)
   ShownVolunteers {
     question: volunteer_offers.question_for(so_far.saved, open),
@@ -49,6 +57,11 @@ export query preview(
   receiver_id: Int,
   count: Int,
 ) -> Preview {
+  claim succeeds == access.may_see(db, user, day_id)
+  claim if succeeds and result is :possible(shown) {
+    db.day_with(day_id) is some(saved) and is_true(shown, saved.as_of(now))
+  }
+
   so_far = progress.of(access.day(db, user, day_id).as_of(now))
   :possible(proposed(user, so_far, giver_id, receiver_id, count) catch e {
     return :refused(e.message)
@@ -57,6 +70,8 @@ export query preview(
 
 // Those of the seating's moves that the user could offer now.
 pub fn possible(user: User, so_far: Progress, moves: [Transfer]) -> List<PossibleVolunteers> {
+  claim every it in result { is_true(it, so_far.saved) }
+
   moves.filter_map(it => {
     some(proposed(user, so_far, it.giver_id, it.receiver_id, it.count) catch _ { return none })
   })
@@ -70,6 +85,8 @@ fn proposed(
   receiver_id: Int,
   count: Int,
 ) -> PossibleVolunteers {
+  claim if succeeds { is_true(result, so_far.saved) }
+
   saved = so_far.saved
   (from, to) = (saved.find_table(giver_id), saved.find_table(receiver_id))
   access.check_may_offer(user, saved.tables[from], "volunteers")
@@ -81,10 +98,25 @@ fn proposed(
 }
 
 fn outcome(so_far: Progress, from: Size, to: Size, count: Int) -> Outcome? {
+  spec saved = so_far.saved
+  claim if result is some(found) {
+    is_forecast(found.forecast, saved, after_sending(saved.tables, from, to, count))
+  } else {
+    not 0 <= count <= saved.tables[from].volunteers or saved.tables[to].volunteers + count > 500
+  }
+
   tried = try line.with_sent(so_far.saved.tables, from, to, count)
+  prove identical(stations_of(tried), after_sending(saved.tables, from, to, count))
   Outcome {
     giver_load: forecast.load_of(tried[from]),
     receiver_load: forecast.load_of(tried[to]),
     forecast: forecast.going_on(so_far, tried),
   }
+}
+
+// Its button would offer the volunteers that it names, and they'd do what it says.
+pub spec fn is_true(shown: PossibleVolunteers, saved: Day) -> Bool {
+  (terms, move) = (shown.terms, shown.transfer)
+  (terms.count, terms.giver_id, terms.receiver_id) == (move.count, move.giver_id, move.receiver_id)
+    and is_outcome(shown.outcome, move, saved)
 }

@@ -1,5 +1,6 @@
 // A captain's offer of volunteers to another table, and what keeps it current.
 import ./line { Table }
+import ./offer { have_own_ids }
 
 // As with a step, the receiving table's work and headcount aren't here.
 pub data VolunteerTerms {
@@ -36,7 +37,27 @@ pub fn terms_between(
 }
 
 pub fn VolunteerOffer.is_current(self, tables: [Table]) -> Bool {
+  claim if result { still_stand(@terms, tables) }
+
+  // It doesn't lapse for any other reason, such as a change to the receiving table's headcount.
+  claim if have_own_ids(tables) and still_stand(@terms, tables) { result }
+
   terms_between(tables, @terms.giver_id, @terms.receiver_id, @terms.count) == @terms
+}
+
+// Both tables are there, with the same captains. The giver's work and headcount are the same too.
+spec fn still_stand(terms: VolunteerTerms, tables: [Table]) -> Bool {
+  1 <= terms.count <= terms.giver_volunteers and any from in 0..tables.size {
+    any to in 0..tables.size {
+      from != to
+        and tables[from].id == terms.giver_id
+        and tables[to].id == terms.receiver_id
+        and tables[from].captain_id == terms.giver_captain_id
+        and tables[to].captain_id == terms.receiver_captain_id
+        and tables[from].volunteers == terms.giver_volunteers
+        and tables[from].steps.sum(step => Int(step.seconds)) == terms.giver_work
+    }
+  }
 }
 
 // The same offer once `sent` has been accepted, which is the one change of its table's headcount

@@ -3,11 +3,14 @@ import calls { Seen }
 import server/backend { Tx, User }
 import ./access
 import ./day { Day }
+import ./day_rules
 import ./history
 import ./line
 import ./seating { Transfer }
+import ./seating_spec { after_sending, keeps_promise, only_headcounts_differ, people_at }
 import ./state { State }
 import ./volunteer_offer { VolunteerOffer, VolunteerTerms }
+import ./volunteer_rules
 
 // An offer as its receiver saw it. It outlasts a change to their own table, and the acceptance of
 // another from the same giver, but either changes what it would do. So they have to look again.
@@ -37,6 +40,21 @@ export mutation make(
   day_id: Text,
   seen: Seen<VolunteerTerms>,
 ) {
+  // The one offer that's added is on the terms that its captain saw.
+  claim if succeeds {
+    (old db).day_with(day_id) is some(before)
+      and db.day_with(day_id) is some(after)
+      and after.tables == before.tables
+      and after.volunteer_offers.has(VolunteerOffer {
+        id: before.next_id,
+        terms: seen.value,
+        made_at: tx.now,
+      })
+      and every open in after.volunteer_offers {
+        before.volunteer_offers.has(open) or open.id == before.next_id
+      }
+  }
+
   var saved = access.day_to_change(db, user, day_id, tx.now)
   (from, to) = (saved.find_table(seen.value.giver_id), saved.find_table(seen.value.receiver_id))
   access.check_may_offer(user, saved.tables[from], "volunteers")
@@ -86,6 +104,13 @@ export mutation accept(
   day_id: Text,
   seen: Seen<VolunteerQuestion>,
 ) {
+  claim if succeeds {
+    (old db).day_with(day_id) is some(before)
+      and db.day_with(day_id) is some(after)
+      and people_at(after.tables) == people_at(before.tables)
+      and keeps_promise(seen.value.transfer, before.as_of(tx.now), after)
+  }
+
   saved = access.day_to_change(db, user, day_id, tx.now)
   open = access.volunteers_to_answer(user, saved, seen.value.offer_id)
   seen.check_unchanged(
@@ -102,13 +127,47 @@ export mutation accept(
 
 // Returns none if the receiving table has no room.
 fn after_accepting(saved: Day, open: VolunteerOffer) -> Day? {
+  proved require saved.volunteer_offers.has(open) and open.is_current(saved.tables)
+
+  // The rules that are hardest to prove of `accept`, stated where there's less else to consider.
+  claim if result is some(changed) {
+    identical(changed, Day {
+      ..saved,
+      tables: changed.tables,
+      volunteer_offers: changed.volunteer_offers,
+    })
+  }
+
+  spec captain_id = open.terms.receiver_captain_id
+  claim if result is some(changed) { day_rules.keeps_plan(saved, changed) }
+  claim if result is some(changed) { people_at(changed.tables) == people_at(saved.tables) }
+  claim if result is some(changed) {
+    volunteer_rules.sends_as_offered(saved, changed.without_lapsed_offers(), captain_id, open.id)
+  }
+
+  claim if result is some(changed) {
+    volunteer_rules.ends_only_own_offers(saved, changed.without_lapsed_offers(), captain_id)
+  }
+
+  claim if result is some(changed) {
+    every it in changed.volunteer_offers { volunteer_rules.was_open(saved, it, open.id) }
+  }
+
+  claim if result is some(changed) {
+    keeps_promise(question_for(saved, open).transfer, saved, changed.without_lapsed_offers())
+  }
+
   (from, to) = open.positions(saved.tables)
   others = saved.volunteer_offers.filter(it => it.id != open.id)
-  Day {
+  moved = Day {
     ..saved,
     tables: try line.with_sent(saved.tables, from, to, open.terms.count),
     volunteer_offers: others.map(it => it.after(open.terms)),
   }
+
+  spec stations = after_sending(saved.tables, from, to, open.terms.count)
+  proof only_headcounts_differ(saved, moved.without_lapsed_offers(), stations)
+  moved
 }
 
 export mutation decline(user: User, edit db: State, edit tx: Tx, day_id: Text, offer_id: Int) {

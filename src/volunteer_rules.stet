@@ -45,7 +45,7 @@ pub fn offers_only_own_volunteers(
 }
 
 // Its terms are the same, apart from the volunteers that its table has just sent.
-fn was_open(before: Day, open: VolunteerOffer, sent_id: Int?) -> Bool {
+pub fn was_open(before: Day, open: VolunteerOffer, sent_id: Int?) -> Bool {
   before.volunteer_offers.has(open) or before.volunteer_offers.any(sent => {
     sent.id == sent_id
       and sent.terms.giver_id == open.terms.giver_id
@@ -59,12 +59,12 @@ fn is_down_by(count: Int, was: VolunteerOffer, open: VolunteerOffer) -> Bool {
     and open.terms.giver_volunteers == was.terms.giver_volunteers - count
 }
 
-// Each offer is still open, or was the user's to answer or take back, or has lapsed.
+// Each current offer is still open, or was the user's to answer or take back, or has lapsed.
 pub fn ends_only_own_offers(before: Day, after: Day, user_id: Str) -> Bool {
   before.volunteer_offers.all(open => {
     after.volunteer_offers.has(open)
       or is_party_to(before, open.id, user_id)
-      or not open.is_current(after.tables)
+      or not (open.is_current(before.tables) and open.is_current(after.tables))
   })
 }
 
