@@ -2,13 +2,15 @@ import calls { Edit }
 import tasks
 import test_tabs { BrowserTab, css }
 import server/scenarios { becomes_true, kill, start, wait }
-import ./board { Crew }
+import ./account { signed_in }
+import ./board { Crew, crew_for }
 import ./counts { counted_crew, set_headcount_as }
 import ./day { clock }
 import ./main { play }
 import ./needs { enter_headcounts, late_crew, needs_on }
 import ./offers { offer_as }
-import ./progress { count_kits, finish_of, wait_until }
+import ./planning { NewDay }
+import ./progress { chicago_details, count_kits, finish_of, wait_until }
 import ./steps { StepSettings }
 import ./tables { TableSettings }
 
@@ -59,6 +61,26 @@ test "the screen says if there are too few people, or nobody needs to move" {
     crew = late_crew(headcounts)
     tab = crew.tab(crew.ann)
     expect tab.texts(css(".seating h3")) == [verdict] and not tab.is_visible("See who goes where")
+  })
+}
+
+test "people are taken from the table that misses them least, and one with no steps needs none" {
+  play(() => {
+    (seconds, headcounts, seated): (Int, List<Int>, List<Text>) = each(
+      (30, [4, 4, 1], ["3", "4", "2"]),
+      (28, [4, 4, 1], ["4", "3", "2"]),
+      (30, [4, 4, 1, 1], ["4", "4", "2", "0"]),
+    )
+    plan = NewDay { details: chicago_details(), steps: "Fold, 30\n\nFill, {seconds}\n\nSeal, 20" }
+    crew = crew_for(signed_in("admin").send(Server.planning.create(plan)))
+    if headcounts.size > 3 {
+      crew.admin.send(Server.tables.add(crew.day_id, :after, crew.table(2).id))
+    }
+
+    enter_headcounts(crew, headcounts)
+    tab = crew.tab(crew.ann)
+    expect seating_on(tab) == seated
+    expect needs_on(tab).join(" ") == if headcounts.size > 3 { "2 2 1 0" } else { "2 2 1" }
   })
 }
 
