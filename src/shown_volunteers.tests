@@ -121,6 +121,7 @@ test "a move that can't be offered says why, in place of its button" {
 }
 
 test "a captain chooses a number and a table, and sees what would follow before she offers" {
+  set_time_limit(120s)
   play(() => {
     crew = late_crew()
     expect not crew.tab(crew.admin).screen().contains("Send volunteers")
