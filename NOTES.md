@@ -4,7 +4,7 @@
 
 Each says what the app does today.
 
-- **When one offer of a table's volunteers is accepted, must the captain who holds another look again?** Yes. Their offer stays open, but a press that went by the sender's old headcount is refused, since the two offers together may stop the line with no warning. The alternative is to let that press through.
+- **Should a table that's emptied during the break still take the forecast away?** It does, as at any other time, and the forecast comes back once the table has someone. The break itself never takes it away. The alternative is to assume that the same people will be back when the break ends.
 
 ## Rules that always hold
 
@@ -31,6 +31,7 @@ Each says what the app does today.
 - No offer is made to a captain who is disabled. They stay their table's captain, and offers that were already open stay as they are.
 - Only a table's captain or a coordinator can change its headcount, except that another captain can accept the volunteers that its captain has offered them.
 - Only a coordinator can plan or delete a day, or change its details, its list of steps, its tables or their captains.
+- Only a coordinator can set, move or remove a break.
 - A day that's over can't be changed, though it can be deleted.
 - A day's history is never rewritten.
 
@@ -43,7 +44,7 @@ Each says what the app does today.
 - Only a table's captain can offer its volunteers, one or more, to any other table that has a captain. The rules above on declining, taking back, terms that were seen and disabled captains hold for these offers too.
 - Only the receiving captain can accept volunteers. That changes both headcounts together, and is refused if their table would have over 500.
 - A table has at most one such offer open to each other table, and together they don't exceed its headcount.
-- Such an offer lapses for good when either captain changes, either table is removed, or the sending table's work or headcount changes, except through the acceptance of another offer of that table's volunteers.
+- Such an offer lapses for good when either captain changes, either table is removed, or the sending table's work or headcount changes, except through the acceptance of another offer of that table's volunteers. The captain who holds it then has to look again before accepting.
 
 ### The count of kits
 
@@ -56,6 +57,7 @@ Each says what the app does today.
 
 - The line's pace comes from the table with the most seconds of work per volunteer.
 - Nothing is predicted while a table has steps and nobody to do them, even if the line stopped after its predicted finish. The same finish comes back if it runs again.
+- A break delays the finish just as stopping the line for those minutes does.
 - Changing the line never changes how many kits are reckoned to have been packed before that minute, on a day that has a zone.
 - The finish that's promised for a move is the one that we get by making it in that minute.
 - No single handover or extra volunteer would speed up the line more than what's recommended first.
@@ -63,8 +65,12 @@ Each says what the app does today.
 ## Other rules that a user would notice
 
 - A change to the line counts from the beginning of the minute in which it's made, or from the start if that's later. Moving the start leaves each change at its own time. A new date or zone starts afresh, so that the line as it then is counts from the start.
-- The forecast goes on from the count, or else from the first kit, through each stretch of time at the pace that the line had then. Nothing is packed while a table has steps and nobody to do them. The first kit is done as long after the line first runs as its steps then take together, even if that falls in a stop. The kits after it do wait.
-- Parts of a kit carry over exactly. The finish is rounded up to the minute, and allows for no breaks that are still to come.
+- The forecast goes on from the count, or else from the first kit, through each stretch of time at the pace that the line had then. The line is stopped during the break, and while a table has steps and nobody to do them. Time that's both is only lost once. The first kit is done as long after the line first runs as its steps then take together, even if that falls in a stop. The kits after it do wait.
+- Parts of a kit carry over exactly. The finish is rounded up to the minute.
+- A day may have one break, which is one of its details and is copied by "Plan another like it". It has to begin after the start, and end after it begins and before "Finish by". Details that don't fit that are refused, and so is one time without the other.
+- Every finish, the needs and the kits reckoned allow for the break as it now stands, whether it's still to come or has passed. A day that's done by the time it begins isn't delayed. Changing it makes no offer lapse.
+- Like a change to the line, each of the break's times counts from the beginning of its minute. If a change of the clocks puts its beginning after its end, no time is lost.
+- Everyone who sees a day sees its break beside its hours, and in "How the finish is worked out".
 - A day with no zone takes its line to have been as it is now since the count, or else since the start.
 - Advice, offers, the best seating and the way to the fastest line show the finish that would follow if they were carried out now. An open screen keeps those and the needs up to the minute.
 - Everyone who sees a day sees its needs and its best seating, even with no forecast, until every kit is counted or reckoned packed, or the day is over. No kit is reckoned packed on a day with no zone.
