@@ -18,7 +18,11 @@ pub data Details {
   starts: time.TimeOfDay,
   ends: time.TimeOfDay,
   zone: Text? = none,  // Such as "America/Chicago". Only a day from an earlier release has none.
+  break_times: BreakTimes? = none,
 }
+
+// When the whole line stops, as for lunch, by the clock in the hall.
+pub data BreakTimes { begins: time.TimeOfDay, ends: time.TimeOfDay }
 
 // How many kits had come off the end of the line, by the clock in the hall.
 pub data Tally { packed: Kits, at: time.TimeOfDay }

@@ -31,6 +31,10 @@ pub fn clock(hour: Int, minute: Int) -> time.TimeOfDay {
   time.TimeOfDay { hour, minute, second: 0, ms: 0 }
 }
 
+pub fn with_break(details: Details, begins: time.TimeOfDay, ends: time.TimeOfDay) -> Details {
+  Details { ..details, break_times: BreakTimes { begins, ends } }
+}
+
 pub fn step(id: Int, seconds: Int) -> Step { Step { id, name: "Step {id}", seconds } }
 
 fn staffed(id: Int, captain: Str, volunteers: Int, steps: List<Step>) -> Table {

@@ -18,6 +18,7 @@ export mutation create(user: User, edit db: State, edit tx: Tx, new_day: NewDay)
   claim if succeeds {
     db.day_with(result) is some(saved)
       and saved.details == new_day.details
+      and has_room_for_break(saved.details)
       and has_just(saved.tables, outline.read(new_day.steps))
       and are_once_each(ids_in(saved.tables), saved.next_id)
   }
@@ -57,6 +58,13 @@ export mutation update(
   day_id: Text,
   change: Edit<Details>,
 ) -> Details {
+  claim if succeeds {
+    (old db).day_with(day_id) is some(before)
+      and db.day_with(day_id) is some(after)
+      and after.details == result
+      and (after.details == before.details or has_room_for_break(after.details))
+  }
+
   var saved = access.day_to_plan(db, user, day_id, tx.now)
   details = change.over(saved.details)
   if details == saved.details { return details }
@@ -83,6 +91,27 @@ fn check_details(details: Details, now: Moment) {
   if details.ends <= details.starts {
     fail calls.invalid("The time to finish by has to be after the start.")
   }
+
+  check_break(details)
+}
+
+fn check_break(details: Details) {
+  claim succeeds == has_room_for_break(details)
+
+  times = details.break_times else return
+  if times.begins <= details.starts {
+    fail calls.invalid("The break has to begin after the start.")
+  }
+
+  if times.ends <= times.begins { fail calls.invalid("The break has to end after it begins.") }
+  if details.ends <= times.ends {
+    fail calls.invalid("The break has to end before the time to finish by.")
+  }
+}
+
+spec fn has_room_for_break(details: Details) -> Bool {
+  times = details.break_times else return true
+  details.starts < times.begins < times.ends < details.ends
 }
 
 fn check_zone(zone: Text?) {

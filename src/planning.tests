@@ -3,9 +3,10 @@ import time
 import server/scenarios { anonymous, kill, start, wait }
 import ./account { joined, sign_in_by_form, signed_in }
 import ./board { crew_for, new_crew }
-import ./day { clock, sample_day, sample_details }
+import ./day { clock, sample_day, sample_details, with_break }
 import ./main { old_day_id, play, play_with_old_day }
 import ./days
+import ./progress { chicago_crew, edit_details, lunch_details }
 
 with scenarios
 
@@ -254,5 +255,45 @@ test "a day from an earlier release asks a coordinator for its zone" with test_t
     tab.click("Save")
     expect crew.board().details.zone == "America/Chicago"
     expect not tab.is_visible("Choose a time zone")
+  })
+}
+
+// ## The break
+
+test "details that leave no room for the break are refused, and change nothing" {
+  play(() => {
+    was = lunch_details()
+    crew = chicago_crew(details: was)
+    before = crew.board()
+    for (details, reason) in [
+      (with_break(was, clock(9, 0), clock(9, 30)), "begin after the start"),
+      (with_break(was, clock(12, 0), clock(12, 0)), "end after it begins"),
+      (with_break(was, clock(12, 45), clock(12, 0)), "end after it begins"),
+      (with_break(was, clock(14, 30), clock(15, 0)), "end before the time to finish by"),
+      (Details { ..was, starts: clock(12, 0) }, "begin after the start"),
+      (Details { ..was, ends: clock(12, 45) }, "end before the time to finish by"),
+    ] {
+      message = "The break has to {reason}."
+      expect edit_details(crew, details) fails e and e.message == message
+      expect crew.admin.send(Server.planning.create(NewDay { ..sample_plan(), details })) fails e
+        and e.message == message
+    }
+
+    expect crew.board() == before and crew.admin.send(Server.days.list()).size == 1
+    longest = with_break(was, clock(9, 1), clock(14, 59))
+    edit_details(crew, longest)
+    expect crew.board().details == longest
+  })
+}
+
+test "a captain can't move or remove the break" {
+  play(() => {
+    was = lunch_details()
+    crew = chicago_crew(details: was)
+    details =
+      each(with_break(was, clock(12, 0), clock(13, 0)), Details { ..was, break_times: none })
+    expect crew.ann.send(Server.planning.update(crew.day_id, Edit.of(was, details))) fails e
+      and e.kind is :forbidden
+    expect crew.board().details == was
   })
 }

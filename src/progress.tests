@@ -5,7 +5,7 @@ import server/scenarios { checkpoint, kill, start, wait }
 import ./account { signed_in }
 import ./board { Board, Crew, ShownTable, crew_for }
 import ./counts { set_headcount_as }
-import ./day { Details, Tally, clock, step }
+import ./day { Details, Tally, clock, step, with_break }
 import ./forecast
 import ./line { Table }
 import ./main { old_day_id, play, play_with_old_day }
@@ -30,9 +30,11 @@ pub fn chicago_details() -> Details {
   }
 }
 
+pub fn lunch_details() -> Details { with_break(chicago_details(), clock(12, 0), clock(12, 45)) }
+
 // The pace is 20 seconds, the first kit is done at 9:01:20, and the finish is 14:02.
-fn chicago_crew(headcounts: [Int] = [3, 2]) -> Crew {
-  plan = NewDay { details: chicago_details(), steps: "Fold, 20\nFill, 40\n\nSeal, 20" }
+pub fn chicago_crew(headcounts: [Int] = [3, 2], details: Details = chicago_details()) -> Crew {
+  plan = NewDay { details, steps: "Fold, 20\nFill, 40\n\nSeal, 20" }
   crew = crew_for(signed_in("admin").send(Server.planning.create(plan)))
   for at, volunteers in headcounts { set_headcount_as(crew.admin, crew, at, volunteers) }
   crew
@@ -126,7 +128,7 @@ fn clear_count(crew: Crew) {
   crew.bo.send(Server.counts.clear_tally(crew.day_id, Seen.of(crew.board().tally)))
 }
 
-fn edit_details(crew: Crew, details: Details) {
+pub fn edit_details(crew: Crew, details: Details) {
   _ = crew.admin.send(Server.planning.update(crew.day_id, Edit.of(crew.board().details, details)))
 }
 

@@ -1,7 +1,7 @@
 // These tests break each rule on purpose. The mutations never do, so nothing else would notice if a
 // rule were weakened or removed.
 import time
-import ./day { Tally, clock, sample_day, step }
+import ./day { BreakTimes, Tally, clock, sample_day, step }
 import ./line { Step }
 import ./offer { Offer }
 import ./volunteer_offer { VolunteerOffer }
@@ -246,6 +246,16 @@ test "a change counts from the minute in which it's made, unless the day starts 
   changed.details.zone = "Asia/Tokyo"
   expect broken_rule("di", sample_day(), changed, now: now) == rule
   expect broken_rule("di", sample_day(), Day { ..changed, stretches: [] }, now: now) is none
+}
+
+test "only a coordinator sets, moves or removes a break" {
+  (user_id, rule) = each(("di", none), ("ann", some("only a coordinator changes the plan")))
+  var paused = sample_day()
+  paused.details.break_times = BreakTimes { begins: clock(10, 0), ends: clock(10, 15) }
+  longer = BreakTimes { begins: clock(10, 0), ends: clock(10, 30) }
+  expect broken_rule(user_id, sample_day(), paused) == rule
+  expect broken_by(user_id, paused, it => { it.details.break_times = longer }) == rule
+  expect broken_rule(user_id, paused, sample_day()) == rule
 }
 
 test "only a coordinator changes the plan" {
