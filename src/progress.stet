@@ -7,10 +7,11 @@ import ./forecast_spec {
   Fraction, end_of, first_counted, going_from, is_finish, is_last_minute, kits_to_follow, left_at,
   less_packed, second_at,
 }
+import ./pause { Pause }
 import ./stretch_lemmas { finishes_after, runs_out, runs_out_after, same_until_end }
 
 // It's worked out once, and then serves for each line that might carry on from there.
-pub type Progress { pub readonly saved: Day, stage: Stage }
+pub type Progress { pub readonly saved: Day, stage: Stage, stop: Pause }
   claim is_stage(@stage, @saved, @saved.stretches)
 
 type Stage = not_yet_run(second: Int) | packing(Packing) | done(minute: Int)
@@ -22,6 +23,7 @@ data Packing { second: Int, parts: Integer, per_kit: Integer }
 pub fn of(saved: Day) -> Progress {
   claim identical(result.saved, saved)
 
+  stop = pause.of(saved.details)
   var stage: Stage = if saved.tally is none {
     :not_yet_run(since(saved))
   } else {
@@ -31,10 +33,10 @@ pub fn of(saved: Day) -> Progress {
   for at in 0..saved.stretches.size {
     invariant is_stage(stage, saved, saved.stretches[..at])
 
-    stage = stage.after(saved, at)
+    stage = stage.after(saved, at, stop)
   }
 
-  Progress { saved, stage }
+  Progress { saved, stage, stop }
 }
 
 // The minute by which every kit is done, if the line carries on at this pace and with this work.
@@ -43,10 +45,10 @@ pub fn Progress.finish(self, line_pace: Pace, work: Int) -> Int {
 
   spec from = going_from(@saved, @saved.stretches, work)
   spec kits = kits_to_follow(@saved)
-  running = @stage.once_running(work, @saved.details.kits)
+  running = @stage.once_running(work, @saved.details.kits, @stop)
   prove is_under_way(running, from, kits, @saved.stretches)
   minute = match running {
-    :packing(left) => left.finish(line_pace)
+    :packing(left) => left.finish(line_pace, @stop)
     :done(finish) => finish
     :not_yet_run(_) => never
   }
@@ -78,22 +80,22 @@ fn since(saved: Day) -> Int {
 }
 
 // Goes through the day's stretch at this position.
-fn Stage.after(take self, saved: Day, at: Size) -> Stage {
+fn Stage.after(take self, saved: Day, at: Size, stop: Pause) -> Stage {
   proved require at < saved.stretches.size and is_stage(self, saved, saved.stretches[..at])
   claim is_stage(result, saved, saved.stretches[..at + 1])
 
   stretch = saved.stretches[at]
   until = stretch.until * 60
-  if self is :not_yet_run(second) and (stretch.pace is none or until <= second) {
+  if self is :not_yet_run(second) and (stretch.pace is none or until <= stop.resumes(second)) {
     return :not_yet_run(max(second, until))
   }
 
   spec from = going_from(saved, saved.stretches[..at], stretch.work)
-  running = @once_running(stretch.work, saved.details.kits)
+  running = @once_running(stretch.work, saved.details.kits, stop)
   prove is_under_way(running, from, kits_to_follow(saved), saved.stretches[..at])
   spec before = running
   next = match running {
-    :packing(left) if left.second < until => left.go_on(until, stretch.pace)
+    :packing(left) if left.second < until => left.go_on(until, stretch.pace, stop)
     else => running
   }
 
@@ -103,10 +105,10 @@ fn Stage.after(take self, saved: Day, at: Size) -> Stage {
 }
 
 // The first kit has to pass through every step. The line is then full, so only its pace matters.
-fn Stage.once_running(take self, work: Int, kits: Int) -> Stage {
+fn Stage.once_running(take self, work: Int, kits: Int, stop: Pause) -> Stage {
   require work >= 0
 
-  if self is :not_yet_run(second) { with_left(kits - 1, second + work) } else { self }
+  if self is :not_yet_run(second) { with_left(kits - 1, stop.resumes(second) + work) } else { self }
 }
 
 fn with_left(kits: Int, second: Int) -> Stage {
@@ -114,15 +116,17 @@ fn with_left(kits: Int, second: Int) -> Stage {
   :packing(Packing { second, parts: Integer.from_int(kits), per_kit: Integer.from_int(1) })
 }
 
-fn Packing.go_on(self, until: Int, line_pace: Pace?) -> Stage {
+fn Packing.go_on(self, until: Int, line_pace: Pace?, stop: Pause) -> Stage {
   claim if @has_some() and @second < until and until % 60 == 0 {
     follows(result, self, until, line_pace)
   }
 
-  going = line_pace else return :packing(Packing { ..self, second: until })
-  minute = @finish(going)
+  worked = stop.worked(@second, until)
+  going = (if worked > 0 { line_pace } else { none })
+    else return :packing(Packing { ..self, second: until })
+  minute = @finish(going, stop)
   if minute * 60 <= until { return :done(minute) }
-  packed = @per_kit.mul_int((until - @second) * going.volunteers)
+  packed = @per_kit.mul_int(worked * going.volunteers)
   :packing(Packing {
     second: until,
     parts: @parts.mul_int(going.seconds).sub(packed),
@@ -134,7 +138,7 @@ fn Packing.whole_kits(self) -> Int {
   @parts.div_rounded(@per_kit, :ceiling)?.to_int() else panic("no more are left than were planned")
 }
 
-fn Packing.finish(self, line_pace: Pace) -> Int {
+fn Packing.finish(self, line_pace: Pace, stop: Pause) -> Int {
   claim if @has_some() { runs_out(result, @fraction(), @second, line_pace) }
 
   (work, hands) = (@parts.mul_int(line_pace.seconds), @per_kit.mul_int(line_pace.volunteers))
@@ -146,7 +150,7 @@ fn Packing.finish(self, line_pace: Pace) -> Int {
   }
 
   // Something is left at `second`, so the finish is after it.
-  (@second + max(seconds, 1)).ceil_div(60)
+  stop.after_working(@second, max(seconds, 1)).ceil_div(60)
 }
 
 // ## Proof

@@ -1,0 +1,165 @@
+import server/scenarios { kill, start }
+import ./board { Crew, crew_for }
+import ./counts { set_headcount_as }
+import ./day { Day, clock, step, with_break }
+import ./days
+import ./forecast
+import ./line { Table }
+import ./main { old_day_id, play, play_with_old_day }
+import ./needs { enter_headcounts }
+import ./offers { accept_as, newest_question, offer_as }
+import ./progress {
+  chicago_crew, chicago_details, count_kits, edit_details, finish_of, lunch_details, one_table_day,
+  wait_until,
+}
+import ./volunteer_offers { send_as }
+
+with scenarios
+
+// The break is from 12:00 to 12:45, and the finish would be 14:02 without it.
+fn lunch_crew(headcounts: [Int] = [3, 2]) -> Crew { chicago_crew(headcounts, lunch_details()) }
+
+fn expect_finish(crew: Crew, hour: Int, minute: Int) {
+  expect crew.board().forecast?.finish == hour * 60 + minute
+  expect crew.ann.send(Server.days.list()).map(it => it.finish) == [some(hour * 60 + minute)]
+}
+
+test "the finish allows for the break before, during and after it, until it's removed" {
+  play(() => {
+    crew = lunch_crew()
+    for (hour, minute) in [(8, 0), (12, 20), (13, 0)] {
+      wait_until(hour, minute)
+      expect_finish(crew, 14, 47)
+    }
+
+    kill()
+    start([])
+    expect_finish(crew, 14, 47)
+    edit_details(crew, chicago_details())
+    expect_finish(crew, 14, 2)
+  })
+}
+
+test "a day that's done by the time the break begins isn't delayed" {
+  play(() => {
+    (kits, minute) = each((537, 0), (538, 46))
+    crew = chicago_crew(details: Details { ..lunch_details(), kits })
+    expect_finish(crew, 12, minute)
+    wait_until(12, 20)
+    set_headcount_as(crew.bo, crew, 1, 3)
+    expect_finish(crew, 12, minute)
+  })
+}
+
+test "the forecast goes on from a count that's made before the break, or during it" {
+  play(() => {
+    crew = lunch_crew()
+    (packed, at, finish) = each(
+      (300, clock(11, 0), "15:06"),
+      (500, clock(12, 20), "14:59"),
+      (901, clock(12, 20), "12:20"),
+    )
+    wait_until(at.hour, at.minute)
+    count_kits(crew, packed, at)
+    expect finish_of(crew) == finish
+  })
+}
+
+test "a volunteer who joins during the break packs nothing until it ends" {
+  play(() => {
+    crew = lunch_crew()
+    wait_until(12, 20)
+    set_headcount_as(crew.ann, crew, 0, 4)
+    expect_finish(crew, 14, 16)
+    expect crew.board().reckoned is some(it) and (it.packed, it.minute) == (537, 12 * 60 + 20)
+  })
+}
+
+test "time that a table has nobody during the break is only lost once" {
+  play(() => {
+    crew = lunch_crew()
+    wait_until(12, 30)
+    set_headcount_as(crew.bo, crew, 1, 0)
+    expect finish_of(crew) is none
+    wait_until(13, 0)
+    set_headcount_as(crew.bo, crew, 1, 2)
+    expect_finish(crew, 15, 2)
+  })
+}
+
+test "a break that ran long counts as it now stands, and no offer lapses" {
+  play(() => {
+    crew = lunch_crew()
+    offer_as(crew.ann, crew, 0, 1)
+    _ = send_as(crew.bo, crew, 1, 0, 1)
+    asked = newest_question(crew)
+    wait_until(13, 30)
+    edit_details(crew, with_break(lunch_details(), clock(12, 0), clock(13, 15)))
+    expect_finish(crew, 15, 17)
+    shown = crew.board()
+    expect shown.offers.size == 1 and shown.volunteer_offers.size == 1
+    accept_as(crew.bo, crew, asked)
+    expect crew.board().forecast == shown.offers[0].outcome.forecast
+  })
+}
+
+// The first kit takes 80 seconds, and the other 900 take five hours.
+test "the first kit waits for the break if the line hasn't run, and not if it's on its way" {
+  play(() => {
+    crew = lunch_crew([3, 0])
+    (hour, minute, finish) = each((11, 59, "17:45"), (12, 0, "17:47"), (12, 20, "17:47"))
+    wait_until(hour, minute)
+    set_headcount_as(crew.bo, crew, 1, 2)
+    expect finish_of(crew) == finish
+    wait_until(13, 0)
+    set_headcount_as(crew.bo, crew, 1, 3)
+    expect finish_of(crew) == finish
+  })
+}
+
+// With 3 at the first table, 1,000 kits take until 14:35, or with the break until 15:20.
+test "the needs allow for the break" {
+  play(() => {
+    crew = chicago_crew(details: Details { ..chicago_details(), kits: 1_000 })
+    expect crew.board().needs == some(:at_least([3, 1]))
+    edit_details(crew, Details { ..lunch_details(), kits: 1_000 })
+    expect crew.board().needs == some(:at_least([4, 2]))
+    enter_headcounts(crew, [4, 2])
+    expect_finish(crew, 13, 57)
+  })
+}
+
+test "a day from an earlier release has no break, and can be given one without a zone" {
+  tables = [
+    Table { id: 1, name: "Table 1", volunteers: 3, steps: [step(2, 20), step(3, 40)] },
+    Table { id: 4, name: "Table 2", volunteers: 2, steps: [step(5, 20)] },
+  ]
+  play_with_old_day(Day { details: chicago_details(), tables, next_id: 6 }, () => {
+    crew = crew_for(old_day_id)
+    expect crew.board().details.break_times is none
+    expect_finish(crew, 14, 2)
+    wait_until(13, 0)
+    edit_details(crew, Details { ..lunch_details(), zone: none })
+    expect_finish(crew, 14, 47)
+  })
+}
+
+// From midnight the kits take 4 hours. Chicago's clocks skip 2:00 to 3:00 on March 14, and repeat
+// 1:00 to 2:00 on November 7.
+test "a break is as long as it really lasts when the clocks change" {
+  (changes_on, begins, ends, lost) = each(
+    ("2027-03-14", clock(1, 30), clock(3, 30), 60),
+    ("2027-03-14", clock(2, 30), clock(3, 15), 0),
+    ("2027-11-07", clock(1, 30), clock(2, 30), 120),
+  )
+  date = time.Date.parse(changes_on) else never
+  details = Details { ..chicago_details(), date, kits: 240, starts: clock(0, 0) }
+  plain = forecast.of(one_table_day(details, 60, 1)) else never
+  paused = forecast.of(one_table_day(with_break(details, begins, ends), 60, 1)) else never
+  expect paused.finish_since_1970 - plain.finish_since_1970 == lost
+}
+
+test "a break's times count from the beginning of their minutes" {
+  details = with_break(chicago_details(), clock(12, 0).plus(10s), clock(12, 45).plus(50s))
+  expect of(details) == of(lunch_details())
+}
