@@ -1,7 +1,7 @@
 import server/scenarios { kill, start }
 import ./board { Crew, crew_for }
 import ./counts { set_headcount_as }
-import ./day { Day, clock, step, with_break }
+import ./day { Day, Tally, clock, step, with_break }
 import ./days
 import ./forecast
 import ./line { Table }
@@ -162,4 +162,39 @@ test "a break is as long as it really lasts when the clocks change" {
 test "a break's times count from the beginning of their minutes" {
   details = with_break(chicago_details(), clock(12, 0).plus(10s), clock(12, 45).plus(50s))
   expect of(details) == of(lunch_details())
+}
+
+// ## Any break, against stopping the line by hand
+
+type Minute = Int where 0 <= it <= 20
+type Few = Int where 0 <= it <= 3
+type StepSeconds = Int where 1 <= it <= 200
+type SomeKits = Int where 1 <= it <= 30
+
+// The minutes count from 9:00. The break is set afterward, so that it may be past or still to come.
+test "a break gives the finish that emptying a table for those minutes does" (
+  kits: SomeKits,
+  begins: Minute,
+  length: Minute,
+  changes: List<(Minute, Few, StepSeconds)>,
+  count: (Minute, Few)?,
+) {
+  (from, until) = (begins + 1, begins + length + 2)
+  var paused = one_table_day(Details { ..chicago_details(), kits }, 40, 1)
+  paused.tally = count.map(it => Tally { packed: min(it.1 + 1, kits), at: clock(9, it.0) })
+  var stopped = copy paused
+  for minute in 0..=until + 20 {
+    now = paused.details.moment_of(clock(9, 0)) + 1m * minute
+    for (_, volunteers, seconds) in changes.filter(it => it.0 == minute) {
+      paused = paused.as_of(now)
+      paused.tables[0].volunteers = volunteers
+      paused.tables[0].steps[0].seconds = seconds
+    }
+
+    stopped = Day { ..stopped.as_of(now), tables: paused.tables }
+    if from <= minute < until { stopped.tables[0].volunteers = 0 }
+  }
+
+  paused.details = with_break(paused.details, clock(9, from), clock(9, until))
+  expect forecast.of(paused) == forecast.of(stopped)
 }

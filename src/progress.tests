@@ -291,6 +291,8 @@ type Deed =
   | correct_step(Few)
   | remove_step
   | move_start(Minutes)
+  | set_break(from_now: Minutes, length: Minutes)
+  | remove_break
   | count(hundreds: Few, ago: Minutes)
   | clear_count
 
@@ -359,8 +361,18 @@ fn carry_out(crew: Crew, deed: Deed, minute: Int) {
       crew.admin.send(Server.steps.remove(id, Seen.of(first)))
     }
     :move_start(by) => if shown.tally is none {
-      edit_details(crew, Details { ..shown.details, starts: clock(8, 40).plus(1m * by) })
+      moved = clock(8, 40).plus(1m * by)
+      if shown.details.break_times is some(times) and times.begins <= moved { return }
+      edit_details(crew, Details { ..shown.details, starts: moved })
     }
+    :set_break(from_now, length) => {
+      begins = clock(0, 0).plus(1m * (minute - 35 + from_now))
+      ends = begins.plus(1m * length)
+      if starts < begins < ends < shown.details.ends {
+        edit_details(crew, with_break(shown.details, begins, ends))
+      }
+    }
+    :remove_break => edit_details(crew, Details { ..shown.details, break_times: none })
     :count(hundreds, ago) => {
       at = clock(0, 0).plus(1m * (minute - ago))
       if at >= starts { count_kits(crew, 100 * hundreds + 1, at) }
@@ -380,8 +392,11 @@ fn acted_out(shown: Board, lines: [(Int, List<ShownTable>)]) -> Int? {
   var full_at = shown.tally.map(_ => second), parts = (shown.tally?.packed else 1) * parts_per_kit
   while parts < shown.details.kits * parts_per_kit {
     at = lines.find_last_where(it => it.0 <= second) else never
-    if full_at is none and rates[at] > 0 { full_at = second + lines[at].1.sum(it => it.work) }
-    if full_at is some(from) and from <= second { parts += rates[at] }
+    is_break = shown.details.break_times is some(times)
+      and times.begins.ms_since_midnight() <= second * 1_000 < times.ends.ms_since_midnight()
+    rate = if is_break { 0 } else { rates[at] }
+    if full_at is none and rate > 0 { full_at = second + lines[at].1.sum(it => it.work) }
+    if full_at is some(from) and from <= second { parts += rate }
     second += 1
   }
 
