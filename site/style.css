@@ -36,7 +36,7 @@
 fieldset[name=code] { display: contents }
 
 .fields { display: grid; grid-template-columns: repeat(auto-fit, minmax(min(16rem, 100%), 1fr)); gap: 1rem }
-.fields.short { grid-template-columns: repeat(auto-fit, minmax(min(max(9rem, 22%), 45%), 1fr)) }
+.fields.short { grid-template-columns: repeat(auto-fill, minmax(min(max(9rem, 22%), 45%), 1fr)) }
 
 /* A line of advice at the top of a day's screen. */
 .flow > .best-move { display: flex; gap: 0.5rem; max-width: none; padding: 0.75rem 1rem; border-radius: var(--radius); background: var(--muted); overflow-wrap: anywhere }

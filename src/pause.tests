@@ -1,3 +1,4 @@
+import test_tabs { css }
 import server/scenarios { kill, start }
 import ./board { Crew, crew_for }
 import ./counts { set_headcount_as }
@@ -37,6 +38,29 @@ test "the finish allows for the break before, during and after it, until it's re
     expect_finish(crew, 14, 47)
     edit_details(crew, chicago_details())
     expect_finish(crew, 14, 2)
+  })
+}
+
+test "a captain sees the break, and the forecast stays through it" with test_tabs {
+  play(() => {
+    crew = lunch_crew()
+    for (hour, minute, words) in [
+      (8, 0, "the other 900 follow, one every 20 s."),
+      (12, 20, "537 kits by 12:20 PM. The other 364 follow, one every 20 s."),
+    ] {
+      wait_until(hour, minute)
+      tab = crew.ann.open_tab("/")
+      expect tab.is_visible("Predicted 2:47 PM · 13 min to spare")
+      tab.click("Care kits")
+      expect tab.texts(css(".facts span"))[1..3]
+        == ["9:00 AM to 3:00 PM", "Break from 12:00 PM to 12:45 PM"]
+      expect tab.texts(css(".stats dd"))[0] == "2:47 PM" and not tab.is_visible("Manage day")
+      tab.click("How the finish is worked out")
+      expect tab.screen().contains(
+        "{words} That comes to 2:47 PM, allowing for the break from 12:00 PM to 12:45 PM."
+      )
+      tab.close()
+    }
   })
 }
 

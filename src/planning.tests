@@ -260,6 +260,79 @@ test "a day from an earlier release asks a coordinator for its zone" with test_t
 
 // ## The break
 
+const has_break = "Stop for a break, such as lunch"
+
+test "a day is planned with a break, which needs both of its times" with test_tabs {
+  set_time_limit(120s)
+  play(() => {
+    tab = signed_in("admin").open_tab("/days/new")
+    fill_in_details(tab)
+    tab.type("Steps, in order", "Fold, 20")
+    tab.click(has_break)
+    (first, second) = each((0, 1), (1, 0))
+    times = [("Break begins", "10:30"), ("Break ends", "10:45")]
+    tab.type(times[first].0, times[first].1)
+    tab.click("Create the day")
+    expect tab.address() == "/days/new" and tab.is_visible("This is required.")
+    tab.type(times[second].0, times[second].1)
+    tab.click("Create the day")
+    expect tab.is_visible("Break from 10:30 AM to 10:45 AM")
+  })
+}
+
+test "a coordinator adds, moves and removes a break" with test_tabs {
+  play(() => {
+    crew = chicago_crew()
+    tab = crew.tab(crew.admin)
+    open_details(tab)
+    tab.click(has_break)
+    tab.type("Break begins", "12:00")
+    tab.type("Break ends", "15:00")
+    tab.click("Save")
+    expect tab.is_visible("The break has to end before the time to finish by.")
+    tab.type("Break ends", "12:45")
+    tab.click("Save")
+    expect tab.texts(css(".stats dd"))[0] == "2:47 PM"
+
+    open_details(tab)
+    tab.type("Break ends", "")
+    tab.click("Save")
+    expect tab.is_visible("This is required.") and crew.board().details == lunch_details()
+    tab.type("Break ends", "13:15")
+    tab.click("Save")
+    expect tab.texts(css(".stats dd"))[0] == "3:17 PM"
+
+    open_details(tab)
+    if each(false, true) { tab.type("Break ends", "") }
+    tab.click(has_break)
+    tab.click("Save")
+    expect tab.texts(css(".stats dd"))[0] == "2:02 PM" and not tab.screen().contains("Break from")
+    tab.click("How the finish is worked out")
+    expect tab.screen().contains("That comes to 2:02 PM, with no breaks.")
+  })
+}
+
+fn open_details(tab: BrowserTab) {
+  tab.click("Manage day")
+  tab.click("Edit details")
+}
+
+test "a day that's planned like another begins with its break" with test_tabs {
+  play(() => {
+    crew = chicago_crew(details: lunch_details())
+    tab = crew.tab(crew.admin)
+    tab.click("Manage day")
+    tab.click("Plan another like it")
+    expect tab.value("Break begins") == "12:00" and tab.value("Break ends") == "12:45"
+    is_kept = each(true, false)
+    if not is_kept { tab.click(has_break) }
+    tab.type("Date", "2027-04-03")
+    tab.click("Create the day")
+    expect tab.is_visible("Saturday, April 3, 2027")
+    expect tab.is_visible("Break from 12:00 PM to 12:45 PM") == is_kept
+  })
+}
+
 test "details that leave no room for the break are refused, and change nothing" {
   play(() => {
     was = lunch_details()

@@ -86,6 +86,9 @@ view Heading(shown: Board) {
           <Icon name={icons.clock}/>
           "{locale.time(@details.starts)} to {locale.time(@details.ends)}"
         </span>
+        if @details.break_times is some(times) {
+          <span><Icon name={icons.coffee}/>"Break from {wording.span(times)}"</span>
+        }
         if @details.zone is some(zone) {
           <span><Icon name={icons.globe}/>{wording.zone(zone)}</span>
         }

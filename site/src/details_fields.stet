@@ -48,6 +48,17 @@ pub view DetailsFields(edit details: Draft<Details>, saved: Details? = none) {
     <Field label="Start at" type="time" value={edit @details.starts} required/>
     <Field label="Finish by" type="time" value={edit @details.ends} required/>
   </div>
+  <div>
+    <label>
+      <input type="checkbox" checked={edit @details.break_times}/>"Stop for a break, such as lunch"
+    </label>
+  </div>
+  if @details.break_times.is_on() {
+    <div class="fields short">
+      <Field label="Break begins" type="time" value={edit @details.break_times.begins} required/>
+      <Field label="Break ends" type="time" value={edit @details.break_times.ends} required/>
+    </div>
+  }
 }
 
 fn option_for(zone: Text) -> Option { Option { value: zone, label: wording.zone(zone) } }

@@ -64,6 +64,10 @@ view LineFigures(shown: Board, predicted: Forecast) {
 // The sum behind the finishing time, for someone who wants to check it.
 pub view Working(shown: Board, predicted: Forecast) {
   live each_kit = "one every {wording.pace(predicted.pace)}"
+  live breaks = match shown.details.break_times {
+    some(times) => "allowing for the break from {wording.span(times)}"
+    none => "with no breaks"
+  }
 
   <p>
     "The line goes at the pace of the table with the most seconds of work per volunteer. "
@@ -82,6 +86,6 @@ pub view Working(shown: Board, predicted: Forecast) {
       first_kit = wording.length(shown.tables.sum(table => table.work))
       "From {locale.time(shown.details.starts)}, the first kit takes {first_kit} to pass every table, and the other {(shown.kits_left - 1).with_commas()} follow, {@each_kit}. "
     }
-    "That comes to {wording.clock(predicted.finish)}, with no breaks."
+    "That comes to {wording.clock(predicted.finish)}, {@breaks}."
   </p>
 }

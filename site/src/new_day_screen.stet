@@ -82,6 +82,7 @@ fn copy_from(earlier: NewDay, edit new: Draft<NewDay>) {
   new.details.kits.set(earlier.details.kits)
   new.details.starts.set(earlier.details.starts)
   new.details.ends.set(earlier.details.ends)
+  new.details.break_times.set(earlier.details.break_times)
   new.steps.set(earlier.steps)
 }
 

@@ -2,6 +2,7 @@
 import locale
 import time
 import ../../share/pace { Pace }
+import ../../src/day { BreakTimes }
 import ../../src/forecast { Forecast }
 import ../../src/handover { Handover }
 import ../../src/seating { Transfer }
@@ -35,6 +36,9 @@ pub fn clock(minute: Int) -> Text {
   days = minute / (24 * 60)
   if days == 0 { shown } else { "{shown}, {days.with_noun("day", "days")} later" }
 }
+
+// Such as "12:00 PM to 12:45 PM".
+pub fn span(times: BreakTimes) -> Text { "{locale.time(times.begins)} to {locale.time(times.ends)}" }
 
 pub fn minutes_to_spare(finish: Int, ends: time.TimeOfDay) -> Int {
   ends.ms_since_midnight() / 60_000 - finish
