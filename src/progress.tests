@@ -228,6 +228,10 @@ test "a day can change in every minute until it's over" {
   }
 
   expect forecast.of(saved)?.finish == 3_000 + 999_925 * 30 + 15
+
+  // Ten hours at each headcount would have packed 30 kits.
+  saved.details = with_break(Details { ..details, ends: clock(23, 0) }, clock(2, 0), clock(22, 0))
+  expect forecast.of(saved)?.finish == 3_000 + 999_955 * 30 + 15
 }
 
 // From midnight, one volunteer takes 4 hours, and four take 1 hour and 45 seconds.

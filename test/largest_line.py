@@ -47,6 +47,16 @@ def timed(deed, export, **arguments):
     return reply
 
 
+def take_longest_break(day_id, board):
+    """It costs nothing here, since the first kit is on its way for 100 hours."""
+    was = board["details"]
+    now = dict(was, break_times=dict(begins="09:01", ends="16:59"))
+    timed("Adding the longest break", "planning/update", day_id=day_id, change=dict(was=was, now=now))
+    paused = timed("Showing the line with it", "board/show", id=day_id)
+    assert paused["details"]["break_times"] and paused["forecast"] == board["forecast"], paused["forecast"]
+    assert timed("Listing it", "days/list")[0]["finish"] == board["forecast"]["finish"]
+
+
 def headcounts(day_id):
     return [table["volunteers"] for table in call("board/show", id=day_id)["tables"]]
 
@@ -90,6 +100,7 @@ try:
     # At best the first table has no steps, and none of the others has more than four.
     assert board["advice"]["route"]["forecast"]["pace"] == dict(seconds=4 * 3600, volunteers=500)
     assert board["needs"] == "cannot_finish", board["needs"]
+    take_longest_break(day_id, board)
     move_volunteers(day_id)
 finally:
     server.terminate()
