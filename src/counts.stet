@@ -9,6 +9,7 @@ import ./forecast { Forecast }
 import ./forecast_spec { is_forecast, stations_of }
 import ./history
 import ./line
+import ./seating_spec { only_headcounts_differ }
 import ./state { State }
 
 export mutation set_headcount(
@@ -35,7 +36,9 @@ export mutation set_headcount(
   access.check_may_count(user, saved.tables[at])
   volunteers = change.over(saved.tables[at].volunteers)
   if volunteers == saved.tables[at].volunteers { return volunteers }
+  spec was = saved
   line.set_volunteers(edit saved.tables, at, volunteers)
+  proof only_headcounts_differ(was, saved.without_lapsed_offers(), stations_of(saved.tables))
   deed = "counted {volunteers.with_noun("volunteer", "volunteers")} at {saved.tables[at].name}"
   history.save(edit db, edit tx, day_id, saved, deed)
   volunteers

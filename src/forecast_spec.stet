@@ -75,20 +75,21 @@ pub spec fn is_finish(minute: Int, saved: Day, all_work: Int, found: Pace) -> Bo
   opaque
 
   from = going_from(saved, saved.stretches, all_work)
-  is_last_minute(minute, from, kits_to_follow(saved), saved.stretches, found)
+  is_last_minute(minute, from, kits_to_follow(saved), saved.stretches, found, gap_of(saved))
 }
 
-// If the line hasn't run yet, it first runs when these stretches have ended.
+// If the line hasn't run yet, it first runs once these stretches have ended, and not in the
+// break.
 pub spec fn going_from(saved: Day, stretches: [Stretch], all_work: Int) -> Int {
-  first_counted(saved, stretches)
-    else (end_of(second_at(saved.details.starts, saved), stretches) + all_work)
+  ended = end_of(second_at(saved.details.starts, saved), stretches)
+  first_counted(saved, stretches) else (gap_of(saved).first_outside(ended) + all_work)
 }
 
 // The forecast goes on from the count, or else from the first kit. This is when that was, or none
 // if there's no count and the line didn't run in any of these stretches.
 pub spec fn first_counted(saved: Day, stretches: [Stretch]) -> Int? {
   if saved.tally is some(tally) { return second_at(tally.at, saved) }
-  first_kit_done(second_at(saved.details.starts, saved), stretches)
+  first_kit_done(second_at(saved.details.starts, saved), stretches, gap_of(saved))
 }
 
 pub spec fn kits_to_follow(saved: Day) -> Int {
@@ -96,11 +97,11 @@ pub spec fn kits_to_follow(saved: Day) -> Int {
 }
 
 // The first kit is done as long after the line first runs as its steps then take together.
-pub spec fn first_kit_done(starts: Int, stretches: [Stretch]) -> Int? {
+pub spec fn first_kit_done(starts: Int, stretches: [Stretch], gap: Gap) -> Int? {
   last = try stretches.last()
   earlier = stretches[..stretches.size - 1]
-  if first_kit_done(starts, earlier) is some(second) { return second }
-  began = end_of(starts, earlier)
+  if first_kit_done(starts, earlier, gap) is some(second) { return second }
+  began = gap.first_outside(end_of(starts, earlier))
   if last.pace is not none and began < last.until * 60 { began + last.work } else { none }
 }
 
@@ -111,10 +112,11 @@ pub spec fn is_last_minute(
   kits: Int,
   stretches: [Stretch],
   latest: Pace?,
+  gap: Gap,
 ) -> Bool {
   (second, before) = (minute * 60, minute * 60 - 60)
-  (from <= second and left_at(second, from, kits, stretches, latest).parts <= 0)
-    and (before < from or left_at(before, from, kits, stretches, latest).parts > 0)
+  (from <= second and left_at(second, from, kits, stretches, latest, gap).parts <= 0)
+    and (before < from or left_at(before, from, kits, stretches, latest, gap).parts > 0)
 }
 
 // The kits that are reckoned to be left at this second, or none before the count or the first kit.
@@ -126,19 +128,20 @@ pub spec fn reckoned_left(second: Int, saved: Day, all_work: Int, latest: Pace?)
     return none
   }
 
-  left_at(second, from, kits_to_follow(saved), saved.stretches, latest)
+  left_at(second, from, kits_to_follow(saved), saved.stretches, latest, gap_of(saved))
 }
 
 pub spec data Fraction { parts: Int, per_kit: Int }
 
 // How many kits are left at `second`, of the `kits` that were left at `from`. The line goes through
-// each stretch at the pace that it had then, and after them at `latest`.
+// each stretch at the pace that it had then, and after them at `latest`, but stops for the gap.
 pub spec fn left_at(
   second: Int,
   from: Int,
   kits: Int,
   stretches: [Stretch],
   latest: Pace?,
+  gap: Gap,
 ) -> Fraction {
   claim result.per_kit >= 0 and (kits > 0 or result.parts <= 0)
   claim if second <= from { result == Fraction { parts: kits, per_kit: 1 } }
@@ -146,15 +149,12 @@ pub spec fn left_at(
   began = end_of(from, stretches)
   left = match stretches.last() {
     some(last) =>
-      left_at(min(second, began), from, kits, stretches[..stretches.size - 1], last.pace)
+      left_at(min(second, began), from, kits, stretches[..stretches.size - 1], last.pace, gap)
     none => Fraction { parts: kits, per_kit: 1 }
   }
 
-  if latest is some(going) and began < second {
-    less_packed(left, second - began, going)
-  } else {
-    left
-  }
+  seconds = gap.seconds_outside(began, second)
+  if latest is some(going) and seconds > 0 { less_packed(left, seconds, going) } else { left }
 }
 
 // Takes away `seconds * volunteers / work` kits.
@@ -172,6 +172,31 @@ pub spec fn end_of(from: Int, stretches: [Stretch]) -> Int {
 
   last = stretches.last() else return from
   max(end_of(from, stretches[..stretches.size - 1]), last.until * 60)
+}
+
+// ## The break
+
+// The seconds from `begins` until `ends`. There are none if it doesn't end after it begins.
+pub spec data Gap { begins: Int, ends: Int }
+
+// Each of the break's times counts from the beginning of its minute.
+pub spec fn gap_of(saved: Day) -> Gap {
+  times = saved.details.break_times else return Gap { begins: 0, ends: 0 }
+  Gap {
+    begins: second_at(times.begins, saved).floor_div(60) * 60,
+    ends: second_at(times.ends, saved).floor_div(60) * 60,
+  }
+}
+
+pub spec fn Gap.has(self, second: Int) -> Bool { @begins <= second < @ends }
+
+pub spec fn Gap.first_outside(self, second: Int) -> Int {
+  if @has(second) { @ends } else { second }
+}
+
+// Of the seconds between these two, those that come before the gap and those that come after it.
+pub spec fn Gap.seconds_outside(self, from: Int, until: Int) -> Int {
+  max(min(until, @begins) - from, 0) + max(until - max(from, max(@begins, @ends)), 0)
 }
 
 // ## The day's clock

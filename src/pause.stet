@@ -1,17 +1,21 @@
 // The time that a day loses to its break. Seconds here are counted from 1970.
 import time
-import ./day { Details }
+import ./day { Day, Details }
+import ./forecast_spec { Gap, gap_of }
 
-// It has no length on a day with no break.
-pub data Pause { begins: Int, ends: Int } where begins <= ends
+// It's empty unless it ends after it begins. A time that the clocks skip moves forward, which may
+// take a break's beginning past its end.
+pub data Pause { begins: Int, ends: Int }
 
-pub fn of(details: Details) -> Pause {
+pub fn of(saved: Day) -> Pause {
+  claim result.gap() == gap_of(saved)
+
+  details = saved.details
   times = details.break_times else return Pause { begins: 0, ends: 0 }
-  begins = minute_begins(times.begins, details)
-
-  // A time that the clocks skip moves forward, which may take it past the break's end.
-  Pause { begins, ends: max(begins, minute_begins(times.ends, details)) }
+  Pause { begins: minute_begins(times.begins, details), ends: minute_begins(times.ends, details) }
 }
+
+pub spec fn Pause.gap(self) -> Gap { Gap { begins: @begins, ends: @ends } }
 
 // A break counts in whole minutes, as any other stop of the line does.
 fn minute_begins(clock: time.TimeOfDay, details: Details) -> Int {
@@ -25,11 +29,13 @@ pub fn Pause.resumes(self, second: Int) -> Int {
 
 // How many of the seconds between these two aren't in the break.
 pub fn Pause.worked(self, from: Int, until: Int) -> Int {
+  claim if from <= until { result == @gap().seconds_outside(from, until) }
+
   until - from - max(0, min(until, @ends) - max(from, @begins))
 }
 
 // When that many seconds have been worked.
 pub fn Pause.after_working(self, from: Int, seconds: Int) -> Int {
-  if from + seconds <= @begins or @ends <= from { return from + seconds }
-  from + seconds + @ends - max(from, @begins)
+  if from + seconds <= @begins { return from + seconds }
+  from + seconds + max(0, @ends - max(from, @begins))
 }

@@ -185,7 +185,7 @@ test "a break is as long as it really lasts when the clocks change" {
 
 test "a break's times count from the beginning of their minutes" {
   details = with_break(chicago_details(), clock(12, 0).plus(10s), clock(12, 45).plus(50s))
-  expect of(details) == of(lunch_details())
+  expect of(Day { details }) == of(Day { details: lunch_details() })
 }
 
 // ## Any break, against stopping the line by hand

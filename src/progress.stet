@@ -4,15 +4,15 @@ import big { Integer }
 import ../share/pace { Pace }
 import ./day { Day, Stretch }
 import ./forecast_spec {
-  Fraction, end_of, first_counted, going_from, is_finish, is_last_minute, kits_to_follow, left_at,
-  less_packed, second_at,
+  Fraction, Gap, end_of, first_counted, gap_of, going_from, is_finish, is_last_minute,
+  kits_to_follow, left_at, less_packed, second_at,
 }
 import ./pause { Pause }
-import ./stretch_lemmas { finishes_after, runs_out, runs_out_after, same_until_end }
+import ./stretch_lemmas { finishes_after, lasts_until, runs_out, runs_out_after, same_until_end }
 
 // It's worked out once, and then serves for each line that might carry on from there.
 pub type Progress { pub readonly saved: Day, stage: Stage, stop: Pause }
-  claim is_stage(@stage, @saved, @saved.stretches)
+  claim is_stage(@stage, @saved, @saved.stretches) and @stop.gap() == gap_of(@saved)
 
 type Stage = not_yet_run(second: Int) | packing(Packing) | done(minute: Int)
 
@@ -23,7 +23,7 @@ data Packing { second: Int, parts: Integer, per_kit: Integer }
 pub fn of(saved: Day) -> Progress {
   claim identical(result.saved, saved)
 
-  stop = pause.of(saved.details)
+  stop = pause.of(saved)
   var stage: Stage = if saved.tally is none {
     :not_yet_run(since(saved))
   } else {
@@ -46,14 +46,14 @@ pub fn Progress.finish(self, line_pace: Pace, work: Int) -> Int {
   spec from = going_from(@saved, @saved.stretches, work)
   spec kits = kits_to_follow(@saved)
   running = @stage.once_running(work, @saved.details.kits, @stop)
-  prove is_under_way(running, from, kits, @saved.stretches)
+  prove is_under_way(running, from, kits, @saved.stretches, @stop.gap())
   minute = match running {
     :packing(left) => left.finish(line_pace, @stop)
     :done(finish) => finish
     :not_yet_run(_) => never
   }
 
-  proof finishes_at(minute, running, from, kits, @saved.stretches, line_pace)
+  proof finishes_at(minute, running, from, kits, @saved.stretches, line_pace, @stop.gap())
   minute
 }
 
@@ -82,6 +82,7 @@ fn since(saved: Day) -> Int {
 // Goes through the day's stretch at this position.
 fn Stage.after(take self, saved: Day, at: Size, stop: Pause) -> Stage {
   proved require at < saved.stretches.size and is_stage(self, saved, saved.stretches[..at])
+  proved require stop.gap() == gap_of(saved)
   claim is_stage(result, saved, saved.stretches[..at + 1])
 
   stretch = saved.stretches[at]
@@ -92,14 +93,21 @@ fn Stage.after(take self, saved: Day, at: Size, stop: Pause) -> Stage {
 
   spec from = going_from(saved, saved.stretches[..at], stretch.work)
   running = @once_running(stretch.work, saved.details.kits, stop)
-  prove is_under_way(running, from, kits_to_follow(saved), saved.stretches[..at])
+  prove is_under_way(running, from, kits_to_follow(saved), saved.stretches[..at], stop.gap())
   spec before = running
   next = match running {
     :packing(left) if left.second < until => left.go_on(until, stretch.pace, stop)
     else => running
   }
 
-  proof stays_under_way(before, next, from, kits_to_follow(saved), saved.stretches[..at + 1])
+  proof stays_under_way(
+    before,
+    next,
+    from,
+    kits_to_follow(saved),
+    saved.stretches[..at + 1],
+    stop.gap(),
+  )
   prove first_counted(saved, saved.stretches[..at + 1]) == from
   next
 }
@@ -118,7 +126,7 @@ fn with_left(kits: Int, second: Int) -> Stage {
 
 fn Packing.go_on(self, until: Int, line_pace: Pace?, stop: Pause) -> Stage {
   claim if @has_some() and @second < until and until % 60 == 0 {
-    follows(result, self, until, line_pace)
+    follows(result, self, until, line_pace, stop.gap())
   }
 
   worked = stop.worked(@second, until)
@@ -126,12 +134,16 @@ fn Packing.go_on(self, until: Int, line_pace: Pace?, stop: Pause) -> Stage {
     else return :packing(Packing { ..self, second: until })
   minute = @finish(going, stop)
   if minute * 60 <= until { return :done(minute) }
+  proof lasts_until(until, minute, @fraction(), @second, going, stop.gap())
   packed = @per_kit.mul_int(worked * going.volunteers)
-  :packing(Packing {
+  rest = Packing {
     second: until,
     parts: @parts.mul_int(going.seconds).sub(packed),
     per_kit: @per_kit.mul_int(going.seconds),
-  })
+  }
+
+  prove rest.fraction() == less_packed(@fraction(), worked, going)
+  :packing(rest)
 }
 
 fn Packing.whole_kits(self) -> Int {
@@ -139,18 +151,22 @@ fn Packing.whole_kits(self) -> Int {
 }
 
 fn Packing.finish(self, line_pace: Pace, stop: Pause) -> Int {
-  claim if @has_some() { runs_out(result, @fraction(), @second, line_pace) }
+  claim if @has_some() {
+    runs_out(result, @fraction(), @second, line_pace, stop.gap())
+  }
 
   (work, hands) = (@parts.mul_int(line_pace.seconds), @per_kit.mul_int(line_pace.volunteers))
   seconds = work.div_rounded(hands, :ceiling)?.to_int() else panic("a day's work has limits")
-  prove if @has_some() {
-    runs_out((@second + max(seconds, 1)).ceil_div(60), @fraction(), @second, line_pace)
-  } by {
-    runs_out_after(seconds, @fraction(), @second, line_pace)
-  }
 
   // Something is left at `second`, so the finish is after it.
-  stop.after_working(@second, max(seconds, 1)).ceil_div(60)
+  minute = stop.after_working(@second, max(seconds, 1)).ceil_div(60)
+  prove if @has_some() {
+    runs_out(minute, @fraction(), @second, line_pace, stop.gap())
+  } by {
+    runs_out_after(seconds, minute, @fraction(), @second, line_pace, stop.gap())
+  }
+
+  minute
 }
 
 // ## Proof
@@ -158,22 +174,23 @@ fn Packing.finish(self, line_pace: Pace, stop: Pause) -> Int {
 // Whether this is where the day stands once these stretches have ended.
 spec fn is_stage(stage: Stage, saved: Day, stretches: [Stretch]) -> Bool {
   match first_counted(saved, stretches) {
-    some(from) => is_under_way(stage, from, kits_to_follow(saved), stretches)
+    some(from) => is_under_way(stage, from, kits_to_follow(saved), stretches, gap_of(saved))
     none => stage is :not_yet_run(second)
       and second == end_of(second_at(saved.details.starts, saved), stretches)
   }
 }
 
-spec fn is_under_way(stage: Stage, from: Int, kits: Int, stretches: [Stretch]) -> Bool {
+spec fn is_under_way(stage: Stage, from: Int, kits: Int, stretches: [Stretch], gap: Gap) -> Bool {
   match stage {
     :not_yet_run(_) => false
     :packing(left) => left.second == end_of(from, stretches)
-      and left.fraction() == left_at(left.second, from, kits, stretches, none)
+      and left.fraction() == left_at(left.second, from, kits, stretches, none, gap)
       and left.has_some()
     :done(minute) => if kits == 0 {
       minute == from.ceil_div(60)
     } else {
-      minute * 60 <= end_of(from, stretches) and is_last_minute(minute, from, kits, stretches, none)
+      minute * 60 <= end_of(from, stretches)
+        and is_last_minute(minute, from, kits, stretches, none, gap)
     }
   }
 }
@@ -185,13 +202,14 @@ spec fn Packing.fraction(self) -> Fraction {
 }
 
 // Whether this is the stage at `until`, if the line goes on from `left` at this pace.
-spec fn follows(next: Stage, left: Packing, until: Int, line_pace: Pace?) -> Bool {
-  match (next, line_pace) {
+spec fn follows(next: Stage, left: Packing, until: Int, line_pace: Pace?, gap: Gap) -> Bool {
+  seconds = gap.seconds_outside(left.second, until)
+  match (next, if seconds > 0 { line_pace } else { none }) {
     (:done(minute), some(going)) =>
-      minute * 60 <= until and runs_out(minute, left.fraction(), left.second, going)
+      minute * 60 <= until and runs_out(minute, left.fraction(), left.second, going, gap)
     (:packing(rest), some(going)) => rest.second == until
       and rest.has_some()
-      and rest.fraction() == less_packed(left.fraction(), until - left.second, going)
+      and rest.fraction() == less_packed(left.fraction(), seconds, going)
     (:packing(rest), none) => rest.second == until and rest.fraction() == left.fraction()
     else => false
   }
@@ -204,34 +222,42 @@ proof fn finishes_at(
   kits: Int,
   stretches: [Stretch],
   going: Pace,
+  gap: Gap,
 ) {
-  require is_under_way(stage, from, kits, stretches)
+  require is_under_way(stage, from, kits, stretches, gap)
   require if stage is :done(finish) { minute == finish }
-  require if stage is :packing(left) { runs_out(minute, left.fraction(), left.second, going) }
-  claim is_last_minute(minute, from, kits, stretches, going)
+  require if stage is :packing(left) { runs_out(minute, left.fraction(), left.second, going, gap) }
+  claim is_last_minute(minute, from, kits, stretches, going, gap)
 
-  finishes_after(minute, from, kits, stretches, going)
+  finishes_after(minute, from, kits, stretches, going, gap)
 }
 
-proof fn stays_under_way(stage: Stage, next: Stage, from: Int, kits: Int, stretches: [Stretch]) {
+proof fn stays_under_way(
+  stage: Stage,
+  next: Stage,
+  from: Int,
+  kits: Int,
+  stretches: [Stretch],
+  gap: Gap,
+) {
   require stretches.size > 0
 
   spec earlier = stretches[..stretches.size - 1]
   spec last = stretches[stretches.size - 1]
 
-  require is_under_way(stage, from, kits, earlier)
+  require is_under_way(stage, from, kits, earlier, gap)
   require match stage {
     :packing(left) if left.second < last.until * 60 =>
-      follows(next, left, last.until * 60, last.pace)
+      follows(next, left, last.until * 60, last.pace, gap)
     else => identical(next, stage)
   }
 
-  claim is_under_way(next, from, kits, stretches)
+  claim is_under_way(next, from, kits, stretches, gap)
 
-  same_until_end(end_of(from, stretches), from, kits, stretches, none)
+  same_until_end(end_of(from, stretches), from, kits, stretches, none, gap)
   if next is :done(minute) {
-    if last.pace is some(going) { finishes_at(minute, stage, from, kits, earlier, going) }
-    same_until_end(minute * 60, from, kits, stretches, none)
-    same_until_end(minute * 60 - 60, from, kits, stretches, none)
+    if last.pace is some(going) { finishes_at(minute, stage, from, kits, earlier, going, gap) }
+    same_until_end(minute * 60, from, kits, stretches, none, gap)
+    same_until_end(minute * 60 - 60, from, kits, stretches, none, gap)
   }
 }

@@ -38,7 +38,9 @@ pub fn clock(minute: Int) -> Text {
 }
 
 // Such as "12:00 PM to 12:45 PM".
-pub fn span(times: BreakTimes) -> Text { "{locale.time(times.begins)} to {locale.time(times.ends)}" }
+pub fn span(times: BreakTimes) -> Text {
+  "{locale.time(times.begins)} to {locale.time(times.ends)}"
+}
 
 pub fn minutes_to_spare(finish: Int, ends: time.TimeOfDay) -> Int {
   ends.ms_since_midnight() / 60_000 - finish
