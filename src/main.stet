@@ -13,6 +13,7 @@ import server/http
 import server/private_rows
 import server/saved_state
 import ./access
+import ./break_lemmas  // so that it's proved
 import ./offers
 import ./people
 import ./privacy
