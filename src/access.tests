@@ -4,7 +4,7 @@ import server/access_test { Customer }
 import server/scenarios { TestClient, anonymous }
 import server/two_worlds
 import ./account { joined, signed_in }
-import ./day { Tally, clock, step }
+import ./day { Tally, clock, step, with_break }
 import ./handover { Handover }
 import ./main { play }
 import ./people { id_of, invited }
@@ -116,6 +116,7 @@ fn plan_day_for(admin: TestClient, name: Str) -> Text {
   var plan = sample_plan()
   plan.details.title = "Kits for {name}"
   plan.details.date = time.Date { year: 2027, month: 3, day: 1 }
+  plan.details = with_break(plan.details, clock(10, 30), clock(10, 45))
   day_id = admin.send(Server.planning.create(plan))
   for table in admin.send(Server.board.show(day_id)).tables {
     was = TableSettings { name: table.name, captain_id: none }
