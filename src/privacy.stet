@@ -86,6 +86,8 @@ fn refusal_of(
 }
 
 fn send(edit db: State, edit tx: Tx, user: User, now: Now, id: Text, request: Request) {
+  claim fails or may_see(old db, user, id)
+
   match request {
     :show => _ = board.show(user, db, now, id)
     :disabled_captains => _ = board.disabled_captains_in(db, tx.members, user, id)
