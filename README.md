@@ -14,44 +14,79 @@ Anyone can join as a volunteer, with a code that's mailed to them, and `stet run
 
 ## What's proved, and what's tested
 
-These are proved of every mutation, and are also checked on every save (src/state.stet):
-- No change to a day puts its steps out of order or gives one to two tables.
-- A step changes tables only in a change that accepts a current offer of it, and that's made by the receiving captain. Only the `accept` mutation can make such a change.
-- No change moves a step by passing it off as another, with a new id or by trading names. In two changes, a coordinator can still remove a step and add one like it, or give two steps each other's names.
-- An offer, of a step or of volunteers, is only ever made in the name of the person who makes it, and only its two captains can end it while it's current, short of deleting the day. None is made to a captain who is disabled. None stays open after it has lapsed, or comes back after it has ended.
-- A captain can't change the day's details, which include its break, or its steps, tables or captains, unless they're also a coordinator. Nor can they change another table's headcount, except by accepting a current offer of its volunteers that was made to them. That moves just the number offered, between just those two tables. An offer of volunteers outlasts no other change to its table's headcount.
-- No change leaves the count of kits above the plan or before the start, unless an earlier release left it so and the change touches neither the count nor the details. A count isn't made for a time that hasn't come in the day's zone, or anywhere if it has none, and doesn't follow the day to another date or zone. No change to a day's details or its line changes or clears it.
-- No change alters the record of how the line was before that minute, except that a new date or zone clears it. So once a day with a zone has begun, changing its line leaves as many kits reckoned at every earlier second, given that the line has a step (src/stretch_lemmas.stet).
-- A day that's over isn't edited, and its history only goes when the day is deleted.
+The proofs are about the server: what it saves, and what it sends to a screen. All that the page makes of that is only tested. They trust Stet's libraries for storing rows, for time zones and for who is signed in, and say nothing of a call that panics. Some assume that a line always has a step, which is tested, or that no two tables share an id, which is checked on every save.
 
-These are proved of the queries and mutations that the page calls, and of the saved day that they read or write:
-- A new day has a step for each line of the list that isn't blank, once each and in that order, and no others. Reading a line's name and seconds, and where a table ends, are only tested.
-- A day is only planned, or its details changed, if any break begins after the start, and ends after it begins and before "Finish by".
-- An added step has the name and seconds that were given. It goes just before the step that was chosen, or else at the table's end, and then only if that's still where the page said that it was.
-- An offer of either kind is made on just the terms that the page sent. A day's screen is sent every open offer until the day is over, and each offer button's terms are for the step or the volunteers and the tables that it names, given that no two tables share an id.
-- An offer of either kind is current just while the terms in NOTES.md stand, given that no two tables share an id.
-- Accepting an offer of a step moves the step that the captain was asked about, and isn't refused if their screen is up to date and the day isn't over. Only the receiving captain can decline an offer, and only its maker can take it back. Neither changes a table.
-- A day's screen is sent that day's tables, steps, headcounts and loads, and the forecast that src/forecast_spec.stet describes. The pace is that of the table with the most seconds of work per volunteer, and the tables named as slowest are just those that work at it. The finish is exactly the minute that NOTES.md describes, with clock times taken to the whole second. There's no forecast just when a table has steps and nobody to do them. The list of days has the same finish. Both are told that the day is finished just while every kit is counted.
-- That finish, and each one below, allows for the day's break. It's the same as on a day with no break whose line was stopped for just those minutes, and a day that's done by the time the break begins isn't delayed. Those two are given that the line always has a step (src/break_lemmas.stet).
-- The screen is sent advice whenever there's a forecast and kits are left, until the day is over (src/advice_spec.stet). It lists just the handovers and extra volunteers that would leave the line running, up to 500 volunteers at a table, each with the forecast that it would lead to if it were made in that minute. None is faster than the first suggestion, no suggestion slows the line, and a handover comes first if it speeds up the line as much as a volunteer would. The forecast that's shown with an offer of either kind is right too. Accepting one, or entering one more volunteer, gives the finish that's promised for it in that minute.
-- The screen is sent the needs and a seating until every kit is counted or reckoned packed, or the day is over. With the needed headcounts from that minute, the forecast is no later than "Finish by". With one fewer at any table it's later, or there's none. A table with no steps needs 0, and the screen is only told that we can't finish in time if no headcounts of up to 500 would do (src/needs_spec.stet).
-- The seating has the same number of people, and no other seating of them with up to 500 at a table is faster. Its forecast is right. The screen is only told that nobody needs to move if that's true of the line as it is, and that there are too few people if no seating could run (src/seating_spec.stet). The advice leads with a seating that moves people just when no handover or extra volunteer that it lists is faster.
-- Applying a seating and accepting volunteers both keep the total. Only a coordinator can apply one, and only while the tables, their work and their headcounts are as the page sent them. The line is then as fast as those people can make it, from that minute.
-- A day's screen, and its place in the list, are given to just the coordinators and that day's captains. Anyone else is refused just as they would be if there were no such day, by each export that's listed in src/privacy.stet, which today is all that take a day's id. That says nothing of timing, and for the list of disabled captains it covers the function that the export calls. Apart from the rules, only src/access.stet can open a saved day or its history.
+### Proved of every change
 
-The proofs take the word of Stet's libraries for storing rows, for time zones and for who is signed in, and say nothing of a call that panics. They stop at what the server sends, so all that the page makes of it is only tested.
+These are also checked on every save (src/state.stet).
 
-Two rules are only checked, on every save and when a new release starts: that no two tables share an id, and that a table's offers of volunteers go to different tables and don't exceed its headcount.
+- The steps stay in order, and no step is at two tables.
+- A step only changes tables when the receiving captain accepts a current offer of it.
+- No single change moves a step by passing it off as another. In two changes, a coordinator can still remove a step and add one like it, or give two steps each other's names.
+- Only a table's captain can offer its steps or volunteers, and never to a captain who is disabled.
+- Only its two captains can end an offer, unless it lapses or the day is deleted. None stays open once it has lapsed, or comes back once it has ended.
+- Only a coordinator can change a day's details, including its break, or its list of steps, its tables or their captains.
+- A captain can only change another table's headcount by accepting a current offer of its volunteers. That moves just the number offered, between just those two tables. Any other change to a table's headcount makes its offers of volunteers lapse.
+- The count of kits is never above the plan or before the start. If an earlier release left it so, it can stay until the count or the details are changed.
+- A count is for a time that has come in the day's zone, or anywhere if it has none. Editing the day or its line never changes or clears it, and a day that has one keeps its date and zone.
+- On a day with a zone, changing the line doesn't change how many kits are reckoned before that minute (src/stretch_lemmas.stet). A new date or zone starts afresh.
+- A day that's over isn't edited. A day's history is only added to, until the day is deleted.
 
-The rest is only tested:
-- when a date begins, when a time has come and when a day is over, which the claims above take from the code;
-- the fastest split (against trying every split), the way to it, and the finish that it promises;
+### Proved of what the page asks for
+
+**Who sees a day**
+- Just the coordinators and a day's captains get its screen, or see it in their list.
+- Anyone else is refused just as if there were no such day, apart from how long that takes. This covers the calls that are listed in src/privacy.stet, which today are all that take a day's id. For the list of disabled captains, it covers the function behind the call.
+- Apart from the checks on a save, only src/access.stet can open a saved day or its history.
+
+**Planning**
+- A new day has one step for each line of the list that isn't blank, in that order. Reading a line's name and seconds, and where a table ends, are only tested.
+- A break is only saved if it begins after the start, and ends after it begins and before "Finish by".
+- An added step has the name and seconds that were given. It goes just before the step that was chosen. If none was, it goes at the table's end, provided that's still where the page showed it.
+
+**Offers**
+- An offer is made on just the terms that the page sent, and is current just while the terms in NOTES.md stand.
+- A day's screen is sent every open offer until the day is over. Each offer button is for the step or volunteers, and the tables, that it names.
+- Accepting a step moves the one that the captain was asked about. It isn't refused if their screen is up to date and the day isn't over.
+- Only the receiving captain can decline an offer of a step, only its maker can take it back, and neither changes a table. The same holds for an offer of volunteers, but there it's only tested.
+
+**The forecast** (src/forecast_spec.stet)
+- A day's screen is sent that day's tables, steps, headcounts and loads.
+- The pace is that of the table with the most seconds of work per volunteer. The tables named as slowest are just those that work at that pace.
+- The finish is exactly the minute that NOTES.md describes, and the list of days has the same one. There's a forecast unless a table has steps and nobody to do them.
+- The screen and the list are told that a day is finished just while every kit is counted.
+- A break delays every finish just as stopping the line for those minutes would, and doesn't delay a day that's done by then (src/break_lemmas.stet). As in any stop, a first kit that's already on its way isn't held up.
+
+**Advice** (src/advice_spec.stet)
+- There's advice whenever there's a forecast and kits are left, until the day is over. It lists just the handovers and extra volunteers that would leave the line running, with up to 500 at a table.
+- None of those is faster than the first suggestion, and no suggestion slows the line. A handover comes first if it speeds up the line as much as a volunteer would.
+- Each of those moves, and each offer, is sent with the finish that it would lead to. Accepting the offer or entering the volunteer in that minute gives that finish.
+
+**Needs and seating** (src/needs_spec.stet, src/seating_spec.stet)
+- Both are sent until every kit is counted or reckoned packed, or the day is over.
+- With the needed headcounts from this minute, the day finishes in time. With one fewer at any table, it's late or can't run. A table with no steps needs 0. "We can't finish in time" means that no headcounts of up to 500 would do.
+- The best seating has the same number of people, and is sent with the finish that it would lead to. With the same steps and up to 500 at a table, no seating is faster. The search aims at a pace that can't be beaten, and checks on every call that there are enough people for it.
+- "Nobody needs to move" means that no seating is faster than the present one, and "too few people" that none could run.
+- The advice leads with a seating that moves people just when no single handover or extra volunteer that it lists is faster.
+- Applying a seating and accepting volunteers both keep the total.
+- Only a coordinator can apply a seating, and only while the tables, their work and their headcounts are as the page showed them. From that minute, no seating of those people is faster.
+
+### Only checked
+
+These are checked on every save, and when a new release starts:
+- no two tables share an id;
+- a table's offers of volunteers go to different tables, and don't exceed its headcount.
+
+### Only tested
+
+- when a date begins, when a time has come and when a day is over, which the rules above rely on;
+- the number of kits that a screen says are reckoned to be packed, which also decides when the needs and the seating go;
+- that a line is balanced, or else its fastest split (against trying every split), the way to it and the finish that it promises;
 - that the seating moves the fewest people and takes them in turn (against trying every seating), who goes where, and that the one that's applied is the one that was shown;
 - that entering the needed headcounts one by one gives that forecast, and the total and the number short or spare;
 - that accepting volunteers is refused from a stale screen, and leaves the table's other offers open;
-- the number of kits that a screen says are reckoned to be packed, which also decides when the needs and the seating go, and which captains it marks as unable to sign in;
 - the second suggestion, which move is chosen when tables are tied for slowest, and the two tables' loads that are shown with an offer;
-- which offers a captain is given a button for, and where a screen is told that a table ends;
+- which offers a captain is given a button for, which captains are marked as unable to sign in, and where a screen is told that a table ends;
 - the limits on the number of steps and tables, on tables' names, that a day finishes after it starts, and that a new one has a zone;
 - that changing the break makes no offer lapse, and that "Plan another like it" copies it;
 - accounts, roles and who may see an email address, and what the history says and who is told;
