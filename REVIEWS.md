@@ -31,3 +31,28 @@ NOTES.md allows each of these, and each was seen. The first matters most.
 - **Should the way to the fastest line go over an empty table?** Its first offer does warn that it would stop the line. But once that's accepted the rest of the way is gone, and the advice is to move a volunteer there instead of passing the step on.
 - **May a coordinator move a step with no captain's say?** Removing the first step and adding it at the last table's end does so, and changes the order. The history shows both changes.
 - **Should the time to spare allow for a repeated hour?** On 7 November 2027 in Chicago, a day that's to finish by 1:30 and ends at the second 1:15 shows "15 min to spare" along with "1 short".
+
+## 9 January 2027, a second review, at 08ae545
+
+One small bug, and no lost data, leak or panic. The code is the same as above, so those two bugs and seven questions still stand.
+
+**Tried on the built server:** joining, invitations and reset links through a mail relay, with odd, taken and refused addresses, 300 invitations in a row, a relay that's down across a restart, and a coordinator acting on an admin's invitation. Upgrading from three earlier releases with a count, an offer and a page open, going back a release with a break saved, and a data file cut short.
+
+**Tried on the page:** the buttons that split a new day's steps, sending volunteers on a slow network, eight tabs, half an hour offline, a session that ends in mid-edit and another person signing in, Back after signing out, unsaved typing across days, a zone or captain that's typed but not chosen, two people counting kits, and editing a finished day. The backup and deploy commands weren't tried.
+
+### Bugs
+
+1. **"Even out the work" can make the work less even.**
+   - Input: in "Plan a day", enter the steps `Fold, 10`, `Line, 10`, `Soap, 10`, `Comb, 10`, a blank line, `Socks, 40`, a blank line and `Note, 60`. The tables have 40, 40 and 60 seconds. Press "Even out the work".
+   - Right: they stay at 40, 40 and 60, since no split of those steps is more even.
+   - Seen: they become 20, 60 and 60, and neither a second press nor Undo puts them back. With equal headcounts the pace is the same. With 2, 2 and 3 volunteers, 901 kits from 9:00 finish at 16:33 in place of 14:03. Likewise, five steps of 5 seconds, one of 25 and one of 60 go from 25, 25 and 60 to 10, 40 and 60.
+
+### For the owner to decide
+
+NOTES.md allows each of these or is silent, and each was seen. The first matters most.
+
+- **Should kits that are added to a finished day count from when they're added?** Take the ticket's day with no break, and count all 901 kits at 14:02. At 14:50, raise the plan to 1,000. The screen predicts 2:35 PM, which has passed, with "25 min to spare", and the needs aren't shown. It takes the line to have kept packing after it was done. If the other 99 are begun at 14:50, they end at 15:23, which is late. A fresh count would mend it.
+- **Should an earlier count replace a later one without asking?** With 350 kits counted at 11:00, another captain enters 100 at 9:30, and the forecast goes on from that. The history has both numbers, but not the times that they were for.
+- **Should the form for a new day survive a reload after "Even out the work" or "One table more"?** Once either has been pressed, a reload, or People and then Back, empties every field. A notice quotes the text, to be entered again. Without that press, a reload keeps it all.
+- **Should inviting someone again keep their role?** It's the only way to replace an expired link, and the form begins at "volunteer". An admin who retypes just the name and address turns an invited coordinator into a volunteer.
+- **Should coordinators be able to see that a colleague is disabled?** On the People screen, only the Enable button shows it. A disabled coordinator has no buttons there for another coordinator, and so looks like any other.
