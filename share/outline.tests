@@ -32,6 +32,21 @@ test "minutes and seconds aren't read as just the seconds" {
     == "Line 1: end it with whole seconds, as in “Fold the box, 20”."
 }
 
+test "a line is refused unless just its seconds follow a comma or a tab" {
+  row = each(
+    "Write a note, 1 min & 30 s",
+    "Write a note, one minute 30 seconds",
+    "Note, 20 or 30",
+    "Table 1",
+    "Fold 20",
+    "Fold - 20",
+    "Fold: 20s",
+    "Tape, 1,200",
+    "Write a note, 1 minute, 30 seconds",
+  )
+  expect mistake_in("Fold, 20\n\n{row}").starts_with("Line 3: ")
+}
+
 // Ways in which someone might write this many seconds.
 fn ways_to_write(total: Int) -> List<Text> {
   (minutes, rest) = (total / 60, total % 60)
