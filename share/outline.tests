@@ -83,6 +83,31 @@ test "however a time is written, the step is read whole or refused" (total: Seco
   }
 }
 
+const pieces: List<Text> = [
+  ",", "\t", " ", ", ", "20", "1", "s", "seconds", "Fold", "é", "min", "one", "&", "or", "-", ":",
+]
+
+type Piece = Int where 0 <= it < pieces.size
+type Pieces = List<Piece> where it.size <= 4
+
+fn joined(drawn: [Piece]) -> Text { drawn.map(it => pieces[it]).join("") }
+
+// Few lines that are drawn whole would be taken, so each also has a number near its end.
+test "a step has just the seconds after its line's last comma or tab" (
+  before: Pieces,
+  number: Seconds,
+  after: Pieces,
+) {
+  for gap in pieces {
+    for end in 0..=after.size {
+      row = "A{joined(before)}{gap}{number}{joined(after[..end])}"
+      step = copy (read(row) catch _ { continue })[0][0]
+      written = row.replace("\t", ",").cut_last(',').1?.replace(" ", "")
+      expect ["", "s", "seconds"].any(unit => written == "{step.seconds}{unit}")
+    }
+  }
+}
+
 test "the limits are explained" {
   expect mistake_in(" \n") == "List at least one step."
   expect mistake_in(each("Tape, 0", "Tape, 3601")) == "Line 1: a step takes 1 to 3,600 seconds."
