@@ -2,6 +2,8 @@
 
 A web app for planning a volunteer kit-packing day. A coordinator lists the steps and chooses a captain for each table. Captains enter their headcounts, offer their first or last step to the next table, and offer volunteers to any other. Everyone's screen shows the slowest table, the predicted finish, how many volunteers each table needs to finish in time, the best seating of those who are there, the handover or extra volunteer that would help most, and the way to the fastest line. A coordinator can apply the seating with one press. On the day, a count of packed kits keeps the forecast true, and each table has a sign to print.
 
+In the list of steps, a line is a name, then a comma or a tab, then whole seconds, which may be followed by "s" or "seconds". Whatever comes before the last comma or tab is taken for the name, so `Write a note, one minute, 30` is a step of 30 seconds that's named "Write a note, one minute".
+
 Each day has a time zone, and a change to its line counts from the minute in which it's made. The app can't tell a late or corrected entry from a real change, so it treats them all alike. If a volunteer came at 10:00 and is only entered at 11:00, that hour is reckoned without them. A fresh count of the kits mends it.
 
 A day can have one break, such as lunch, among its details. The forecast stops the line for it, so nobody has to change a headcount. If it runs long, a coordinator can move its end afterward.

@@ -1,5 +1,5 @@
-// A line as a coordinator types it, or pastes it from a spreadsheet. Each step is a name and then
-// its seconds, and a blank line ends a table.
+// A line as a coordinator types it, or pastes it from a spreadsheet. Each step is a name, then a
+// comma or a tab, then its seconds. A blank line ends a table.
 import ./split
 import ./values { Name, Seconds, max_steps, max_tables }
 
@@ -57,26 +57,32 @@ fn check_size(tables: [List<PlannedStep>]) {
   }
 }
 
+const example = "as in “Fold the box, 20”."
+
 fn read_step(row: Str) -> PlannedStep {
-  (words, number) = cut_number(row.trim())
-    else fail Mistake { message: "end it with whole seconds, as in “Fold the box, 20”." }
+  (words, number) = cut_seconds(row)
+    else fail Mistake { message: "end it with whole seconds after a comma or a tab, {example}" }
   PlannedStep {
     name: Name.of(Text(words))
-      else fail Mistake { message: "name the step in up to 80 characters." },
+      else fail Mistake { message: "name the step in up to 80 characters, {example}" },
     seconds: Seconds.of(number) else fail Mistake { message: "a step takes 1 to 3,600 seconds." },
   }
 }
 
-// Splits off the number at the end. It has to stand alone, so that 1:30 isn't taken for 30.
-fn cut_number(row: Str) -> (Str, Int)? {
-  bare = (row.strip_suffix("seconds") else row.strip_suffix("s") else row).trim()
-  start = (try bare.bytes.find_last_where(byte => not byte.is_digit())) + 1
-  words = bare.first_bytes(start)
-  is_after_comma = words.strip_suffix(",") is some(text) and text.bytes.last()?.is_digit() != true
-  if not (bare[start - 1].is_space() or is_after_comma) { return none }
-  number = try bare.bytes[start..].parse_digits(10)
-  name = (words.trim().strip_suffix(",") else words).trim()
-  if ends_in_a_time(name) and not is_set_apart(name, row.bytes[name.size..]) { return none }
+// Returns what's before the last comma or tab, and the seconds that are all that's after it.
+fn cut_seconds(row: Str) -> (Str, Int)? {
+  mark = try row.bytes.find_last_where(byte => byte is ',' | '\t')
+  written = row[mark + 1..].trim()
+  digits = (written.strip_suffix("seconds") else written.strip_suffix("s") else written).trim()
+  number = try digits.parse_digits(10)
+
+  // This comma could be part of a number, as in 1,200.
+  if row[mark] == ',' and mark > 0 and row[mark - 1].is_digit() and row[mark + 1].is_digit() {
+    return none
+  }
+
+  name = row[..mark + 1].trim().trim_suffix(",").trim()
+  if ends_in_a_time(name) and not is_set_apart(name, row.trim().bytes[name.size..]) { return none }
   (name, number)
 }
 

@@ -5,15 +5,22 @@ fn mistake_in(text: Str) -> Text {
   ""
 }
 
+const how_to_end = "end it with whole seconds after a comma or a tab, as in “Fold the box, 20”."
+
 test "a step may be typed in several ways, or pasted from a spreadsheet" {
   row = each(
     "Add 2 socks, 20",
     "Add 2 socks,20",
     "Add 2 socks\t20\r\n",
-    " Add 2 socks 20 s",
+    " Add 2 socks , 20 s",
     "Add 2 socks, 20 seconds",
   )
   expect read(row) == [[planned("Add 2 socks", 20)]]
+}
+
+test "whatever comes before the last comma or tab is the name" {
+  name = each("Fold", "Box 2", "Cure for 5 min", "Fold, tape and label")
+  expect read("{name}, 20") == [[planned(name, 20)]]
 }
 
 test "any run of blank lines ends a table" {
@@ -23,13 +30,12 @@ test "any run of blank lines ends a table" {
 
 test "a time that isn't plain seconds is refused, and not misread" {
   row = each("Tape", "Tape 1:30", "Tape, 1.5", "Tape, 1,200", "Tape, -5", "Tape 2 min", "20", "é5")
-  expect mistake_in("Fold, 5\n\n{row}")
-    == "Line 3: end it with whole seconds, as in “Fold the box, 20”."
+  expect mistake_in("Fold, 5\n\n{row}") == "Line 3: {how_to_end}"
 }
 
 test "minutes and seconds aren't read as just the seconds" {
   expect mistake_in(each("Write a note, 1 min 30 s", "Write a note\t1\t30"))
-    == "Line 1: end it with whole seconds, as in “Fold the box, 20”."
+    == "Line 1: {how_to_end}"
 }
 
 test "a line is refused unless just its seconds follow a comma or a tab" {
@@ -41,10 +47,15 @@ test "a line is refused unless just its seconds follow a comma or a tab" {
     "Fold 20",
     "Fold - 20",
     "Fold: 20s",
+    "Box, 2\t",
     "Tape, 1,200",
     "Write a note, 1 minute, 30 seconds",
   )
-  expect mistake_in("Fold, 20\n\n{row}").starts_with("Line 3: ")
+  expect mistake_in("Fold, 20\n\n{row}") == "Line 3: {how_to_end}"
+}
+
+test "a line is refused if its seconds could be the end of a longer number or time" {
+  expect mistake_in(each("Box 2,20", "Cure for 5 min, 20 s")) == "Line 1: {how_to_end}"
 }
 
 // Ways in which someone might write this many seconds.
@@ -111,7 +122,8 @@ test "a step has just the seconds after its line's last comma or tab" (
 test "the limits are explained" {
   expect mistake_in(" \n") == "List at least one step."
   expect mistake_in(each("Tape, 0", "Tape, 3601")) == "Line 1: a step takes 1 to 3,600 seconds."
-  expect mistake_in(", 5") == "Line 1: name the step in up to 80 characters."
+  expect mistake_in(", 5")
+    == "Line 1: name the step in up to 80 characters, as in “Fold the box, 20”."
   expect mistake_in("Tape, 3600\n".repeat(100)) == ""
   expect mistake_in("Tape, 1\n".repeat(101)) == "A line can have up to 100 steps."
   expect mistake_in("Tape, 1\n\n".repeat(30)) == ""

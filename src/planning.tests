@@ -59,10 +59,12 @@ test "a mistake in the steps is explained, and what was typed stays" with test_t
   play(() => {
     tab = signed_in("admin").open_tab("/days/new")
     fill_in_details(tab)
-    tab.type("Steps, in order", "Fold, 20\nNote")
+    expect tab.screen().contains("a name, then a comma or a tab, then whole seconds")
+    steps = each("Fold, 20\nNote", "Fold, 20\nTable 1")
+    tab.type("Steps, in order", steps)
     tab.click("Create the day")
     expect tab.screen().contains("Line 2: end it with whole seconds")
-    expect tab.address() == "/days/new" and tab.value("Steps, in order") == "Fold, 20\nNote"
+    expect tab.address() == "/days/new" and tab.value("Steps, in order") == steps
   })
 }
 

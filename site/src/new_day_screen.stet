@@ -56,7 +56,7 @@ view NewDayScreen(like: Text? = none) at "/days/new" in Shell {
           </label>
         </div>
         <p class="muted">
-          "One step to a line, with its seconds at the end. Leave a blank line between tables."
+          "One step to a line: a name, then a comma or a tab, then whole seconds, which may be followed by “s” or “seconds”. Leave a blank line between tables."
         </p>
         if @draft.steps.text().is_blank() {
           <div class="row">
