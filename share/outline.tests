@@ -146,3 +146,25 @@ test "each step is read into the table that it's listed under" (lengths: SmallOu
   tables = lengths.map(table => table.map(seconds => planned("Tape {seconds % 2}", seconds)))
   expect read(write(tables)) == tables
 }
+
+// ## Evening out the work
+
+fn tables_of(lengths: [List<Int>]) -> List<List<PlannedStep>> {
+  lengths.map(table => table.map(seconds => planned("Tape", seconds)))
+}
+
+fn work_after(lengths: [List<Int>], table_count: Int) -> List<Int> {
+  split_evenly(tables_of(lengths), table_count).map(steps => steps.sum(it => Int(it.seconds)))
+}
+
+test "the tables after the busiest are evened out too" {
+  lengths: List<List<Int>> = each([[10, 10, 10, 10], [40], [60]], [[10, 10], [10, 10, 40], [60]])
+  expect work_after(lengths, 3) == [40, 40, 60]
+  expect work_after(lengths, 4) == [20, 20, 40, 60]
+  expect work_after(lengths, 2) == [80, 60]
+}
+
+test "tables that are already as even as they can be stay as they are" {
+  expect work_after([[10], [10, 10]], 2) == [10, 20]
+  expect work_after([[10, 10], [10]], 2) == [20, 10]
+}
