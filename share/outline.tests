@@ -1,3 +1,5 @@
+import ./split { every_split }
+
 fn planned(name: Str, seconds: Int) -> PlannedStep { PlannedStep { name, seconds } }
 
 fn mistake_in(text: Str) -> Text {
@@ -167,4 +169,31 @@ test "the tables after the busiest are evened out too" {
 test "tables that are already as even as they can be stay as they are" {
   expect work_after([[10], [10, 10]], 2) == [10, 20]
   expect work_after([[10, 10], [10]], 2) == [20, 10]
+}
+
+type Short = Int where 1 <= it <= 9
+type ShortTable = List<Short> where 1 <= it.size <= 3
+type ShortOutline = List<ShortTable> where 1 <= it.size <= 4
+
+// The tables' work, from the busiest down. Of two such lists, the lesser is the more even.
+fn ranked(lengths: [List<Int>]) -> List<Int> { lengths.map(it => it.sum()).sorted().reversed() }
+
+fn cut_at(ends: [Int], seconds: [Int]) -> List<List<Int>> {
+  List.filled_by(
+    ends.size,
+    at => seconds[(if at == 0 { 0 } else { ends[at - 1] })..ends[at]].list(),
+  )
+}
+
+test "no split is more even than the one that's made, and one that's as even stays" (
+  drawn: ShortOutline,
+) {
+  lengths = drawn.map(table => table.map(it => Int(it)))
+  seconds = lengths.flat_map(it => it)
+  for count in max(lengths.size - 1, 1)..=min(lengths.size + 1, seconds.size) {
+    made = split_evenly(tables_of(lengths), count).map(steps => steps.map(it => Int(it.seconds)))
+    most_even = every_split(seconds.size, count).map(ends => ranked(cut_at(ends, seconds))).min()
+    expect made.flat_map(it => it) == seconds and ranked(made) == most_even
+    if ranked(lengths) == most_even { expect made == lengths }
+  }
 }

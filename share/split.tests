@@ -3,7 +3,7 @@ type Few = Int where 0 <= it <= 4
 type Steps = List<Short> where it.size <= 6
 type Headcounts = List<Few> where it.size <= 3
 
-fn every_split(step_count: Int, table_count: Int) -> List<List<Int>> {
+pub fn every_split(step_count: Int, table_count: Int) -> List<List<Int>> {
   if table_count == 1 { return [[step_count]] }
   var splits = List<List<Int>>()
   for end in 0..=step_count {
