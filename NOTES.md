@@ -22,6 +22,7 @@ Each says what the app does today.
 
 - Every step belongs to exactly one table.
 - The steps never change order.
+- "Even out the work" never makes the tables less even.
 - In a new day's list, a step has just the seconds after its line's last comma or tab, or the line is refused.
 - A step moves only when the receiving captain accepts an offer that's still current. No one change replaces a step with another, which would be a move in disguise.
 - An offer of a step is current while it stands on the terms on which it was made. It lapses for good when the step is edited or is no longer at that end of its table, when the offering table's work or headcount changes, when either table's captain changes, or when the two stop being neighbors. The receiving table's own work and headcount may change, since its captain sees those when they answer.
@@ -91,6 +92,7 @@ Each says what the app does today.
 - Whatever its zone, a day is only over once its date has ended everywhere, which is at noon UTC on the next date.
 - A day finishes by a time on the same date as it starts. It has 1 to 100 steps of 1 to 3,600 whole seconds, up to 30 tables with different names, up to 500 volunteers at a table, and up to 1,000,000 kits.
 - A line of the list that doesn't fit README.md's rule is refused, with its number and an example. So is one that ends in a tab, and one whose seconds could be the end of a longer number or time: "Tape, 1,200", "Box 2,20", "Note, 1 minute, 30 seconds", "Cure for 5 min, 20 s", or two columns of numbers. "Box 2, 20" and "Cure for 5 min, 20" are taken. A comma just before the last tab is left out of the name.
+- "Even out the work" leaves the busiest table with as little work as it can, then the next busiest, and so on. Tables that are already that even stay as they are. "One table more" and "One table fewer" split the steps by the same measure.
 - The way to the fastest line may pass a step over a table that has nobody at it. The line then has no forecast or advice until that step is passed on.
 - A table's sign sends the kit to the next table that has steps.
 - A coordinator chooses the first split, and can't move a step after that. They can add, correct or remove steps, even once there are captains, so that the list can be mended. In two such changes they can move or reorder a step with no captain's say, and the day's history shows both.

@@ -83,6 +83,7 @@ These are checked on every save, and when a new release starts:
 
 - when a date begins, when a time has come and when a day is over, which the rules above rely on;
 - the number of kits that a screen says are reckoned to be packed, which also decides when the needs and the seating go;
+- that "Even out the work" and the two buttons beside it give the most even split (against trying every split);
 - that a line is balanced, or else its fastest split (against trying every split), the way to it and the finish that it promises;
 - that the seating moves the fewest people and takes them in turn (against trying every seating), who goes where, and that the one that's applied is the one that was shown;
 - that entering the needed headcounts one by one gives that forecast, and the total and the number short or spare;
@@ -103,7 +104,7 @@ The scenes include stale screens, races, lost replies, crashes and strangers. On
 ## Finding your way
 
 - src/line.stet, day.stet, offer.stet and volunteer_offer.stet are the data, state.stet has the rules, and access.stet says who may do what.
-- src/progress.stet, pause.stet, forecast.stet, advice.stet and route.stet do the sums, with the search for the fastest split in share/split.stet. forecast_spec.stet and advice_spec.stet say what's proved of them.
+- src/progress.stet, pause.stet, forecast.stet, advice.stet and route.stet do the sums, with the searches for the fastest and the most even split in share/split.stet. forecast_spec.stet and advice_spec.stet say what's proved of them.
 - src/needs.stet finds the headcounts that are needed, and seating.stet the best seating, with its search in seats.stet. needs_spec.stet and seating_spec.stet say what's proved of them.
 - src/board.stet is the query behind a day's screen, which starts in site/src/board_screen.stet.
 

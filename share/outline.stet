@@ -109,9 +109,15 @@ pub fn write(tables: [List<PlannedStep>]) -> Text {
   tables.map(steps => steps.map(step => "{step.name}, {step.seconds}").join("\n")).join("\n\n")
 }
 
-// Keeps the steps and their order, and ends the tables where their work is most even.
+// Keeps the steps and their order, and ends the tables where their work is most even. Tables that
+// are already that even stay as they are.
 pub fn split_evenly(tables: [List<PlannedStep>], table_count: Int) -> List<List<PlannedStep>> {
   steps = tables.flat_map(it => it)
   ends = [0] + split.even(steps.map(step => Int(step.seconds)), table_count)
-  List.filled_by(table_count, at => steps[ends[at]..ends[at + 1]].map(step => step))
+  evened = List.filled_by(table_count, at => steps[ends[at]..ends[at + 1]].map(step => step))
+  if sorted_loads(evened) == sorted_loads(tables) { tables.list() } else { evened }
+}
+
+fn sorted_loads(tables: [List<PlannedStep>]) -> List<Int> {
+  tables.map(steps => steps.sum(step => Int(step.seconds))).sorted()
 }

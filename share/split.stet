@@ -1,4 +1,5 @@
-// Finds the fastest way to split a line's steps among its tables, without changing their order.
+// Finds the fastest or the most even way to split a line's steps among its tables, without changing
+// their order.
 //
 // A split is given by its `ends`. For each table, that's how many steps have been done once a kit
 // leaves it, so [2, 2, 5] gives the first table two steps, the second none and the third three.
@@ -11,10 +12,38 @@ pub fn fastest(seconds: [Int], headcounts: [Int], start: [Int]) -> List<Int> {
   nearest_within(best_pace(work, headcounts), work, headcounts, start)
 }
 
-// The fastest split for tables that will all have the same headcount.
+// The split that leaves the busiest table with the least work, then the next busiest, and so on. Of
+// several, it's the nearest to giving each table as many steps.
 pub fn even(seconds: [Int], table_count: Int) -> List<Int> {
-  by_count = List.filled_by(table_count, at => seconds.size * (at + 1) / table_count)
-  fastest(seconds, List.filled(table_count, 1), by_count)
+  work = Work(seconds)
+
+  // `best[n]` is the most even way for the tables so far to do the first n steps. No other need be
+  // kept, since giving two splits the same further table never changes which is the more even.
+  var best = List.filled_by(work.totals.size, end => if end == 0 { some(Spread {}) } else { none })
+  for at in 0..table_count {
+    by_count = seconds.size * (at + 1) / table_count
+    best = List.filled_by(best.size, end => most_even_to(end, best, work, by_count))
+  }
+
+  best[seconds.size]?.ends else panic("there's a table")
+}
+
+// The beginning of a split. `loads` is its tables' work, from the busiest down.
+data Spread { ends: List<Int> = [], loads: List<Int> = [], handovers: Int = 0 }
+
+fn most_even_to(end: Int, earlier: [Spread?], work: Work, by_count: Int) -> Spread? {
+  var best: Spread? = none
+  for first in 0..=end {
+    before = earlier[first] else continue
+    own = work.totals[end] - work.totals[first]
+    var loads = copy before.loads
+    loads.insert(before.loads.partition_point(it => it > own), own)
+    handovers = before.handovers + (end - by_count).abs()
+    if best is some(it) and (it.loads, it.handovers) <= (loads, handovers) { continue }
+    best = Spread { ends: before.ends + [end], loads, handovers }
+  }
+
+  best
 }
 
 // `totals[n]` is the seconds that the first n steps take.

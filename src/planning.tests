@@ -55,6 +55,26 @@ test "the steps can be split evenly over more tables or fewer" with test_tabs {
   })
 }
 
+test "evening out the work goes on past the busiest table, even on the largest line"
+    with test_tabs {
+  play(() => {
+    tab = signed_in("admin").open_tab("/days/new")
+    tab.type("Steps, in order", "A, 10\nB, 10\n\nC, 10\nD, 10\nE, 40\n\nF, 60")
+    for _ in 0..2 {
+      tab.click("Even out the work")
+      expect tab.texts(css(".preview b")) == ["40 s", "40 s", "1 min"]
+    }
+
+    tab.type(
+      "Steps, in order",
+      "A, 3600\n\n".repeat(13) + "B, 1\n".repeat(71) + "\nC, 1\n".repeat(16),
+    )
+    tab.click("Even out the work")
+    expect tab.texts(css(".preview b")).sorted()
+      == List.filled(13, Text("1 h")) + List.filled(15, Text("5 s")) + List.filled(2, Text("6 s"))
+  })
+}
+
 test "a mistake in the steps is explained, and what was typed stays" with test_tabs {
   play(() => {
     tab = signed_in("admin").open_tab("/days/new")
