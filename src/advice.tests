@@ -1,9 +1,10 @@
 import test_tabs { css }
 import server/scenarios
 import ./counts { counted_crew }
-import ./day { Day, sample_details, step }
+import ./day { Day, Details, sample_details, step }
 import ./line { Table }
 import ./main { play }
+import ./progress { chicago_crew, chicago_details, wait_until }
 
 pub type Few = Int where 1 <= it <= 4
 pub type Short = Int where 1 <= it <= 12
@@ -123,5 +124,20 @@ test "when tables are tied, the advice promises no saving" with scenarios, test_
     expect tab.texts(css(".best h3")) == ["Add a volunteer to Table 1"]
     expect tab.is_visible("Start here") and tab.is_visible("No single handover helps")
     expect tab.texts(css(".gain"))[0].starts_with("The slowest tables are tied")
+  })
+}
+
+const same_finish = "for a faster pace, though the finishing time stays the same."
+
+test "a faster pace that saves no whole minute isn't called too late" with scenarios, test_tabs {
+  play(() => {
+    (kits, steps, headcounts, move): (Int, Text, List<Int>, Text) = each(
+      (200, "A, 60\nB, 21\n\nC, 61\nD, 40\n\nE, 10", [4, 5, 3], "Add a volunteer to Table 1"),
+      (100, "A, 60\n\nB, 20", [30, 20], "between tables"),
+    )
+    crew = chicago_crew(headcounts, Details { ..chicago_details(), kits }, steps)
+    wait_until(8, 0)
+    screen = crew.tab(crew.ann).screen()
+    expect not screen.contains("too late") and screen.contains("{move} {same_finish}")
   })
 }

@@ -33,8 +33,12 @@ pub fn chicago_details() -> Details {
 pub fn lunch_details() -> Details { with_break(chicago_details(), clock(12, 0), clock(12, 45)) }
 
 // The pace is 20 seconds, the first kit is done at 9:01:20, and the finish is 14:02.
-pub fn chicago_crew(headcounts: [Int] = [3, 2], details: Details = chicago_details()) -> Crew {
-  plan = NewDay { details, steps: "Fold, 20\nFill, 40\n\nSeal, 20" }
+pub fn chicago_crew(
+  headcounts: [Int] = [3, 2],
+  details: Details = chicago_details(),
+  steps: Str = "Fold, 20\nFill, 40\n\nSeal, 20",
+) -> Crew {
+  plan = NewDay { details, steps }
   crew = crew_for(signed_in("admin").send(Server.planning.create(plan)))
   for at, volunteers in headcounts { set_headcount_as(crew.admin, crew, at, volunteers) }
   crew
