@@ -141,3 +141,28 @@ test "a faster pace that saves no whole minute isn't called too late" with scena
     expect not screen.contains("too late") and screen.contains("{move} {same_finish}")
   })
 }
+
+type SomeKits = Int where 1 <= it <= 40
+type Minute = Int where 0 <= it <= 20
+
+// Both the seating and an extra volunteer speed up this line. The minutes count from 8:55, so the
+// day may be still to begin, under way or reckoned to be done.
+test "each line of advice says just what its move does to the finish" (
+  kits: SomeKits,
+  minute: Minute,
+) with scenarios, test_tabs {
+  set_time_limit(120s)
+  play(() => {
+    crew = chicago_crew([3, 4], Details { ..chicago_details(), kits })
+    wait_until(8, 55 + minute)
+    (shown, lines) = (crew.board(), crew.tab(crew.ann).texts(css(".best-move")))
+    (some(now), some(given)) = (shown.forecast, shown.advice) else never
+    var finishes: List<Int> = [given.suggestions[0].forecast.finish]
+    if shown.seating is some(:better(found)) { finishes.insert(0, found.forecast.finish) }
+    expect lines.size == finishes.size
+    for at, finish in finishes {
+      sooner = "to finish {now.finish - finish} min sooner"
+      expect lines[at].contains(if finish == now.finish { same_finish } else { sooner })
+    }
+  })
+}
