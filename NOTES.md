@@ -79,6 +79,7 @@ Each says what the app does today.
 - A table with no steps needs nobody, and anyone at it counts among those we have. If 500 at each table wouldn't finish in time, the screen says that we can't.
 - Seatings are compared by their pace. Of those that are equally fast, the one shown moves the fewest people. Each is taken in turn from the table that's then left with the least work per volunteer, or the earliest if they tie. The tables that give are matched with those that gain in the order of the line.
 - The advice at the top leads with the seating if it gets a stopped line running, or speeds up the line at least as much as any single handover or extra volunteer. The other advice follows it.
+- Where a move makes the pace faster and leaves the finish in the same minute, the advice at the top says that the finishing time stays the same, and never that it's too late.
 - A seating is no longer as shown once a table has been added, removed or renamed, or has different work or a different headcount. A new captain makes no difference. When it's applied, each captain whose headcount changes is told, and the history has the moves.
 - Applying a seating and accepting volunteers count from their minute, and make offers lapse, like any other change of headcount.
 - Volunteers may be offered to a table that has no room for them yet. The offer then says so, in place of a finish.

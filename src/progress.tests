@@ -262,7 +262,7 @@ test "the screen says how many kits are reckoned to be packed" with test_tabs {
       tab = crew.tab(crew.ann)
       tab.click("How the finish is worked out")
       expect tab.screen().contains(words)
-      expect tab.has_text(css(".best-move"), "too late to finish sooner") == (hour == 14)
+      expect tab.has_text(css(".best-move"), "the finishing time stays the same") == (hour == 14)
       tab.close()
     }
   })

@@ -22,7 +22,7 @@ pub view BestMove(shown: Board) {
       if saved > 0 {
         " to finish {wording.saving(saved)}. "
       } else if now.pace.is_slower_than(best.forecast.pace) {
-        " for a faster pace, though it's too late to finish sooner. "
+        " {wording.only_faster} "
       } else {
         " as a start. "
       }

@@ -20,7 +20,7 @@ pub view LeadingSeating(shown: Board) {
         if saved > 0 {
           " to finish {wording.saving(saved)}, at {finish}. "
         } else {
-          " for a faster pace, though it's too late to finish sooner. "
+          " {wording.only_faster} "
         }
       } else {
         " to get the line going, and finish at {finish}. "

@@ -62,6 +62,9 @@ pub fn saving(minutes: Int) -> Text {
   if minutes > 0 { "{length(minutes * 60)} sooner" } else { "{length(-minutes * 60)} later" }
 }
 
+// What a move is good for, if it speeds up the line but leaves the finish in the same minute.
+pub const only_faster = "for a faster pace, though the finishing time stays the same."
+
 pub fn prospect(after: Forecast) -> Text {
   "{pace(after.pace)} a kit, done at {clock(after.finish)}"
 }
