@@ -69,3 +69,27 @@ test "the second 1:15 is late for the first 1:30" with scenarios, test_tabs {
     expect_margin(crew, "45 min late")
   })
 }
+
+type SomeKits = Int where 1 <= it <= 300
+type HalfHours = Int where 1 <= it <= 9
+
+// From midnight, the finish comes after as many minutes as there are kits, whatever the clocks do.
+test "the time to spare is what really passes between the finish and the time to finish by" (
+  kits: SomeKits,
+  is_spring: Bool,
+  half_hours: HalfHours,
+) with scenarios, test_tabs {
+  set_time_limit(120s)
+  play(() => {
+    (on, shift, shifts_at) = if is_spring { ("2027-03-14", -60, 6) } else { ("2027-11-07", 60, 4) }
+    ends = clock(0, 0).plus(30m * half_hours)
+    spare = 30 * half_hours + (if half_hours >= shifts_at { shift } else { 0 }) - kits
+    expect_margin(night_crew(on, kits, clock(0, 0), ends), in_words(spare))
+  })
+}
+
+fn in_words(spare: Int) -> Text {
+  if spare == 0 { return "Just in time" }
+  parts = [(spare.abs() / 60, "h"), (spare.abs() % 60, "min")].filter(it => it.0 > 0)
+  "{parts.map(it => "{it.0} {it.1}").join(" ")} {if spare > 0 { "to spare" } else { "late" }}"
+}
