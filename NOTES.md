@@ -83,7 +83,7 @@ Each says what the app does today.
 - A seating is no longer as shown once a table has been added, removed or renamed, or has different work or a different headcount. A new captain makes no difference. When it's applied, each captain whose headcount changes is told, and the history has the moves.
 - Applying a seating and accepting volunteers count from their minute, and make offers lapse, like any other change of headcount.
 - Volunteers may be offered to a table that has no room for them yet. The offer then says so, in place of a finish.
-- When the clocks change, a time that they repeat means the first, and one that they skip moves forward. The finish, the needs, and how much sooner a move makes it, allow for the change. The time to spare is the difference between two readings of the clock.
+- When the clocks change, a time that they repeat means the first, and one that they skip moves forward. The finish, the needs, and how much sooner a move makes it, allow for the change. The time to spare, or late, is the time that really passes between the finish and "Finish by".
 - Of a handover and an extra volunteer that reach the same pace, the handover is recommended. If tables are tied for slowest and no move changes the pace, the advice is a move that leaves fewer of them tied.
 - A line is called balanced when no other split of its steps is faster with the same headcounts. The way there has the fewest handovers, and may leave a table with no steps.
 - A step can only be offered to a table that has a captain. It may be offered to one that has no volunteers, with a warning if that would stop a line that's running.

@@ -57,6 +57,7 @@ These are also checked on every save (src/state.stet).
 - The pace is that of the table with the most seconds of work per volunteer. The tables named as slowest are just those that work at that pace.
 - The finish is exactly the minute that NOTES.md describes, and the list of days has the same one. There's a forecast unless a table has steps and nobody to do them.
 - The screen and the list are told that a day is finished just while every kit is counted.
+- Both are sent the minutes that really pass between the finish and "Finish by", even when the clocks change. For a finished day, that's from its count.
 - A break delays every finish just as stopping the line for those minutes would, and doesn't delay a day that's done by then (src/break_lemmas.stet). As in any stop, a first kit that's already on its way isn't held up.
 
 **Advice** (src/advice_spec.stet)

@@ -9,7 +9,7 @@ import ./advice { Advice }
 import ./advice_spec { is_advice, is_faster, leads_to }
 import ./day { Day, Details, Tally, is_over }
 import ./forecast { Forecast }
-import ./forecast_spec { is_forecast, is_load, station_of, stations_of }
+import ./forecast_spec { is_forecast, is_load, is_spare, station_of, stations_of }
 import ./line { Step, Table, TableEnd }
 import ./needs { Needs }
 import ./needs_spec { are_needs }
@@ -51,6 +51,7 @@ pub data Board {
   may_tally: Bool,
   kits_left: Int,
   forecast: Forecast?,
+  minutes_to_spare: Int?,
   events: List<ShownEvent>,
   reckoned: Reckoned? = none,
   advice: Advice? = none,
@@ -69,6 +70,7 @@ export query show(user: User, db: State, now: Now, id: Text) -> Board {
     db.day_with(id) is some(saved)
       and shows_line(result, saved)
       and is_forecast(result.forecast, saved, stations_of(saved.tables))
+      and is_spare(result.minutes_to_spare, saved, result.forecast)
       and shows_advice(result, saved, now)
       and shows_outcomes(result, saved.as_of(now))
       and shows_offers(result, saved, now)
@@ -84,6 +86,7 @@ export query show(user: User, db: State, now: Now, id: Text) -> Board {
 
   saved = access.day(db, user, id)
   has_ended = is_over(saved.details.date, now)
+  predicted = forecast.of(saved)
   var shown = Board {
     id,
     details: saved.details,
@@ -94,7 +97,8 @@ export query show(user: User, db: State, now: Now, id: Text) -> Board {
     tally: saved.tally,
     may_tally: saved.details.has_date_come(now) and not has_ended,
     kits_left: saved.kits_left(),
-    forecast: forecast.of(saved),
+    forecast: predicted,
+    minutes_to_spare: forecast.minutes_to_spare(saved, predicted),
     events: access.events(db, user, id, most_events).map((event_id, event) => ShownEvent {
       id: event_id,
       at: event.at,
@@ -109,8 +113,8 @@ export query show(user: User, db: State, now: Now, id: Text) -> Board {
   so_far = progress.of(saved.as_of(now))
   prove identical(so_far.saved, saved.as_of(now)) and identical(so_far.saved.tables, saved.tables)
   shown.reckoned = so_far.reckoned()
-  if shown.forecast is some(predicted) and shown.kits_left > 0 {
-    shown.advice = advice.for_day(so_far, predicted)
+  if predicted is some(current) and shown.kits_left > 0 {
+    shown.advice = advice.for_day(so_far, current)
   }
 
   if shown.kits_left > 0 and (shown.reckoned?.packed else 0) < saved.details.kits {

@@ -3,7 +3,7 @@ import server/backend { Now, User }
 import ./access
 import ./day { Day, Details, is_over }
 import ./forecast { Forecast }
-import ./forecast_spec { is_forecast, stations_of }
+import ./forecast_spec { is_forecast, is_spare, stations_of }
 import ./line
 import ./state { State }
 
@@ -15,6 +15,7 @@ pub data ListedDay {
   step_count: Int,
   my_tables: List<Text>,
   finish: Int?,
+  minutes_to_spare: Int?,
   is_finished: Bool,
   offers_to_answer: Int,
 }
@@ -37,11 +38,13 @@ export query list(user: User, db: State, now: Now) -> List<ListedDay> {
 fn summary(user: User, id: Str, saved: Day, now: Moment) -> ListedDay {
   claim result.id == id and shows_finish(result, saved)
 
+  predicted = forecast.of(saved)
   ListedDay {
     id,
     details: saved.details,
     is_over: is_over(saved.details.date, now),
-    finish: forecast.of(saved)?.finish,
+    finish: predicted?.finish,
+    minutes_to_spare: forecast.minutes_to_spare(saved, predicted),
     is_finished: saved.kits_left() == 0,
     offers_to_answer: saved.offers.count(open => access.may_answer(user, open))
       + saved.volunteer_offers.count(open => access.may_answer_volunteers(user, open)),
@@ -58,6 +61,8 @@ spec fn shows_finish(shown: ListedDay, saved: Day) -> Bool {
   shown.details == saved.details
     and shown.is_finished == is_all_counted
     and any predicted: Forecast? {
-      is_forecast(predicted, saved, stations_of(saved.tables)) and shown.finish == predicted?.finish
+      is_forecast(predicted, saved, stations_of(saved.tables))
+        and shown.finish == predicted?.finish
+        and is_spare(shown.minutes_to_spare, saved, predicted)
     }
 }

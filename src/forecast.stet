@@ -2,7 +2,7 @@
 import ../share/pace { Pace, no_work }
 import ./day { Day }
 import ./forecast_spec {
-  can_run, ids_working_at, is_forecast, is_pace, second_at, stations_of, works_at,
+  can_run, ids_working_at, is_forecast, is_pace, is_spare, second_at, stations_of, works_at,
 }
 import ./line { Table }
 import ./progress { Progress }
@@ -97,6 +97,20 @@ pub fn going_on(so_far: Progress, tables: [Table]) -> Forecast? {
     finish: so_far.saved.details.on_the_clock(minute),
     finish_since_1970: minute,
   }
+}
+
+// The minutes that really pass between the finish and "Finish by", which are negative if it's late.
+// A day whose kits are all counted needs no forecast for this.
+pub fn minutes_to_spare(saved: Day, predicted: Forecast?) -> Int? {
+  claim is_spare(result, saved, predicted)
+
+  finish = if saved.tally is some(tally) and saved.kits_left() == 0 {
+    saved.details.moment_of(tally.at).seconds().ceil_div(60)
+  } else {
+    (try predicted).finish_since_1970
+  }
+
+  saved.details.moment_of(saved.details.ends).seconds().floor_div(60) - finish
 }
 
 // The tables that set the line's pace.

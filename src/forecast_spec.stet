@@ -174,6 +174,19 @@ pub spec fn end_of(from: Int, stretches: [Stretch]) -> Int {
   max(end_of(from, stretches[..stretches.size - 1]), last.until * 60)
 }
 
+// Whether "Finish by" comes this many whole minutes after the finish, which is the count once every
+// kit is counted.
+pub spec fn is_spare(spare: Int?, saved: Day, predicted: Forecast?) -> Bool {
+  finish = if saved.tally is some(tally) and tally.packed >= saved.details.kits {
+    some(second_at(tally.at, saved).ceil_div(60))
+  } else {
+    predicted?.finish_since_1970
+  }
+
+  (some(minute), some(minutes)) = (finish, spare) else return finish is none and spare is none
+  0 <= second_at(saved.details.ends, saved) - (minute + minutes) * 60 < 60
+}
+
 // ## The break
 
 // The seconds from `begins` until `ends`. There are none if it doesn't end after it begins.

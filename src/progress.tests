@@ -125,7 +125,7 @@ test "the first kit waits until the line first runs" {
 
 pub fn count_kits(crew: Crew, packed: Int, at: time.TimeOfDay) {
   seen = Seen.of(crew.board().tally)
-  crew.bo.send(Server.counts.record_tally(crew.day_id, seen, Tally { packed, at }))
+  crew.ann.send(Server.counts.record_tally(crew.day_id, seen, Tally { packed, at }))
 }
 
 fn clear_count(crew: Crew) {

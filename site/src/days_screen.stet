@@ -71,10 +71,10 @@ view Outlook(listed: ListedDay) {
     }
     if listed.is_finished {
       <span class="badge success">"All packed"</span>
-    } else if listed.finish is some(finish) {
-      is_late = wording.minutes_to_spare(finish, listed.details.ends) < 0
+    } else if (listed.finish, listed.minutes_to_spare) is (some(finish), some(spare)) {
+      is_late = spare < 0
       <span class="badge" class.danger={is_late} class.success={not is_late}>
-        "Predicted {wording.clock(finish)} · {wording.margin(finish, listed.details.ends)}"
+        "Predicted {wording.clock(finish)} · {wording.margin(spare)}"
       </span>
     } else {
       <span class="badge warning">"Waiting for headcounts"</span>

@@ -5,17 +5,14 @@ import ../../src/forecast { Forecast }
 import ./wording
 
 pub view ForecastFigures(shown: Board) {
-  if finish_of(shown) is some(finish) {
-    is_late = wording.minutes_to_spare(finish, shown.details.ends) < 0
+  if (finish_of(shown), shown.minutes_to_spare) is (some(finish), some(spare)) {
     <dl class="stats">
       <div>
         <dt>
           if shown.kits_left == 0 { "Finished" } else { "Predicted finish" }
         </dt>
         <dd>{wording.clock(finish)}</dd>
-        <dd class={if is_late { "danger" } else { "success" }}>
-          {wording.margin(finish, shown.details.ends)}
-        </dd>
+        <dd class={if spare < 0 { "danger" } else { "success" }}>{wording.margin(spare)}</dd>
       </div>
       if shown.forecast is some(predicted) { <LineFigures shown={shown} predicted={predicted}/> }
     </dl>

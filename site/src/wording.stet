@@ -42,13 +42,8 @@ pub fn span(times: BreakTimes) -> Text {
   "{locale.time(times.begins)} to {locale.time(times.ends)}"
 }
 
-pub fn minutes_to_spare(finish: Int, ends: time.TimeOfDay) -> Int {
-  ends.ms_since_midnight() / 60_000 - finish
-}
-
-// How a finishing time compares with the time to finish by.
-pub fn margin(finish: Int, ends: time.TimeOfDay) -> Text {
-  spare = minutes_to_spare(finish, ends)
+// How a finishing time compares with the time to finish by, given the minutes to spare.
+pub fn margin(spare: Int) -> Text {
   if spare == 0 { return "Just in time" }
   if spare > 0 { "{length(spare * 60)} to spare" } else { "{length(-spare * 60)} late" }
 }

@@ -17,7 +17,5 @@ test "a finish after midnight says so" {
 }
 
 test "finishing on the minute isn't late" {
-  noon = time.TimeOfDay.of(12, 0, 0) else never
-  expect [719, 720, 781].map(finish => margin(finish, noon))
-    == ["1 min to spare", "Just in time", "1 h 1 min late"]
+  expect [1, 0, -61].map(margin) == ["1 min to spare", "Just in time", "1 h 1 min late"]
 }
