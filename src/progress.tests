@@ -9,7 +9,7 @@ import ./day { Details, Tally, clock, step, with_break }
 import ./forecast
 import ./line { Table }
 import ./main { old_day_id, play, play_with_old_day }
-import ./needs { enter_headcounts }
+import ./needs { enter_headcounts, needs_on }
 import ./offers { accept_as, newest_question, offer_as }
 import ./planning { NewDay }
 import ./seating { applying }
@@ -280,6 +280,110 @@ test "an open screen keeps an offer's finish up to the minute" with test_tabs {
     expect tab.texts(css(".loads span"))[2..] == ["30 min later", "Done at 2:32 PM"]
     tab.click("Accept Fill for Table 2")
     expect tab.texts(css(".stats dd"))[0] == "2:32 PM"
+  })
+}
+
+// ## Raising the plan of a finished day
+
+fn set_plan(crew: Crew, kits: Int) { edit_details(crew, Details { ..crew.board().details, kits }) }
+
+// All 901 kits are counted at 14:02, and at 14:50:40 the plan is raised.
+fn reopened_crew(kits: Int = 1_000) -> Crew {
+  crew = chicago_crew()
+  wait_until(14, 2)
+  count_kits(crew, 901, clock(14, 2))
+  wait_until(14, 50, 40)
+  set_plan(crew, kits)
+  crew
+}
+
+test "kits that are added to a finished day are begun in the minute of the edit" with test_tabs {
+  play(() => {
+    crew = reopened_crew()
+    tab = crew.tab(crew.ann)
+    expect tab.texts(css(".stats dd"))[..2] == ["3:23 PM", "23 min late"]
+    expect needs_on(tab) == ["10", "4"]
+    tab.visit("/")
+    expect tab.is_visible("Predicted 3:23 PM · 23 min late")
+    tab.close()
+    kill()
+    start([])
+    expect finish_of(crew) == "15:23"
+    wait_until(15, 0)
+    expect crew.board().reckoned?.packed == 931
+    set_headcount_as(crew.ann, crew, 0, 4)
+    expect finish_of(crew) == "15:18"
+  })
+}
+
+test "the line stood still only for as long as the count that finished the day stands" {
+  play(() => {
+    crew = reopened_crew()
+    wait_until(14, 55)
+    (deed, finish) = each((0, "15:57"), (1, "14:47"), (2, "14:35"), (3, "15:23"))
+    match deed {
+      0 => set_plan(crew, 1_100)
+      1 => count_kits(crew, 950, clock(14, 30))
+      2 => clear_count(crew)
+      else => count_kits(crew, 901, clock(14, 2))
+    }
+
+    expect finish_of(crew) == finish
+  })
+}
+
+test "a raise doesn't stop the line unless every kit was counted" {
+  play(() => {
+    crew = chicago_crew()
+    wait_until(14, 50)
+    if each(false, true) { count_kits(crew, 900, clock(14, 1)) }
+    set_plan(crew, 1_000)
+    expect finish_of(crew) == "14:35"
+  })
+}
+
+test "on a day with no zone, added kits still follow on from the count" {
+  saved = Day { ..one_table_day(chicago_details(), 60, 3), next_id: 3 }
+  play_with_old_day(saved, () => {
+    crew = crew_for(old_day_id)
+    wait_until(14, 50)
+    count_kits(crew, 901, clock(14, 2))
+    set_plan(crew, 1_000)
+    expect finish_of(crew) == "14:35"
+  })
+}
+
+test "kits that are added during the break wait for its end" {
+  play(() => {
+    crew = chicago_crew(details: Details { ..lunch_details(), kits: 500 })
+    wait_until(11, 50)
+    count_kits(crew, 500, clock(11, 50))
+    wait_until(12, 20)
+    set_plan(crew, 590)
+    expect finish_of(crew) == "13:15"
+
+    // With no break, the 90 are done by 12:50, and the next 30 wait until they're added.
+    wait_until(13, 0)
+    set_plan(crew, 620)
+    expect finish_of(crew) == "13:25"
+    edit_details(crew, Details { ..chicago_details(), kits: 620 })
+    expect finish_of(crew) == "13:10"
+  })
+}
+
+// The first 9 that are added are done at 14:53.
+test "kits that are added later still aren't taken as packed either" {
+  play(() => {
+    crew = reopened_crew(910)
+    wait_until(15, 30)
+    set_plan(crew, 1_000)
+    expect crew.board().reckoned?.packed == 910 and finish_of(crew) == "16:00"
+    (kits, finish) = each((904, "14:51"), (901, "14:02"))
+    set_plan(crew, kits)
+    expect finish_of(crew) == finish
+    wait_until(15, 40)
+    set_plan(crew, kits + 30)
+    expect finish_of(crew) == "15:50"
   })
 }
 
