@@ -406,24 +406,42 @@ type Deed =
   | set_break(from_now: Minutes, length: Minutes)
   | remove_break
   | count(hundreds: Few, ago: Minutes)
+  | count_all(ago: Minutes)
   | clear_count
+  | set_plan(beyond_count: Minutes)
 
 type Deeds = List<(Minutes, Second, Deed)> where it.size <= 10
 
 test "whatever is done and when, the finish is that of the day acted out" (deeds: Deeds) {
   set_time_limit(120s)
-  play(() => {
-    crew = chicago_crew()
-    var lines: List<(Int, List<ShownTable>)> = [(0, crew.board().tables)], minute = 8 * 60 + 59
-    for (gap, second, deed) in deeds {
-      minute += gap
-      if minute * 60 + second > second_now() { wait_until(0, minute, second) }
-      carry_out(crew, deed, minute)
-      shown = crew.board()
-      lines.push((minute * 60, shown.tables))
-      expect shown.forecast?.finish == acted_out(shown, lines)
-    }
-  })
+  play(() => compare_with_acting_out(deeds))
+}
+
+type Raises = List<(Minutes, Minutes, Deed)> where 1 <= it.size <= 4
+
+test "however a finished day's plan is changed, no kit is packed before it's added" (
+  raises: Raises,
+) {
+  set_time_limit(120s)
+  var deeds: List<(Minutes, Second, Deed)> = [(30, 0, :count_all(5))]
+  for (gap, more, deed) in raises { deeds += [(gap, 40, :set_plan(more)), (1, 0, deed)] }
+  play(() => compare_with_acting_out(deeds))
+}
+
+fn compare_with_acting_out(deeds: [(Minutes, Second, Deed)]) {
+  crew = chicago_crew()
+  var shown = crew.board(), minute = 8 * 60 + 59
+  var lines: List<(Int, List<ShownTable>)> = [(0, shown.tables)], plans = List<(Int, Int)>()
+  for (gap, second, deed) in deeds {
+    minute += gap
+    if minute * 60 + second > second_now() { wait_until(0, minute, second) }
+    carry_out(crew, deed, minute)
+    was = replace(edit shown, crew.board())
+    lines.push((minute * 60, shown.tables))
+    if was.kits_left == 0 or not plans.is_empty() { plans.push((minute * 60, was.details.kits)) }
+    if shown.tally != was.tally { plans.clear() }
+    expect shown.forecast?.finish == acted_out(shown, lines, plans)
+  }
 }
 
 // Does nothing if the app would refuse it.
@@ -489,7 +507,12 @@ fn carry_out(crew: Crew, deed: Deed, minute: Int) {
       at = clock(0, 0).plus(1m * (minute - ago))
       if at >= starts { count_kits(crew, 100 * hundreds + 1, at) }
     }
+    :count_all(ago) => {
+      at = clock(0, 0).plus(1m * (minute - ago))
+      if at >= starts { count_kits(crew, shown.details.kits, at) }
+    }
     :clear_count => clear_count(crew)
+    :set_plan(more) => set_plan(crew, max(shown.tally?.packed else 0, 401) + more)
   }
 }
 
@@ -497,7 +520,9 @@ fn carry_out(crew: Crew, deed: Deed, minute: Int) {
 const parts_per_kit = 10 * 232_792_560
 
 // Returns the minute of the finish. `lines` has the tables from each second at which they changed.
-fn acted_out(shown: Board, lines: [(Int, List<ShownTable>)]) -> Int? {
+// If the count once finished the day, `plans` has the kits that were planned until each second
+// since.
+fn acted_out(shown: Board, lines: [(Int, List<ShownTable>)], plans: [(Int, Int)]) -> Int? {
   rates = lines.map(it => parts_per_second(it.1))
   if rates.last() == 0 { return none }
   var second = (shown.tally?.at else shown.details.starts).ms_since_midnight() / 1_000
@@ -509,6 +534,10 @@ fn acted_out(shown: Board, lines: [(Int, List<ShownTable>)]) -> Int? {
     rate = if is_break { 0 } else { rates[at] }
     if full_at is none and rate > 0 { full_at = second + lines[at].1.sum(it => it.work) }
     if full_at is some(from) and from <= second { parts += rate }
+    for (until, kits) in plans {
+      if second < until { parts = min(parts, kits * parts_per_kit) }
+    }
+
     second += 1
   }
 
