@@ -4,7 +4,7 @@
 
 Each says what the app does today.
 
-- **Should a table that's emptied during the break still take the forecast away?** It does, as at any other time, and the forecast comes back once the table has someone. The break itself never takes it away. The alternative is to assume that the same people will be back when the break ends.
+- **Should a second raise of a finished day's plan also stop the line?** It does, if the kits from the first are reckoned packed by then. Say that all 901 are counted, and the plan is raised to 910 at 14:50 and to 1,000 at 15:30. The last 90 then begin at 15:30. The alternative is to treat it as any day whose kits aren't all counted, but they would then be reckoned packed by 15:23, before they were added.
 
 ## Rules that always hold
 
@@ -53,6 +53,7 @@ Each says what the app does today.
 - A count is never above the number planned, or from before the start. An edit of the day's details that would make it so is refused.
 - A count is for a time that has come in the day's zone, or if it has none, somewhere in the world.
 - While every kit is counted, the day shows as finished at that count's time, whatever happens to the line.
+- While the count that finished a day stands, no kit that's added is reckoned packed before it was added, on a day that has a zone.
 - No edit of a day or its line changes or clears its count. A day that has a count can't be moved to another date or time zone.
 
 ### The forecast
@@ -68,9 +69,12 @@ Each says what the app does today.
 
 - A change to the line counts from the beginning of the minute in which it's made, or from the start if that's later. Moving the start leaves each change at its own time. A new date or zone starts afresh, so that the line as it then is counts from the start.
 - The forecast goes on from the count, or else from the first kit, through each stretch of time at the pace that the line had then. The line is stopped during the break, and while a table has steps and nobody to do them. Time that's both is only lost once. The first kit is done as long after the line first runs as its steps then take together, even if that falls in a stop. The kits after it do wait.
+- When the plan is raised on a day whose kits are all counted, the line has stood still from that count until the beginning of the minute of the edit. It then goes on as after any stop, and every finish, the needs and the kits reckoned allow for that. A further raise carries straight on, unless the kits that were planned until then are reckoned packed by its minute. The line has then stood still from the last of them.
+- That holds while the count stands, which it still does if the same number and time are entered again. Once it's replaced or cleared, the forecast takes no account of when the plan was raised. Nor does it on a day with no zone, or for a raise that an earlier release saved.
 - Parts of a kit carry over exactly. The finish is rounded up to the minute.
 - A day may have one break, which is one of its details and is copied by "Plan another like it". It has to begin after the start, and end after it begins and before "Finish by". Details that don't fit that are refused, and so is one time without the other.
 - Every finish, the needs and the kits reckoned allow for the break as it now stands, whether it's still to come or has passed. A day that's done by the time it begins isn't delayed. Changing it makes no offer lapse.
+- A table that's emptied during the break takes the forecast away, as at any other time. The break itself never does.
 - Like a change to the line, each of the break's times counts from the beginning of its minute. If a change of the clocks puts its beginning after its end, no time is lost.
 - Everyone who sees a day sees its break beside its hours, and in "How the finish is worked out".
 - A day with no zone takes its line to have been as it is now since the count, or else since the start.

@@ -71,7 +71,7 @@ export mutation record_tally(
     fail calls.invalid("That time hasn't come yet.", field: "at")
   }
 
-  saved.tally = tally
+  saved.set_tally(tally)
   history.save(
     edit db,
     edit tx,
@@ -90,6 +90,6 @@ export mutation clear_tally(
 ) {
   var saved = access.day_to_change(db, user, day_id, tx.now)
   seen.check_unchanged(saved.tally, message: "Someone else has just counted the kits.")
-  saved.tally = none
+  saved.set_tally(none)
   history.save(edit db, edit tx, day_id, saved, "cleared the count of packed kits")
 }

@@ -31,6 +31,9 @@ pub data Tally { packed: Kits, at: time.TimeOfDay }
 // if it couldn't run, and `work` is the seconds of all its steps.
 pub data Stretch { until: Int, pace: Pace?, work: Int }
 
+// The plan was raised in this minute since 1970, at which a stretch ends.
+pub data Raise { minute: Int, kits_before: Kits }
+
 pub data Day {
   details: Details,
   tables: List<Table> = [],
@@ -40,6 +43,8 @@ pub data Day {
   // Earliest first. The line has been as `tables` is since the last.
   stretches: List<Stretch> = [],
   volunteer_offers: List<VolunteerOffer> = [],  // These too are only the ones that are waiting.
+  // Earliest first. Only those since the count finished the day, and only while it stands.
+  raises: List<Raise> = [],
 }
 
 // The same day, with its line on record until this minute, so that a change to it counts from
@@ -60,6 +65,21 @@ pub fn Day.as_of(self, now: Moment) -> Day {
   }
 
   Day { ..self, stretches: @stretches + [ended] }
+}
+
+// Call this just before the plan is raised, on a day that's on record until this minute.
+pub fn Day.note_raise(edit self) {
+  // A day with no zone has no stretches.
+  (some(tally), some(last)) = (@tally, @stretches.last()) else return
+  if @kits_left() > 0 and @raises.is_empty() { return }
+
+  // An earlier release could leave the count above the plan.
+  @raises.push(Raise { minute: last.until, kits_before: max(@details.kits, tally.packed) })
+}
+
+pub fn Day.set_tally(edit self, tally: Tally?) {
+  if tally != @tally { @raises.clear() }
+  @tally = tally
 }
 
 pub fn Day.new_id(edit self) -> Int {

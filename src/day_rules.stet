@@ -143,6 +143,13 @@ pub fn keeps_the_past(before: Day, after: Day, now: Moment) -> Bool {
   after.as_of(now).stretches == before.as_of(now).stretches
 }
 
+// The forecast follows the stretches from one raise to the next, starting at the count.
+pub fn has_raises_on_record(saved: Day) -> Bool {
+  if saved.raises.is_empty() { return true }
+  (minutes, ends) = (saved.raises.map(it => it.minute), Set.of(saved.stretches.map(it => it.until)))
+  saved.tally is not none and minutes == minutes.sorted() and minutes.all(it => ends.has(it))
+}
+
 // Whether all that's the coordinators' to decide is as it was.
 pub fn keeps_plan(before: Day, after: Day) -> Bool {
   before.details == after.details

@@ -5,7 +5,7 @@ import tzdata
 import zone { LocalTime, Zone }
 import ../share/pace { Pace }
 import ../share/values { Headcount }
-import ./day { Day, Stretch }
+import ./day { Day, Raise, Stretch, Tally }
 import ./forecast { Forecast }
 import ./line { Table }
 
@@ -85,15 +85,44 @@ pub spec fn going_from(saved: Day, stretches: [Stretch], all_work: Int) -> Int {
   first_counted(saved, stretches) else (gap_of(saved).first_outside(ended) + all_work)
 }
 
-// The forecast goes on from the count, or else from the first kit. This is when that was, or none
-// if there's no count and the line didn't run in any of these stretches.
+// The forecast goes on from the count or a raise, or else from the first kit. This is when that was,
+// or none if there's no count and the line didn't run in any of these stretches.
 pub spec fn first_counted(saved: Day, stretches: [Stretch]) -> Int? {
-  if saved.tally is some(tally) { return second_at(tally.at, saved) }
+  if saved.tally is some(tally) { return mark_of(saved, tally, saved.raises).second }
   first_kit_done(second_at(saved.details.starts, saved), stretches, gap_of(saved))
 }
 
 pub spec fn kits_to_follow(saved: Day) -> Int {
-  max(saved.details.kits - (saved.tally?.packed else 1), 0)
+  tally = saved.tally else return saved.details.kits - 1
+  mark_of(saved, tally, saved.raises).left
+}
+
+// Just this many kits are left at this second.
+pub spec data Mark { second: Int, left: Int }
+
+pub spec fn mark_of(saved: Day, tally: Tally, raises: [Raise]) -> Mark {
+  kits = saved.details.kits
+  counted = Mark { second: second_at(tally.at, saved), left: max(kits - tally.packed, 0) }
+  after_raises(counted, raises, kits, saved.stretches, gap_of(saved))
+}
+
+// If only the kits that a raise added were left by its minute, the line had stood still until then,
+// and goes on from there. A raise doesn't count once all that it added is cut from the plan.
+pub spec fn after_raises(
+  counted: Mark,
+  raises: [Raise],
+  kits: Int,
+  stretches: [Stretch],
+  gap: Gap,
+) -> Mark {
+  claim result == counted or (result.second >= counted.second and result.left > 0)
+
+  last = raises.last() else return counted
+  earlier = after_raises(counted, raises[..raises.size - 1], kits, stretches, gap)
+  raised = Mark { second: last.minute * 60, left: kits - last.kits_before }
+  left = left_at(raised.second, earlier.second, earlier.left, stretches, none, gap)
+  had_run_out = earlier.second <= raised.second and left.parts <= raised.left * left.per_kit
+  if raised.left > 0 and had_run_out { raised } else { earlier }
 }
 
 // The first kit is done as long after the line first runs as its steps then take together.
@@ -119,7 +148,7 @@ pub spec fn is_last_minute(
     and (before < from or left_at(before, from, kits, stretches, latest, gap).parts > 0)
 }
 
-// The kits that are reckoned to be left at this second, or none before the count or the first kit.
+// The kits that are reckoned to be left at this second, or none before `going_from`.
 pub spec fn reckoned_left(second: Int, saved: Day, all_work: Int, latest: Pace?) -> Fraction? {
   opaque
 

@@ -75,6 +75,7 @@ export mutation update(
     saved.stretches.clear()
   }
 
+  if details.kits > saved.details.kits { saved.note_raise() }
   saved.details = details
   history.save(edit db, edit tx, day_id, saved, "changed the day's details")
   details

@@ -27,7 +27,7 @@ pub fn of(saved: Day) -> Progress {
   var stage: Stage = if saved.tally is none {
     :not_yet_run(since(saved))
   } else {
-    with_left(saved.kits_left(), since(saved))
+    counted(saved, stop)
   }
 
   for at in 0..saved.stretches.size {
@@ -79,6 +79,31 @@ fn since(saved: Day) -> Int {
   saved.details.moment_of(saved.tally?.at else saved.details.starts).seconds()
 }
 
+// Where a day that has a count goes on from. That's the last raise by which the line had run out of
+// kits and stood still, or else the count.
+fn counted(saved: Day, stop: Pause) -> Stage {
+  var from = since(saved), kits = saved.kits_left()
+
+  // This follows the line from there, through the stretches before `at`, which end at `reached`.
+  var stage = with_left(kits, from), at = 0, reached = from
+  for raise in saved.raises {
+    (second, added) = (raise.minute * 60, saved.details.kits - raise.kits_before)
+    if added <= 0 or second < from { continue }
+    while reached < second {
+      stage = stage.through(saved.stretches[at], stop)
+      reached = max(reached, saved.stretches[at].until * 60)
+      at += 1
+    }
+
+    if reached != second { panic("raises are in order, and a stretch ends at each") }
+    if stage is :packing(left) and left.whole_kits() > added { continue }
+    (from, kits) = (second, added)
+    stage = with_left(kits, from)
+  }
+
+  with_left(kits, from)
+}
+
 // Goes through the day's stretch at this position.
 fn Stage.after(take self, saved: Day, at: Size, stop: Pause) -> Stage {
   proved require at < saved.stretches.size and is_stage(self, saved, saved.stretches[..at])
@@ -95,11 +120,7 @@ fn Stage.after(take self, saved: Day, at: Size, stop: Pause) -> Stage {
   running = @once_running(stretch.work, saved.details.kits, stop)
   prove is_under_way(running, from, kits_to_follow(saved), saved.stretches[..at], stop.gap())
   spec before = running
-  next = match running {
-    :packing(left) if left.second < until => left.go_on(until, stretch.pace, stop)
-    else => running
-  }
-
+  next = running.through(stretch, stop)
   proof stays_under_way(
     before,
     next,
@@ -110,6 +131,14 @@ fn Stage.after(take self, saved: Day, at: Size, stop: Pause) -> Stage {
   )
   prove first_counted(saved, saved.stretches[..at + 1]) == from
   next
+}
+
+fn Stage.through(take self, stretch: Stretch, stop: Pause) -> Stage {
+  match self {
+    :packing(left) if left.second < stretch.until * 60 =>
+      left.go_on(stretch.until * 60, stretch.pace, stop)
+    else => self
+  }
 }
 
 // The first kit has to pass through every step. The line is then full, so only its pace matters.

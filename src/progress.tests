@@ -371,6 +371,30 @@ test "kits that are added during the break wait for its end" {
   })
 }
 
+// The fractions are at their longest if the line never runs out, since each raise then adds to
+// them.
+test "a finished day's plan can be raised in every minute until it's over" {
+  details = Details {
+    ..chicago_details(),
+    zone: "Pacific/Kiritimati",
+    kits: 1,
+    starts: clock(0, 0),
+  }
+
+  var saved = Day {
+    ..one_table_day(details, 3_600, 1),
+    tally: Tally { packed: 1, at: clock(0, 0) },
+  }
+
+  for minute in 1..3_000 {
+    saved = saved.as_of(details.moment_of(details.starts) + 1m * minute)
+    saved.note_raise()
+    saved.details.kits += 1
+  }
+
+  expect forecast.of(saved)?.finish == 1 + 2_999 * 60
+}
+
 // The first 9 that are added are done at 14:53.
 test "kits that are added later still aren't taken as packed either" {
   play(() => {

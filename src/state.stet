@@ -226,6 +226,9 @@ pub State is saved_state.Stored {
     tables_once = all_saved(before, after, day_rules.has_each_table_once)
     checks.guard_rule("no two tables share an id", tables_once)
 
+    on_record = all_saved(before, after, day_rules.has_raises_on_record)
+    checks.guard_rule("raises follow a count, in order, and a stretch ends at each", on_record)
+
     all_current = all_saved(before, after, day_rules.has_only_current_offers)
     kept_all_current = checks.keeps_rule("every open offer is current", all_current)
     proved require kept_all_current

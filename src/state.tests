@@ -1,7 +1,7 @@
 // These tests break each rule on purpose. The mutations never do, so nothing else would notice if a
 // rule were weakened or removed.
 import time
-import ./day { BreakTimes, Tally, clock, sample_day, step }
+import ./day { BreakTimes, Raise, Tally, clock, sample_day, step }
 import ./line { Step }
 import ./offer { Offer }
 import ./volunteer_offer { VolunteerOffer }
@@ -233,6 +233,20 @@ test "no edit of the day or its line touches the count" {
   if each(true, false) { cleared.details.date.day = 13 } else { cleared.tables[0].volunteers = 9 }
   expect broken_rule("di", day_with_count(), cleared)
     == "no edit of the day or its line touches the count"
+}
+
+test "raises follow a count, in order, and a stretch ends at each" {
+  rule = "raises follow a count, in order, and a stretch ends at each"
+  now = sample_day().details.date.at(clock(10, 0))
+  (was, minute) = (day_with_count().as_of(now - 1m).as_of(now), now.seconds() / 60)
+  (minutes, tally, broken): (List<Int>, Tally?, Text?) = each(
+    ([minute - 1, minute, minute], was.tally, none),
+    ([minute, minute - 1], was.tally, some(rule)),
+    ([minute + 1], was.tally, some(rule)),
+    ([minute], none, some(rule)),
+  )
+  raises = minutes.map(it => Raise { minute: it, kits_before: 100 })
+  expect broken_rule("di", was, Day { ..was, tally, raises }, now: now) == broken
 }
 
 test "a change counts from the minute in which it's made, unless the day starts afresh" {
