@@ -1,12 +1,12 @@
 // What a break does to the finish, in terms of how the line is at each second. None of this file is
 // built.
 import ../share/pace { Pace }
-import ./day { Day, Details, Stretch }
+import ./day { Day, Details, Raise, Stretch }
 import ./forecast_spec {
-  Fraction, Gap, end_of, first_kit_done, gap_of, going_from, is_finish, kits_to_follow, left_at,
-  less_packed, second_at,
+  Fraction, Gap, Mark, after_raises, are_on_record, counted_mark, end_of, first_kit_done, gap_of,
+  going_from, is_finish, kits_to_follow, left_at, less_packed, second_at,
 }
-import ./stretch_lemmas { same_until_end }
+import ./stretch_lemmas { no_kit_is_packed_before_it_is_added, same_once_ended, same_until_end }
 
 // A line that's running. `work` is the seconds of all its steps.
 pub spec data Running { pace: Pace, work: Int }
@@ -15,6 +15,8 @@ pub spec data Running { pace: Pace, work: Int }
 pub proof fn a_break_is_a_stop(minute: Int, paused: Day, stopped: Day, latest: Running) {
   require identical(stopped, Day { ..without_break(paused), stretches: stopped.stretches })
   require has_steps(paused.stretches, latest) and has_steps(stopped.stretches, latest)
+  require are_on_record(paused.raises, paused.stretches)
+  require are_on_record(stopped.raises, stopped.stretches)
   require every second in since(paused)..minute * 60 {
     line_at(second, stopped.stretches, latest)
       == if gap_of(paused).has(second) { none } else { line_at(second, paused.stretches, latest) }
@@ -31,6 +33,7 @@ pub proof fn a_break_is_a_stop(minute: Int, paused: Day, stopped: Day, latest: R
 
 pub proof fn an_early_finish_is_not_delayed(minute: Int, paused: Day, latest: Running) {
   require has_steps(paused.stretches, latest) and minute * 60 <= gap_of(paused).begins
+  require are_on_record(paused.raises, paused.stretches)
   require is_finish(minute, without_break(paused), latest.work, latest.pace)
 
   claim is_finish(minute, paused, latest.work, latest.pace)
@@ -94,18 +97,76 @@ proof fn same_finish(minute: Int, a: Day, b: Day, latest: Running) {
 
   require identical(without_break(a), Day { ..without_break(b), stretches: a.stretches })
   require run_alike(since(a), minute * 60, in_a, in_b, latest)
+  require are_on_record(a.raises, a.stretches) and are_on_record(a.raises, b.stretches)
 
   claim if is_finish(minute, a, latest.work, latest.pace) {
     is_finish(minute, b, latest.work, latest.pace)
   }
 
-  spec from = going_from(a, a.stretches, latest.work)
-  prove since(a) == since(b)
-  if a.tally is none { same_first_kit(minute * 60, since(a), in_a, in_b, latest) }
-  prove since(a) <= from
-  prove if from <= minute * 60 { from == going_from(b, b.stretches, latest.work) }
-  same_left(minute * 60, from, kits_to_follow(a), in_a, in_b, latest)
-  same_left(minute * 60 - 60, from, kits_to_follow(a), in_a, in_b, latest)
+  if is_finish(minute, a, latest.work, latest.pace) {
+    spec from = going_from(a, a.stretches, latest.work)
+    prove since(a) == since(b)
+    if a.tally is some(tally) {
+      prove every at in 0..a.raises.size {
+        a.raises[at].kits_before >= a.details.kits or a.raises[at].minute < minute
+      } by {
+        if a.raises[at].kits_before < a.details.kits {
+          no_kit_is_packed_before_it_is_added(a, at, latest.work, latest.pace)
+        }
+      }
+
+      same_mark(minute, counted_mark(a, tally), a.raises, a.details.kits, in_a, in_b, latest)
+    } else {
+      same_first_kit(minute * 60, since(a), in_a, in_b, latest)
+    }
+
+    prove since(a) <= from and from == going_from(b, b.stretches, latest.work)
+    prove kits_to_follow(a) == kits_to_follow(b)
+    same_left(minute * 60, from, kits_to_follow(a), in_a, in_b, latest)
+    same_left(minute * 60 - 60, from, kits_to_follow(a), in_a, in_b, latest)
+  }
+}
+
+// Lines that run alike have run out of kits at the same raises.
+proof fn same_mark(
+  minute: Int,
+  counted: Mark,
+  raises: [Raise],
+  kits: Int,
+  a: Timeline,
+  b: Timeline,
+  latest: Running,
+) {
+  require run_alike(counted.second, minute * 60, a, b, latest)
+  require are_on_record(raises, a.stretches) and are_on_record(raises, b.stretches)
+  require every it in raises { it.kits_before >= kits or it.minute < minute }
+  claim after_raises(counted, raises, kits, a.stretches, a.gap)
+    == after_raises(counted, raises, kits, b.stretches, b.gap)
+
+  if raises.last() is some(last) {
+    same_mark(minute, counted, raises[..raises.size - 1], kits, a, b, latest)
+    if last.kits_before < kits {
+      spec mark = after_raises(counted, raises[..raises.size - 1], kits, a.stretches, a.gap)
+      spec second = last.minute * 60
+      same_left(second, mark.second, mark.left, a, b, latest)
+      same_once_ended(
+        second, mark.second, mark.left, a.stretches, latest.pace, a.stretches.size, a.gap,
+      )
+      same_once_ended(
+        second, mark.second, mark.left, b.stretches, latest.pace, b.stretches.size, b.gap,
+      )
+      compare_alike(
+        left_on(a, second, mark.second, mark.left, latest),
+        left_on(b, second, mark.second, mark.left, latest),
+        kits - last.kits_before,
+      )
+    }
+  }
+}
+
+proof fn compare_alike(a: Fraction, b: Fraction, kits: Int) {
+  require are_equal(a, b)
+  claim (a.parts <= kits * a.per_kit) == (b.parts <= kits * b.per_kit)
 }
 
 spec fn first_kit_on(line: Timeline, starts: Int, work: Int) -> Int {

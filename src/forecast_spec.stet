@@ -85,8 +85,8 @@ pub spec fn going_from(saved: Day, stretches: [Stretch], all_work: Int) -> Int {
   first_counted(saved, stretches) else (gap_of(saved).first_outside(ended) + all_work)
 }
 
-// The forecast goes on from the count or a raise, or else from the first kit. This is when that was,
-// or none if there's no count and the line didn't run in any of these stretches.
+// The forecast goes on from the count or a raise, or else from the first kit. This is when that
+// was, or none if there's no count and the line didn't run in any of these stretches.
 pub spec fn first_counted(saved: Day, stretches: [Stretch]) -> Int? {
   if saved.tally is some(tally) { return mark_of(saved, tally, saved.raises).second }
   first_kit_done(second_at(saved.details.starts, saved), stretches, gap_of(saved))
@@ -100,10 +100,13 @@ pub spec fn kits_to_follow(saved: Day) -> Int {
 // Just this many kits are left at this second.
 pub spec data Mark { second: Int, left: Int }
 
+pub spec fn counted_mark(saved: Day, tally: Tally) -> Mark {
+  Mark { second: second_at(tally.at, saved), left: max(saved.details.kits - tally.packed, 0) }
+}
+
 pub spec fn mark_of(saved: Day, tally: Tally, raises: [Raise]) -> Mark {
-  kits = saved.details.kits
-  counted = Mark { second: second_at(tally.at, saved), left: max(kits - tally.packed, 0) }
-  after_raises(counted, raises, kits, saved.stretches, gap_of(saved))
+  counted = counted_mark(saved, tally)
+  after_raises(counted, raises, saved.details.kits, saved.stretches, gap_of(saved))
 }
 
 // If only the kits that a raise added were left by its minute, the line had stood still until then,
@@ -116,6 +119,7 @@ pub spec fn after_raises(
   gap: Gap,
 ) -> Mark {
   claim result == counted or (result.second >= counted.second and result.left > 0)
+  claim if stretches.is_empty() { result.left >= counted.left }
 
   last = raises.last() else return counted
   earlier = after_raises(counted, raises[..raises.size - 1], kits, stretches, gap)
@@ -132,6 +136,14 @@ pub spec fn first_kit_done(starts: Int, stretches: [Stretch], gap: Gap) -> Int? 
   if first_kit_done(starts, earlier, gap) is some(second) { return second }
   began = gap.first_outside(end_of(starts, earlier))
   if last.pace is not none and began < last.until * 60 { began + last.work } else { none }
+}
+
+// Whether the raises are in order, with the line on record until each. It's checked on every save.
+pub spec fn are_on_record(raises: [Raise], stretches: [Stretch]) -> Bool {
+  every at in 0..raises.size {
+    (any it in stretches { raises[at].minute <= it.until })
+      and every earlier in 0..at { raises[earlier].minute <= raises[at].minute }
+  }
 }
 
 // Whether this is the first whole minute by which that many kits have followed the one at `from`.

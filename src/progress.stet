@@ -4,11 +4,14 @@ import big { Integer }
 import ../share/pace { Pace }
 import ./day { Day, Stretch }
 import ./forecast_spec {
-  Fraction, Gap, end_of, first_counted, gap_of, going_from, is_finish, is_last_minute,
-  kits_to_follow, left_at, less_packed, second_at,
+  Fraction, Gap, Mark, end_of, first_counted, gap_of, going_from, is_finish, is_last_minute,
+  kits_to_follow, left_at, less_packed, mark_of, second_at,
 }
 import ./pause { Pause }
-import ./stretch_lemmas { finishes_after, lasts_until, runs_out, runs_out_after, same_until_end }
+import ./stretch_lemmas {
+  finishes_after, lasts_until, runs_out, runs_out_after, same_once_ended, same_until_end,
+  stays_packed,
+}
 
 // It's worked out once, and then serves for each line that might carry on from there.
 pub type Progress { pub readonly saved: Day, stage: Stage, stop: Pause }
@@ -82,20 +85,33 @@ fn since(saved: Day) -> Int {
 // Where a day that has a count goes on from. That's the last raise by which the line had run out of
 // kits and stood still, or else the count.
 fn counted(saved: Day, stop: Pause) -> Stage {
+  proved require saved.tally is not none and stop.gap() == gap_of(saved)
+  claim is_stage(result, saved, saved.stretches[..0])
+
   var from = since(saved), kits = saved.kits_left()
 
   // This follows the line from there, through the stretches before `at`, which end at `reached`.
   var stage = with_left(kits, from), at = 0, reached = from
-  for raise in saved.raises {
+  for index, raise in saved.raises {
+    invariant saved.tally is some(tally)
+      and mark_of(saved, tally, saved.raises[..index]) == Mark { second: from, left: kits }
+    invariant kits >= 0 and has_reached(reached, stage, from, kits, saved, at)
+
     (second, added) = (raise.minute * 60, saved.details.kits - raise.kits_before)
     if added <= 0 or second < from { continue }
     while reached < second {
+      invariant has_reached(reached, stage, from, kits, saved, at)
+
+      spec before = stage
       stage = stage.through(saved.stretches[at], stop)
       reached = max(reached, saved.stretches[at].until * 60)
       at += 1
+      proof stays_under_way(before, stage, from, kits, saved.stretches[..at], stop.gap())
     }
 
     if reached != second { panic("raises are in order, and a stretch ends at each") }
+    proof same_once_ended(second, from, kits, saved.stretches, none, at, stop.gap())
+    proof none_left_if_done(stage, from, kits, saved.stretches[..at], stop.gap())
     if stage is :packing(left) and left.whole_kits() > added { continue }
     (from, kits) = (second, added)
     stage = with_left(kits, from)
@@ -176,6 +192,10 @@ fn Packing.go_on(self, until: Int, line_pace: Pace?, stop: Pause) -> Stage {
 }
 
 fn Packing.whole_kits(self) -> Int {
+  claim if @has_some() {
+    (result - 1) * @per_kit.value() < @parts.value() <= result * @per_kit.value()
+  }
+
   @parts.div_rounded(@per_kit, :ceiling)?.to_int() else panic("no more are left than were planned")
 }
 
@@ -221,6 +241,23 @@ spec fn is_under_way(stage: Stage, from: Int, kits: Int, stretches: [Stretch], g
       minute * 60 <= end_of(from, stretches)
         and is_last_minute(minute, from, kits, stretches, none, gap)
     }
+  }
+}
+
+spec fn has_reached(second: Int, stage: Stage, from: Int, kits: Int, saved: Day, at: Int) -> Bool {
+  0 <= at <= saved.stretches.size
+    and second == end_of(from, saved.stretches[..at])
+    and is_under_way(stage, from, kits, saved.stretches[..at], gap_of(saved))
+}
+
+proof fn none_left_if_done(stage: Stage, from: Int, kits: Int, stretches: [Stretch], gap: Gap) {
+  require is_under_way(stage, from, kits, stretches, gap)
+
+  spec end = end_of(from, stretches)
+  claim if stage is :done(_) { left_at(end, from, kits, stretches, none, gap).parts <= 0 }
+
+  if stage is :done(minute) {
+    stays_packed(minute * 60, end, from, kits, stretches, none, gap)
   }
 }
 

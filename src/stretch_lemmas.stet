@@ -1,10 +1,10 @@
 // Lemmas about the kits that are left as one stretch follows another. None of this file is built.
 import ../share/pace { Pace }
-import ./day { Day, Stretch, has_begun }
+import ./day { Day, Raise, Stretch, has_begun }
 import ./forecast { pace_of }
 import ./forecast_spec {
-  Fraction, Gap, end_of, gap_of, going_from, is_finish, is_last_minute, kits_to_follow, left_at,
-  less_packed, reckoned_left, second_at,
+  Fraction, Gap, Mark, after_raises, are_on_record, counted_mark, end_of, gap_of, going_from,
+  is_finish, is_last_minute, kits_to_follow, left_at, less_packed, reckoned_left, second_at,
 }
 
 // Whether this is the first whole minute by which what was left at `second` is packed, at one pace.
@@ -86,6 +86,28 @@ pub proof fn same_until_end(
   }
 }
 
+// Once the first `count` stretches have ended, nothing after them changes what was left before.
+pub proof fn same_once_ended(
+  second: Int,
+  from: Int,
+  kits: Int,
+  stretches: [Stretch],
+  latest: Pace?,
+  count: Int,
+  gap: Gap,
+) {
+  require 0 <= count <= stretches.size and second <= end_of(from, stretches[..count])
+  claim second <= end_of(from, stretches)
+  claim left_at(second, from, kits, stretches, latest, gap)
+    == left_at(second, from, kits, stretches[..count], none, gap)
+
+  if count < stretches.size {
+    spec earlier = stretches[..stretches.size - 1]
+    same_once_ended(second, from, kits, earlier, stretches[stretches.size - 1].pace, count, gap)
+    same_until_end(second, from, kits, stretches, latest, gap)
+  }
+}
+
 // A line that has never changed takes at least its pace for each kit, even the first.
 pub proof fn takes_its_time(minute: Int, saved: Day, work: Int, going: Pace) {
   require saved.stretches.is_empty()
@@ -113,6 +135,7 @@ pub proof fn no_change_rewrites_the_past(
 ) {
   require saved.details.zone is not none and has_begun(saved.details.date, now)
   require second <= now.seconds().floor_div(60) * 60
+    and are_on_record(saved.raises, saved.stretches)
 
   spec old_work = saved.tables.sum(table => table.work())
 
@@ -122,6 +145,17 @@ pub proof fn no_change_rewrites_the_past(
     == reckoned_left(second, saved, old_work, pace_of(saved.tables))
 
   spec stretches = saved.as_of(now).stretches
+  if saved.tally is some(tally) {
+    same_raises(
+      counted_mark(saved, tally),
+      saved.raises,
+      saved.details.kits,
+      stretches,
+      saved.stretches.size,
+      gap_of(saved),
+    )
+  }
+
   spec from = going_from(saved, stretches, work)
   same_until_end(second, from, kits_to_follow(saved), stretches, latest, gap_of(saved))
   same_until_end(
@@ -132,6 +166,84 @@ pub proof fn no_change_rewrites_the_past(
     pace_of(saved.tables),
     gap_of(saved),
   )
+}
+
+proof fn same_raises(
+  counted: Mark,
+  raises: [Raise],
+  kits: Int,
+  stretches: [Stretch],
+  count: Int,
+  gap: Gap,
+) {
+  require 0 <= count <= stretches.size and are_on_record(raises, stretches[..count])
+  claim after_raises(counted, raises, kits, stretches, gap)
+    == after_raises(counted, raises, kits, stretches[..count], gap)
+
+  if raises.last() is some(last) {
+    spec earlier = after_raises(counted, raises[..raises.size - 1], kits, stretches, gap)
+    same_raises(counted, raises[..raises.size - 1], kits, stretches, count, gap)
+    same_once_ended(last.minute * 60, earlier.second, earlier.left, stretches, none, count, gap)
+  }
+}
+
+// When a raise's minute begins, all the kits that it added are still to be packed, whatever has
+// happened to the line, the break or the plan since.
+pub proof fn no_kit_is_packed_before_it_is_added(saved: Day, at: Size, work: Int, going: Pace) {
+  require saved.tally is not none and are_on_record(saved.raises, saved.stretches)
+  require at < saved.raises.size and saved.raises[at].kits_before < saved.details.kits
+
+  spec raise = saved.raises[at]
+  spec second = raise.minute * 60
+  claim if reckoned_left(second, saved, work, going) is some(left) {
+    left.parts >= (saved.details.kits - raise.kits_before) * left.per_kit
+  }
+
+  claim every minute: Int {
+    not is_finish(minute, saved, work, going) or minute > raise.minute
+  }
+
+  spec from = going_from(saved, saved.stretches, work)
+  spec kits = kits_to_follow(saved)
+  spec gap = gap_of(saved)
+  if saved.tally is some(tally) {
+    keeps_added_kits(
+      counted_mark(saved, tally),
+      saved.raises,
+      at,
+      saved.details.kits,
+      saved.stretches,
+      gap,
+    )
+  }
+
+  same_once_ended(second, from, kits, saved.stretches, going, saved.stretches.size, gap)
+  prove every minute: Int {
+    minute > raise.minute or not is_last_minute(minute, from, kits, saved.stretches, going, gap)
+  } by {
+    stays_packed(minute * 60, second, from, kits, saved.stretches, going, gap)
+  }
+}
+
+proof fn keeps_added_kits(
+  counted: Mark,
+  raises: [Raise],
+  at: Size,
+  kits: Int,
+  stretches: [Stretch],
+  gap: Gap,
+) {
+  require are_on_record(raises, stretches) and at < raises.size and raises[at].kits_before < kits
+
+  spec mark = after_raises(counted, raises, kits, stretches, gap)
+  spec second = raises[at].minute * 60
+  spec left = left_at(second, mark.second, mark.left, stretches, none, gap)
+  claim second < mark.second
+    or (left.parts > 0 and left.parts >= (kits - raises[at].kits_before) * left.per_kit)
+
+  if at < raises.size - 1 {
+    keeps_added_kits(counted, raises[..raises.size - 1], at, kits, stretches, gap)
+  }
 }
 
 // Two forecasts that are right for the same line have the same finish.
@@ -203,7 +315,7 @@ proof fn clears_as_much(parts: Int, effort: Int, fast: Pace, slow: Pace) {
   }
 }
 
-proof fn stays_packed(
+pub proof fn stays_packed(
   second: Int,
   later: Int,
   from: Int,

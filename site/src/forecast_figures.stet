@@ -12,7 +12,9 @@ pub view ForecastFigures(shown: Board) {
           if shown.kits_left == 0 { "Finished" } else { "Predicted finish" }
         </dt>
         <dd>{wording.clock(finish)}</dd>
-        <dd class={if spare < 0 { "danger" } else { "success" }}>{wording.margin(spare)}</dd>
+        <dd class={if spare < 0 { "danger" } else { "success" }}>
+          {wording.margin(spare)}
+        </dd>
       </div>
       if shown.forecast is some(predicted) { <LineFigures shown={shown} predicted={predicted}/> }
     </dl>
