@@ -8,6 +8,8 @@ Each day has a time zone, and a change to its line counts from the minute in whi
 
 A day can have one break, such as lunch, among its details. The forecast stops the line for it, so nobody has to change a headcount. If it runs long, a coordinator can move its end afterward.
 
+If the plan is raised once every kit is counted, the line is taken to have stood still until that minute, so the added kits are begun then. That lasts until the count is replaced or cleared.
+
     ADMIN_EMAIL=you@example.com ADMIN_PASSWORD=a-long-password stet run --watch
 
 Open http://127.0.0.1:8081, sign in with those, and press **Plan a day**, which offers a sample kit. To try an offer by yourself, make yourself the captain of two tables. The server also starts with no settings, but then nobody is a coordinator. It needs Node 22.15 or later.
@@ -16,7 +18,7 @@ Anyone can join as a volunteer, with a code that's mailed to them, and `stet run
 
 ## What's proved, and what's tested
 
-The proofs are about the server: what it saves, and what it sends to a screen. All that the page makes of that is only tested. They trust Stet's libraries for storing rows, for time zones and for who is signed in, and say nothing of a call that panics. Some assume that a line always has a step, which is tested, or that no two tables share an id, which is checked on every save.
+The proofs are about the server: what it saves, and what it sends to a screen. All that the page makes of that is only tested. They trust Stet's libraries for storing rows, for time zones and for who is signed in, and say nothing of a call that panics. Some assume that a line always has a step, which is tested, or what's under "Only checked" below.
 
 ### Proved of every change
 
@@ -32,6 +34,7 @@ These are also checked on every save (src/state.stet).
 - The count of kits is never above the plan or before the start. If an earlier release left it so, it can stay until the count or the details are changed.
 - A count is for a time that has come in the day's zone, or anywhere if it has none. Editing the day or its line never changes or clears it, and a day that has one keeps its date and zone.
 - On a day with a zone, changing the line doesn't change how many kits are reckoned before that minute (src/stretch_lemmas.stet). A new date or zone starts afresh.
+- Once a count has finished a day that has a zone, each raise of its plan is noted, as of no earlier than its minute. Those notes stay until the count changes, and then go.
 - A day that's over isn't edited. A day's history is only added to, until the day is deleted.
 
 ### Proved of what the page asks for
@@ -42,7 +45,7 @@ These are also checked on every save (src/state.stet).
 - Apart from the checks on a save, only src/access.stet can open a saved day or its history.
 
 **Planning**
-- A new day has one step for each line of the list that isn't blank, in that order. Reading a line's name and seconds, and where a table ends, are only tested.
+- A new day has one step for each line of the list that isn't blank, in that order. That a step has just the seconds after its line's last comma or tab is only tested, on drawn lines, as are its name and where a table ends.
 - A break is only saved if it begins after the start, and ends after it begins and before "Finish by".
 - An added step has the name and seconds that were given. It goes just before the step that was chosen. If none was, it goes at the table's end, provided that's still where the page showed it.
 
@@ -58,6 +61,7 @@ These are also checked on every save (src/state.stet).
 - The finish is exactly the minute that NOTES.md describes, and the list of days has the same one. There's a forecast unless a table has steps and nobody to do them.
 - The screen and the list are told that a day is finished just while every kit is counted.
 - Both are sent the minutes that really pass between the finish and "Finish by", even when the clocks change. For a finished day, that's from its count.
+- While the count that finished a day stands, all the kits that a noted raise added are still to be packed when its minute begins, and the finish is after that (src/stretch_lemmas.stet).
 - A break delays every finish just as stopping the line for those minutes would, and doesn't delay a day that's done by then (src/break_lemmas.stet). As in any stop, a first kit that's already on its way isn't held up.
 
 **Advice** (src/advice_spec.stet)
@@ -78,6 +82,7 @@ These are also checked on every save (src/state.stet).
 
 These are checked on every save, and when a new release starts:
 - no two tables share an id;
+- a day's noted raises follow a count and are in order, with its line on record until each;
 - a table's offers of volunteers go to different tables, and don't exceed its headcount.
 
 ### Only tested
@@ -85,6 +90,7 @@ These are checked on every save, and when a new release starts:
 - when a date begins, when a time has come and when a day is over, which the rules above rely on;
 - the number of kits that a screen says are reckoned to be packed, which also decides when the needs and the seating go;
 - that "Even out the work" and the two buttons beside it give the most even split (against trying every split);
+- that a raise is noted as of no later than its minute, and not at all on a day with no zone;
 - that a line is balanced, or else its fastest split (against trying every split), the way to it and the finish that it promises;
 - that the seating moves the fewest people and takes them in turn (against trying every seating), who goes where, and that the one that's applied is the one that was shown;
 - that entering the needed headcounts one by one gives that forecast, and the total and the number short or spare;
@@ -96,7 +102,7 @@ These are checked on every save, and when a new release starts:
 - accounts, roles and who may see an email address, and what the history says and who is told;
 - that other fair requests succeed, and save what was asked for.
 
-The scenes include stale screens, races, lost replies, crashes and strangers. One makes changes of every kind at drawn times, and compares each finish with that of the day acted out second by second. Another test compares drawn breaks with emptying a table for those minutes.
+The scenes include stale screens, races, lost replies, crashes and strangers. Two make changes of every kind at drawn times, one of them on a finished day, and compare each finish with that of the day acted out second by second. Another test compares drawn breaks with emptying a table for those minutes.
 
     stet prove --thorough
     stet test --thorough --scripts    # needs Chromium, and Python for the largest line
@@ -114,7 +120,7 @@ The page uses Stet's dialogs, menus, toasts, combobox and data table. It leaves 
 ## Putting it online
 Stet's pages are experimental, and `stet doc KNOWN.pages` lists their known bugs.
 
-The time zones are built into the server, so it needs a newer build if a country changes its clocks. A release from before breaks won't start on this one's data, so take a backup before you upgrade from one.
+The time zones are built into the server, so it needs a newer build if a country changes its clocks. An earlier release won't start once this one has saved a raise of a finished day's plan, or a break if it's from before those. So take a backup before you upgrade.
 
 For a hosting service, run `stet release --verify --target x86_64-linux-gnu` and then `stet deploy docker`, which adds a Dockerfile and out/backup. Ship everything in out/, and give it these settings. `stet doc DEPLOY BACKUPS` has the rest.
 - HOST=0.0.0.0 serves other machines, and PORT is 8080 by default. HOSTS lists the names that people call it by, separated by commas, such as notes.example.com or a router's nas.lan or nas.fritz.box. The server refuses any other, apart from an address or a local name such as localhost.

@@ -1,7 +1,7 @@
 // The tests behind the rules in state.stet. Most compare a day before a change with the same day
 // after it.
 import server/members { Members }
-import ./day { Day }
+import ./day { Day, has_begun }
 import ./line { Step, Table, all_steps }
 import ./step_order { are_in_same_order, are_once_each, ids_in, replace_none, steps_in }
 
@@ -141,6 +141,23 @@ pub fn keeps_the_past(before: Day, after: Day, now: Moment) -> Bool {
   }
 
   after.as_of(now).stretches == before.as_of(now).stretches
+}
+
+// Once a count has finished the day, each raise of its plan is noted, for just as long as that
+// count stands. No other day has any.
+pub fn notes_each_raise(before: Day, after: Day, now: Moment) -> Bool {
+  if before.tally != after.tally { return after.raises.is_empty() }
+  tally = after.tally else return true
+  was_finished = tally.packed >= before.details.kits or not before.raises.is_empty()
+  if not was_finished or after.details.kits <= before.details.kits {
+    return after.raises == before.raises
+  }
+
+  if after.details.zone is none or not has_begun(after.details.date, now) { return true }
+  raise = after.raises.last() else return false
+  after.raises == before.raises + [raise]
+    and raise.minute >= now.seconds().floor_div(60)
+    and raise.kits_before == max(before.details.kits, tally.packed)
 }
 
 // The forecast follows the stretches from one raise to the next, starting at the count.

@@ -210,6 +210,11 @@ pub State is saved_state.Stored {
     kept_same_past = tx.keeps_rule("a change counts from the minute in which it's made", same_past)
     proved require kept_same_past
 
+    all_noted =
+      all_edits(before, after, (was, is_now) => day_rules.notes_each_raise(was, is_now, now))
+    kept_all_noted = tx.keeps_rule("each raise of a finished day's plan is noted", all_noted)
+    proved require kept_all_noted
+
     only_added = history.all_changes(
       before.history,
       (key, old_event, _) => old_event is none or not days.has(key.0),

@@ -235,6 +235,28 @@ test "no edit of the day or its line touches the count" {
     == "no edit of the day or its line touches the count"
 }
 
+test "each raise of a finished day's plan is noted, for as long as the count stands" {
+  rule = "each raise of a finished day's plan is noted"
+  now = sample_day().details.date.at(clock(10, 0))
+  (was, minute) = (day_with_count(601).as_of(now - 1m).as_of(now), now.seconds() / 60)
+  var raised = copy was
+  raised.details.kits = 700
+  expect broken_rule("di", was, raised, now: now) == rule
+  for wrong in [
+    Raise { minute: minute - 1, kits_before: 601 },
+    Raise { minute, kits_before: 602 },
+  ] {
+    expect broken_rule("di", was, Day { ..raised, raises: [wrong] }, now: now) == rule
+  }
+
+  raised.raises = [Raise { minute, kits_before: 601 }]
+  expect broken_rule("di", was, raised, now: now) is none
+  expect broken_rule("di", raised, Day { ..raised, raises: [] }, now: now) == rule
+  recounted = Day { ..raised, tally: day_with_count(650).tally }
+  expect broken_rule("di", raised, recounted, now: now) == rule
+  expect broken_rule("di", raised, Day { ..recounted, raises: [] }, now: now) is none
+}
+
 test "raises follow a count, in order, and a stretch ends at each" {
   rule = "raises follow a count, in order, and a stretch ends at each"
   now = sample_day().details.date.at(clock(10, 0))
@@ -246,7 +268,8 @@ test "raises follow a count, in order, and a stretch ends at each" {
     ([minute], none, some(rule)),
   )
   raises = minutes.map(it => Raise { minute: it, kits_before: 100 })
-  expect broken_rule("di", was, Day { ..was, tally, raises }, now: now) == broken
+  raised = Day { ..was, tally, raises }
+  expect broken_rule("di", raised, Day { ..raised, next_id: 21 }, now: now) == broken
 }
 
 test "a change counts from the minute in which it's made, unless the day starts afresh" {
