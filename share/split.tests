@@ -1,7 +1,7 @@
 type Short = Int where 1 <= it <= 12
-type Few = Int where 0 <= it <= 4
+type ZeroToFour = Int where 0 <= it <= 4
 type Steps = List<Short> where it.size <= 6
-type Headcounts = List<Few> where it.size <= 3
+type Headcounts = List<ZeroToFour> where it.size <= 3
 
 pub fn every_split(step_count: Int, table_count: Int) -> List<List<Int>> {
   if table_count == 1 { return [[step_count]] }
@@ -39,7 +39,10 @@ test "no split is faster, or as fast and nearer" (steps: Steps, few: Headcounts,
     == splits.map(ends => score(ends, seconds, headcounts, start)).min()
 }
 
-test "an even split leaves no table empty if there are enough steps" (steps: Steps, few: Few) {
+test "an even split leaves no table empty if there are enough steps" (
+  steps: Steps,
+  few: ZeroToFour,
+) {
   seconds = steps.map(it => Int(it)) + [5]
   ends = [0] + even(seconds, min(few + 1, seconds.size))
   for at in 1..ends.size { expect ends[at - 1] < ends[at] }

@@ -4,11 +4,11 @@ import server/access_test { Customer }
 import server/scenarios { TestClient, anonymous }
 import server/two_worlds
 import ./account { joined, signed_in }
-import ./day { Tally, clock, step, with_break }
+import ./day { Tally }
 import ./handover { Handover }
 import ./main { play }
 import ./people { id_of, invited }
-import ./planning { sample_plan }
+import ./samples { clock, sample_plan, step, with_break }
 import ./tables { TableSettings }
 import ./board
 import ./offers { Question }
@@ -17,6 +17,7 @@ import ./steps
 import ./counts
 import ./days
 import ./volunteer_offers { VolunteerQuestion, terms_of }
+import ./planning
 
 // This fails if a user can see or change what's another's, or use what's only for staff. It finds
 // each export by itself, so keep it when you replace the example. If the app is meant to share

@@ -7,7 +7,6 @@ import ./advice_spec {
 }
 import ./forecast { Forecast }
 import ./handover { Handover }
-import ./line
 import ./progress { Progress }
 import ./route { Route }
 

@@ -1,26 +1,10 @@
 import test_tabs { css }
 import server/scenarios
 import ./counts { counted_crew }
-import ./day { Day, Details, sample_details, step }
-import ./line { Table }
+import ./day { Day, Details }
 import ./main { play }
-import ./progress { chicago_crew, chicago_details, wait_until }
-
-pub type Few = Int where 1 <= it <= 4
-pub type Short = Int where 1 <= it <= 12
-pub data SmallTable { volunteers: Few, seconds: List<Short> } where seconds.size <= 3
-pub type SmallLine = List<SmallTable> where 1 <= it.size <= 4
-
-pub fn day_of(tables: [SmallTable]) -> Day {
-  var made = Day { details: sample_details() }
-  for at, small in tables {
-    var table = Table { id: made.new_id(), name: "Table {at + 1}", volunteers: small.volunteers }
-    for seconds in small.seconds { table.steps.push(step(made.new_id(), seconds)) }
-    made.tables.push(table)
-  }
-
-  made
-}
+import ./progress { chicago_crew, wait_until }
+import ./samples { SmallLine, SmallTable, chicago_details, day_of }
 
 // Paces here are in sixtieths of a second, which is exact for up to five volunteers.
 fn plain_best(saved: Day) -> Int {

@@ -6,8 +6,9 @@ import ./counts { counted_crew, set_headcount_as }
 import ./main { play }
 import ./offers { hand_on, set_disabled }
 import ./people { invited }
-import ./planning { sample_plan }
+import ./samples { sample_plan }
 import ./tables { TableSettings }
+import ./planning
 
 with scenarios
 

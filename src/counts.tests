@@ -3,10 +3,11 @@ import test_tabs { css }
 import server/scenarios { TestClient }
 import ./account { joined, sign_in_by_form }
 import ./board { Crew, crew_for, new_crew }
-import ./day { Details, clock, sample_day, sample_details }
+import ./day { Details }
 import ./main { old_day_id, play, play_with_old_day }
 import ./offers
 import ./planning
+import ./samples { clock, sample_day, sample_details }
 
 with scenarios
 

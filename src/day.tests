@@ -1,45 +1,5 @@
 import time
-import ./line { Step }
-
-// Ann's table has steps 11 and 12, Bo's has 13 and 14, and Cy's has 15.
-pub fn sample_day() -> Day {
-  Day {
-    details: sample_details(),
-    tables: [
-      staffed(1, "ann", 2, [step(11, 20), step(12, 10)]),
-      staffed(2, "bo", 3, [step(13, 15), step(14, 45)]),
-      staffed(3, "cy", 4, [step(15, 24)]),
-    ],
-    next_id: 20,
-  }
-}
-
-// Scenes start on March 1, 2027, which is five days before this.
-pub fn sample_details() -> Details {
-  Details {
-    title: "Spring kits",
-    place: "Eastside gym",
-    date: time.Date { year: 2027, month: 3, day: 6 },
-    kits: 601,
-    starts: clock(9, 0),
-    ends: clock(12, 0),
-    zone: "UTC",
-  }
-}
-
-pub fn clock(hour: Int, minute: Int) -> time.TimeOfDay {
-  time.TimeOfDay { hour, minute, second: 0, ms: 0 }
-}
-
-pub fn with_break(details: Details, begins: time.TimeOfDay, ends: time.TimeOfDay) -> Details {
-  Details { ..details, break_times: BreakTimes { begins, ends } }
-}
-
-pub fn step(id: Int, seconds: Int) -> Step { Step { id, name: "Step {id}", seconds } }
-
-fn staffed(id: Int, captain: Str, volunteers: Int, steps: List<Step>) -> Table {
-  Table { id, name: "Table {id}", captain_id: Text(captain), volunteers, steps }
-}
+import ./samples { clock, sample_details }
 
 test "a day lasts from midnight in the first time zone to midnight in the last" {
   date = sample_details().date

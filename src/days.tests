@@ -4,10 +4,10 @@ import server/scenarios { anonymous, wait }
 import ./account { join_by_form }
 import ./board { Crew }
 import ./counts { counted_crew, set_headcount_as }
-import ./day { clock }
 import ./main { play }
 import ./offers { offer_as }
-import ./progress { chicago_crew, chicago_details, count_kits }
+import ./progress { chicago_crew, count_kits }
+import ./samples { chicago_details, clock }
 
 test "a newcomer is told why they have no day, and a visitor gets no list"
     with scenarios, test_tabs {

@@ -1,4 +1,5 @@
-import ./day { Tally, clock, sample_day }
+import ./day { Tally }
+import ./samples { OneToNine, clock, sample_day }
 
 // The loads are 15, 20 and 6 seconds. The first kit takes 114, and 600 more take 12,000.
 test "the sample day finishes at 12:21:54, which is rounded up" {
@@ -61,9 +62,12 @@ fn acted_out(saved: Day, line_pace: Pace) -> Int {
   done.ceil_div(parts * 60)
 }
 
-type Few = Int where 1 <= it <= 9
-
-test "volunteers who act out the day finish when it's predicted" (a: Few, b: Few, c: Few, n: Few) {
+test "volunteers who act out the day finish when it's predicted" (
+  a: OneToNine,
+  b: OneToNine,
+  c: OneToNine,
+  n: OneToNine,
+) {
   var saved = sample_day()
   for at, volunteers in [a, b, c] { saved.tables[at].volunteers = volunteers }
   saved.details.kits = n * n

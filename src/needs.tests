@@ -3,14 +3,14 @@ import test_tabs { BrowserTab, css }
 import time
 import server/scenarios { wait }
 import ./account { signed_in }
-import ./advice { Few, SmallLine, day_of }
 import ./board { Crew, crew_for }
 import ./counts { set_headcount_as }
-import ./day { Details, Tally, clock, sample_day }
+import ./day { Details, Tally }
 import ./forecast
 import ./main { old_day_id, play, play_with_old_day }
 import ./planning { NewDay }
-import ./progress { chicago_details, count_kits, finish_of, one_table_day, wait_until }
+import ./progress { count_kits, finish_of, wait_until }
+import ./samples { OneToFour, SmallLine, chicago_details, clock, day_of, one_table_day, sample_day }
 
 with scenarios
 
@@ -132,7 +132,7 @@ test "the needed headcounts finish in time, and one fewer at any table doesn't" 
   tables: SmallLine,
   kits: SomeKits,
   minute: Minute,
-  count: Few?,
+  count: OneToFour?,
 ) {
   var saved = day_of(tables)
   if saved.tables.all(table => table.steps.is_empty()) { return }  // The app keeps one step.

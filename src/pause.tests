@@ -2,16 +2,15 @@ import test_tabs { css }
 import server/scenarios { kill, start }
 import ./board { Crew, crew_for }
 import ./counts { set_headcount_as }
-import ./day { Day, Tally, clock, step, with_break }
+import ./day { Day, Tally }
 import ./days
 import ./forecast
-import ./line { Table }
 import ./main { old_day_id, play, play_with_old_day }
 import ./needs { enter_headcounts }
 import ./offers { accept_as, newest_question, offer_as }
-import ./progress {
-  chicago_crew, chicago_details, count_kits, edit_details, finish_of, lunch_details, one_table_day,
-  wait_until,
+import ./progress { chicago_crew, count_kits, edit_details, finish_of, wait_until }
+import ./samples {
+  ZeroToThree, chicago_day, chicago_details, clock, lunch_details, one_table_day, with_break,
 }
 import ./volunteer_offers { send_as }
 
@@ -154,11 +153,7 @@ test "the needs allow for the break" {
 }
 
 test "a day from an earlier release has no break, and can be given one without a zone" {
-  tables = [
-    Table { id: 1, name: "Table 1", volunteers: 3, steps: [step(2, 20), step(3, 40)] },
-    Table { id: 4, name: "Table 2", volunteers: 2, steps: [step(5, 20)] },
-  ]
-  play_with_old_day(Day { details: chicago_details(), tables, next_id: 6 }, () => {
+  play_with_old_day(chicago_day(), () => {
     crew = crew_for(old_day_id)
     expect crew.board().details.break_times is none
     expect_finish(crew, 14, 2)
@@ -191,7 +186,6 @@ test "a break's times count from the beginning of their minutes" {
 // ## Any break, against stopping the line by hand
 
 type Minute = Int where 0 <= it <= 20
-type Few = Int where 0 <= it <= 3
 type StepSeconds = Int where 1 <= it <= 200
 type SomeKits = Int where 1 <= it <= 30
 
@@ -200,8 +194,8 @@ test "a break gives the finish that emptying a table for those minutes does" (
   kits: SomeKits,
   begins: Minute,
   length: Minute,
-  changes: List<(Minute, Few, StepSeconds)>,
-  count: (Minute, Few)?,
+  changes: List<(Minute, ZeroToThree, StepSeconds)>,
+  count: (Minute, ZeroToThree)?,
 ) {
   (from, until) = (begins + 1, begins + length + 2)
   var paused = one_table_day(Details { ..chicago_details(), kits }, 40, 1)

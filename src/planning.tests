@@ -3,20 +3,12 @@ import time
 import server/scenarios { anonymous, kill, start, wait }
 import ./account { joined, sign_in_by_form, signed_in }
 import ./board { crew_for, new_crew }
-import ./day { clock, sample_day, sample_details, with_break }
 import ./main { old_day_id, play, play_with_old_day }
 import ./days
-import ./progress { chicago_crew, edit_details, lunch_details }
+import ./progress { chicago_crew, edit_details }
+import ./samples { clock, lunch_details, sample_day, sample_details, sample_plan, with_break }
 
 with scenarios
-
-// The first table has 30 seconds of work, the second 60 and the third 24.
-pub fn sample_plan() -> NewDay {
-  NewDay {
-    details: sample_details(),
-    steps: "Fold, 20\nLine, 10\n\nSoap, 15\nNote, 45\n\nSeal, 24",
-  }
-}
 
 fn fill_in_details(tab: BrowserTab) {
   tab.type("Name of the day", "Spring kits")

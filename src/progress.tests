@@ -5,32 +5,20 @@ import server/scenarios { checkpoint, kill, start, wait }
 import ./account { signed_in }
 import ./board { Board, Crew, ShownTable, crew_for }
 import ./counts { set_headcount_as }
-import ./day { Details, Tally, clock, step, with_break }
+import ./day { Details, Tally }
 import ./forecast
-import ./line { Table }
 import ./main { old_day_id, play, play_with_old_day }
 import ./needs { enter_headcounts, needs_on }
 import ./offers { accept_as, newest_question, offer_as }
 import ./planning { NewDay }
+import ./samples {
+  ZeroToFour, chicago_day, chicago_details, clock, lunch_details, one_table_day, with_break,
+}
 import ./seating { applying }
 import ./steps { StepSettings }
 import ./volunteer_offers { accepting, send_as }
 
 with scenarios
-
-pub fn chicago_details() -> Details {
-  Details {
-    title: "Care kits",
-    place: "",
-    date: time.Date { year: 2027, month: 3, day: 1 },
-    kits: 901,
-    starts: clock(9, 0),
-    ends: clock(15, 0),
-    zone: "America/Chicago",
-  }
-}
-
-pub fn lunch_details() -> Details { with_break(chicago_details(), clock(12, 0), clock(12, 45)) }
 
 // The pace is 20 seconds, the first kit is done at 9:01:20, and the finish is 14:02.
 pub fn chicago_crew(
@@ -186,22 +174,13 @@ test "a day that was counted early stays finished when everyone leaves" with tes
 }
 
 test "on a day from an earlier release, a change still counts from the start" {
-  tables = [
-    Table { id: 1, name: "Table 1", volunteers: 3, steps: [step(2, 20), step(3, 40)] },
-    Table { id: 4, name: "Table 2", volunteers: 2, steps: [step(5, 20)] },
-  ]
-  play_with_old_day(Day { details: chicago_details(), tables, next_id: 6 }, () => {
+  play_with_old_day(chicago_day(), () => {
     crew = crew_for(old_day_id)
     wait_until(each(8, 13, 15), 0)
     expect finish_of(crew) == "14:02"
     set_headcount_as(crew.ann, crew, 0, 4)
     expect finish_of(crew) == "12:47"
   })
-}
-
-// One table has one step of this many seconds.
-pub fn one_table_day(details: Details, seconds: Int, volunteers: Int) -> Day {
-  Day { details, tables: [Table { id: 1, name: "Table 1", volunteers, steps: [step(2, seconds)] }] }
 }
 
 // A third of a kit and then two thirds make a whole one, just as the line stops for an hour.
@@ -413,23 +392,22 @@ test "kits that are added later still aren't taken as packed either" {
 
 // ## Any day, against one that's acted out second by second
 
-type Few = Int where 0 <= it <= 4
 type Minutes = Int where 0 <= it <= 70
 type Second = Int where 0 <= it <= 50
 
 type Deed =
-  | headcount(is_first: Bool, volunteers: Few)
+  | headcount(is_first: Bool, volunteers: ZeroToFour)
   | hand_over(is_first: Bool)
-  | send(is_first: Bool, count: Few)
+  | send(is_first: Bool, count: ZeroToFour)
   | apply_seating
   | enter_needs
   | add_step(is_first: Bool)
-  | correct_step(Few)
+  | correct_step(ZeroToFour)
   | remove_step
   | move_start(Minutes)
   | set_break(from_now: Minutes, length: Minutes)
   | remove_break
-  | count(hundreds: Few, ago: Minutes)
+  | count(hundreds: ZeroToFour, ago: Minutes)
   | count_all(ago: Minutes)
   | clear_count
   | set_plan(beyond_count: Minutes)

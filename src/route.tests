@@ -1,13 +1,13 @@
 import test_tabs { css }
 import server/scenarios
-import ./advice { SmallLine, SmallTable, day_of }
 import ./counts { counted_crew }
-import ./day
 import ./main { play }
 import ./offers { accept_as, hand_on, newest_question }
+import ./samples { OneToTwelve, SmallLine, SmallTable, day_of, step }
+import ./advice
 
 fn alone(seconds: List<Int>) -> SmallTable {
-  SmallTable { volunteers: 1, seconds: seconds.map(it => advice.Short(it)) }
+  SmallTable { volunteers: 1, seconds: seconds.map(it => OneToTwelve(it)) }
 }
 
 test "a chain of handovers can help where no single one does" {
@@ -38,7 +38,7 @@ test "whoever keeps making the first handover reaches the promised pace" (tables
 
 test "the longest route is listed only in part" {
   var saved = day_of(List.filled(30, alone([])))
-  saved.tables[0].steps = List.filled_by(100, at => day.step(100 + at, 3_600))
+  saved.tables[0].steps = List.filled_by(100, at => step(100 + at, 3_600))
   saved.tables[29].volunteers = 500
   found = to_balance(progress.of(saved))
   expect found.length == 2_900 and found.first_handovers.size == 5

@@ -5,12 +5,12 @@ import server/scenarios { becomes_true, kill, start, wait }
 import ./account { signed_in }
 import ./board { Crew, crew_for }
 import ./counts { counted_crew, set_headcount_as }
-import ./day { clock }
 import ./main { play }
 import ./needs { enter_headcounts, late_crew, needs_on }
 import ./offers { offer_as }
 import ./planning { NewDay }
-import ./progress { chicago_details, count_kits, finish_of, wait_until }
+import ./progress { count_kits, finish_of, wait_until }
+import ./samples { chicago_details, clock }
 import ./steps { StepSettings }
 import ./tables { TableSettings }
 

@@ -1,9 +1,10 @@
 // These tests break each rule on purpose. The mutations never do, so nothing else would notice if a
 // rule were weakened or removed.
 import time
-import ./day { BreakTimes, Raise, Tally, clock, sample_day, step }
+import ./day { BreakTimes, Raise, Tally }
 import ./line { Step }
 import ./offer { Offer }
+import ./samples { clock, sample_day, step }
 import ./volunteer_offer { VolunteerOffer }
 
 // Returns the name of a rule that this change breaks. Di is a coordinator.

@@ -4,8 +4,9 @@ import ./board { Crew }
 import ./counts { counted_crew }
 import ./main { play }
 import ./offers { accept_as, hand_on, layout, newest_question, no_longer_current, offer_as }
-import ./planning { sample_plan }
 import ./account
+import ./samples { sample_plan }
+import ./planning
 
 with scenarios
 
