@@ -4,6 +4,7 @@ import server/access_test { Customer }
 import server/scenarios { TestClient, anonymous }
 import server/two_worlds
 import ./account { joined, signed_in }
+import ./crew { volunteer_terms_of }
 import ./day { Tally }
 import ./handover { Handover }
 import ./main { play }
@@ -16,7 +17,7 @@ import ./seating { Transfer }
 import ./steps
 import ./counts
 import ./days
-import ./volunteer_offers { VolunteerQuestion, terms_of }
+import ./volunteer_offers { VolunteerQuestion }
 import ./planning
 
 // This fails if a user can see or change what's another's, or use what's only for staff. It finds
@@ -165,6 +166,7 @@ fn offer_volunteers(captain: TestClient, day_id: Str) {
 
 fn offer_one(captain: TestClient, day_id: Str) -> VolunteerQuestion {
   tables = captain.send(Server.board.show(day_id)).tables
-  captain.send(Server.volunteer_offers.make(day_id, Seen.of(terms_of(tables[0], tables[1], 1))))
+  terms = volunteer_terms_of(tables[0], tables[1], 1)
+  captain.send(Server.volunteer_offers.make(day_id, Seen.of(terms)))
   copy captain.send(Server.board.show(day_id)).volunteer_offers[0].question
 }

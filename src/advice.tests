@@ -1,9 +1,8 @@
 import test_tabs { css }
 import server/scenarios
-import ./counts { counted_crew }
+import ./crew { chicago_crew, counted_crew, wait_until }
 import ./day { Day, Details }
 import ./main { play }
-import ./progress { chicago_crew, wait_until }
 import ./samples { SmallLine, SmallTable, chicago_details, day_of }
 
 // Paces here are in sixtieths of a second, which is exact for up to five volunteers.

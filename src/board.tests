@@ -2,43 +2,13 @@ import calls { Edit }
 import test_tabs { BrowserTab, css }
 import server/scenarios { TestClient, anonymous, becomes_true, wait }
 import ./account { joined, signed_in }
-import ./counts { counted_crew, set_headcount_as }
+import ./crew { counted_crew, hand_on, new_crew, set_disabled, set_headcount_as }
 import ./main { play }
-import ./offers { hand_on, set_disabled }
-import ./people { invited }
 import ./samples { sample_plan }
 import ./tables { TableSettings }
 import ./planning
 
 with scenarios
-
-// The people of `sample_plan`'s day. Ann, Bo and Cy captain its three tables, in that order.
-pub data Crew { day_id: Text, admin: TestClient, ann: TestClient, bo: TestClient, cy: TestClient }
-
-pub fn new_crew() -> Crew {
-  crew_for(signed_in("admin").send(Server.planning.create(sample_plan())))
-}
-
-pub fn crew_for(day_id: Str) -> Crew {
-  admin = signed_in("admin")
-  ((ann, ann_id), (bo, bo_id), (cy, cy_id)) = (invited("ann"), invited("bo"), invited("cy"))
-  crew = Crew { day_id, admin, ann, bo, cy }
-  ids = [ann_id, bo_id, cy_id]
-  for at in 0..crew.board().tables.size { crew.set_captain(at, ids[at]) }
-  crew
-}
-
-pub fn Crew.board(self) -> Board { @admin.send(Server.board.show(@day_id)) }
-pub fn Crew.table(self, at: Int) -> ShownTable { copy @board().tables[at] }
-pub fn Crew.headcounts(self) -> List<Int> { @board().tables.map(table => Int(table.volunteers)) }
-pub fn Crew.tab(self, person: TestClient) -> BrowserTab { person.open_tab("/days/{@day_id}") }
-
-pub fn Crew.set_captain(self, at: Int, captain_id: Text?) {
-  table = @table(at)
-  was = TableSettings { name: table.name, captain_id: table.captain?.id }
-  change = Edit.of(was, TableSettings { ..was, captain_id })
-  _ = @admin.send(Server.tables.update(@day_id, table.id, change))
-}
 
 test "a captain finds their day, and sees each table's steps in order" with test_tabs {
   play(() => {

@@ -2,27 +2,14 @@ import tasks
 import test_tabs { css }
 import server/scenarios { TestClient }
 import ./account { joined, sign_in_by_form }
-import ./board { Crew, crew_for, new_crew }
+import ./crew {
+  Crew, counted_crew, counting, crew_for, edit_details, editing, hand_on, set_headcount_as,
+}
 import ./day { Details }
 import ./main { old_day_id, play, play_with_old_day }
-import ./offers
-import ./planning
 import ./samples { clock, sample_day, sample_details }
 
 with scenarios
-
-pub fn set_headcount_as(person: TestClient, crew: Crew, at: Int, volunteers: Headcount) {
-  table = crew.table(at)
-  change = Edit.of(table.volunteers, volunteers)
-  _ = person.send(Server.counts.set_headcount(crew.day_id, table.id, change))
-}
-
-// With these headcounts, the tables' loads are 15, 20 and 6 seconds.
-pub fn counted_crew(headcounts: [Int] = [2, 3, 4]) -> Crew {
-  crew = new_crew()
-  for at, volunteers in headcounts { set_headcount_as(crew.admin, crew, at, volunteers) }
-  crew
-}
 
 test "the forecast appears for everyone once the last captain has counted" with test_tabs {
   play(() => {
@@ -106,14 +93,6 @@ fn crew_on_the_day() -> Crew {
   crew
 }
 
-fn tallying(crew: Crew, packed: Int, hour: Int, seen: Tally? = none) -> calls.ExportCall<()> {
-  Server.counts.record_tally(crew.day_id, Seen.of(seen), Tally { packed, at: clock(hour, 0) })
-}
-
-fn editing(crew: Crew, details: Details) -> calls.ExportCall<Details> {
-  Server.planning.update(crew.day_id, Edit.of(sample_details(), details))
-}
-
 // The 420 kits that are left take 2 hours and 20 minutes.
 test "on the day, the forecast goes on from the latest count" with test_tabs {
   play(() => {
@@ -135,7 +114,7 @@ test "once every kit is packed, the day shows as finished" with test_tabs {
   play(() => {
     crew = crew_on_the_day()
     scenarios.wait(30m)
-    crew.cy.send(tallying(crew, 601, 11))
+    crew.cy.send(counting(crew, 601, clock(11, 0)))
     tab = crew.tab(crew.ann)
     expect tab.is_visible("Finished") and tab.is_visible("11:00 AM")
     expect not tab.is_visible("What would help")
@@ -145,7 +124,7 @@ test "once every kit is packed, the day shows as finished" with test_tabs {
 test "a finished day stays finished when a table's volunteers go home" with test_tabs {
   play(() => {
     crew = crew_on_the_day()
-    crew.cy.send(tallying(crew, 601, 10))
+    crew.cy.send(counting(crew, 601, clock(10, 0)))
     set_headcount_as(crew.ann, crew, 0, 0)
     tab = crew.tab(crew.ann)
     expect tab.is_visible("Finished") and tab.is_visible("10:00 AM")
@@ -159,9 +138,9 @@ test "a finished day stays finished when a table's volunteers go home" with test
 test "while every kit is counted, the day shows as finished whatever its line is" with test_tabs {
   play(() => {
     crew = crew_on_the_day()
-    crew.cy.send(tallying(crew, 601, 10))
+    crew.cy.send(counting(crew, 601, clock(10, 0)))
     set_headcount_as(crew.bo, crew, 1, each(0, 9))
-    for from in each([1], [1, 1], [1, 1, 0]) { offers.hand_on(crew, from) }
+    for from in each([1], [1, 1], [1, 1, 0]) { hand_on(crew, from) }
 
     // The day is over by the second look.
     for _ in 0..2 {
@@ -180,7 +159,7 @@ test "kits can't be counted before the day" with test_tabs {
   play(() => {
     crew = counted_crew()
     expect not crew.tab(crew.cy).is_visible("Count kits")
-    expect crew.cy.send(tallying(crew, 5, 10)) fails e
+    expect crew.cy.send(counting(crew, 5, clock(10, 0))) fails e
       and e.message == "Kits can only be counted on the day."
   })
 }
@@ -190,10 +169,10 @@ test "with no zone, kits can't be counted at a time that hasn't come anywhere" {
   play_with_old_day(sample_day(), () => {
     crew = crew_for(old_day_id)
     scenarios.wait(97h)
-    expect crew.cy.send(tallying(crew, 601, 11)) fails e
+    expect crew.cy.send(counting(crew, 601, clock(11, 0))) fails e
       and e.message == "That time hasn't come yet."
     scenarios.wait(11h)
-    crew.cy.send(tallying(crew, 601, 11))
+    crew.cy.send(counting(crew, 601, clock(11, 0)))
   })
 }
 
@@ -255,14 +234,14 @@ test "a count that's refused is explained at its field" with test_tabs {
 test "a count that can't be right, or is out of date, is refused" {
   play(() => {
     crew = crew_on_the_day()
-    expect crew.cy.send(tallying(crew, 602, 10)) fails e
+    expect crew.cy.send(counting(crew, 602, clock(10, 0))) fails e
       and e.message == "The plan is only for 601."
-    expect crew.cy.send(tallying(crew, 5, 8)) fails e
+    expect crew.cy.send(counting(crew, 5, clock(8, 0))) fails e
       and e.message == "That's before the day starts."
-    expect joined("mal").send(tallying(crew, 5, 10)) fails e and e.kind is :not_found
-    crew.cy.send(tallying(crew, 200, 10))
-    expect crew.ann.send(tallying(crew, 100, 9)) fails e
-      and e.message == "Someone else has just counted the kits."
+    expect joined("mal").send(counting(crew, 5, clock(10, 0))) fails e and e.kind is :not_found
+    stale = counting(crew, 100, clock(9, 0))
+    crew.cy.send(counting(crew, 200, clock(10, 0)))
+    expect crew.ann.send(stale) fails e and e.message == "Someone else has just counted the kits."
     expect crew.ann.send(Server.counts.clear_tally(crew.day_id, Seen.of(none))) fails e
       and e.code == "changed_elsewhere"
   })
@@ -271,9 +250,9 @@ test "a count that can't be right, or is out of date, is refused" {
 test "a day isn't moved to another date until its count has been cleared" {
   play(() => {
     (crew, was) = (crew_on_the_day(), sample_details())
-    crew.cy.send(tallying(crew, 200, 10))
+    crew.cy.send(counting(crew, 200, clock(10, 0)))
     moved = Details { ..was, date: was.date.plus_days(7) else never, kits: each(601, 50) }
-    expect crew.admin.send(editing(crew, moved)) fails e
+    expect edit_details(crew, moved) fails e
       and e.message == "Kits have been counted on this date. Clear the count first."
     expect crew.board().tally?.packed == 200
     crew.admin.send(Server.counts.clear_tally(crew.day_id, Seen.of(crew.board().tally)))
@@ -284,10 +263,8 @@ test "a day isn't moved to another date until its count has been cleared" {
 test "a day's zone isn't changed until its count has been cleared" {
   play(() => {
     crew = crew_on_the_day()
-    crew.cy.send(tallying(crew, 200, 10))
-    was = crew.board().details
-    moving =
-      Server.planning.update(crew.day_id, Edit.of(was, Details { ..was, zone: "Asia/Tokyo" }))
+    crew.cy.send(counting(crew, 200, clock(10, 0)))
+    moving = editing(crew, Details { ..sample_details(), zone: "Asia/Tokyo" })
     expect crew.admin.send(moving) fails e
       and e.message
         == "The time zone can't be changed while there's a count. Clear the count first."
@@ -300,14 +277,14 @@ test "the details can't be edited so that the count is before the start or above
   play(() => {
     (crew, was) = (crew_on_the_day(), sample_details())
     tally = Tally { packed: 100, at: clock(9, 30) }
-    crew.cy.send(Server.counts.record_tally(crew.day_id, Seen.of(none), tally))
+    crew.cy.send(counting(crew, tally.packed, tally.at))
     for starts in [clock(11, 0), clock(9, 31)] {
-      expect crew.admin.send(editing(crew, Details { ..was, starts })) fails e
+      expect edit_details(crew, Details { ..was, starts }) fails e
         and e.message == "Kits were counted before that time. Correct or clear the count first."
     }
 
     for kits in [50, 99] {
-      expect crew.admin.send(editing(crew, Details { ..was, kits })) fails e
+      expect edit_details(crew, Details { ..was, kits }) fails e
         and e.message == "The count is already at 100. Correct or clear the count first."
     }
 
@@ -320,7 +297,7 @@ test "the details can't be edited so that the count is before the start or above
 test "a coordinator is told why the plan can't be cut, and clears the count first" with test_tabs {
   play(() => {
     crew = crew_on_the_day()
-    crew.cy.send(tallying(crew, 100, 10))
+    crew.cy.send(counting(crew, 100, clock(10, 0)))
     tab = crew.tab(crew.admin)
     tab.click("Manage day")
     tab.click("Edit details")
@@ -337,13 +314,10 @@ test "a count and a smaller plan that arrive together aren't both saved" {
   play(() => {
     crew = crew_on_the_day()
     cutting = editing(crew, Details { ..sample_details(), kits: 50 })
+    count = counting(crew, 100, clock(10, 0))
     simulate(only: [], () => {
       replies = tasks.map_index(2, i => {
-        if i == 0 {
-          crew.cy.post_call(tallying(crew, 100, 10))
-        } else {
-          crew.admin.post_call(cutting)
-        }
+        if i == 0 { crew.cy.post_call(count) } else { crew.admin.post_call(cutting) }
       })
 
       shown = crew.board()

@@ -2,11 +2,8 @@ import test_tabs { css, open_tab }
 import time
 import server/scenarios { anonymous, wait }
 import ./account { join_by_form }
-import ./board { Crew }
-import ./counts { counted_crew, set_headcount_as }
+import ./crew { Crew, chicago_crew, count_kits, counted_crew, offer_as, set_headcount_as }
 import ./main { play }
-import ./offers { offer_as }
-import ./progress { chicago_crew, count_kits }
 import ./samples { chicago_details, clock }
 
 test "a newcomer is told why they have no day, and a visitor gets no list"

@@ -1,8 +1,8 @@
 import test_tabs { css }
 import server/scenarios { becomes_true, wait }
-import ./counts { counted_crew, set_headcount_as }
+import ./crew { accept_as, counted_crew, newest_question, offer_as, set_headcount_as }
 import ./main { play }
-import ./offers { accept_as, newest_question, offer_as }
+import ./offers
 
 with scenarios, test_tabs
 

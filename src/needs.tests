@@ -1,33 +1,16 @@
-import calls { Seen }
 import test_tabs { BrowserTab, css }
 import time
 import server/scenarios { wait }
-import ./account { signed_in }
-import ./board { Crew, crew_for }
-import ./counts { set_headcount_as }
+import ./crew {
+  count_kits, crew_for, enter_headcounts, finish_of, late_crew, needs_on, set_headcount_as,
+  wait_until,
+}
 import ./day { Details, Tally }
 import ./forecast
 import ./main { old_day_id, play, play_with_old_day }
-import ./planning { NewDay }
-import ./progress { count_kits, finish_of, wait_until }
 import ./samples { OneToFour, SmallLine, chicago_details, clock, day_of, one_table_day, sample_day }
 
 with scenarios
-
-// The tables have 28, 46 and 72 seconds of work. With these headcounts the finish is 19:03.
-pub fn late_crew(headcounts: [Int] = [6, 3, 3]) -> Crew {
-  steps = "Fold, 20\nLine, 8\n\nSoap, 12\nSocks, 18\nSnacks, 16\n\nNote, 40\nSeal, 14\nLabel, 18"
-  plan = NewDay { details: Details { ..chicago_details(), kits: 1_500 }, steps }
-  crew = crew_for(signed_in("admin").send(Server.planning.create(plan)))
-  enter_headcounts(crew, headcounts)
-  crew
-}
-
-pub fn enter_headcounts(crew: Crew, headcounts: [Int]) {
-  for at, volunteers in headcounts { set_headcount_as(crew.admin, crew, at, volunteers) }
-}
-
-pub fn needs_on(tab: BrowserTab) -> List<Text> { tab.texts(css("#staffing tbody td:nth-child(3)")) }
 
 test "everyone sees what each table needs, and whether we have enough" with test_tabs {
   play(() => {

@@ -2,55 +2,16 @@ import tasks
 import test_tabs
 import server/scenarios { TestClient, kill, start }
 import ./account { joined }
-import ./board { Crew }
-import ./counts { counted_crew, set_headcount_as }
+import ./crew {
+  Crew, accept_as, counted_crew, layout, newest_question, no_longer_current, offer_as, set_disabled,
+  set_headcount_as, step_terms_on,
+}
 import ./main { play }
 import ./people { id_of, invited }
 
 with scenarios
 
-pub fn offer_as(person: TestClient, crew: Crew, from: Int, to: Int) {
-  person.send(Server.offers.make(crew.day_id, Seen.of(terms_on(crew, from, to))))
-}
-
-fn terms_on(crew: Crew, from: Int, to: Int) -> Terms {
-  (giver, receiver) = (crew.table(from), crew.table(to))
-  step = (if to < from { giver.steps.first() } else { giver.steps.last() }) else never
-  Terms {
-    step,
-    giver_id: giver.id,
-    giver_captain_id: giver.captain?.id else "",
-    giver_work: giver.work,
-    giver_volunteers: giver.volunteers,
-    receiver_id: receiver.id,
-    receiver_captain_id: receiver.captain?.id else "",
-  }
-}
-
-pub fn newest_question(crew: Crew) -> Question {
-  copy (crew.board().offers.last() else panic("there's no offer")).question
-}
-
-pub fn accept_as(person: TestClient, crew: Crew, question: Question) {
-  person.send(Server.offers.accept(crew.day_id, Seen.of(question)))
-}
-
-// Has a table's captain offer its last step to the next table, whose captain accepts.
-pub fn hand_on(crew: Crew, from: Int) {
-  captains = [crew.ann, crew.bo, crew.cy]
-  offer_as(captains[from], crew, from, from + 1)
-  accept_as(captains[from + 1], crew, newest_question(crew))
-}
-
-// Such as "Fold Line | Soap Note | Seal", which is how a new crew's line begins.
-pub fn layout(crew: Crew) -> Text {
-  crew.board().tables.map(table => table.steps.map(step => Text(step.name)).join(" ")).join(" | ")
-}
-
 const untouched = "Fold Line | Soap Note | Seal"
-
-pub const no_longer_current =
-  "That offer is no longer current. It was answered or taken back, or its tables have changed."
 
 test "a step moves either way once it's accepted, even across a restart" {
   play(() => {
@@ -92,7 +53,7 @@ test "only an end step can be offered, once, to a neighbor that has a captain" {
   play(() => {
     crew = counted_crew()
     expect offer_as(crew.ann, crew, 0, each(0, 2)) fails e and e.message.contains("next to it")
-    wrong_end = Terms { ..terms_on(crew, 1, 2), step: crew.table(1).steps[0] }
+    wrong_end = Terms { ..step_terms_on(crew, 1, 2), step: crew.table(1).steps[0] }
     expect crew.bo.send(Server.offers.make(crew.day_id, Seen.of(wrong_end))) fails e
       and e.message.starts_with("The line has changed")
     offer_as(crew.bo, crew, 1, 2)
@@ -185,10 +146,6 @@ test "a step moves once, even if the server crashes or its disk fails" {
 }
 
 // ## A captain who can't sign in
-
-pub fn set_disabled(crew: Crew, name: Str, is_disabled: Bool) {
-  crew.admin.send(Server.people.set_disabled(id_of(crew.admin, name), is_disabled))
-}
 
 test "an offer to a disabled captain is refused, until they're enabled or replaced" {
   play(() => {

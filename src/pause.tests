@@ -1,18 +1,16 @@
 import test_tabs { css }
 import server/scenarios { kill, start }
-import ./board { Crew, crew_for }
-import ./counts { set_headcount_as }
+import ./crew {
+  Crew, accept_as, chicago_crew, count_kits, crew_for, edit_details, enter_headcounts, finish_of,
+  newest_question, offer_as, send_as, set_headcount_as, wait_until,
+}
 import ./day { Day, Tally }
 import ./days
 import ./forecast
 import ./main { old_day_id, play, play_with_old_day }
-import ./needs { enter_headcounts }
-import ./offers { accept_as, newest_question, offer_as }
-import ./progress { chicago_crew, count_kits, edit_details, finish_of, wait_until }
 import ./samples {
   ZeroToThree, chicago_day, chicago_details, clock, lunch_details, one_table_day, with_break,
 }
-import ./volunteer_offers { send_as }
 
 with scenarios
 

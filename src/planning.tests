@@ -2,11 +2,11 @@ import test_tabs { BrowserTab, css }
 import time
 import server/scenarios { anonymous, kill, start, wait }
 import ./account { joined, sign_in_by_form, signed_in }
-import ./board { crew_for, new_crew }
+import ./crew { chicago_crew, crew_for, edit_details, new_crew }
 import ./main { old_day_id, play, play_with_old_day }
 import ./days
-import ./progress { chicago_crew, edit_details }
 import ./samples { clock, lunch_details, sample_day, sample_details, sample_plan, with_break }
+import ./board
 
 with scenarios
 

@@ -2,49 +2,21 @@ import calls { Edit, Seen }
 import test_tabs { css }
 import time
 import server/scenarios { checkpoint, kill, start, wait }
-import ./account { signed_in }
-import ./board { Board, Crew, ShownTable, crew_for }
-import ./counts { set_headcount_as }
+import ./board { Board, ShownTable }
+import ./crew {
+  Crew, accept_as, accepting, applying, chicago_crew, clear_count, count_kits, crew_for,
+  edit_details, enter_headcounts, finish_of, needs_on, newest_question, offer_as, second_now,
+  send_as, set_headcount_as, set_plan, wait_until,
+}
 import ./day { Details, Tally }
 import ./forecast
 import ./main { old_day_id, play, play_with_old_day }
-import ./needs { enter_headcounts, needs_on }
-import ./offers { accept_as, newest_question, offer_as }
-import ./planning { NewDay }
 import ./samples {
   ZeroToFour, chicago_day, chicago_details, clock, lunch_details, one_table_day, with_break,
 }
-import ./seating { applying }
 import ./steps { StepSettings }
-import ./volunteer_offers { accepting, send_as }
 
 with scenarios
-
-// The pace is 20 seconds, the first kit is done at 9:01:20, and the finish is 14:02.
-pub fn chicago_crew(
-  headcounts: [Int] = [3, 2],
-  details: Details = chicago_details(),
-  steps: Str = "Fold, 20\nFill, 40\n\nSeal, 20",
-) -> Crew {
-  plan = NewDay { details, steps }
-  crew = crew_for(signed_in("admin").send(Server.planning.create(plan)))
-  for at, volunteers in headcounts { set_headcount_as(crew.admin, crew, at, volunteers) }
-  crew
-}
-
-// Counted from midnight in Chicago, where a scene starts at 3:00.
-fn second_now() -> Int {
-  checkpoint().at / 1_000 - (chicago_details().date.start_of_day() + 6h).seconds()
-}
-
-pub fn wait_until(hour: Int, minute: Int, second: Int = 0) {
-  wait(1s * (hour * 3_600 + minute * 60 + second - second_now()))
-}
-
-// Such as "14:02".
-pub fn finish_of(crew: Crew) -> Text? {
-  crew.board().forecast.map(it => "{it.finish / 60}:{(it.finish % 60).zero_pad(2)}")
-}
 
 test "a volunteer who joins at 13:00 only speeds up the kits that are left" with test_tabs {
   play(() => {
@@ -109,19 +81,6 @@ test "the first kit waits until the line first runs" {
     set_headcount_as(crew.bo, crew, 1, 2)
     expect finish_of(crew) == "14:22"
   })
-}
-
-pub fn count_kits(crew: Crew, packed: Int, at: time.TimeOfDay) {
-  seen = Seen.of(crew.board().tally)
-  crew.ann.send(Server.counts.record_tally(crew.day_id, seen, Tally { packed, at }))
-}
-
-fn clear_count(crew: Crew) {
-  crew.bo.send(Server.counts.clear_tally(crew.day_id, Seen.of(crew.board().tally)))
-}
-
-pub fn edit_details(crew: Crew, details: Details) {
-  _ = crew.admin.send(Server.planning.update(crew.day_id, Edit.of(crew.board().details, details)))
 }
 
 test "a change outlasts a count, but not a new zone or date" {
@@ -263,8 +222,6 @@ test "an open screen keeps an offer's finish up to the minute" with test_tabs {
 }
 
 // ## Raising the plan of a finished day
-
-fn set_plan(crew: Crew, kits: Int) { edit_details(crew, Details { ..crew.board().details, kits }) }
 
 // All 901 kits are counted at 14:02, and at 14:50:40 the plan is raised.
 fn reopened_crew(kits: Int = 1_000) -> Crew {

@@ -1,8 +1,7 @@
 import test_tabs { css }
 import server/scenarios
-import ./counts { counted_crew }
+import ./crew { accept_as, counted_crew, hand_on, newest_question }
 import ./main { play }
-import ./offers { accept_as, hand_on, newest_question }
 import ./samples { OneToTwelve, SmallLine, SmallTable, day_of, step }
 import ./advice
 

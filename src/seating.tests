@@ -2,17 +2,17 @@ import calls { Edit }
 import tasks
 import test_tabs { BrowserTab, css }
 import server/scenarios { becomes_true, kill, start, wait }
-import ./account { signed_in }
-import ./board { Crew, crew_for }
-import ./counts { counted_crew, set_headcount_as }
+import ./crew {
+  applying, count_kits, counted_crew, enter_headcounts, finish_of, late_crew, needs_on, new_crew,
+  offer_as, set_headcount_as, wait_until,
+}
 import ./main { play }
-import ./needs { enter_headcounts, late_crew, needs_on }
-import ./offers { offer_as }
 import ./planning { NewDay }
-import ./progress { count_kits, finish_of, wait_until }
 import ./samples { chicago_details, clock }
 import ./steps { StepSettings }
 import ./tables { TableSettings }
+import ./board
+import ./counts
 
 with scenarios, test_tabs
 
@@ -72,7 +72,7 @@ test "people are taken from the table that misses them least, and one with no st
       (30, [4, 4, 1, 1], ["4", "4", "2", "0"]),
     )
     plan = NewDay { details: chicago_details(), steps: "Fold, 30\n\nFill, {seconds}\n\nSeal, 20" }
-    crew = crew_for(signed_in("admin").send(Server.planning.create(plan)))
+    crew = new_crew(plan)
     if headcounts.size > 3 {
       crew.admin.send(Server.tables.add(crew.day_id, :after, crew.table(2).id))
     }
@@ -119,16 +119,6 @@ test "the seating goes once every kit is counted or reckoned packed, or the day 
 }
 
 // ## Applying it
-
-fn shown_seating(crew: Crew) -> Reseating {
-  some(:better(found)) = crew.board().seating else panic("nobody needs to move")
-  copy found
-}
-
-// The call that the button would send now.
-pub fn applying(crew: Crew) -> calls.ExportCall<()> {
-  Server.seating.apply(crew.day_id, Seen.of(shown_seating(crew).basis))
-}
 
 test "a coordinator applies the seating with one press, and each captain is told" {
   play(() => {

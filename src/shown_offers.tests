@@ -1,8 +1,10 @@
 import test_tabs { css }
 import server/scenarios { becomes_true, wait }
-import ./counts { counted_crew, set_headcount_as }
+import ./crew {
+  accept_as, counted_crew, hand_on, layout, newest_question, no_longer_current, offer_as,
+  set_headcount_as,
+}
 import ./main { play }
-import ./offers { hand_on, layout, no_longer_current, offer_as }
 import ./board
 import ./people
 
@@ -81,12 +83,11 @@ test "an offer that's still open when the day ends is neither shown nor accepted
   play(() => {
     crew = counted_crew()
     offer_as(crew.bo, crew, 1, 2)
-    question = offers.newest_question(crew)
+    question = newest_question(crew)
     wait(168h)
     tab = crew.tab(crew.cy)
     expect tab.count(css(".offers, .pass, #advice")) == 0
-    expect offers.accept_as(crew.cy, crew, question) fails e
-      and e.message.starts_with("This day is over")
+    expect accept_as(crew.cy, crew, question) fails e and e.message.starts_with("This day is over")
   })
 }
 

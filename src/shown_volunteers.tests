@@ -1,11 +1,9 @@
 import test_tabs { css }
 import server/scenarios { becomes_true, wait }
-import ./counts { set_headcount_as }
+import ./crew {
+  accepting, late_crew, offer_as, open_counts, send_as, set_disabled, set_headcount_as, wait_until,
+}
 import ./main { play }
-import ./needs { late_crew }
-import ./offers { offer_as, set_disabled }
-import ./progress { wait_until }
-import ./volunteer_offers { accepting, open_counts, send_as }
 
 with scenarios, test_tabs
 

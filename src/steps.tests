@@ -1,12 +1,13 @@
 import test_tabs { css }
 import server/scenarios
-import ./board { Crew }
-import ./counts { counted_crew }
+import ./crew {
+  Crew, accept_as, counted_crew, hand_on, layout, newest_question, no_longer_current, offer_as,
+}
 import ./main { play }
-import ./offers { accept_as, hand_on, layout, newest_question, no_longer_current, offer_as }
 import ./account
 import ./samples { sample_plan }
 import ./planning
+import ./board
 
 with scenarios
 

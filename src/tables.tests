@@ -1,11 +1,11 @@
 import test_tabs { css }
 import server/scenarios
 import ./account { joined }
-import ./board { Crew, new_crew }
+import ./crew { Crew, accept_as, layout, new_crew, newest_question, no_longer_current, offer_as }
 import ./main { play }
-import ./offers { accept_as, layout, newest_question, no_longer_current, offer_as }
 import ./people { invited }
 import ./days
+import ./board
 
 with scenarios
 

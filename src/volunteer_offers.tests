@@ -2,51 +2,17 @@ import calls { Edit }
 import tasks
 import server/scenarios { TestClient, kill, start }
 import ./account { joined }
-import ./board { Crew, ShownTable }
-import ./counts { set_headcount_as }
+import ./board { ShownTable }
+import ./crew {
+  Crew, accepting, applying, finish_of, hand_on, late_crew, no_longer_current, offer_as,
+  open_counts, send_as, set_disabled, set_headcount_as, volunteer_terms_of, wait_until,
+}
 import ./main { play }
-import ./needs { late_crew }
-import ./offers { hand_on, no_longer_current, offer_as, set_disabled }
 import ./people { id_of, invited }
-import ./progress { finish_of, wait_until }
-import ./seating { applying }
 import ./tables { Removal, TableSettings }
 import ./days
 
 with scenarios
-
-fn terms_on(crew: Crew, from: Int, to: Int, count: Int) -> VolunteerTerms {
-  terms_of(crew.table(from), crew.table(to), count)
-}
-
-pub fn terms_of(giver: ShownTable, receiver: ShownTable, count: Int) -> VolunteerTerms {
-  VolunteerTerms {
-    count,
-    giver_id: giver.id,
-    giver_captain_id: giver.captain?.id else "",
-    giver_work: giver.work,
-    giver_volunteers: giver.volunteers,
-    receiver_id: receiver.id,
-    receiver_captain_id: receiver.captain?.id else "",
-  }
-}
-
-// Returns the offer's id.
-pub fn send_as(person: TestClient, crew: Crew, from: Int, to: Int, count: Int) -> Int {
-  person.send(Server.volunteer_offers.make(crew.day_id, Seen.of(terms_on(crew, from, to, count))))
-  crew.board().volunteer_offers.last()?.question.offer_id else never
-}
-
-// The call that the offer's Accept button would send now.
-pub fn accepting(crew: Crew, offer_id: Int) -> calls.ExportCall<()> {
-  shown = crew.board()
-  open = shown.volunteer_offers.first_where(it => it.question.offer_id == offer_id) else never
-  Server.volunteer_offers.accept(crew.day_id, Seen.of(open.question))
-}
-
-pub fn open_counts(crew: Crew) -> List<Int> {
-  crew.board().volunteer_offers.map(open => open.question.transfer.count)
-}
 
 test "a table has one offer open to each other table, and they don't exceed its headcount" {
   play(() => {
@@ -87,7 +53,8 @@ test "an offer is of one or more, to another table whose captain can sign in" {
 test "an offer is made on the terms that were seen, or not at all" {
   play(() => {
     crew = late_crew()
-    stale = Server.volunteer_offers.make(crew.day_id, Seen.of(terms_on(crew, 0, 2, 3)))
+    terms = volunteer_terms_of(crew.table(0), crew.table(2), 3)
+    stale = Server.volunteer_offers.make(crew.day_id, Seen.of(terms))
     match each(0..3) {
       0 => set_headcount_as(crew.admin, crew, 0, 3)
       1 => hand_on(crew, 0)
