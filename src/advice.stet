@@ -3,7 +3,7 @@
 import ../share/values { Headcount }
 import ./advice_spec {
   are_all_slower, is_faster, are_real, can_add_volunteer, can_pass, has_every_handover,
-  has_every_volunteer, has_handover, is_advice, is_handover_idea, is_volunteer_idea, with_volunteer,
+  has_every_volunteer, has_handover, is_advice, is_handover_idea, is_volunteer_idea,
 }
 import ./forecast { Forecast }
 import ./handover { Handover }

@@ -1,11 +1,11 @@
 import calls { Edit }
-import test_tabs { BrowserTab, css }
-import server/scenarios { TestClient, anonymous, becomes_true, wait }
+import test_tabs { css }
+import server/scenarios { anonymous, becomes_true, wait }
 import ./account { joined, signed_in }
 import ./crew { counted_crew, hand_on, new_crew, set_disabled, set_headcount_as }
 import ./main { play }
 import ./samples { sample_plan }
-import ./tables { TableSettings }
+import ./tables
 import ./planning
 
 with scenarios

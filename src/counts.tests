@@ -1,6 +1,6 @@
 import tasks
 import test_tabs { css }
-import server/scenarios { TestClient }
+import server/scenarios
 import ./account { joined, sign_in_by_form }
 import ./crew {
   Crew, counted_crew, counting, crew_for, edit_details, editing, hand_on, set_headcount_as,

@@ -1,6 +1,6 @@
 import tasks
 import test_tabs
-import server/scenarios { TestClient, kill, start }
+import server/scenarios { kill, start }
 import ./account { joined }
 import ./crew {
   Crew, accept_as, counted_crew, layout, newest_question, no_longer_current, offer_as, set_disabled,

@@ -1,8 +1,8 @@
 import calls { Edit }
 import tasks
-import server/scenarios { TestClient, kill, start }
+import server/scenarios { kill, start }
 import ./account { joined }
-import ./board { ShownTable }
+import ./board
 import ./crew {
   Crew, accepting, applying, finish_of, hand_on, late_crew, no_longer_current, offer_as,
   open_counts, send_as, set_disabled, set_headcount_as, volunteer_terms_of, wait_until,
