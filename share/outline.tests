@@ -49,6 +49,7 @@ test "a line is refused unless just its seconds follow a comma or a tab" {
     "Fold 20",
     "Fold - 20",
     "Fold: 20s",
+    "Fold, 20 sec",
     "Box, 2\t",
     "Tape, 1,200",
     "Write a note, 1 minute, 30 seconds",
@@ -57,7 +58,19 @@ test "a line is refused unless just its seconds follow a comma or a tab" {
 }
 
 test "a line is refused if its seconds could be the end of a longer number or time" {
-  expect mistake_in(each("Box 2,20", "Cure for 5 min, 20 s")) == "Line 1: {how_to_end}"
+  row = each("Box 2,20", "Cure for 5 min, 20 s", "Step 1., 20 s", "Fold\t10\t20")
+  expect mistake_in(row) == "Line 1: {how_to_end}"
+}
+
+test "a name may end in a number, and keeps its quotes" {
+  (row, name) = each(
+    ("Box 2, 20 s", "Box 2"),
+    ("Box 2\t20", "Box 2"),
+    ("Fold\t10,\t20", "Fold\t10"),
+    ("Add 2 socks, 20 s", "Add 2 socks"),
+    (`"Fold, tape",20`, `"Fold, tape"`),
+  )
+  expect read(row) == [[planned(name, 20)]]
 }
 
 // Ways in which someone might write this many seconds.

@@ -1,6 +1,6 @@
 import test_tabs { css }
 import server/scenarios
-import ./crew { chicago_crew, counted_crew, wait_until }
+import ./crew { chicago_crew, counted_crew, set_disabled, wait_until }
 import ./day { Day, Details }
 import ./main { play }
 import ./samples { SmallLine, SmallTable, chicago_details, day_of }
@@ -96,6 +96,21 @@ test "a captain can offer the best handover from its card" with scenarios, test_
     expect tab.texts(css(".best h3")) == ["Pass “Note” from Table 2 to Table 3"]
     tab.click("Make this offer")
     expect tab.is_visible("“Note” is on offer, and waiting for cy.")
+  })
+}
+
+test "a handover that can't be offered says why, in place of its button" with scenarios, test_tabs {
+  play(() => {
+    crew = counted_crew([3, 1, 6])
+    (disabled, no_captain_at, reason): (List<Text>, List<Int>, Text) = each(
+      (["cy"], [], "The captain of Table 3 can't sign in."),
+      (["bo", "cy"], [], "The captain of Table 2 can't sign in."),
+      (["bo"], [2], "Table 3 needs a captain first."),
+      ([], [1, 2], "Table 2 needs a captain first."),
+    )
+    for name in disabled { set_disabled(crew, name, true) }
+    for at in no_captain_at { crew.set_captain(at, none) }
+    expect crew.tab(crew.ann).texts(css(".best > small")) == [reason]
   })
 }
 

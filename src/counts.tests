@@ -3,11 +3,12 @@ import test_tabs { css }
 import server/scenarios
 import ./account { joined, sign_in_by_form }
 import ./crew {
-  Crew, counted_crew, counting, crew_for, edit_details, editing, hand_on, set_headcount_as,
+  Crew, chicago_crew, count_kits, counted_crew, counting, crew_for, edit_details, editing,
+  finish_of, hand_on, set_headcount_as, wait_until,
 }
 import ./day { Details }
 import ./main { old_day_id, play, play_with_old_day }
-import ./samples { clock, sample_day, sample_details }
+import ./samples { chicago_details, clock, sample_day, sample_details }
 
 with scenarios
 
@@ -244,6 +245,27 @@ test "a count that can't be right, or is out of date, is refused" {
     expect crew.ann.send(stale) fails e and e.message == "Someone else has just counted the kits."
     expect crew.ann.send(Server.counts.clear_tally(crew.day_id, Seen.of(none))) fails e
       and e.code == "changed_elsewhere"
+  })
+}
+
+test "a count for an earlier time replaces a later one" {
+  play(() => {
+    crew = chicago_crew()
+    wait_until(11, 0)
+    count_kits(crew, 350, clock(11, 0))
+    expect finish_of(crew) == "14:04"
+    count_kits(crew, 100, clock(9, 30))
+    expect finish_of(crew) == "13:57"
+  })
+}
+
+test "kits can't be counted for a time after midnight" {
+  play(() => {
+    evening = Details { ..chicago_details(), starts: clock(19, 0), ends: clock(23, 45) }
+    crew = chicago_crew(details: evening)
+    wait_until(24, 10)
+    expect count_kits(crew, 901, clock(0, 10)) fails e
+      and e.message == "That's before the day starts."
   })
 }
 

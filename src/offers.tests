@@ -3,11 +3,12 @@ import test_tabs
 import server/scenarios { kill, start }
 import ./account { joined }
 import ./crew {
-  Crew, accept_as, counted_crew, layout, newest_question, no_longer_current, offer_as, set_disabled,
-  set_headcount_as, step_terms_on,
+  Crew, accept_as, counted_crew, layout, newest_question, no_longer_current, offer_as, send_as,
+  set_disabled, set_headcount_as, step_terms_on,
 }
 import ./main { play }
 import ./people { id_of, invited }
+import ./volunteer_offers
 
 with scenarios
 
@@ -142,6 +143,22 @@ test "a step moves once, even if the server crashes or its disk fails" {
     _ = simulate(() => same_call.post_call(accepting))
     same_call.send(accepting)
     expect layout(crew) == "Fold Line | Soap | Note Seal"
+  })
+}
+
+test "a call for one kind of offer doesn't answer the other kind" {
+  play(() => {
+    crew = counted_crew()
+    offer_as(crew.bo, crew, 1, 2)
+    (step_id, volunteers_id) = (newest_question(crew).offer_id, send_as(crew.bo, crew, 1, 2, 1))
+    for (person, call) in [
+      (crew.cy, Server.offers.decline(crew.day_id, volunteers_id)),
+      (crew.bo, Server.offers.take_back(crew.day_id, volunteers_id)),
+      (crew.cy, Server.volunteer_offers.decline(crew.day_id, step_id)),
+      (crew.bo, Server.volunteer_offers.take_back(crew.day_id, step_id)),
+    ] {
+      expect person.send(call) fails e and e.message == no_longer_current
+    }
   })
 }
 

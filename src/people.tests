@@ -1,4 +1,4 @@
-import test_tabs { open_tab }
+import test_tabs
 import server/scenarios { TestClient, anonymous, checkpoint }
 import ./account { mailed_code, signed_in }
 import ./main { play }
@@ -55,5 +55,15 @@ test "an admin can disable another, even the first, but not themselves" with sce
     ann.send(Server.people.set_disabled(id_of(ann, "admin"), true))
     expect first.send(Server.people.list()) fails e and e.kind is :signed_out
     expect ann.send(Server.people.set_disabled(ann_id, true)) fails e and e.kind is :forbidden
+  })
+}
+
+test "inviting someone again gives them the role of the new invitation" with scenarios {
+  play(() => {
+    admin = signed_in("admin")
+    admin.send(Server.people.invite("Di", "di@example.com", :coordinator))
+    admin.send(Server.people.invite("Di", "di@example.com", :volunteer))
+    listed = admin.send(Server.people.list()).filter(it => it.name == "Di")
+    expect listed is [only] and only.role is :volunteer and only.is_invited
   })
 }

@@ -5,8 +5,8 @@ import ./account { joined, sign_in_by_form, signed_in }
 import ./crew { chicago_crew, crew_for, edit_details, new_crew }
 import ./main { old_day_id, play, play_with_old_day }
 import ./days
-import ./samples { clock, lunch_details, sample_day, sample_details, sample_plan, with_break }
 import ./board
+import ./samples { clock, lunch_details, sample_day, sample_details, sample_plan, with_break }
 
 with scenarios
 

@@ -101,6 +101,19 @@ test "a change outlasts a count, but not a new zone or date" {
   })
 }
 
+test "a new zone forgets the changes of pace, even on the same clock, and a count mends that" {
+  play(() => {
+    crew = chicago_crew()
+    wait_until(13, 0)
+    set_headcount_as(crew.ann, crew, 0, 1)
+    expect finish_of(crew) == "16:04"
+    edit_details(crew, Details { ..chicago_details(), zone: "America/Winnipeg" })
+    expect finish_of(crew) == "24:02"
+    count_kits(crew, 717, clock(13, 0))
+    expect finish_of(crew) == "16:04"
+  })
+}
+
 // From 8:00, 87 kits are packed by 8:30. The other 814 take 3 hours, 23 minutes and 30 seconds.
 test "an earlier start doesn't take with it a change that was made before the old one" {
   play(() => {
@@ -338,5 +351,17 @@ test "kits that are added later still aren't taken as packed either" {
     wait_until(15, 40)
     set_plan(crew, kits + 30)
     expect finish_of(crew) == "15:50"
+  })
+}
+
+test "a second raise stops the line too, if a plan that was cut is reckoned packed by then" {
+  play(() => {
+    crew = reopened_crew()
+    wait_until(15, 0)
+    set_plan(crew, 950)
+    expect finish_of(crew) == "15:07"
+    wait_until(15, 20)
+    set_plan(crew, 1_000)
+    expect crew.board().reckoned?.packed == 950 and finish_of(crew) == "15:37"
   })
 }

@@ -2,8 +2,8 @@ import test_tabs { css }
 import server/scenarios
 import ./crew { accept_as, counted_crew, hand_on, newest_question }
 import ./main { play }
-import ./samples { OneToTwelve, SmallLine, SmallTable, day_of, step }
 import ./advice
+import ./samples { OneToTwelve, SmallLine, SmallTable, day_of, step }
 
 fn alone(seconds: List<Int>) -> SmallTable {
   SmallTable { volunteers: 1, seconds: seconds.map(it => OneToTwelve(it)) }

@@ -1,8 +1,8 @@
 import test_tabs { css }
 import server/scenarios { becomes_true, wait }
 import ./crew {
-  accept_as, counted_crew, hand_on, layout, newest_question, no_longer_current, offer_as,
-  set_headcount_as,
+  accept_as, chicago_crew, counted_crew, finish_of, hand_on, layout, newest_question,
+  no_longer_current, offer_as, send_as, set_headcount_as, wait_until,
 }
 import ./main { play }
 import ./board
@@ -138,5 +138,30 @@ test "every button that makes an offer warns just if that would stop the line" {
         tab.click(css(".offers button"))
       }
     }
+  })
+}
+
+test "offers of both kinds wait together, and those to answer come first" {
+  play(() => {
+    crew = chicago_crew()
+    wait_until(8, 0)
+    _ = send_as(crew.ann, crew, 0, 1, 1)
+    offer_as(crew.ann, crew, 0, 1)
+    offer_as(crew.bo, crew, 1, 0)
+    bo = crew.bo.open_tab("/")
+    expect bo.is_visible("2 offers to answer")
+    bo.click("Care kits")
+    expect bo.texts(css(".offers h2")) == [
+      "ann offers “Fill” (40 s) to Table 2",
+      "ann offers 1 volunteer from Table 1 to Table 2",
+      "You offer “Seal” (20 s) to Table 1",
+    ]
+    bo.click("Accept Fill for Table 2")
+    expect bo.count(css(".offers li")) == 0 and finish_of(crew) == "16:32"
+    expect bo.texts(css(".events span"))[..3] == [
+      "The offer of 1 volunteer lapsed, since its tables changed.",
+      "The offer of “Seal” lapsed, since its tables changed.",
+      "bo accepted “Fill” from Table 1 for Table 2.",
+    ]
   })
 }

@@ -5,9 +5,9 @@ import ./crew {
 }
 import ./main { play }
 import ./account
-import ./samples { sample_plan }
 import ./planning
 import ./board
+import ./samples { sample_plan }
 
 with scenarios
 
