@@ -58,39 +58,61 @@ fn check_size(tables: [List<PlannedStep>]) {
 }
 
 const example = "as in “Fold the box, 20”."
+const ask_for_seconds = "end it with whole seconds after a comma or a tab, {example}"
 
 fn read_step(row: Str) -> PlannedStep {
-  (words, number) = cut_seconds(row)
-    else fail Mistake { message: "end it with whole seconds after a comma or a tab, {example}" }
+  parts = cut_seconds(row) else fail Mistake { message: ask_for_seconds }
+  if parts.could_be_misread() { fail Mistake { message: ask_for_seconds } }
   PlannedStep {
-    name: Name.of(Text(words))
+    name: Name.of(Text(parts.name))
       else fail Mistake { message: "name the step in up to 80 characters, {example}" },
-    seconds: Seconds.of(number) else fail Mistake { message: "a step takes 1 to 3,600 seconds." },
+    seconds: Seconds.of(parts.seconds)
+      else fail Mistake { message: "a step takes 1 to 3,600 seconds." },
   }
 }
 
-// Returns what's before the last comma or tab, and the seconds that are all that's after it.
-fn cut_seconds(row: Str) -> (Str, Int)? {
-  mark = try row.bytes.find_last_where(byte => byte is ',' | '\t')
-  written = row[mark + 1..].trim()
-  digits = (written.strip_suffix("seconds") else written.strip_suffix("s") else written).trim()
-  number = try digits.parse_digits(10)
-
-  // This comma could be part of a number, as in 1,200.
-  if row[mark] == ',' and mark > 0 and row[mark - 1].is_digit() and row[mark + 1].is_digit() {
-    return none
-  }
-
-  name = row[..mark + 1].trim().trim_suffix(",").trim()
-  if ends_in_a_time(name) and not is_set_apart(name, row.trim().bytes[name.size..]) { return none }
-  (name, number)
+// A line, cut at its last comma or tab.
+data Parts {
+  name: Str,
+  separator: Separator,
+  seconds: Int,
+  has_unit: Bool,  // The seconds are followed by "s" or "seconds".
 }
 
-// A comma or a tab marks the end of a name, but not in "1 minute, 30 seconds", or between two
-// columns of numbers.
-fn is_set_apart(name: Str, rest: [u8]) -> Bool {
-  if rest.ends_with("s") and name.bytes.last()?.is_digit() != true { return false }
-  rest.has(',') or (rest.has('\t') and name.cut_last('\t').1?.parse_digits(10) is none)
+// A comma that's followed by a tab counts as a comma.
+type Separator = comma | comma_between_digits | tab
+
+// Returns none unless whole seconds, with or without their unit, are all that's after the cut.
+fn cut_seconds(row: Str) -> Parts? {
+  at = try row.bytes.find_last_where(byte => byte is ',' | '\t')
+  (before, after) = (row[..at + 1].trim(), row[at + 1..].trim())
+  without_unit = after.strip_suffix("seconds") else after.strip_suffix("s")
+  seconds = try (without_unit else after).trim().parse_digits(10)
+  separator: Separator = if not before.ends_with(",") {
+    :tab
+  } else if row[at] == ',' and at > 0 and row[at - 1].is_digit() and row[at + 1].is_digit() {
+    :comma_between_digits
+  } else {
+    :comma
+  }
+
+  name = before.trim_suffix(",").trim()
+  Parts { name, separator, seconds, has_unit: without_unit is not none }
+}
+
+// Whether the seconds might be only a part of what was meant.
+fn Parts.could_be_misread(self) -> Bool {
+  // "Tape, 1,200" may mean 1,200 seconds, and "Box 2,20" looks just like it.
+  splits_a_number = @separator is :comma_between_digits
+
+  // "Cure for 5 min, 20 s" may mean 320 seconds. That takes a unit on both sides, so "Box 2, 20 s"
+  // and "Cure for 5 min, 20" are clear.
+  continues_a_time = @has_unit and ends_in_time_words(@name)
+
+  // A spreadsheet's columns "Fold", "10" and "20" may be a name, its minutes and its seconds.
+  follows_a_column = @separator is :tab and @name.cut_last('\t').1?.parse_digits(10) is not none
+
+  splits_a_number or continues_a_time or follows_a_column
 }
 
 const time_words: List<Text> = [
@@ -98,11 +120,12 @@ const time_words: List<Text> = [
   ":", "+", "-", "–",
 ]
 
-// Whether a number that came next could be the rest of a time, as in "1 min 30" or "1 200".
-fn ends_in_a_time(name: Str) -> Bool {
+// Whether the name's last number is followed by something, and that's all time words or periods, as
+// in "5 min", "1 hr. and" or "10 to".
+fn ends_in_time_words(name: Str) -> Bool {
   last_digit = name.bytes.find_last_where(byte => byte.is_digit()) else return false
   rest = name.bytes[last_digit + 1..].lower_ascii().replace(".", " ")
-  rest.words().list().all(word => time_words.any(it => it.bytes == word))
+  not rest.is_empty() and rest.words().list().all(word => time_words.any(it => it.bytes == word))
 }
 
 pub fn write(tables: [List<PlannedStep>]) -> Text {
