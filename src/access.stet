@@ -141,7 +141,7 @@ pub fn offer_to_take_back(user: User, saved: Day, offer_id: Int) -> Offer {
 }
 
 fn current_offer(saved: Day, offer_id: Int) -> Offer {
-  saved.offers.first_where(open => open.id == offer_id and open.is_current(saved.tables))
+  saved.step_offers.first_where(open => open.id == offer_id and open.is_current(saved.tables))
     else fail calls.invalid(not_current)
 }
 

@@ -12,7 +12,7 @@ import ./people { id_of, invited }
 import ./samples { clock, sample_plan, step, with_break }
 import ./tables { TableSettings }
 import ./board
-import ./offers { Question }
+import ./offers { StepQuestion }
 import ./seating { Transfer }
 import ./steps
 import ./counts
@@ -72,7 +72,7 @@ fn try_writes(outsider: TestClient, day_id: Str) {
   _ = outsider.post_call(Server.counts.record_tally(day_id, Seen.of(none), tally))
   _ = outsider.post_call(Server.counts.clear_tally(day_id, Seen.of(none)))
   passing = Handover { step: step(2, 5), giver_id: 1, giver: "A", receiver_id: 3, receiver: "B" }
-  question = Question { offer_id: 4, handover: passing, work: 5, volunteers: 1 }
+  question = StepQuestion { offer_id: 4, handover: passing, work: 5, volunteers: 1 }
   _ = outsider.post_call(Server.offers.accept(day_id, Seen.of(question)))
   _ = outsider.post_call(Server.offers.decline(day_id, 4))
   _ = outsider.post_call(Server.offers.take_back(day_id, 4))
@@ -149,9 +149,9 @@ fn make_offers(captain: TestClient, day_id: Str) {
 }
 
 fn make_offer(captain: TestClient, day_id: Str) -> Int {
-  possible = captain.send(Server.board.show(day_id)).possible_offers
+  possible = captain.send(Server.board.show(day_id)).possible_step_offers
   captain.send(Server.offers.make(day_id, Seen.of(possible[0].terms)))
-  captain.send(Server.board.show(day_id)).offers[0].question.offer_id
+  captain.send(Server.board.show(day_id)).step_offers[0].question.offer_id
 }
 
 // The same, for volunteers.

@@ -4,9 +4,9 @@ import calls { Edit, Seen }
 import server/scenarios
 import ./board { Board, ShownTable }
 import ./crew {
-  Crew, accept_as, accepting, applying, chicago_crew, clear_count, count_kits, edit_details,
-  enter_headcounts, newest_question, offer_as, second_now, send_as, set_headcount_as, set_plan,
-  wait_until,
+  Crew, accept_step_as, accepting_volunteers, applying, chicago_crew, clear_count, count_kits,
+  edit_details, enter_headcounts, newest_question, offer_step_as, offer_volunteers_as, second_now,
+  set_headcount_as, set_plan, wait_until,
 }
 import ./day { Details }
 import ./main { play }
@@ -81,18 +81,18 @@ fn carry_out(crew: Crew, deed: Deed, minute: Int) {
     :hand_over(is_first) => {
       (from, to) = if is_first { (0, 1) } else { (1, 0) }
       if shown.tables[from].steps.is_empty() { return }
-      offer_as(captains[from], crew, from, to)
-      promised = copy crew.board().offers[0].outcome.forecast
-      accept_as(captains[to], crew, newest_question(crew))
+      offer_step_as(captains[from], crew, from, to)
+      promised = copy crew.board().step_offers[0].outcome.forecast
+      accept_step_as(captains[to], crew, newest_question(crew))
       expect crew.board().forecast == promised
     }
     :send(is_first, count) => {
       (from, to) = if is_first { (0, 1) } else { (1, 0) }
       if not 1 <= count <= shown.tables[from].volunteers { return }
       if shown.tables[to].volunteers + count > 500 { return }
-      offer_id = send_as(captains[from], crew, from, to, count)
+      offer_id = offer_volunteers_as(captains[from], crew, from, to, count)
       promised = copy crew.board().volunteer_offers[0].outcome?.forecast
-      captains[to].send(accepting(crew, offer_id))
+      captains[to].send(accepting_volunteers(crew, offer_id))
       expect crew.board().forecast == promised and crew.headcounts().sum() == people
     }
     :apply_seating => if shown.seating is some(:better(found)) {

@@ -104,7 +104,7 @@ pub proof fn only_tables_differ(passing: Handover, saved: Day, after: Day, from:
   require identical(after, Day {
     ..saved,
     tables: after.tables,
-    offers: after.offers,
+    step_offers: after.step_offers,
     volunteer_offers: after.volunteer_offers,
   })
 

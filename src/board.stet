@@ -1,4 +1,5 @@
 // All that a day's screen shows.
+import json { Json }
 import server/backend { Now, Request, User }
 import server/members { Members }
 import ../share/pace { Pace }
@@ -17,8 +18,8 @@ import ./offer { have_own_ids }
 import ./progress { Reckoned }
 import ./seating { Seating }
 import ./seating_spec { is_outcome, is_seating }
-import ./shown_offers { PossibleOffer, ShownOffer, has_own_terms }
-import ./shown_volunteers { PossibleVolunteers, ShownVolunteers }
+import ./shown_offers { PossibleStepOffer, ShownOffer, has_own_terms }
+import ./shown_volunteers { PossibleVolunteerOffer, ShownVolunteers }
 import ./state { database, State }
 
 pub data Captain { id: Text, name: Text }
@@ -58,10 +59,18 @@ pub data Board {
   needs: Needs? = none,
   seating: Seating? = none,
   leads_with_seating: Bool = false,
-  offers: List<ShownOffer> = [],
-  possible_offers: List<PossibleOffer> = [],
+  step_offers: List<ShownOffer> = [],
+  possible_step_offers: List<PossibleStepOffer> = [],
   volunteer_offers: List<ShownVolunteers> = [],
-  possible_volunteers: List<PossibleVolunteers> = [],  // Just those that the seating calls for.
+  // Just those that the seating calls for.
+  possible_volunteer_offers: List<PossibleVolunteerOffer> = [],
+}
+
+// Open pages and scripts know these fields by their first names.
+pub Board is Json {
+  step_offers as "offers"
+  possible_step_offers as "possible_offers"
+  possible_volunteer_offers as "possible_volunteers"
 }
 
 export query show(user: User, db: State, now: Now, id: Text) -> Board {
@@ -122,14 +131,14 @@ export query show(user: User, db: State, now: Now, id: Text) -> Board {
     best = seating.best(so_far)
     shown.leads_with_seating = best.comes_first(shown.advice)
     if best is :better(found) {
-      shown.possible_volunteers = shown_volunteers.possible(user, so_far, found.moves)
+      shown.possible_volunteer_offers = shown_volunteers.possible(user, so_far, found.moves)
     }
 
     shown.seating = best
   }
 
-  shown.offers = saved.offers.map(open => shown_offers.describe(db, user, so_far, open))
-  shown.possible_offers = shown_offers.possible(user, so_far)
+  shown.step_offers = saved.step_offers.map(open => shown_offers.describe(db, user, so_far, open))
+  shown.possible_step_offers = shown_offers.possible(user, so_far)
   shown.volunteer_offers =
     saved.volunteer_offers.map(open => shown_volunteers.describe(db, user, so_far, open))
   prove shows_advice(shown, saved, now)
@@ -219,7 +228,7 @@ spec fn is_unbeaten(promised: Forecast, others: Advice?) -> Bool {
 // Every open offer of volunteers is shown until the day is over, and what's said of them is true.
 spec fn shows_volunteer_offers(shown: Board, saved: Day, now: Moment) -> Bool {
   if is_over(saved.details.date, now) { return shown.volunteer_offers.is_empty() }
-  (every it in shown.possible_volunteers { shown_volunteers.is_true(it, saved.as_of(now)) })
+  (every it in shown.possible_volunteer_offers { shown_volunteers.is_true(it, saved.as_of(now)) })
     and shown.volunteer_offers.size == saved.volunteer_offers.size
     and every at, open in saved.volunteer_offers {
       it = shown.volunteer_offers[at]
@@ -231,14 +240,15 @@ spec fn shows_volunteer_offers(shown: Board, saved: Day, now: Moment) -> Bool {
 
 // What a captain is told that an offer would do to the line is true.
 spec fn shows_outcomes(shown: Board, saved: Day) -> Bool {
-  (every it in shown.offers { leads_to(it.question.handover, it.outcome.forecast, saved) })
-    and every it in shown.possible_offers { leads_to(it.handover, it.outcome.forecast, saved) }
+  (every it in shown.step_offers { leads_to(it.question.handover, it.outcome.forecast, saved) })
+    and every it in shown.possible_step_offers { leads_to(it.handover, it.outcome.forecast, saved) }
 }
 
 // Every open offer is shown until the day is over, and a button's terms are for the handover that
 // it names.
 spec fn shows_offers(shown: Board, saved: Day, now: Moment) -> Bool {
   (is_over(saved.details.date, now)
-      or shown.offers.map(it => it.question.offer_id) == saved.offers.map(it => it.id))
-    and (not have_own_ids(saved.tables) or every it in shown.possible_offers { has_own_terms(it) })
+      or shown.step_offers.map(it => it.question.offer_id) == saved.step_offers.map(it => it.id))
+    and (not have_own_ids(saved.tables)
+      or every it in shown.possible_step_offers { has_own_terms(it) })
 }

@@ -64,6 +64,16 @@ test "a kit that follows the signs stops at just the tables that have steps" wit
   })
 }
 
+test "a reply has the names that open pages and scripts know" {
+  play(() => {
+    crew = counted_crew()
+    reply = crew.ann.post_call(Server.board.show(crew.day_id))
+    for name in ["offers", "possible_offers", "possible_volunteers", "moves"] {
+      expect reply.contains("\"{name}\":[")
+    }
+  })
+}
+
 test "a stranger can't tell a day from one that doesn't exist" {
   play(() => {
     (crew, stranger) = (new_crew(), joined("mal"))

@@ -12,8 +12,8 @@ import ./account { signed_in }
 import ./board { Board, ShownTable }
 import ./counts
 import ./day { Details, Tally }
-import ./offer { Terms }
-import ./offers { Question }
+import ./offer { StepTerms }
+import ./offers { StepQuestion }
 import ./people { id_of, invited }
 import ./planning { NewDay }
 import ./samples { chicago_details, sample_plan }
@@ -149,10 +149,10 @@ pub fn clear_count(crew: Crew) {
 pub const no_longer_current =
   "That offer is no longer current. It was answered or taken back, or its tables have changed."
 
-pub fn step_terms_on(crew: Crew, from: Int, to: Int) -> Terms {
+pub fn step_terms_on(crew: Crew, from: Int, to: Int) -> StepTerms {
   (giver, receiver) = (crew.table(from), crew.table(to))
   step = (if to < from { giver.steps.first() } else { giver.steps.last() }) else never
-  Terms {
+  StepTerms {
     step,
     giver_id: giver.id,
     giver_captain_id: giver.captain?.id else "",
@@ -163,23 +163,23 @@ pub fn step_terms_on(crew: Crew, from: Int, to: Int) -> Terms {
   }
 }
 
-pub fn offer_as(person: TestClient, crew: Crew, from: Int, to: Int) {
+pub fn offer_step_as(person: TestClient, crew: Crew, from: Int, to: Int) {
   person.send(Server.offers.make(crew.day_id, Seen.of(step_terms_on(crew, from, to))))
 }
 
-pub fn newest_question(crew: Crew) -> Question {
-  copy (crew.board().offers.last() else panic("there's no offer")).question
+pub fn newest_question(crew: Crew) -> StepQuestion {
+  copy (crew.board().step_offers.last() else panic("there's no offer")).question
 }
 
-pub fn accept_as(person: TestClient, crew: Crew, question: Question) {
+pub fn accept_step_as(person: TestClient, crew: Crew, question: StepQuestion) {
   person.send(Server.offers.accept(crew.day_id, Seen.of(question)))
 }
 
 // Has a table's captain offer its last step to the next table, whose captain accepts.
 pub fn hand_on(crew: Crew, from: Int) {
   captains = [crew.ann, crew.bo, crew.cy]
-  offer_as(captains[from], crew, from, from + 1)
-  accept_as(captains[from + 1], crew, newest_question(crew))
+  offer_step_as(captains[from], crew, from, from + 1)
+  accept_step_as(captains[from + 1], crew, newest_question(crew))
 }
 
 pub fn volunteer_terms_of(giver: ShownTable, receiver: ShownTable, count: Int) -> VolunteerTerms {
@@ -195,13 +195,13 @@ pub fn volunteer_terms_of(giver: ShownTable, receiver: ShownTable, count: Int) -
 }
 
 // Returns the offer's id.
-pub fn send_as(person: TestClient, crew: Crew, from: Int, to: Int, count: Int) -> Int {
+pub fn offer_volunteers_as(person: TestClient, crew: Crew, from: Int, to: Int, count: Int) -> Int {
   terms = volunteer_terms_of(crew.table(from), crew.table(to), count)
   person.send(Server.volunteer_offers.make(crew.day_id, Seen.of(terms)))
   crew.board().volunteer_offers.last()?.question.offer_id else never
 }
 
-pub fn accepting(crew: Crew, offer_id: Int) -> ExportCall<()> {
+pub fn accepting_volunteers(crew: Crew, offer_id: Int) -> ExportCall<()> {
   shown = crew.board()
   open = shown.volunteer_offers.first_where(it => it.question.offer_id == offer_id) else never
   Server.volunteer_offers.accept(crew.day_id, Seen.of(open.question))

@@ -3,6 +3,7 @@ import calls
 import time
 import tzdata
 import zone { LocalTime, Zone }
+import server/store
 import ../share/pace { Pace }
 import ../share/values { Kits, Name, Place }
 import ./forecast
@@ -37,7 +38,7 @@ pub data Raise { minute: Int, kits_before: Kits }
 pub data Day {
   details: Details,
   tables: List<Table> = [],
-  offers: List<Offer> = [],  // Only those that are waiting for an answer.
+  step_offers: List<Offer> = [],  // Only those that are waiting for an answer.
   tally: Tally? = none,
   next_id: Int = 1,  // Tables, steps and offers share this, and no id is used twice.
   // Earliest first. The line has been as `tables` is since the last.
@@ -46,6 +47,8 @@ pub data Day {
   // Earliest first. Only those since the count finished the day, and only while it stands.
   raises: List<Raise> = [],
 }
+
+pub Day is store.Row { step_offers as "offers" }
 
 // The same day, with its line on record until this minute, so that a change to it counts from
 // there. Nothing is kept from before the date has begun, since no start can be that early.
@@ -102,9 +105,9 @@ pub fn Day.find_step(self, step_id: Int) -> (Size, Size) {
 }
 
 pub fn Day.close_offer(edit self, offer_id: Int) {
-  claim every open in old @offers { @offers.has(open) == (open.id != offer_id) }
+  claim every open in old @step_offers { @step_offers.has(open) == (open.id != offer_id) }
 
-  @offers.retain(open => open.id != offer_id)
+  @step_offers.retain(open => open.id != offer_id)
 }
 
 pub fn Day.close_volunteer_offer(edit self, offer_id: Int) {
@@ -116,12 +119,12 @@ pub fn Day.close_volunteer_offer(edit self, offer_id: Int) {
 pub fn Day.without_lapsed_offers(self) -> Day {
   claim identical(result, Day {
     ..self,
-    offers: result.offers,
+    step_offers: result.step_offers,
     volunteer_offers: result.volunteer_offers,
   })
 
-  claim every open in @offers { result.offers.has(open) == open.is_current(@tables) }
-  claim every open in result.offers { @offers.has(open) }
+  claim every open in @step_offers { result.step_offers.has(open) == open.is_current(@tables) }
+  claim every open in result.step_offers { @step_offers.has(open) }
   claim every open in @volunteer_offers {
     result.volunteer_offers.has(open) == open.is_current(@tables)
   }
@@ -130,7 +133,7 @@ pub fn Day.without_lapsed_offers(self) -> Day {
 
   Day {
     ..self,
-    offers: @offers.filter(open => open.is_current(@tables)),
+    step_offers: @step_offers.filter(open => open.is_current(@tables)),
     volunteer_offers: @volunteer_offers.filter(open => open.is_current(@tables)),
   }
 }

@@ -46,7 +46,7 @@ fn was_at(before: Day, table_id: Int, step_id: Int) -> Bool {
 }
 
 fn was_offered(before: Day, offer_id: Int, table_id: Int, step: Step, user_id: Str) -> Bool {
-  before.offers.any(offer => {
+  before.step_offers.any(offer => {
     offer.id == offer_id
       and offer.terms.step == step
       and offer.terms.receiver_id == table_id
@@ -68,40 +68,42 @@ pub fn replaces_no_step(before: Day, after: Day) -> Bool {
 }
 
 pub fn offers_only_own_steps(before: Day, after: Day, user_id: Str) -> Bool {
-  after.offers.all(offer => before.offers.has(offer) or offer.terms.giver_captain_id == user_id)
+  after.step_offers.all(
+    offer => before.step_offers.has(offer) or offer.terms.giver_captain_id == user_id
+  )
 }
 
 pub fn offers_to_nobody_disabled(before: Day, after: Day, accounts: Members) -> Bool {
-  after.offers.all(offer => {
-    before.offers.has(offer) or accounts.get(offer.terms.receiver_captain_id)?.disabled != true
+  after.step_offers.all(offer => {
+    before.step_offers.has(offer) or accounts.get(offer.terms.receiver_captain_id)?.disabled != true
   })
 }
 
 // An answer names its offer by id, so an offer that has ended stays ended if no id is given twice.
 pub fn revives_no_offer(before: Day, after: Day) -> Bool {
-  after.next_id >= before.next_id and after.offers.all(offer => {
-    before.offers.has(offer) or before.next_id <= offer.id < after.next_id
+  after.next_id >= before.next_id and after.step_offers.all(offer => {
+    before.step_offers.has(offer) or before.next_id <= offer.id < after.next_id
   })
 }
 
 // Each offer is still open, or was the user's to answer or take back, or has lapsed.
 pub fn ends_only_own_offers(before: Day, after: Day, user_id: Str) -> Bool {
-  before.offers.all(offer => {
-    after.offers.has(offer)
+  before.step_offers.all(offer => {
+    after.step_offers.has(offer)
       or is_party_to(before, offer.id, user_id)
       or not offer.is_current(after.tables)
   })
 }
 
 pub fn is_party_to(saved: Day, offer_id: Int, user_id: Str) -> Bool {
-  saved.offers.any(offer => {
+  saved.step_offers.any(offer => {
     offer.id == offer_id
       and (offer.terms.giver_captain_id == user_id or offer.terms.receiver_captain_id == user_id)
   })
 }
 
 pub fn has_only_current_offers(saved: Day) -> Bool {
-  saved.offers.all(offer => offer.is_current(saved.tables))
+  saved.step_offers.all(offer => offer.is_current(saved.tables))
 }
 
 pub fn counts_only_own_table(before: Day, after: Day, user_id: Str) -> Bool {

@@ -2,7 +2,7 @@ import test_tabs { css, open_tab }
 import time
 import server/scenarios { anonymous, wait }
 import ./account { join_by_form }
-import ./crew { Crew, chicago_crew, count_kits, counted_crew, offer_as, set_headcount_as }
+import ./crew { Crew, chicago_crew, count_kits, counted_crew, offer_step_as, set_headcount_as }
 import ./main { play }
 import ./samples { chicago_details, clock }
 
@@ -20,7 +20,7 @@ test "the list has each day's forecast, and the offers that wait for this person
     with scenarios, test_tabs {
   play(() => {
     crew = counted_crew()
-    offer_as(crew.bo, crew, 1, 2)
+    offer_step_as(crew.bo, crew, 1, 2)
     expect crew.cy.open_tab("/").texts(css(".outlook .badge"))
       == ["1 offer to answer", "Predicted 12:22 PM · 22 min late"]
     set_headcount_as(crew.ann, crew, 0, 0)

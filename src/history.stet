@@ -23,8 +23,8 @@ pub fn save(
   kept = saved.without_lapsed_offers()
   db.days.put(day_id, Private(day_id, kept))
   record(edit db, edit tx, day_id, "{account.name_of(db, tx.user_id)} {deed}.", news_for)
-  for open in saved.offers {
-    if kept.offers.has(open) { continue }
+  for open in saved.step_offers {
+    if kept.step_offers.has(open) { continue }
     text = "The offer of “{open.terms.step.name}” lapsed, since its tables changed."
     record(edit db, edit tx, day_id, text, open.terms.giver_captain_id)
   }

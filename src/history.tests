@@ -1,6 +1,6 @@
 import test_tabs { css }
 import server/scenarios { becomes_true, wait }
-import ./crew { accept_as, counted_crew, newest_question, offer_as, set_headcount_as }
+import ./crew { accept_step_as, counted_crew, newest_question, offer_step_as, set_headcount_as }
 import ./main { play }
 import ./offers
 
@@ -9,9 +9,9 @@ with scenarios, test_tabs
 test "the history says who did what, newest first" {
   play(() => {
     crew = counted_crew()
-    offer_as(crew.bo, crew, 1, 0)
-    offer_as(crew.bo, crew, 1, 2)
-    accept_as(crew.cy, crew, newest_question(crew))
+    offer_step_as(crew.bo, crew, 1, 0)
+    offer_step_as(crew.bo, crew, 1, 2)
+    accept_step_as(crew.cy, crew, newest_question(crew))
     set_headcount_as(crew.cy, crew, 2, 5)
     set_headcount_as(crew.cy, crew, 2, 5)
     tab = crew.tab(crew.ann)
@@ -32,7 +32,7 @@ test "the history says who did what, newest first" {
 test "a captain is told once what became of their offer, and nobody else is" {
   play(() => {
     crew = counted_crew()
-    offer_as(crew.bo, crew, 1, 2)
+    offer_step_as(crew.bo, crew, 1, 2)
     (ann, bo) = (crew.tab(crew.ann), crew.tab(crew.bo))
     crew.cy.send(Server.offers.decline(crew.day_id, newest_question(crew).offer_id))
     expect becomes_true(15s, () => bo.count(css(".toast")) == 1)

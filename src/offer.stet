@@ -3,7 +3,7 @@ import ./line { Step, Table }
 
 // All that the offering captain went by. The receiving table's work and headcount aren't here,
 // since its captain sees those when they answer.
-pub data Terms {
+pub data StepTerms {
   step: Step,
   giver_id: Int,
   giver_captain_id: Text,
@@ -13,13 +13,13 @@ pub data Terms {
   receiver_captain_id: Text,
 }
 
-pub data Offer { id: Int, terms: Terms, made_at: Moment }
+pub data Offer { id: Int, terms: StepTerms, made_at: Moment }
 
 // The terms of an offer that's made now, or none if these two tables can't have one.
-pub fn terms_between(tables: [Table], giver_id: Int, receiver_id: Int) -> Terms? {
+pub fn terms_between(tables: [Table], giver_id: Int, receiver_id: Int) -> StepTerms? {
   from = try line.position_of(tables, giver_id)
   to = try line.position_of(tables, receiver_id)
-  Terms {
+  StepTerms {
     step: try line.step_to_pass(tables, from, to),
     giver_id,
     giver_captain_id: try tables[from].captain_id,
@@ -41,7 +41,7 @@ pub fn Offer.is_current(self, tables: [Table]) -> Bool {
 
 // The step is at that end of its table, as it was, between neighbors who have the same captains.
 // The offering table's work and headcount are the same too.
-spec fn still_stand(terms: Terms, tables: [Table]) -> Bool {
+spec fn still_stand(terms: StepTerms, tables: [Table]) -> Bool {
   any from in 0..tables.size {
     any to in 0..tables.size {
       tables[from].id == terms.giver_id

@@ -1,4 +1,5 @@
-// Making an offer, and answering one.
+// Offering a step to the next table, and answering such an offer. This file's name is part of the
+// address of each call, so it isn't step_offers.stet.
 import calls { Seen }
 import server/backend { Tx, User }
 import ./access
@@ -8,16 +9,16 @@ import ./day_rules
 import ./handover { Handover }
 import ./history
 import ./line
-import ./offer { Offer, Terms }
+import ./offer { Offer, StepTerms }
 import ./state { State }
 
 // An offer as its receiver saw it. Their answer rests on their own table's work and headcount too,
 // so it's refused if those have changed since.
-pub data Question { offer_id: Int, handover: Handover, work: Int, volunteers: Int }
+pub data StepQuestion { offer_id: Int, handover: Handover, work: Int, volunteers: Int }
 
-pub fn question_for(saved: Day, open: Offer) -> Question {
+pub fn question_for(saved: Day, open: Offer) -> StepQuestion {
   (from, to) = open.positions(saved.tables)
-  Question {
+  StepQuestion {
     offer_id: open.id,
     handover: handover.between(saved.tables, from, to) else panic("an open offer is current"),
     work: saved.tables[to].work(),
@@ -25,13 +26,15 @@ pub fn question_for(saved: Day, open: Offer) -> Question {
   }
 }
 
-export mutation make(user: User, edit db: State, edit tx: Tx, day_id: Text, seen: Seen<Terms>) {
+export mutation make(user: User, edit db: State, edit tx: Tx, day_id: Text, seen: Seen<StepTerms>) {
   // The one offer that's added is on the terms that its captain saw.
   claim if succeeds {
     (old db).day_with(day_id) is some(before)
       and db.day_with(day_id) is some(after)
-      and after.offers.has(Offer { id: before.next_id, terms: seen.value, made_at: tx.now })
-      and every open in after.offers { before.offers.has(open) or open.id == before.next_id }
+      and after.step_offers.has(Offer { id: before.next_id, terms: seen.value, made_at: tx.now })
+      and every open in after.step_offers {
+        before.step_offers.has(open) or open.id == before.next_id
+      }
   }
 
   var saved = access.day_to_change(db, user, day_id, tx.now)
@@ -50,12 +53,12 @@ export mutation make(user: User, edit db: State, edit tx: Tx, day_id: Text, seen
     terms,
     message: "The line has changed, so nothing was offered. Take another look.",
   )
-  if saved.offers.any(open => open.terms == terms) {
+  if saved.step_offers.any(open => open.terms == terms) {
     fail calls.invalid("You've already offered that step to {possible.receiver}.")
   }
 
   id = saved.new_id()
-  saved.offers.push(Offer { id, terms, made_at: tx.now })
+  saved.step_offers.push(Offer { id, terms, made_at: tx.now })
   deed = "offered “{possible.step.name}” to {possible.receiver}"
   history.save(edit db, edit tx, day_id, saved, deed)
 }
@@ -65,7 +68,7 @@ export mutation accept(
   edit db: State,
   edit tx: Tx,
   day_id: Text,
-  seen: Seen<Question>,
+  seen: Seen<StepQuestion>,
 ) {
   // The step that moves is the one that the captain was asked about, and its offer is then closed.
   claim if succeeds {
@@ -76,7 +79,7 @@ export mutation accept(
       and (any table in after.tables {
         table.id == asked.terms.receiver_id and table.steps.has(asked.terms.step)
       })
-      and not after.offers.has(asked)
+      and not after.step_offers.has(asked)
   }
 
   // The day's forecast is then the one that its screen promises for this handover in this minute.
@@ -110,13 +113,13 @@ export mutation accept(
 }
 
 fn after_accepting(saved: Day, open: Offer) -> Day {
-  proved require saved.offers.has(open) and open.is_current(saved.tables)
+  proved require saved.step_offers.has(open) and open.is_current(saved.tables)
 
   // The rules that are hardest to prove of `accept`, stated where there's less else to consider.
   spec kept = result.without_lapsed_offers()
   spec captain_id = open.terms.receiver_captain_id
-  claim identical(result, Day { ..saved, tables: result.tables, offers: result.offers })
-  claim every it in kept.offers { saved.offers.has(it) }
+  claim identical(result, Day { ..saved, tables: result.tables, step_offers: result.step_offers })
+  claim every it in kept.step_offers { saved.step_offers.has(it) }
   claim day_rules.keeps_plan(saved, kept)
   claim day_rules.counts_only_own_table(saved, kept, captain_id)
   claim day_rules.moves_only_by_offer(saved, kept, captain_id, open.id)
@@ -161,11 +164,11 @@ export mutation take_back(user: User, edit db: State, edit tx: Tx, day_id: Text,
 // The current offer that has this id.
 spec fn offer_in(db: State, day_id: Str, offer_id: Int) -> Offer? {
   saved = try db.day_with(day_id)
-  saved.offers.first_where(open => open.id == offer_id and open.is_current(saved.tables))
+  saved.step_offers.first_where(open => open.id == offer_id and open.is_current(saved.tables))
 }
 
 // Whether the offer is gone, and every table is just as it was.
 spec fn only_closes(before: State, after: State, day_id: Str, offer_id: Int) -> Bool {
   (some(was), some(is_now)) = (before.day_with(day_id), after.day_with(day_id)) else return false
-  is_now.tables == was.tables and every open in is_now.offers { open.id != offer_id }
+  is_now.tables == was.tables and every open in is_now.step_offers { open.id != offer_id }
 }

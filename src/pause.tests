@@ -1,8 +1,8 @@
 import test_tabs { css }
 import server/scenarios { kill, start }
 import ./crew {
-  Crew, accept_as, chicago_crew, count_kits, crew_for, edit_details, enter_headcounts, finish_of,
-  newest_question, offer_as, send_as, set_headcount_as, wait_until,
+  Crew, accept_step_as, chicago_crew, count_kits, crew_for, edit_details, enter_headcounts,
+  finish_of, newest_question, offer_step_as, offer_volunteers_as, set_headcount_as, wait_until,
 }
 import ./day { Day, Tally }
 import ./days
@@ -111,16 +111,16 @@ test "time that a table has nobody during the break is only lost once" {
 test "a break that ran long counts as it now stands, and no offer lapses" {
   play(() => {
     crew = lunch_crew()
-    offer_as(crew.ann, crew, 0, 1)
-    _ = send_as(crew.bo, crew, 1, 0, 1)
+    offer_step_as(crew.ann, crew, 0, 1)
+    _ = offer_volunteers_as(crew.bo, crew, 1, 0, 1)
     asked = newest_question(crew)
     wait_until(13, 30)
     edit_details(crew, with_break(lunch_details(), clock(12, 0), clock(13, 15)))
     expect_finish(crew, 15, 17)
     shown = crew.board()
-    expect shown.offers.size == 1 and shown.volunteer_offers.size == 1
-    accept_as(crew.bo, crew, asked)
-    expect crew.board().forecast == shown.offers[0].outcome.forecast
+    expect shown.step_offers.size == 1 and shown.volunteer_offers.size == 1
+    accept_step_as(crew.bo, crew, asked)
+    expect crew.board().forecast == shown.step_offers[0].outcome.forecast
   })
 }
 

@@ -9,8 +9,8 @@ import ./board
 import ./counts
 import ./day { Details, Tally }
 import ./line { Step, TableEnd }
-import ./offer { Terms }
-import ./offers { Question }
+import ./offer { StepTerms }
+import ./offers { StepQuestion }
 import ./planning
 import ./seating { Basis }
 import ./shown_volunteers
@@ -30,8 +30,8 @@ pub type Request =
   | set_headcount(table_id: Int, change: Edit<Headcount>)
   | record_tally(seen: Seen<Tally?>, tally: Tally)
   | clear_tally(Seen<Tally?>)
-  | make_offer(Seen<Terms>)
-  | accept(Seen<Question>)
+  | make_offer(Seen<StepTerms>)
+  | accept(Seen<StepQuestion>)
   | decline(offer_id: Int)
   | take_back(offer_id: Int)
   | preview_volunteers(giver_id: Int, receiver_id: Int, count: Int)

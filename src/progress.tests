@@ -3,7 +3,7 @@ import time
 import server/scenarios { kill, start, wait }
 import ./crew {
   Crew, chicago_crew, clear_count, count_kits, crew_for, edit_details, finish_of, needs_on,
-  offer_as, set_headcount_as, set_plan, wait_until,
+  offer_step_as, set_headcount_as, set_plan, wait_until,
 }
 import ./day { Details, Tally }
 import ./forecast
@@ -218,7 +218,7 @@ test "an open screen keeps an offer's finish up to the minute" with test_tabs {
   play(() => {
     crew = chicago_crew()
     wait_until(12, 0)
-    offer_as(crew.ann, crew, 0, 1)
+    offer_step_as(crew.ann, crew, 0, 1)
     tab = crew.tab(crew.bo)
     expect tab.texts(css(".loads span"))[2..] == ["1 h later", "Done at 3:02 PM"]
     wait_until(13, 0, 5)

@@ -1,6 +1,6 @@
 import test_tabs { css }
 import server/scenarios
-import ./crew { accept_as, counted_crew, hand_on, newest_question }
+import ./crew { accept_step_as, counted_crew, hand_on, newest_question }
 import ./main { play }
 import ./advice
 import ./samples { OneToTwelve, SmallLine, SmallTable, day_of, step }
@@ -57,7 +57,7 @@ test "captains follow the route until the line is balanced" with scenarios, test
     captains = [crew.ann, crew.bo, crew.cy]
     for from in [1, 1, 0, 0] {
       crew.tab(captains[from]).click(css(".route button"))
-      accept_as(captains[from + 1], crew, newest_question(crew))
+      accept_step_as(captains[from + 1], crew, newest_question(crew))
     }
 
     expect crew.tab(crew.ann).texts(css(".route h3")) == ["The line is balanced"]

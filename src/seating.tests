@@ -4,7 +4,7 @@ import test_tabs { BrowserTab, css }
 import server/scenarios { becomes_true, kill, start, wait }
 import ./crew {
   applying, count_kits, counted_crew, enter_headcounts, finish_of, late_crew, needs_on, new_crew,
-  offer_as, set_headcount_as, wait_until,
+  offer_step_as, set_headcount_as, wait_until,
 }
 import ./main { play }
 import ./planning { NewDay }
@@ -123,7 +123,7 @@ test "the seating goes once every kit is counted or reckoned packed, or the day 
 test "a coordinator applies the seating with one press, and each captain is told" {
   play(() => {
     crew = late_crew()
-    offer_as(crew.ann, crew, 0, 1)
+    offer_step_as(crew.ann, crew, 0, 1)
     wait_until(11, 0)
     (tab, tabs) = (crew.tab(crew.admin), [crew.tab(crew.ann), crew.tab(crew.bo), crew.tab(crew.cy)])
     expect tab.texts(css(".promise"))[0].ends_with("done at 3:42 PM")
@@ -131,7 +131,7 @@ test "a coordinator applies the seating with one press, and each captain is told
     expect crew.ann.send(applying(crew)) fails e and e.message == "Only a coordinator can do that."
     tab.click("Apply this seating")
     expect crew.headcounts() == [2, 4, 6] and finish_of(crew) == "15:42"
-    expect crew.board().reckoned?.packed == 294 and crew.board().offers.is_empty()
+    expect crew.board().reckoned?.packed == 294 and crew.board().step_offers.is_empty()
     expect tab.is_visible("Nobody needs to move") and tab.value("Volunteers at Table 3") == "6"
     expect tab.is_visible(
       "Admin applied the best seating: 1 from Table 1 to Table 2, 3 from Table 1 to Table 3."
@@ -156,10 +156,10 @@ test "a coordinator applies the seating with one press, and each captain is told
 test "a captain whose headcount stays is told nothing, and keeps their offer" {
   play(() => {
     crew = late_crew([4, 4, 4])
-    offer_as(crew.bo, crew, 1, 2)
+    offer_step_as(crew.bo, crew, 1, 2)
     crew.admin.send(applying(crew))
     shown = crew.bo.send(Server.board.show(crew.day_id))
-    expect crew.headcounts() == [2, 4, 6] and shown.offers.size == 1
+    expect crew.headcounts() == [2, 4, 6] and shown.step_offers.size == 1
     expect not shown.events.any(it => it.is_news)
   })
 }

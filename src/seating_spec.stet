@@ -110,7 +110,7 @@ pub proof fn only_headcounts_differ(saved: Day, after: Day, stations: [Station])
   require identical(after, Day {
     ..saved,
     tables: after.tables,
-    offers: after.offers,
+    step_offers: after.step_offers,
     volunteer_offers: after.volunteer_offers,
   })
 

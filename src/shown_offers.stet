@@ -4,13 +4,13 @@ import ./access
 import ./account
 import ./advice_spec { leads_to }
 import ./handover { Handover, Outcome }
-import ./offer { Offer, Terms, have_own_ids }
-import ./offers { Question }
+import ./offer { Offer, StepTerms, have_own_ids }
+import ./offers { StepQuestion }
 import ./progress { Progress }
 import ./state { State }
 
 pub data ShownOffer {
-  question: Question,
+  question: StepQuestion,
   outcome: Outcome,
   giver_captain: Text,
   receiver_captain: Text,
@@ -19,7 +19,12 @@ pub data ShownOffer {
   may_take_back: Bool,
 }
 
-pub data PossibleOffer { handover: Handover, terms: Terms, outcome: Outcome, goes_back: Bool }
+pub data PossibleStepOffer {
+  handover: Handover,
+  terms: StepTerms,
+  outcome: Outcome,
+  goes_back: Bool,
+}
 
 pub fn describe(db: State, user: User, so_far: Progress, open: Offer) -> ShownOffer {
   claim leads_to(result.question.handover, result.outcome.forecast, so_far.saved)
@@ -38,21 +43,21 @@ pub fn describe(db: State, user: User, so_far: Progress, open: Offer) -> ShownOf
 }
 
 // The offers that the user could make now.
-pub fn possible(user: User, so_far: Progress) -> List<PossibleOffer> {
+pub fn possible(user: User, so_far: Progress) -> List<PossibleStepOffer> {
   claim every it in result { leads_to(it.handover, it.outcome.forecast, so_far.saved) }
   claim if have_own_ids(so_far.saved.tables) {
     every it in result { has_own_terms(it) }
   }
 
   saved = so_far.saved
-  var found = List<PossibleOffer>()
+  var found = List<PossibleStepOffer>()
   for from, table in saved.tables {
     if not access.may_offer(user, table) { continue }
     for to in [from - 1, from + 1] {
       passing = handover.between(saved.tables, from, to) else continue
       terms = offer.terms_between(saved.tables, table.id, passing.receiver_id) else continue
-      if saved.offers.any(open => open.terms == terms) { continue }
-      found.push(PossibleOffer {
+      if saved.step_offers.any(open => open.terms == terms) { continue }
+      found.push(PossibleStepOffer {
         handover: passing,
         terms,
         outcome: handover.outcome(so_far, from, to),
@@ -65,7 +70,7 @@ pub fn possible(user: User, so_far: Progress) -> List<PossibleOffer> {
 }
 
 // Whether pressing its button would offer the step that it names, to the table that it names.
-pub spec fn has_own_terms(shown: PossibleOffer) -> Bool {
+pub spec fn has_own_terms(shown: PossibleStepOffer) -> Bool {
   (terms, passing) = (shown.terms, shown.handover)
   terms.step == passing.step
     and (terms.giver_id, terms.receiver_id) == (passing.giver_id, passing.receiver_id)

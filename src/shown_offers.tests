@@ -1,8 +1,8 @@
 import test_tabs { css }
 import server/scenarios { becomes_true, wait }
 import ./crew {
-  accept_as, chicago_crew, counted_crew, finish_of, hand_on, layout, newest_question,
-  no_longer_current, offer_as, send_as, set_headcount_as, wait_until,
+  accept_step_as, chicago_crew, counted_crew, finish_of, hand_on, layout, newest_question,
+  no_longer_current, offer_step_as, offer_volunteers_as, set_headcount_as, wait_until,
 }
 import ./main { play }
 import ./board
@@ -17,7 +17,7 @@ test "a captain sees what an offer would do, makes it, and their neighbor accept
     crew = counted_crew()
     (bo, cy) = (crew.tab(crew.bo), crew.tab(crew.cy))
     expect bo.texts(css(".pass .effect")) == ["25 min later", "27 min sooner"]
-    expect crew.bo.send(Server.board.show(crew.day_id)).possible_offers.map(it => it.goes_back)
+    expect crew.bo.send(Server.board.show(crew.day_id)).possible_step_offers.map(it => it.goes_back)
       == [true, false]
     bo.click("Offer Note to Table 3")
     expect bo.is_visible("Offered to Table 3") and not bo.is_visible("Offer Note to Table 3")
@@ -36,18 +36,18 @@ test "a captain sees what an offer would do, makes it, and their neighbor accept
 test "an offer can be declined or taken back, and others only watch" {
   play(() => {
     crew = counted_crew()
-    offer_as(crew.bo, crew, 1, 2)
+    offer_step_as(crew.bo, crew, 1, 2)
     expect crew.tab(each(crew.ann, crew.admin)).count(css(".offers button")) == 0
     (person, button) = each((crew.cy, "Decline"), (crew.bo, "Take back"))
     crew.tab(person).click("{button} Note for Table 3")
-    expect crew.board().offers.is_empty() and layout(crew) == "Fold Line | Soap Note | Seal"
+    expect crew.board().step_offers.is_empty() and layout(crew) == "Fold Line | Soap Note | Seal"
   })
 }
 
 test "a captain is warned of an offer to a table that has nobody at it" {
   play(() => {
     crew = counted_crew()
-    offer_as(crew.cy, crew, 2, 1)
+    offer_step_as(crew.cy, crew, 2, 1)
     crew.tab(crew.bo).click("Accept Seal for Table 2")
     set_headcount_as(crew.cy, crew, 2, 0)
     expect crew.tab(crew.bo).texts(css(".pass .danger")) == ["Would stop the line"]
@@ -57,7 +57,7 @@ test "a captain is warned of an offer to a table that has nobody at it" {
 test "an acceptance that's overtaken by the offer's end is refused, in plain words" {
   play(() => {
     crew = counted_crew()
-    offer_as(crew.bo, crew, 1, 2)
+    offer_step_as(crew.bo, crew, 1, 2)
     (bo, cy) = (crew.tab(crew.bo), crew.tab(crew.cy))
     cy.set_network(:late_request(2s))
     cy.click("Accept Note for Table 3")
@@ -70,7 +70,7 @@ test "an acceptance that's overtaken by the offer's end is refused, in plain wor
 test "one press moves one step, whatever the network does" {
   play(() => {
     crew = counted_crew()
-    offer_as(crew.bo, crew, 1, 2)
+    offer_step_as(crew.bo, crew, 1, 2)
     cy = crew.tab(crew.cy)
     cy.set_network(each(:lost_request(1), :lost_reply(1), :repeat(5s)))
     cy.click("Accept Note for Table 3")
@@ -82,12 +82,13 @@ test "one press moves one step, whatever the network does" {
 test "an offer that's still open when the day ends is neither shown nor accepted" {
   play(() => {
     crew = counted_crew()
-    offer_as(crew.bo, crew, 1, 2)
+    offer_step_as(crew.bo, crew, 1, 2)
     question = newest_question(crew)
     wait(168h)
     tab = crew.tab(crew.cy)
     expect tab.count(css(".offers, .pass, #advice")) == 0
-    expect accept_as(crew.cy, crew, question) fails e and e.message.starts_with("This day is over")
+    expect accept_step_as(crew.cy, crew, question) fails e
+      and e.message.starts_with("This day is over")
   })
 }
 
@@ -104,7 +105,7 @@ test "a press that arrives after the captain's table has changed offers nothing"
     }
 
     wait(6s)
-    expect crew.board().offers.is_empty()
+    expect crew.board().step_offers.is_empty()
     expect bo.screen().contains("The line has changed, so nothing was offered.")
   })
 }
@@ -133,7 +134,8 @@ test "every button that makes an offer warns just if that would stop the line" {
       for label in labels {
         tab.click(css("button", text: label))
         shown = crew.board()
-        outcome = shown.offers.first()?.outcome else (shown.volunteer_offers[0].outcome else never)
+        outcome =
+          shown.step_offers.first()?.outcome else (shown.volunteer_offers[0].outcome else never)
         expect label.contains("Would stop the line") == (outcome.forecast is none)
         tab.click(css(".offers button"))
       }
@@ -145,9 +147,9 @@ test "offers of both kinds wait together, and those to answer come first" {
   play(() => {
     crew = chicago_crew()
     wait_until(8, 0)
-    _ = send_as(crew.ann, crew, 0, 1, 1)
-    offer_as(crew.ann, crew, 0, 1)
-    offer_as(crew.bo, crew, 1, 0)
+    _ = offer_volunteers_as(crew.ann, crew, 0, 1, 1)
+    offer_step_as(crew.ann, crew, 0, 1)
+    offer_step_as(crew.bo, crew, 1, 0)
     bo = crew.bo.open_tab("/")
     expect bo.is_visible("2 offers to answer")
     bo.click("Care kits")

@@ -25,9 +25,9 @@ pub data ShownVolunteers {
   may_take_back: Bool,
 }
 
-pub data PossibleVolunteers { transfer: Transfer, terms: VolunteerTerms, outcome: Outcome? }
+pub data PossibleVolunteerOffer { transfer: Transfer, terms: VolunteerTerms, outcome: Outcome? }
 
-pub type Preview = possible(PossibleVolunteers) | refused(reason: Text)
+pub type Preview = possible(PossibleVolunteerOffer) | refused(reason: Text)
 
 pub fn describe(db: State, user: User, so_far: Progress, open: VolunteerOffer) -> ShownVolunteers {
   claim result.question.offer_id == open.id
@@ -69,7 +69,7 @@ export query preview(
 }
 
 // Those of the seating's moves that the user could offer now.
-pub fn possible(user: User, so_far: Progress, moves: [Transfer]) -> List<PossibleVolunteers> {
+pub fn possible(user: User, so_far: Progress, moves: [Transfer]) -> List<PossibleVolunteerOffer> {
   claim every it in result { is_true(it, so_far.saved) }
 
   moves.filter_map(it => {
@@ -84,13 +84,13 @@ fn proposed(
   giver_id: Int,
   receiver_id: Int,
   count: Int,
-) -> PossibleVolunteers {
+) -> PossibleVolunteerOffer {
   claim if succeeds { is_true(result, so_far.saved) }
 
   saved = so_far.saved
   (from, to) = (saved.find_table(giver_id), saved.find_table(receiver_id))
   access.check_may_offer(user, saved.tables[from], "volunteers")
-  PossibleVolunteers {
+  PossibleVolunteerOffer {
     terms: volunteer_offers.terms_to_offer(saved, from, to, count),
     transfer: seating.transfer(saved.tables, from, to, count),
     outcome: outcome(so_far, from, to, count),
@@ -115,7 +115,7 @@ fn outcome(so_far: Progress, from: Size, to: Size, count: Int) -> Outcome? {
 }
 
 // Its button would offer the volunteers that it names, and they'd do what it says.
-pub spec fn is_true(shown: PossibleVolunteers, saved: Day) -> Bool {
+pub spec fn is_true(shown: PossibleVolunteerOffer, saved: Day) -> Bool {
   (terms, move) = (shown.terms, shown.transfer)
   (terms.count, terms.giver_id, terms.receiver_id) == (move.count, move.giver_id, move.receiver_id)
     and is_outcome(shown.outcome, move, saved)

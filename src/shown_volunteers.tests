@@ -1,7 +1,8 @@
 import test_tabs { css }
 import server/scenarios { becomes_true, wait }
 import ./crew {
-  accepting, late_crew, offer_as, open_counts, send_as, set_disabled, set_headcount_as, wait_until,
+  accepting_volunteers, late_crew, offer_step_as, offer_volunteers_as, open_counts, set_disabled,
+  set_headcount_as, wait_until,
 }
 import ./main { play }
 
@@ -10,9 +11,9 @@ with scenarios, test_tabs
 test "a captain sees the finish that some volunteers would give, and accepts them" {
   play(() => {
     crew = late_crew()
-    _ = send_as(crew.ann, crew, 0, 1, 1)
-    offer_as(crew.ann, crew, 0, 1)
-    _ = send_as(crew.ann, crew, 0, 2, 3)
+    _ = offer_volunteers_as(crew.ann, crew, 0, 1, 1)
+    offer_step_as(crew.ann, crew, 0, 1)
+    _ = offer_volunteers_as(crew.ann, crew, 0, 2, 3)
     wait_until(11, 0)
     cy = crew.cy.open_tab("/")
     expect cy.is_visible("1 offer to answer")
@@ -33,7 +34,7 @@ test "a captain sees the finish that some volunteers would give, and accepts the
 test "an offer of volunteers can be declined or taken back, and others only watch" {
   play(() => {
     crew = late_crew()
-    _ = send_as(crew.ann, crew, 0, 2, 3)
+    _ = offer_volunteers_as(crew.ann, crew, 0, 2, 3)
     expect crew.tab(each(crew.bo, crew.admin)).count(css(".offers button")) == 0
     (person, button) = each((crew.cy, "Decline"), (crew.ann, "Take back"))
     crew.tab(person).click("{button} 3 from Table 1 to Table 3")
@@ -44,7 +45,7 @@ test "an offer of volunteers can be declined or taken back, and others only watc
 test "both captains are warned of an offer that would stop the line, or has no room" {
   play(() => {
     crew = late_crew()
-    _ = send_as(crew.ann, crew, 0, 2, 6)
+    _ = offer_volunteers_as(crew.ann, crew, 0, 2, 6)
     tabs = [crew.tab(crew.ann), crew.tab(crew.cy)]
     for tab in tabs {
       expect tab.texts(css(".offers .danger")) == ["Would stop the line"]
@@ -60,12 +61,15 @@ test "both captains are warned of an offer that would stop the line, or has no r
 test "an offer that's safe by itself warns once another has taken the rest of the table" {
   play(() => {
     crew = late_crew()
-    ids = [send_as(crew.ann, crew, 0, 1, 3), send_as(crew.ann, crew, 0, 2, 3)]
+    ids = [
+      offer_volunteers_as(crew.ann, crew, 0, 1, 3),
+      offer_volunteers_as(crew.ann, crew, 0, 2, 3),
+    ]
     cy = crew.tab(crew.cy)
     expect not cy.is_visible("Would stop the line")
     cy.set_network(:late_request(2s))
     cy.click("Accept 3 from Table 1 to Table 3")
-    crew.bo.send(accepting(crew, ids[0]))
+    crew.bo.send(accepting_volunteers(crew, ids[0]))
     wait(10s)
     expect crew.headcounts() == [3, 6, 3] and cy.is_visible("Would stop the line")
   })
@@ -74,7 +78,7 @@ test "an offer that's safe by itself warns once another has taken the rest of th
 test "an offer of volunteers that's open when the day ends is neither shown nor accepted" {
   play(() => {
     crew = late_crew()
-    late = accepting(crew, send_as(crew.ann, crew, 0, 2, 3))
+    late = accepting_volunteers(crew, offer_volunteers_as(crew.ann, crew, 0, 2, 3))
     wait(48h)
     expect crew.tab(crew.cy).count(css(".offers, .line button")) == 0
     expect crew.cy.send(late) fails e and e.message.starts_with("This day is over")
@@ -95,7 +99,7 @@ test "a captain offers the seating's moves from her table, and then nobody needs
     for row in [1, 2] { ann.click(css(".seating li:nth-child({row}) button")) }
     expect ann.texts(css(".seating li small")) == ["1 on offer", "3 on offer"]
     for at, open in crew.board().volunteer_offers {
-      [crew.bo, crew.cy][at].send(accepting(crew, open.question.offer_id))
+      [crew.bo, crew.cy][at].send(accepting_volunteers(crew, open.question.offer_id))
     }
 
     expect becomes_true(5s, () => ann.is_visible("Nobody needs to move"))
@@ -112,7 +116,7 @@ test "a move that can't be offered says why, in place of its button" {
     )
     if reason.contains("first") { crew.set_captain(2, none) }
     if reason.contains("sign in") { set_disabled(crew, "cy", true) }
-    if reason.contains("too few") { _ = send_as(crew.ann, crew, 0, 1, 4) }
+    if reason.contains("too few") { _ = offer_volunteers_as(crew.ann, crew, 0, 1, 4) }
     expect crew.tab(crew.ann).texts(css(".seating li:last-child > *"))
       == ["3 from Table 1 to Table 3", reason]
   })

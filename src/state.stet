@@ -108,7 +108,7 @@ pub State is saved_state.Stored {
 
     own_steps = days.all_changes(before.days, (_, old_row, new_row) => {
       is_now = opened(new_row else return true)
-      was = old_row else return is_now.offers.is_empty()
+      was = old_row else return is_now.step_offers.is_empty()
       day_rules.offers_only_own_steps(opened(was), is_now, user_id)
     })
 

@@ -33,21 +33,21 @@ fn broken_by(user_id: Str, was: Day = sample_day(), make_edit: fn(edit Day)) -> 
   broken_rule(user_id, was, is_now)
 }
 
-fn add_offer(edit saved: Day, giver_id: Int, receiver_id: Int) {
+fn add_step_offer(edit saved: Day, giver_id: Int, receiver_id: Int) {
   terms = offer.terms_between(saved.tables, giver_id, receiver_id) else panic("no such offer")
   id = saved.new_id()
-  saved.offers.push(Offer { id, terms, made_at: Moment.epoch() })
+  saved.step_offers.push(Offer { id, terms, made_at: Moment.epoch() })
 }
 
 // Bo has offered step 14 to Cy. The offer's id is 20.
-fn day_with_offer() -> Day {
+fn day_with_step_offer() -> Day {
   var saved = sample_day()
-  add_offer(edit saved, 2, 3)
+  add_step_offer(edit saved, 2, 3)
   saved
 }
 
 fn moved_to_cy() -> Day {
-  var saved = Day { ..day_with_offer(), offers: [] }
+  var saved = Day { ..day_with_step_offer(), step_offers: [] }
   moved = saved.tables[1].steps.remove(1)
   saved.tables[2].steps.insert(0, moved)
   saved
@@ -88,24 +88,24 @@ test "the steps never change order, though a coordinator can add and remove them
 
 test "a step moves only when the receiving captain accepts a current offer" {
   rule = "a step moves only when the receiving captain accepts a current offer"
-  expect broken_rule("cy", day_with_offer(), moved_to_cy(), accepting: 20) is none
-  expect broken_rule(each("ann", "bo", "di"), day_with_offer(), moved_to_cy(), accepting: 20)
+  expect broken_rule("cy", day_with_step_offer(), moved_to_cy(), accepting: 20) is none
+  expect broken_rule(each("ann", "bo", "di"), day_with_step_offer(), moved_to_cy(), accepting: 20)
     == rule
   expect broken_rule("cy", sample_day(), moved_to_cy(), accepting: 20) == rule
 
-  var stale = day_with_offer()
+  var stale = day_with_step_offer()
   stale.tables[1].volunteers = 9
   expect broken_rule("cy", stale, moved_to_cy(), accepting: 20) == rule
 }
 
 test "a step doesn't move when its offer is declined, or when another is accepted" {
-  expect broken_rule("cy", day_with_offer(), moved_to_cy(), accepting: each(none, some(18)))
+  expect broken_rule("cy", day_with_step_offer(), moved_to_cy(), accepting: each(none, some(18)))
     == "a step moves only when the receiving captain accepts a current offer"
 }
 
 test "an acceptance in an earlier change doesn't let a step move" {
   var before = State {}, tx = saved_state.fake_tx("cy", Moment.epoch(), 0)
-  before.days.put("1", Private("1", day_with_offer()))
+  before.days.put("1", Private("1", day_with_step_offer()))
   before.note_accepted("1", 20)
   var after = copy before
   after.days.put("1", Private("1", moved_to_cy()))
@@ -133,8 +133,8 @@ test "a coordinator can correct a step, but can't move one by passing it off as 
 }
 
 test "only a table's captain can offer its steps" {
-  expect broken_by("bo", it => add_offer(edit it, 2, 3)) is none
-  expect broken_by(each("cy", "di"), it => add_offer(edit it, 2, 3))
+  expect broken_by("bo", it => add_step_offer(edit it, 2, 3)) is none
+  expect broken_by(each("cy", "di"), it => add_step_offer(edit it, 2, 3))
     == "only a table's captain can offer its steps"
 }
 
@@ -145,7 +145,12 @@ test "no offer is made to a captain who is disabled, though an open one stays" {
   was.tables[2].captain_id = id
   var is_now = copy was
   (is_step, was_open) = (each(true, false), each(false, true))
-  if is_step { add_offer(edit is_now, 2, 3) } else { add_volunteer_offer(edit is_now, 2, 3, 1) }
+  if is_step {
+    add_step_offer(edit is_now, 2, 3)
+  } else {
+    add_volunteer_offer(edit is_now, 2, 3, 1)
+  }
+
   var before = State {}, after = State {}
   before.days.put("1", Private("1", if was_open { is_now } else { was }))
   is_now.next_id += 1
@@ -161,29 +166,30 @@ test "no offer is made to a captain who is disabled, though an open one stays" {
 }
 
 test "a new day can't come with an offer in a captain's name" {
-  expect broken_rule("di", none, day_with_offer()) == "only a table's captain can offer its steps"
+  expect broken_rule("di", none, day_with_step_offer())
+    == "only a table's captain can offer its steps"
 }
 
 test "only its two captains can end a current offer" {
-  expect broken_by(each("bo", "cy"), day_with_offer(), it => it.offers.clear()) is none
-  expect broken_by(each("ann", "di"), day_with_offer(), it => it.offers.clear())
+  expect broken_by(each("bo", "cy"), day_with_step_offer(), it => it.step_offers.clear()) is none
+  expect broken_by(each("ann", "di"), day_with_step_offer(), it => it.step_offers.clear())
     == "only its two captains can end a current offer"
-  expect broken_by("di", day_with_offer(), it => {
+  expect broken_by("di", day_with_step_offer(), it => {
     it.tables[1].volunteers = 9
-    it.offers.clear()
+    it.step_offers.clear()
   }) is none
 }
 
 test "an offer that has ended never comes back, though it can be made afresh" {
   (rule, ended) =
-    ("an offer that has ended never comes back", Day { ..day_with_offer(), offers: [] })
-  expect broken_rule("bo", ended, day_with_offer()) == rule
+    ("an offer that has ended never comes back", Day { ..day_with_step_offer(), step_offers: [] })
+  expect broken_rule("bo", ended, day_with_step_offer()) == rule
   expect broken_by("di", ended, it => { it.next_id -= 1 }) == rule
-  expect broken_by("bo", ended, it => add_offer(edit it, 2, 3)) is none
+  expect broken_by("bo", ended, it => add_step_offer(edit it, 2, 3)) is none
 }
 
 test "an offer can't stay open once it has lapsed" {
-  expect broken_by("bo", day_with_offer(), it => { it.tables[1].volunteers = 9 })
+  expect broken_by("bo", day_with_step_offer(), it => { it.tables[1].volunteers = 9 })
     == "every open offer is current"
 }
 
@@ -341,21 +347,21 @@ fn add_volunteer_offer(edit saved: Day, giver_id: Int, receiver_id: Int, count: 
 }
 
 // Cy has offered 2 of his 4 volunteers to Ann. The offer's id is 20.
-fn day_with_volunteers() -> Day {
+fn day_with_volunteer_offer() -> Day {
   var saved = sample_day()
   add_volunteer_offer(edit saved, 3, 1, 2)
   saved
 }
 
 fn with_headcounts(headcounts: [Int]) -> Day {
-  var saved = Day { ..day_with_volunteers(), volunteer_offers: [] }
+  var saved = Day { ..day_with_volunteer_offer(), volunteer_offers: [] }
   for at, volunteers in headcounts { saved.tables[at].volunteers = volunteers }
   saved
 }
 
 test "volunteers are sent only as a current offer says, when the receiving captain accepts it" {
   rule = "volunteers are sent only as a current offer says, when the receiving captain accepts it"
-  (was, sent) = (day_with_volunteers(), with_headcounts([4, 3, 2]))
+  (was, sent) = (day_with_volunteer_offer(), with_headcounts([4, 3, 2]))
   expect broken_rule("ann", was, sent, sending: 20) is none
   expect broken_rule(each("bo", "cy", "di"), was, sent, sending: 20) == rule
   expect broken_rule("ann", was, sent, sending: 19) == rule
@@ -363,13 +369,13 @@ test "volunteers are sent only as a current offer says, when the receiving capta
     expect broken_rule("ann", was, with_headcounts(wrong), sending: 20) == rule
   }
 
-  var stale = day_with_volunteers()
+  var stale = day_with_volunteer_offer()
   stale.tables[2].volunteers = 5
   expect broken_rule("ann", stale, with_headcounts([4, 3, 3]), sending: 20) == rule
 }
 
 test "volunteers don't move when their offer is declined" {
-  expect broken_rule("ann", day_with_volunteers(), with_headcounts([4, 3, 2]))
+  expect broken_rule("ann", day_with_volunteer_offer(), with_headcounts([4, 3, 2]))
     == "only its captain or a coordinator counts a table"
 }
 
@@ -377,27 +383,28 @@ const own_volunteers =
   "only its captain offers a table's volunteers, afresh and to someone who can sign in"
 
 test "only a table's captain can offer its volunteers, and an ended offer never comes back" {
-  expect broken_rule("cy", sample_day(), day_with_volunteers()) is none
-  expect broken_rule(each("ann", "di"), sample_day(), day_with_volunteers()) == own_volunteers
-  expect broken_rule("di", none, day_with_volunteers()) == own_volunteers
-  expect broken_rule("cy", with_headcounts([2, 3, 4]), day_with_volunteers()) == own_volunteers
-  expect broken_by("cy", day_with_volunteers(), it => { it.volunteer_offers[0].terms.count = 3 })
-    == own_volunteers
+  expect broken_rule("cy", sample_day(), day_with_volunteer_offer()) is none
+  expect broken_rule(each("ann", "di"), sample_day(), day_with_volunteer_offer()) == own_volunteers
+  expect broken_rule("di", none, day_with_volunteer_offer()) == own_volunteers
+  expect broken_rule("cy", with_headcounts([2, 3, 4]), day_with_volunteer_offer()) == own_volunteers
+  expect broken_by("cy", day_with_volunteer_offer(), it => {
+    it.volunteer_offers[0].terms.count = 3
+  }) == own_volunteers
 }
 
 test "an offer of volunteers outlasts a new headcount only if another from its table is accepted" {
-  expect broken_by("cy", day_with_volunteers(), it => { it.tables[2].volunteers = 3 })
+  expect broken_by("cy", day_with_volunteer_offer(), it => { it.tables[2].volunteers = 3 })
     == "every open offer of volunteers is current"
-  expect broken_by("cy", day_with_volunteers(), it => {
+  expect broken_by("cy", day_with_volunteer_offer(), it => {
     it.tables[2].volunteers = 3
     it.volunteer_offers[0].terms.giver_volunteers = 3
   }) == own_volunteers
 
   // Cy's table either sends Bo a volunteer, or is sent one by him.
   (from, to, user_id, broken) = each((2, 1, "bo", none), (1, 2, "cy", some(own_volunteers)))
-  var was = day_with_volunteers()
+  var was = day_with_volunteer_offer()
   add_volunteer_offer(edit was, from + 1, to + 1, 1)
-  var sent = Day { ..day_with_volunteers(), next_id: was.next_id }
+  var sent = Day { ..day_with_volunteer_offer(), next_id: was.next_id }
   sent.tables[from].volunteers -= 1
   sent.tables[to].volunteers += 1
   sent.volunteer_offers[0].terms.giver_volunteers = sent.tables[2].volunteers
@@ -405,15 +412,19 @@ test "an offer of volunteers outlasts a new headcount only if another from its t
 }
 
 test "only its two captains can end a current offer of volunteers" {
-  expect broken_rule(each("ann", "cy"), day_with_volunteers(), with_headcounts([2, 3, 4])) is none
-  expect broken_rule(each("bo", "di"), day_with_volunteers(), with_headcounts([2, 3, 4]))
+  expect broken_rule(each("ann", "cy"), day_with_volunteer_offer(), with_headcounts([2, 3, 4]))
+    is none
+  expect broken_rule(each("bo", "di"), day_with_volunteer_offer(), with_headcounts([2, 3, 4]))
     == "only its two captains can end a current offer of volunteers"
-  expect broken_rule("di", day_with_volunteers(), with_headcounts([2, 3, 5])) is none
+  expect broken_rule("di", day_with_volunteer_offer(), with_headcounts([2, 3, 5])) is none
 }
 
 test "a table offers only those it has, and once to each table" {
   rule = "a table offers only those it has, and once to each table"
-  expect broken_by("cy", day_with_volunteers(), it => add_volunteer_offer(edit it, 3, 2, 2)) is none
-  expect broken_by("cy", day_with_volunteers(), it => add_volunteer_offer(edit it, 3, 2, 3)) == rule
-  expect broken_by("cy", day_with_volunteers(), it => add_volunteer_offer(edit it, 3, 1, 1)) == rule
+  expect broken_by("cy", day_with_volunteer_offer(), it => add_volunteer_offer(edit it, 3, 2, 2))
+    is none
+  expect broken_by("cy", day_with_volunteer_offer(), it => add_volunteer_offer(edit it, 3, 2, 3))
+    == rule
+  expect broken_by("cy", day_with_volunteer_offer(), it => add_volunteer_offer(edit it, 3, 1, 1))
+    == rule
 }

@@ -1,7 +1,8 @@
 import test_tabs { css }
 import server/scenarios
 import ./crew {
-  Crew, accept_as, counted_crew, hand_on, layout, newest_question, no_longer_current, offer_as,
+  Crew, accept_step_as, counted_crew, hand_on, layout, newest_question, no_longer_current,
+  offer_step_as,
 }
 import ./main { play }
 import ./account
@@ -56,7 +57,7 @@ test "a captain can't change the list of steps" with test_tabs {
 test "an offer lapses if its step is retimed, removed or no longer last" {
   play(() => {
     crew = counted_crew()
-    offer_as(crew.bo, crew, 1, 2)
+    offer_step_as(crew.bo, crew, 1, 2)
     (question, table) = (newest_question(crew), crew.table(1))
     match each(0..3) {
       0 => _ = crew.admin.send(retiming(crew, table.steps[1], 90))
@@ -64,7 +65,7 @@ test "an offer lapses if its step is retimed, removed or no longer last" {
       else => crew.admin.send(Server.steps.add(crew.day_id, Seen.of(table.end), "Sticker", 5, none))
     }
 
-    expect accept_as(crew.cy, crew, question) fails e and e.message == no_longer_current
+    expect accept_step_as(crew.cy, crew, question) fails e and e.message == no_longer_current
   })
 }
 
@@ -72,8 +73,8 @@ test "a step isn't added before one that has just left the table" {
   play(() => {
     crew = counted_crew()
     table = crew.table(1)
-    offer_as(crew.bo, crew, 1, 2)
-    accept_as(crew.cy, crew, newest_question(crew))
+    offer_step_as(crew.bo, crew, 1, 2)
+    accept_step_as(crew.cy, crew, newest_question(crew))
     adding = Server.steps.add(crew.day_id, Seen.of(table.end), "Socks", 5, table.steps[1].id)
     expect crew.admin.send(adding) fails e and e.message.ends_with("is no longer at this table.")
   })
@@ -122,8 +123,8 @@ test "a step that's to go last isn't put ahead of one that has just been handed 
       tab.click("Add step")
     }
 
-    offer_as(crew.bo, crew, 1, 2)
-    accept_as(crew.cy, crew, newest_question(crew))
+    offer_step_as(crew.bo, crew, 1, 2)
+    accept_step_as(crew.cy, crew, newest_question(crew))
     scenarios.wait(20s)
     if not is_pressed_first { tab.click("Add step") }
     expect layout(crew) == "Fold Line | Soap | Note Seal" and tab.value("Step") == "Sign"

@@ -1,7 +1,9 @@
 import test_tabs { css }
 import server/scenarios
 import ./account { joined }
-import ./crew { Crew, accept_as, layout, new_crew, newest_question, no_longer_current, offer_as }
+import ./crew {
+  Crew, accept_step_as, layout, new_crew, newest_question, no_longer_current, offer_step_as,
+}
 import ./main { play }
 import ./people { invited }
 import ./days
@@ -82,11 +84,11 @@ test "a coordinator adds empty tables, and removes one" with test_tabs {
 test "a table isn't removed if it has been given a step meanwhile" {
   play(() => {
     crew = new_crew()
-    offer_as(crew.cy, crew, 2, 1)
-    accept_as(crew.bo, crew, newest_question(crew))
+    offer_step_as(crew.cy, crew, 2, 1)
+    accept_step_as(crew.bo, crew, newest_question(crew))
     late_call = removing(crew, 2)
-    offer_as(crew.bo, crew, 1, 2)
-    accept_as(crew.cy, crew, newest_question(crew))
+    offer_step_as(crew.bo, crew, 1, 2)
+    accept_step_as(crew.cy, crew, newest_question(crew))
     expect crew.admin.send(late_call) fails e
       and e.message == "Table 3 still has steps. Its captain has to pass them on first."
   })
@@ -95,10 +97,10 @@ test "a table isn't removed if it has been given a step meanwhile" {
 test "an offer lapses if a table is put between its two" {
   play(() => {
     crew = new_crew()
-    offer_as(crew.bo, crew, 1, 2)
+    offer_step_as(crew.bo, crew, 1, 2)
     question = newest_question(crew)
     crew.admin.send(Server.tables.add(crew.day_id, :after, crew.table(1).id))
-    expect accept_as(crew.cy, crew, question) fails e and e.message == no_longer_current
+    expect accept_step_as(crew.cy, crew, question) fails e and e.message == no_longer_current
   })
 }
 

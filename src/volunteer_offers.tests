@@ -4,8 +4,9 @@ import server/scenarios { kill, start }
 import ./account { joined }
 import ./board
 import ./crew {
-  Crew, accepting, applying, finish_of, hand_on, late_crew, no_longer_current, offer_as,
-  open_counts, send_as, set_disabled, set_headcount_as, volunteer_terms_of, wait_until,
+  Crew, accepting_volunteers, applying, finish_of, hand_on, late_crew, no_longer_current,
+  offer_step_as, offer_volunteers_as, open_counts, set_disabled, set_headcount_as,
+  volunteer_terms_of, wait_until,
 }
 import ./main { play }
 import ./people { id_of, invited }
@@ -17,13 +18,13 @@ with scenarios
 test "a table has one offer open to each other table, and they don't exceed its headcount" {
   play(() => {
     crew = late_crew()
-    _ = send_as(crew.ann, crew, 0, 2, 3)
-    expect send_as(crew.ann, crew, 0, 1, 4) fails e
+    _ = offer_volunteers_as(crew.ann, crew, 0, 2, 3)
+    expect offer_volunteers_as(crew.ann, crew, 0, 1, 4) fails e
       and e.message == "Table 1 has 3 volunteers left to offer."
-    expect send_as(crew.ann, crew, 0, 2, 1) fails e
+    expect offer_volunteers_as(crew.ann, crew, 0, 2, 1) fails e
       and e.message == "You've already offered volunteers to Table 3."
-    _ = send_as(crew.ann, crew, 0, 1, 3)
-    _ = send_as(crew.bo, crew, 1, 2, 2)
+    _ = offer_volunteers_as(crew.ann, crew, 0, 1, 3)
+    _ = offer_volunteers_as(crew.bo, crew, 1, 2, 2)
     kill()
     start([])
     expect open_counts(crew) == [3, 3, 2] and crew.headcounts() == [6, 3, 3]
@@ -36,16 +37,16 @@ test "an offer is of one or more, to another table whose captain can sign in" {
   play(() => {
     crew = late_crew()
     for (to, count) in [(0, 1), (1, 0), (1, -1), (1, Int.min_value())] {
-      expect send_as(crew.ann, crew, 0, to, count) fails e
+      expect offer_volunteers_as(crew.ann, crew, 0, to, count) fails e
         and e.message == "Offer one or more volunteers, to another table."
     }
 
-    expect send_as(crew.ann, crew, 0, 1, Int.max_value()) fails e and e.kind is :invalid
+    expect offer_volunteers_as(crew.ann, crew, 0, 1, Int.max_value()) fails e and e.kind is :invalid
     crew.set_captain(1, none)
-    expect send_as(crew.ann, crew, 0, 1, 1) fails e
+    expect offer_volunteers_as(crew.ann, crew, 0, 1, 1) fails e
       and e.message == "Table 2 has no captain yet to accept them."
     set_disabled(crew, "cy", true)
-    expect send_as(crew.ann, crew, 0, 2, 1) fails e
+    expect offer_volunteers_as(crew.ann, crew, 0, 2, 1) fails e
       and e.message == "The captain of Table 3 can't sign in, so nothing was offered."
   })
 }
@@ -68,12 +69,12 @@ test "an offer is made on the terms that were seen, or not at all" {
 test "only the two captains have a say in an offer of volunteers" {
   play(() => {
     crew = late_crew()
-    expect send_as(each(crew.cy, crew.admin), crew, 0, 2, 3) fails e
+    expect offer_volunteers_as(each(crew.cy, crew.admin), crew, 0, 2, 3) fails e
       and e.message == "Only the captain of Table 1 can offer its volunteers."
-    expect send_as(joined("mal"), crew, 0, 2, 3) fails e and e.kind is :not_found
-    id = send_as(crew.ann, crew, 0, 2, 3)
+    expect offer_volunteers_as(joined("mal"), crew, 0, 2, 3) fails e and e.kind is :not_found
+    id = offer_volunteers_as(crew.ann, crew, 0, 2, 3)
     for person in [crew.ann, crew.bo, crew.admin] {
-      expect person.send(accepting(crew, id)) fails e
+      expect person.send(accepting_volunteers(crew, id)) fails e
         and e.message == "Only the receiving table's captain can answer an offer."
       expect person.send(Server.volunteer_offers.decline(crew.day_id, id)) fails e
         and e.message == "Only the receiving table's captain can answer an offer."
@@ -114,8 +115,8 @@ fn end_offer(crew: Crew, offer_id: Int, ending: Ending) {
 test "an offer of volunteers that has ended stays ended, and a captain is told" {
   play(() => {
     crew = late_crew()
-    (id, ending) = (send_as(crew.ann, crew, 0, 2, 1), Ending.all[each(0..7)])
-    late = accepting(crew, id)
+    (id, ending) = (offer_volunteers_as(crew.ann, crew, 0, 2, 1), Ending.all[each(0..7)])
+    late = accepting_volunteers(crew, id)
     end_offer(crew, id, ending)
     expect open_counts(crew).is_empty()
     for answer in [late, Server.volunteer_offers.decline(crew.day_id, id)] {
@@ -139,9 +140,9 @@ test "an offer of volunteers lapses when either table is removed" {
     crew.admin.send(Server.tables.add(crew.day_id, :after, crew.table(2).id))
     crew.set_captain(3, id_of(crew.admin, "cy"))
     set_headcount_as(crew.cy, crew, 3, 2)
-    _ = send_as(crew.cy, crew, 3, 0, 2)
-    _ = send_as(crew.ann, crew, 0, 3, 4)
-    _ = send_as(crew.ann, crew, 0, 1, 1)
+    _ = offer_volunteers_as(crew.cy, crew, 3, 0, 2)
+    _ = offer_volunteers_as(crew.ann, crew, 0, 3, 4)
+    _ = offer_volunteers_as(crew.ann, crew, 0, 1, 1)
     table = crew.table(3)
     removal = Removal { table_id: table.id, captain_id: table.captain?.id, volunteers: 2 }
     crew.admin.send(Server.tables.remove(crew.day_id, Seen.of(removal)))
@@ -152,7 +153,7 @@ test "an offer of volunteers lapses when either table is removed" {
 test "an offer of volunteers outlasts new names, new neighbors and the receiver's changes" {
   play(() => {
     crew = late_crew()
-    _ = send_as(crew.ann, crew, 0, 2, 3)
+    _ = offer_volunteers_as(crew.ann, crew, 0, 2, 3)
     hand_on(crew, 1)
     set_headcount_as(crew.cy, crew, 2, 9)
     table = crew.table(0)
@@ -170,16 +171,17 @@ test "an offer of volunteers outlasts new names, new neighbors and the receiver'
 test "accepting changes both headcounts from that minute, and the table's other offer stays" {
   play(() => {
     crew = late_crew()
-    (three, one) = (send_as(crew.ann, crew, 0, 2, 3), send_as(crew.ann, crew, 0, 1, 1))
+    (three, one) =
+      (offer_volunteers_as(crew.ann, crew, 0, 2, 3), offer_volunteers_as(crew.ann, crew, 0, 1, 1))
     wait_until(11, 0)
-    crew.cy.send(accepting(crew, three))
+    crew.cy.send(accepting_volunteers(crew, three))
     expect crew.headcounts() == [3, 3, 6] and finish_of(crew) == "16:08"
     news = crew.ann.send(Server.board.show(crew.day_id)).events.filter(it => it.is_news)
     expect news.map(it => it.text) == ["cy accepted 3 volunteers from Table 1 for Table 3."]
     kill()
     start([])
     wait_until(11, 30)
-    crew.bo.send(accepting(crew, one))
+    crew.bo.send(accepting_volunteers(crew, one))
     expect crew.headcounts() == [2, 4, 6] and finish_of(crew) == "15:44"
     expect open_counts(crew).is_empty()
   })
@@ -189,13 +191,13 @@ test "accepting makes both tables' offers of steps lapse, and the receiver's of 
   play(() => {
     crew = late_crew()
     for from, captain in [crew.ann, crew.bo, crew.cy] {
-      offer_as(captain, crew, from, if from == 1 { 0 } else { 1 })
+      offer_step_as(captain, crew, from, if from == 1 { 0 } else { 1 })
     }
 
-    _ = send_as(crew.bo, crew, 1, 2, 2)
-    _ = send_as(crew.cy, crew, 2, 0, 1)
-    crew.cy.send(accepting(crew, send_as(crew.ann, crew, 0, 2, 3)))
-    expect crew.board().offers.map(it => it.question.handover.giver) == ["Table 2"]
+    _ = offer_volunteers_as(crew.bo, crew, 1, 2, 2)
+    _ = offer_volunteers_as(crew.cy, crew, 2, 0, 1)
+    crew.cy.send(accepting_volunteers(crew, offer_volunteers_as(crew.ann, crew, 0, 2, 3)))
+    expect crew.board().step_offers.map(it => it.question.handover.giver) == ["Table 2"]
     expect open_counts(crew) == [2]
   })
 }
@@ -203,13 +205,13 @@ test "accepting makes both tables' offers of steps lapse, and the receiver's of 
 test "a table can be filled to 500 and no further, and the offer waits meanwhile" {
   play(() => {
     crew = late_crew()
-    id = send_as(crew.ann, crew, 0, 2, 6)
+    id = offer_volunteers_as(crew.ann, crew, 0, 2, 6)
     set_headcount_as(crew.cy, crew, 2, 495)
-    expect crew.cy.send(accepting(crew, id)) fails e
+    expect crew.cy.send(accepting_volunteers(crew, id)) fails e
       and e.message == "Table 3 would have over 500 volunteers."
     expect crew.headcounts() == [6, 3, 495] and open_counts(crew) == [6]
     set_headcount_as(crew.cy, crew, 2, 494)
-    crew.cy.send(accepting(crew, id))
+    crew.cy.send(accepting_volunteers(crew, id))
     expect crew.headcounts() == [0, 3, 500]
   })
 }
@@ -217,24 +219,24 @@ test "a table can be filled to 500 and no further, and the offer waits meanwhile
 test "a captain has to look again if either table has changed since they saw the offer" {
   play(() => {
     crew = late_crew()
-    id = send_as(crew.ann, crew, 0, 2, 3)
-    stale = accepting(crew, id)
+    id = offer_volunteers_as(crew.ann, crew, 0, 2, 3)
+    stale = accepting_volunteers(crew, id)
     match each(0..3) {
       0 => set_headcount_as(crew.admin, crew, 2, 9)
       1 => hand_on(crew, 1)
-      else => crew.bo.send(accepting(crew, send_as(crew.ann, crew, 0, 1, 3)))
+      else => crew.bo.send(accepting_volunteers(crew, offer_volunteers_as(crew.ann, crew, 0, 1, 3)))
     }
 
     expect crew.cy.send(stale) fails e and e.message.starts_with("One of the tables has changed")
-    crew.cy.send(accepting(crew, id))
+    crew.cy.send(accepting_volunteers(crew, id))
   })
 }
 
 test "an offer that has outlasted an acceptance lapses if the headcount is put back" {
   play(() => {
     crew = late_crew()
-    _ = send_as(crew.ann, crew, 0, 1, 1)
-    crew.cy.send(accepting(crew, send_as(crew.ann, crew, 0, 2, 3)))
+    _ = offer_volunteers_as(crew.ann, crew, 0, 1, 1)
+    crew.cy.send(accepting_volunteers(crew, offer_volunteers_as(crew.ann, crew, 0, 2, 3)))
     set_headcount_as(crew.ann, crew, 0, 6)
     expect open_counts(crew).is_empty()
   })
@@ -244,11 +246,12 @@ test "when three captains accept at once, nobody is lost or counted twice" {
   play(() => {
     crew = late_crew()
     ids = [
-      send_as(crew.bo, crew, 1, 0, 2),
-      send_as(crew.ann, crew, 0, 1, 1),
-      send_as(crew.ann, crew, 0, 2, 3),
+      offer_volunteers_as(crew.bo, crew, 1, 0, 2),
+      offer_volunteers_as(crew.ann, crew, 0, 1, 1),
+      offer_volunteers_as(crew.ann, crew, 0, 2, 3),
     ]
-    (answers, captains) = (ids.map(id => accepting(crew, id)), [crew.ann, crew.bo, crew.cy])
+    (answers, captains) =
+      (ids.map(id => accepting_volunteers(crew, id)), [crew.ann, crew.bo, crew.cy])
     simulate(only: [], () => {
       replies = tasks.map_index(3, i => captains[i].post_call(answers[i]))
       winners = [0, 1, 2].filter(i => replies[i].status() == 200)
@@ -261,7 +264,7 @@ test "when three captains accept at once, nobody is lost or counted twice" {
 test "volunteers move once, even if the server crashes or its disk fails" {
   play(() => {
     crew = late_crew()
-    answer = accepting(crew, send_as(crew.ann, crew, 0, 2, 3))
+    answer = accepting_volunteers(crew, offer_volunteers_as(crew.ann, crew, 0, 2, 3))
     same_call = crew.cy.with_header("idempotency-key", "k1")
     _ = simulate(() => same_call.post_call(answer))
     same_call.send(answer)

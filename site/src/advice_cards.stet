@@ -5,7 +5,7 @@ import ../../src/board { Board }
 import ../../src/forecast { Forecast }
 import ../../src/handover { Handover }
 import ../../src/route { Route }
-import ./offer_views { Effect, OfferButton }
+import ./offer_views { Effect, StepOfferButton }
 import ./wording
 
 // The advice in one line, for the top of the screen.
@@ -136,10 +136,10 @@ view NextStep(
 ) {
   live ends = shown.tables.filter(it => it.id == passing.giver_id or it.id == passing.receiver_id)
 
-  if shown.possible_offers.first_where(it => it.handover == passing) is some(possible) {
+  if shown.possible_step_offers.first_where(it => it.handover == passing) is some(possible) {
     // The way to the fastest line may pass over a table that has nobody at it.
     would_stop = possible.outcome.forecast is none
-    <OfferButton
+    <StepOfferButton
       day_id={shown.id}
       possible={possible}
       class={if would_stop { "small" } else { "primary small" }}
@@ -148,8 +148,8 @@ view NextStep(
       if would_stop {
         <Effect now={shown.forecast} outcome={possible.outcome}/>
       }
-    </OfferButton>
-  } else if shown.offers.first_where(it => it.question.handover == passing) is some(open) {
+    </StepOfferButton>
+  } else if shown.step_offers.first_where(it => it.question.handover == passing) is some(open) {
     <small class="muted">
       "“{passing.step.name}” is on offer, and waiting for {open.receiver_captain}."
     </small>

@@ -70,8 +70,8 @@ view BoardScreen(id: Text) at "/days/{id}" in Shell {
 // The server would refuse a new offer to these captains, so it gets no button.
 fn without_offers_to(disabled_ids: [Text], sent: Board) -> Board {
   possible_offers =
-    sent.possible_offers.filter(it => not disabled_ids.has(it.terms.receiver_captain_id))
-  Board { ..sent, possible_offers }
+    sent.possible_step_offers.filter(it => not disabled_ids.has(it.terms.receiver_captain_id))
+  Board { ..sent, possible_step_offers: possible_offers }
 }
 
 view Heading(shown: Board) {

@@ -9,18 +9,18 @@ import ../../src/forecast { Forecast }
 import ../../src/handover { Outcome }
 import ../../src/offers
 import ../../src/seating { Transfer }
-import ../../src/shown_offers { PossibleOffer, ShownOffer }
+import ../../src/shown_offers { PossibleStepOffer, ShownOffer }
 import ../../src/shown_volunteers { ShownVolunteers }
 import ../../src/volunteer_offers
 import ./wording
 
 // Those that are the user's to answer come first.
 pub view OpenOffers(shown: Board) {
-  if shown.offers.is_empty() and shown.volunteer_offers.is_empty() { return }
+  if shown.step_offers.is_empty() and shown.volunteer_offers.is_empty() { return }
 
   <ul class="offers snug" aria-label="Open offers">
     for is_mine in [true, false] {
-      for open in shown.offers if open.may_answer == is_mine key open.question.offer_id {
+      for open in shown.step_offers if open.may_answer == is_mine key open.question.offer_id {
         <StepOffer shown={shown} open={open}/>
       }
       for open in shown.volunteer_offers if open.may_answer == is_mine key open.question.offer_id {
@@ -167,7 +167,7 @@ pub view Effect(now: Forecast?, outcome: Outcome) {
   }
 }
 
-pub view OfferButton(day_id: Text, possible: PossibleOffer, children: view(), ...button) {
+pub view StepOfferButton(day_id: Text, possible: PossibleStepOffer, children: view(), ...button) {
   live decision = calls.deciding_on(possible.terms)
 
   <button on.click={await Server.offers.make(day_id, @decision.seen)} ...>children()</button>

@@ -5,7 +5,7 @@ import widgets/dialog
 import ../../share/values { Headcount }
 import ../../src/board { Board, ShownTable }
 import ../../src/seating { Transfer }
-import ../../src/shown_volunteers { PossibleVolunteers }
+import ../../src/shown_volunteers { PossibleVolunteerOffer }
 import ../../src/volunteer_offers
 import ./offer_views { Effect, VolunteerProspects }
 
@@ -102,7 +102,8 @@ pub view MoveButton(shown: Board, disabled_ids: [Text], move: Transfer) {
     <small class="muted">"{move.receiver} needs a captain first."</small>
   } else if @receiver is some(who) and disabled_ids.has(who.id) {
     <small class="muted">"The captain of {move.receiver} can't sign in."</small>
-  } else if shown.possible_volunteers.first_where(it => it.transfer == move) is some(possible) {
+  } else if shown.possible_volunteer_offers.first_where(it => it.transfer == move)
+      is some(possible) {
     <SendButton day_id={shown.id} possible={possible} class="small" on.made={}>
       "Offer {move.count} to {move.receiver}"
       if possible.outcome is some(outcome) { <Effect now={shown.forecast} outcome={outcome}/> }
@@ -112,7 +113,13 @@ pub view MoveButton(shown: Board, disabled_ids: [Text], move: Transfer) {
   }
 }
 
-view SendButton(day_id: Text, possible: PossibleVolunteers, on.made, children: view(), ...button) {
+view SendButton(
+  day_id: Text,
+  possible: PossibleVolunteerOffer,
+  on.made,
+  children: view(),
+  ...button,
+) {
   live decision = calls.deciding_on(possible.terms)
 
   <button

@@ -2,8 +2,8 @@
 import icons { Icon }
 import ../../src/board { Board, ShownTable }
 import ../../src/line { Step }
-import ../../src/shown_offers { PossibleOffer }
-import ./offer_views { Effect, OfferButton }
+import ../../src/shown_offers { PossibleStepOffer }
+import ./offer_views { Effect, StepOfferButton }
 import ./step_tools { NewStep }
 import ./wording
 
@@ -40,8 +40,8 @@ pub view StepList(shown: Board, table: ShownTable, on.edit_step: Int) {
 
 view StepRow(shown: Board, step: Step, on.edit_step) {
   live offered =
-    shown.offers.map(open => open.question.handover).filter(it => it.step.id == step.id)
-  live possible = shown.possible_offers.filter(it => it.handover.step.id == step.id)
+    shown.step_offers.map(open => open.question.handover).filter(it => it.step.id == step.id)
+  live possible = shown.possible_step_offers.filter(it => it.handover.step.id == step.id)
 
   <li class.offered={not @offered.is_empty()}>
     if shown.may_plan {
@@ -70,10 +70,10 @@ view StepWords(step: Step) {
   <b>"{step.seconds} s"</b>
 }
 
-view PassButton(shown: Board, possible: PossibleOffer) {
+view PassButton(shown: Board, possible: PossibleStepOffer) {
   live passing = possible.handover
 
-  <OfferButton
+  <StepOfferButton
     day_id={shown.id}
     possible={possible}
     class="pass"
@@ -86,5 +86,5 @@ view PassButton(shown: Board, possible: PossibleOffer) {
       "Offer to {@passing.receiver}"
       <Effect now={shown.forecast} outcome={possible.outcome}/>
     </span>
-  </OfferButton>
+  </StepOfferButton>
 }
