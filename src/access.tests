@@ -13,10 +13,10 @@ import ./samples { clock, sample_plan, step, with_break }
 import ./tables { TableSettings }
 import ./board
 import ./offers { StepQuestion }
-import ./seating { Transfer }
 import ./steps
 import ./counts
 import ./days
+import ./transfers { Transfer }
 import ./volunteer_offers { VolunteerQuestion }
 import ./planning
 

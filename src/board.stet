@@ -131,7 +131,7 @@ export query show(user: User, db: State, now: Now, id: Text) -> Board {
     best = seating.best(so_far)
     shown.leads_with_seating = best.comes_first(shown.advice)
     if best is :better(found) {
-      shown.possible_volunteer_offers = shown_volunteers.possible(user, so_far, found.moves)
+      shown.possible_volunteer_offers = shown_volunteers.possible(user, so_far, found.transfers)
     }
 
     shown.seating = best

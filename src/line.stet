@@ -26,8 +26,9 @@ pub fn set_volunteers(edit tables: List<Table>, at: Size, volunteers: Headcount)
   tables[at].volunteers = volunteers
 }
 
-// Moves this many volunteers. It's none if the giver hasn't that many, or the receiver has no room.
-pub fn with_sent(tables: [Table], from: Size, to: Size, count: Int) -> List<Table>? {
+// The tables once this many volunteers have gone from one to another. It's none if the giver hasn't
+// that many, or the receiver has no room.
+pub fn with_transfer(tables: [Table], from: Size, to: Size, count: Int) -> List<Table>? {
   require from != to and from < tables.size and to < tables.size
   spec left = tables[from].volunteers - count
   spec joined = tables[to].volunteers + count

@@ -1,5 +1,6 @@
 // The fastest line that a day's volunteers could make by changing tables.
 import calls { Seen }
+import json { Json }
 import server/backend { Tx, User }
 import ../share/values { Headcount }
 import ./access
@@ -14,6 +15,7 @@ import ./seating_spec {
 }
 import ./seats
 import ./state { State }
+import ./transfers { Transfer }
 
 pub type Seating = too_few | nobody_moves | better(Reseating)
 
@@ -21,26 +23,15 @@ pub type Seating = too_few | nobody_moves | better(Reseating)
 pub data Reseating {
   basis: List<Basis>,
   headcounts: List<Headcount>,
-  moves: List<Transfer>,
+  transfers: List<Transfer>,
   forecast: Forecast,
 }
 
+// Open pages and scripts know this field by its first name.
+pub Reseating is Json { transfers as "moves" }
+
 // All that a seating goes by at one table.
 pub data Basis { table_id: Int, name: Text, work: Int, volunteers: Int }
-
-// Some volunteers who go from one table to another.
-pub data Transfer { count: Int, giver_id: Int, giver: Text, receiver_id: Int, receiver: Text }
-
-pub fn transfer(tables: [Table], from: Size, to: Size, count: Int) -> Transfer {
-  (giver, receiver) = (tables[from], tables[to])
-  Transfer {
-    count,
-    giver_id: giver.id,
-    giver: giver.name,
-    receiver_id: receiver.id,
-    receiver: receiver.name,
-  }
-}
 
 pub fn best(so_far: Progress) -> Seating {
   claim is_seating(result, so_far.saved)
@@ -52,7 +43,7 @@ pub fn best(so_far: Progress) -> Seating {
   prove identical(stations_of(tried), with_headcounts(tables, headcounts))
   :better(Reseating {
     basis: basis_of(tables),
-    moves: moves_to(headcounts, tables),
+    transfers: transfers.to_reach(headcounts, tables),
     forecast: forecast.going_on(so_far, tried) else panic("the fastest seating can run"),
     headcounts,
   })
@@ -93,22 +84,22 @@ export mutation apply(
   )
   headcounts = fastest_headcounts(saved.tables)
     else fail calls.invalid("There are too few people to run the line.")
-  moves = moves_to(headcounts, saved.tables)
-  if moves.is_empty() { fail calls.invalid("Nobody needs to move.") }
+  needed = transfers.to_reach(headcounts, saved.tables)
+  if needed.is_empty() { fail calls.invalid("Nobody needs to move.") }
   saved.tables = line.reseated(saved.tables, headcounts)
-  listed = moves.map(it => "{it.count} from {it.giver} to {it.receiver}").join(", ")
+  listed = needed.map(it => "{it.count} from {it.giver} to {it.receiver}").join(", ")
   history.save(edit db, edit tx, day_id, saved, "applied the best seating: {listed}")
   for table in saved.tables {
-    if news_of(table, moves) is some(news) {
+    if news_of(table, needed) is some(news) {
       history.record(edit db, edit tx, day_id, news, table.captain_id)
     }
   }
 }
 
 // What a table's captain is told, or none if nobody has come or gone.
-fn news_of(table: Table, moves: [Transfer]) -> Text? {
-  went = moves.filter(it => it.giver_id == table.id).map(it => "{it.count} to {it.receiver}")
-  came = moves.filter(it => it.receiver_id == table.id).map(it => "{it.count} from {it.giver}")
+fn news_of(table: Table, made: [Transfer]) -> Text? {
+  went = made.filter(it => it.giver_id == table.id).map(it => "{it.count} to {it.receiver}")
+  came = made.filter(it => it.receiver_id == table.id).map(it => "{it.count} from {it.giver}")
   if went.is_empty() and came.is_empty() { return none }
   count = table.volunteers.with_noun("volunteer", "volunteers")
   deed = if went.is_empty() { "getting" } else { "sending" }
@@ -135,8 +126,3 @@ fn fastest_headcounts(tables: [Table]) -> List<Headcount>? {
 }
 
 fn headcounts_of(tables: [Table]) -> List<Headcount> { tables.map(table => table.volunteers) }
-
-fn moves_to(headcounts: [Headcount], tables: [Table]) -> List<Transfer> {
-  seats.walks(headcounts_of(tables), headcounts)
-    .map(it => transfer(tables, it.from, it.to, it.count))
-}

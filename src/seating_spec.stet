@@ -7,7 +7,8 @@ import ./forecast { Forecast }
 import ./forecast_spec { Station, is_forecast, station_of, stations_of, with_headcounts }
 import ./handover { Outcome }
 import ./line { Table }
-import ./seating { Basis, Seating, Transfer }
+import ./seating { Basis, Seating }
+import ./transfers { Transfer }
 
 pub spec fn is_seating(shown: Seating, saved: Day) -> Bool {
   opaque
@@ -65,34 +66,34 @@ pub spec fn all_beat(seated: [Headcount], works: [Int], rival: Pace) -> Bool {
   }
 }
 
-// ## Sending volunteers
+// ## Transfers
 
 pub spec fn people_at(tables: [Table]) -> Int { tables.sum(table => Int(table.volunteers)) }
 
-pub spec fn after_sending(tables: [Table], from: Int, to: Int, count: Int) -> [Station] {
+pub spec fn after_transfer(tables: [Table], from: Int, to: Int, count: Int) -> [Station] {
   stations = stations_of(tables)
   stations
     .with_item_at(from, Station { ..stations[from], volunteers: stations[from].volunteers - count })
     .with_item_at(to, Station { ..stations[to], volunteers: stations[to].volunteers + count })
 }
 
-// Whether sending these volunteers would lead to this outcome, which is none if there's no room.
-pub spec fn is_outcome(shown: Outcome?, move: Transfer, saved: Day) -> Bool {
+// Whether this transfer would lead to this outcome, which is none if there's no room.
+pub spec fn is_outcome(shown: Outcome?, transfer: Transfer, saved: Day) -> Bool {
   opaque
 
-  from = line.position_of(saved.tables, move.giver_id) else return false
-  to = line.position_of(saved.tables, move.receiver_id) else return false
-  found = shown else return saved.tables[to].volunteers + move.count > 500
-  is_forecast(found.forecast, saved, after_sending(saved.tables, from, to, move.count))
+  from = line.position_of(saved.tables, transfer.giver_id) else return false
+  to = line.position_of(saved.tables, transfer.receiver_id) else return false
+  found = shown else return saved.tables[to].volunteers + transfer.count > 500
+  is_forecast(found.forecast, saved, after_transfer(saved.tables, from, to, transfer.count))
 }
 
-// Whether the forecast for the day `after` they're sent is the one that they were said to lead to.
-pub spec fn keeps_promise(move: Transfer, saved: Day, after: Day) -> Bool {
+// Whether the forecast for the day `after` this transfer is the one that it was said to lead to.
+pub spec fn keeps_promise(transfer: Transfer, saved: Day, after: Day) -> Bool {
   opaque
 
-  from = line.position_of(saved.tables, move.giver_id) else return false
-  to = line.position_of(saved.tables, move.receiver_id) else return false
-  carries_on(saved, after, after_sending(saved.tables, from, to, move.count))
+  from = line.position_of(saved.tables, transfer.giver_id) else return false
+  to = line.position_of(saved.tables, transfer.receiver_id) else return false
+  carries_on(saved, after, after_transfer(saved.tables, from, to, transfer.count))
 }
 
 // Whether `after` has the forecast that `saved` would have with these stations.

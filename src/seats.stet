@@ -119,22 +119,3 @@ proof fn falls_short(seated: [Headcount], counts: [Int]) {
     counts.sum() <= seated.sum(it => Int(it)) and every it in counts { it <= max_headcount }
   }
 }
-
-// This many people go between the tables at these positions.
-pub data Walk { from: Size, to: Size, count: Int }
-
-// Who goes where. Givers and takers are matched in the order of the line, which keeps groups whole.
-pub fn walks(present: [Headcount], seated: [Headcount]) -> List<Walk> {
-  var found = List<Walk>(), spare = List.filled_by(present.size, at => present[at] - seated[at])
-  for from in 0..spare.size {
-    for to in 0..spare.size {
-      count = min(spare[from], -spare[to])
-      if count <= 0 { continue }
-      found.push(Walk { from, to, count })
-      spare[from] -= count
-      spare[to] += count
-    }
-  }
-
-  found
-}

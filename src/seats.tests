@@ -1,3 +1,6 @@
+import ./line { Table }
+import ./transfers
+
 expect fastest([28, 46, 72], [6, 3, 3]) == some([2, 4, 6])
 expect fastest([28, 46, 72], [6, 6, 0]) == some([2, 4, 6])
 expect fastest([28, 46, 72], [1, 1, 0]) is none
@@ -22,12 +25,14 @@ test "no table is given more than 500" {
   expect fastest([3_600, 1], [500, 500]) == some([500, 500])
 }
 
+// Each table's id is its position.
+fn transfers_for(present: [Headcount], seated: [Headcount]) -> List<(Int, Int, Int)> {
+  tables = List.filled_by(present.size, id => Table { id, name: "Table", volunteers: present[id] })
+  transfers.to_reach(seated, tables).map(it => (it.giver_id, it.receiver_id, it.count))
+}
+
 test "givers and takers are matched in order" {
-  expect walks([5, 0, 4, 1], [2, 2, 2, 4]) == [
-    Walk { from: 0, to: 1, count: 2 },
-    Walk { from: 0, to: 3, count: 1 },
-    Walk { from: 2, to: 3, count: 2 },
-  ]
+  expect transfers_for([5, 0, 4, 1], [2, 2, 2, 4]) == [(0, 1, 2), (0, 3, 1), (2, 3, 2)]
 }
 
 // ## Against trying every seating
@@ -82,13 +87,12 @@ test "the seating is the fastest, moves the fewest, and takes them in turn" (lin
 
   expect left == List.filled_by(line.size, at => Int(min(present[at], seated[at])))
 
-  var walked = copy present
-  for walk in walks(present, seated) {
-    expect walk.count > 0 and present[walk.from] > seated[walk.from]
-    expect present[walk.to] < seated[walk.to]
-    walked[walk.from] -= walk.count
-    walked[walk.to] += walk.count
+  var reached = copy present
+  for (from, to, count) in transfers_for(present, seated) {
+    expect count > 0 and present[from] > seated[from] and present[to] < seated[to]
+    reached[from] -= count
+    reached[to] += count
   }
 
-  expect walked == seated
+  expect reached == seated
 }

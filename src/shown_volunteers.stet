@@ -9,9 +9,9 @@ import ./forecast_spec { is_forecast, stations_of }
 import ./handover { Outcome }
 import ./line
 import ./progress { Progress }
-import ./seating { Transfer }
-import ./seating_spec { after_sending, is_outcome }
+import ./seating_spec { after_transfer, is_outcome }
 import ./state { State }
+import ./transfers { Transfer }
 import ./volunteer_offer { VolunteerOffer, VolunteerTerms }
 import ./volunteer_offers { VolunteerQuestion }
 
@@ -68,11 +68,11 @@ export query preview(
   })
 }
 
-// Those of the seating's moves that the user could offer now.
-pub fn possible(user: User, so_far: Progress, moves: [Transfer]) -> List<PossibleVolunteerOffer> {
+// Those of the seating's transfers that the user could offer now.
+pub fn possible(user: User, so_far: Progress, needed: [Transfer]) -> List<PossibleVolunteerOffer> {
   claim every it in result { is_true(it, so_far.saved) }
 
-  moves.filter_map(it => {
+  needed.filter_map(it => {
     some(proposed(user, so_far, it.giver_id, it.receiver_id, it.count) catch _ { return none })
   })
 }
@@ -92,7 +92,7 @@ fn proposed(
   access.check_may_offer(user, saved.tables[from], "volunteers")
   PossibleVolunteerOffer {
     terms: volunteer_offers.terms_to_offer(saved, from, to, count),
-    transfer: seating.transfer(saved.tables, from, to, count),
+    transfer: transfers.between(saved.tables, from, to, count),
     outcome: outcome(so_far, from, to, count),
   }
 }
@@ -100,13 +100,13 @@ fn proposed(
 fn outcome(so_far: Progress, from: Size, to: Size, count: Int) -> Outcome? {
   spec saved = so_far.saved
   claim if result is some(found) {
-    is_forecast(found.forecast, saved, after_sending(saved.tables, from, to, count))
+    is_forecast(found.forecast, saved, after_transfer(saved.tables, from, to, count))
   } else {
     not 0 <= count <= saved.tables[from].volunteers or saved.tables[to].volunteers + count > 500
   }
 
-  tried = try line.with_sent(so_far.saved.tables, from, to, count)
-  prove identical(stations_of(tried), after_sending(saved.tables, from, to, count))
+  tried = try line.with_transfer(so_far.saved.tables, from, to, count)
+  prove identical(stations_of(tried), after_transfer(saved.tables, from, to, count))
   Outcome {
     giver_load: forecast.load_of(tried[from]),
     receiver_load: forecast.load_of(tried[to]),
@@ -116,7 +116,8 @@ fn outcome(so_far: Progress, from: Size, to: Size, count: Int) -> Outcome? {
 
 // Its button would offer the volunteers that it names, and they'd do what it says.
 pub spec fn is_true(shown: PossibleVolunteerOffer, saved: Day) -> Bool {
-  (terms, move) = (shown.terms, shown.transfer)
-  (terms.count, terms.giver_id, terms.receiver_id) == (move.count, move.giver_id, move.receiver_id)
-    and is_outcome(shown.outcome, move, saved)
+  (terms, transfer) = (shown.terms, shown.transfer)
+  (terms.count, terms.giver_id, terms.receiver_id)
+      == (transfer.count, transfer.giver_id, transfer.receiver_id)
+    and is_outcome(shown.outcome, transfer, saved)
 }

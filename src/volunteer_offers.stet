@@ -6,9 +6,9 @@ import ./day { Day }
 import ./day_rules
 import ./history
 import ./line
-import ./seating { Transfer }
-import ./seating_spec { after_sending, keeps_promise, only_headcounts_differ, people_at }
+import ./seating_spec { after_transfer, keeps_promise, only_headcounts_differ, people_at }
 import ./state { State }
+import ./transfers { Transfer }
 import ./volunteer_offer { VolunteerOffer, VolunteerTerms }
 import ./volunteer_rules
 
@@ -26,7 +26,7 @@ pub fn question_for(saved: Day, open: VolunteerOffer) -> VolunteerQuestion {
   (from, to) = open.positions(saved.tables)
   VolunteerQuestion {
     offer_id: open.id,
-    transfer: seating.transfer(saved.tables, from, to, open.terms.count),
+    transfer: transfers.between(saved.tables, from, to, open.terms.count),
     giver_volunteers: open.terms.giver_volunteers,
     work: saved.tables[to].work(),
     volunteers: saved.tables[to].volunteers,
@@ -117,11 +117,11 @@ export mutation accept(
     question_for(saved, open),
     message: "One of the tables has changed since you saw this offer. Take another look.",
   )
-  move = seen.value.transfer
+  transfer = seen.value.transfer
   changed = after_accepting(saved, open)
-    else fail calls.invalid("{move.receiver} would have over 500 volunteers.")
+    else fail calls.invalid("{transfer.receiver} would have over 500 volunteers.")
   db.note_sent(day_id, open.id)
-  deed = "accepted {open.terms.people()} from {move.giver} for {move.receiver}"
+  deed = "accepted {open.terms.people()} from {transfer.giver} for {transfer.receiver}"
   history.save(edit db, edit tx, day_id, changed, deed, news_for: open.terms.giver_captain_id)
 }
 
@@ -161,11 +161,11 @@ fn after_accepting(saved: Day, open: VolunteerOffer) -> Day? {
   others = saved.volunteer_offers.filter(it => it.id != open.id)
   moved = Day {
     ..saved,
-    tables: try line.with_sent(saved.tables, from, to, open.terms.count),
+    tables: try line.with_transfer(saved.tables, from, to, open.terms.count),
     volunteer_offers: others.map(it => it.after(open.terms)),
   }
 
-  spec stations = after_sending(saved.tables, from, to, open.terms.count)
+  spec stations = after_transfer(saved.tables, from, to, open.terms.count)
   proof only_headcounts_differ(saved, moved.without_lapsed_offers(), stations)
   moved
 }

@@ -8,9 +8,9 @@ import ../../src/board { Board }
 import ../../src/forecast { Forecast }
 import ../../src/handover { Outcome }
 import ../../src/offers
-import ../../src/seating { Transfer }
 import ../../src/shown_offers { PossibleStepOffer, ShownOffer }
 import ../../src/shown_volunteers { ShownVolunteers }
+import ../../src/transfers { Transfer }
 import ../../src/volunteer_offers
 import ./wording
 
@@ -63,24 +63,24 @@ view StepOffer(shown: Board, open: ShownOffer) {
 }
 
 view VolunteersOffer(shown: Board, open: ShownVolunteers) {
-  live move = open.question.transfer
-  live people = wording.volunteers(@move.count)
+  live transfer = open.question.transfer
+  live people = wording.volunteers(@transfer.count)
   live giver = if open.may_take_back { "You offer" } else { "{open.giver_captain} offers" }
   live decision = calls.deciding_on(open.question)
 
   <li class.yours={open.may_answer}>
     <Icon name={icons.users}/>
     <div class="about">
-      <h2>"{@giver} {@people} from {@move.giver} to {@move.receiver}"</h2>
-      <VolunteerProspects shown={shown} move={@move} outcome={open.outcome}/>
+      <h2>"{@giver} {@people} from {@transfer.giver} to {@transfer.receiver}"</h2>
+      <VolunteerProspects shown={shown} transfer={@transfer} outcome={open.outcome}/>
       <Age made_at={open.made_at} may_answer={open.may_answer} captain={open.receiver_captain}/>
     </div>
     <Answers
-      label={wording.transfer(@move)}
+      label={wording.transfer(@transfer)}
       may_answer={open.may_answer}
       may_take_back={open.may_take_back}
       on.accept={
-        news = "{@move.receiver} has gained {@people}."
+        news = "{@transfer.receiver} has gained {@people}."
         await Server.volunteer_offers.accept(shown.id, @decision.seen)
         toasts.show(news, kind: :success)
       }
@@ -90,17 +90,17 @@ view VolunteersOffer(shown: Board, open: ShownVolunteers) {
   </li>
 }
 
-pub view VolunteerProspects(shown: Board, move: Transfer, outcome: Outcome?) {
+pub view VolunteerProspects(shown: Board, transfer: Transfer, outcome: Outcome?) {
   if outcome is some(found) {
     <Prospects
       shown={shown}
-      giver_id={move.giver_id}
-      receiver_id={move.receiver_id}
+      giver_id={transfer.giver_id}
+      receiver_id={transfer.receiver_id}
       outcome={found}
     />
   } else {
     <p class="loads">
-      <span class="effect danger">"{move.receiver} would have over 500 volunteers"</span>
+      <span class="effect danger">"{transfer.receiver} would have over 500 volunteers"</span>
     </p>
   }
 }

@@ -3,7 +3,7 @@ import calls
 import icons { Icon }
 import ../../src/board { Board }
 import ../../src/seating { Reseating, Seating }
-import ./sending { MoveButton }
+import ./volunteer_buttons { TransferButton }
 import ./wording
 
 // The seating in one line, if the advice at the top leads with it.
@@ -37,7 +37,7 @@ pub view SeatingCard(shown: Board, disabled_ids: [Text], best: Seating) {
       if shown.leads_with_seating { <span class="badge primary">"Helps most"</span> }
     </p>
     match best {
-      :better(found) => <Moves shown={shown} disabled_ids={disabled_ids} found={found}/>
+      :better(found) => <BetterSeating shown={shown} disabled_ids={disabled_ids} found={found}/>
       :nobody_moves => {
         <h3 class="success">"Nobody needs to move"</h3>
         <p class="muted">
@@ -52,7 +52,7 @@ pub view SeatingCard(shown: Board, disabled_ids: [Text], best: Seating) {
   </article>
 }
 
-view Moves(shown: Board, disabled_ids: [Text], found: Reseating) {
+view BetterSeating(shown: Board, disabled_ids: [Text], found: Reseating) {
   live decision = calls.deciding_on(found.basis)
 
   <h3>{headline(found)}</h3>
@@ -67,10 +67,10 @@ view Moves(shown: Board, disabled_ids: [Text], found: Reseating) {
     " · {wording.prospect(found.forecast)}"
   </p>
   <ul>
-    for move in found.moves key "{move.giver_id} {move.receiver_id}" {
+    for transfer in found.transfers key "{transfer.giver_id} {transfer.receiver_id}" {
       <li>
-        <span>{wording.transfer(move)}</span>
-        <MoveButton shown={shown} disabled_ids={disabled_ids} move={move}/>
+        <span>{wording.transfer(transfer)}</span>
+        <TransferButton shown={shown} disabled_ids={disabled_ids} transfer={transfer}/>
       </li>
     }
   </ul>
@@ -82,5 +82,5 @@ view Moves(shown: Board, disabled_ids: [Text], found: Reseating) {
 }
 
 fn headline(found: Reseating) -> Text {
-  "Move {wording.volunteers(found.moves.sum(move => move.count))} between tables"
+  "Move {wording.volunteers(found.transfers.sum(transfer => transfer.count))} between tables"
 }

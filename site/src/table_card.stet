@@ -3,9 +3,9 @@ import icons { Icon }
 import ../../src/board { Board, ShownTable }
 import ./headcount { HeadcountForm }
 import ./load_bar { LoadBar }
-import ./sending { SendVolunteers }
 import ./step_list { StepList }
 import ./table_tools { TableEditor, TableMenu }
+import ./volunteer_buttons { OfferVolunteers }
 import ./wording
 
 pub view TableCard(shown: Board, table: ShownTable, disabled_ids: [Text], on.edit_step: Int) {
@@ -43,7 +43,7 @@ pub view TableCard(shown: Board, table: ShownTable, disabled_ids: [Text], on.edi
       } else {
         <p class="headcount"><Icon name={icons.users}/>{wording.volunteers(table.volunteers)}</p>
       }
-      <SendVolunteers shown={shown} table={table} disabled_ids={disabled_ids}/>
+      <OfferVolunteers shown={shown} table={table} disabled_ids={disabled_ids}/>
     </div>
     <StepList shown={shown} table={table} on.edit_step={on.edit_step(value)}/>
     if @is_editing {

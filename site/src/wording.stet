@@ -5,7 +5,7 @@ import ../../share/pace { Pace }
 import ../../src/day { BreakTimes }
 import ../../src/forecast { Forecast }
 import ../../src/handover { Handover }
-import ../../src/seating { Transfer }
+import ../../src/transfers { Transfer }
 
 // Such as "45 s", "3 min 20 s" or "1 h 5 min". Seconds are left out from an hour on.
 pub fn length(seconds: Int) -> Text {
@@ -64,7 +64,9 @@ pub fn prospect(after: Forecast) -> Text {
   "{pace(after.pace)} a kit, done at {clock(after.finish)}"
 }
 
-pub fn transfer(move: Transfer) -> Text { "{move.count} from {move.giver} to {move.receiver}" }
+pub fn transfer(transfer: Transfer) -> Text {
+  "{transfer.count} from {transfer.giver} to {transfer.receiver}"
+}
 
 pub fn handover(passing: Handover) -> Text {
   "Pass “{passing.step.name}” from {passing.giver} to {passing.receiver}"

@@ -1,15 +1,16 @@
-// The ways for a captain to offer volunteers: any number to any table, or a move of the seating.
+// The ways for a captain to offer volunteers: any number to any table, or one of the seating's
+// transfers.
 import calls
 import icons { Icon }
 import widgets/dialog
 import ../../share/values { Headcount }
 import ../../src/board { Board, ShownTable }
-import ../../src/seating { Transfer }
 import ../../src/shown_volunteers { PossibleVolunteerOffer }
+import ../../src/transfers { Transfer }
 import ../../src/volunteer_offers
 import ./offer_views { Effect, VolunteerProspects }
 
-pub view SendVolunteers(shown: Board, table: ShownTable, disabled_ids: [Text]) {
+pub view OfferVolunteers(shown: Board, table: ShownTable, disabled_ids: [Text]) {
   var is_open = false
   live others = shown.tables.filter(it => it.id != table.id)
 
@@ -25,7 +26,7 @@ pub view SendVolunteers(shown: Board, table: ShownTable, disabled_ids: [Text]) {
     </button>
   }
   if @is_open {
-    <SendDialog
+    <OfferDialog
       shown={shown}
       table={table}
       others={@others}
@@ -35,7 +36,7 @@ pub view SendVolunteers(shown: Board, table: ShownTable, disabled_ids: [Text]) {
   }
 }
 
-view SendDialog(
+view OfferDialog(
   shown: Board,
   table: ShownTable,
   others: List<ShownTable>,
@@ -63,7 +64,7 @@ view SendDialog(
           </p>
           some(:possible(it)) => <VolunteerProspects
             shown={shown}
-            move={it.transfer}
+            transfer={it.transfer}
             outcome={it.outcome}
           />
           some(:refused(reason)) => <p class="muted">{reason}</p>
@@ -72,9 +73,14 @@ view SendDialog(
       </div>
       <footer>
         if @preview is some(:possible(it)) and not disabled_ids.has(it.terms.receiver_captain_id) {
-          <SendButton day_id={shown.id} possible={it} class="primary" on.made={on.close()}>
+          <VolunteerOfferButton
+            day_id={shown.id}
+            possible={it}
+            class="primary"
+            on.made={on.close()}
+          >
             "Make the offer"
-          </SendButton>
+          </VolunteerOfferButton>
         } else {
           <button class="primary" disabled>"Make the offer"</button>
         }
@@ -84,14 +90,15 @@ view SendDialog(
   </dialog.Dialog>
 }
 
-// Gives the captain of a move's table the button for it, or says why there's none.
-pub view MoveButton(shown: Board, disabled_ids: [Text], move: Transfer) {
-  live is_mine = shown.tables.any(it => it.id == move.giver_id and it.is_mine)
-  live receiver = shown.tables.first_where(it => it.id == move.receiver_id)?.captain
+// Gives the captain of a transfer's table the button for it, or says why there's none.
+pub view TransferButton(shown: Board, disabled_ids: [Text], transfer: Transfer) {
+  live is_mine = shown.tables.any(it => it.id == transfer.giver_id and it.is_mine)
+  live receiver = shown.tables.first_where(it => it.id == transfer.receiver_id)?.captain
   live waiting = shown.volunteer_offers.map(open => open.question.transfer)
 
-  if @waiting.first_where(it => it.giver_id == move.giver_id and it.receiver_id == move.receiver_id)
-      is some(offered) {
+  if @waiting.first_where(
+    it => it.giver_id == transfer.giver_id and it.receiver_id == transfer.receiver_id
+  ) is some(offered) {
     <small class="muted">"{offered.count} on offer"</small>
     return
   }
@@ -99,21 +106,21 @@ pub view MoveButton(shown: Board, disabled_ids: [Text], move: Transfer) {
   if not @is_mine { return }
 
   if @receiver is none {
-    <small class="muted">"{move.receiver} needs a captain first."</small>
+    <small class="muted">"{transfer.receiver} needs a captain first."</small>
   } else if @receiver is some(who) and disabled_ids.has(who.id) {
-    <small class="muted">"The captain of {move.receiver} can't sign in."</small>
-  } else if shown.possible_volunteer_offers.first_where(it => it.transfer == move)
+    <small class="muted">"The captain of {transfer.receiver} can't sign in."</small>
+  } else if shown.possible_volunteer_offers.first_where(it => it.transfer == transfer)
       is some(possible) {
-    <SendButton day_id={shown.id} possible={possible} class="small" on.made={}>
-      "Offer {move.count} to {move.receiver}"
+    <VolunteerOfferButton day_id={shown.id} possible={possible} class="small" on.made={}>
+      "Offer {transfer.count} to {transfer.receiver}"
       if possible.outcome is some(outcome) { <Effect now={shown.forecast} outcome={outcome}/> }
-    </SendButton>
+    </VolunteerOfferButton>
   } else {
     <small class="muted">"Your other offers leave too few."</small>
   }
 }
 
-view SendButton(
+view VolunteerOfferButton(
   day_id: Text,
   possible: PossibleVolunteerOffer,
   on.made,
