@@ -7,6 +7,7 @@ import ./advice_spec {
 }
 import ./forecast { Forecast }
 import ./handover { Handover }
+import ./outcomes
 import ./progress { Progress }
 import ./route { Route }
 
@@ -63,7 +64,7 @@ fn handover_idea(so_far: Progress, from: Int, to: Int) -> Idea? {
   claim if result is some(idea) { is_handover_idea(idea, so_far.saved, from, to) }
 
   passing = try handover.between(so_far.saved.tables, from, to)
-  Idea { move: :pass(passing), forecast: try handover.outcome(so_far, from, to).forecast }
+  Idea { move: :pass(passing), forecast: try outcomes.of_handover(so_far, from, to).forecast }
 }
 
 fn volunteer_ideas(so_far: Progress) -> List<Idea> {

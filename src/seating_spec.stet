@@ -5,8 +5,8 @@ import ../share/values { Headcount }
 import ./day { Day }
 import ./forecast { Forecast }
 import ./forecast_spec { Station, is_forecast, station_of, stations_of, with_headcounts }
-import ./handover { Outcome }
 import ./line { Table }
+import ./outcomes { Outcome }
 import ./seating { Basis, Seating }
 import ./transfers { Transfer }
 

@@ -3,9 +3,10 @@ import server/backend { User }
 import ./access
 import ./account
 import ./advice_spec { leads_to }
-import ./handover { Handover, Outcome }
+import ./handover { Handover }
 import ./offer { Offer, StepTerms, have_own_ids }
 import ./offers { StepQuestion }
+import ./outcomes { Outcome }
 import ./progress { Progress }
 import ./state { State }
 
@@ -33,7 +34,7 @@ pub fn describe(db: State, user: User, so_far: Progress, open: Offer) -> ShownOf
   (from, to) = open.positions(saved.tables)
   ShownOffer {
     question: offers.question_for(saved, open),
-    outcome: handover.outcome(so_far, from, to),
+    outcome: outcomes.of_handover(so_far, from, to),
     giver_captain: account.name_of(db, open.terms.giver_captain_id),
     receiver_captain: account.name_of(db, open.terms.receiver_captain_id),
     made_at: open.made_at,
@@ -60,7 +61,7 @@ pub fn possible(user: User, so_far: Progress) -> List<PossibleStepOffer> {
       found.push(PossibleStepOffer {
         handover: passing,
         terms,
-        outcome: handover.outcome(so_far, from, to),
+        outcome: outcomes.of_handover(so_far, from, to),
         goes_back: to < from,
       })
     }

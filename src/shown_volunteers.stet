@@ -5,11 +5,9 @@ import ./access
 import ./account
 import ./day { Day }
 import ./forecast
-import ./forecast_spec { is_forecast, stations_of }
-import ./handover { Outcome }
-import ./line
+import ./outcomes { Outcome }
 import ./progress { Progress }
-import ./seating_spec { after_transfer, is_outcome }
+import ./seating_spec { is_outcome }
 import ./state { State }
 import ./transfers { Transfer }
 import ./volunteer_offer { VolunteerOffer, VolunteerTerms }
@@ -38,7 +36,7 @@ pub fn describe(db: State, user: User, so_far: Progress, open: VolunteerOffer) -
   (from, to) = open.positions(so_far.saved.tables)
   ShownVolunteers {
     question: volunteer_offers.question_for(so_far.saved, open),
-    outcome: outcome(so_far, from, to, open.terms.count),
+    outcome: outcomes.of_transfer(so_far, from, to, open.terms.count),
     giver_captain: account.name_of(db, open.terms.giver_captain_id),
     receiver_captain: account.name_of(db, open.terms.receiver_captain_id),
     made_at: open.made_at,
@@ -93,24 +91,7 @@ fn proposed(
   PossibleVolunteerOffer {
     terms: volunteer_offers.terms_to_offer(saved, from, to, count),
     transfer: transfers.between(saved.tables, from, to, count),
-    outcome: outcome(so_far, from, to, count),
-  }
-}
-
-fn outcome(so_far: Progress, from: Size, to: Size, count: Int) -> Outcome? {
-  spec saved = so_far.saved
-  claim if result is some(found) {
-    is_forecast(found.forecast, saved, after_transfer(saved.tables, from, to, count))
-  } else {
-    not 0 <= count <= saved.tables[from].volunteers or saved.tables[to].volunteers + count > 500
-  }
-
-  tried = try line.with_transfer(so_far.saved.tables, from, to, count)
-  prove identical(stations_of(tried), after_transfer(saved.tables, from, to, count))
-  Outcome {
-    giver_load: forecast.load_of(tried[from]),
-    receiver_load: forecast.load_of(tried[to]),
-    forecast: forecast.going_on(so_far, tried),
+    outcome: outcomes.of_transfer(so_far, from, to, count),
   }
 }
 

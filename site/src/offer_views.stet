@@ -6,8 +6,8 @@ import widgets/toasts
 import ../../share/pace { Pace }
 import ../../src/board { Board }
 import ../../src/forecast { Forecast }
-import ../../src/handover { Outcome }
 import ../../src/offers
+import ../../src/outcomes { Outcome }
 import ../../src/shown_offers { PossibleStepOffer, ShownOffer }
 import ../../src/shown_volunteers { ShownVolunteers }
 import ../../src/transfers { Transfer }
