@@ -4,14 +4,12 @@ import calls
 import server/backend { User }
 import server/private_rows { Private }
 import ./day { Day, is_over }
-import ./day_rules { is_party_to }
 import ./history { Event }
 import ./line { Table }
-import ./offer { Offer }
+import ./offer { Offer, Terms }
 import ./roles { Role }
 import ./state { State }
-import ./volunteer_offer { VolunteerOffer }
-import ./volunteer_rules
+import ./offer_rules { is_party_to }
 
 pub fn is_coordinator(user: User) -> Bool { user.role >= Role.coordinator.rank() }
 
@@ -104,15 +102,18 @@ pub fn check_may_count(user: User, table: Table) {
 // ## Offers
 // These are between two captains, and a coordinator has no say in them.
 
-const only_the_receiver = "Only the receiving table's captain can answer an offer."
-const only_the_maker = "Only the captain who made an offer can take it back."
-
 const not_current =
   "That offer is no longer current. It was answered or taken back, or its tables have changed."
 
 pub fn may_offer(user: User, table: Table) -> Bool { table.is_captained_by(user.id) }
-pub fn may_answer(user: User, open: Offer) -> Bool { open.terms.receiver_captain_id == user.id }
-pub fn may_take_back(user: User, open: Offer) -> Bool { open.terms.giver_captain_id == user.id }
+
+pub fn may_answer<T: Terms>(user: User, open: Offer<T>) -> Bool {
+  open.terms.parties().receiver_captain_id == user.id
+}
+
+pub fn may_take_back<T: Terms>(user: User, open: Offer<T>) -> Bool {
+  open.terms.parties().giver_captain_id == user.id
+}
 
 pub fn check_may_offer(user: User, table: Table, what: Str) {
   if not may_offer(user, table) {
@@ -120,62 +121,35 @@ pub fn check_may_offer(user: User, table: Table, what: Str) {
   }
 }
 
-pub fn offer_to_answer(user: User, saved: Day, offer_id: Int) -> Offer {
-  claim if succeeds {
-    result.id == offer_id and is_party_to(saved, offer_id, user.id)
+// `offers` are the day's offers of one kind.
+pub fn offer_to_answer<T: Terms>(user: User, saved: Day, offers: [Offer<T>], id: Int) -> Offer<T> {
+  claim if succeeds { result.id == id and is_party_to(offers, id, user.id) }
+
+  open = current_offer(saved, offers, id)
+  if not may_answer(user, open) {
+    fail calls.forbidden("Only the receiving table's captain can answer an offer.")
   }
 
-  open = current_offer(saved, offer_id)
-  if not may_answer(user, open) { fail calls.forbidden(only_the_receiver) }
   open
 }
 
-pub fn offer_to_take_back(user: User, saved: Day, offer_id: Int) -> Offer {
-  claim if succeeds {
-    result.id == offer_id and is_party_to(saved, offer_id, user.id)
+pub fn offer_to_take_back<T: Terms>(
+  user: User,
+  saved: Day,
+  offers: [Offer<T>],
+  id: Int,
+) -> Offer<T> {
+  claim if succeeds { result.id == id and is_party_to(offers, id, user.id) }
+
+  open = current_offer(saved, offers, id)
+  if not may_take_back(user, open) {
+    fail calls.forbidden("Only the captain who made an offer can take it back.")
   }
 
-  open = current_offer(saved, offer_id)
-  if not may_take_back(user, open) { fail calls.forbidden(only_the_maker) }
   open
 }
 
-fn current_offer(saved: Day, offer_id: Int) -> Offer {
-  saved.step_offers.first_where(open => open.id == offer_id and open.is_current(saved.tables))
-    else fail calls.invalid(not_current)
-}
-
-// ## Offers of volunteers
-
-pub fn may_answer_volunteers(user: User, open: VolunteerOffer) -> Bool {
-  open.terms.receiver_captain_id == user.id
-}
-
-pub fn may_take_back_volunteers(user: User, open: VolunteerOffer) -> Bool {
-  open.terms.giver_captain_id == user.id
-}
-
-pub fn volunteers_to_answer(user: User, saved: Day, offer_id: Int) -> VolunteerOffer {
-  claim if succeeds {
-    result.id == offer_id and volunteer_rules.is_party_to(saved, offer_id, user.id)
-  }
-
-  open = current_volunteers(saved, offer_id)
-  if not may_answer_volunteers(user, open) { fail calls.forbidden(only_the_receiver) }
-  open
-}
-
-pub fn volunteers_to_take_back(user: User, saved: Day, offer_id: Int) -> VolunteerOffer {
-  claim if succeeds {
-    result.id == offer_id and volunteer_rules.is_party_to(saved, offer_id, user.id)
-  }
-
-  open = current_volunteers(saved, offer_id)
-  if not may_take_back_volunteers(user, open) { fail calls.forbidden(only_the_maker) }
-  open
-}
-
-fn current_volunteers(saved: Day, offer_id: Int) -> VolunteerOffer {
-  saved.volunteer_offers.first_where(open => open.id == offer_id and open.is_current(saved.tables))
+fn current_offer<T: Terms>(saved: Day, offers: [Offer<T>], id: Int) -> Offer<T> {
+  offers.first_where(open => open.id == id and open.is_current(saved.tables))
     else fail calls.invalid(not_current)
 }

@@ -12,14 +12,13 @@ import ./account { signed_in }
 import ./board { Board, ShownTable }
 import ./counts
 import ./day { Details, Tally }
-import ./offer { StepTerms }
+import ./offer { StepTerms, VolunteerTerms }
 import ./offers { StepQuestion }
 import ./people { id_of, invited }
 import ./planning { NewDay }
 import ./samples { chicago_details, sample_plan }
 import ./seating
 import ./tables { TableSettings }
-import ./volunteer_offer { VolunteerTerms }
 import ./volunteer_offers
 
 // Ann, Bo and Cy captain the day's tables in that order, as far as it has any.

@@ -8,8 +8,7 @@ import ../share/pace { Pace }
 import ../share/values { Kits, Name, Place }
 import ./forecast
 import ./line { Table }
-import ./offer { Offer }
-import ./volunteer_offer { VolunteerOffer }
+import ./offer { Offer, StepTerms, VolunteerTerms }
 
 pub data Details {
   title: Name,
@@ -38,12 +37,13 @@ pub data Raise { minute: Int, kits_before: Kits }
 pub data Day {
   details: Details,
   tables: List<Table> = [],
-  step_offers: List<Offer> = [],  // Only those that are waiting for an answer.
+  // Only those that are waiting for an answer.
+  step_offers: List<Offer<StepTerms>> = [],
+  volunteer_offers: List<Offer<VolunteerTerms>> = [],
   tally: Tally? = none,
   next_id: Int = 1,  // Tables, steps and offers share this, and no id is used twice.
   // Earliest first. The line has been as `tables` is since the last.
   stretches: List<Stretch> = [],
-  volunteer_offers: List<VolunteerOffer> = [],  // These too are only the ones that are waiting.
   // Earliest first. Only those since the count finished the day, and only while it stands.
   raises: List<Raise> = [],
 }
@@ -102,18 +102,6 @@ pub fn Day.find_step(self, step_id: Int) -> (Size, Size) {
   }
 
   fail calls.not_found("That step has been removed.")
-}
-
-pub fn Day.close_offer(edit self, offer_id: Int) {
-  claim every open in old @step_offers { @step_offers.has(open) == (open.id != offer_id) }
-
-  @step_offers.retain(open => open.id != offer_id)
-}
-
-pub fn Day.close_volunteer_offer(edit self, offer_id: Int) {
-  claim every open in old @volunteer_offers { @volunteer_offers.has(open) == (open.id != offer_id) }
-
-  @volunteer_offers.retain(open => open.id != offer_id)
 }
 
 pub fn Day.without_lapsed_offers(self) -> Day {

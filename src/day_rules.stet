@@ -1,6 +1,5 @@
 // The tests behind the rules in state.stet. Most compare a day before a change with the same day
 // after it.
-import server/members { Members }
 import ./day { Day, has_begun }
 import ./line { Step, Table, all_steps }
 import ./step_order { are_in_same_order, are_once_each, ids_in, replace_none, steps_in }
@@ -65,45 +64,6 @@ pub fn replaces_no_step(before: Day, after: Day) -> Bool {
   old_steps.all(lost => {
     new_steps.has(lost) or new_steps.all(gained => old_steps.has(gained) or gained.id == lost.id)
   })
-}
-
-pub fn offers_only_own_steps(before: Day, after: Day, user_id: Str) -> Bool {
-  after.step_offers.all(
-    offer => before.step_offers.has(offer) or offer.terms.giver_captain_id == user_id
-  )
-}
-
-pub fn offers_to_nobody_disabled(before: Day, after: Day, accounts: Members) -> Bool {
-  after.step_offers.all(offer => {
-    before.step_offers.has(offer) or accounts.get(offer.terms.receiver_captain_id)?.disabled != true
-  })
-}
-
-// An answer names its offer by id, so an offer that has ended stays ended if no id is given twice.
-pub fn revives_no_offer(before: Day, after: Day) -> Bool {
-  after.next_id >= before.next_id and after.step_offers.all(offer => {
-    before.step_offers.has(offer) or before.next_id <= offer.id < after.next_id
-  })
-}
-
-// Each offer is still open, or was the user's to answer or take back, or has lapsed.
-pub fn ends_only_own_offers(before: Day, after: Day, user_id: Str) -> Bool {
-  before.step_offers.all(offer => {
-    after.step_offers.has(offer)
-      or is_party_to(before, offer.id, user_id)
-      or not offer.is_current(after.tables)
-  })
-}
-
-pub fn is_party_to(saved: Day, offer_id: Int, user_id: Str) -> Bool {
-  saved.step_offers.any(offer => {
-    offer.id == offer_id
-      and (offer.terms.giver_captain_id == user_id or offer.terms.receiver_captain_id == user_id)
-  })
-}
-
-pub fn has_only_current_offers(saved: Day) -> Bool {
-  saved.step_offers.all(offer => offer.is_current(saved.tables))
 }
 
 pub fn counts_only_own_table(before: Day, after: Day, user_id: Str) -> Bool {

@@ -47,7 +47,7 @@ fn summary(user: User, id: Str, saved: Day, now: Moment) -> ListedDay {
     minutes_to_spare: forecast.minutes_to_spare(saved, predicted),
     is_finished: saved.kits_left() == 0,
     offers_to_answer: saved.step_offers.count(open => access.may_answer(user, open))
-      + saved.volunteer_offers.count(open => access.may_answer_volunteers(user, open)),
+      + saved.volunteer_offers.count(open => access.may_answer(user, open)),
     table_count: saved.tables.size,
     step_count: line.all_steps(saved.tables).size,
     my_tables: saved.tables

@@ -3,6 +3,8 @@ import server/backend { Tx }
 import server/private_rows { Private }
 import ./account
 import ./day { Day }
+import ./line { Table }
+import ./offer { Offer, Terms }
 import ./state { State }
 
 // `news_for` is a captain whose screen should point this out.
@@ -20,19 +22,23 @@ pub fn save(
 ) {
   claim db.day_with(day_id) is some(stored) and identical(stored, saved.without_lapsed_offers())
 
-  kept = saved.without_lapsed_offers()
-  db.days.put(day_id, Private(day_id, kept))
+  db.days.put(day_id, Private(day_id, saved.without_lapsed_offers()))
   record(edit db, edit tx, day_id, "{account.name_of(db, tx.user_id)} {deed}.", news_for)
-  for open in saved.step_offers {
-    if kept.step_offers.has(open) { continue }
-    text = "The offer of “{open.terms.step.name}” lapsed, since its tables changed."
-    record(edit db, edit tx, day_id, text, open.terms.giver_captain_id)
-  }
+  record_lapsed(edit db, edit tx, day_id, saved.step_offers, saved.tables)
+  record_lapsed(edit db, edit tx, day_id, saved.volunteer_offers, saved.tables)
+}
 
-  for open in saved.volunteer_offers {
-    if open.is_current(saved.tables) { continue }
-    text = "The offer of {open.terms.people()} lapsed, since its tables changed."
-    record(edit db, edit tx, day_id, text, open.terms.giver_captain_id)
+fn record_lapsed<T: Terms>(
+  edit db: State,
+  edit tx: Tx,
+  day_id: Str,
+  offers: [Offer<T>],
+  tables: [Table],
+) {
+  for open in offers {
+    if open.is_current(tables) { continue }
+    text = "The offer of {open.terms.subject()} lapsed, since its tables changed."
+    record(edit db, edit tx, day_id, text, Text(open.terms.parties().giver_captain_id))
   }
 }
 

@@ -10,13 +10,14 @@ import ./handover { Handover }
 import ./history
 import ./line
 import ./offer { Offer, StepTerms }
+import ./offer_rules
 import ./state { State }
 
 // An offer as its receiver saw it. Their answer rests on their own table's work and headcount too,
 // so it's refused if those have changed since.
 pub data StepQuestion { offer_id: Int, handover: Handover, work: Int, volunteers: Int }
 
-pub fn question_for(saved: Day, open: Offer) -> StepQuestion {
+pub fn question_for(saved: Day, open: Offer<StepTerms>) -> StepQuestion {
   (from, to) = open.positions(saved.tables)
   StepQuestion {
     offer_id: open.id,
@@ -43,7 +44,7 @@ export mutation make(user: User, edit db: State, edit tx: Tx, day_id: Text, seen
   possible = handover.between(saved.tables, from, to) else fail calls.invalid(
     "A table can only offer its first or last step, to the table next to it."
   )
-  terms = offer.terms_between(saved.tables, possible.giver_id, possible.receiver_id)
+  terms = offer.step_terms(saved.tables, possible.giver_id, possible.receiver_id)
     else fail calls.invalid("{possible.receiver} has no captain yet to accept it.")
   if tx.members.get(terms.receiver_captain_id)?.disabled == true {
     fail calls.invalid("The captain of {possible.receiver} can't sign in, so nothing was offered.")
@@ -59,7 +60,7 @@ export mutation make(user: User, edit db: State, edit tx: Tx, day_id: Text, seen
 
   id = saved.new_id()
   saved.step_offers.push(Offer { id, terms, made_at: tx.now })
-  deed = "offered “{possible.step.name}” to {possible.receiver}"
+  deed = "offered {terms.subject()} to {possible.receiver}"
   history.save(edit db, edit tx, day_id, saved, deed)
 }
 
@@ -99,7 +100,7 @@ export mutation accept(
   }
 
   saved = access.day_to_change(db, user, day_id, tx.now)
-  open = access.offer_to_answer(user, saved, seen.value.offer_id)
+  open = access.offer_to_answer(user, saved, saved.step_offers, seen.value.offer_id)
   seen.check_unchanged(
     question_for(saved, open),
     message: "Your table has changed since you saw this offer. Take another look.",
@@ -107,12 +108,12 @@ export mutation accept(
   (from, to) = open.positions(saved.tables)
   db.note_accepted(day_id, open.id)
   deed =
-    "accepted “{open.terms.step.name}” from {saved.tables[from].name} for {saved.tables[to].name}"
+    "accepted {open.terms.subject()} from {saved.tables[from].name} for {saved.tables[to].name}"
   changed = after_accepting(saved, open)
   history.save(edit db, edit tx, day_id, changed, deed, news_for: open.terms.giver_captain_id)
 }
 
-fn after_accepting(saved: Day, open: Offer) -> Day {
+fn after_accepting(saved: Day, open: Offer<StepTerms>) -> Day {
   proved require saved.step_offers.has(open) and open.is_current(saved.tables)
 
   // The rules that are hardest to prove of `accept`, stated where there's less else to consider.
@@ -123,13 +124,13 @@ fn after_accepting(saved: Day, open: Offer) -> Day {
   claim day_rules.keeps_plan(saved, kept)
   claim day_rules.counts_only_own_table(saved, kept, captain_id)
   claim day_rules.moves_only_by_offer(saved, kept, captain_id, open.id)
-  claim day_rules.ends_only_own_offers(saved, kept, captain_id)
+  claim offer_rules.ends_only_own_offers(saved, kept, captain_id)
   claim keeps_promise(question_for(saved, open).handover, saved, kept)
 
   (from, to) = open.positions(saved.tables)
   var changed = copy saved
   line.hand_over(edit changed.tables, from, to)
-  changed.close_offer(open.id)
+  offer.close(edit changed.step_offers, open.id)
   spec passing = question_for(saved, open).handover
   proof only_tables_differ(passing, saved, changed.without_lapsed_offers(), from, to)
   changed
@@ -142,9 +143,9 @@ export mutation decline(user: User, edit db: State, edit tx: Tx, day_id: Text, o
   }
 
   var saved = access.day_to_change(db, user, day_id, tx.now)
-  open = access.offer_to_answer(user, saved, offer_id)
-  saved.close_offer(open.id)
-  deed = "declined “{open.terms.step.name}”"
+  open = access.offer_to_answer(user, saved, saved.step_offers, offer_id)
+  offer.close(edit saved.step_offers, open.id)
+  deed = "declined {open.terms.subject()}"
   history.save(edit db, edit tx, day_id, saved, deed, news_for: open.terms.giver_captain_id)
 }
 
@@ -155,14 +156,14 @@ export mutation take_back(user: User, edit db: State, edit tx: Tx, day_id: Text,
   }
 
   var saved = access.day_to_change(db, user, day_id, tx.now)
-  open = access.offer_to_take_back(user, saved, offer_id)
-  saved.close_offer(open.id)
-  deed = "took back the offer of “{open.terms.step.name}”"
+  open = access.offer_to_take_back(user, saved, saved.step_offers, offer_id)
+  offer.close(edit saved.step_offers, open.id)
+  deed = "took back the offer of {open.terms.subject()}"
   history.save(edit db, edit tx, day_id, saved, deed, news_for: open.terms.receiver_captain_id)
 }
 
 // The current offer that has this id.
-spec fn offer_in(db: State, day_id: Str, offer_id: Int) -> Offer? {
+spec fn offer_in(db: State, day_id: Str, offer_id: Int) -> Offer<StepTerms>? {
   saved = try db.day_with(day_id)
   saved.step_offers.first_where(open => open.id == offer_id and open.is_current(saved.tables))
 }

@@ -9,7 +9,7 @@ import ./board
 import ./counts
 import ./day { Details, Tally }
 import ./line { Step, TableEnd }
-import ./offer { StepTerms }
+import ./offer { StepTerms, VolunteerTerms }
 import ./offers { StepQuestion }
 import ./planning
 import ./seating { Basis }
@@ -17,7 +17,6 @@ import ./shown_volunteers
 import ./state { State }
 import ./steps { StepSettings }
 import ./tables { Removal, Side, TableSettings }
-import ./volunteer_offer { VolunteerTerms }
 import ./volunteer_offers { VolunteerQuestion }
 
 // Every export that takes a day's id, with its other parameters. Add a case for each new one.

@@ -27,7 +27,7 @@ pub data PossibleStepOffer {
   goes_back: Bool,
 }
 
-pub fn describe(db: State, user: User, so_far: Progress, open: Offer) -> ShownOffer {
+pub fn describe(db: State, user: User, so_far: Progress, open: Offer<StepTerms>) -> ShownOffer {
   claim leads_to(result.question.handover, result.outcome.forecast, so_far.saved)
 
   saved = so_far.saved
@@ -56,7 +56,7 @@ pub fn possible(user: User, so_far: Progress) -> List<PossibleStepOffer> {
     if not access.may_offer(user, table) { continue }
     for to in [from - 1, from + 1] {
       passing = handover.between(saved.tables, from, to) else continue
-      terms = offer.terms_between(saved.tables, table.id, passing.receiver_id) else continue
+      terms = offer.step_terms(saved.tables, table.id, passing.receiver_id) else continue
       if saved.step_offers.any(open => open.terms == terms) { continue }
       found.push(PossibleStepOffer {
         handover: passing,

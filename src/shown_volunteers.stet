@@ -5,12 +5,12 @@ import ./access
 import ./account
 import ./day { Day }
 import ./forecast
+import ./offer { Offer, VolunteerTerms }
 import ./outcomes { Outcome }
 import ./progress { Progress }
 import ./seating_spec { is_outcome }
 import ./state { State }
 import ./transfers { Transfer }
-import ./volunteer_offer { VolunteerOffer, VolunteerTerms }
 import ./volunteer_offers { VolunteerQuestion }
 
 pub data ShownVolunteers {
@@ -27,7 +27,12 @@ pub data PossibleVolunteerOffer { transfer: Transfer, terms: VolunteerTerms, out
 
 pub type Preview = possible(PossibleVolunteerOffer) | refused(reason: Text)
 
-pub fn describe(db: State, user: User, so_far: Progress, open: VolunteerOffer) -> ShownVolunteers {
+pub fn describe(
+  db: State,
+  user: User,
+  so_far: Progress,
+  open: Offer<VolunteerTerms>,
+) -> ShownVolunteers {
   claim result.question.offer_id == open.id
   claim if open.is_current(so_far.saved.tables) {
     is_outcome(result.outcome, result.question.transfer, so_far.saved)
@@ -40,8 +45,8 @@ pub fn describe(db: State, user: User, so_far: Progress, open: VolunteerOffer) -
     giver_captain: account.name_of(db, open.terms.giver_captain_id),
     receiver_captain: account.name_of(db, open.terms.receiver_captain_id),
     made_at: open.made_at,
-    may_answer: access.may_answer_volunteers(user, open),
-    may_take_back: access.may_take_back_volunteers(user, open),
+    may_answer: access.may_answer(user, open),
+    may_take_back: access.may_take_back(user, open),
   }
 }
 

@@ -8,7 +8,7 @@ import ./day { Day, is_over }
 import ./day_rules
 import ./history { Event }
 import ./roles { Role }
-import ./volunteer_rules
+import ./offer_rules
 
 // A form shows the message that follows each `where`.
 pub type UserName = Text
@@ -106,57 +106,30 @@ pub State is saved_state.Stored {
     kept_none_replaced = tx.keeps_rule("no change replaces one step with another", none_replaced)
     proved require kept_none_replaced
 
-    own_steps = days.all_changes(before.days, (_, old_row, new_row) => {
+    fairly_made = all_sendings(before, after, (was, is_now, sent_id) => {
+      offer_rules.makes_only_own_offers(was, is_now, user_id, sent_id, tx.members)
+    })
+
+    begins_without = days.all_changes(before.days, (_, old_row, new_row) => {
       is_now = opened(new_row else return true)
-      was = old_row else return is_now.step_offers.is_empty()
-      day_rules.offers_only_own_steps(opened(was), is_now, user_id)
+      old_row is not none or (is_now.step_offers.is_empty() and is_now.volunteer_offers.is_empty())
     })
 
-    kept_own_steps = tx.keeps_rule("only a table's captain can offer its steps", own_steps)
-    proved require kept_own_steps
-
-    can_answer = all_edits(before, after, (was, is_now) => {
-      day_rules.offers_to_nobody_disabled(was, is_now, tx.members)
-    })
-
-    kept_can_answer = tx.keeps_rule("no offer is made to a captain who is disabled", can_answer)
-    proved require kept_can_answer
+    kept_fairly_made = tx.keeps_rule(
+      "only a table's captain makes its offers, afresh and to someone who can sign in",
+      fairly_made and begins_without,
+    )
+    proved require kept_fairly_made
 
     own_offers = all_edits(before, after, (was, is_now) => {
-      day_rules.ends_only_own_offers(was, is_now, user_id)
+      offer_rules.ends_only_own_offers(was, is_now, user_id)
     })
 
     kept_own_offers = tx.keeps_rule("only its two captains can end a current offer", own_offers)
     proved require kept_own_offers
 
-    none_revived = all_edits(before, after, day_rules.revives_no_offer)
-    kept_none_revived = tx.keeps_rule("an offer that has ended never comes back", none_revived)
-    proved require kept_none_revived
-
-    own_volunteers = all_sendings(before, after, (was, is_now, sent_id) => {
-      volunteer_rules.offers_only_own_volunteers(was, is_now, user_id, sent_id, tx.members)
-    })
-
-    begins_without = days.all_changes(before.days, (_, old_row, new_row) => {
-      old_row is not none or opened(new_row else return true).volunteer_offers.is_empty()
-    })
-
-    kept_own_volunteers = tx.keeps_rule(
-      "only its captain offers a table's volunteers, afresh and to someone who can sign in",
-      own_volunteers and begins_without,
-    )
-    proved require kept_own_volunteers
-
-    own_endings = all_edits(before, after, (was, is_now) => {
-      volunteer_rules.ends_only_own_offers(was, is_now, user_id)
-    })
-
-    kept_own_endings =
-      tx.keeps_rule("only its two captains can end a current offer of volunteers", own_endings)
-    proved require kept_own_endings
-
     as_offered = all_sendings(before, after, (was, is_now, sent_id) => {
-      volunteer_rules.sends_as_offered(was, is_now, user_id, sent_id else return true)
+      offer_rules.sends_as_offered(was, is_now, user_id, sent_id else return true)
     })
 
     kept_as_offered = tx.keeps_rule(
@@ -234,15 +207,11 @@ pub State is saved_state.Stored {
     on_record = all_saved(before, after, day_rules.has_raises_on_record)
     checks.guard_rule("raises follow a count, in order, and a stretch ends at each", on_record)
 
-    all_current = all_saved(before, after, day_rules.has_only_current_offers)
+    all_current = all_saved(before, after, offer_rules.has_only_current_offers)
     kept_all_current = checks.keeps_rule("every open offer is current", all_current)
     proved require kept_all_current
 
-    none_lapsed = all_saved(before, after, volunteer_rules.has_only_current_offers)
-    kept_none_lapsed = checks.keeps_rule("every open offer of volunteers is current", none_lapsed)
-    proved require kept_none_lapsed
-
-    nobody_twice = all_saved(before, after, volunteer_rules.offers_nobody_twice)
+    nobody_twice = all_saved(before, after, offer_rules.offers_nobody_twice)
     checks.guard_rule("a table offers only those it has, and once to each table", nobody_twice)
   }
 }

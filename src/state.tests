@@ -5,7 +5,6 @@ import ./day { BreakTimes, Raise, Tally }
 import ./line { Step }
 import ./offer { Offer }
 import ./samples { clock, sample_day, step }
-import ./volunteer_offer { VolunteerOffer }
 
 // Returns the name of a rule that this change breaks. Di is a coordinator.
 fn broken_rule(
@@ -34,7 +33,7 @@ fn broken_by(user_id: Str, was: Day = sample_day(), make_edit: fn(edit Day)) -> 
 }
 
 fn add_step_offer(edit saved: Day, giver_id: Int, receiver_id: Int) {
-  terms = offer.terms_between(saved.tables, giver_id, receiver_id) else panic("no such offer")
+  terms = offer.step_terms(saved.tables, giver_id, receiver_id) else panic("no such offer")
   id = saved.new_id()
   saved.step_offers.push(Offer { id, terms, made_at: Moment.epoch() })
 }
@@ -132,10 +131,11 @@ test "a coordinator can correct a step, but can't move one by passing it off as 
   }) == rule
 }
 
+const fairly_made = "only a table's captain makes its offers, afresh and to someone who can sign in"
+
 test "only a table's captain can offer its steps" {
   expect broken_by("bo", it => add_step_offer(edit it, 2, 3)) is none
-  expect broken_by(each("cy", "di"), it => add_step_offer(edit it, 2, 3))
-    == "only a table's captain can offer its steps"
+  expect broken_by(each("cy", "di"), it => add_step_offer(edit it, 2, 3)) == fairly_made
 }
 
 test "no offer is made to a captain who is disabled, though an open one stays" {
@@ -156,18 +156,12 @@ test "no offer is made to a captain who is disabled, though an open one stays" {
   is_now.next_id += 1
   after.days.put("1", Private("1", is_now))
   saved_state.run_rules(before, after, edit tx)
-  broken: Text = if is_step {
-    "no offer is made to a captain who is disabled"
-  } else {
-    own_volunteers
-  }
-
-  expect tx.broken_rule.map(rule => "{rule.text()}") == if was_open { none } else { some(broken) }
+  expect tx.broken_rule.map(rule => "{rule.text()}")
+    == if was_open { none } else { some(Text(fairly_made)) }
 }
 
 test "a new day can't come with an offer in a captain's name" {
-  expect broken_rule("di", none, day_with_step_offer())
-    == "only a table's captain can offer its steps"
+  expect broken_rule("di", none, day_with_step_offer()) == fairly_made
 }
 
 test "only its two captains can end a current offer" {
@@ -181,10 +175,9 @@ test "only its two captains can end a current offer" {
 }
 
 test "an offer that has ended never comes back, though it can be made afresh" {
-  (rule, ended) =
-    ("an offer that has ended never comes back", Day { ..day_with_step_offer(), step_offers: [] })
-  expect broken_rule("bo", ended, day_with_step_offer()) == rule
-  expect broken_by("di", ended, it => { it.next_id -= 1 }) == rule
+  ended = Day { ..day_with_step_offer(), step_offers: [] }
+  expect broken_rule("bo", ended, day_with_step_offer()) == fairly_made
+  expect broken_by("di", ended, it => { it.next_id -= 1 }) == fairly_made
   expect broken_by("bo", ended, it => add_step_offer(edit it, 2, 3)) is none
 }
 
@@ -340,10 +333,10 @@ test "a day's history is never rewritten, and goes only with the day" {
 // ## Offers of volunteers
 
 fn add_volunteer_offer(edit saved: Day, giver_id: Int, receiver_id: Int, count: Int) {
-  terms = volunteer_offer.terms_between(saved.tables, giver_id, receiver_id, count)
-    else panic("no such offer")
+  terms =
+    offer.volunteer_terms(saved.tables, giver_id, receiver_id, count) else panic("no such offer")
   id = saved.new_id()
-  saved.volunteer_offers.push(VolunteerOffer { id, terms, made_at: Moment.epoch() })
+  saved.volunteer_offers.push(Offer { id, terms, made_at: Moment.epoch() })
 }
 
 // Cy has offered 2 of his 4 volunteers to Ann. The offer's id is 20.
@@ -379,29 +372,26 @@ test "volunteers don't move when their offer is declined" {
     == "only its captain or a coordinator counts a table"
 }
 
-const own_volunteers =
-  "only its captain offers a table's volunteers, afresh and to someone who can sign in"
-
 test "only a table's captain can offer its volunteers, and an ended offer never comes back" {
   expect broken_rule("cy", sample_day(), day_with_volunteer_offer()) is none
-  expect broken_rule(each("ann", "di"), sample_day(), day_with_volunteer_offer()) == own_volunteers
-  expect broken_rule("di", none, day_with_volunteer_offer()) == own_volunteers
-  expect broken_rule("cy", with_headcounts([2, 3, 4]), day_with_volunteer_offer()) == own_volunteers
+  expect broken_rule(each("ann", "di"), sample_day(), day_with_volunteer_offer()) == fairly_made
+  expect broken_rule("di", none, day_with_volunteer_offer()) == fairly_made
+  expect broken_rule("cy", with_headcounts([2, 3, 4]), day_with_volunteer_offer()) == fairly_made
   expect broken_by("cy", day_with_volunteer_offer(), it => {
     it.volunteer_offers[0].terms.count = 3
-  }) == own_volunteers
+  }) == fairly_made
 }
 
 test "an offer of volunteers outlasts a new headcount only if another from its table is accepted" {
   expect broken_by("cy", day_with_volunteer_offer(), it => { it.tables[2].volunteers = 3 })
-    == "every open offer of volunteers is current"
+    == "every open offer is current"
   expect broken_by("cy", day_with_volunteer_offer(), it => {
     it.tables[2].volunteers = 3
     it.volunteer_offers[0].terms.giver_volunteers = 3
-  }) == own_volunteers
+  }) == fairly_made
 
   // Cy's table either sends Bo a volunteer, or is sent one by him.
-  (from, to, user_id, broken) = each((2, 1, "bo", none), (1, 2, "cy", some(own_volunteers)))
+  (from, to, user_id, broken) = each((2, 1, "bo", none), (1, 2, "cy", some(fairly_made)))
   var was = day_with_volunteer_offer()
   add_volunteer_offer(edit was, from + 1, to + 1, 1)
   var sent = Day { ..day_with_volunteer_offer(), next_id: was.next_id }
@@ -415,7 +405,7 @@ test "only its two captains can end a current offer of volunteers" {
   expect broken_rule(each("ann", "cy"), day_with_volunteer_offer(), with_headcounts([2, 3, 4]))
     is none
   expect broken_rule(each("bo", "di"), day_with_volunteer_offer(), with_headcounts([2, 3, 4]))
-    == "only its two captains can end a current offer of volunteers"
+    == "only its two captains can end a current offer"
   expect broken_rule("di", day_with_volunteer_offer(), with_headcounts([2, 3, 5])) is none
 }
 

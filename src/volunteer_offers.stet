@@ -6,11 +6,11 @@ import ./day { Day }
 import ./day_rules
 import ./history
 import ./line
+import ./offer { Offer, VolunteerTerms }
 import ./seating_spec { after_transfer, keeps_promise, only_headcounts_differ, people_at }
 import ./state { State }
 import ./transfers { Transfer }
-import ./volunteer_offer { VolunteerOffer, VolunteerTerms }
-import ./volunteer_rules
+import ./offer_rules
 
 // An offer as its receiver saw it. It outlasts a change to their own table, and the acceptance of
 // another from the same giver, but either changes what it would do. So they have to look again.
@@ -22,7 +22,7 @@ pub data VolunteerQuestion {
   volunteers: Int,
 }
 
-pub fn question_for(saved: Day, open: VolunteerOffer) -> VolunteerQuestion {
+pub fn question_for(saved: Day, open: Offer<VolunteerTerms>) -> VolunteerQuestion {
   (from, to) = open.positions(saved.tables)
   VolunteerQuestion {
     offer_id: open.id,
@@ -45,7 +45,7 @@ export mutation make(
     (old db).day_with(day_id) is some(before)
       and db.day_with(day_id) is some(after)
       and after.tables == before.tables
-      and after.volunteer_offers.has(VolunteerOffer {
+      and after.volunteer_offers.has(Offer {
         id: before.next_id,
         terms: seen.value,
         made_at: tx.now,
@@ -69,8 +69,8 @@ export mutation make(
     message: "The line has changed, so nothing was offered. Take another look.",
   )
   id = saved.new_id()
-  saved.volunteer_offers.push(VolunteerOffer { id, terms, made_at: tx.now })
-  deed = "offered {terms.people()} from {saved.tables[from].name} to {receiver}"
+  saved.volunteer_offers.push(Offer { id, terms, made_at: tx.now })
+  deed = "offered {terms.subject()} from {saved.tables[from].name} to {receiver}"
   history.save(edit db, edit tx, day_id, saved, deed)
 }
 
@@ -93,7 +93,7 @@ pub fn terms_to_offer(saved: Day, from: Size, to: Size, count: Int) -> Volunteer
     )
   }
 
-  volunteer_offer.terms_between(saved.tables, giver.id, receiver.id, count)
+  offer.volunteer_terms(saved.tables, giver.id, receiver.id, count)
     else fail calls.invalid("{receiver.name} has no captain yet to accept them.")
 }
 
@@ -112,7 +112,7 @@ export mutation accept(
   }
 
   saved = access.day_to_change(db, user, day_id, tx.now)
-  open = access.volunteers_to_answer(user, saved, seen.value.offer_id)
+  open = access.offer_to_answer(user, saved, saved.volunteer_offers, seen.value.offer_id)
   seen.check_unchanged(
     question_for(saved, open),
     message: "One of the tables has changed since you saw this offer. Take another look.",
@@ -121,12 +121,12 @@ export mutation accept(
   changed = after_accepting(saved, open)
     else fail calls.invalid("{transfer.receiver} would have over 500 volunteers.")
   db.note_sent(day_id, open.id)
-  deed = "accepted {open.terms.people()} from {transfer.giver} for {transfer.receiver}"
+  deed = "accepted {open.terms.subject()} from {transfer.giver} for {transfer.receiver}"
   history.save(edit db, edit tx, day_id, changed, deed, news_for: open.terms.giver_captain_id)
 }
 
 // Returns none if the receiving table has no room.
-fn after_accepting(saved: Day, open: VolunteerOffer) -> Day? {
+fn after_accepting(saved: Day, open: Offer<VolunteerTerms>) -> Day? {
   proved require saved.volunteer_offers.has(open) and open.is_current(saved.tables)
 
   // The rules that are hardest to prove of `accept`, stated where there's less else to consider.
@@ -142,15 +142,15 @@ fn after_accepting(saved: Day, open: VolunteerOffer) -> Day? {
   claim if result is some(changed) { day_rules.keeps_plan(saved, changed) }
   claim if result is some(changed) { people_at(changed.tables) == people_at(saved.tables) }
   claim if result is some(changed) {
-    volunteer_rules.sends_as_offered(saved, changed.without_lapsed_offers(), captain_id, open.id)
+    offer_rules.sends_as_offered(saved, changed.without_lapsed_offers(), captain_id, open.id)
   }
 
   claim if result is some(changed) {
-    volunteer_rules.ends_only_own_offers(saved, changed.without_lapsed_offers(), captain_id)
+    offer_rules.ends_only_own_offers(saved, changed.without_lapsed_offers(), captain_id)
   }
 
   claim if result is some(changed) {
-    every it in changed.volunteer_offers { volunteer_rules.was_open(saved, it, open.id) }
+    every it in changed.volunteer_offers { offer_rules.was_open(saved, it, open.id) }
   }
 
   claim if result is some(changed) {
@@ -162,7 +162,7 @@ fn after_accepting(saved: Day, open: VolunteerOffer) -> Day? {
   moved = Day {
     ..saved,
     tables: try line.with_transfer(saved.tables, from, to, open.terms.count),
-    volunteer_offers: others.map(it => it.after(open.terms)),
+    volunteer_offers: others.map(it => Offer { ..it, terms: it.terms.after(open.terms) }),
   }
 
   spec stations = after_transfer(saved.tables, from, to, open.terms.count)
@@ -172,16 +172,16 @@ fn after_accepting(saved: Day, open: VolunteerOffer) -> Day? {
 
 export mutation decline(user: User, edit db: State, edit tx: Tx, day_id: Text, offer_id: Int) {
   var saved = access.day_to_change(db, user, day_id, tx.now)
-  open = access.volunteers_to_answer(user, saved, offer_id)
-  saved.close_volunteer_offer(open.id)
-  deed = "declined {open.terms.people()}"
+  open = access.offer_to_answer(user, saved, saved.volunteer_offers, offer_id)
+  offer.close(edit saved.volunteer_offers, open.id)
+  deed = "declined {open.terms.subject()}"
   history.save(edit db, edit tx, day_id, saved, deed, news_for: open.terms.giver_captain_id)
 }
 
 export mutation take_back(user: User, edit db: State, edit tx: Tx, day_id: Text, offer_id: Int) {
   var saved = access.day_to_change(db, user, day_id, tx.now)
-  open = access.volunteers_to_take_back(user, saved, offer_id)
-  saved.close_volunteer_offer(open.id)
-  deed = "took back the offer of {open.terms.people()}"
+  open = access.offer_to_take_back(user, saved, saved.volunteer_offers, offer_id)
+  offer.close(edit saved.volunteer_offers, open.id)
+  deed = "took back the offer of {open.terms.subject()}"
   history.save(edit db, edit tx, day_id, saved, deed, news_for: open.terms.receiver_captain_id)
 }

@@ -1,9 +1,8 @@
-// The tests behind the rules in state.stet on offers of volunteers. They don't call the code that
-// moves anyone.
+// The tests behind the rules in state.stet on offers. They don't call the code that moves anyone.
 import server/members { Members }
 import ./day { Day }
 import ./line { Table }
-import ./volunteer_offer { VolunteerOffer, VolunteerTerms }
+import ./offer { Offer, Terms, VolunteerTerms }
 
 // The offer was current, and the user's to accept. It's now closed, and just its volunteers moved.
 pub fn sends_as_offered(before: Day, after: Day, user_id: Str, sent_id: Int) -> Bool {
@@ -27,25 +26,39 @@ fn moves_just(sent: VolunteerTerms, before: [Table], after: [Table]) -> Bool {
   true
 }
 
-// Each offer was open already, or the user has just made it. A new one has a new id, so one that
-// has ended can't come back.
-pub fn offers_only_own_volunteers(
+// Each offer was open already, or the user has just made it. An answer names its offer by id, so
+// one that has ended stays ended if no id is given twice.
+pub fn makes_only_own_offers(
   before: Day,
   after: Day,
   user_id: Str,
   sent_id: Int?,
   accounts: Members,
 ) -> Bool {
-  after.volunteer_offers.all(open => {
-    was_open(before, open, sent_id)
-      or (before.next_id <= open.id < after.next_id
-        and open.terms.giver_captain_id == user_id
-        and accounts.get(open.terms.receiver_captain_id)?.disabled != true)
-  })
+  after.next_id >= before.next_id
+    and after.step_offers.all(open => {
+      before.step_offers.has(open) or is_fairly_made(open, before, after, user_id, accounts)
+    })
+    and after.volunteer_offers.all(open => {
+      was_open(before, open, sent_id) or is_fairly_made(open, before, after, user_id, accounts)
+    })
+}
+
+fn is_fairly_made<T: Terms>(
+  open: Offer<T>,
+  before: Day,
+  after: Day,
+  user_id: Str,
+  accounts: Members,
+) -> Bool {
+  parties = open.terms.parties()
+  before.next_id <= open.id < after.next_id
+    and parties.giver_captain_id == user_id
+    and accounts.get(parties.receiver_captain_id)?.disabled != true
 }
 
 // Its terms are the same, apart from the volunteers that its table has just sent.
-pub fn was_open(before: Day, open: VolunteerOffer, sent_id: Int?) -> Bool {
+pub fn was_open(before: Day, open: Offer<VolunteerTerms>, sent_id: Int?) -> Bool {
   before.volunteer_offers.has(open) or before.volunteer_offers.any(sent => {
     sent.id == sent_id
       and sent.terms.giver_id == open.terms.giver_id
@@ -53,30 +66,40 @@ pub fn was_open(before: Day, open: VolunteerOffer, sent_id: Int?) -> Bool {
   })
 }
 
-fn is_down_by(count: Int, was: VolunteerOffer, open: VolunteerOffer) -> Bool {
+fn is_down_by(count: Int, was: Offer<VolunteerTerms>, open: Offer<VolunteerTerms>) -> Bool {
   terms = VolunteerTerms { ..open.terms, giver_volunteers: was.terms.giver_volunteers }
-  was == VolunteerOffer { ..open, terms }
+  was == Offer { ..open, terms }
     and open.terms.giver_volunteers == was.terms.giver_volunteers - count
 }
 
-// Each current offer is still open, or was the user's to answer or take back, or has lapsed.
 pub fn ends_only_own_offers(before: Day, after: Day, user_id: Str) -> Bool {
-  before.volunteer_offers.all(open => {
-    after.volunteer_offers.has(open)
-      or is_party_to(before, open.id, user_id)
-      or not (open.is_current(before.tables) and open.is_current(after.tables))
+  ends_only_own(before.step_offers, after.step_offers, after.tables, user_id)
+    and ends_only_own(before.volunteer_offers, after.volunteer_offers, after.tables, user_id)
+}
+
+// Each offer is still open, or was the user's to answer or take back, or has lapsed.
+fn ends_only_own<T: Terms>(
+  before: [Offer<T>],
+  after: [Offer<T>],
+  tables: [Table],
+  user_id: Str,
+) -> Bool {
+  before.all(open => {
+    after.has(open) or is_party_to(before, open.id, user_id) or not open.is_current(tables)
   })
 }
 
-pub fn is_party_to(saved: Day, offer_id: Int, user_id: Str) -> Bool {
-  saved.volunteer_offers.any(open => {
+pub fn is_party_to<T: Terms>(offers: [Offer<T>], offer_id: Int, user_id: Str) -> Bool {
+  offers.any(open => {
+    parties = open.terms.parties()
     open.id == offer_id
-      and (open.terms.giver_captain_id == user_id or open.terms.receiver_captain_id == user_id)
+      and (parties.giver_captain_id == user_id or parties.receiver_captain_id == user_id)
   })
 }
 
 pub fn has_only_current_offers(saved: Day) -> Bool {
-  saved.volunteer_offers.all(open => open.is_current(saved.tables))
+  saved.step_offers.all(open => open.is_current(saved.tables))
+    and saved.volunteer_offers.all(open => open.is_current(saved.tables))
 }
 
 pub fn offers_nobody_twice(saved: Day) -> Bool {
