@@ -82,7 +82,7 @@ fn carry_out(crew: Crew, deed: Deed, minute: Int) {
       (from, to) = if is_first { (0, 1) } else { (1, 0) }
       if shown.tables[from].steps.is_empty() { return }
       offer_step_as(captains[from], crew, from, to)
-      promised = copy crew.board().step_offers[0].outcome.forecast
+      promised = copy crew.board().step_offers[0].outcome?.forecast
       accept_step_as(captains[to], crew, newest_question(crew))
       expect crew.board().forecast == promised
     }

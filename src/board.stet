@@ -15,12 +15,14 @@ import ./line { Step, Table, TableEnd }
 import ./needs { Needs }
 import ./needs_spec { are_needs }
 import ./offer { have_own_ids }
+import ./offers { StepQuestion }
 import ./progress { Reckoned }
 import ./seating { Seating }
 import ./seating_spec { is_outcome, is_seating }
 import ./shown_offers { PossibleStepOffer, ShownOffer, has_own_terms }
-import ./shown_volunteers { PossibleVolunteerOffer, ShownVolunteers }
+import ./shown_volunteers { PossibleVolunteerOffer }
 import ./state { database, State }
+import ./volunteer_offers { VolunteerQuestion }
 
 pub data Captain { id: Text, name: Text }
 
@@ -59,9 +61,9 @@ pub data Board {
   needs: Needs? = none,
   seating: Seating? = none,
   leads_with_seating: Bool = false,
-  step_offers: List<ShownOffer> = [],
+  step_offers: List<ShownOffer<StepQuestion>> = [],
   possible_step_offers: List<PossibleStepOffer> = [],
-  volunteer_offers: List<ShownVolunteers> = [],
+  volunteer_offers: List<ShownOffer<VolunteerQuestion>> = [],
   // Just those that the seating calls for.
   possible_volunteer_offers: List<PossibleVolunteerOffer> = [],
 }
@@ -81,8 +83,8 @@ export query show(user: User, db: State, now: Now, id: Text) -> Board {
       and is_forecast(result.forecast, saved, stations_of(saved.tables))
       and is_spare(result.minutes_to_spare, saved, result.forecast)
       and shows_advice(result, saved, now)
-      and shows_outcomes(result, saved.as_of(now))
-      and shows_offers(result, saved, now)
+      and shows_step_outcomes(result, saved.as_of(now))
+      and shows_step_offers(result, saved, now)
   }
 
   claim if succeeds {
@@ -137,13 +139,13 @@ export query show(user: User, db: State, now: Now, id: Text) -> Board {
     shown.seating = best
   }
 
-  shown.step_offers = saved.step_offers.map(open => shown_offers.describe(db, user, so_far, open))
-  shown.possible_step_offers = shown_offers.possible(user, so_far)
+  shown.step_offers = saved.step_offers.map(open => shown_offers.of_step(db, user, so_far, open))
+  shown.possible_step_offers = shown_offers.possible_steps(user, so_far)
   shown.volunteer_offers =
-    saved.volunteer_offers.map(open => shown_volunteers.describe(db, user, so_far, open))
+    saved.volunteer_offers.map(open => shown_offers.of_volunteers(db, user, so_far, open))
   prove shows_advice(shown, saved, now)
-  prove shows_outcomes(shown, so_far.saved)
-  prove shows_offers(shown, saved, now)
+  prove shows_step_outcomes(shown, so_far.saved)
+  prove shows_step_offers(shown, saved, now)
   shown
 }
 
@@ -238,15 +240,17 @@ spec fn shows_volunteer_offers(shown: Board, saved: Day, now: Moment) -> Bool {
     }
 }
 
-// What a captain is told that an offer would do to the line is true.
-spec fn shows_outcomes(shown: Board, saved: Day) -> Bool {
-  (every it in shown.step_offers { leads_to(it.question.handover, it.outcome.forecast, saved) })
+// What a captain is told that an offer of a step would do to the line is true.
+spec fn shows_step_outcomes(shown: Board, saved: Day) -> Bool {
+  (every it in shown.step_offers {
+    it.outcome is some(found) and leads_to(it.question.handover, found.forecast, saved)
+  })
     and every it in shown.possible_step_offers { leads_to(it.handover, it.outcome.forecast, saved) }
 }
 
-// Every open offer is shown until the day is over, and a button's terms are for the handover that
-// it names.
-spec fn shows_offers(shown: Board, saved: Day, now: Moment) -> Bool {
+// Every open offer of a step is shown until the day is over, and a button's terms are for the
+// handover that it names.
+spec fn shows_step_offers(shown: Board, saved: Day, now: Moment) -> Bool {
   (is_over(saved.details.date, now)
       or shown.step_offers.map(it => it.question.offer_id) == saved.step_offers.map(it => it.id))
     and (not have_own_ids(saved.tables)

@@ -9,7 +9,7 @@ import ./day_rules
 import ./handover { Handover }
 import ./history
 import ./line
-import ./offer { Offer, StepTerms }
+import ./offer { Offer, StepTerms, Terms }
 import ./offer_rules
 import ./state { State }
 
@@ -46,14 +46,7 @@ export mutation make(user: User, edit db: State, edit tx: Tx, day_id: Text, seen
   )
   terms = offer.step_terms(saved.tables, possible.giver_id, possible.receiver_id)
     else fail calls.invalid("{possible.receiver} has no captain yet to accept it.")
-  if tx.members.get(terms.receiver_captain_id)?.disabled == true {
-    fail calls.invalid("The captain of {possible.receiver} can't sign in, so nothing was offered.")
-  }
-
-  seen.check_unchanged(
-    terms,
-    message: "The line has changed, so nothing was offered. Take another look.",
-  )
+  check_terms(tx, seen, terms, possible.receiver)
   if saved.step_offers.any(open => open.terms == terms) {
     fail calls.invalid("You've already offered that step to {possible.receiver}.")
   }
@@ -62,6 +55,18 @@ export mutation make(user: User, edit db: State, edit tx: Tx, day_id: Text, seen
   saved.step_offers.push(Offer { id, terms, made_at: tx.now })
   deed = "offered {terms.subject()} to {possible.receiver}"
   history.save(edit db, edit tx, day_id, saved, deed)
+}
+
+// What's asked of a new offer of either kind: its captain saw these terms, and it can be answered.
+pub fn check_terms<T: Terms>(tx: Tx, seen: Seen<T>, terms: T, receiver: Str) {
+  if tx.members.get(terms.parties().receiver_captain_id)?.disabled == true {
+    fail calls.invalid("The captain of {receiver} can't sign in, so nothing was offered.")
+  }
+
+  seen.check_unchanged(
+    terms,
+    message: "The line has changed, so nothing was offered. Take another look.",
+  )
 }
 
 export mutation accept(

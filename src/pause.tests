@@ -120,7 +120,7 @@ test "a break that ran long counts as it now stands, and no offer lapses" {
     shown = crew.board()
     expect shown.step_offers.size == 1 and shown.volunteer_offers.size == 1
     accept_step_as(crew.bo, crew, asked)
-    expect crew.board().forecast == shown.step_offers[0].outcome.forecast
+    expect crew.board().forecast == shown.step_offers[0].outcome?.forecast
   })
 }
 

@@ -1,54 +1,20 @@
-// The offers of volunteers on a day's screen: those that are open, and those that a captain could
-// make.
+// The offers of volunteers that a captain could make, and what they would do.
 import server/backend { Now, User }
 import ./access
 import ./account
 import ./day { Day }
 import ./forecast
-import ./offer { Offer, VolunteerTerms }
+import ./offer { VolunteerTerms }
 import ./outcomes { Outcome }
 import ./progress { Progress }
 import ./seating_spec { is_outcome }
 import ./state { State }
 import ./transfers { Transfer }
-import ./volunteer_offers { VolunteerQuestion }
-
-pub data ShownVolunteers {
-  question: VolunteerQuestion,
-  outcome: Outcome?,  // It's none while the receiving table has no room.
-  giver_captain: Text,
-  receiver_captain: Text,
-  made_at: Moment,
-  may_answer: Bool,
-  may_take_back: Bool,
-}
+import ./volunteer_offers
 
 pub data PossibleVolunteerOffer { transfer: Transfer, terms: VolunteerTerms, outcome: Outcome? }
 
 pub type Preview = possible(PossibleVolunteerOffer) | refused(reason: Text)
-
-pub fn describe(
-  db: State,
-  user: User,
-  so_far: Progress,
-  open: Offer<VolunteerTerms>,
-) -> ShownVolunteers {
-  claim result.question.offer_id == open.id
-  claim if open.is_current(so_far.saved.tables) {
-    is_outcome(result.outcome, result.question.transfer, so_far.saved)
-  }
-
-  (from, to) = open.positions(so_far.saved.tables)
-  ShownVolunteers {
-    question: volunteer_offers.question_for(so_far.saved, open),
-    outcome: outcomes.of_transfer(so_far, from, to, open.terms.count),
-    giver_captain: account.name_of(db, open.terms.giver_captain_id),
-    receiver_captain: account.name_of(db, open.terms.receiver_captain_id),
-    made_at: open.made_at,
-    may_answer: access.may_answer(user, open),
-    may_take_back: access.may_take_back(user, open),
-  }
-}
 
 // What an offer would do, for a captain who is choosing its table and its number.
 export query preview(

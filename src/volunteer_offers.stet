@@ -7,6 +7,7 @@ import ./day_rules
 import ./history
 import ./line
 import ./offer { Offer, VolunteerTerms }
+import ./offers
 import ./seating_spec { after_transfer, keeps_promise, only_headcounts_differ, people_at }
 import ./state { State }
 import ./transfers { Transfer }
@@ -60,14 +61,7 @@ export mutation make(
   access.check_may_offer(user, saved.tables[from], "volunteers")
   terms = terms_to_offer(saved, from, to, seen.value.count)
   receiver = copy saved.tables[to].name
-  if tx.members.get(terms.receiver_captain_id)?.disabled == true {
-    fail calls.invalid("The captain of {receiver} can't sign in, so nothing was offered.")
-  }
-
-  seen.check_unchanged(
-    terms,
-    message: "The line has changed, so nothing was offered. Take another look.",
-  )
+  offers.check_terms(tx, seen, terms, receiver)
   id = saved.new_id()
   saved.volunteer_offers.push(Offer { id, terms, made_at: tx.now })
   deed = "offered {terms.subject()} from {saved.tables[from].name} to {receiver}"

@@ -8,7 +8,7 @@ import ../../src/board { Board, ShownTable }
 import ../../src/shown_volunteers { PossibleVolunteerOffer }
 import ../../src/transfers { Transfer }
 import ../../src/volunteer_offers
-import ./offer_views { Effect, VolunteerProspects }
+import ./offer_views { Effect, Prospects }
 
 pub view OfferVolunteers(shown: Board, table: ShownTable, disabled_ids: [Text]) {
   var is_open = false
@@ -62,9 +62,10 @@ view OfferDialog(
           some(:possible(it)) if disabled_ids.has(it.terms.receiver_captain_id) => <p class="muted">
             "The captain of {it.transfer.receiver} can't sign in."
           </p>
-          some(:possible(it)) => <VolunteerProspects
+          some(:possible(it)) => <Prospects
             shown={shown}
-            transfer={it.transfer}
+            giver_id={it.transfer.giver_id}
+            receiver_id={it.transfer.receiver_id}
             outcome={it.outcome}
           />
           some(:refused(reason)) => <p class="muted">{reason}</p>
