@@ -2,6 +2,7 @@
 // after it.
 import ./day { Day, has_begun }
 import ./line { Step, Table, all_steps }
+import ./state { Accepted }
 import ./step_order { are_in_same_order, are_once_each, ids_in, replace_none, steps_in }
 
 // A step's id appears once in the whole line, and `new_id` won't give it out again.
@@ -28,14 +29,13 @@ fn keeps_order(before: Day, after: Day) -> Bool {
 
 fn step_ids(saved: Day) -> List<Int> { all_steps(saved.tables).map(step => step.id) }
 
-// Each step is new, or is where it was, or has just been accepted by the user. `accepted_id` is the
-// offer that this change accepts, if any.
-pub fn moves_only_by_offer(before: Day, after: Day, user_id: Str, accepted_id: Int?) -> Bool {
+// Each step is new, or is where it was, or has just been accepted by the user.
+pub fn moves_only_by_offer(before: Day, after: Day, user_id: Str, accepted: Accepted?) -> Bool {
   after.tables.all(table => {
     table.steps.all(step => {
       step.id >= before.next_id
         or was_at(before, table.id, step.id)
-        or (accepted_id is some(id) and was_offered(before, id, table.id, step, user_id))
+        or (accepted is some(:step(id)) and was_offered(before, id, table.id, step, user_id))
     })
   })
 }

@@ -32,10 +32,10 @@ claim never uses private_rows.read_as except [
 
 // The rules only let a step move in a change that notes an acceptance. So declining an offer can't
 // move one, and nor can any other mutation.
-claim never uses state.State.note_accepted except [offers.accept]
+claim never uses state.State.note_step_accepted except [offers.accept]
 
 // Likewise, a captain can only change another table's headcount by accepting its volunteers.
-claim never uses state.State.note_sent except [volunteer_offers.accept]
+claim never uses state.State.note_volunteers_accepted except [volunteer_offers.accept]
 
 fn main() {
   system.private_file_modes()  // so that this machine's other users can't read what it saves

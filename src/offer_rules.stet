@@ -3,23 +3,24 @@ import server/members { Members }
 import ./day { Day }
 import ./line { Table }
 import ./offer { Offer, Terms, VolunteerTerms }
+import ./state { Accepted }
 
 // The offer was current, and the user's to accept. It's now closed, and just its volunteers moved.
-pub fn sends_as_offered(before: Day, after: Day, user_id: Str, sent_id: Int) -> Bool {
-  after.volunteer_offers.all(open => open.id != sent_id) and before.volunteer_offers.any(sent => {
-    sent.id == sent_id
-      and sent.is_current(before.tables)
-      and sent.terms.receiver_captain_id == user_id
-      and moves_just(sent.terms, before.tables, after.tables)
+pub fn transfers_as_offered(before: Day, after: Day, user_id: Str, offer_id: Int) -> Bool {
+  after.volunteer_offers.all(open => open.id != offer_id) and before.volunteer_offers.any(open => {
+    open.id == offer_id
+      and open.is_current(before.tables)
+      and open.terms.receiver_captain_id == user_id
+      and transfers_just(open.terms, before.tables, after.tables)
   })
 }
 
-fn moves_just(sent: VolunteerTerms, before: [Table], after: [Table]) -> Bool {
-  from = line.position_of(before, sent.giver_id) else return false
-  to = line.position_of(before, sent.receiver_id) else return false
+fn transfers_just(terms: VolunteerTerms, before: [Table], after: [Table]) -> Bool {
+  from = line.position_of(before, terms.giver_id) else return false
+  to = line.position_of(before, terms.receiver_id) else return false
   if before.size != after.size { return false }
   for at, was in before {
-    gain = if at == from { -sent.count } else if at == to { sent.count } else { 0 }
+    gain = if at == from { -terms.count } else if at == to { terms.count } else { 0 }
     if after[at].id != was.id or after[at].volunteers != was.volunteers + gain { return false }
   }
 
@@ -32,7 +33,7 @@ pub fn makes_only_own_offers(
   before: Day,
   after: Day,
   user_id: Str,
-  sent_id: Int?,
+  accepted: Accepted?,
   accounts: Members,
 ) -> Bool {
   after.next_id >= before.next_id
@@ -40,7 +41,7 @@ pub fn makes_only_own_offers(
       before.step_offers.has(open) or is_fairly_made(open, before, after, user_id, accounts)
     })
     and after.volunteer_offers.all(open => {
-      was_open(before, open, sent_id) or is_fairly_made(open, before, after, user_id, accounts)
+      was_open(before, open, accepted) or is_fairly_made(open, before, after, user_id, accounts)
     })
 }
 
@@ -57,12 +58,14 @@ fn is_fairly_made<T: Terms>(
     and accounts.get(parties.receiver_captain_id)?.disabled != true
 }
 
-// Its terms are the same, apart from the volunteers that its table has just sent.
-pub fn was_open(before: Day, open: Offer<VolunteerTerms>, sent_id: Int?) -> Bool {
-  before.volunteer_offers.has(open) or before.volunteer_offers.any(sent => {
-    sent.id == sent_id
-      and sent.terms.giver_id == open.terms.giver_id
-      and before.volunteer_offers.any(was => is_down_by(sent.terms.count, was, open))
+// Its terms are the same, apart from any volunteers that have just been accepted from its table.
+pub fn was_open(before: Day, open: Offer<VolunteerTerms>, accepted: Accepted?) -> Bool {
+  if before.volunteer_offers.has(open) { return true }
+  some(:volunteers(offer_id)) = accepted else return false
+  before.volunteer_offers.any(other => {
+    other.id == offer_id
+      and other.terms.giver_id == open.terms.giver_id
+      and before.volunteer_offers.any(was => is_down_by(other.terms.count, was, open))
   })
 }
 

@@ -111,7 +111,7 @@ export mutation accept(
     message: "Your table has changed since you saw this offer. Take another look.",
   )
   (from, to) = open.positions(saved.tables)
-  db.note_accepted(day_id, open.id)
+  db.note_step_accepted(day_id, open.id)
   deed =
     "accepted {open.terms.subject()} from {saved.tables[from].name} for {saved.tables[to].name}"
   changed = after_accepting(saved, open)
@@ -128,7 +128,7 @@ fn after_accepting(saved: Day, open: Offer<StepTerms>) -> Day {
   claim every it in kept.step_offers { saved.step_offers.has(it) }
   claim day_rules.keeps_plan(saved, kept)
   claim day_rules.counts_only_own_table(saved, kept, captain_id)
-  claim day_rules.moves_only_by_offer(saved, kept, captain_id, open.id)
+  claim day_rules.moves_only_by_offer(saved, kept, captain_id, some(:step(open.id)))
   claim offer_rules.ends_only_own_offers(saved, kept, captain_id)
   claim keeps_promise(question_for(saved, open).handover, saved, kept)
 

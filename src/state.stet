@@ -21,31 +21,30 @@ pub type State {
   pub days: store.Table<Text, Private<Day>> = store.Table(),
   // By the day's id, which owns each row, and then in the order that they happened.
   pub history: store.Table<(Text, Text), Private<Event>> = store.Table(),
-  // By the day's id, the id of the offer that was last accepted. It's how the rules tell accepting
-  // an offer from declining it. They only look at what one change did here, so it isn't saved.
-  last_accepted: store.Table<Text, Int, store.Unsaved> = store.Table(),
-  // The same, for offers of volunteers.
-  last_sent: store.Table<Text, Int, store.Unsaved> = store.Table(),
+  // By the day's id. It's how the rules tell accepting an offer from declining it. They only look
+  // at what one change did here, so it isn't saved.
+  last_accepted: store.Table<Text, Accepted, store.Unsaved> = store.Table(),
 }
 
 pub State is store.Tables
 
-// Lets this change move the offer's step. main.stet claims that only `offers.accept` calls it.
-pub fn State.note_accepted(edit self, day_id: Str, offer_id: Int) {
-  if @last_accepted.get(day_id) == offer_id { panic("an offer is only accepted once") }
-  @last_accepted.put(day_id, offer_id)
+pub type Accepted = step(offer_id: Int) | volunteers(offer_id: Int)
+
+// These let a change move what was offered. main.stet claims that only the two `accept`s call them.
+pub fn State.note_step_accepted(edit self, day_id: Str, offer_id: Int) {
+  @note_accepted(day_id, :step(offer_id))
 }
 
-// Lets this change move the offer's volunteers. Only `volunteer_offers.accept` calls it.
-pub fn State.note_sent(edit self, day_id: Str, offer_id: Int) {
-  if @last_sent.get(day_id) == offer_id { panic("an offer is only accepted once") }
-  @last_sent.put(day_id, offer_id)
+pub fn State.note_volunteers_accepted(edit self, day_id: Str, offer_id: Int) {
+  @note_accepted(day_id, :volunteers(offer_id))
 }
 
-pub fn State.forget_accepted(edit self, day_id: Str) {
-  @last_accepted.remove(day_id)
-  @last_sent.remove(day_id)
+fn State.note_accepted(edit self, day_id: Str, accepted: Accepted) {
+  if @last_accepted.get(day_id) == accepted { panic("an offer is only accepted once") }
+  @last_accepted.put(day_id, accepted)
 }
+
+pub fn State.forget_accepted(edit self, day_id: Str) { @last_accepted.remove(day_id) }
 
 // How a claim reads a saved day. Code has to ask access.stet.
 pub spec fn State.day_with(self, id: Str) -> Day? {
@@ -74,7 +73,7 @@ pub State is saved_state.Stored {
   // This runs after every change, whichever mutation, job or sign-up made it. If a rule is broken,
   // nothing is saved. Each `proved require` also shows that no mutation can break its rule.
   fn rules(before: State, after: State, edit tx: saved_state.Tx) {
-    State { names, days, history, last_accepted, last_sent: _ } = after
+    State { names, days, history, last_accepted: _ } = after
     (user_id, now) = (copy tx.user_id, tx.now)
     is_coordinator = tx.role >= Role.coordinator.rank()
 
@@ -89,11 +88,8 @@ pub State is saved_state.Stored {
     kept_in_order = tx.keeps_rule("the steps never change order, and none is doubled", in_order)
     proved require kept_in_order
 
-    by_offer = days.all_changes(before.days, (day_id, old_row, new_row) => {
-      (some(was), some(is_now)) = (old_row, new_row) else return true
-      latest = last_accepted.get(day_id)
-      accepted_id = if latest == before.last_accepted.get(day_id) { none } else { latest }
-      day_rules.moves_only_by_offer(opened(was), opened(is_now), user_id, accepted_id)
+    by_offer = all_edits_accepting(before, after, (was, is_now, accepted) => {
+      day_rules.moves_only_by_offer(was, is_now, user_id, accepted)
     })
 
     kept_by_offer = tx.keeps_rule(
@@ -106,14 +102,12 @@ pub State is saved_state.Stored {
     kept_none_replaced = tx.keeps_rule("no change replaces one step with another", none_replaced)
     proved require kept_none_replaced
 
-    fairly_made = all_sendings(before, after, (was, is_now, sent_id) => {
-      offer_rules.makes_only_own_offers(was, is_now, user_id, sent_id, tx.members)
+    fairly_made = all_edits_accepting(before, after, (was, is_now, accepted) => {
+      offer_rules.makes_only_own_offers(was, is_now, user_id, accepted, tx.members)
     })
 
-    begins_without = days.all_changes(before.days, (_, old_row, new_row) => {
-      is_now = opened(new_row else return true)
-      old_row is not none or (is_now.step_offers.is_empty() and is_now.volunteer_offers.is_empty())
-    })
+    begins_without =
+      all_new(before, after, it => { it.step_offers.is_empty() and it.volunteer_offers.is_empty() })
 
     kept_fairly_made = tx.keeps_rule(
       "only a table's captain makes its offers, afresh and to someone who can sign in",
@@ -128,19 +122,20 @@ pub State is saved_state.Stored {
     kept_own_offers = tx.keeps_rule("only its two captains can end a current offer", own_offers)
     proved require kept_own_offers
 
-    as_offered = all_sendings(before, after, (was, is_now, sent_id) => {
-      offer_rules.sends_as_offered(was, is_now, user_id, sent_id else return true)
+    as_offered = all_edits_accepting(before, after, (was, is_now, accepted) => {
+      some(:volunteers(offer_id)) = accepted else return true
+      offer_rules.transfers_as_offered(was, is_now, user_id, offer_id)
     })
 
     kept_as_offered = tx.keeps_rule(
-      "volunteers are sent only as a current offer says, when the receiving captain accepts it",
+      "volunteers move only as a current offer says, when the receiving captain accepts it",
       as_offered,
     )
     proved require kept_as_offered
 
-    // If volunteers were sent, the rule above has accounted for every headcount.
-    own_table = all_sendings(before, after, (was, is_now, sent_id) => {
-      sent_id is not none or day_rules.counts_only_own_table(was, is_now, user_id)
+    // If volunteers were accepted, the rule above has accounted for every headcount.
+    own_table = all_edits_accepting(before, after, (was, is_now, accepted) => {
+      accepted is some(:volunteers(_)) or day_rules.counts_only_own_table(was, is_now, user_id)
     })
 
     kept_own_table =
@@ -151,12 +146,12 @@ pub State is saved_state.Stored {
     kept_in_limits = tx.keeps_rule("a count isn't above the plan or before the start", in_limits)
     proved require kept_in_limits
 
-    has_come = days.all_changes(before.days, (_, old_row, new_row) => {
-      is_now = opened(new_row else return true)
-      was = old_row else return is_now.tally is none
-      day_rules.counts_only_the_past(opened(was), is_now, now)
-    })
-
+    has_come = all_new(before, after, it => it.tally is none)
+      and all_edits(
+        before,
+        after,
+        (was, is_now) => day_rules.counts_only_the_past(was, is_now, now),
+      )
     kept_has_come = tx.keeps_rule("kits are only counted at a time that has come", has_come)
     proved require kept_has_come
 
@@ -165,9 +160,8 @@ pub State is saved_state.Stored {
       tx.keeps_rule("no edit of the day or its line touches the count", count_alone)
     proved require kept_count_alone
 
-    same_plan = days.all_changes(before.days, (_, old_row, new_row) => {
-      (some(was), some(is_now)) = (old_row, new_row) else return false
-      opened(was).has_captain(user_id) and day_rules.keeps_plan(opened(was), opened(is_now))
+    same_plan = has_same_days(before, after) and all_edits(before, after, (was, is_now) => {
+      was.has_captain(user_id) and day_rules.keeps_plan(was, is_now)
     })
 
     kept_same_plan =
@@ -224,13 +218,31 @@ fn all_edits(before: State, after: State, is_fair: fn(Day, Day) -> Bool) -> Bool
   })
 }
 
-// The same, with the id of the offer of volunteers that this change accepts on that day, if any.
-fn all_sendings(before: State, after: State, is_fair: fn(Day, Day, Int?) -> Bool) -> Bool {
+// The same, with the offer that this change accepts on that day, if any.
+fn all_edits_accepting(
+  before: State,
+  after: State,
+  is_fair: fn(Day, Day, Accepted?) -> Bool,
+) -> Bool {
   after.days.all_changes(before.days, (day_id, old_row, new_row) => {
     (some(was), some(is_now)) = (old_row, new_row) else return true
-    latest = after.last_sent.get(day_id)
-    sent_id = if latest == before.last_sent.get(day_id) { none } else { latest }
-    is_fair(opened(was), opened(is_now), sent_id)
+    latest = after.last_accepted.get(day_id)
+    accepted = if latest == before.last_accepted.get(day_id) { none } else { latest }
+    is_fair(opened(was), opened(is_now), accepted)
+  })
+}
+
+// Tests each day that a change has added.
+fn all_new(before: State, after: State, is_fair: fn(Day) -> Bool) -> Bool {
+  after.days.all_changes(before.days, (_, old_row, new_row) => {
+    old_row is not none or is_fair(opened(new_row else return true))
+  })
+}
+
+// Whether a change has neither added a day nor deleted one.
+fn has_same_days(before: State, after: State) -> Bool {
+  after.days.all_changes(before.days, (_, old_row, new_row) => {
+    old_row is not none and new_row is not none
   })
 }
 

@@ -12,12 +12,10 @@ fn broken_rule(
   was: Day?,
   is_now: Day?,
   now: Moment = Moment.epoch(),
-  accepting: Int? = none,
-  sending: Int? = none,
+  accepted: Accepted? = none,
 ) -> Text? {
   var before = State {}, after = State {}
-  if accepting is some(offer_id) { after.note_accepted("1", offer_id) }
-  if sending is some(offer_id) { after.note_sent("1", offer_id) }
+  if accepted is some(which) { after.note_accepted("1", which) }
   if was is some(saved) { before.days.put("1", Private("1", saved)) }
   if is_now is some(saved) { after.days.put("1", Private("1", saved)) }
   role: Role = if user_id == "di" { :coordinator } else { :volunteer }
@@ -87,25 +85,33 @@ test "the steps never change order, though a coordinator can add and remove them
 
 test "a step moves only when the receiving captain accepts a current offer" {
   rule = "a step moves only when the receiving captain accepts a current offer"
-  expect broken_rule("cy", day_with_step_offer(), moved_to_cy(), accepting: 20) is none
-  expect broken_rule(each("ann", "bo", "di"), day_with_step_offer(), moved_to_cy(), accepting: 20)
-    == rule
-  expect broken_rule("cy", sample_day(), moved_to_cy(), accepting: 20) == rule
+  expect broken_rule("cy", day_with_step_offer(), moved_to_cy(), accepted: :step(20)) is none
+  expect broken_rule(
+    each("ann", "bo", "di"),
+    day_with_step_offer(),
+    moved_to_cy(),
+    accepted: :step(20),
+  ) == rule
+  expect broken_rule("cy", sample_day(), moved_to_cy(), accepted: :step(20)) == rule
 
   var stale = day_with_step_offer()
   stale.tables[1].volunteers = 9
-  expect broken_rule("cy", stale, moved_to_cy(), accepting: 20) == rule
+  expect broken_rule("cy", stale, moved_to_cy(), accepted: :step(20)) == rule
 }
 
 test "a step doesn't move when its offer is declined, or when another is accepted" {
-  expect broken_rule("cy", day_with_step_offer(), moved_to_cy(), accepting: each(none, some(18)))
-    == "a step moves only when the receiving captain accepts a current offer"
+  expect broken_rule(
+    "cy",
+    day_with_step_offer(),
+    moved_to_cy(),
+    accepted: each(none, some(:step(18)), some(:volunteers(20))),
+  ) == "a step moves only when the receiving captain accepts a current offer"
 }
 
 test "an acceptance in an earlier change doesn't let a step move" {
   var before = State {}, tx = saved_state.fake_tx("cy", Moment.epoch(), 0)
   before.days.put("1", Private("1", day_with_step_offer()))
-  before.note_accepted("1", 20)
+  before.note_step_accepted("1", 20)
   var after = copy before
   after.days.put("1", Private("1", moved_to_cy()))
   saved_state.run_rules(before, after, edit tx)
@@ -352,24 +358,29 @@ fn with_headcounts(headcounts: [Int]) -> Day {
   saved
 }
 
-test "volunteers are sent only as a current offer says, when the receiving captain accepts it" {
-  rule = "volunteers are sent only as a current offer says, when the receiving captain accepts it"
-  (was, sent) = (day_with_volunteer_offer(), with_headcounts([4, 3, 2]))
-  expect broken_rule("ann", was, sent, sending: 20) is none
-  expect broken_rule(each("bo", "cy", "di"), was, sent, sending: 20) == rule
-  expect broken_rule("ann", was, sent, sending: 19) == rule
+test "volunteers move only as a current offer says, when the receiving captain accepts it" {
+  rule = "volunteers move only as a current offer says, when the receiving captain accepts it"
+  (was, moved) = (day_with_volunteer_offer(), with_headcounts([4, 3, 2]))
+  expect broken_rule("ann", was, moved, accepted: :volunteers(20)) is none
+  expect broken_rule(each("bo", "cy", "di"), was, moved, accepted: :volunteers(20)) == rule
+  expect broken_rule("ann", was, moved, accepted: :volunteers(19)) == rule
   for wrong in [[4, 3, 4], [2, 3, 2], [5, 3, 1], [4, 1, 4], [4, 9, 2], [2, 3, 4]] {
-    expect broken_rule("ann", was, with_headcounts(wrong), sending: 20) == rule
+    expect broken_rule("ann", was, with_headcounts(wrong), accepted: :volunteers(20)) == rule
   }
 
   var stale = day_with_volunteer_offer()
   stale.tables[2].volunteers = 5
-  expect broken_rule("ann", stale, with_headcounts([4, 3, 3]), sending: 20) == rule
+  expect broken_rule("ann", stale, with_headcounts([4, 3, 3]), accepted: :volunteers(20)) == rule
 }
 
-test "volunteers don't move when their offer is declined" {
-  expect broken_rule("ann", day_with_volunteer_offer(), with_headcounts([4, 3, 2]))
-    == "only its captain or a coordinator counts a table"
+test "volunteers don't move when their offer is declined, or when a step is accepted" {
+  accepted: Accepted? = each(none, some(:step(20)))
+  expect broken_rule(
+    "ann",
+    day_with_volunteer_offer(),
+    with_headcounts([4, 3, 2]),
+    accepted: accepted,
+  ) == "only its captain or a coordinator counts a table"
 }
 
 test "only a table's captain can offer its volunteers, and an ended offer never comes back" {
@@ -394,11 +405,11 @@ test "an offer of volunteers outlasts a new headcount only if another from its t
   (from, to, user_id, broken) = each((2, 1, "bo", none), (1, 2, "cy", some(fairly_made)))
   var was = day_with_volunteer_offer()
   add_volunteer_offer(edit was, from + 1, to + 1, 1)
-  var sent = Day { ..day_with_volunteer_offer(), next_id: was.next_id }
-  sent.tables[from].volunteers -= 1
-  sent.tables[to].volunteers += 1
-  sent.volunteer_offers[0].terms.giver_volunteers = sent.tables[2].volunteers
-  expect broken_rule(user_id, was, sent, sending: 21) == broken
+  var moved = Day { ..day_with_volunteer_offer(), next_id: was.next_id }
+  moved.tables[from].volunteers -= 1
+  moved.tables[to].volunteers += 1
+  moved.volunteer_offers[0].terms.giver_volunteers = moved.tables[2].volunteers
+  expect broken_rule(user_id, was, moved, accepted: :volunteers(21)) == broken
 }
 
 test "only its two captains can end a current offer of volunteers" {

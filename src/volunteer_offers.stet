@@ -114,7 +114,7 @@ export mutation accept(
   transfer = seen.value.transfer
   changed = after_accepting(saved, open)
     else fail calls.invalid("{transfer.receiver} would have over 500 volunteers.")
-  db.note_sent(day_id, open.id)
+  db.note_volunteers_accepted(day_id, open.id)
   deed = "accepted {open.terms.subject()} from {transfer.giver} for {transfer.receiver}"
   history.save(edit db, edit tx, day_id, changed, deed, news_for: open.terms.giver_captain_id)
 }
@@ -136,7 +136,7 @@ fn after_accepting(saved: Day, open: Offer<VolunteerTerms>) -> Day? {
   claim if result is some(changed) { day_rules.keeps_plan(saved, changed) }
   claim if result is some(changed) { people_at(changed.tables) == people_at(saved.tables) }
   claim if result is some(changed) {
-    offer_rules.sends_as_offered(saved, changed.without_lapsed_offers(), captain_id, open.id)
+    offer_rules.transfers_as_offered(saved, changed.without_lapsed_offers(), captain_id, open.id)
   }
 
   claim if result is some(changed) {
@@ -144,7 +144,9 @@ fn after_accepting(saved: Day, open: Offer<VolunteerTerms>) -> Day? {
   }
 
   claim if result is some(changed) {
-    every it in changed.volunteer_offers { offer_rules.was_open(saved, it, open.id) }
+    every it in changed.volunteer_offers {
+      offer_rules.was_open(saved, it, some(:volunteers(open.id)))
+    }
   }
 
   claim if result is some(changed) {
