@@ -8,8 +8,8 @@ import ./history { Event }
 import ./line { Table }
 import ./offer { Offer, Terms }
 import ./roles { Role }
+import ./rules/offer_rules { is_party_to }
 import ./state { State }
-import ./offer_rules { is_party_to }
 
 pub fn is_coordinator(user: User) -> Bool { user.role >= Role.coordinator.rank() }
 

@@ -5,12 +5,14 @@ import server/backend { Tx, User }
 import ./access
 import ./advice_spec { keeps_promise, only_tables_differ }
 import ./day { Day, is_over }
-import ./day_rules
 import ./handover { Handover }
 import ./history
 import ./line
 import ./offer { Offer, StepTerms, Terms }
-import ./offer_rules
+import ./rules/headcount_rules
+import ./rules/offer_rules
+import ./rules/plan_rules
+import ./rules/step_rules
 import ./state { State }
 
 // An offer as its receiver saw it. Their answer rests on their own table's work and headcount too,
@@ -126,9 +128,9 @@ fn after_accepting(saved: Day, open: Offer<StepTerms>) -> Day {
   spec captain_id = open.terms.receiver_captain_id
   claim identical(result, Day { ..saved, tables: result.tables, step_offers: result.step_offers })
   claim every it in kept.step_offers { saved.step_offers.has(it) }
-  claim day_rules.keeps_plan(saved, kept)
-  claim day_rules.counts_only_own_table(saved, kept, captain_id)
-  claim day_rules.moves_only_by_offer(saved, kept, captain_id, some(:step(open.id)))
+  claim plan_rules.keeps_plan(saved, kept)
+  claim headcount_rules.counts_only_own_table(saved, kept, captain_id)
+  claim step_rules.moves_only_by_offer(saved, kept, captain_id, some(:step(open.id)))
   claim offer_rules.ends_only_own_offers(saved, kept, captain_id)
   claim keeps_promise(question_for(saved, open).handover, saved, kept)
 

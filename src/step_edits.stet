@@ -1,8 +1,8 @@
 // The three ways to edit a day's list of steps. Each keeps the other steps as they were, in order.
 import ../share/values { Name, Seconds }
 import ./day { Day }
-import ./day_rules { replaces_no_step, stays_in_order }
 import ./line { Step }
+import ./rules/step_rules { replaces_no_step, stays_in_order }
 import ./step_order { one_more_step, one_step_corrected, one_table_edited }
 
 pub fn add(edit saved: Day, at: Size, place: Size, name: Name, seconds: Seconds) {

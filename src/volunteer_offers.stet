@@ -3,15 +3,16 @@ import calls { Seen }
 import server/backend { Tx, User }
 import ./access
 import ./day { Day }
-import ./day_rules
 import ./history
 import ./line
 import ./offer { Offer, VolunteerTerms }
 import ./offers
+import ./rules/headcount_rules
+import ./rules/offer_rules
+import ./rules/plan_rules
 import ./seating_spec { after_transfer, keeps_promise, only_headcounts_differ, people_at }
 import ./state { State }
 import ./transfers { Transfer }
-import ./offer_rules
 
 // An offer as its receiver saw it. It outlasts a change to their own table, and the acceptance of
 // another from the same giver, but either changes what it would do. So they have to look again.
@@ -133,10 +134,15 @@ fn after_accepting(saved: Day, open: Offer<VolunteerTerms>) -> Day? {
   }
 
   spec captain_id = open.terms.receiver_captain_id
-  claim if result is some(changed) { day_rules.keeps_plan(saved, changed) }
+  claim if result is some(changed) { plan_rules.keeps_plan(saved, changed) }
   claim if result is some(changed) { people_at(changed.tables) == people_at(saved.tables) }
   claim if result is some(changed) {
-    offer_rules.transfers_as_offered(saved, changed.without_lapsed_offers(), captain_id, open.id)
+    headcount_rules.transfers_as_offered(
+      saved,
+      changed.without_lapsed_offers(),
+      captain_id,
+      open.id,
+    )
   }
 
   claim if result is some(changed) {

@@ -1,35 +1,43 @@
-// The tests behind the rules in state.stet on offers. They don't call the code that moves anyone.
+// The rules on making and ending an offer of either kind. What accepting one may move is in
+// step_rules.stet and headcount_rules.stet.
 import server/members { Members }
-import ./day { Day }
-import ./line { Table }
-import ./offer { Offer, Terms, VolunteerTerms }
-import ./state { Accepted }
+import server/saved_state { Checks, Tx }
+import ../day { Day }
+import ../line { Table }
+import ../offer { Offer, Terms, VolunteerTerms }
+import ../state { Accepted, State, all_edits, all_edits_accepting, all_new, all_saved }
 
-// The offer was current, and the user's to accept. It's now closed, and just its volunteers moved.
-pub fn transfers_as_offered(before: Day, after: Day, user_id: Str, offer_id: Int) -> Bool {
-  after.volunteer_offers.all(open => open.id != offer_id) and before.volunteer_offers.any(open => {
-    open.id == offer_id
-      and open.is_current(before.tables)
-      and open.terms.receiver_captain_id == user_id
-      and transfers_just(open.terms, before.tables, after.tables)
+pub fn check_change(before: State, after: State, edit tx: Tx) {
+  begins_without =
+    all_new(before, after, it => it.step_offers.is_empty() and it.volunteer_offers.is_empty())
+  fairly_made = all_edits_accepting(before, after, (was, is_now, accepted) => {
+    makes_only_own_offers(was, is_now, tx.user_id, accepted, tx.members)
   })
+
+  kept_fairly_made = tx.keeps_rule(
+    "only a table's captain makes its offers, afresh and to someone who can sign in",
+    begins_without and fairly_made,
+  )
+  proved require kept_fairly_made
+
+  own_offers =
+    all_edits(before, after, (was, is_now) => ends_only_own_offers(was, is_now, tx.user_id))
+  kept_own_offers = tx.keeps_rule("only its two captains can end a current offer", own_offers)
+  proved require kept_own_offers
 }
 
-fn transfers_just(terms: VolunteerTerms, before: [Table], after: [Table]) -> Bool {
-  from = line.position_of(before, terms.giver_id) else return false
-  to = line.position_of(before, terms.receiver_id) else return false
-  if before.size != after.size { return false }
-  for at, was in before {
-    gain = if at == from { -terms.count } else if at == to { terms.count } else { 0 }
-    if after[at].id != was.id or after[at].volunteers != was.volunteers + gain { return false }
-  }
+pub fn check_rows(before: State, after: State, edit checks: Checks) {
+  all_current = all_saved(before, after, has_only_current_offers)
+  kept_all_current = checks.keeps_rule("every open offer is current", all_current)
+  proved require kept_all_current
 
-  true
+  nobody_twice = all_saved(before, after, offers_nobody_twice)
+  checks.guard_rule("a table offers only those it has, and once to each table", nobody_twice)
 }
 
 // Each offer was open already, or the user has just made it. An answer names its offer by id, so
 // one that has ended stays ended if no id is given twice.
-pub fn makes_only_own_offers(
+fn makes_only_own_offers(
   before: Day,
   after: Day,
   user_id: Str,
@@ -100,12 +108,12 @@ pub fn is_party_to<T: Terms>(offers: [Offer<T>], offer_id: Int, user_id: Str) ->
   })
 }
 
-pub fn has_only_current_offers(saved: Day) -> Bool {
+fn has_only_current_offers(saved: Day) -> Bool {
   saved.step_offers.all(open => open.is_current(saved.tables))
     and saved.volunteer_offers.all(open => open.is_current(saved.tables))
 }
 
-pub fn offers_nobody_twice(saved: Day) -> Bool {
+fn offers_nobody_twice(saved: Day) -> Bool {
   saved.tables.all(table => {
     offered = saved.volunteer_offers.filter(open => open.terms.giver_id == table.id)
     Set.of(offered.map(open => open.terms.receiver_id)).size == offered.size
