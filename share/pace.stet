@@ -8,12 +8,8 @@ pub fn Pace.is_slower_than(self, other: Pace) -> Bool {
   i128(@seconds) * other.volunteers > i128(other.seconds) * @volunteers
 }
 
-// The seconds that this many kits take, rounded up.
-pub fn Pace.time_for(self, kits: Int) -> Int { (kits * @seconds).ceil_div(@volunteers) }
-
 // This is only for showing.
 pub fn Pace.per_kit(self) -> F64 { F64(@seconds) / F64(@volunteers) }
 
 expect Pace { seconds: 10, volunteers: 3 }.is_slower_than(Pace { seconds: 333, volunteers: 100 })
 expect not Pace { seconds: 10, volunteers: 3 }.is_slower_than(Pace { seconds: 20, volunteers: 6 })
-expect Pace { seconds: 10, volunteers: 3 }.time_for(4) == 14

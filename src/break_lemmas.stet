@@ -2,11 +2,12 @@
 // built.
 import ../share/pace { Pace }
 import ./day { Day, Details, Raise, Stretch }
+import ./forecast_promises { no_kit_is_packed_before_it_is_added }
 import ./forecast_spec {
   Fraction, Gap, Mark, after_raises, are_on_record, counted_mark, end_of, first_kit_done, gap_of,
   going_from, is_finish, kits_to_follow, left_at, less_packed, second_at,
 }
-import ./stretch_lemmas { no_kit_is_packed_before_it_is_added, same_once_ended, same_until_end }
+import ./stretch_lemmas { same_once_ended, same_until_end }
 
 // A line that's running. `work` is the seconds of all its steps.
 pub spec data Running { pace: Pace, work: Int }

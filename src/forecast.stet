@@ -2,11 +2,10 @@
 import ../share/pace { Pace, no_work }
 import ./day { Day }
 import ./forecast_spec {
-  can_run, ids_working_at, is_forecast, is_pace, is_spare, second_at, stations_of, works_at,
+  can_run, ids_working_at, is_forecast, is_pace, is_spare, stations_of, works_at,
 }
 import ./line { Table }
 import ./progress { Progress }
-import ./stretch_lemmas { takes_its_time }
 
 pub data Forecast {
   pace: Pace,
@@ -53,33 +52,7 @@ pub fn of(saved: Day) -> Forecast? {
   claim is_forecast(result, saved, stations_of(saved.tables))
   claim result?.pace == pace_of(saved.tables)
 
-  // If the line has been like this throughout, it never promises a finish before some table could
-  // have done its share of the work.
-  spec since = second_at(saved.tally?.at else saved.details.starts, saved)
-  claim if result is some(predicted) and saved.stretches.is_empty() {
-    every table in saved.tables {
-      saved.kits_left() * table.work()
-        <= (predicted.finish_since_1970 * 60 - since) * table.volunteers
-    }
-  }
-
-  predicted = try going_on(progress.of(saved), saved.tables)
-  spec seconds = predicted.finish_since_1970 * 60 - since
-  if saved.stretches.is_empty() {
-    proof takes_its_time(
-      predicted.finish_since_1970,
-      saved,
-      stations_of(saved.tables).sum(it => it.work),
-      predicted.pace,
-    )
-    prove every table in saved.tables {
-      saved.kits_left() * table.work() <= seconds * table.volunteers
-    } by {
-      keeps_up(predicted.pace, table.work(), table.volunteers, saved.kits_left(), seconds)
-    }
-  }
-
-  predicted
+  going_on(progress.of(saved), saved.tables)
 }
 
 // The forecast if these tables carry on from where the day's stretches end.
@@ -126,12 +99,4 @@ fn ids_at(line_pace: Pace, tables: [Table]) -> List<Int> {
   }
 
   ids
-}
-
-// A table that's no slower than the line can do its work in the time that the line takes.
-proof fn keeps_up(line_pace: Pace, work: Int, volunteers: Int, kits: Int, seconds: Int) {
-  require kits >= 0 and volunteers >= 0
-  require work * line_pace.volunteers <= line_pace.seconds * volunteers
-  require kits * line_pace.seconds <= seconds * line_pace.volunteers
-  claim kits * work <= seconds * volunteers
 }

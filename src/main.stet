@@ -13,7 +13,8 @@ import server/http
 import server/private_rows
 import server/saved_state
 import ./access
-import ./break_lemmas  // so that it's proved
+import ./break_lemmas       // so that it's proved
+import ./forecast_promises  // likewise
 import ./offers
 import ./people
 import ./privacy

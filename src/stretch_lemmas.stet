@@ -1,10 +1,10 @@
-// Lemmas about the kits that are left as one stretch follows another. None of this file is built.
+// Lemmas about the kits that are left as one stretch follows another. They're only steps toward the
+// claims in other files, such as forecast_promises.stet. None of this file is built.
 import ../share/pace { Pace }
-import ./day { Day, Raise, Stretch, has_begun }
-import ./forecast { pace_of }
+import ./day { Day, Raise, Stretch }
 import ./forecast_spec {
-  Fraction, Gap, Mark, after_raises, are_on_record, counted_mark, end_of, gap_of, going_from,
-  is_finish, is_last_minute, kits_to_follow, left_at, less_packed, reckoned_left, second_at,
+  Fraction, Gap, Mark, after_raises, are_on_record, end_of, gap_of, going_from, is_finish,
+  is_last_minute, kits_to_follow, left_at, less_packed, second_at,
 }
 
 // Whether this is the first whole minute by which what was left at `second` is packed, at one pace.
@@ -108,161 +108,6 @@ pub proof fn same_once_ended(
   }
 }
 
-// A line that has never changed takes at least its pace for each kit, even the first.
-pub proof fn takes_its_time(minute: Int, saved: Day, work: Int, going: Pace) {
-  require saved.stretches.is_empty()
-    and going.seconds <= work
-    and is_finish(minute, saved, work, going)
-
-  spec since = second_at(saved.tally?.at else saved.details.starts, saved)
-  claim saved.kits_left() * going.seconds <= (minute * 60 - since) * going.volunteers
-
-  spec from = going_from(saved, saved.stretches, work)
-  spec seconds = gap_of(saved).seconds_outside(from, minute * 60)
-  prove 0 <= seconds <= minute * 60 - from
-  prove kits_to_follow(saved) * going.seconds <= seconds * going.volunteers
-  prove kits_to_follow(saved) * going.seconds <= (minute * 60 - from) * going.volunteers
-}
-
-// Whatever work and pace the line is given now, as many kits are left at each second until this
-// minute began.
-pub proof fn no_change_rewrites_the_past(
-  saved: Day,
-  now: Moment,
-  second: Int,
-  work: Int,
-  latest: Pace?,
-) {
-  require saved.details.zone is not none and has_begun(saved.details.date, now)
-  require second <= now.seconds().floor_div(60) * 60
-    and are_on_record(saved.raises, saved.stretches)
-
-  spec old_work = saved.tables.sum(table => table.work())
-
-  require old_work > 0 and work > 0  // A line always has a step.
-
-  claim reckoned_left(second, saved.as_of(now), work, latest)
-    == reckoned_left(second, saved, old_work, pace_of(saved.tables))
-
-  spec stretches = saved.as_of(now).stretches
-  if saved.tally is some(tally) {
-    same_raises(
-      counted_mark(saved, tally),
-      saved.raises,
-      saved.details.kits,
-      stretches,
-      saved.stretches.size,
-      gap_of(saved),
-    )
-  }
-
-  spec from = going_from(saved, stretches, work)
-  same_until_end(second, from, kits_to_follow(saved), stretches, latest, gap_of(saved))
-  same_until_end(
-    second,
-    from,
-    kits_to_follow(saved),
-    stretches,
-    pace_of(saved.tables),
-    gap_of(saved),
-  )
-}
-
-proof fn same_raises(
-  counted: Mark,
-  raises: [Raise],
-  kits: Int,
-  stretches: [Stretch],
-  count: Int,
-  gap: Gap,
-) {
-  require 0 <= count <= stretches.size and are_on_record(raises, stretches[..count])
-  claim after_raises(counted, raises, kits, stretches, gap)
-    == after_raises(counted, raises, kits, stretches[..count], gap)
-
-  if raises.last() is some(last) {
-    spec earlier = after_raises(counted, raises[..raises.size - 1], kits, stretches, gap)
-    same_raises(counted, raises[..raises.size - 1], kits, stretches, count, gap)
-    same_once_ended(last.minute * 60, earlier.second, earlier.left, stretches, none, count, gap)
-  }
-}
-
-// When a raise's minute begins, all the kits that it added are still to be packed, whatever has
-// happened to the line, the break or the plan since.
-pub proof fn no_kit_is_packed_before_it_is_added(saved: Day, at: Size, work: Int, going: Pace) {
-  require saved.tally is not none and are_on_record(saved.raises, saved.stretches)
-  require at < saved.raises.size and saved.raises[at].kits_before < saved.details.kits
-
-  spec raise = saved.raises[at]
-  spec second = raise.minute * 60
-  claim if reckoned_left(second, saved, work, going) is some(left) {
-    left.parts >= (saved.details.kits - raise.kits_before) * left.per_kit
-  }
-
-  claim every minute: Int {
-    not is_finish(minute, saved, work, going) or minute > raise.minute
-  }
-
-  spec from = going_from(saved, saved.stretches, work)
-  spec kits = kits_to_follow(saved)
-  spec gap = gap_of(saved)
-  if saved.tally is some(tally) {
-    keeps_added_kits(
-      counted_mark(saved, tally),
-      saved.raises,
-      at,
-      saved.details.kits,
-      saved.stretches,
-      gap,
-    )
-  }
-
-  same_once_ended(second, from, kits, saved.stretches, going, saved.stretches.size, gap)
-  prove every minute: Int {
-    minute > raise.minute or not is_last_minute(minute, from, kits, saved.stretches, going, gap)
-  } by {
-    stays_packed(minute * 60, second, from, kits, saved.stretches, going, gap)
-  }
-}
-
-proof fn keeps_added_kits(
-  counted: Mark,
-  raises: [Raise],
-  at: Size,
-  kits: Int,
-  stretches: [Stretch],
-  gap: Gap,
-) {
-  require are_on_record(raises, stretches) and at < raises.size and raises[at].kits_before < kits
-
-  spec mark = after_raises(counted, raises, kits, stretches, gap)
-  spec second = raises[at].minute * 60
-  spec left = left_at(second, mark.second, mark.left, stretches, none, gap)
-  claim second < mark.second
-    or (left.parts > 0 and left.parts >= (kits - raises[at].kits_before) * left.per_kit)
-
-  if at < raises.size - 1 {
-    keeps_added_kits(counted, raises[..raises.size - 1], at, kits, stretches, gap)
-  }
-}
-
-// Two forecasts that are right for the same line have the same finish.
-pub proof fn has_one_finish(a: Int, b: Int, saved: Day, work: Int, going: Pace) {
-  require is_finish(a, saved, work, going) and is_finish(b, saved, work, going)
-  claim a == b
-
-  spec from = going_from(saved, saved.stretches, work)
-  stays_packed(
-    min(a, b) * 60,
-    max(a, b) * 60 - 60,
-    from,
-    kits_to_follow(saved),
-    saved.stretches,
-    going,
-    gap_of(saved),
-  )
-}
-
 // Carrying on at a faster pace never makes the finish later.
 pub proof fn faster_is_no_later(a: Int, b: Int, saved: Day, work: Int, fast: Pace, slow: Pace) {
   claim if is_finish(a, saved, work, fast)
@@ -340,4 +185,74 @@ pub proof fn stays_packed(
       gap,
     )
   }
+}
+
+// ## Raises
+
+// Stretches that come after the last raise make no difference to where the forecast goes on from.
+pub proof fn same_raises(
+  counted: Mark,
+  raises: [Raise],
+  kits: Int,
+  stretches: [Stretch],
+  count: Int,
+  gap: Gap,
+) {
+  require 0 <= count <= stretches.size and are_on_record(raises, stretches[..count])
+  claim after_raises(counted, raises, kits, stretches, gap)
+    == after_raises(counted, raises, kits, stretches[..count], gap)
+
+  if raises.last() is some(last) {
+    spec earlier = after_raises(counted, raises[..raises.size - 1], kits, stretches, gap)
+    same_raises(counted, raises[..raises.size - 1], kits, stretches, count, gap)
+    same_once_ended(last.minute * 60, earlier.second, earlier.left, stretches, none, count, gap)
+  }
+}
+
+// At a raise's minute, the kits that it added are left, unless the forecast goes on from later.
+pub proof fn keeps_added_kits(
+  counted: Mark,
+  raises: [Raise],
+  at: Size,
+  kits: Int,
+  stretches: [Stretch],
+  gap: Gap,
+) {
+  require are_on_record(raises, stretches) and at < raises.size and raises[at].kits_before < kits
+
+  spec mark = after_raises(counted, raises, kits, stretches, gap)
+  spec second = raises[at].minute * 60
+  spec left = left_at(second, mark.second, mark.left, stretches, none, gap)
+  claim second < mark.second
+    or (left.parts > 0 and left.parts >= (kits - raises[at].kits_before) * left.per_kit)
+
+  if at < raises.size - 1 {
+    keeps_added_kits(counted, raises[..raises.size - 1], at, kits, stretches, gap)
+  }
+}
+
+// ## A line that has never changed
+
+// It takes at least its pace for each kit, even the first.
+pub proof fn takes_its_time(minute: Int, saved: Day, work: Int, going: Pace) {
+  require saved.stretches.is_empty()
+    and going.seconds <= work
+    and is_finish(minute, saved, work, going)
+
+  spec since = second_at(saved.tally?.at else saved.details.starts, saved)
+  claim saved.kits_left() * going.seconds <= (minute * 60 - since) * going.volunteers
+
+  spec from = going_from(saved, saved.stretches, work)
+  spec seconds = gap_of(saved).seconds_outside(from, minute * 60)
+  prove 0 <= seconds <= minute * 60 - from
+  prove kits_to_follow(saved) * going.seconds <= seconds * going.volunteers
+  prove kits_to_follow(saved) * going.seconds <= (minute * 60 - from) * going.volunteers
+}
+
+// A table that's no slower than the line can do its work in the time that the line takes.
+pub proof fn keeps_up(line_pace: Pace, work: Int, volunteers: Int, kits: Int, seconds: Int) {
+  require kits >= 0 and volunteers >= 0
+  require work * line_pace.volunteers <= line_pace.seconds * volunteers
+  require kits * line_pace.seconds <= seconds * line_pace.volunteers
+  claim kits * work <= seconds * volunteers
 }
