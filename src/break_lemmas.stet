@@ -5,7 +5,7 @@ import ./day { Day, Details, Raise, Stretch }
 import ./forecast_promises { no_kit_is_packed_before_it_is_added }
 import ./forecast_spec {
   Fraction, Gap, Mark, after_raises, are_on_record, counted_mark, end_of, first_kit_done, gap_of,
-  going_from, is_finish, kits_to_follow, left_at, less_packed, second_at,
+  is_finish, kits_to_follow, left_at, less_packed, origin_of, second_at,
 }
 import ./stretch_lemmas { same_once_ended, same_until_end }
 
@@ -105,7 +105,7 @@ proof fn same_finish(minute: Int, a: Day, b: Day, latest: Running) {
   }
 
   if is_finish(minute, a, latest.work, latest.pace) {
-    spec from = going_from(a, a.stretches, latest.work)
+    spec from = origin_of(a, a.stretches, latest.work)
     prove since(a) == since(b)
     if a.tally is some(tally) {
       prove every at in 0..a.raises.size {
@@ -121,7 +121,7 @@ proof fn same_finish(minute: Int, a: Day, b: Day, latest: Running) {
       same_first_kit(minute * 60, since(a), in_a, in_b, latest)
     }
 
-    prove since(a) <= from and from == going_from(b, b.stretches, latest.work)
+    prove since(a) <= from and from == origin_of(b, b.stretches, latest.work)
     prove kits_to_follow(a) == kits_to_follow(b)
     same_left(minute * 60, from, kits_to_follow(a), in_a, in_b, latest)
     same_left(minute * 60 - 60, from, kits_to_follow(a), in_a, in_b, latest)

@@ -130,6 +130,11 @@ pub fn Day.has_captain(self, user_id: Str) -> Bool {
   @tables.any(table => table.is_captained_by(user_id))
 }
 
+// The time of the count, or else of the start.
+pub fn Day.counted_or_started(self) -> Int {
+  @details.moment_of(@tally?.at else @details.starts).seconds()
+}
+
 pub fn Day.kits_left(self) -> Int { max(0, @details.kits - (@tally?.packed else 0)) }
 
 // Whatever a day's zone is, its date begins when it has begun anywhere, and is over when it has

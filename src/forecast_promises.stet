@@ -4,8 +4,8 @@ import ../share/pace { Pace }
 import ./day { Day, has_begun }
 import ./forecast { Forecast, pace_of }
 import ./forecast_spec {
-  are_on_record, counted_mark, gap_of, going_from, is_finish, is_forecast, is_last_minute,
-  kits_to_follow, reckoned_left, second_at, stations_of,
+  are_on_record, counted_mark, gap_of, is_finish, is_forecast, is_last_minute, kits_to_follow,
+  origin_of, reckoned_left, second_at, stations_of,
 }
 import ./stretch_lemmas {
   keeps_added_kits, keeps_up, same_once_ended, same_raises, same_until_end, stays_packed,
@@ -44,7 +44,7 @@ pub proof fn no_change_rewrites_the_past(
     )
   }
 
-  spec from = going_from(saved, stretches, work)
+  spec from = origin_of(saved, stretches, work)
   same_until_end(second, from, kits_to_follow(saved), stretches, latest, gap_of(saved))
   same_until_end(
     second,
@@ -72,7 +72,7 @@ pub proof fn no_kit_is_packed_before_it_is_added(saved: Day, at: Size, work: Int
     not is_finish(minute, saved, work, going) or minute > raise.minute
   }
 
-  spec from = going_from(saved, saved.stretches, work)
+  spec from = origin_of(saved, saved.stretches, work)
   spec kits = kits_to_follow(saved)
   spec gap = gap_of(saved)
   if saved.tally is some(tally) {
@@ -99,7 +99,7 @@ pub proof fn has_one_finish(a: Int, b: Int, saved: Day, work: Int, going: Pace) 
   require is_finish(a, saved, work, going) and is_finish(b, saved, work, going)
   claim a == b
 
-  spec from = going_from(saved, saved.stretches, work)
+  spec from = origin_of(saved, saved.stretches, work)
   stays_packed(
     min(a, b) * 60,
     max(a, b) * 60 - 60,

@@ -74,20 +74,20 @@ pub spec fn works_at(station: Station, found: Pace) -> Bool {
 pub spec fn is_finish(minute: Int, saved: Day, all_work: Int, found: Pace) -> Bool {
   opaque
 
-  from = going_from(saved, saved.stretches, all_work)
+  from = origin_of(saved, saved.stretches, all_work)
   is_last_minute(minute, from, kits_to_follow(saved), saved.stretches, found, gap_of(saved))
 }
 
-// If the line hasn't run yet, it first runs once these stretches have ended, and not in the
-// break.
-pub spec fn going_from(saved: Day, stretches: [Stretch], all_work: Int) -> Int {
+// The second that the forecast goes on from, which is its origin. If the line hasn't run yet, it
+// first runs once these stretches have ended, and not in the break.
+pub spec fn origin_of(saved: Day, stretches: [Stretch], all_work: Int) -> Int {
   ended = end_of(second_at(saved.details.starts, saved), stretches)
-  first_counted(saved, stretches) else (gap_of(saved).first_outside(ended) + all_work)
+  origin_on_record(saved, stretches) else (gap_of(saved).first_outside(ended) + all_work)
 }
 
-// The forecast goes on from the count or a raise, or else from the first kit. This is when that
-// was, or none if there's no count and the line didn't run in any of these stretches.
-pub spec fn first_counted(saved: Day, stretches: [Stretch]) -> Int? {
+// The origin is the count or a raise since it, or else when the first kit is done. It isn't on
+// record if there's no count and the line didn't run in any of these stretches.
+pub spec fn origin_on_record(saved: Day, stretches: [Stretch]) -> Int? {
   if saved.tally is some(tally) { return mark_of(saved, tally, saved.raises).second }
   first_kit_done(second_at(saved.details.starts, saved), stretches, gap_of(saved))
 }
@@ -160,12 +160,12 @@ pub spec fn is_last_minute(
     and (before < from or left_at(before, from, kits, stretches, latest, gap).parts > 0)
 }
 
-// The kits that are reckoned to be left at this second, or none before `going_from`.
+// The kits that are reckoned to be left at this second, or none before `origin_of`.
 pub spec fn reckoned_left(second: Int, saved: Day, all_work: Int, latest: Pace?) -> Fraction? {
   opaque
 
-  from = going_from(saved, saved.stretches, all_work)
-  if second < from or (latest is none and first_counted(saved, saved.stretches) is none) {
+  from = origin_of(saved, saved.stretches, all_work)
+  if second < from or (latest is none and origin_on_record(saved, saved.stretches) is none) {
     return none
   }
 

@@ -3,8 +3,8 @@
 import ../share/pace { Pace }
 import ./day { Day, Raise, Stretch }
 import ./forecast_spec {
-  Fraction, Gap, Mark, after_raises, are_on_record, end_of, gap_of, going_from, is_finish,
-  is_last_minute, kits_to_follow, left_at, less_packed, second_at,
+  Fraction, Gap, Mark, after_raises, are_on_record, end_of, gap_of, is_finish, is_last_minute,
+  kits_to_follow, left_at, less_packed, origin_of, second_at,
 }
 
 // Whether this is the first whole minute by which what was left at `second` is packed, at one pace.
@@ -116,7 +116,7 @@ pub proof fn faster_is_no_later(a: Int, b: Int, saved: Day, work: Int, fast: Pac
     a <= b
   }
 
-  spec from = going_from(saved, saved.stretches, work)
+  spec from = origin_of(saved, saved.stretches, work)
   packs_no_less(b * 60, from, kits_to_follow(saved), saved.stretches, fast, slow, gap_of(saved))
   stays_packed(
     b * 60,
@@ -242,7 +242,7 @@ pub proof fn takes_its_time(minute: Int, saved: Day, work: Int, going: Pace) {
   spec since = second_at(saved.tally?.at else saved.details.starts, saved)
   claim saved.kits_left() * going.seconds <= (minute * 60 - since) * going.volunteers
 
-  spec from = going_from(saved, saved.stretches, work)
+  spec from = origin_of(saved, saved.stretches, work)
   spec seconds = gap_of(saved).seconds_outside(from, minute * 60)
   prove 0 <= seconds <= minute * 60 - from
   prove kits_to_follow(saved) * going.seconds <= seconds * going.volunteers
