@@ -65,7 +65,7 @@ fn compare_with_acting_out(deeds: [(Minutes, Second, Deed)]) {
     lines.push((minute * 60, shown.tables))
     if was.kits_left == 0 or not plans.is_empty() { plans.push((minute * 60, was.details.kits)) }
     if shown.tally != was.tally { plans.clear() }
-    expect shown.forecast?.finish == acted_out(shown, lines, plans)
+    expect shown.forecast.map(it => Int(it.finish)) == acted_out(shown, lines, plans)
   }
 }
 

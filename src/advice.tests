@@ -1,5 +1,6 @@
 import test_tabs { css }
 import server/scenarios
+import ../share/times { ClockMinute }
 import ./crew { chicago_crew, counted_crew, set_disabled, wait_until }
 import ./day { Day, Details }
 import ./main { play }
@@ -155,7 +156,7 @@ test "each line of advice says just what its move does to the finish" (
     wait_until(8, 55 + minute)
     (shown, lines) = (crew.board(), crew.tab(crew.ann).texts(css(".best-move")))
     (some(now), some(given)) = (shown.forecast, shown.advice) else never
-    var finishes: List<Int> = [given.suggestions[0].forecast.finish]
+    var finishes: List<ClockMinute> = [given.suggestions[0].forecast.finish]
     if shown.seating is some(:better(found)) { finishes.insert(0, found.forecast.finish) }
     expect lines.size == finishes.size
     for at, finish in finishes {

@@ -51,7 +51,7 @@ spec fn without_break(saved: Day) -> Day {
 // How the line was at this second, or `latest` if the stretches had all ended by then.
 spec fn line_at(second: Int, stretches: [Stretch], latest: Running?) -> Running? {
   last = stretches.last() else return latest
-  if every it in stretches { it.until * 60 <= second } { return latest }
+  if every it in stretches { Int(it.until) * 60 <= second } { return latest }
   line_at(second, stretches[..stretches.size - 1], line_in(last))
 }
 
@@ -109,7 +109,7 @@ proof fn same_finish(minute: Int, a: Day, b: Day, latest: Running) {
     prove since(a) == since(b)
     if a.tally is some(tally) {
       prove every at in 0..a.raises.size {
-        a.raises[at].kits_before >= a.details.kits or a.raises[at].minute < minute
+        a.raises[at].kits_before >= a.details.kits or Int(a.raises[at].minute) < minute
       } by {
         if a.raises[at].kits_before < a.details.kits {
           no_kit_is_packed_before_it_is_added(a, at, latest.work, latest.pace)
@@ -140,7 +140,7 @@ proof fn same_mark(
 ) {
   require run_alike(counted.second, minute * 60, a, b, latest)
   require are_on_record(raises, a.stretches) and are_on_record(raises, b.stretches)
-  require every it in raises { it.kits_before >= kits or it.minute < minute }
+  require every it in raises { it.kits_before >= kits or Int(it.minute) < minute }
   claim after_raises(counted, raises, kits, a.stretches, a.gap)
     == after_raises(counted, raises, kits, b.stretches, b.gap)
 
@@ -148,7 +148,7 @@ proof fn same_mark(
     same_mark(minute, counted, raises[..raises.size - 1], kits, a, b, latest)
     if last.kits_before < kits {
       spec mark = after_raises(counted, raises[..raises.size - 1], kits, a.stretches, a.gap)
-      spec second = last.minute * 60
+      spec second = Int(last.minute) * 60
       same_left(second, mark.second, mark.left, a, b, latest)
       same_once_ended(
         second, mark.second, mark.left, a.stretches, latest.pace, a.stretches.size, a.gap,

@@ -81,7 +81,7 @@ pub fn Crew.tab(self, person: TestClient) -> BrowserTab { person.open_tab("/days
 
 // Such as "14:02".
 pub fn finish_of(crew: Crew) -> Text? {
-  crew.board().forecast.map(it => "{it.finish / 60}:{(it.finish % 60).zero_pad(2)}")
+  crew.board().forecast.map(it => "{it.finish / 60}:{Int(it.finish % 60).zero_pad(2)}")
 }
 
 // Such as "Fold Line | Soap Note | Seal", which is how a new crew's line begins.

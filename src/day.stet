@@ -5,6 +5,7 @@ import tzdata
 import zone { LocalTime, Zone }
 import server/store
 import ../share/pace { Pace }
+import ../share/times { ClockMinute, EpochMinute, EpochSecond }
 import ../share/values { Kits, Name, Place }
 import ./forecast
 import ./line { Table }
@@ -27,12 +28,12 @@ pub data BreakTimes { begins: time.TimeOfDay, ends: time.TimeOfDay }
 // How many kits had come off the end of the line, by the clock in the hall.
 pub data Tally { packed: Kits, at: time.TimeOfDay }
 
-// How the line was from the end of the stretch before, until this minute since 1970. `pace` is none
-// if it couldn't run, and `work` is the seconds of all its steps.
-pub data Stretch { until: Int, pace: Pace?, work: Int }
+// How the line was from the end of the stretch before, until this minute. `pace` is none if it
+// couldn't run, and `work` is the seconds of all its steps.
+pub data Stretch { until: EpochMinute, pace: Pace?, work: Int }
 
-// The plan was raised in this minute since 1970, at which a stretch ends.
-pub data Raise { minute: Int, kits_before: Kits }
+// The plan was raised in this minute, at which a stretch ends.
+pub data Raise { minute: EpochMinute, kits_before: Kits }
 
 pub data Day {
   details: Details,
@@ -55,10 +56,11 @@ pub Day is store.Row { step_offers as "offers" }
 pub fn Day.as_of(self, now: Moment) -> Day {
   claim identical(result, Day { ..self, stretches: result.stretches })
   claim every it in result.stretches {
-    @stretches.has(it) or (@details.zone is not none and 0 <= now.seconds() - it.until * 60 < 60)
+    @stretches.has(it)
+      or (@details.zone is not none and 0 <= now.seconds() - Int(it.until) * 60 < 60)
   }
 
-  until = now.seconds().floor_div(60)
+  until = EpochSecond.at(now).rounded_down()
   is_on_record = @stretches.last() is some(last) and last.until >= until
   if is_on_record or @details.zone is none or not has_begun(@details.date, now) { return self }
   ended = Stretch {
@@ -131,8 +133,8 @@ pub fn Day.has_captain(self, user_id: Str) -> Bool {
 }
 
 // The time of the count, or else of the start.
-pub fn Day.counted_or_started(self) -> Int {
-  @details.moment_of(@tally?.at else @details.starts).seconds()
+pub fn Day.counted_or_started(self) -> EpochSecond {
+  @details.second_of(@tally?.at else @details.starts)
 }
 
 pub fn Day.kits_left(self) -> Int { max(0, @details.kits - (@tally?.packed else 0)) }
@@ -160,11 +162,13 @@ pub fn Details.moment_of(self, clock: time.TimeOfDay) -> Moment {
   }
 }
 
-// What the day's clock shows at this minute since 1970, in minutes from the midnight that begins
-// it.
-pub fn Details.on_the_clock(self, minute: Int) -> Int {
-  ahead = @clocks().offset_at(Moment.epoch() + 1m * minute).seconds
-  minute + (ahead - @date.start_of_day().seconds()).floor_div(60)
+pub fn Details.second_of(self, clock: time.TimeOfDay) -> EpochSecond {
+  EpochSecond.at(@moment_of(clock))
+}
+
+pub fn Details.on_the_clock(self, minute: EpochMinute) -> ClockMinute {
+  ahead = @clocks().offset_at(Moment.epoch() + 1m * Int(minute)).seconds
+  ClockMinute(Int(minute) + (ahead - @date.start_of_day().seconds()).floor_div(60))
 }
 
 // A day with no zone is reckoned on a clock that never changes.

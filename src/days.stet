@@ -1,5 +1,6 @@
 // The list of packing days.
 import server/backend { Now, User }
+import ../share/times { ClockMinute }
 import ./access
 import ./day { Day, Details, is_over }
 import ./forecast { Forecast }
@@ -14,7 +15,7 @@ pub data ListedDay {
   table_count: Int,
   step_count: Int,
   my_tables: List<Text>,
-  finish: Int?,
+  finish: ClockMinute?,
   minutes_to_spare: Int?,
   is_finished: Bool,
   offers_to_answer: Int,

@@ -1,5 +1,6 @@
 // How fast a line goes, and when it finishes.
 import ../share/pace { Pace, no_work }
+import ../share/times { ClockMinute, EpochMinute }
 import ./day { Day }
 import ./forecast_spec {
   can_run, ids_working_at, is_forecast, is_pace, is_spare, stations_of, works_at,
@@ -10,9 +11,9 @@ import ./progress { Progress }
 pub data Forecast {
   pace: Pace,
   slowest_ids: List<Int>,  // There are several if tables are tied.
-  finish: Int,             // On the day's clock, in minutes from the midnight that begins it.
-  // Also in minutes. Compare two forecasts by this, since the clocks may change between them.
-  finish_since_1970: Int,
+  finish: ClockMinute,
+  // Compare two forecasts by this, since the clocks may change between them.
+  finish_since_1970: EpochMinute,
 }
 
 // Returns none if the table has steps and nobody to do them.
@@ -78,12 +79,12 @@ pub fn minutes_to_spare(saved: Day, predicted: Forecast?) -> Int? {
   claim is_spare(result, saved, predicted)
 
   finish = if saved.tally is some(tally) and saved.kits_left() == 0 {
-    saved.details.moment_of(tally.at).seconds().ceil_div(60)
+    saved.details.second_of(tally.at).rounded_up()
   } else {
     (try predicted).finish_since_1970
   }
 
-  saved.details.moment_of(saved.details.ends).seconds().floor_div(60) - finish
+  Int(saved.details.second_of(saved.details.ends).rounded_down() - finish)
 }
 
 // The tables that set the line's pace.

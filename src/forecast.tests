@@ -7,7 +7,7 @@ test "the sample day finishes at 12:21:54, which is rounded up" {
     pace: Pace { seconds: 60, volunteers: 3 },
     slowest_ids: [2],
     finish: 12 * 60 + 22,
-    finish_since_1970: sample_day().details.date.at(clock(12, 22)).seconds() / 60,
+    finish_since_1970: EpochMinute(sample_day().details.date.at(clock(12, 22)).seconds() / 60),
   }
 }
 
@@ -42,7 +42,7 @@ test "a finish that falls on a minute isn't rounded up, and one just after it is
   var saved = sample_day()
   (packed, minute) = each((181, 50), (180, 51))
   saved.tally = Tally { packed, at: clock(10, 30) }
-  expect of(saved)?.finish == 12 * 60 + minute
+  expect of(saved)?.finish == ClockMinute(12 * 60 + minute)
 }
 
 // Kits enter at the line's pace, and each is taken by the volunteer at a table who is free first.
@@ -72,5 +72,5 @@ test "volunteers who act out the day finish when it's predicted" (
   for at, volunteers in [a, b, c] { saved.tables[at].volunteers = volunteers }
   saved.details.kits = n * n
   predicted = of(saved) else never
-  expect predicted.finish == 9 * 60 + acted_out(saved, predicted.pace)
+  expect Int(predicted.finish) == 9 * 60 + acted_out(saved, predicted.pace)
 }

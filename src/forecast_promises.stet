@@ -63,13 +63,13 @@ pub proof fn no_kit_is_packed_before_it_is_added(saved: Day, at: Size, work: Int
   require at < saved.raises.size and saved.raises[at].kits_before < saved.details.kits
 
   spec raise = saved.raises[at]
-  spec second = raise.minute * 60
+  spec second = Int(raise.minute) * 60
   claim if reckoned_left(second, saved, work, going) is some(left) {
     left.parts >= (saved.details.kits - raise.kits_before) * left.per_kit
   }
 
   claim every minute: Int {
-    not is_finish(minute, saved, work, going) or minute > raise.minute
+    not is_finish(minute, saved, work, going) or minute > Int(raise.minute)
   }
 
   spec from = origin_of(saved, saved.stretches, work)
@@ -88,7 +88,8 @@ pub proof fn no_kit_is_packed_before_it_is_added(saved: Day, at: Size, work: Int
 
   same_once_ended(second, from, kits, saved.stretches, going, saved.stretches.size, gap)
   prove every minute: Int {
-    minute > raise.minute or not is_last_minute(minute, from, kits, saved.stretches, going, gap)
+    minute > Int(raise.minute)
+      or not is_last_minute(minute, from, kits, saved.stretches, going, gap)
   } by {
     stays_packed(minute * 60, second, from, kits, saved.stretches, going, gap)
   }
@@ -117,13 +118,13 @@ pub proof fn no_table_is_rushed(predicted: Forecast, saved: Day) {
   require saved.stretches.is_empty() and is_forecast(predicted, saved, stations_of(saved.tables))
 
   spec since = second_at(saved.tally?.at else saved.details.starts, saved)
-  spec seconds = predicted.finish_since_1970 * 60 - since
+  spec seconds = Int(predicted.finish_since_1970) * 60 - since
   claim every table in saved.tables {
     saved.kits_left() * table.work() <= seconds * table.volunteers
   }
 
   spec all_work = stations_of(saved.tables).sum(it => it.work)
-  takes_its_time(predicted.finish_since_1970, saved, all_work, predicted.pace)
+  takes_its_time(Int(predicted.finish_since_1970), saved, all_work, predicted.pace)
   prove every table in saved.tables {
     saved.kits_left() * table.work() <= seconds * table.volunteers
   } by {

@@ -33,8 +33,8 @@ pub spec fn is_forecast(predicted: Forecast?, saved: Day, stations: [Station]) -
   can_run(stations)
     and is_pace(found.pace, stations)
     and found.slowest_ids == ids_working_at(found.pace, stations)
-    and found.finish == shown_at(found.finish_since_1970, saved)
-    and is_finish(found.finish_since_1970, saved, stations.sum(it => it.work), found.pace)
+    and Int(found.finish) == shown_at(Int(found.finish_since_1970), saved)
+    and is_finish(Int(found.finish_since_1970), saved, stations.sum(it => it.work), found.pace)
 }
 
 pub spec fn can_run(stations: [Station]) -> Bool {
@@ -68,7 +68,8 @@ pub spec fn works_at(station: Station, found: Pace) -> Bool {
 }
 
 // ## The finish
-// Seconds and minutes are counted from 1970.
+// Every `second`, `from` and `minute` here is counted from 1970. They're plain Ints, since a
+// proof's sums have no limit and the types in share/times.stet do.
 
 // Whether this is the finish, if the line has this pace and work once its stretches have ended.
 pub spec fn is_finish(minute: Int, saved: Day, all_work: Int, found: Pace) -> Bool {
@@ -123,7 +124,7 @@ pub spec fn after_raises(
 
   last = raises.last() else return counted
   earlier = after_raises(counted, raises[..raises.size - 1], kits, stretches, gap)
-  raised = Mark { second: last.minute * 60, left: kits - last.kits_before }
+  raised = Mark { second: Int(last.minute) * 60, left: kits - last.kits_before }
   left = left_at(raised.second, earlier.second, earlier.left, stretches, none, gap)
   had_run_out = earlier.second <= raised.second and left.parts <= raised.left * left.per_kit
   if raised.left > 0 and had_run_out { raised } else { earlier }
@@ -135,7 +136,7 @@ pub spec fn first_kit_done(starts: Int, stretches: [Stretch], gap: Gap) -> Int? 
   earlier = stretches[..stretches.size - 1]
   if first_kit_done(starts, earlier, gap) is some(second) { return second }
   began = gap.first_outside(end_of(starts, earlier))
-  if last.pace is not none and began < last.until * 60 { began + last.work } else { none }
+  if last.pace is not none and began < Int(last.until) * 60 { began + last.work } else { none }
 }
 
 // Whether the raises are in order, with the line on record until each. It's checked on every save.
@@ -208,11 +209,11 @@ pub spec fn less_packed(left: Fraction, seconds: Int, going: Pace) -> Fraction {
 
 // When these stretches have all ended, or `from` if that's later.
 pub spec fn end_of(from: Int, stretches: [Stretch]) -> Int {
-  claim from <= result and every it in stretches { it.until * 60 <= result }
-  claim from == result or any it in stretches { it.until * 60 == result }
+  claim from <= result and every it in stretches { Int(it.until) * 60 <= result }
+  claim from == result or any it in stretches { Int(it.until) * 60 == result }
 
   last = stretches.last() else return from
-  max(end_of(from, stretches[..stretches.size - 1]), last.until * 60)
+  max(end_of(from, stretches[..stretches.size - 1]), Int(last.until) * 60)
 }
 
 // Whether "Finish by" comes this many whole minutes after the finish, which is the count once every
@@ -221,7 +222,7 @@ pub spec fn is_spare(spare: Int?, saved: Day, predicted: Forecast?) -> Bool {
   finish = if saved.tally is some(tally) and tally.packed >= saved.details.kits {
     some(second_at(tally.at, saved).ceil_div(60))
   } else {
-    predicted?.finish_since_1970
+    predicted.map(it => Int(it.finish_since_1970))
   }
 
   (some(minute), some(minutes)) = (finish, spare) else return finish is none and spare is none

@@ -1,8 +1,9 @@
 // How many volunteers each table needs for the day to finish in time.
 import ../share/pace { Pace }
+import ../share/times { EpochSecond }
 import ../share/values { Headcount, max_headcount }
 import ./day { Day }
-import ./forecast_spec { Station, is_finish, stations_of, with_headcounts }
+import ./forecast_spec { Station, is_finish, with_headcounts }
 import ./line { Table }
 import ./needs_spec { are_just_enough, are_needs, deadline_of, is_in_time, is_late, with_one_fewer }
 import ./progress { Progress }
@@ -18,7 +19,7 @@ pub fn of(so_far: Progress) -> Needs {
   spec saved = so_far.saved
   (tables, details) = (so_far.saved.tables, so_far.saved.details)
   all_work = tables.sum(table => table.work())
-  deadline = details.moment_of(details.ends).seconds()
+  deadline = details.second_of(details.ends)
   var headcounts = List<Headcount>()
   for at, table in tables {
     invariant headcounts.size == at
@@ -44,9 +45,9 @@ pub fn of(so_far: Progress) -> Needs {
 }
 
 // For a table that has this much of the line's work. It's none if a full table would be too slow.
-fn fewest_for(work: Int, so_far: Progress, all_work: Int, deadline: Int) -> Headcount? {
+fn fewest_for(work: Int, so_far: Progress, all_work: Int, deadline: EpochSecond) -> Headcount? {
   spec saved = so_far.saved
-  proved require work >= 0 and deadline == deadline_of(saved)
+  proved require work >= 0 and Int(deadline) == deadline_of(saved)
   claim if result is some(found) {
     is_fewest(found, work, saved, all_work)
   } else {
@@ -62,8 +63,8 @@ fn fewest_for(work: Int, so_far: Progress, all_work: Int, deadline: Int) -> Head
 
     tried = Pace { seconds: work, volunteers: (too_few + enough) / 2 }
     finish = so_far.finish(tried, all_work)
-    proof settles_others(finish, tried, saved, all_work)
-    if finish * 60 <= deadline { enough = tried.volunteers } else { too_few = tried.volunteers }
+    proof settles_others(Int(finish), tried, saved, all_work)
+    if finish.begins() <= deadline { enough = tried.volunteers } else { too_few = tried.volunteers }
   }
 
   Headcount.of(enough)

@@ -3,7 +3,7 @@
 import ../share/values { Headcount }
 import ./day { Day }
 import ./forecast { Forecast }
-import ./forecast_spec { Station, is_forecast, second_at, stations_of, with_headcounts }
+import ./forecast_spec { Station, is_forecast, second_at, with_headcounts }
 import ./needs { Needs }
 
 pub spec fn are_needs(shown: Needs, saved: Day) -> Bool {
@@ -38,14 +38,15 @@ pub spec fn with_one_fewer(stations: [Station], at: Int) -> [Station] {
 pub spec fn is_in_time(stations: [Station], saved: Day) -> Bool {
   every predicted: Forecast? {
     not is_forecast(predicted, saved, stations)
-      or (predicted is some(found) and found.finish_since_1970 * 60 <= deadline_of(saved))
+      or (predicted is some(found) and Int(found.finish_since_1970) * 60 <= deadline_of(saved))
   }
 }
 
 // They can't run, or their forecast is later.
 pub spec fn is_late(stations: [Station], saved: Day) -> Bool {
   every found: Forecast {
-    not is_forecast(found, saved, stations) or found.finish_since_1970 * 60 > deadline_of(saved)
+    not is_forecast(found, saved, stations)
+      or Int(found.finish_since_1970) * 60 > deadline_of(saved)
   }
 }
 

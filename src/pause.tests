@@ -1,5 +1,6 @@
 import test_tabs { css }
 import server/scenarios { kill, start }
+import ../share/times { ClockMinute }
 import ./crew {
   Crew, accept_step_as, chicago_crew, count_kits, crew_for, edit_details, enter_headcounts,
   finish_of, newest_question, offer_step_as, offer_volunteers_as, set_headcount_as, wait_until,
@@ -18,8 +19,9 @@ with scenarios
 fn lunch_crew(headcounts: [Int] = [3, 2]) -> Crew { chicago_crew(headcounts, lunch_details()) }
 
 fn expect_finish(crew: Crew, hour: Int, minute: Int) {
-  expect crew.board().forecast?.finish == hour * 60 + minute
-  expect crew.ann.send(Server.days.list()).map(it => it.finish) == [some(hour * 60 + minute)]
+  finish = ClockMinute(hour * 60 + minute)
+  expect crew.board().forecast?.finish == finish
+  expect crew.ann.send(Server.days.list()).map(it => it.finish) == [some(finish)]
 }
 
 test "the finish allows for the break before, during and after it, until it's removed" {
@@ -173,7 +175,7 @@ test "a break is as long as it really lasts when the clocks change" {
   details = Details { ..chicago_details(), date, kits: 240, starts: clock(0, 0) }
   plain = forecast.of(one_table_day(details, 60, 1)) else never
   paused = forecast.of(one_table_day(with_break(details, begins, ends), 60, 1)) else never
-  expect paused.finish_since_1970 - plain.finish_since_1970 == lost
+  expect Int(paused.finish_since_1970 - plain.finish_since_1970) == lost
 }
 
 test "a break's times count from the beginning of their minutes" {

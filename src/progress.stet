@@ -1,6 +1,6 @@
-// How far the packing had got when the last of a day's stretches ended. Seconds and minutes here
-// are counted from 1970, so that a change of the clocks makes no difference to them.
+// How far the packing had got when the last of a day's stretches ended.
 import ../share/pace { Pace }
+import ../share/times { ClockMinute, EpochMinute }
 import ./day { Day, Stretch }
 import ./forecast_spec {
   end_of, gap_of, is_finish, kits_to_follow, origin_of, origin_on_record, second_at,
@@ -34,8 +34,8 @@ pub fn of(saved: Day) -> Progress {
 }
 
 // The minute by which every kit is done, if the line carries on at this pace and with this work.
-pub fn Progress.finish(self, line_pace: Pace, work: Int) -> Int {
-  claim is_finish(result, @saved, work, line_pace)
+pub fn Progress.finish(self, line_pace: Pace, work: Int) -> EpochMinute {
+  claim is_finish(Int(result), @saved, work, line_pace)
 
   spec from = origin_of(@saved, @saved.stretches, work)
   spec kits = kits_to_follow(@saved)
@@ -47,21 +47,21 @@ pub fn Progress.finish(self, line_pace: Pace, work: Int) -> Int {
     :not_yet_run(_) => never
   }
 
-  proof finishes_at(minute, running, from, kits, @saved.stretches, line_pace, @stop.gap())
+  proof finishes_at(Int(minute), running, from, kits, @saved.stretches, line_pace, @stop.gap())
   minute
 }
 
 // The whole kits that are taken to be done by a minute on the day's clock.
-pub data Reckoned { packed: Int, minute: Int }
+pub data Reckoned { packed: Int, minute: ClockMinute }
 
 // As of when the stretches ended. It's none unless that was after the count, or else the start.
 pub fn Progress.reckoned(self) -> Reckoned? {
   until = (try @saved.stretches.last()).until
-  if until * 60 <= @saved.counted_or_started() { return none }
+  if until.begins() <= @saved.counted_or_started() { return none }
 
   // A stage that's dated later is waiting for the first kit.
   packed = match @stage {
-    :packing(left) if left.second <= until * 60 => @saved.details.kits - left.whole_kits()
+    :packing(left) if left.second <= until.begins() => @saved.details.kits - left.whole_kits()
     :done(minute) if minute <= until => Int(@saved.details.kits)
     else => 0
   }
@@ -76,7 +76,7 @@ fn after_stretch(take stage: Stage, saved: Day, at: Size, stop: Pause) -> Stage 
   claim is_stage(result, saved, saved.stretches[..at + 1])
 
   stretch = saved.stretches[at]
-  until = stretch.until * 60
+  until = stretch.until.begins()
   if stage is :not_yet_run(second) and (stretch.pace is none or until <= stop.resumes(second)) {
     return :not_yet_run(max(second, until))
   }
@@ -103,7 +103,7 @@ fn once_running(take stage: Stage, work: Int, kits: Int, stop: Pause) -> Stage {
   require work >= 0
 
   if stage is :not_yet_run(second) {
-    Stage.with_left(kits - 1, stop.resumes(second) + work)
+    Stage.with_left(kits - 1, stop.resumes(second).plus(work))
   } else {
     stage
   }
@@ -116,6 +116,6 @@ spec fn is_stage(stage: Stage, saved: Day, stretches: [Stretch]) -> Bool {
   match origin_on_record(saved, stretches) {
     some(from) => is_under_way(stage, from, kits_to_follow(saved), stretches, gap_of(saved))
     none => stage is :not_yet_run(second)
-      and second == end_of(second_at(saved.details.starts, saved), stretches)
+      and Int(second) == end_of(second_at(saved.details.starts, saved), stretches)
   }
 }

@@ -190,7 +190,7 @@ test "the finish allows for a change of the clocks, and so does the time that a 
   details = Details { ..chicago_details(), date, kits: 240, starts: clock(0, 0) }
   slow = forecast.of(one_table_day(details, 60, 1)) else never
   fast = forecast.of(one_table_day(details, 60, 4)) else never
-  expect slow.finish == hour * 60 and fast.finish == 61
+  expect Int(slow.finish) == hour * 60 and fast.finish == 61
   expect slow.finish_since_1970 - fast.finish_since_1970 == 179
 }
 

@@ -1,5 +1,6 @@
 // Where the forecast goes on from, on a day that has a count. That's the count itself, unless the
 // plan has been raised since and the line had run out of kits by then.
+import ../share/times { EpochSecond }
 import ./day { Day }
 import ./forecast_spec { Mark, end_of, gap_of, left_at, mark_of }
 import ./pause { Pause }
@@ -7,7 +8,7 @@ import ./stage { Stage, is_under_way, none_left_if_done, stays_under_way }
 import ./stretch_lemmas { same_once_ended }
 
 // Just this many kits were left at this second.
-pub data Origin { second: Int, kits: Int }
+pub data Origin { second: EpochSecond, kits: Int }
 
 pub fn origin(saved: Day, stop: Pause) -> Origin {
   proved require saved.tally is not none and stop.gap() == gap_of(saved)
@@ -21,7 +22,7 @@ pub fn origin(saved: Day, stop: Pause) -> Origin {
       and replay.origin.mark() == mark_of(saved, tally, saved.raises[..index])
     invariant replay.follows(saved)
 
-    raised = Origin { second: raise.minute * 60, kits: saved.details.kits - raise.kits_before }
+    raised = Origin { second: raise.minute.begins(), kits: saved.details.kits - raise.kits_before }
 
     // A raise doesn't count if all that it added has been cut, or if it's before the count's time.
     if raised.kits <= 0 or raised.second < replay.origin.second { continue }
@@ -33,7 +34,7 @@ pub fn origin(saved: Day, stop: Pause) -> Origin {
 
 // The line as it went on from `origin`, until `reached`. By then the first `passed` of the day's
 // stretches had ended, so each raise carries on from there and no stretch is gone through twice.
-data Replay { origin: Origin, stage: Stage, passed: Int, reached: Int }
+data Replay { origin: Origin, stage: Stage, passed: Int, reached: EpochSecond }
 
 fn Replay.from(origin: Origin, passed: Int) -> Replay {
   Replay {
@@ -48,27 +49,28 @@ fn Replay.from(origin: Origin, passed: Int) -> Replay {
 fn Replay.runs_out_by(edit self, raised: Origin, saved: Day, stop: Pause) -> Bool {
   proved require @follows(saved) and stop.gap() == gap_of(saved) and raised.kits > 0
 
-  spec from = old @origin
-  spec left = left_at(raised.second, from.second, from.kits, saved.stretches, none, gap_of(saved))
+  spec from = old @origin.mark()
+  spec left =
+    left_at(Int(raised.second), from.second, from.left, saved.stretches, none, gap_of(saved))
   claim result == (left.parts <= raised.kits * left.per_kit)
-  claim @follows(saved) and @origin == from and @reached == raised.second
+  claim @follows(saved) and @origin == old @origin and @reached == raised.second
 
   @run_until(raised.second, saved, stop)
   proof same_once_ended(
-    @reached,
+    Int(@reached),
     from.second,
-    from.kits,
+    from.left,
     saved.stretches,
     none,
     @passed,
     stop.gap(),
   )
-  proof none_left_if_done(@stage, from.second, from.kits, saved.stretches[..@passed], stop.gap())
+  proof none_left_if_done(@stage, from.second, from.left, saved.stretches[..@passed], stop.gap())
   :packing(rest) = @stage else return true
   rest.whole_kits() <= raised.kits
 }
 
-fn Replay.run_until(edit self, second: Int, saved: Day, stop: Pause) {
+fn Replay.run_until(edit self, second: EpochSecond, saved: Day, stop: Pause) {
   proved require @follows(saved) and stop.gap() == gap_of(saved)
   claim @follows(saved) and @origin == old @origin and @reached == second
 
@@ -78,12 +80,12 @@ fn Replay.run_until(edit self, second: Int, saved: Day, stop: Pause) {
     spec before = @stage
     stretch = saved.stretches[@passed]
     @stage = @stage.through(stretch, stop)
-    @reached = max(@reached, stretch.until * 60)
+    @reached = max(@reached, stretch.until.begins())
     @passed += 1
     proof stays_under_way(
       before,
       @stage,
-      @origin.second,
+      Int(@origin.second),
       @origin.kits,
       saved.stretches[..@passed],
       stop.gap(),
@@ -95,15 +97,15 @@ fn Replay.run_until(edit self, second: Int, saved: Day, stop: Pause) {
 
 // ## Proof
 
-spec fn Origin.mark(self) -> Mark { Mark { second: @second, left: @kits } }
+spec fn Origin.mark(self) -> Mark { Mark { second: Int(@second), left: @kits } }
 
 spec fn Replay.follows(self, saved: Day) -> Bool {
   @origin.kits >= 0
     and 0 <= @passed <= saved.stretches.size
-    and @reached == end_of(@origin.second, saved.stretches[..@passed])
+    and Int(@reached) == end_of(Int(@origin.second), saved.stretches[..@passed])
     and is_under_way(
       @stage,
-      @origin.second,
+      Int(@origin.second),
       @origin.kits,
       saved.stretches[..@passed],
       gap_of(saved),

@@ -1,6 +1,7 @@
 // These tests break each rule on purpose. The mutations never do, so nothing else would notice if a
 // rule were weakened or removed.
 import time
+import ../share/times { EpochMinute }
 import ./day { BreakTimes, Raise, Tally }
 import ./line { Step }
 import ./offer { Offer }
@@ -244,7 +245,7 @@ test "no edit of the day or its line touches the count" {
 test "each raise of a finished day's plan is noted, for as long as the count stands" {
   rule = "each raise of a finished day's plan is noted"
   now = sample_day().details.date.at(clock(10, 0))
-  (was, minute) = (day_with_count(601).as_of(now - 1m).as_of(now), now.seconds() / 60)
+  (was, minute) = (day_with_count(601).as_of(now - 1m).as_of(now), EpochMinute(now.seconds() / 60))
   var raised = copy was
   raised.details.kits = 700
   expect broken_rule("di", was, raised, now: now) == rule
@@ -266,8 +267,8 @@ test "each raise of a finished day's plan is noted, for as long as the count sta
 test "raises follow a count, in order, and a stretch ends at each" {
   rule = "raises follow a count, in order, and a stretch ends at each"
   now = sample_day().details.date.at(clock(10, 0))
-  (was, minute) = (day_with_count().as_of(now - 1m).as_of(now), now.seconds() / 60)
-  (minutes, tally, broken): (List<Int>, Tally?, Text?) = each(
+  (was, minute) = (day_with_count().as_of(now - 1m).as_of(now), EpochMinute(now.seconds() / 60))
+  (minutes, tally, broken): (List<EpochMinute>, Tally?, Text?) = each(
     ([minute - 1, minute, minute], was.tally, none),
     ([minute, minute - 1], was.tally, some(rule)),
     ([minute + 1], was.tally, some(rule)),

@@ -205,7 +205,15 @@ pub proof fn same_raises(
   if raises.last() is some(last) {
     spec earlier = after_raises(counted, raises[..raises.size - 1], kits, stretches, gap)
     same_raises(counted, raises[..raises.size - 1], kits, stretches, count, gap)
-    same_once_ended(last.minute * 60, earlier.second, earlier.left, stretches, none, count, gap)
+    same_once_ended(
+      Int(last.minute) * 60,
+      earlier.second,
+      earlier.left,
+      stretches,
+      none,
+      count,
+      gap,
+    )
   }
 }
 
@@ -221,7 +229,7 @@ pub proof fn keeps_added_kits(
   require are_on_record(raises, stretches) and at < raises.size and raises[at].kits_before < kits
 
   spec mark = after_raises(counted, raises, kits, stretches, gap)
-  spec second = raises[at].minute * 60
+  spec second = Int(raises[at].minute) * 60
   spec left = left_at(second, mark.second, mark.left, stretches, none, gap)
   claim second < mark.second
     or (left.parts > 0 and left.parts >= (kits - raises[at].kits_before) * left.per_kit)

@@ -1,5 +1,6 @@
 // The figures at the top of a day's screen.
 import locale
+import ../../share/times { ClockMinute }
 import ../../src/board { Board }
 import ../../src/forecast { Forecast }
 import ./wording
@@ -27,9 +28,9 @@ pub view ForecastFigures(shown: Board) {
 }
 
 // Once every kit is counted the finish is a fact, and needs no forecast.
-fn finish_of(shown: Board) -> Int? {
+fn finish_of(shown: Board) -> ClockMinute? {
   if shown.kits_left > 0 { return shown.forecast?.finish }
-  shown.tally.map(tally => tally.at.ms_since_midnight().ceil_div(60_000))
+  shown.tally.map(tally => ClockMinute(tally.at.ms_since_midnight().ceil_div(60_000)))
 }
 
 view LineFigures(shown: Board, predicted: Forecast) {

@@ -26,7 +26,7 @@ pub view MovesTable(now: Forecast, ideas: List<Idea>) {
       match field {
         "move" => "{row.move}"
         "pace" => "{wording.pace(row.idea.forecast.pace)}"
-        "finish" => "{wording.clock(row.finish)}"
+        "finish" => "{wording.clock(row.idea.forecast.finish)}"
         else => <span class.success={saved > 0} class.danger={saved < 0}>
           {wording.saving(saved)}
         </span>
@@ -39,7 +39,7 @@ pub view MovesTable(now: Forecast, ideas: List<Idea>) {
 fn rows_for(ideas: [Idea]) -> List<Row> {
   var rows = List<Row>()
   for index, idea in ideas {
-    (pace, finish) = (idea.forecast.pace.per_kit(), idea.forecast.finish)
+    (pace, finish) = (idea.forecast.pace.per_kit(), Int(idea.forecast.finish))
     rows.push(Row { index, move: advice_cards.describe(idea), pace, finish, idea })
   }
 

@@ -2,6 +2,7 @@
 import locale
 import time
 import ../../share/pace { Pace }
+import ../../share/times { ClockMinute }
 import ../../src/day { BreakTimes }
 import ../../src/forecast { Forecast }
 import ../../src/handover { Handover }
@@ -30,10 +31,10 @@ pub fn zone(name: Str) -> Text { name.replace("_", " ") }
 
 pub fn pace(load: Pace) -> Text { "{locale.number(load.per_kit(), max_decimals: 1)} s" }
 
-// `minute` counts from the midnight that begins the day, so it may fall on a later date.
-pub fn clock(minute: Int) -> Text {
-  shown = locale.time(time.TimeOfDay.from_ms_since_midnight(minute * 60_000))
-  days = minute / (24 * 60)
+// Such as "2:02 PM", or "12:02 AM, 1 day later".
+pub fn clock(minute: ClockMinute) -> Text {
+  shown = locale.time(time.TimeOfDay.from_ms_since_midnight(Int(minute) * 60_000))
+  days = Int(minute) / (24 * 60)
   if days == 0 { shown } else { "{shown}, {days.with_noun("day", "days")} later" }
 }
 
@@ -49,7 +50,7 @@ pub fn margin(spare: Int) -> Text {
 }
 
 pub fn minutes_saved(now: Forecast, after: Forecast) -> Int {
-  now.finish_since_1970 - after.finish_since_1970
+  Int(now.finish_since_1970 - after.finish_since_1970)
 }
 
 pub fn saving(minutes: Int) -> Text {

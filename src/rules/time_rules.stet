@@ -52,7 +52,7 @@ fn notes_each_raise(before: Day, after: Day, now: Moment) -> Bool {
   if after.details.zone is none or not has_begun(after.details.date, now) { return true }
   raise = after.raises.last() else return false
   after.raises == before.raises + [raise]
-    and raise.minute >= now.seconds().floor_div(60)
+    and Int(raise.minute) >= now.seconds().floor_div(60)
     and raise.kits_before == max(before.details.kits, tally.packed)
 }
 
