@@ -24,7 +24,10 @@ import ./shown_volunteers { PossibleVolunteerOffer }
 import ./state { database, State }
 import ./volunteer_offers { VolunteerQuestion }
 
-pub data Captain { id: Text, name: Text }
+// `is_disabled` isn't sent. The page sets it from `disabled_captains`, in site/src/captains.stet.
+pub data Captain { id: Text, name: Text, is_disabled: Bool = false }
+
+pub Captain is Json { skip is_disabled }
 
 pub data ShownTable {
   key id: Int,

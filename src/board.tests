@@ -71,6 +71,8 @@ test "a reply has the names that open pages and scripts know" {
     for name in ["offers", "possible_offers", "possible_volunteers", "moves"] {
       expect reply.contains("\"{name}\":[")
     }
+
+    expect not reply.contains("is_disabled")
   })
 }
 

@@ -5,6 +5,7 @@ import ../../src/board { Board }
 import ../../src/forecast { Forecast }
 import ../../src/handover { Handover }
 import ../../src/route { Route }
+import ./captains { NoButton }
 import ./offer_views { Effect, StepOfferButton }
 import ./wording
 
@@ -31,18 +32,12 @@ pub view BestMove(shown: Board) {
   </p>
 }
 
-pub view AdviceCards(shown: Board, disabled_ids: [Text], now: Forecast, given: Advice) {
+pub view AdviceCards(shown: Board, now: Forecast, given: Advice) {
   <section id="advice">
     <h2>"What would help"</h2>
     <div class="cards snug">
       for rank, idea in given.suggestions key rank {
-        <Suggestion
-          shown={shown}
-          disabled_ids={disabled_ids}
-          now={now}
-          idea={idea}
-          is_best={rank == 0}
-        />
+        <Suggestion shown={shown} now={now} idea={idea} is_best={rank == 0}/>
       }
       if not given.suggestions.any(idea => idea.move is :pass(_)) {
         <article class="card quiet">
@@ -53,12 +48,12 @@ pub view AdviceCards(shown: Board, disabled_ids: [Text], now: Forecast, given: A
           </p>
         </article>
       }
-      <RouteCard shown={shown} disabled_ids={disabled_ids} now={now} way={given.route}/>
+      <RouteCard shown={shown} now={now} way={given.route}/>
     </div>
   </section>
 }
 
-view RouteCard(shown: Board, disabled_ids: [Text], now: Forecast, way: Route) {
+view RouteCard(shown: Board, now: Forecast, way: Route) {
   <article class="card route">
     <p class="kind"><Icon name={icons.scale}/>"Best balance"</p>
     if way.first_handovers.first() is some(first) {
@@ -70,12 +65,7 @@ view RouteCard(shown: Board, disabled_ids: [Text], now: Forecast, way: Route) {
       if way.length > way.first_handovers.size {
         <small class="muted">"And then {way.length - way.first_handovers.size} more."</small>
       }
-      <NextStep
-        shown={shown}
-        disabled_ids={disabled_ids}
-        passing={first}
-        label="Make the first offer"
-      />
+      <NextStep shown={shown} passing={first} label="Make the first offer"/>
     } else {
       <h3 class="success">"The line is balanced"</h3>
       <p class="muted">"With these headcounts, no other split of the steps would be faster."</p>
@@ -83,7 +73,7 @@ view RouteCard(shown: Board, disabled_ids: [Text], now: Forecast, way: Route) {
   </article>
 }
 
-view Suggestion(shown: Board, disabled_ids: [Text], now: Forecast, idea: Idea, is_best: Bool) {
+view Suggestion(shown: Board, now: Forecast, idea: Idea, is_best: Bool) {
   live is_faster = now.pace.is_slower_than(idea.forecast.pace)
   live is_outdone =
     shown.seating is some(:better(found)) and idea.forecast.pace.is_slower_than(found.forecast.pace)
@@ -109,7 +99,7 @@ view Suggestion(shown: Board, disabled_ids: [Text], now: Forecast, idea: Idea, i
       }
     </p>
     match idea.move {
-      :pass(passing) => <NextStep shown={shown} disabled_ids={disabled_ids} passing={passing}/>
+      :pass(passing) => <NextStep shown={shown} passing={passing}/>
       :add_volunteer(_) => <small class="muted">"Send the next person who arrives there."</small>
     }
   </article>
@@ -128,14 +118,7 @@ pub fn describe(idea: Idea) -> Text {
 }
 
 // Says who can set a handover going, or gives them the button.
-view NextStep(
-  shown: Board,
-  disabled_ids: [Text],
-  passing: Handover,
-  label: Str = "Make this offer",
-) {
-  live ends = shown.tables.filter(it => it.id == passing.giver_id or it.id == passing.receiver_id)
-
+view NextStep(shown: Board, passing: Handover, label: Str = "Make this offer") {
   if shown.possible_step_offers.first_where(it => it.handover == passing) is some(possible) {
     // The way to the fastest line may pass over a table that has nobody at it.
     would_stop = possible.outcome.forecast is none
@@ -153,12 +136,12 @@ view NextStep(
     <small class="muted">
       "“{passing.step.name}” is on offer, and waiting for {open.receiver_captain}."
     </small>
-  } else if @ends.first_where(it => it.captain is none) is some(table) {
-    <small class="muted">"{table.name} needs a captain first."</small>
-  } else if @ends.first_where(it => it.captain is some(who) and disabled_ids.has(who.id))
-      is some(table) {
-    <small class="muted">"The captain of {table.name} can't sign in."</small>
   } else {
-    <small class="muted">"The captain of {passing.giver} can offer “{passing.step.name}”."</small>
+    <NoButton
+      shown={shown}
+      giver_id={passing.giver_id}
+      receiver_id={passing.receiver_id}
+      otherwise="The captain of {passing.giver} can offer “{passing.step.name}”."
+    />
   }
 }

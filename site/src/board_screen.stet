@@ -3,6 +3,7 @@ import icons { Icon }
 import locale
 import ../../src/board { Board }
 import ./advice_cards { AdviceCards, BestMove }
+import ./captains
 import ./day_tools { DayMenu, ZoneRequest }
 import ./forecast_figures { ForecastFigures, Working }
 import ./history_list { HistoryList }
@@ -19,7 +20,7 @@ import ./wording
 view BoardScreen(id: Text) at "/days/{id}" in Shell {
   live sent = await Server.board.show(id)
   live disabled_ids = await Server.board.disabled_captains(id)
-  live shown = without_offers_to(@disabled_ids, @sent)
+  live shown = captains.with_disabled(@sent, @disabled_ids)
 
   // A step's editor is drawn here, so that it stays open if the step moves to another table.
   var edited_id: Int? = none
@@ -38,12 +39,7 @@ view BoardScreen(id: Text) at "/days/{id}" in Shell {
   <OpenOffers shown={@shown}/>
   <ol class="line snug" aria-label="The tables, in order">
     for table in @shown.tables {
-      <TableCard
-        shown={@shown}
-        table={table}
-        disabled_ids={@disabled_ids}
-        on.edit_step={@edited_id = value}
-      />
+      <TableCard shown={@shown} table={table} on.edit_step={@edited_id = value}/>
     }
   </ol>
   if @edited is some(step) {
@@ -52,9 +48,9 @@ view BoardScreen(id: Text) at "/days/{id}" in Shell {
   if @shown.may_plan {
     <small class="muted">"Press a step to correct or remove it. Only captains can move one."</small>
   }
-  <Staffing shown={@shown} disabled_ids={@disabled_ids}/>
+  <Staffing shown={@shown}/>
   if (@shown.forecast, @shown.advice) is (some(now), some(given)) {
-    <AdviceCards shown={@shown} disabled_ids={@disabled_ids} now={now} given={given}/>
+    <AdviceCards shown={@shown} now={now} given={given}/>
     <details>
       <summary>"Compare every move"</summary>
       <MovesTable now={now} ideas={given.ideas}/>
@@ -65,13 +61,6 @@ view BoardScreen(id: Text) at "/days/{id}" in Shell {
     </details>
   }
   <HistoryList events={@shown.events}/>
-}
-
-// The server would refuse a new offer to these captains, so it gets no button.
-fn without_offers_to(disabled_ids: [Text], sent: Board) -> Board {
-  possible_offers =
-    sent.possible_step_offers.filter(it => not disabled_ids.has(it.terms.receiver_captain_id))
-  Board { ..sent, possible_step_offers: possible_offers }
 }
 
 view Heading(shown: Board) {

@@ -30,14 +30,14 @@ pub view LeadingSeating(shown: Board) {
   </p>
 }
 
-pub view SeatingCard(shown: Board, disabled_ids: [Text], best: Seating) {
+pub view SeatingCard(shown: Board, best: Seating) {
   <article class="card seating" class.leads={shown.leads_with_seating}>
     <p class="kind">
       <Icon name={icons.armchair}/>"Best seating"
       if shown.leads_with_seating { <span class="badge primary">"Helps most"</span> }
     </p>
     match best {
-      :better(found) => <BetterSeating shown={shown} disabled_ids={disabled_ids} found={found}/>
+      :better(found) => <BetterSeating shown={shown} found={found}/>
       :nobody_moves => {
         <h3 class="success">"Nobody needs to move"</h3>
         <p class="muted">
@@ -52,7 +52,7 @@ pub view SeatingCard(shown: Board, disabled_ids: [Text], best: Seating) {
   </article>
 }
 
-view BetterSeating(shown: Board, disabled_ids: [Text], found: Reseating) {
+view BetterSeating(shown: Board, found: Reseating) {
   live decision = calls.deciding_on(found.basis)
 
   <h3>{headline(found)}</h3>
@@ -70,7 +70,7 @@ view BetterSeating(shown: Board, disabled_ids: [Text], found: Reseating) {
     for transfer in found.transfers key "{transfer.giver_id} {transfer.receiver_id}" {
       <li>
         <span>{wording.transfer(transfer)}</span>
-        <TransferButton shown={shown} disabled_ids={disabled_ids} transfer={transfer}/>
+        <TransferButton shown={shown} transfer={transfer}/>
       </li>
     }
   </ul>

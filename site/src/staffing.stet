@@ -8,14 +8,14 @@ import ../../src/needs { Needs }
 import ./seating_views { SeatingCard }
 import ./wording
 
-pub view Staffing(shown: Board, disabled_ids: [Text]) {
+pub view Staffing(shown: Board) {
   (some(needed), some(best)) = (shown.needs, shown.seating) else return
 
   <section id="staffing">
     <h2>"Where the volunteers are needed"</h2>
     <div class="cards snug">
       <NeedsCard shown={shown} needed={needed}/>
-      <SeatingCard shown={shown} disabled_ids={disabled_ids} best={best}/>
+      <SeatingCard shown={shown} best={best}/>
     </div>
     <Headcounts shown={shown}/>
   </section>

@@ -8,7 +8,7 @@ import ./table_tools { TableEditor, TableMenu }
 import ./volunteer_buttons { OfferVolunteers }
 import ./wording
 
-pub view TableCard(shown: Board, table: ShownTable, disabled_ids: [Text], on.edit_step: Int) {
+pub view TableCard(shown: Board, table: ShownTable, on.edit_step: Int) {
   var is_editing = false
 
   <li class="table" class.mine={table.is_mine} id="table-{table.id}">
@@ -22,7 +22,7 @@ pub view TableCard(shown: Board, table: ShownTable, disabled_ids: [Text], on.edi
           <Icon name={icons.flag}/>
           {captain.name}
           if table.is_mine { " (you)" }
-          if disabled_ids.has(captain.id) { <span class="badge warning">"Can't sign in"</span> }
+          if captain.is_disabled { <span class="badge warning">"Can't sign in"</span> }
         } else if shown.may_plan {
           <button
             class="link"
@@ -43,7 +43,7 @@ pub view TableCard(shown: Board, table: ShownTable, disabled_ids: [Text], on.edi
       } else {
         <p class="headcount"><Icon name={icons.users}/>{wording.volunteers(table.volunteers)}</p>
       }
-      <OfferVolunteers shown={shown} table={table} disabled_ids={disabled_ids}/>
+      <OfferVolunteers shown={shown} table={table}/>
     </div>
     <StepList shown={shown} table={table} on.edit_step={on.edit_step(value)}/>
     if @is_editing {

@@ -8,9 +8,10 @@ import ../../src/board { Board, ShownTable }
 import ../../src/shown_volunteers { PossibleVolunteerOffer }
 import ../../src/transfers { Transfer }
 import ../../src/volunteer_offers
+import ./captains { NoButton }
 import ./offer_views { Effect, Prospects }
 
-pub view OfferVolunteers(shown: Board, table: ShownTable, disabled_ids: [Text]) {
+pub view OfferVolunteers(shown: Board, table: ShownTable) {
   var is_open = false
   live others = shown.tables.filter(it => it.id != table.id)
 
@@ -26,26 +27,15 @@ pub view OfferVolunteers(shown: Board, table: ShownTable, disabled_ids: [Text]) 
     </button>
   }
   if @is_open {
-    <OfferDialog
-      shown={shown}
-      table={table}
-      others={@others}
-      disabled_ids={disabled_ids}
-      on.close={@is_open = false}
-    />
+    <OfferDialog shown={shown} table={table} others={@others} on.close={@is_open = false}/>
   }
 }
 
-view OfferDialog(
-  shown: Board,
-  table: ShownTable,
-  others: List<ShownTable>,
-  disabled_ids: [Text],
-  on.close,
-) {
+view OfferDialog(shown: Board, table: ShownTable, others: List<ShownTable>, on.close) {
   var receiver_id = others[0].id
   var count: Headcount? = 1
-  live preview = Server.shown_volunteers.preview(shown.id, table.id, @receiver_id, @count else 0)
+  live sent = Server.shown_volunteers.preview(shown.id, table.id, @receiver_id, @count else 0)
+  live preview = @sent.map(it => captains.screened(it, shown))
 
   <dialog.Dialog aria-label="Send volunteers" on.close={on.close()}>
     <form data-never-store="">
@@ -59,9 +49,6 @@ view OfferDialog(
       </label>
       <div role="status">
         match @preview {
-          some(:possible(it)) if disabled_ids.has(it.terms.receiver_captain_id) => <p class="muted">
-            "The captain of {it.transfer.receiver} can't sign in."
-          </p>
           some(:possible(it)) => <Prospects
             shown={shown}
             giver_id={it.transfer.giver_id}
@@ -73,7 +60,7 @@ view OfferDialog(
         }
       </div>
       <footer>
-        if @preview is some(:possible(it)) and not disabled_ids.has(it.terms.receiver_captain_id) {
+        if @preview is some(:possible(it)) {
           <VolunteerOfferButton
             day_id={shown.id}
             possible={it}
@@ -92,32 +79,25 @@ view OfferDialog(
 }
 
 // Gives the captain of a transfer's table the button for it, or says why there's none.
-pub view TransferButton(shown: Board, disabled_ids: [Text], transfer: Transfer) {
-  live is_mine = shown.tables.any(it => it.id == transfer.giver_id and it.is_mine)
-  live receiver = shown.tables.first_where(it => it.id == transfer.receiver_id)?.captain
-  live waiting = shown.volunteer_offers.map(open => open.question.transfer)
+pub view TransferButton(shown: Board, transfer: Transfer) {
+  live offered = shown.volunteer_offers
+    .map(open => open.question.transfer)
+    .first_where(it => it.giver_id == transfer.giver_id and it.receiver_id == transfer.receiver_id)
 
-  if @waiting.first_where(
-    it => it.giver_id == transfer.giver_id and it.receiver_id == transfer.receiver_id
-  ) is some(offered) {
-    <small class="muted">"{offered.count} on offer"</small>
-    return
-  }
-
-  if not @is_mine { return }
-
-  if @receiver is none {
-    <small class="muted">"{transfer.receiver} needs a captain first."</small>
-  } else if @receiver is some(who) and disabled_ids.has(who.id) {
-    <small class="muted">"The captain of {transfer.receiver} can't sign in."</small>
-  } else if shown.possible_volunteer_offers.first_where(it => it.transfer == transfer)
-      is some(possible) {
+  if shown.possible_volunteer_offers.first_where(it => it.transfer == transfer) is some(possible) {
     <VolunteerOfferButton day_id={shown.id} possible={possible} class="small" on.made={}>
       "Offer {transfer.count} to {transfer.receiver}"
       if possible.outcome is some(outcome) { <Effect now={shown.forecast} outcome={outcome}/> }
     </VolunteerOfferButton>
-  } else {
-    <small class="muted">"Your other offers leave too few."</small>
+  } else if @offered is some(waiting) {
+    <small class="muted">"{waiting.count} on offer"</small>
+  } else if shown.tables.any(it => it.id == transfer.giver_id and it.is_mine) {
+    <NoButton
+      shown={shown}
+      giver_id={transfer.giver_id}
+      receiver_id={transfer.receiver_id}
+      otherwise="Your other offers leave too few."
+    />
   }
 }
 
