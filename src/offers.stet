@@ -128,6 +128,11 @@ fn after_accepting(saved: Day, open: Offer<StepTerms>) -> Day {
   spec captain_id = open.terms.receiver_captain_id
   claim identical(result, Day { ..saved, tables: result.tables, step_offers: result.step_offers })
   claim every it in kept.step_offers { saved.step_offers.has(it) }
+  claim not kept.step_offers.has(open)
+  claim any table in result.tables {
+    table.id == open.terms.receiver_id and table.steps.has(open.terms.step)
+  }
+
   claim plan_rules.keeps_plan(saved, kept)
   claim headcount_rules.counts_only_own_table(saved, kept, captain_id)
   claim step_rules.moves_only_by_offer(saved, kept, captain_id, some(:step(open.id)))

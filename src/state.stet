@@ -100,6 +100,12 @@ pub State is saved_state.Stored {
     step_rules.check_rows(before, after, edit checks)
     plan_rules.check_rows(before, after, edit checks)
     time_rules.check_rows(before, after, edit checks)
+
+    // A `proved require` is only proved of each change if this function has one of its own.
+    all_current = all_saved(before, after, offer_rules.has_only_current_offers)
+    kept_all_current = checks.keeps_rule("every open offer is current", all_current)
+    proved require kept_all_current
+
     offer_rules.check_rows(before, after, edit checks)
   }
 }

@@ -167,6 +167,11 @@ fn after_accepting(saved: Day, open: Offer<VolunteerTerms>) -> Day? {
     volunteer_offers: others.map(it => Offer { ..it, terms: it.terms.after(open.terms) }),
   }
 
+  // An offer is left as it was, unless it was made on the headcount that has just gone down.
+  prove every it in saved.volunteer_offers {
+    it.id == open.id or moved.volunteer_offers.has(it) or not it.is_current(moved.tables)
+  }
+
   spec stations = after_transfer(saved.tables, from, to, open.terms.count)
   proof only_headcounts_differ(saved, moved.without_lapsed_offers(), stations)
   moved

@@ -27,10 +27,6 @@ pub fn check_change(before: State, after: State, edit tx: Tx) {
 }
 
 pub fn check_rows(before: State, after: State, edit checks: Checks) {
-  all_current = all_saved(before, after, has_only_current_offers)
-  kept_all_current = checks.keeps_rule("every open offer is current", all_current)
-  proved require kept_all_current
-
   nobody_twice = all_saved(before, after, offers_nobody_twice)
   checks.guard_rule("a table offers only those it has, and once to each table", nobody_twice)
 }
@@ -108,7 +104,7 @@ pub fn is_party_to<T: Terms>(offers: [Offer<T>], offer_id: Int, user_id: Str) ->
   })
 }
 
-fn has_only_current_offers(saved: Day) -> Bool {
+pub fn has_only_current_offers(saved: Day) -> Bool {
   saved.step_offers.all(open => open.is_current(saved.tables))
     and saved.volunteer_offers.all(open => open.is_current(saved.tables))
 }
