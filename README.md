@@ -1,126 +1,78 @@
 # Packing Line
 
-A web app for planning a volunteer kit-packing day. A coordinator lists the steps and chooses a captain for each table. Captains enter their headcounts, offer their first or last step to the next table, and offer volunteers to any other. Everyone's screen shows the slowest table, the predicted finish, how many volunteers each table needs to finish in time, the best seating of those who are there, the handover or extra volunteer that would help most, and the way to the fastest line. A coordinator can apply the seating with one press. On the day, a count of packed kits keeps the forecast true, and each table has a sign to print.
+Packing Line is a web app for planning a day on which volunteers pack care kits along a row of tables. A coordinator lists the steps, and each table's captain enters how many volunteers they have. The app finds the slowest table, predicts the finish, and says what would help most: passing a step to the next table, moving people between tables, or finding one more volunteer.
 
-In the list of steps, a line is a name, then a comma or a tab, then whole seconds, which may be followed by "s" or "seconds". Whatever comes before the last comma or tab is taken for the name, so `Write a note, one minute, 30` is a step of 30 seconds that's named "Write a note, one minute".
+## Try it
 
-Each day has a time zone, and a change to its line counts from the minute in which it's made. The app can't tell a late or corrected entry from a real change, so it treats them all alike. If a volunteer came at 10:00 and is only entered at 11:00, that hour is reckoned without them. A fresh count of the kits mends it.
-
-A day can have one break, such as lunch, among its details. The forecast stops the line for it, so nobody has to change a headcount. If it runs long, a coordinator can move its end afterward.
-
-If the plan is raised once every kit is counted, the line is taken to have stood still until that minute, so the added kits are begun then. That lasts until the count is replaced or cleared.
+You need Stet, and Node 22.15 or later. Start the server from this folder:
 
     ADMIN_EMAIL=you@example.com ADMIN_PASSWORD=a-long-password stet run --watch
 
-Open http://127.0.0.1:8081, sign in with those, and press **Plan a day**, which offers a sample kit. To try an offer by yourself, make yourself the captain of two tables. The server also starts with no settings, but then nobody is a coordinator. It needs Node 22.15 or later.
+1. Open http://127.0.0.1:8081, and sign in with that address and password.
+2. Press **Plan a day**. Give the day a name and a date after today, and enter 1500 kits, to start at 9:00 AM and finish by 3:00 PM. Press **Start from a sample care kit**, and then **Create the day**.
+3. At each of the five tables, enter 3 volunteers and press **Save headcount**.
+4. Read the forecast at the top. The finish is 3:43 PM, which is 43 minutes late, and Table 4 is the slowest. Further down, the tables need 2, 4, 3, 4 and 3 volunteers, so you're one short.
+5. The advice leads with a seating that moves 1 volunteer from Table 1 to Table 2, and 1 from Table 3 to Table 4. Press **Apply this seating**, and the finish is 3:18 PM.
+6. The advice is now to pass “Add wool socks” from Table 3 to Table 2. That's up to their captains, so at both tables press **Choose a captain**, choose Admin, who is you, and press **Save**. Press **Make this offer** beside the advice, and then **Accept** near the top. The finish is 2:53 PM, with 7 minutes to spare.
 
-Anyone can join as a volunteer, with a code that's mailed to them, and `stet run` prints that mail. Coordinators can invite volunteers too. Admins give out roles, and can demote or disable each other. NOTES.md says who may see and do what.
+## Running a real day
 
-## What's proved, and what's tested
+**People.** Anyone can join as a volunteer, with a code that's mailed to them, and `stet run` prints that mail. Coordinators can also invite volunteers, and they choose each table's captain. Admins give out roles, and can demote or disable each other. NOTES.md says who may see and do what, and has the finer rules.
 
-The proofs are about the server: what it saves, and what it sends to a screen. All that the page makes of that is only tested. They trust Stet's libraries for storing rows, for time zones and for who is signed in, and say nothing of a call that panics. Some assume that a line always has a step, which is tested, or what's under "Only checked" below.
+**Steps.** In a new day's list, a line is a name, then a comma or a tab, then whole seconds, which may be followed by "s" or "seconds". All that comes before the last comma or tab is the name. A blank line ends a table. Each table gets a sign to print.
 
-### Proved of every change
+**Offers.** A captain can offer their first or last step to the next table, or some volunteers to any other. Nothing moves until that table's captain accepts, and both see the finish that it would lead to.
 
-These are also checked on every save (src/state.stet).
+**On the day.** A change to the line counts from the minute in which it's entered, even if it really happened earlier. So press **Count kits** now and then, and the forecast goes on from what has really been packed. A day can have one break, such as lunch, and the forecast stops the line for it. If it runs long, a coordinator can move its end afterward.
 
-- The steps stay in order, and no step is at two tables.
-- A step only changes tables when the receiving captain accepts a current offer of it.
-- No single change moves a step by passing it off as another. In two changes, a coordinator can still remove a step and add one like it, or give two steps each other's names.
-- Only a table's captain can offer its steps or volunteers, and never to a captain who is disabled.
-- Only its two captains can end an offer, unless it lapses or the day is deleted. None stays open once it has lapsed, or comes back once it has ended.
-- Only a coordinator can change a day's details, including its break, or its list of steps, its tables or their captains.
-- A captain can only change another table's headcount by accepting a current offer of its volunteers. That moves just the number offered, between just those two tables. Any other change to a table's headcount makes its offers of volunteers lapse.
-- The count of kits is never above the plan or before the start. If an earlier release left it so, it can stay until the count or the details are changed.
-- A count is for a time that has come in the day's zone, or anywhere if it has none. Editing the day or its line never changes or clears it, and a day that has one keeps its date and zone.
-- On a day with a zone, changing the line doesn't change how many kits are reckoned before that minute (src/stretch_lemmas.stet). A new date or zone starts afresh.
-- Once a count has finished a day that has a zone, each raise of its plan is noted, as of no earlier than its minute. Those notes stay until the count changes, and then go.
-- A day that's over isn't edited. A day's history is only added to, until the day is deleted.
+### Limits
 
-### Proved of what the page asks for
+- A new time zone or date forgets the day's changes of pace. A fresh count mends it.
+- Kits can't be counted for a time after midnight, and a count for an earlier time replaces a later one.
+- Inviting someone again gives them the role that's in the form.
+- Once a button has split a new day's steps, a reload empties the form.
+- If a step's name ends in a digit, its comma needs a space after it, as in `Box 2, 20`.
 
-**Who sees a day**
-- Just the coordinators and a day's captains get its screen, or see it in their list.
-- Anyone else is refused just as if there were no such day, apart from how long that takes. This covers the calls that are listed in src/privacy.stet, which today are all that take a day's id. For the list of disabled captains, it covers the function behind the call.
-- Apart from the checks on a save, only src/access.stet can open a saved day or its history.
+## What's proved, and what's only tested
 
-**Planning**
-- A new day has one step for each line of the list that isn't blank, in that order. That a step has just the seconds after its line's last comma or tab is only tested, on drawn lines, as are its name and where a table ends.
-- A break is only saved if it begins after the start, and ends after it begins and before "Finish by".
-- An added step has the name and seconds that were given. It goes just before the step that was chosen. If none was, it goes at the table's end, provided that's still where the page showed it.
+The proofs are about the server: what it saves, and what it sends to a screen. They trust Stet's libraries for storing rows, for time zones and for who is signed in, and say nothing of a call that panics.
 
-**Offers**
-- An offer is made on just the terms that the page sent, and is current just while the terms in NOTES.md stand.
-- A day's screen is sent every open offer until the day is over. Each offer button is for the step or volunteers, and the tables, that it names.
-- Accepting a step moves the one that the captain was asked about. It isn't refused if their screen is up to date and the day isn't over.
-- Only the receiving captain can decline an offer of a step, only its maker can take it back, and neither changes a table. The same holds for an offer of volunteers, but there it's only tested.
+### Proved
 
-**The forecast** (src/forecast_spec.stet)
-- A day's screen is sent that day's tables, steps, headcounts and loads.
-- The pace is that of the table with the most seconds of work per volunteer. The tables named as slowest are just those that work at that pace.
-- The finish is exactly the minute that NOTES.md describes, and the list of days has the same one. There's a forecast unless a table has steps and nobody to do them.
-- The screen and the list are told that a day is finished just while every kit is counted.
-- Both are sent the minutes that really pass between the finish and "Finish by", even when the clocks change. For a finished day, that's from its count.
-- While the count that finished a day stands, all the kits that a noted raise added are still to be packed when its minute begins, and the finish is after that (src/stretch_lemmas.stet).
-- A break delays every finish just as stopping the line for those minutes would, and doesn't delay a day that's done by then (src/break_lemmas.stet). As in any stop, a first kit that's already on its way isn't held up.
+**Who may do what.** Just the coordinators and a day's captains can see it. Anyone else is refused as if there were no such day, though the time that takes may differ. That covers the calls that are listed in src/privacy.stet, and for the list of disabled captains, the function behind the call. Only a coordinator can change the plan or apply a seating. A captain can change no headcount but their own, except by accepting an offer of volunteers, which moves just that many. A day that's over isn't edited, and its history is only added to until it's deleted.
 
-**Advice** (src/advice_spec.stet)
-- There's advice whenever there's a forecast and kits are left, until the day is over. It lists just the handovers and extra volunteers that would leave the line running, with up to 500 at a table.
-- None of those is faster than the first suggestion, and no suggestion slows the line. A handover comes first if it speeds up the line as much as a volunteer would.
-- Each of those moves, and each offer, is sent with the finish that it would lead to. Accepting the offer or entering the volunteer in that minute gives that finish.
+**Steps and offers.** A new day has one step for each line of its list that isn't blank, and a step that's added goes where it was asked to. The steps stay in order, and none is at two tables. A step only changes tables when the receiving captain accepts a current offer of it, though a coordinator can still remove one and then add another like it. Only a table's captain can make its offers, on the terms that they saw, and never to a captain who is disabled. Only its two captains can end an offer before it lapses or its day is deleted. None stays open once it has lapsed, or comes back once it has ended.
 
-**Needs and seating** (src/needs_spec.stet, src/seating_spec.stet)
-- Both are sent until every kit is counted or reckoned packed, or the day is over.
-- With the needed headcounts from this minute, the day finishes in time. With one fewer at any table, it's late or can't run. A table with no steps needs 0. "We can't finish in time" means that no headcounts of up to 500 would do.
-- The best seating has the same number of people, and is sent with the finish that it would lead to. With the same steps and up to 500 at a table, no seating is faster. The search aims at a pace that can't be beaten, and checks on every call that there are enough people for it.
-- "Nobody needs to move" means that no seating is faster than the present one, and "too few people" that none could run.
-- The advice leads with a seating that moves people just when no single handover or extra volunteer that it lists is faster.
-- Applying a seating and accepting volunteers both keep the total.
-- Only a coordinator can apply a seating, and only while the tables, their work and their headcounts are as the page showed them. From that minute, no seating of those people is faster.
+**Counts.** A count is for a time that has come, and no edit of the day or its line changes it. No change puts it above the plan or before the start.
 
-### Only checked
+**The forecast.** The pace is that of the table with the most seconds of work per volunteer. The finish is exactly the minute that NOTES.md describes, on the day's screen and in the list of days, and the time to spare is what really passes. On a day with a zone, changing the line doesn't rewrite the past, and while the count that finished the day stands, no kit is reckoned packed before it was added (src/forecast_promises.stet). A break delays the finish just as stopping the line for those minutes would (src/break_lemmas.stet).
 
-These are checked on every save, and when a new release starts:
-- no two tables share an id;
-- a day's noted raises follow a count and are in order, with its line on record until each;
-- a table's offers of volunteers go to different tables, and don't exceed its headcount.
+**The advice.** No single handover or extra volunteer is faster than the first suggestion, and no suggestion slows the line. Each of those moves, each offer and the best seating is sent with the finish that it would lead to. The needed headcounts finish in time, and with one fewer at any table they don't. No seating of the same people is faster than the best one, and applying it keeps their total.
+
+Some of those proofs assume that a line has a step, which is tested. Others assume that no two tables share an id, and that the raises of a day's plan are in order and on record. Those two are checked on every save, as is that a table doesn't offer more volunteers than it has. The search for a seating checks on every call that there are enough people for the pace that it aims at.
 
 ### Only tested
 
-- when a date begins, when a time has come and when a day is over, which the rules above rely on;
-- the number of kits that a screen says are reckoned to be packed, which also decides when the needs and the seating go;
-- that "Even out the work" and the two buttons beside it give the most even split (against trying every split);
-- that a raise is noted as of no later than its minute, and not at all on a day with no zone;
-- that a line is balanced, or else its fastest split (against trying every split), the way to it and the finish that it promises;
-- that the seating moves the fewest people and takes them in turn (against trying every seating), who goes where, and that the one that's applied is the one that was shown;
-- that entering the needed headcounts one by one gives that forecast, and the total and the number short or spare;
-- that accepting volunteers is refused from a stale screen, and leaves the table's other offers open;
-- the second suggestion, which move is chosen when tables are tied for slowest, and the two tables' loads that are shown with an offer;
-- which offers a captain is given a button for, which captains are marked as unable to sign in, and where a screen is told that a table ends;
-- the limits on the number of steps and tables, on tables' names, that a day finishes after it starts, and that a new one has a zone;
-- that changing the break makes no offer lapse, and that "Plan another like it" copies it;
-- accounts, roles and who may see an email address, and what the history says and who is told;
-- that other fair requests succeed, and save what was asked for.
+Everything that the page does with the server's answers is only tested. So are accounts and roles, what the history says, the limits on a day's size, and that most fair requests succeed.
 
-The scenes include stale screens, races, lost replies, crashes and strangers. Two make changes of every kind at drawn times, one of them on a finished day, and compare each finish with that of the day acted out second by second. Another test compares drawn breaks with emptying a table for those minutes.
+On the server, these are only tested too: reading a step's name and seconds from its line, when a time has come or a day is over, that a raise is noted no later than its minute, and the number of kits that a screen says are reckoned packed. The even split, the way to the fastest line, and that the seating moves the fewest people are each compared with trying every choice on small lines. Who goes where, and the second suggestion, have ordinary tests.
+
+The tests play scenes against the real page and server, with stale screens, races, lost replies, crashes and strangers. Two make changes of every kind at drawn times, and compare each finish with that of the day acted out second by second. Another follows the example above.
 
     stet prove --thorough
     stet test --thorough --scripts    # needs Chromium, and Python for the largest line
-    stet accept                       # after a saved type changes
 
 ## Finding your way
 
-- src/line.stet, day.stet, offer.stet and volunteer_offer.stet are the data, state.stet has the rules, and access.stet says who may do what.
-- src/progress.stet, pause.stet, forecast.stet, advice.stet and route.stet do the sums, with the searches for the fastest and the most even split in share/split.stet. forecast_spec.stet and advice_spec.stet say what's proved of them.
-- src/needs.stet finds the headcounts that are needed, and seating.stet the best seating, with its search in seats.stet. needs_spec.stet and seating_spec.stet say what's proved of them.
-- src/board.stet is the query behind a day's screen, which starts in site/src/board_screen.stet.
+The server is in src/, the page is in site/, and share/ has what both use. A day's screen starts at src/board.stet and site/src/board_screen.stet. AGENTS.md says where the rest is, and what to keep to when you change it.
 
 The page uses Stet's dialogs, menus, toasts, combobox and data table. It leaves out extra/sortable, since steps never change order and a drag can't wait for the other captain's answer. The people screen keeps the starter's list.
 
 ## Putting it online
+
 Stet's pages are experimental, and `stet doc KNOWN.pages` lists their known bugs.
 
-The time zones are built into the server, so it needs a newer build if a country changes its clocks. An earlier release won't start once this one has saved a raise of a finished day's plan, or a break if it's from before those. So take a backup before you upgrade.
+The time zones are built into the server, so it needs a newer build if a country changes its clocks. Take a backup before you upgrade, since an earlier release won't start on data that uses a feature that it lacks.
 
 For a hosting service, run `stet release --verify --target x86_64-linux-gnu` and then `stet deploy docker`, which adds a Dockerfile and out/backup. Ship everything in out/, and give it these settings. `stet doc DEPLOY BACKUPS` has the rest.
 - HOST=0.0.0.0 serves other machines, and PORT is 8080 by default. HOSTS lists the names that people call it by, separated by commas, such as notes.example.com or a router's nas.lan or nas.fritz.box. The server refuses any other, apart from an address or a local name such as localhost.
