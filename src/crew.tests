@@ -166,6 +166,7 @@ pub fn offer_step_as(person: TestClient, crew: Crew, from: Int, to: Int) {
   person.send(Server.offers.make(crew.day_id, Seen.of(step_terms_on(crew, from, to))))
 }
 
+// Of the newest offer of a step.
 pub fn newest_question(crew: Crew) -> StepQuestion {
   copy (crew.board().step_offers.last() else panic("there's no offer")).question
 }

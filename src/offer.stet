@@ -1,5 +1,5 @@
 // A captain's offer to another table, and what keeps it current. It's of a step or of volunteers,
-// and all that differs between the two is in their terms, at the end of this file.
+// and each kind has its own terms, at the end of this file.
 import ./line { Step, Table }
 
 pub data Offer<T> { id: Int, terms: T, made_at: Moment }
@@ -19,7 +19,8 @@ pub trait Terms: Equal + Copy + Owned {
 }
 
 // What the terms of both kinds say of the two tables. The receiver's work and headcount aren't
-// here, since its captain sees those when they answer.
+// here, since its captain sees those when they answer. Each kind lists these fields as its own,
+// since that's how saved days and calls have them.
 pub data Parties {
   giver_id: Int,
   giver_captain_id: Str,

@@ -1,9 +1,7 @@
 // The offers of volunteers that a captain could make, and what they would do.
 import server/backend { Now, User }
 import ./access
-import ./account
 import ./day { Day }
-import ./forecast
 import ./offer { VolunteerTerms }
 import ./outcomes { Outcome }
 import ./progress { Progress }
